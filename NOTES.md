@@ -1,0 +1,16 @@
+# Notes
+
+## Open questions about the spec
+- **Is a NaN equal to itself?** The spec names only the two zeros. Here every NaN equals every other, and comes after infinity, since a record that doesn't equal itself can't be sorted or found in a hash table. To compare a float by its bits, describe it as an integer.
+- **What does a tag mean if the layout doesn't list it?** The layout has to say, in the union's `otherwise` fields. There's no default, since a guess could make different records equal.
+- **May fields overlap?** Here they may, and each is compared in its turn. Runtimes keep tags inside payloads, as with a pointer that's zero for "none".
+
+## Rules that must always hold
+1. Two records are equal exactly when all their fields have the same values. Padding, unused union space, text after a terminator and the spelling of a zero never matter.
+2. Records that compare equal hash alike, whatever their unused bytes contain.
+3. Records are ordered exactly as if their fields were compared one by one, in declared order.
+4. Fields are merged into a raw comparison only when that can't change the answer.
+5. Comparing or hashing never allocates.
+6. Whatever bytes a record holds, comparing or hashing it gives an answer, and reads nothing outside it. A layout that would break this is refused when its plan is built.
+
+## Other rules
