@@ -1,0 +1,153 @@
+// How a caller describes a record, and the check that a description makes sense.
+
+// The fields are compared in the order that they're listed, wherever they lie. They may overlap,
+// and bytes that none of them covers are padding.
+pub data Layout { size: Size, fields: List<Field> }
+
+// The offset counts bytes from the start of the record or union that lists the field. The name is
+// only used in error messages.
+pub data Field { name: Text, offset: Size, meaning: Meaning }
+
+pub fn Field.new(name: Str, offset: Size, take meaning: Meaning) -> Field {
+  Field { name, offset, meaning }
+}
+
+// What a field's bytes stand for. Sizes are in bytes, and numbers are little-endian unless they're
+// inside a big_endian.
+pub type Meaning =
+  | unsigned(Size)  // 1 to 8 bytes.
+  | signed(Size)    // 1 to 8 bytes, in two's complement.
+  | unsigned_bits(Bits)
+  | signed_bits(Bits)
+  | boolean(Size)  // 1 to 8 bytes. Zero is false, and anything else is true.
+  | float(Size)    // IEEE 754, in 2, 4 or 8 bytes. The zeros are equal, and so are all NaNs.
+  | bytes(Size)
+  | text(Size)            // It ends at the first zero byte, or else fills the field.
+  | array(Size, Meaning)  // A count, and an element. There's no gap between elements.
+  | record(Layout)
+  | union(Union)
+  | big_endian(Meaning)
+
+// A bit field: `count` bits of an integer of `size` bytes, from bit `low` up. Bit 0 is the least
+// significant.
+pub data Bits { size: Size, low: Size, count: Size }
+
+// The tag is compared first, and then the fields of the case that it selects. A tag that no case
+// lists selects `otherwise`. The size covers the tag and the fields of every case.
+pub data Union { size: Size, tag: Field, cases: List<Case>, otherwise: List<Field> }
+
+// A boolean tag is 0 for false and 1 for true.
+pub data Case { tag: i128, fields: List<Field> }
+
+// The path has the names that lead to the field at fault, as in "shape.radius".
+pub data LayoutError { path: Text, problem: Problem }
+
+pub type Problem =
+  | does_not_fit
+  | unsupported_size(Size)
+  | bad_bit_range
+  | unsuitable_tag
+  | impossible_tag(i128)
+  | repeated_tag(i128)
+
+pub LayoutError is Shown {
+  fn text(self) -> Text {
+    reason: Text = match @problem {
+      :does_not_fit => "doesn't fit in its record or union"
+      :unsupported_size(size) => "can't be {size} bytes wide"
+      :bad_bit_range => "needs at least one bit, and all of them inside its integer"
+      :unsuitable_tag => "is a tag, so it has to be an integer or a boolean"
+      :impossible_tag(tag) => "has a case for {tag}, which its tag can't hold"
+      :repeated_tag(tag) => "has two cases for {tag}"
+    }
+
+    "the field {@path} {reason}"
+  }
+}
+
+pub fn Layout.check(self) fails LayoutError {
+  for field in @fields { check_field(field, @size) }
+}
+
+// Returns none for an array that's too large for any record.
+pub fn Meaning.size(self) -> Size? {
+  match self {
+    :unsigned(size) | :signed(size) | :boolean(size) | :float(size) => size
+    :bytes(size) | :text(size) => size
+    :unsigned_bits(bits) | :signed_bits(bits) => bits.size
+    :array(count, element) => Size.of(try count.checked_mul(try element.size()))
+    :record(layout) => layout.size
+    :union(union) => union.size
+    :big_endian(inner) => inner.size()
+  }
+}
+
+// Returns the lowest and highest values of a tag, or none if the meaning can't be a tag's.
+pub fn Meaning.tag_range(self) -> (i128, i128)? {
+  match self {
+    :unsigned(size) => unsigned_range(8 * size)
+    :signed(size) => signed_range(8 * size)
+    :unsigned_bits(bits) => unsigned_range(bits.count)
+    :signed_bits(bits) => signed_range(bits.count)
+    :boolean(_) => unsigned_range(1)
+    :big_endian(inner) => inner.tag_range()
+    :float(_) | :bytes(_) | :text(_) | :array(_, _) | :record(_) | :union(_) => none
+  }
+}
+
+fn unsigned_range(bits: Int) -> (i128, i128) { (0, (i128(1) << bits) - 1) }
+
+fn signed_range(bits: Int) -> (i128, i128) {
+  half = i128(1) << (bits - 1)
+  (-half, half - 1)
+}
+
+fn check_field(field: Field, room: Size) fails LayoutError {
+  check_meaning(field.meaning) catch error {
+    path = if error.path.is_empty() { field.name } else { "{field.name}.{error.path}" }
+    fail LayoutError { path, problem: error.problem }
+  }
+
+  fits = field.meaning.size() is some(size) and field.offset + size <= room
+  if not fits {
+    fail LayoutError { path: field.name, problem: :does_not_fit }
+  }
+}
+
+fn check_meaning(meaning: Meaning) fails LayoutError {
+  match meaning {
+    :unsigned(size) | :signed(size) | :boolean(size) => check_integer_size(size)
+    :unsigned_bits(bits) | :signed_bits(bits) => {
+      check_integer_size(bits.size)
+      if bits.count == 0 or bits.low + bits.count > 8 * bits.size { fail unnamed(:bad_bit_range) }
+    }
+    :float(size) => if size is not 2 | 4 | 8 { fail unnamed(:unsupported_size(size)) }
+    :bytes(_) | :text(_) => {}
+    :array(_, inner) | :big_endian(inner) => check_meaning(inner)
+    :record(layout) => layout.check()
+    :union(union) => check_union(union)
+  }
+}
+
+fn check_integer_size(size: Size) fails LayoutError {
+  if size is not 1..=8 { fail unnamed(:unsupported_size(size)) }
+}
+
+fn check_union(union: Union) fails LayoutError {
+  check_field(union.tag, union.size)
+  (lowest, highest) = union.tag.meaning.tag_range()
+    else fail LayoutError { path: union.tag.name, problem: :unsuitable_tag }
+
+  var seen = Set<i128>()
+  for case in union.cases {
+    if case.tag < lowest or case.tag > highest { fail unnamed(:impossible_tag(case.tag)) }
+    if seen.has(case.tag) { fail unnamed(:repeated_tag(case.tag)) }
+    seen.add(case.tag)
+    for field in case.fields { check_field(field, union.size) }
+  }
+
+  for field in union.otherwise { check_field(field, union.size) }
+}
+
+// check_field adds the names as the failure passes up.
+fn unnamed(problem: Problem) -> LayoutError { LayoutError { path: "", problem } }

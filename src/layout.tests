@@ -1,0 +1,76 @@
+fn problem_with(meaning: Meaning, offset: Size = 0, room: Size = 16) -> Problem? {
+  Layout { size: room, fields: [Field("f", offset, meaning)] }.check() catch error {
+    return error.problem
+  }
+
+  none
+}
+
+fn tagged_by(tag: Meaning, tags: [i128]) -> Meaning {
+  cases = tags.map(value => Case { tag: value, fields: [] })
+  :union(Union { size: 8, tag: Field("tag", 0, tag), cases, otherwise: [] })
+}
+
+test "a field may end at the end of its record, and no later" {
+  meaning: Meaning = each(:unsigned(4), :text(4), :array(2, :big_endian(:float(2))))
+  expect problem_with(meaning, 12) is none
+  expect problem_with(meaning, 13) == :does_not_fit
+}
+
+test "an array whose size overflows doesn't fit" {
+  expect problem_with(:array(1 << 32, :bytes(1 << 32))) == :does_not_fit
+  expect problem_with(:array(1 << 56, :bytes(2)), room: 1 << 56) == :does_not_fit
+  expect problem_with(:array(1 << 55, :bytes(2)), room: 1 << 56) is none
+}
+
+test "numbers have only the sizes that can be read" {
+  size: Size = each(0..11)
+  for meaning in [Meaning.unsigned(size), :signed(size), :boolean(size)] {
+    expect problem_with(meaning) == if 1 <= size <= 8 { none } else { :unsupported_size(size) }
+  }
+
+  expect (problem_with(:float(size)) is none) == [2, 4, 8].has(size)
+}
+
+test "a bit field lies inside its integer" {
+  expect problem_with(:signed_bits(Bits { size: 2, low: 13, count: 3 })) is none
+  expect problem_with(:signed_bits(Bits { size: 2, low: 14, count: 3 })) == :bad_bit_range
+  expect problem_with(:unsigned_bits(Bits { size: 2, low: 0, count: 0 })) == :bad_bit_range
+  expect problem_with(:unsigned_bits(Bits { size: 9, low: 0, count: 1 })) == :unsupported_size(9)
+}
+
+test "each case has a tag of its own, which the tag field can hold" {
+  expect problem_with(tagged_by(:signed(1), [-128, 127])) is none
+  expect problem_with(tagged_by(:unsigned(8), [0, (1 << 64) - 1])) is none
+  expect problem_with(tagged_by(:signed(1), [128])) == :impossible_tag(128)
+  expect problem_with(tagged_by(:signed(1), [-129])) == :impossible_tag(-129)
+  expect problem_with(tagged_by(:unsigned(1), [-1])) == :impossible_tag(-1)
+  expect problem_with(tagged_by(:boolean(1), [2])) == :impossible_tag(2)
+  expect problem_with(tagged_by(:unsigned(1), [3, 4, 3])) == :repeated_tag(3)
+  expect problem_with(tagged_by(:float(4), [])) == :unsuitable_tag
+}
+
+test "a union's tag and fields stay inside it, even if the record has room" {
+  fits = Union { size: 4, tag: Field("tag", 0, :unsigned(1)), cases: [], otherwise: [] }
+  stray = Field("stray", 1, :unsigned(4))
+  union = each(
+    Union { ..fits, tag: stray },
+    Union { ..fits, cases: [Case { tag: 0, fields: [stray] }] },
+    Union { ..fits, otherwise: [stray] },
+  )
+
+  expect problem_with(:union(union)) == :does_not_fit
+}
+
+test "a message names the path to the field" {
+  point = Layout { size: 8, fields: [Field("x", 0, :float(3))] }
+  Layout {
+    size: 16,
+    fields: [Field("corners", 0, :array(2, :record(point)))],
+  }.check() catch error {
+    expect "{error}" == "the field corners.x can't be 3 bytes wide"
+    return
+  }
+
+  expect false
+}
