@@ -1,0 +1,87 @@
+// Turns a number of any kind into a key: an unsigned integer that's equal and ordered just as the
+// number is. Everything else in the package then has only keys to compare.
+
+import ./words
+
+// A number inside the word at `offset`. Its bits are `(word >> shift) & mask`, after the word's
+// bytes have been swapped if it's big-endian.
+pub data Scalar { offset: Size, is_big_endian: Bool, shift: Shift, mask: u64, kind: Kind }
+
+pub type Shift = Int where 0 <= it < 64
+
+pub type Kind =
+  | integer(u64)  // The sign bit, or 0 if it's unsigned.
+  | boolean
+  | float(u64)  // The bits of infinity.
+
+// Describes `count` bits, from bit `low` up, of the integer that's stored in `span`.
+pub fn Scalar.new(
+  span: words.Span,
+  is_big_endian: Bool,
+  low: Int,
+  count: Int,
+  kind: Kind,
+) -> Scalar {
+  // Swapping a word moves its first bytes to the top.
+  shift = if is_big_endian { 64 - 8 * span.size + low } else { low }
+  Scalar { offset: span.offset, is_big_endian, shift, mask: words.low_bits(count), kind }
+}
+
+// The bits of the unswapped word that the number occupies.
+pub fn Scalar.footprint(self) -> u64 {
+  bits = @mask << @shift
+  if @is_big_endian { bits.swap_bytes() } else { bits }
+}
+
+// The offset just after the last byte that the number occupies.
+pub fn Scalar.end(self) -> Size { @offset + @footprint().bit_width().ceil_div(8) }
+
+// Describes the same number as part of a word that starts earlier.
+pub fn Scalar.within_word_at(self, offset: Size) -> Scalar {
+  require offset <= @offset, @end() <= offset + 8
+
+  moved = 8 * (@offset - offset)
+  Scalar { ..self, offset, shift: if @is_big_endian { @shift - moved } else { @shift + moved } }
+}
+
+// `base` is the offset of the array element that the number is in, or 0.
+pub inline fn Scalar.read_key(self, record: [u8], base: Size) -> u64 {
+  @key(words.load(record, base + @offset))
+}
+
+pub inline fn Scalar.key(self, word: u64) -> u64 {
+  in_order = if @is_big_endian { word.swap_bytes() } else { word }
+  bits = (in_order >> @shift) & @mask
+  match @kind {
+    :integer(sign) => bits ^ sign
+    :boolean => u64(bits != 0)
+    :float(infinity) => float_key(bits, @mask, infinity)
+  }
+}
+
+// Returns the key of an integer's or a boolean's value.
+pub fn Scalar.key_of(self, value: i128) -> u64 {
+  if @kind is :integer(sign) { u64(value + sign) } else { u64(value) }
+}
+
+// A float's magnitude grows with its bits, so keys count up and down from the middle of the range.
+// Both zeros land on the middle, and every NaN is given the top.
+inline fn float_key(bits: u64, mask: u64, infinity: u64) -> u64 {
+  largest = mask >> 1
+  magnitude = bits & largest
+  middle = largest + 1
+  if magnitude > infinity {
+    mask
+  } else if bits > largest {
+    middle - magnitude
+  } else {
+    middle + magnitude
+  }
+}
+
+pub table infinity_bits(size: Size) -> u64 {
+  2    => 0x7c00
+  4    => 0x7f80_0000
+  8    => 0x7ff0_0000_0000_0000
+  else => panic("a checked layout has no other floats")
+}

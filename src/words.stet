@@ -1,0 +1,64 @@
+// Reads a record eight bytes at a time. A word is little-endian, so its low byte comes first.
+
+// A stretch of consecutive bytes.
+pub data Span { offset: Size, size: Size }
+
+pub fn Span.end(self) -> Size { @offset + @size }
+
+// Returns the eight bytes from `at` on, with zeros for any that lie past the end. That lets a plan
+// use wide reads anywhere, even in a short record or in the last element of an array.
+pub inline fn load(record: [u8], at: Int) -> u64 {
+  require 0 <= at < record.size
+
+  excess = at + 8 - record.size
+  if excess <= 0 {
+    record.load_le64(at)
+  } else if record.size >= 8 {
+    record.load_le64(record.size - 8) >> (8 * excess)
+  } else {
+    record[at..].load_le64_padded()
+  }
+}
+
+// Returns a mask of the lowest `count` bits.
+pub inline fn low_bits(count: Int) -> u64 {
+  require 1 <= count <= 64
+
+  u64.max_value() >> (64 - count)
+}
+
+// Returns the first position from `start` up to `end` at which the records' bytes differ.
+pub inline fn first_difference(a: [u8], b: [u8], start: Int, end: Int) -> Int? {
+  require a.size == b.size, 0 <= start <= end <= a.size
+
+  var at = start
+  while at + 32 <= end {
+    var difference = u64(0)
+    for k in 0..4 {
+      difference |= a.load_le64(at + 8 * k) ^ b.load_le64(at + 8 * k)
+    }
+
+    if difference != 0 { break }
+    at += 32
+  }
+
+  while at < end {
+    difference = load(a, at) ^ load(b, at)
+    if difference != 0 {
+      found = at + difference.trailing_zeros() / 8
+      return if found < end { found } else { none }
+    }
+
+    at += 8
+  }
+
+  none
+}
+
+// Returns a mask of the bytes of a word up to and including its first zero byte, or none if it has
+// no zero byte.
+pub inline fn through_terminator(word: u64) -> u64? {
+  // The top bit of each zero byte is set. A borrow can set others, but only above the first.
+  zeros = (word -% 0x0101_0101_0101_0101) & ~word & 0x8080_8080_8080_8080
+  if zeros == 0 { none } else { zeros ^ (zeros - 1) }
+}
