@@ -12,3 +12,5 @@ pub type Union = layout.Union
 pub type Case = layout.Case
 pub type LayoutError = layout.LayoutError
 pub type Problem = layout.Problem
+
+pub type Order = less | equal | greater
