@@ -1,0 +1,60 @@
+// The two ways in which a plan's steps nest: a branch on a tag, and a loop over an array. Body is
+// whatever a stage of planning keeps for a list of fields.
+
+import ./scalar { Scalar }
+import ./words
+
+// The arms are sorted by key. None has the same body as `otherwise`, so a Branch with no arms has
+// no need to read its tag.
+pub type Branch<Body: Owned> {
+  pub readonly tag: Scalar,
+  pub readonly arms: List<Arm<Body>>,
+  pub readonly otherwise: Body,
+}
+
+pub data Arm<Body: Owned> { key: u64, body: Body }
+
+pub fn Branch.new<Body: Owned + Equal>(
+  tag: Scalar,
+  take arms: List<Arm<Body>>,
+  take otherwise: Body,
+) -> Branch<Body> {
+  arms.retain(arm => arm.body != otherwise)
+  arms.sort_by(arm => arm.key)
+  Branch { tag, arms, otherwise }
+}
+
+pub fn Branch.map<Body: Owned, New: Owned + Equal>(self, convert: fn(Body) -> New) -> Branch<New> {
+  arms = @arms.map(arm => Arm { key: arm.key, body: convert(arm.body) })
+  Branch<New>.new(@tag, arms, convert(@otherwise))
+}
+
+pub inline fn Branch.select(self, record: [u8], base: Size) -> read Body {
+  key = @tag.read_key(record, base)
+
+  // Most unions number their cases without gaps, and then the key gives the arm's position.
+  guess = Int.wrap(key -% (@arms.first()?.key else 0))
+  if @arms.get(guess) is some(arm) and arm.key == key { return arm.body }
+
+  at = @arms.partition_point(arm => arm.key < key)
+  if @arms.get(at) is some(arm) and arm.key == key { arm.body } else { @otherwise }
+}
+
+// The offsets in the body count from the start of an element.
+pub data Repeat<Body: Owned> { span: words.Span, stride: Stride, body: Body }
+
+pub type Stride = Size where it > 0
+
+pub fn Repeat.with_body<Body: Owned, New: Owned>(self, take body: New) -> Repeat<New> {
+  Repeat { span: @span, stride: @stride, body }
+}
+
+// Returns the offset of the first element, from the one at `start` on, whose bytes aren't the same
+// in both records. Elements with the same bytes are equal whatever they mean, so a comparison can
+// pass over them with wide reads.
+pub inline fn Repeat.next_unlike(self, a: [u8], b: [u8], base: Size, start: Size) -> Size? {
+  distance = (try words.first_difference(a, b, start, base + @span.end())) - start
+
+  // This spares a division for each element of an array whose padding differs throughout.
+  if distance < @stride { start } else { start + distance - distance % @stride }
+}

@@ -1,0 +1,23 @@
+const first_byte = Scalar(words.Span { offset: 0, size: 1 }, false, 0, 8, :integer(0))
+
+test "a branch finds the arm for each tag, however they're numbered" {
+  tags: List<u8> = each([], [0, 1, 2], [7, 5, 6], [255, 0, 2, 3, 40])
+  branch = Branch<Int>.new(first_byte, tags.map(tag => Arm { key: tag, body: Int(tag) }), -1)
+  for tag in 0..256 {
+    expect branch.select([u8(tag)], 0) == if tags.has(u8(tag)) { tag } else { -1 }
+  }
+}
+
+test "a branch drops the arms that have become the same as its fallback" {
+  branch = Branch<Int>.new(first_byte, [Arm { key: 1, body: 10 }, Arm { key: 2, body: 11 }], 20)
+  expect branch.map(body => body % 2).arms == [Arm { key: 2, body: 1 }]
+}
+
+test "a loop skips to the start of the next element that differs" {
+  repeat = Repeat { span: words.Span { offset: 1, size: 9 }, stride: 3, body: 0 }
+  a = [u8(0); 12]
+  b: [u8; 12] = [9, 9, 0, 0, 9, 0, 0, 0, 0, 9, 0, 9]
+  expect repeat.next_unlike(a, b, 1, 2) == 2
+  expect repeat.next_unlike(a, b, 1, 5) == 8
+  expect repeat.next_unlike(a, b, 1, 11) is none
+}
