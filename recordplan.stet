@@ -2,7 +2,10 @@
 
 pub module
 
+import ./src/equality
 import ./src/layout
+import ./src/order
+import ./src/pieces
 
 pub type Layout = layout.Layout
 pub type Field = layout.Field
@@ -12,5 +15,21 @@ pub type Union = layout.Union
 pub type Case = layout.Case
 pub type LayoutError = layout.LayoutError
 pub type Problem = layout.Problem
+pub type Order = order.Order
 
-pub type Order = less | equal | greater
+// Its methods take a record as a slice that starts with it. The slice may go on, as it does in the
+// middle of a buffer, but only its first `record_size` bytes are read.
+pub type Plan { pub readonly record_size: Size, checks: equality.Checks }
+
+pub fn Plan.new(record: Layout) -> Plan fails LayoutError {
+  record.check()
+  flat = pieces.flatten(record)
+  Plan { record_size: record.size, checks: equality.plan(flat) }
+}
+
+pub fn Plan.equal(self, a: [u8], b: [u8]) -> Bool {
+  require a.size >= @record_size, b.size >= @record_size
+  claim never allocates
+
+  @checks.agree(a[..@record_size], b[..@record_size], 0)
+}

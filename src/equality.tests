@@ -1,0 +1,42 @@
+import ./layout { Bits, Case, Field, Layout, Meaning, Union }
+
+fn checks_for(fields: [(Size, Meaning)]) -> Checks {
+  named = fields.map(((offset, meaning)) => Field("f", offset, meaning))
+  plan(pieces.flatten(Layout { size: 1 << 50, fields: named }))
+}
+
+test "integers share a word in any order, and its mask leaves out the padding" {
+  checks = checks_for([(4, :signed(4)), (0, :unsigned(1)), (2, :big_endian(:unsigned(1)))])
+  expect checks
+    == Checks { words: [MaskedWord { offset: 0, mask: 0xffff_ffff_00ff_00ff }], steps: [] }
+}
+
+test "adjacent fields and dense arrays become one range" {
+  low = Meaning.unsigned_bits(Bits { size: 1, low: 0, count: 3 })
+  high = Meaning.signed_bits(Bits { size: 1, low: 3, count: 5 })
+  checks = checks_for([(0, low), (0, high), (1, :bytes(7)), (8, :array(1 << 40, :signed(4)))])
+  expect checks == Checks { words: [], steps: [:range(Span { offset: 0, size: 8 + (4 << 40) })] }
+}
+
+test "what has several spellings is never compared raw, alone or in an array" {
+  meaning: Meaning = each(:float(8), :boolean(1), :text(8))
+  expect checks_for([(0, meaning)]) is Checks { words: [], steps: [:scalar(_) | :text(_)] }
+  expect checks_for([(0, :array(99, meaning))]) is Checks { words: [], steps: [:repeat(_)] }
+}
+
+test "an array with one unused bit in each element stays a loop" {
+  element = Meaning.unsigned_bits(Bits { size: 4, low: 0, count: 31 })
+  expect checks_for([(0, :array(99, element))]).steps is [:repeat(_)]
+}
+
+test "a union whose cases use the same bits needs no branch" {
+  union = Union {
+    size: 8,
+    tag: Field("tag", 0, :unsigned(1)),
+    cases: [Case { tag: 0, fields: [Field("n", 4, :signed(4))] }],
+    otherwise: [Field("id", 4, :bytes(4))],
+  }
+
+  expect checks_for([(0, :union(union))])
+    == Checks { words: [MaskedWord { offset: 0, mask: 0xffff_ffff_0000_00ff }], steps: [] }
+}

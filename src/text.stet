@@ -1,0 +1,27 @@
+// Reads text that ends at a zero byte, a word at a time. It lies between `start` and `end`.
+
+import ./order { Order }
+import ./words
+
+// Orders two texts by their bytes. A terminator is the least byte, so a prefix comes first.
+pub fn compare(a: [u8], b: [u8], start: Size, end: Size) -> Order {
+  for at in start..end by 8 {
+    x = load_before(a, at, end)
+    y = load_before(b, at, end)
+    ending = words.through_terminator(x)
+
+    // Swapping makes the first byte that differs the most significant.
+    if (x ^ y) & (ending else u64.max_value()) != 0 {
+      return order.of_keys(x.swap_bytes(), y.swap_bytes())
+    }
+
+    if ending is not none { break }
+  }
+
+  :equal
+}
+
+// What lies after the field reads as zeros, which ends a text that fills it.
+inline fn load_before(record: [u8], at: Size, end: Size) -> u64 {
+  words.load(record, at) & words.low_bits(8 * min(end - at, 8))
+}

@@ -1,0 +1,16 @@
+// Checks plans against the plain version, on random layouts.
+
+import random
+import ../recordplan { Plan }
+import ./plain
+import ./samples
+
+test "records are equal exactly when their fields are" (seed: u64) {
+  var rng = random.new(seed)
+  layout = samples.layout(edit rng)
+  plan = Plan(layout)
+  samples.each_pair(edit rng, layout, (a, b) => {
+    expected = plain.compare(layout, a, b) == :equal
+    expect plan.equal(a, b) == expected and plan.equal(b, a) == expected
+  })
+}
