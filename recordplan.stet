@@ -5,6 +5,7 @@ pub module
 import ./src/equality
 import ./src/layout
 import ./src/order
+import ./src/ordering
 import ./src/pieces
 
 pub type Layout = layout.Layout
@@ -19,12 +20,16 @@ pub type Order = order.Order
 
 // Its methods take a record as a slice that starts with it. The slice may go on, as it does in the
 // middle of a buffer, but only its first `record_size` bytes are read.
-pub type Plan { pub readonly record_size: Size, checks: equality.Checks }
+pub type Plan {
+  pub readonly record_size: Size,
+  checks: equality.Checks,
+  steps: List<ordering.Step>,
+}
 
 pub fn Plan.new(record: Layout) -> Plan fails LayoutError {
   record.check()
   flat = pieces.flatten(record)
-  Plan { record_size: record.size, checks: equality.plan(flat) }
+  Plan { record_size: record.size, checks: equality.plan(flat), steps: ordering.plan(flat) }
 }
 
 pub fn Plan.equal(self, a: [u8], b: [u8]) -> Bool {
@@ -32,4 +37,12 @@ pub fn Plan.equal(self, a: [u8], b: [u8]) -> Bool {
   claim never allocates
 
   @checks.agree(a[..@record_size], b[..@record_size], 0)
+}
+
+// Returns :less if `a` comes before `b`.
+pub fn Plan.compare(self, a: [u8], b: [u8]) -> Order {
+  require a.size >= @record_size, b.size >= @record_size
+  claim never allocates
+
+  ordering.compare(@steps, a[..@record_size], b[..@record_size], 0)
 }

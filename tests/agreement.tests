@@ -14,3 +14,13 @@ test "records are equal exactly when their fields are" (seed: u64) {
     expect plan.equal(a, b) == expected and plan.equal(b, a) == expected
   })
 }
+
+test "records are ordered as their fields are, in declared order" (seed: u64) {
+  var rng = random.new(seed)
+  layout = samples.layout(edit rng)
+  plan = Plan(layout)
+  samples.each_pair(edit rng, layout, (a, b) => {
+    expect plan.compare(a, b) == plain.compare(layout, a, b)
+    expect plan.compare(b, a) == plain.compare(layout, b, a)
+  })
+}
