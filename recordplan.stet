@@ -3,6 +3,7 @@
 pub module
 
 import ./src/equality
+import ./src/hashing
 import ./src/layout
 import ./src/order
 import ./src/ordering
@@ -45,4 +46,13 @@ pub fn Plan.compare(self, a: [u8], b: [u8]) -> Order {
   claim never allocates
 
   ordering.compare(@steps, a[..@record_size], b[..@record_size], 0)
+}
+
+// Equal records have the same hash, given the same seed. It's meant for tables in memory: it isn't
+// cryptographic, and may change in a later version.
+pub fn Plan.hash(self, record: [u8], seed: u64 = 0) -> u64 {
+  require record.size >= @record_size
+  claim never allocates
+
+  hashing.hash(@checks, record[..@record_size], seed)
 }

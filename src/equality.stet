@@ -7,7 +7,7 @@ import ./scalar { Scalar }
 import ./text
 import ./words { Span }
 
-// A shorter span is quicker as masked words.
+// A shorter span is quicker as masked words. Hashing needs a range to fill one of its blocks.
 const min_range_size = 32
 
 // Two records are equal if they agree on every word and every step.

@@ -21,6 +21,15 @@ pub fn compare(a: [u8], b: [u8], start: Size, end: Size) -> Order {
   :equal
 }
 
+// Visits a text's words, up to the one with its terminator. What follows that is cleared.
+pub inline fn each_word(record: [u8], start: Size, end: Size, visit: fn(u64)) {
+  for at in start..end by 8 {
+    word = load_before(record, at, end)
+    if words.through_terminator(word) is some(mask) { return visit(word & mask) }
+    visit(word)
+  }
+}
+
 // What lies after the field reads as zeros, which ends a text that fills it.
 inline fn load_before(record: [u8], at: Size, end: Size) -> u64 {
   words.load(record, at) & words.low_bits(8 * min(end - at, 8))

@@ -24,3 +24,14 @@ test "records are ordered as their fields are, in declared order" (seed: u64) {
     expect plan.compare(b, a) == plain.compare(layout, b, a)
   })
 }
+
+// Unequal records could collide, but among so few it would mean that the hash had missed a field.
+test "records hash alike exactly when their fields are equal" (seed: u64, hash_seed: u64) {
+  var rng = random.new(seed)
+  layout = samples.layout(edit rng)
+  plan = Plan(layout)
+  samples.each_pair(edit rng, layout, (a, b) => {
+    hash_alike = plan.hash(a, hash_seed) == plan.hash(b, hash_seed)
+    expect hash_alike == (plain.compare(layout, a, b) == :equal)
+  })
+}

@@ -1,0 +1,66 @@
+// A hash that was always 0 would keep the rule for equal records. These check that it's of use.
+
+import random
+import ../recordplan { Field, Layout, Meaning, Plan }
+
+fn plan_for(size: Size, meaning: Meaning) -> Plan {
+  Plan(Layout { size, fields: [Field("f", 0, meaning)] })
+}
+
+test "a counter spreads over a table's buckets, by the hash's low bits or its high ones" {
+  (size, at) = each((8, 0), (8, 6), (24, 11), (70, 0), (70, 37), (70, 68))
+  plan = plan_for(size, :bytes(size))
+  var record = List.filled(size, u8(0)), low = [0; 64], high = [0; 64]
+  for counter in 0..4096 {
+    record.store_le16(at, u16(counter))
+    hash = plan.hash(record)
+    low[Int(hash % 64)] += 1
+    high[Int(hash >> 58)] += 1
+  }
+
+  // A bucket expects 64, with a standard deviation of 8.
+  expect low.all(count => 28 <= count <= 100) and high.all(count => 28 <= count <= 100)
+}
+
+test "each bit of a record changes about half of the hash" {
+  size: Size = each(3, 16, 45)
+  plan = plan_for(size, :bytes(size))
+  var rng = random.new(1)
+  for bit in 0..8 * size {
+    var changed = 0
+    for _ in 0..16 {
+      var record = rng.bytes(size)
+      before = plan.hash(record)
+      record[bit / 8] ^= u8(1) << (bit % 8)
+      changed += (before ^ plan.hash(record)).count_ones()
+    }
+
+    // It expects 512, with a standard deviation of 16.
+    expect 432 <= changed <= 592
+  }
+}
+
+test "moving a bit anywhere in a range changes the hash" {
+  size: Size = each(32, 64, 100)
+  plan = plan_for(size, :bytes(size))
+  var hashes = Set<u64>()
+  for bit in 0..8 * size {
+    var record = List.filled(size, u8(0))
+    record[bit / 8] = u8(1) << (bit % 8)
+    hashes.add(plan.hash(record))
+  }
+
+  expect hashes.size == 8 * size
+}
+
+test "moving a word from one text to the next changes the hash" {
+  plan = plan_for(32, :array(2, :text(16)))
+  empty = List.filled(16, u8(0))
+  filled = concat(["12345678", empty[..8]])
+  expect plan.hash(filled + empty) != plan.hash(empty + filled)
+}
+
+test "a seed changes the hash, and isn't undone by the same change to the record" {
+  plan = plan_for(1, :unsigned(1))
+  expect plan.hash([0], 1) != plan.hash([0], 0) and plan.hash([0], 1) != plan.hash([1], 0)
+}
