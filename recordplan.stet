@@ -5,6 +5,7 @@ pub module
 import ./src/equality
 import ./src/hashing
 import ./src/layout
+import ./src/listing
 import ./src/order
 import ./src/ordering
 import ./src/pieces
@@ -56,3 +57,6 @@ pub fn Plan.hash(self, record: [u8], seed: u64 = 0) -> u64 {
 
   hashing.hash(@checks, record[..@record_size], seed)
 }
+
+// Lists the plan's steps, for a person to read.
+pub fn Plan.describe(self) -> Text { listing.of_plan(@checks, @steps) }

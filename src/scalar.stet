@@ -64,6 +64,11 @@ pub fn Scalar.key_of(self, value: i128) -> u64 {
   if @kind is :integer(sign) { u64(value + sign) } else { u64(value) }
 }
 
+// The reverse of key_of.
+pub fn Scalar.value_of(self, key: u64) -> i128 {
+  if @kind is :integer(sign) { i128(key) - sign } else { key }
+}
+
 // A float's magnitude grows with its bits, so keys count up and down from the middle of the range.
 // Both zeros land on the middle, and every NaN is given the top.
 inline fn float_key(bits: u64, mask: u64, infinity: u64) -> u64 {
