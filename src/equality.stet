@@ -36,7 +36,7 @@ fn steps_agree(steps: [Step], a: [u8], b: [u8], base: Size) -> Bool {
     agrees = match step {
       :range(span) =>
         a[base + span.offset..base + span.end()] == b[base + span.offset..base + span.end()]
-      :scalar(number) => number.read_key(a, base) == number.read_key(b, base)
+      :scalar(number) => numbers_agree(number, a, b, base)
       :text(span) => text.compare(a, b, base + span.offset, base + span.end()) == :equal
       :repeat(repeat) => elements_agree(repeat, a, b, base)
       :branch(branch) => branch.select(a, base).agree(a, b, base)
@@ -46,6 +46,14 @@ fn steps_agree(steps: [Step], a: [u8], b: [u8], base: Size) -> Bool {
   }
 
   true
+}
+
+inline fn numbers_agree(number: Scalar, a: [u8], b: [u8], base: Size) -> Bool {
+  x = words.load(a, base + number.offset)
+  y = words.load(b, base + number.offset)
+
+  // Most equal numbers are spelled alike, and then there's no need for their keys.
+  (x ^ y) & number.footprint() == 0 or number.key(x) == number.key(y)
 }
 
 fn elements_agree(repeat: Repeat<Checks>, a: [u8], b: [u8], base: Size) -> Bool {

@@ -23,7 +23,18 @@ pub type Step =
 // all equal. Otherwise the raw bits don't tell the order, and the numbers' keys decide.
 pub data Word { offset: Size, mask: u64, numbers: List<Scalar> }
 
-pub fn compare(steps: [Step], a: [u8], b: [u8], base: Size) -> Order {
+pub inline fn compare(steps: [Step], a: [u8], b: [u8], base: Size) -> Order {
+  // Words are the commonest steps, and those at the start are run here without a call.
+  for at, step in steps {
+    :word(word) = step else return compare_steps(steps[at..], a, b, base)
+    found = word.compare(a, b, base)
+    if found != :equal { return found }
+  }
+
+  :equal
+}
+
+fn compare_steps(steps: [Step], a: [u8], b: [u8], base: Size) -> Order {
   for step in steps {
     found = match step {
       :word(word) => word.compare(a, b, base)
