@@ -37,6 +37,7 @@ pub fn Plan.new(record: Layout) -> Plan fails LayoutError {
 pub fn Plan.equal(self, a: [u8], b: [u8]) -> Bool {
   require a.size >= @record_size, b.size >= @record_size
   claim never allocates
+  claim terminates
 
   @checks.agree(a[..@record_size], b[..@record_size], 0)
 }
@@ -45,6 +46,7 @@ pub fn Plan.equal(self, a: [u8], b: [u8]) -> Bool {
 pub fn Plan.compare(self, a: [u8], b: [u8]) -> Order {
   require a.size >= @record_size, b.size >= @record_size
   claim never allocates
+  claim terminates
 
   ordering.compare(@steps, a[..@record_size], b[..@record_size], 0)
 }
@@ -54,6 +56,7 @@ pub fn Plan.compare(self, a: [u8], b: [u8]) -> Order {
 pub fn Plan.hash(self, record: [u8], seed: u64 = 0) -> u64 {
   require record.size >= @record_size
   claim never allocates
+  claim terminates
 
   hashing.hash(@checks, record[..@record_size], seed)
 }

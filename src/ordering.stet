@@ -85,7 +85,9 @@ pub fn plan(pieces: [Piece]) -> List<Step> {
       :scalar(number) => add_number(edit steps, number)
       :bytes(span) => add_bytes(edit steps, span)
       :text(span) => steps.push(:text(span))
+      // allow(may-not-terminate): a body is part of `pieces`, and is nested as its layout is.
       :repeat(repeat) => steps.push(:repeat(repeat.with_body(plan(repeat.body))))
+      // allow(may-not-terminate): so is each arm.
       :branch(branch) => steps.push(:branch(branch.map(plan)))
     }
   }

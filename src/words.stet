@@ -9,6 +9,10 @@ pub fn Span.end(self) -> Size { @offset + @size }
 // use wide reads anywhere, even in a short record or in the last element of an array.
 pub inline fn load(record: [u8], at: Int) -> u64 {
   require 0 <= at < record.size
+  claim never panics
+  claim every k in 0..8 {
+    byte_of(result, k) == if at + k < record.size { record[at + k] } else { 0 }
+  }
 
   excess = at + 8 - record.size
   if excess <= 0 {
@@ -58,7 +62,20 @@ pub inline fn first_difference(a: [u8], b: [u8], start: Int, end: Int) -> Int? {
 // Returns a mask of the bytes of a word up to and including its first zero byte, or none if it has
 // no zero byte.
 pub inline fn through_terminator(word: u64) -> u64? {
+  claim (result is none) == every k in 0..8 { byte_of(word, k) != 0 }
+  claim if result is some(mask) {
+    every k in 0..8 {
+      byte_of(mask, k) == if every j in 0..k { byte_of(word, j) != 0 } { 0xff } else { 0 }
+    }
+  }
+
   // The top bit of each zero byte is set. A borrow can set others, but only above the first.
   zeros = (word -% 0x0101_0101_0101_0101) & ~word & 0x8080_8080_8080_8080
   if zeros == 0 { none } else { zeros ^ (zeros - 1) }
+}
+
+spec fn byte_of(word: u64, position: Int) -> u8 {
+  require 0 <= position < 8
+
+  u8.wrap(word >> (8 * position))
 }

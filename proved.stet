@@ -1,0 +1,76 @@
+// Laws about keys, which hold for every pair of values. Users can't import this file.
+
+import ./src/scalar { Scalar }
+import ./src/words { Span }
+
+fn float_field(size: Size) -> Scalar {
+  Scalar(Span { offset: 0, size }, false, 0, 8 * size, :float(scalar.infinity_bits(size)))
+}
+
+// Whether x comes before y: as IEEE 754 has it, but with the NaNs together at the end.
+spec fn is_before_64(x: F64, y: F64) -> Bool { x < y or (y.is_nan() and not x.is_nan()) }
+
+spec fn is_before_32(x: F32, y: F32) -> Bool { x < y or (y.is_nan() and not x.is_nan()) }
+
+pub proof fn doubles_keep_their_order(x: u64, y: u64) {
+  claim (float_field(8).key(x) < float_field(8).key(y))
+    == is_before_64(F64.from_bits(x), F64.from_bits(y))
+}
+
+pub proof fn singles_keep_their_order(x: u32, y: u32) {
+  claim (float_field(4).key(x) < float_field(4).key(y))
+    == is_before_32(F32.from_bits(x), F32.from_bits(y))
+}
+
+// A plan may pass over a number whose raw bits are the same in both records. For an integer the
+// reverse holds too, so equality may compare its raw bits in place of its value.
+pub proof fn raw_bits_stand_for_keys(number: Scalar, x: u64, y: u64) {
+  require (number.mask <<% number.shift) >> number.shift == number.mask
+  claim if (x ^ y) & number.footprint() == 0 { number.key(x) == number.key(y) }
+  claim if number.kind is :integer(_) and number.key(x) == number.key(y) {
+    (x ^ y) & number.footprint() == 0
+  }
+
+  if number.kind is :integer(sign) {
+    (first, second) = if number.is_big_endian { (x.swap_bytes(), y.swap_bytes()) } else { (x, y) }
+    flipping_loses_nothing(
+      (first >> number.shift) & number.mask,
+      (second >> number.shift) & number.mask,
+      sign,
+    )
+  }
+
+  if number.is_big_endian {
+    swapping_moves_the_mask(x, y, number.mask <<% number.shift)
+    shifting_moves_the_mask(x.swap_bytes(), y.swap_bytes(), number.mask, number.shift)
+  } else {
+    shifting_moves_the_mask(x, y, number.mask, number.shift)
+  }
+}
+
+proof fn shifting_moves_the_mask(x: u64, y: u64, mask: u64, shift: scalar.Shift) {
+  require (mask <<% shift) >> shift == mask
+  claim ((x ^ y) & (mask <<% shift) == 0) == ((x >> shift) & mask == (y >> shift) & mask) by {
+    cases shift
+  }
+}
+
+proof fn swapping_moves_the_mask(x: u64, y: u64, mask: u64) {
+  claim ((x ^ y) & mask.swap_bytes() == 0) == ((x.swap_bytes() ^ y.swap_bytes()) & mask == 0)
+
+  swapping_distributes(x, y)
+  swapping_distributes(x ^ y, mask.swap_bytes())
+  swapping_distributes(mask, (x ^ y) & mask.swap_bytes())
+  swapping_distributes((x ^ y) & mask.swap_bytes(), 0)
+}
+
+proof fn swapping_distributes(x: u64, y: u64) {
+  claim (x ^ y).swap_bytes() == x.swap_bytes() ^ y.swap_bytes() by bits
+  claim (x & y).swap_bytes() == x.swap_bytes() & y.swap_bytes() by bits
+  claim x.swap_bytes().swap_bytes() == x by bits
+  claim (x.swap_bytes() == 0) == (x == 0) by bits
+}
+
+proof fn flipping_loses_nothing(x: u64, y: u64, sign: u64) {
+  claim (x ^ sign == y ^ sign) == (x == y) by bits
+}
