@@ -50,9 +50,7 @@ pub proof fn raw_bits_stand_for_keys(number: Scalar, x: u64, y: u64) {
 
 proof fn shifting_moves_the_mask(x: u64, y: u64, mask: u64, shift: scalar.Shift) {
   require (mask <<% shift) >> shift == mask
-  claim ((x ^ y) & (mask <<% shift) == 0) == ((x >> shift) & mask == (y >> shift) & mask) by {
-    cases shift
-  }
+  claim ((x ^ y) & (mask <<% shift) == 0) == ((x >> shift) & mask == (y >> shift) & mask)
 }
 
 proof fn swapping_moves_the_mask(x: u64, y: u64, mask: u64) {
@@ -60,8 +58,6 @@ proof fn swapping_moves_the_mask(x: u64, y: u64, mask: u64) {
 
   swapping_distributes(x, y)
   swapping_distributes(x ^ y, mask.swap_bytes())
-  swapping_distributes(mask, (x ^ y) & mask.swap_bytes())
-  swapping_distributes((x ^ y) & mask.swap_bytes(), 0)
 }
 
 proof fn swapping_distributes(x: u64, y: u64) {
