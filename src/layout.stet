@@ -83,7 +83,7 @@ pub fn Meaning.size(self) -> Size? {
 }
 
 // Returns the lowest and highest values of a tag, or none if the meaning can't be a tag's.
-pub fn Meaning.tag_range(self) -> (i128, i128)? {
+fn Meaning.tag_range(self) -> (i128, i128)? {
   match self {
     :unsigned(size) => unsigned_range(8 * size)
     :signed(size) => signed_range(8 * size)
