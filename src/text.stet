@@ -5,6 +5,8 @@ import ./words
 
 // Orders two texts by their bytes. A terminator is the least byte, so a prefix comes first.
 pub fn compare(a: [u8], b: [u8], start: Size, end: Size) -> Order {
+  require end <= a.size, end <= b.size
+
   for at in start..end by 8 {
     x = load_before(a, at, end)
     y = load_before(b, at, end)
@@ -23,6 +25,8 @@ pub fn compare(a: [u8], b: [u8], start: Size, end: Size) -> Order {
 
 // Visits a text's words, up to the one with its terminator. What follows that is cleared.
 pub inline fn each_word(record: [u8], start: Size, end: Size, visit: fn(u64)) {
+  require end <= record.size
+
   for at in start..end by 8 {
     word = load_before(record, at, end)
     if words.through_terminator(word) is some(mask) { return visit(word & mask) }

@@ -4,6 +4,8 @@
 import ../recordplan { Bits, Field, Layout, Meaning, Order, Union }
 
 pub fn compare(layout: Layout, a: [u8], b: [u8]) -> Order {
+  require a.size >= layout.size, b.size >= layout.size
+
   compare_fields(layout.fields, false, a, b)
 }
 

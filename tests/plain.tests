@@ -1,7 +1,7 @@
 import ../recordplan { Case }
 
 fn order_as(meaning: Meaning, a: [u8], b: [u8]) -> Order {
-  compare(Layout { size: a.size, fields: [Field("f", 0, meaning)] }, a, b)
+  compare(Layout { size: size_of(meaning), fields: [Field("f", 0, meaning)] }, a, b)
 }
 
 test "integers, worked by hand" {
