@@ -40,3 +40,18 @@ test "a union whose cases use the same bits needs no branch" {
   expect checks_for([(0, :union(union))])
     == Checks { words: [MaskedWord { offset: 0, mask: 0xffff_ffff_0000_00ff }], steps: [] }
 }
+
+test "a branch that's dropped leaves all its checks, and its ranges merge with their neighbors" {
+  name = Field("name", 41, :text(7))
+  union = Union {
+    size: 48,
+    tag: Field("tag", 0, :unsigned(1)),
+    cases: [Case { tag: 0, fields: [Field("samples", 1, :array(20, :signed(2))), name] }],
+    otherwise: [Field("digest", 1, :bytes(40)), name],
+  }
+
+  expect checks_for([(0, :union(union))]) == Checks {
+    words: [],
+    steps: [:range(Span { offset: 0, size: 41 }), :text(Span { offset: 41, size: 7 })],
+  }
+}
