@@ -73,7 +73,7 @@ Proved:
 - `equal`, `compare` and `hash` never loop forever. The compiler also checks that they never allocate, in this package's own native build.
 - A wide read gives exactly the record's bytes, with zeros past its end, and can't panic if it starts inside the record.
 - The search of a word for a terminator finds exactly its first zero byte.
-- The keys by which little-endian floats of 4 and 8 bytes are compared have the floats' own order, with the zeros equal and the NaNs together at the end.
+- Numbers are compared by integer keys. For a little-endian float of 4 or 8 bytes at the start of a word, the keys have the floats' own order, with the zeros equal and the NaNs together at the end. The order of other numbers' keys is only tested.
 - Two numbers of one field that have the same raw bits under its mask have the same key. Two integers have the same key only then.
 
 Only tested:
