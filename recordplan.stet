@@ -2,6 +2,7 @@
 
 pub module
 
+import hint
 import ./src/equality
 import ./src/hashing
 import ./src/layout
@@ -9,6 +10,7 @@ import ./src/listing
 import ./src/order
 import ./src/ordering
 import ./src/pieces
+import ./src/route
 
 pub type Layout = layout.Layout
 pub type Field = layout.Field
@@ -24,6 +26,7 @@ pub type Order = order.Order
 // middle of a buffer, but only its first `record_size` bytes are read.
 pub type Plan {
   pub readonly record_size: Size,
+  route: route.Route,
   checks: equality.Checks,
   steps: List<ordering.Step>,
 }
@@ -31,24 +34,31 @@ pub type Plan {
 pub fn Plan.new(record: Layout) -> Plan fails LayoutError {
   record.check()
   flat = pieces.flatten(record)
-  Plan { record_size: record.size, checks: equality.plan(flat), steps: ordering.plan(flat) }
+  Plan {
+    record_size: record.size,
+    route: route.plan(flat, record.size),
+    checks: equality.plan(flat),
+    steps: ordering.plan(flat),
+  }
 }
 
-pub fn Plan.equal(self, a: [u8], b: [u8]) -> Bool {
+pub inline fn Plan.equal(self, a: [u8], b: [u8]) -> Bool {
   require a.size >= @record_size, b.size >= @record_size
   claim never allocates
   claim terminates
 
-  @checks.agree(a[..@record_size], b[..@record_size], 0)
+  lead = @route.compare(a, b)
+  if lead.is_undecided() { @equal_by_steps(a, b) } else { lead.is_tie() }
 }
 
 // Returns :less if `a` comes before `b`.
-pub fn Plan.compare(self, a: [u8], b: [u8]) -> Order {
+pub inline fn Plan.compare(self, a: [u8], b: [u8]) -> Order {
   require a.size >= @record_size, b.size >= @record_size
   claim never allocates
   claim terminates
 
-  ordering.compare(@steps, a[..@record_size], b[..@record_size], 0)
+  lead = @route.compare(a, b)
+  if lead.is_undecided() { @compare_by_steps(a, b) } else { lead.order() }
 }
 
 // Equal records have the same hash, given the same seed. It's meant for tables in memory: it isn't
@@ -63,3 +73,18 @@ pub fn Plan.hash(self, record: [u8], seed: u64 = 0) -> u64 {
 
 // Lists the plan's steps, for a person to read.
 pub fn Plan.describe(self) -> Text { listing.of_plan(@checks, @steps) }
+
+// The public methods are inlined into a caller's loops, and these are kept out of them.
+fn Plan.equal_by_steps(self, a: [u8], b: [u8]) -> Bool {
+  require a.size >= @record_size, b.size >= @record_size
+
+  hint.no_inline()
+  @checks.agree(a[..@record_size], b[..@record_size], 0)
+}
+
+fn Plan.compare_by_steps(self, a: [u8], b: [u8]) -> Order {
+  require a.size >= @record_size, b.size >= @record_size
+
+  hint.no_inline()
+  ordering.compare(@steps, a[..@record_size], b[..@record_size], 0)
+}

@@ -119,10 +119,8 @@ fn join_spans(pieces: [Piece]) -> List<Piece> {
 fn ordered_as_bytes(piece: Piece) -> Span? {
   if piece is :bytes(span) { return span }
   :scalar(number) = piece else return none
-  bit_count = number.mask.count_ones()
-  if number.kind != :integer(0) or number.shift % 8 != 0 or bit_count % 8 != 0 { return none }
-  size = bit_count / 8
-  if number.is_big_endian or size == 1 { Span { offset: number.end() - size, size } } else { none }
+  span = try number.whole_bytes()
+  if number.kind == :integer(0) and (number.is_big_endian or span.size == 1) { span } else { none }
 }
 
 fn add_bytes(edit steps: List<Step>, span: Span) {

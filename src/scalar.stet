@@ -36,6 +36,13 @@ pub fn Scalar.footprint(self) -> u64 {
 // The offset just after the last byte that the number occupies.
 pub fn Scalar.end(self) -> Size { @offset + @footprint().bit_width().ceil_div(8) }
 
+// Returns the bytes that the number occupies, or none if it takes only part of one.
+pub fn Scalar.whole_bytes(self) -> words.Span? {
+  bit_count = @mask.count_ones()
+  if @shift % 8 != 0 or bit_count % 8 != 0 { return none }
+  words.Span { offset: @end() - bit_count / 8, size: bit_count / 8 }
+}
+
 // Describes the same number as part of a word that starts earlier.
 pub fn Scalar.within_word_at(self, offset: Size) -> Scalar {
   require offset <= @offset, @end() <= offset + 8

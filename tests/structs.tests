@@ -1,0 +1,83 @@
+// Checks plans against the plain version, on layouts like a compiler's. Those are what vectors are
+// used for, and the samples' wholly random layouts seldom look like them.
+
+import random { Rng }
+import ../recordplan { Field, Layout, Meaning, Plan }
+import ./plain
+import ./samples
+
+fn expect_plain_answers(plan: Plan, layout: Layout, a: [u8], b: [u8]) {
+  order = plain.compare(layout, a, b)
+  expect plan.compare(a, b) == order and plan.compare(b, a) == plain.compare(layout, b, a)
+  expect plan.equal(a, b) == (order == :equal) and plan.equal(b, a) == (order == :equal)
+  expect (plan.hash(a) == plan.hash(b)) == (order == :equal)
+}
+
+fn expect_plain_answers_at_random(edit rng: Rng, layout: Layout) {
+  plan = Plan(layout)
+  samples.each_pair(edit rng, layout, (a, b) => expect_plain_answers(plan, layout, a, b))
+}
+
+fn simple_meaning(edit rng: Rng) -> Meaning {
+  match rng.below(9) {
+    0 => :unsigned(rng.between(1, 8))
+    1 => :signed(rng.between(1, 8))
+    2 => :big_endian(:unsigned(rng.between(1, 8)))
+    3 => :big_endian(:signed(rng.between(1, 8)))
+    4 => :boolean(1)
+    5 => :bytes(rng.between(1, 20))
+    6 => :text(rng.between(1, 36))
+    else => :float(2 << rng.below(3))
+  }
+}
+
+// Fills the bytes from `start` to `end` with fields and padding, in address order.
+fn simple_fields(edit rng: Rng, start: Size, end: Size) -> List<Field> {
+  var fields = List<Field>(), at = start
+  for _ in 0..12 {
+    meaning = simple_meaning(edit rng)
+    offset = at + if rng.chance(0.3) { rng.below(4) } else { 0 }
+    if offset + plain.size_of(meaning) > end { continue }
+    fields.push(Field("f", offset, meaning))
+    at = offset + plain.size_of(meaning)
+  }
+
+  fields
+}
+
+fn simple_struct(edit rng: Rng, size: Size) -> Layout {
+  var fields = simple_fields(edit rng, 0, size)
+  if rng.chance(0.2) { fields.rotate_left(rng.below(fields.size + 1)) }
+  Layout { size, fields }
+}
+
+test "a small struct" (seed: u64) {
+  var rng = random.new(seed)
+  layout = simple_struct(edit rng, rng.between(1, 64))
+  expect_plain_answers_at_random(edit rng, layout)
+}
+
+test "a float's edges, wherever it lies, with a field after it to break ties" {
+  (width, infinity) = each((2, u64(0x7c00)), (4, u64(0x7f80_0000)), (8, F64.infinity().bits()))
+  size: Size = each(13, 27, 53)
+  sign = u64(1) << (8 * width - 1)
+  edges = [u64(0), 1, sign >> 8, sign >> 1, infinity, infinity + 1].flat_map(bits => [
+    bits.le_bytes(),
+    (bits | sign).le_bytes(),
+  ])
+
+  for offset in 0..size - width {
+    fields = [Field("x", offset, :float(width)), Field("n", size - 1, :unsigned(1))]
+    layout = Layout { size, fields: copy fields[..] }
+    plan = Plan(layout)
+    var a = List.filled(size, u8(0x55)), b = List.filled(size, u8(0x55))
+    for i, x in edges {
+      for j, y in edges {
+        a[offset..offset + width].copy_from(x[..width])
+        b[offset..offset + width].copy_from(y[..width])
+        b[size - 1] = u8(0x54 + (i + j + offset) % 3)
+        expect_plain_answers(plan, layout, a, b)
+      }
+    }
+  }
+}
