@@ -7,6 +7,7 @@ import ./src/equality
 import ./src/hashing
 import ./src/layout
 import ./src/listing
+import ./src/mixing
 import ./src/order
 import ./src/ordering
 import ./src/pieces
@@ -63,12 +64,13 @@ pub inline fn Plan.compare(self, a: [u8], b: [u8]) -> Order {
 
 // Equal records have the same hash, given the same seed. It's meant for tables in memory: it isn't
 // cryptographic, and may change in a later version.
-pub fn Plan.hash(self, record: [u8], seed: u64 = 0) -> u64 {
+pub inline fn Plan.hash(self, record: [u8], seed: u64 = 0) -> u64 {
   require record.size >= @record_size
   claim never allocates
   claim terminates
 
-  hashing.hash(@checks, record[..@record_size], seed)
+  state = mixing.start(seed)
+  mixing.finish(@route.mix(state, record) else @mix_by_steps(state, record))
 }
 
 // Lists the plan's steps, for a person to read.
@@ -87,4 +89,11 @@ fn Plan.compare_by_steps(self, a: [u8], b: [u8]) -> Order {
 
   hint.no_inline()
   ordering.compare(@steps, a[..@record_size], b[..@record_size], 0)
+}
+
+fn Plan.mix_by_steps(self, state: u64, record: [u8]) -> u64 {
+  require record.size >= @record_size
+
+  hint.no_inline()
+  hashing.mix_checks(state, @checks, record[..@record_size], 0)
 }

@@ -2,28 +2,14 @@
 // equal records hash alike, and hashing has no plan of its own to disagree with equality's.
 
 import ./equality { Checks, Step }
+import ./mixing { mix, salt }
 import ./text
 import ./words
-
-// The first bits of the fractions of the golden ratio and of pi. Any odd, irregular ones would do.
-const multiplier: u64 = 0x9e37_79b9_7f4a_7c15
-const salt: u64 = 0x243f_6a88_85a3_08d3
 
 const lane_count = 4
 const block_size = 8 * lane_count
 
-pub inline fn hash(checks: Checks, record: [u8], seed: u64) -> u64 {
-  // One product leaves patterns in the last word's effect, so the result is mixed once more.
-  mix(mix_checks(mix(seed, salt), checks, record, 0), salt)
-}
-
-// Folding the product's halves together lets high bits affect low ones.
-inline fn mix(state: u64, word: u64) -> u64 {
-  sum = state ^ word
-  (sum *% multiplier) ^ sum.mul_high(multiplier)
-}
-
-inline fn mix_checks(start: u64, checks: Checks, record: [u8], base: Size) -> u64 {
+pub inline fn mix_checks(start: u64, checks: Checks, record: [u8], base: Size) -> u64 {
   var state = start
   for word in checks.words {
     state = mix(state, words.load(record, base + word.offset) & word.mask)

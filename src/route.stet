@@ -37,3 +37,16 @@ pub inline fn Route.compare(self, a: [u8], b: [u8]) -> Lead {
     :general => shape.undecided
   }
 }
+
+// Returns none if the general steps have to hash the record. They then hash all that equal it.
+pub inline fn Route.mix(self, state: u64, record: [u8]) -> u64? {
+  match self {
+    :plain16(window) => window.mix_plain(state, record)
+    :plain32(window) => window.mix_plain(state, record)
+    :plain64(window) => window.mix_plain(state, record)
+    :mixed16(window) => window.mix(state, record)
+    :mixed32(window) => window.mix(state, record)
+    :mixed64(window) => window.mix(state, record)
+    :general => none
+  }
+}

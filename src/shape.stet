@@ -1,9 +1,10 @@
-// Compares many fields at once, without a branch for each. Some bytes of a record are loaded into a
-// row of n lanes, which is a vector, and a shape says what each lane means. Bit k of a mask stands
-// for lane k.
+// Compares or hashes many fields at once, without a branch for each. Some bytes of a record are
+// loaded into a row of n lanes, which is a vector, and a shape says what each lane means. Bit k of
+// a mask stands for lane k.
 
 import hint
 import masks
+import ./mixing
 import ./order { Order }
 
 // A group is a run of lanes that's ordered as one little-endian number. The groups are in declared
@@ -102,6 +103,27 @@ pub inline fn Shape.compare(self, a: [u8; n], b: [u8; n]) -> Lead {
     a: group & if is_reversed { ahead.b } else { ahead.a },
     b: group & if is_reversed { ahead.a } else { ahead.b },
   }
+}
+
+// Hashes the one spelling that all equal rows share. Returns none if a float may be a NaN, which
+// is so of all those rows or none of them.
+pub inline fn Shape.mix(self, state: u64, row: [u8; n]) -> u64? {
+  if @float_tops & mask_of<n>(k => row[k] & 0x7f >= huge) != 0 { return none }
+
+  signs = @negative_zeros(mask_of<n>(k => row[k] == 0), mask_of<n>(k => row[k] == 0x80))
+  kept = @live_lanes(row) & ~signs
+  var spelling = [u8(0); n]
+  for k in 0..n {
+    spelling[k] = if (kept >> k) & 1 != 0 { min(row[k], @caps[k]) } else { 0 }
+  }
+
+  mixing.mix_row(state, spelling)
+}
+
+pub inline fn Shape.mix_plain(self, state: u64, row: [u8; n]) -> u64 {
+  var spelling = [u8(0); n]
+  for k in 0..n { spelling[k] = min(row[k], @caps[k]) }
+  mixing.mix_row(state, spelling)
 }
 
 inline fn Shape.lanes_ahead(self, a: [u8; n], b: [u8; n]) -> Lead {

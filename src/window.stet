@@ -103,3 +103,15 @@ pub simd fn Window.compare(self, a: [u8], b: [u8]) -> Lead {
 
   @shape.compare(@frame.load(a), @frame.load(b))
 }
+
+pub simd fn Window.mix_plain(self, state: u64, record: [u8]) -> u64 {
+  require record.size >= @frame.size
+
+  @shape.mix_plain(state, @frame.load(record))
+}
+
+pub simd fn Window.mix(self, state: u64, record: [u8]) -> u64? {
+  require record.size >= @frame.size
+
+  @shape.mix(state, @frame.load(record))
+}
