@@ -30,8 +30,10 @@ pub fn Branch.map<Body: Owned, New: Owned + Equal>(self, convert: fn(Body) -> Ne
 }
 
 pub inline fn Branch.select(self, record: [u8], base: Size) -> read Body {
-  key = @tag.read_key(record, base)
+  @body_for(@tag.read_key(record, base))
+}
 
+pub inline fn Branch.body_for(self, key: u64) -> read Body {
   // Most unions number their cases without gaps, and then the key gives the arm's position.
   guess = Int.wrap(key -% (@arms.first()?.key else 0))
   if @arms.get(guess) is some(arm) and arm.key == key { return arm.body }

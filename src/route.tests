@@ -1,25 +1,49 @@
-import ./layout { Bits, Field, Layout, Meaning }
+import ./layout { Bits, Case, Field, Layout, Meaning, Union }
 
 fn route_for(size: Size, fields: [(Size, Meaning)]) -> Route {
   named = fields.map(((offset, meaning)) => Field("f", offset, meaning))
   plan(pieces.flatten(Layout { size, fields: named }), size)
 }
 
-test "a record gets the narrowest row that holds it" {
-  fields: List<(Size, Meaning)> = [(0, :unsigned(2)), (3, :boolean(1)), (4, :signed(4))]
-  expect route_for(8, fields) is :plain16(_) and route_for(16, fields) is :plain16(_)
-  expect route_for(17, fields) is :plain32(_) and route_for(32, fields) is :plain32(_)
-  expect route_for(33, fields) is :plain64(_) and route_for(64, fields) is :plain64(_)
+// A union of 24 bytes whose cases are a text, and then floats.
+fn tagged_by(tag: Meaning, tags: [i128], tag_offset: Size = 0) -> Meaning {
+  offset = if tag_offset == 0 { 8 } else { 0 }
+  cases = List.filled_by(tags.size, i => Case {
+    tag: tags[i],
+    fields: [Field("f", offset, if i == 0 { :text(16) } else { :float(8) })],
+  })
+
+  :union(Union { size: 24, tag: Field("tag", tag_offset, tag), cases, otherwise: [] })
 }
 
-test "a float or a text needs the longer comparison" {
-  meaning: Meaning = each(:float(4), :text(9))
-  expect route_for(24, [(0, :signed(8)), (12, meaning)]) is :mixed32(_)
+test "fields get the narrowest row that holds them" {
+  for end in 12..=64 {
+    route = route_for(99, [(0, :float(2)), (3, :boolean(1)), (4, :text(4)), (end - 4, :signed(4))])
+    expect (route is :window16(_)) == (end <= 16) and (route is :window64(_)) == (end > 32)
+    expect route is not :general
+  }
 }
 
 test "a field may be declared before those that it follows" {
-  expect route_for(24, [(16, :unsigned(1)), (0, :bytes(16))]) is :plain32(_)
-  expect route_for(32, [(24, :unsigned(1)), (0, :bytes(24))]) is :plain64(_)
+  expect route_for(24, [(16, :unsigned(1)), (0, :bytes(16))]) is :window32(_)
+  expect route_for(32, [(24, :unsigned(1)), (0, :bytes(24))]) is :window64(_)
+}
+
+test "a union with small tags shares a row with its neighbors" {
+  tag: Meaning = each(:unsigned(1), :signed(4), :unsigned(8), :boolean(1))
+  union = tagged_by(tag, [1, 0], each(0, 16))
+  expect route_for(24, [(0, union)]) is :unions32(_)
+  expect route_for(40, [(0, :signed(8)), (8, tagged_by(tag, [1])), (32, :float(8))]) is :unions64(_)
+}
+
+test "a union whose tags can't index a small table is left to the general steps" {
+  union = each(
+    tagged_by(:signed(1), [-1, 0]),
+    tagged_by(:unsigned(4), [0, 1000]),
+    tagged_by(:big_endian(:unsigned(2)), [0, 1]),
+  )
+
+  expect route_for(24, [(0, union)]) is :general
 }
 
 test "what lanes can't hold is left to the general steps" {

@@ -2,7 +2,7 @@
 // used for, and the samples' wholly random layouts seldom look like them.
 
 import random { Rng }
-import ../recordplan { Field, Layout, Meaning, Plan }
+import ../recordplan { Case, Field, Layout, Meaning, Plan, Union }
 import ./plain
 import ./samples
 
@@ -49,6 +49,39 @@ fn simple_struct(edit rng: Rng, size: Size) -> Layout {
   var fields = simple_fields(edit rng, 0, size)
   if rng.chance(0.2) { fields.rotate_left(rng.below(fields.size + 1)) }
   Layout { size, fields }
+}
+
+// Its tag comes before or after its payload.
+fn simple_union(edit rng: Rng, size: Size) -> Meaning {
+  require size >= 8
+
+  width = 1 << rng.below(4)
+  tags: List<Meaning> = [:unsigned(width), :signed(width), :big_endian(:signed(1)), :boolean(1)]
+  (offset, start, end) = if rng.chance(0.7) {
+    (0, width, size)
+  } else {
+    (size - width, 0, size - width)
+  }
+
+  tag = Field("tag", offset, tags[rng.below(tags.size)])
+  var cases = List<Case>()
+  for value in 0..if tag.meaning is :boolean(_) { 2 } else { 4 } {
+    if rng.chance(0.8) {
+      cases.push(Case { tag: value, fields: simple_fields(edit rng, start, end) })
+    }
+  }
+
+  :union(Union { size, tag, cases, otherwise: simple_fields(edit rng, start, end) })
+}
+
+test "a small union, which may have fields around it" (seed: u64) {
+  var rng = random.new(seed)
+  start = rng.below(2) * rng.below(12)
+  end = start + rng.between(8, 40)
+  size = end + rng.below(2) * rng.below(12)
+  union = Field("union", start, simple_union(edit rng, end - start))
+  fields = simple_fields(edit rng, 0, start) + [union] + simple_fields(edit rng, end, size)
+  expect_plain_answers_at_random(edit rng, Layout { size, fields })
 }
 
 test "a small struct" (seed: u64) {
