@@ -20,6 +20,23 @@ pub type Piece =
 
 pub fn flatten(layout: Layout) -> List<Piece> { of_fields(layout.fields, 0, false) }
 
+// Returns the same pieces, for a value that lies `distance` bytes later.
+pub fn moved(run: [Piece], distance: Size) -> List<Piece> {
+  run.map(piece => match piece {
+    :scalar(number) => Piece.scalar(number.moved(distance))
+    :bytes(span) => :bytes(span.moved(distance))
+    :text(span) => :text(span.moved(distance))
+    :repeat(repeat) => :repeat(Repeat { ..repeat, span: repeat.span.moved(distance) })
+    :branch(branch) => :branch(
+      Branch<List<Piece>>.new(
+        branch.tag.moved(distance),
+        branch.arms.map(arm => Arm { key: arm.key, body: moved(arm.body, distance) }),
+        moved(branch.otherwise, distance),
+      )
+    )
+  })
+}
+
 fn of_fields(fields: [Field], base: Size, is_big_endian: Bool) -> List<Piece> {
   var pieces = List<Piece>()
   add_fields(edit pieces, fields, base, is_big_endian)

@@ -46,6 +46,13 @@ test "a union whose tags can't index a small table is left to the general steps"
   expect route_for(24, [(0, union)]) is :general
 }
 
+test "an array of any length is one loop" {
+  count: Size = each(9, 1 << 40)
+  expect route_for(4 * count, [(0, :array(count, :float(4)))]) is :sweep(_)
+  expect route_for(24 * count, [(0, :array(count, tagged_by(:unsigned(1), [0, 1])))])
+    is :unions32(_)
+}
+
 test "what lanes can't hold is left to the general steps" {
   meaning: Meaning =
     each(:unsigned_bits(Bits { size: 1, low: 1, count: 3 }), :boolean(4), :big_endian(:float(4)))

@@ -43,6 +43,10 @@ pub fn Scalar.whole_bytes(self) -> words.Span? {
   words.Span { offset: @end() - bit_count / 8, size: bit_count / 8 }
 }
 
+pub fn Scalar.moved(self, distance: Size) -> Scalar {
+  Scalar { ..self, offset: @offset + distance }
+}
+
 // Describes the same number as part of a word that starts earlier.
 pub fn Scalar.within_word_at(self, offset: Size) -> Scalar {
   require offset <= @offset, @end() <= offset + 8

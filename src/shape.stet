@@ -75,6 +75,11 @@ pub inline fn Lead.is_undecided(self) -> Bool { @a & @b != 0 }
 
 pub inline fn Lead.order(self) -> Order { order.of_keys(@a, @b) }
 
+// Returns true only for rows that are equal. Rows that spell a text or a float differently fail it.
+pub inline fn Shape.are_alike(self, a: [u8; n], b: [u8; n]) -> Bool {
+  mask_of<n>(k => min(a[k], @caps[k]) != min(b[k], @caps[k])) == 0
+}
+
 // Does less work than `compare`, but is only right for a plain shape.
 pub inline fn Shape.compare_plain(self, a: [u8; n], b: [u8; n]) -> Lead {
   ahead = @lanes_ahead(a, b)

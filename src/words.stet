@@ -5,6 +5,8 @@ pub data Span { offset: Size, size: Size }
 
 pub fn Span.end(self) -> Size { @offset + @size }
 
+pub fn Span.moved(self, distance: Size) -> Span { Span { ..self, offset: @offset + distance } }
+
 // Returns the eight bytes from `at` on, with zeros for any that lie past the end. That lets a plan
 // use wide reads anywhere, even in a short record or in the last element of an array.
 pub inline fn load(record: [u8], at: Int) -> u64 {

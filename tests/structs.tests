@@ -84,6 +84,20 @@ test "a small union, which may have fields around it" (seed: u64) {
   expect_plain_answers_at_random(edit rng, Layout { size, fields })
 }
 
+test "an array of numbers, structs or unions" (seed: u64) {
+  var rng = random.new(seed)
+  element: Meaning = match rng.below(3) {
+    0 => simple_meaning(edit rng)
+    1 => :record(simple_struct(edit rng, rng.between(1, 40)))
+    else => simple_union(edit rng, rng.between(8, 40))
+  }
+
+  array = Meaning.array(rng.between(1, 200 / plain.size_of(element)), element)
+  offset = rng.below(3)
+  size = offset + plain.size_of(array) + rng.below(3)
+  expect_plain_answers_at_random(edit rng, Layout { size, fields: [Field("f", offset, array)] })
+}
+
 test "a small struct" (seed: u64) {
   var rng = random.new(seed)
   layout = simple_struct(edit rng, rng.between(1, 64))
