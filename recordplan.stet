@@ -30,7 +30,7 @@ pub type Plan {
   route: route.Route,
   checks: equality.Checks,
   steps: List<ordering.Step>,
-}
+} where route.end() <= record_size
 
 pub fn Plan.new(record: Layout) -> Plan fails LayoutError {
   record.check()

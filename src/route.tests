@@ -32,8 +32,8 @@ test "a field may be declared before those that it follows" {
 test "a union with small tags shares a row with its neighbors" {
   tag: Meaning = each(:unsigned(1), :signed(4), :unsigned(8), :boolean(1))
   union = tagged_by(tag, [1, 0], each(0, 16))
-  expect route_for(24, [(0, union)]) is :unions32(_)
-  expect route_for(40, [(0, :signed(8)), (8, tagged_by(tag, [1])), (32, :float(8))]) is :unions64(_)
+  expect route_for(24, [(0, union)]) is :choice32(_)
+  expect route_for(40, [(0, :signed(8)), (8, tagged_by(tag, [1])), (32, :float(8))]) is :choice64(_)
 }
 
 test "a union whose tags can't index a small table is left to the general steps" {
@@ -50,7 +50,7 @@ test "an array of any length is one loop" {
   count: Size = each(9, 1 << 40)
   expect route_for(4 * count, [(0, :array(count, :float(4)))]) is :sweep(_)
   expect route_for(24 * count, [(0, :array(count, tagged_by(:unsigned(1), [0, 1])))])
-    is :unions32(_)
+    is :choices32(_)
 }
 
 test "what lanes can't hold is left to the general steps" {

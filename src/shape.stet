@@ -75,9 +75,18 @@ pub inline fn Lead.is_undecided(self) -> Bool { @a & @b != 0 }
 
 pub inline fn Lead.order(self) -> Order { order.of_keys(@a, @b) }
 
-// Returns true only for rows that are equal. Rows that spell a text or a float differently fail it.
-pub inline fn Shape.are_alike(self, a: [u8; n], b: [u8; n]) -> Bool {
-  mask_of<n>(k => min(a[k], @caps[k]) != min(b[k], @caps[k])) == 0
+// Whether the rows are the same in every byte that's used. Equal texts and floats may not be.
+pub inline fn Shape.have_same_bytes(self, a: [u8; n], b: [u8; n]) -> Bool {
+  @differences(a, b) == 0
+}
+
+// The same, but for what follows a terminator.
+pub inline fn Shape.have_same_live_bytes(self, a: [u8; n], b: [u8; n]) -> Bool {
+  @differences(a, b) & @live_lanes(a) == 0
+}
+
+inline fn Shape.differences(self, a: [u8; n], b: [u8; n]) -> u64 {
+  mask_of<n>(k => min(a[k], @caps[k]) != min(b[k], @caps[k]))
 }
 
 // Does less work than `compare`, but is only right for a plain shape.

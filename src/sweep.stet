@@ -13,9 +13,10 @@ pub type Sweep {
   frame: Frame<lanes>,
   step: Stride,
   last: Size,
+  pub readonly end: Size,
   is_plain: Bool,
   shape: Shape<lanes>,
-}
+} where last + frame.end == end
 
 pub fn Sweep.fit(array: Repeat<List<Piece>>, room: Size) -> Sweep? {
   count = max(min(lanes, array.span.size) / array.stride, 1)
@@ -27,16 +28,23 @@ pub fn Sweep.fit(array: Repeat<List<Piece>>, room: Size) -> Sweep? {
   step = count * array.stride
   last = array.span.size - step
   (fitted, shapes) = try frame.fit<lanes>([run], room - last)
-  Sweep { frame: fitted, step, last, is_plain: shapes[0].is_plain(), shape: shapes[0] }
+  Sweep {
+    frame: fitted,
+    step,
+    last,
+    end: last + fitted.end,
+    is_plain: shapes[0].is_plain(),
+    shape: shapes[0],
+  }
 }
 
 pub simd fn Sweep.compare(self, a: [u8], b: [u8]) -> Lead {
-  require a.size >= @last + @frame.end, b.size >= @last + @frame.end
+  require a.size >= @end, b.size >= @end
 
   var at: Size = 0
   while at < @last {
     (x, y) = (@frame.load(a[at..]), @frame.load(b[at..]))
-    if not @shape.are_alike(x, y) {
+    if not @shape.have_same_bytes(x, y) {
       lead = @shape.compare(x, y)
       if not lead.is_tie() { return lead }
     }
@@ -48,7 +56,7 @@ pub simd fn Sweep.compare(self, a: [u8], b: [u8]) -> Lead {
 }
 
 pub simd fn Sweep.mix(self, start: u64, record: [u8]) -> u64? {
-  require record.size >= @last + @frame.end
+  require record.size >= @end
 
   var state = start, at: Size = 0
   loop {

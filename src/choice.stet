@@ -1,27 +1,24 @@
 // Runs pieces that fit in one row and include a union. Its tag looks up the row's shape in a table,
 // so no branch depends on it.
 
-import ./control { Branch, Stride }
+import ./control { Branch }
 import ./frame { Frame }
 import ./pieces { Piece }
 import ./scalar { Shift }
 import ./shape { Lead, Shape }
 
 // The tag is `(word >> tag_shift) & tag_mask`, of the word at `tag_offset`. There's a shape for
-// each tag from 0 up, and the last one stands for all the rest. For an array of unions, the row
-// moves on by `step` at a time, until it has moved by `last`.
-pub type Unions<n> {
+// each tag from 0 up, and the last one stands for all the rest.
+pub type Choice<n> {
   pub readonly frame: Frame<n>,
   tag_offset: Size,
   tag_shift: Shift,
   tag_mask: u64,
   shapes: List<Shape<n>>,
-  step: Stride,
-  last: Size,
 } where tag_offset + 8 <= frame.end, shapes.size > 0
 
 // The run has to include the piece for its branch's tag.
-pub fn Unions.fit<n>(run: [Piece], room: Size, step: Stride, last: Size) -> Unions<n>? {
+pub fn Choice.fit<n>(run: [Piece], room: Size) -> Choice<n>? {
   at = try run.find_where(piece => piece is :branch(_))
   :branch(branch) = run[at] else return none
   tag = try branch.tag.whole_bytes()
@@ -32,10 +29,10 @@ pub fn Unions.fit<n>(run: [Piece], room: Size, step: Stride, last: Size) -> Unio
     run[..at] + branch.body_for(key) + run[at + 1..]
   })
 
-  (fitted, shapes) = try frame.fit<n>(runs, room - last)
+  (fitted, shapes) = try frame.fit<n>(runs, room)
   tag_offset = min(tag.offset, fitted.end - 8)
   tag_shift = 8 * (tag.offset - tag_offset)
-  Unions<n> { frame: fitted, tag_offset, tag_shift, tag_mask: branch.tag.mask, shapes, step, last }
+  Choice<n> { frame: fitted, tag_offset, tag_shift, tag_mask: branch.tag.mask, shapes }
 }
 
 // Returns none if the cases' tags are negative, or would need a table that's large or mostly empty.
@@ -47,37 +44,19 @@ fn table_size(branch: Branch<List<Piece>>) -> Size? {
 }
 
 // The tag has lanes before those of its case, so the second record's case is the same if it counts.
-pub simd fn Unions.compare(self, a: [u8], b: [u8]) -> Lead {
-  require a.size >= @last + @frame.end, b.size >= @last + @frame.end
-
-  var at: Size = 0
-  while at < @last {
-    lead = @compare_one(a[at..], b[at..])
-    if not lead.is_tie() { return lead }
-    at += @step
-  }
-
-  @compare_one(a[@last..], b[@last..])
-}
-
-inline fn Unions.compare_one(self, a: [u8], b: [u8]) -> Lead {
+pub simd fn Choice.compare(self, a: [u8], b: [u8]) -> Lead {
   require a.size >= @frame.end, b.size >= @frame.end
 
   @shape_for(a).compare(@frame.load(a), @frame.load(b))
 }
 
-pub simd fn Unions.mix(self, start: u64, record: [u8]) -> u64? {
-  require record.size >= @last + @frame.end
+pub simd fn Choice.mix(self, state: u64, record: [u8]) -> u64? {
+  require record.size >= @frame.end
 
-  var state = start
-  for at in 0..=@last by @step {
-    state = try @shape_for(record[at..]).mix(state, @frame.load(record[at..]))
-  }
-
-  state
+  @shape_for(record).mix(state, @frame.load(record))
 }
 
-inline fn Unions.shape_for(self, record: [u8]) -> read Shape<n> {
+pub inline fn Choice.shape_for(self, record: [u8]) -> read Shape<n> {
   require record.size >= @frame.end
 
   tag = (record.load_le64(@tag_offset) >> @tag_shift) & @tag_mask

@@ -1,0 +1,54 @@
+// Runs an array of unions, with one in each row.
+
+import hint
+import ./choice { Choice }
+import ./control { Repeat, Stride }
+import ./pieces { Piece }
+import ./shape { Lead }
+
+const cache_line = 64
+
+// The first element's row moves on by `step` at a time, until it has moved by `last`.
+pub type Choices<n> { first: Choice<n>, step: Stride, last: Size, pub readonly end: Size }
+  where last + first.frame.end == end
+
+pub fn Choices.fit<n>(array: Repeat<List<Piece>>, room: Size) -> Choices<n>? {
+  last = array.span.size - array.stride
+  first = try Choice<n>.fit(pieces.moved(array.body, array.span.offset), room - last)
+  Choices<n> { end: last + first.frame.end, first, step: array.stride, last }
+}
+
+pub simd fn Choices.compare(self, a: [u8], b: [u8]) -> Lead {
+  require a.size >= @end, b.size >= @end
+
+  // If the first element ties, the next ones' bytes should already be on their way.
+  reach = min(@end - 1, @first.frame.end + 2 * cache_line)
+  for ahead in [reach, reach >> 1] {
+    a.prefetch(ahead)
+    b.prefetch(ahead)
+  }
+
+  var at: Size = 0
+  loop {
+    shape = @first.shape_for(a[at..])
+    (x, y) = (@first.frame.load(a[at..]), @first.frame.load(b[at..]))
+    if at >= @last or not shape.have_same_live_bytes(x, y) {
+      lead = shape.compare(x, y)
+      if at >= @last or not lead.is_tie() { return lead }
+      hint.cold_path()  // They only differed in the signs of zeros.
+    }
+
+    at = min(at + @step, @last)
+  }
+}
+
+pub simd fn Choices.mix(self, start: u64, record: [u8]) -> u64? {
+  require record.size >= @end
+
+  var state = start
+  for at in 0..=@last by @step {
+    state = try @first.shape_for(record[at..]).mix(state, @first.frame.load(record[at..]))
+  }
+
+  state
+}
