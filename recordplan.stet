@@ -48,6 +48,7 @@ pub inline fn Plan.equal(self, a: [u8], b: [u8]) -> Bool {
   claim never allocates
   claim terminates
 
+  if @route is :key(key) { return key.equal(a, b) }
   lead = @route.compare(a, b)
   if lead.is_undecided() { @equal_by_steps(a, b) } else { lead.is_tie() }
 }

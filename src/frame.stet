@@ -73,7 +73,8 @@ fn Frame.shape_of(self, run: [Piece]) -> Shape<n>? {
   fitted
 }
 
-fn role_of(piece: Piece) -> (Role, Span)? {
+// Returns what lanes would hold for a piece, and its bytes, or none if they can't hold it.
+pub fn role_of(piece: Piece) -> (Role, Span)? {
   match piece {
     :scalar(number) => {
       span = try number.whole_bytes()

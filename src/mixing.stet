@@ -23,16 +23,22 @@ pub inline fn finish(state: u64) -> u64 { mix(state, salt) }
 
 pub inline fn mix(state: u64, word: u64) -> u64 { folded_product(state ^ word, multiplier) }
 
-// Each product takes two words, and none waits for another. The state goes into both factors, so
-// the one word that would make a factor zero depends on the seed and on all that came before.
+pub inline fn mix_pair(state: u64, first: u64, second: u64) -> u64 {
+  pair_product(state, first ^ row_salts[0], second ^ row_salts[1])
+}
+
+// None of a row's products waits for another.
 pub inline fn mix_row<n>(state: u64, row: [u8; n]) -> u64 {
   var words = [u64(0); n / 8], mixed = u64(0)
   for k in 0..n / 8 { words[k] = row.load_le64(8 * k) ^ row_salts[k] }
-  for k in 0..n / 16 {
-    mixed ^= folded_product(words[2 * k] +% state, words[2 * k + 1] ^ state)
-  }
-
+  for k in 0..n / 16 { mixed ^= pair_product(state, words[2 * k], words[2 * k + 1]) }
   mixed
+}
+
+// The state goes into both factors, so the one word that would make a factor zero depends on the
+// seed and on all that came before.
+inline fn pair_product(state: u64, first: u64, second: u64) -> u64 {
+  folded_product(first +% state, second ^ state)
 }
 
 // Folding the product's halves together lets high bits affect low ones.

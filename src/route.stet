@@ -3,6 +3,7 @@
 import ./choice { Choice }
 import ./choices { Choices }
 import ./control { Repeat }
+import ./key { Key }
 import ./pieces { Piece }
 import ./shape { Lead }
 import ./sweep { Sweep }
@@ -10,6 +11,7 @@ import ./window { Window }
 
 // The number in a case's name is the count of its lanes.
 pub type Route =
+  | key(Key)
   | window16(Window<16>)
   | window32(Window<32>)
   | window64(Window<64>)
@@ -27,6 +29,7 @@ pub fn plan(run: [Piece], room: Size) -> Route {
 }
 
 fn for_row(run: [Piece], room: Size) -> Route? {
+  if Key.fit(run, room) is some(fitted) { return :key(fitted) }
   if Window<16>.fit(run, room) is some(fitted) { return :window16(fitted) }
   if Window<32>.fit(run, room) is some(fitted) { return :window32(fitted) }
   if Window<64>.fit(run, room) is some(fitted) { return :window64(fitted) }
@@ -47,6 +50,7 @@ fn for_array(array: Repeat<List<Piece>>, room: Size) -> Route? {
 // The offset just after the last byte that the route reads.
 pub inline fn Route.end(self) -> Size {
   match self {
+    :key(_) => key.size
     :window16(part) => part.frame.end
     :window32(part) => part.frame.end
     :window64(part) => part.frame.end
@@ -65,6 +69,7 @@ pub inline fn Route.compare(self, a: [u8], b: [u8]) -> Lead {
   require a.size >= @end(), b.size >= @end()
 
   match self {
+    :key(part) => part.compare(a, b)
     :window16(part) => part.compare(a, b)
     :window32(part) => part.compare(a, b)
     :window64(part) => part.compare(a, b)
@@ -84,6 +89,7 @@ pub inline fn Route.mix(self, state: u64, record: [u8]) -> u64? {
   require record.size >= @end()
 
   match self {
+    :key(part) => part.mix(state, record)
     :window16(part) => part.mix(state, record)
     :window32(part) => part.mix(state, record)
     :window64(part) => part.mix(state, record)

@@ -16,6 +16,13 @@ fn tagged_by(tag: Meaning, tags: [i128], tag_offset: Size = 0) -> Meaning {
   :union(Union { size: 24, tag: Field("tag", tag_offset, tag), cases, otherwise: [] })
 }
 
+test "integers in the first two words are a key, in any order" {
+  expect route_for(16, [(8, :signed(8)), (4, :unsigned(2)), (0, :bytes(3))]) is :key(_)
+  expect route_for(15, [(0, :signed(8))]) is :window16(_)
+  expect route_for(24, [(9, :signed(8))]) is :window16(_)
+  expect route_for(16, [(0, :boolean(1))]) is :window16(_)
+}
+
 test "fields get the narrowest row that holds them" {
   for end in 12..=64 {
     route = route_for(99, [(0, :float(2)), (3, :boolean(1)), (4, :text(4)), (end - 4, :signed(4))])

@@ -98,6 +98,18 @@ test "an array of numbers, structs or unions" (seed: u64) {
   expect_plain_answers_at_random(edit rng, Layout { size, fields: [Field("f", offset, array)] })
 }
 
+test "integers and bytes in two words, in any order, which may overlap" (seed: u64) {
+  var rng = random.new(seed)
+  fields = List.filled_by(rng.between(1, 5), _ => {
+    size = rng.between(1, 8)
+    kinds: List<Meaning> = [:unsigned(size), :signed(size), :bytes(size)]
+    kind = kinds[rng.below(kinds.size)]
+    Field("f", rng.between(0, 16 - size), if rng.chance(0.3) { :big_endian(kind) } else { kind })
+  })
+
+  expect_plain_answers_at_random(edit rng, Layout { size: rng.between(16, 18), fields })
+}
+
 test "a small struct" (seed: u64) {
   var rng = random.new(seed)
   layout = simple_struct(edit rng, rng.between(1, 64))
