@@ -3,6 +3,7 @@
 pub module
 
 import hint
+import ./src/cutting
 import ./src/equality
 import ./src/hashing
 import ./src/layout
@@ -12,6 +13,7 @@ import ./src/order
 import ./src/ordering
 import ./src/pieces
 import ./src/route
+import ./src/stages { Stage }
 
 pub type Layout = layout.Layout
 pub type Field = layout.Field
@@ -27,7 +29,9 @@ pub type Order = order.Order
 // middle of a buffer, but only its first `record_size` bytes are read.
 pub type Plan {
   pub readonly record_size: Size,
+  // Most records have one route. Any other has stages, or else only its general steps.
   route: route.Route,
+  stages: List<Stage>,
   checks: equality.Checks,
   steps: List<ordering.Step>,
 } where route.end() <= record_size
@@ -35,9 +39,15 @@ pub type Plan {
 pub fn Plan.new(record: Layout) -> Plan fails LayoutError {
   record.check()
   flat = pieces.flatten(record)
+  cuts = cutting.cut(flat, record.size)
   Plan {
     record_size: record.size,
-    route: route.plan(flat, record.size),
+    route: if cuts is [only] { only.route } else { :general },
+    stages: if cuts.size > 1 {
+      cuts.map(cut => Stage(flat[cut.start..cut.end], cut.route))
+    } else {
+      []
+    },
     checks: equality.plan(flat),
     steps: ordering.plan(flat),
   }
@@ -48,9 +58,7 @@ pub inline fn Plan.equal(self, a: [u8], b: [u8]) -> Bool {
   claim never allocates
   claim terminates
 
-  if @route is :key(key) { return key.equal(a, b) }
-  lead = @route.compare(a, b)
-  if lead.is_undecided() { @equal_by_steps(a, b) } else { lead.is_tie() }
+  @route.equal(a, b) else @equal_by_steps(a, b)
 }
 
 // Returns :less if `a` comes before `b`.
@@ -82,19 +90,26 @@ fn Plan.equal_by_steps(self, a: [u8], b: [u8]) -> Bool {
   require a.size >= @record_size, b.size >= @record_size
 
   hint.no_inline()
-  @checks.agree(a[..@record_size], b[..@record_size], 0)
+  (x, y) = (a[..@record_size], b[..@record_size])
+  if @stages.is_empty() { @checks.agree(x, y, 0) } else { stages.all_agree(@stages, x, y) }
 }
 
 fn Plan.compare_by_steps(self, a: [u8], b: [u8]) -> Order {
   require a.size >= @record_size, b.size >= @record_size
 
   hint.no_inline()
-  ordering.compare(@steps, a[..@record_size], b[..@record_size], 0)
+  (x, y) = (a[..@record_size], b[..@record_size])
+  if @stages.is_empty() { ordering.compare(@steps, x, y, 0) } else { stages.compare(@stages, x, y) }
 }
 
 fn Plan.mix_by_steps(self, state: u64, record: [u8]) -> u64 {
   require record.size >= @record_size
 
   hint.no_inline()
-  hashing.mix_checks(state, @checks, record[..@record_size], 0)
+  bytes = record[..@record_size]
+  if @stages.is_empty() {
+    hashing.mix_checks(state, @checks, bytes, 0)
+  } else {
+    stages.mix(state, @stages, bytes)
+  }
 }

@@ -102,7 +102,7 @@ fn layout_of(shape: Shape) -> Layout {
       (32, :text(32)),
     ])
     :value => record_of(24, [(0, value_meaning())])
-    :tuple => record_of(96, [(0, :array(4, value_meaning()))])
+    :tuple => record_of(96, List.filled_by(4, i => (24 * i, value_meaning())))
     :floats => record_of(1024, [(0, :array(256, :float(4)))])
     :pairs =>
       record_of(512, [(0, :array(64, :record(record_of(8, [(0, :signed(2)), (4, :signed(4))]))))])

@@ -24,7 +24,14 @@ pub fn Choice.fit<n>(run: [Piece], room: Size) -> Choice<n>? {
   tag = try branch.tag.whole_bytes()
   if branch.tag.is_big_endian and tag.size > 1 { return none }
 
-  runs = List.filled_by(try table_size(branch), raw => {
+  count = try table_size(branch)
+  can_fit = frame.may_fit(run[..at])
+    and frame.may_fit(run[at + 1..])
+    and frame.may_fit(branch.otherwise)
+    and branch.arms.all(arm => frame.may_fit(arm.body))
+  if not can_fit { return none }
+
+  runs = List.filled_by(count, raw => {
     key = branch.tag.key_of(if branch.tag.kind is :boolean { min(raw, 1) } else { raw })
     run[..at] + branch.body_for(key) + run[at + 1..]
   })

@@ -1,8 +1,8 @@
-// Runs an array of unions, with one in each row.
+// Runs an array or a tuple of unions of one type, with one in each row.
 
 import hint
 import ./choice { Choice }
-import ./control { Repeat, Stride }
+import ./control { Stride }
 import ./pieces { Piece }
 import ./shape { Lead }
 
@@ -12,10 +12,10 @@ const cache_line = 64
 pub type Choices<n> { first: Choice<n>, step: Stride, last: Size, pub readonly end: Size }
   where last + first.frame.end == end
 
-pub fn Choices.fit<n>(array: Repeat<List<Piece>>, room: Size) -> Choices<n>? {
-  last = array.span.size - array.stride
-  first = try Choice<n>.fit(pieces.moved(array.body, array.span.offset), room - last)
-  Choices<n> { end: last + first.frame.end, first, step: array.stride, last }
+// The run has the first element's pieces.
+pub fn Choices.fit<n>(run: [Piece], room: Size, step: Stride, last: Size) -> Choices<n>? {
+  first = try Choice<n>.fit(run, room - last)
+  Choices<n> { end: last + first.frame.end, first, step, last }
 }
 
 pub simd fn Choices.compare(self, a: [u8], b: [u8]) -> Lead {

@@ -5,6 +5,8 @@ import ./scalar { Scalar }
 import ./shape { Role, Shape }
 import ./words { Span }
 
+pub const max_lanes = 64
+
 // The offsets that a row's two halves are loaded from. They may overlap, so no load has to go
 // outside the record, and they may be swapped, as for a tag that follows its payload.
 pub type Frame<n> { first: Size, second: Size, pub readonly end: Size }
@@ -17,6 +19,11 @@ pub inline fn Frame.load(self, record: [u8]) -> [u8; n] {
   for k in 0..n / 2 { row[k] = record[@first + k] }
   for k in 0..n / 2 { row[n / 2 + k] = record[@second + k] }
   row
+}
+
+// A quick test, which spares copying a long or nested run that can't fit.
+pub fn may_fit(run: [Piece]) -> Bool {
+  run.size <= max_lanes and run.all(piece => role_of(piece) is not none)
 }
 
 // Finds a frame in the first `room` bytes that holds any one of these runs of pieces, in its order.

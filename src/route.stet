@@ -2,7 +2,7 @@
 
 import ./choice { Choice }
 import ./choices { Choices }
-import ./control { Repeat }
+import ./control { Repeat, Stride }
 import ./key { Key }
 import ./pieces { Piece }
 import ./shape { Lead }
@@ -24,11 +24,8 @@ pub type Route =
   | sweep(Sweep)
   | general
 
-pub fn plan(run: [Piece], room: Size) -> Route {
-  (if run is [:repeat(array)] { for_array(array, room) } else { for_row(run, room) }) else :general
-}
-
-fn for_row(run: [Piece], room: Size) -> Route? {
+// Returns a route for pieces that fit in one row, which reads only the first `room` bytes.
+pub fn for_row(run: [Piece], room: Size) -> Route? {
   if Key.fit(run, room) is some(fitted) { return :key(fitted) }
   if Window<16>.fit(run, room) is some(fitted) { return :window16(fitted) }
   if Window<32>.fit(run, room) is some(fitted) { return :window32(fitted) }
@@ -39,11 +36,17 @@ fn for_row(run: [Piece], room: Size) -> Route? {
   none
 }
 
-fn for_array(array: Repeat<List<Piece>>, room: Size) -> Route? {
+pub fn for_array(array: Repeat<List<Piece>>, room: Size) -> Route? {
   if Sweep.fit(array, room) is some(fitted) { return :sweep(fitted) }
-  if Choices<16>.fit(array, room) is some(fitted) { return :choices16(fitted) }
-  if Choices<32>.fit(array, room) is some(fitted) { return :choices32(fitted) }
-  if Choices<64>.fit(array, room) is some(fitted) { return :choices64(fitted) }
+  first = pieces.moved(array.body, array.span.offset)
+  for_unions(first, room, array.stride, array.span.size - array.stride)
+}
+
+// The run has a union, and comes again every `step` bytes until it has moved by `last`.
+pub fn for_unions(run: [Piece], room: Size, step: Stride, last: Size) -> Route? {
+  if Choices<16>.fit(run, room, step, last) is some(fitted) { return :choices16(fitted) }
+  if Choices<32>.fit(run, room, step, last) is some(fitted) { return :choices32(fitted) }
+  if Choices<64>.fit(run, room, step, last) is some(fitted) { return :choices64(fitted) }
   none
 }
 
@@ -63,6 +66,15 @@ pub inline fn Route.end(self) -> Size {
     :sweep(part) => part.end
     :general => 0
   }
+}
+
+// Returns none if the general steps have to answer.
+pub inline fn Route.equal(self, a: [u8], b: [u8]) -> Bool? {
+  require a.size >= @end(), b.size >= @end()
+
+  if self is :key(part) { return part.equal(a, b) }
+  lead = @compare(a, b)
+  if lead.is_undecided() { none } else { lead.is_tie() }
 }
 
 pub inline fn Route.compare(self, a: [u8], b: [u8]) -> Lead {

@@ -5,7 +5,7 @@ import ./frame { Frame }
 import ./pieces { Piece }
 import ./shape { Lead, Shape }
 
-const lanes = 64
+const lanes = frame.max_lanes
 
 // The frame moves on by `step` at a time, until it has moved by `last`. The last row may overlap
 // the one before, whose elements have tied already.
@@ -19,6 +19,7 @@ pub type Sweep {
 } where last + frame.end == end
 
 pub fn Sweep.fit(array: Repeat<List<Piece>>, room: Size) -> Sweep? {
+  if not frame.may_fit(array.body) { return none }
   count = max(min(lanes, array.span.size) / array.stride, 1)
   var run = List<Piece>()
   for i in 0..count {

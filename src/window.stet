@@ -7,6 +7,7 @@ import ./shape { Lead, Shape }
 pub type Window<n> { pub readonly frame: Frame<n>, is_plain: Bool, shape: Shape<n> }
 
 pub fn Window.fit<n>(run: [Piece], room: Size) -> Window<n>? {
+  if not frame.may_fit(run) { return none }
   (fitted, shapes) = try frame.fit<n>([copy run], room)
   Window<n> { frame: fitted, is_plain: shapes[0].is_plain(), shape: shapes[0] }
 }

@@ -110,6 +110,26 @@ test "integers and bytes in two words, in any order, which may overlap" (seed: u
   expect_plain_answers_at_random(edit rng, Layout { size: rng.between(16, 18), fields })
 }
 
+test "a large struct, with tuples of unions and fields that lanes can't hold" (seed: u64) {
+  var rng = random.new(seed), fields = List<Field>(), size = 0
+  for _ in 0..rng.between(1, 4) {
+    meaning: Meaning = match rng.below(5) {
+      0 => :record(simple_struct(edit rng, rng.between(1, 90)))
+      1 => :array(rng.between(2, 12), simple_meaning(edit rng))
+      2 => :record(samples.layout(edit rng, 0))
+      else => simple_union(edit rng, rng.between(8, 24))
+    }
+
+    for _ in 0..if meaning is :union(_) { rng.between(1, 4) } else { 1 } {
+      fields.push(Field("f", size, meaning))
+      size += plain.size_of(meaning) + Int(rng.chance(0.2))
+    }
+  }
+
+  if rng.chance(0.2) { rng.shuffle(edit fields) }
+  expect_plain_answers_at_random(edit rng, Layout { size, fields })
+}
+
 test "a small struct" (seed: u64) {
   var rng = random.new(seed)
   layout = simple_struct(edit rng, rng.between(1, 64))

@@ -1,8 +1,14 @@
 import ./layout { Bits, Case, Field, Layout, Meaning, Union }
 
-fn route_for(size: Size, fields: [(Size, Meaning)]) -> Route {
+fn routes_for(size: Size, fields: [(Size, Meaning)]) -> List<Route> {
   named = fields.map(((offset, meaning)) => Field("f", offset, meaning))
-  plan(pieces.flatten(Layout { size, fields: named }), size)
+  cut(pieces.flatten(Layout { size, fields: named }), size).map(part => part.route)
+}
+
+fn route_for(size: Size, fields: [(Size, Meaning)]) -> Route {
+  routes = routes_for(size, fields)
+  expect routes.size == 1
+  routes[0]
 }
 
 // A union of 24 bytes whose cases are a text, and then floats.
@@ -66,4 +72,25 @@ test "what lanes can't hold is left to the general steps" {
 
   expect route_for(16, [(0, :unsigned(8)), (8, meaning)]) is :general
   expect route_for(7, [(0, :unsigned(4))]) is :general
+}
+
+test "a tuple of unions of one type is run as an array, as far as it's evenly spaced" {
+  value = tagged_by(:unsigned(1), [0, 1])
+  expect route_for(96, [(0, value), (24, value), (48, value), (72, value)]) is :choices32(_)
+  expect routes_for(80, [(0, value), (24, value), (56, value)]) is [:choices32(_), :choice32(_)]
+  expect routes_for(48, [(24, value), (0, value)]) is [:choice32(_), :choice32(_)]
+}
+
+test "a large record is cut into rows, arrays and what's left" {
+  routes = routes_for(400, [
+    (0, :unsigned(8)),
+    (8, :text(40)),
+    (48, :bytes(24)),
+    (72, :array(50, :float(4))),
+    (272, :unsigned(4)),
+    (276, :boolean(4)),
+    (280, :text(120)),
+  ])
+
+  expect routes is [:window64(_), :window32(_), :sweep(_), :general]
 }
