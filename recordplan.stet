@@ -58,7 +58,9 @@ pub inline fn Plan.equal(self, a: [u8], b: [u8]) -> Bool {
   claim never allocates
   claim terminates
 
-  @route.equal(a, b) else @equal_by_steps(a, b)
+  if @route is not :general and @route.equal(a, b) is some(answer) { return answer }
+  (x, y) = (a[..@record_size], b[..@record_size])
+  if @stages.is_empty() { @checks.agree(x, y, 0) } else { stages.all_agree(@stages, x, y) }
 }
 
 // Returns :less if `a` comes before `b`.
@@ -68,7 +70,12 @@ pub inline fn Plan.compare(self, a: [u8], b: [u8]) -> Order {
   claim terminates
 
   lead = @route.compare(a, b)
-  if lead.is_undecided() { @compare_by_steps(a, b) } else { lead.order() }
+  if not lead.is_undecided() { return lead.order() }
+  if @stages.is_empty() {
+    @compare_by_steps(a, b)
+  } else {
+    stages.compare(@stages, a[..@record_size], b[..@record_size])
+  }
 }
 
 // Equal records have the same hash, given the same seed. It's meant for tables in memory: it isn't
@@ -79,37 +86,28 @@ pub inline fn Plan.hash(self, record: [u8], seed: u64 = 0) -> u64 {
   claim terminates
 
   state = mixing.start(seed)
-  mixing.finish(@route.mix(state, record) else @mix_by_steps(state, record))
+  if @route is not :general and @route.mix(state, record) is some(mixed) {
+    return mixing.finish(mixed)
+  }
+
+  bytes = record[..@record_size]
+  mixing.finish(
+    if @stages.is_empty() {
+      hashing.mix_checks(state, @checks, bytes, 0)
+    } else {
+      stages.mix(state, @stages, bytes)
+    }
+  )
 }
 
 // Lists the plan's steps, for a person to read.
 pub fn Plan.describe(self) -> Text { listing.of_plan(@checks, @steps) }
 
-// The public methods are inlined into a caller's loops, and these are kept out of them.
-fn Plan.equal_by_steps(self, a: [u8], b: [u8]) -> Bool {
-  require a.size >= @record_size, b.size >= @record_size
-
-  hint.no_inline()
-  (x, y) = (a[..@record_size], b[..@record_size])
-  if @stages.is_empty() { @checks.agree(x, y, 0) } else { stages.all_agree(@stages, x, y) }
-}
-
+// A sort inlines `compare` many times, so this is kept out of it.
 fn Plan.compare_by_steps(self, a: [u8], b: [u8]) -> Order {
   require a.size >= @record_size, b.size >= @record_size
 
   hint.no_inline()
   (x, y) = (a[..@record_size], b[..@record_size])
-  if @stages.is_empty() { ordering.compare(@steps, x, y, 0) } else { stages.compare(@stages, x, y) }
-}
-
-fn Plan.mix_by_steps(self, state: u64, record: [u8]) -> u64 {
-  require record.size >= @record_size
-
-  hint.no_inline()
-  bytes = record[..@record_size]
-  if @stages.is_empty() {
-    hashing.mix_checks(state, @checks, bytes, 0)
-  } else {
-    stages.mix(state, @stages, bytes)
-  }
+  ordering.compare(@steps, x, y, 0)
 }

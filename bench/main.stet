@@ -23,18 +23,21 @@ fn main() {
     :signed(8),
   ]))
 
-  report("id, floats and text", aligned([:unsigned(8), :float(8), :float(4), :text(24)]))
-  report("tagged value", aligned([:unsigned(4), :union(tagged_value())]))
+  row = aligned([:unsigned(8), :float(8), :float(4), :text(24)])
+  report("id, floats and text", row, byte_mask: 0xbf)
+  report("tagged value", aligned([:unsigned(4), :union(tagged_value(:unsigned(1)))]), byte_mask: 3)
+  two_bits = Meaning.unsigned_bits(recordplan.Bits { size: 1, low: 0, count: 2 })
+  report("the same, in bits", aligned([:unsigned(4), :union(tagged_value(two_bits))]))
   report("1,000 integers", aligned([:array(1000, :signed(4))]))
-  report("1,000 floats", aligned([:array(1000, :float(4))]))
+  report("1,000 floats", aligned([:array(1000, :float(4))]), byte_mask: 0xbf)
+  report("the same, with NaNs", aligned([:array(1000, :float(4))]))
   report("1,000 padded pairs", aligned([:array(1000, :record(aligned([:signed(1), :signed(4)])))]))
 }
 
-fn tagged_value() -> Union {
+fn tagged_value(tag_meaning: Meaning) -> Union {
   payloads: List<Meaning> = [:signed(8), :float(8), :boolean(1)]
   cases = List.filled_by(3, tag => Case { tag, fields: [Field("payload", 8, payloads[tag])] })
-  tag = Field("tag", 0, :unsigned_bits(recordplan.Bits { size: 1, low: 0, count: 2 }))
-  Union { size: 16, tag, cases, otherwise: [] }
+  Union { size: 16, tag: Field("tag", 0, tag_meaning), cases, otherwise: [] }
 }
 
 // Lays fields out much as C would.
@@ -50,10 +53,11 @@ fn aligned(meanings: [Meaning]) -> Layout {
   Layout { size: end, fields }
 }
 
-fn report(name: Str, layout: Layout) {
+// The records' bytes are random, under the mask. One of 0xbf leaves out the NaNs.
+fn report(name: Str, layout: Layout, byte_mask: u8 = 0xff) {
   plan = Plan(layout)
   var rng = random.new(1)
-  a = rng.bytes(buffer_size / layout.size * layout.size)
+  a = rng.bytes(buffer_size / layout.size * layout.size).map(byte => byte & byte_mask)
   b = disguised(plan, a)
   times = [
     time_each(plan, a, at => u64(plan.equal(a[at..], b[at..]))),
