@@ -51,6 +51,12 @@ fn table_size(branch: Branch<List<Piece>>) -> Size? {
 }
 
 // The tag has lanes before those of its case, so the second record's case is the same if it counts.
+pub simd fn Choice.equal(self, a: [u8], b: [u8]) -> Bool? {
+  require a.size >= @frame.end, b.size >= @frame.end
+
+  @shape_for(a).equal(@frame.load(a), @frame.load(b))
+}
+
 pub simd fn Choice.compare(self, a: [u8], b: [u8]) -> Lead {
   require a.size >= @frame.end, b.size >= @frame.end
 

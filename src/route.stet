@@ -72,9 +72,20 @@ pub inline fn Route.end(self) -> Size {
 pub inline fn Route.equal(self, a: [u8], b: [u8]) -> Bool? {
   require a.size >= @end(), b.size >= @end()
 
-  if self is :key(part) { return part.equal(a, b) }
-  lead = @compare(a, b)
-  if lead.is_undecided() { none } else { lead.is_tie() }
+  match self {
+    :key(part) => part.equal(a, b)
+    :window16(part) => part.equal(a, b)
+    :window32(part) => part.equal(a, b)
+    :window64(part) => part.equal(a, b)
+    :choice16(part) => part.equal(a, b)
+    :choice32(part) => part.equal(a, b)
+    :choice64(part) => part.equal(a, b)
+    :choices16(part) => part.compare(a, b).equality()
+    :choices32(part) => part.compare(a, b).equality()
+    :choices64(part) => part.compare(a, b).equality()
+    :sweep(part) => part.compare(a, b).equality()
+    :general => none
+  }
 }
 
 pub inline fn Route.compare(self, a: [u8], b: [u8]) -> Lead {

@@ -73,6 +73,10 @@ pub inline fn Lead.is_tie(self) -> Bool { @a | @b == 0 }
 
 pub inline fn Lead.is_undecided(self) -> Bool { @a & @b != 0 }
 
+pub inline fn Lead.equality(self) -> Bool? {
+  if @is_undecided() { none } else { @is_tie() }
+}
+
 pub inline fn Lead.order(self) -> Order { order.of_keys(@a, @b) }
 
 // Whether the rows are the same in every byte that's used. Equal texts and floats may not be.
@@ -87,6 +91,16 @@ pub inline fn Shape.have_same_live_bytes(self, a: [u8; n], b: [u8; n]) -> Bool {
 
 inline fn Shape.differences(self, a: [u8; n], b: [u8; n]) -> u64 {
   mask_of<n>(k => min(a[k], @caps[k]) != min(b[k], @caps[k]))
+}
+
+// Returns none if a float may be a NaN.
+pub inline fn Shape.equal(self, a: [u8; n], b: [u8; n]) -> Bool? {
+  differences = @differences(a, b) & @live_lanes(a)
+  only_floats_differ = (differences != 0) & (differences & ~(@float_tops | @float_rests) == 0)
+  if not only_floats_differ { return differences == 0 }
+
+  hint.cold_path()
+  @compare(a, b).equality()
 }
 
 // Does less work than `compare`, but is only right for a plain shape.

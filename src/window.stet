@@ -12,6 +12,13 @@ pub fn Window.fit<n>(run: [Piece], room: Size) -> Window<n>? {
   Window<n> { frame: fitted, is_plain: shapes[0].is_plain(), shape: shapes[0] }
 }
 
+pub simd fn Window.equal(self, a: [u8], b: [u8]) -> Bool? {
+  require a.size >= @frame.end, b.size >= @frame.end
+
+  (x, y) = (@frame.load(a), @frame.load(b))
+  if @is_plain { @shape.have_same_bytes(x, y) } else { @shape.equal(x, y) }
+}
+
 pub simd fn Window.compare(self, a: [u8], b: [u8]) -> Lead {
   require a.size >= @frame.end, b.size >= @frame.end
 
