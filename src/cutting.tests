@@ -24,6 +24,7 @@ fn tagged_by(tag: Meaning, tags: [i128], tag_offset: Size = 0) -> Meaning {
 
 test "integers in the first two words are a key, in any order" {
   expect route_for(16, [(8, :signed(8)), (4, :unsigned(2)), (0, :bytes(3))]) is :key(_)
+  expect route_for(7, [(4, :unsigned(2)), (0, :signed(4))]) is :short_key(_)
   expect route_for(15, [(0, :signed(8))]) is :window16(_)
   expect route_for(24, [(9, :signed(8))]) is :window16(_)
   expect route_for(16, [(0, :boolean(1))]) is :window16(_)
@@ -71,7 +72,7 @@ test "what lanes can't hold is left to the general steps" {
     each(:unsigned_bits(Bits { size: 1, low: 1, count: 3 }), :boolean(4), :big_endian(:float(4)))
 
   expect route_for(16, [(0, :unsigned(8)), (8, meaning)]) is :general
-  expect route_for(7, [(0, :unsigned(4))]) is :general
+  expect route_for(7, [(0, :float(4))]) is :general
 }
 
 test "a tuple of unions of one type is run as an array, as far as it's evenly spaced" {

@@ -66,8 +66,10 @@ pub inline fn Key.equal(self, a: [u8], b: [u8]) -> Bool {
 pub simd fn Key.compare(self, a: [u8], b: [u8]) -> Lead {
   require a.size >= size, b.size >= size
 
-  (x, y) = (@shuffled(a), @shuffled(b))
-  Lead { a: masks.bitmask_x16(k => x[k] > y[k]), b: masks.bitmask_x16(k => y[k] > x[k]) }
+  var x = [u8(0); size], y = [u8(0); size]
+  for k in 0..size { x[k] = a[k] }
+  for k in 0..size { y[k] = b[k] }
+  @compare_rows(x, y)
 }
 
 pub inline fn Key.mix(self, state: u64, record: [u8]) -> u64 {
@@ -76,11 +78,43 @@ pub inline fn Key.mix(self, state: u64, record: [u8]) -> u64 {
   mixing.mix_pair(state, record.load_le64(0) & @low_mask, record.load_le64(8) & @high_mask)
 }
 
-inline fn Key.shuffled(self, record: [u8]) -> [i8; size] {
-  require record.size >= size
+inline fn Key.compare_rows(self, a: [u8; size], b: [u8; size]) -> Lead {
+  var x = [i8(0); size], y = [i8(0); size]
+  for k in 0..size { x[k] = i8.wrap(a[Int(@sources[k])] ^ @flips[k]) }
+  for k in 0..size { y[k] = i8.wrap(b[Int(@sources[k])] ^ @flips[k]) }
+  Lead { a: masks.bitmask_x16(k => x[k] > y[k]), b: masks.bitmask_x16(k => y[k] > x[k]) }
+}
 
-  var row = [u8(0); size], lanes = [i8(0); size]
-  for k in 0..size { row[k] = record[k] }
-  for k in 0..size { lanes[k] = i8.wrap(row[Int(@sources[k])] ^ @flips[k]) }
-  lanes
+// The key of a record that's no longer than a word, and is read as one.
+pub type ShortKey { pub readonly end: Size, key: Key }
+
+pub fn ShortKey.fit(run: [Piece], room: Size) -> ShortKey? {
+  if room > 8 { none } else { ShortKey { end: room, key: try Key.fit(run, size) } }
+}
+
+pub inline fn ShortKey.equal(self, a: [u8], b: [u8]) -> Bool {
+  require a.size >= @end, b.size >= @end
+
+  (@word_of(a) ^ @word_of(b)) & @key.low_mask == 0
+}
+
+pub simd fn ShortKey.compare(self, a: [u8], b: [u8]) -> Lead {
+  require a.size >= @end, b.size >= @end
+
+  var x = [u8(0); size], y = [u8(0); size]
+  x.store_le64(0, @word_of(a))
+  y.store_le64(0, @word_of(b))
+  @key.compare_rows(x, y)
+}
+
+pub inline fn ShortKey.mix(self, state: u64, record: [u8]) -> u64 {
+  require record.size >= @end
+
+  mixing.mix(state, @word_of(record) & @key.low_mask)
+}
+
+inline fn ShortKey.word_of(self, record: [u8]) -> u64 {
+  require record.size >= @end
+
+  record[..@end].load_le64_padded()
 }

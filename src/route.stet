@@ -3,7 +3,7 @@
 import ./choice { Choice }
 import ./choices { Choices }
 import ./control { Repeat, Stride }
-import ./key { Key }
+import ./key { Key, ShortKey }
 import ./pieces { Piece }
 import ./shape { Lead }
 import ./sweep { Sweep }
@@ -11,6 +11,7 @@ import ./window { Window }
 
 // The number in a case's name is the count of its lanes.
 pub type Route =
+  | short_key(ShortKey)
   | key(Key)
   | window16(Window<16>)
   | window32(Window<32>)
@@ -26,6 +27,7 @@ pub type Route =
 
 // Returns a route for pieces that fit in one row, which reads only the first `room` bytes.
 pub fn for_row(run: [Piece], room: Size) -> Route? {
+  if ShortKey.fit(run, room) is some(fitted) { return :short_key(fitted) }
   if Key.fit(run, room) is some(fitted) { return :key(fitted) }
   if Window<16>.fit(run, room) is some(fitted) { return :window16(fitted) }
   if Window<32>.fit(run, room) is some(fitted) { return :window32(fitted) }
@@ -53,6 +55,7 @@ pub fn for_unions(run: [Piece], room: Size, step: Stride, last: Size) -> Route? 
 // The offset just after the last byte that the route reads.
 pub inline fn Route.end(self) -> Size {
   match self {
+    :short_key(part) => part.end
     :key(_) => key.size
     :window16(part) => part.frame.end
     :window32(part) => part.frame.end
@@ -73,6 +76,7 @@ pub inline fn Route.equal(self, a: [u8], b: [u8]) -> Bool? {
   require a.size >= @end(), b.size >= @end()
 
   match self {
+    :short_key(part) => part.equal(a, b)
     :key(part) => part.equal(a, b)
     :window16(part) => part.equal(a, b)
     :window32(part) => part.equal(a, b)
@@ -92,6 +96,7 @@ pub inline fn Route.compare(self, a: [u8], b: [u8]) -> Lead {
   require a.size >= @end(), b.size >= @end()
 
   match self {
+    :short_key(part) => part.compare(a, b)
     :key(part) => part.compare(a, b)
     :window16(part) => part.compare(a, b)
     :window32(part) => part.compare(a, b)
@@ -112,6 +117,7 @@ pub inline fn Route.mix(self, state: u64, record: [u8]) -> u64? {
   require record.size >= @end()
 
   match self {
+    :short_key(part) => part.mix(state, record)
     :key(part) => part.mix(state, record)
     :window16(part) => part.mix(state, record)
     :window32(part) => part.mix(state, record)

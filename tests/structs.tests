@@ -98,16 +98,17 @@ test "an array of numbers, structs or unions" (seed: u64) {
   expect_plain_answers_at_random(edit rng, Layout { size, fields: [Field("f", offset, array)] })
 }
 
-test "integers and bytes in two words, in any order, which may overlap" (seed: u64) {
+test "integers and bytes in one or two words, in any order, which may overlap" (seed: u64) {
   var rng = random.new(seed)
+  room = if rng.chance(0.5) { 16 } else { rng.between(1, 8) }
   fields = List.filled_by(rng.between(1, 5), _ => {
-    size = rng.between(1, 8)
+    size = rng.between(1, min(room, 8))
     kinds: List<Meaning> = [:unsigned(size), :signed(size), :bytes(size)]
     kind = kinds[rng.below(kinds.size)]
-    Field("f", rng.between(0, 16 - size), if rng.chance(0.3) { :big_endian(kind) } else { kind })
+    Field("f", rng.between(0, room - size), if rng.chance(0.3) { :big_endian(kind) } else { kind })
   })
 
-  expect_plain_answers_at_random(edit rng, Layout { size: rng.between(16, 18), fields })
+  expect_plain_answers_at_random(edit rng, Layout { size: room + rng.below(3), fields })
 }
 
 test "a large struct, with tuples of unions and fields that lanes can't hold" (seed: u64) {
