@@ -37,7 +37,7 @@ fn cut_at(run: [Piece], start: Size, room: Size) -> Cut {
   }
 
   var best = route.for_row(run[start..end], room) else return Cut { start, end, route: :general }
-  if tuple_at(run, start, room) is some(tuple) { return tuple }
+  if tuple_at(run, start, room, room - best.end()) is some(tuple) { return tuple }
   while end < run.size {
     further = field_end(run, end)
     best = route.for_row(run[start..further], room) else break
@@ -52,15 +52,16 @@ fn field_end(run: [Piece], start: Size) -> Size {
   if run.get(start + 1) is some(:branch(_)) { start + 2 } else { start + 1 }
 }
 
-// Finds unions of one type that are evenly spaced, and so can be run as an array.
-fn tuple_at(run: [Piece], start: Size, room: Size) -> Cut? {
+// Finds unions of one type that are evenly spaced, and so can be run as an array. The first one's
+// row can move by `reach` and still be inside the record.
+fn tuple_at(run: [Piece], start: Size, room: Size, reach: Size) -> Cut? {
   [_, :branch(first), _, :branch(second), ..] = run[start..] else return none
   step = second.tag.offset - first.tag.offset
   if step <= 0 { return none }
 
   union = run[start..start + 2]
   var end = start + 2, last = 0
-  while run[end..].starts_with(pieces.moved(union, last + step)) {
+  while last + step <= reach and run[end..].starts_with(pieces.moved(union, last + step)) {
     (end, last) = (end + 2, last + step)
   }
 

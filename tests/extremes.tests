@@ -100,3 +100,12 @@ test "unions nested a hundred deep" {
   expect_order(plan, ones + [1], ones + [2], :less)
   expect_order(plan, ones[1..] + [0, 1], ones[1..] + [0, 2], :equal)
 }
+
+test "unions at both ends of the largest record" {
+  cases: List<Case> = [Case { tag: 1, fields: [Field("x", 8, :float(8))] }]
+  union =
+    Meaning.union(Union { size: 16, tag: Field("tag", 0, :unsigned(1)), cases, otherwise: [] })
+  size = 1 << 56
+  plan = Plan(Layout { size, fields: [Field("first", 0, union), Field("last", size - 16, union)] })
+  expect plan.record_size == size
+}
