@@ -1,5 +1,6 @@
 // Runs a long array, with as many elements in each row as will fit.
 
+import hint
 import ./control { Repeat, Stride }
 import ./frame { Frame }
 import ./pieces { Piece }
@@ -43,17 +44,16 @@ pub simd fn Sweep.compare(self, a: [u8], b: [u8]) -> Lead {
   require a.size >= @end, b.size >= @end
 
   var at: Size = 0
-  while at < @last {
+  loop {
     (x, y) = (@frame.load(a[at..]), @frame.load(b[at..]))
-    if not @shape.have_same_bytes(x, y) {
-      lead = @shape.compare(x, y)
-      if not lead.is_tie() { return lead }
+    if at >= @last or not @shape.have_same_bytes(x, y) {
+      lead = if @is_plain { @shape.compare_plain(x, y) } else { @shape.compare(x, y) }
+      if at >= @last or not lead.is_tie() { return lead }
+      hint.cold_path()
     }
 
-    at += @step
+    at = min(at + @step, @last)
   }
-
-  @shape.compare(@frame.load(a[@last..]), @frame.load(b[@last..]))
 }
 
 pub simd fn Sweep.mix(self, start: u64, record: [u8]) -> u64? {
