@@ -8,7 +8,8 @@ fn plan_for(size: Size, meaning: Meaning) -> Plan {
 }
 
 test "a counter spreads over a table's buckets, by the hash's low bits or its high ones" {
-  (size, at) = each((8, 0), (8, 6), (24, 11), (70, 0), (70, 37), (70, 68))
+  (size, at) =
+    each((8, 0), (8, 6), (16, 0), (16, 14), (24, 11), (64, 40), (70, 0), (70, 37), (70, 68))
   plan = plan_for(size, :bytes(size))
   var record = List.filled(size, u8(0)), low = [0; 64], high = [0; 64]
   for counter in 0..4096 {
@@ -53,6 +54,19 @@ test "moving a bit anywhere in a range changes the hash" {
   expect hashes.size == 8 * size
 }
 
+test "moving a bit anywhere in an array changes the hash" {
+  (size, element) = each((4, Meaning.signed(4)), (8, Meaning.float(8)))
+  plan = plan_for(200, :array(200 / size, element))
+  var hashes = Set<u64>()
+  for bit in 0..8 * 200 {
+    var record = List.filled(200, u8(1))
+    record[bit / 8] ^= u8(1) << (bit % 8)
+    hashes.add(plan.hash(record))
+  }
+
+  expect hashes.size == 8 * 200
+}
+
 test "moving a word from one text to the next changes the hash" {
   plan = plan_for(32, :array(2, :text(16)))
   empty = List.filled(16, u8(0))
@@ -61,6 +75,9 @@ test "moving a word from one text to the next changes the hash" {
 }
 
 test "a seed changes the hash, and isn't undone by the same change to the record" {
-  plan = plan_for(1, :unsigned(1))
-  expect plan.hash([0], 1) != plan.hash([0], 0) and plan.hash([0], 1) != plan.hash([1], 0)
+  size: Size = each(1, 16, 40, 70)
+  plan = plan_for(size, :bytes(size))
+  zero = List.filled(size, u8(0))
+  one = [u8(1)] + zero[1..]
+  expect plan.hash(zero, 1) != plan.hash(zero, 0) and plan.hash(zero, 1) != plan.hash(one, 0)
 }

@@ -161,3 +161,23 @@ test "a float's edges, wherever it lies, with a field after it to break ties" {
     }
   }
 }
+
+test "a tuple or an array goes on past zeros of both signs, and past NaNs of any spelling" {
+  cases: List<Case> = [Case { tag: 0, fields: [Field("x", 8, :float(8))] }]
+  union = Union { size: 16, tag: Field("tag", 0, :unsigned(1)), cases, otherwise: [] }
+  element: Meaning = each(:union(union), :array(2, :float(8)))
+  layout = Layout { size: 160, fields: [Field("f", 0, :array(10, element))] }
+  plan = Plan(layout)
+  (x, y) = each((u64(0), u64(1) << 63), (u64.max_value(), F64.infinity().bits() + 1))
+  for spelled in 0..10 {
+    var a = List.filled(160, u8(0)), b = List.filled(160, u8(0))
+    a.store_le64(16 * spelled + 8, x)
+    b.store_le64(16 * spelled + 8, y)
+    expect_plain_answers(plan, layout, a, b)
+    for changed in spelled + 1..10 {
+      var later = copy b
+      later.store_le64(16 * changed + 8, F64(-1.0).bits())
+      expect_plain_answers(plan, layout, a, later)
+    }
+  }
+}
