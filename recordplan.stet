@@ -2,7 +2,6 @@
 
 pub module
 
-import hint
 import ./src/cutting
 import ./src/equality
 import ./src/hashing
@@ -103,11 +102,10 @@ pub inline fn Plan.hash(self, record: [u8], seed: u64 = 0) -> u64 {
 // Lists the plan's steps, for a person to read.
 pub fn Plan.describe(self) -> Text { listing.of_plan(@checks, @steps) }
 
-// A sort inlines `compare` many times, so this is kept out of it.
+// A sort inlines `compare` many times, so this is a function of its own.
 fn Plan.compare_by_steps(self, a: [u8], b: [u8]) -> Order {
   require a.size >= @record_size, b.size >= @record_size
 
-  hint.no_inline()
   (x, y) = (a[..@record_size], b[..@record_size])
   ordering.compare(@steps, x, y, 0)
 }

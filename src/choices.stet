@@ -1,6 +1,5 @@
 // Runs an array or a tuple of unions of one type, with one in each row.
 
-import hint
 import ./choice { Choice }
 import ./control { Stride }
 import ./pieces { Piece }
@@ -33,9 +32,9 @@ pub simd fn Choices.compare(self, a: [u8], b: [u8]) -> Lead {
     shape = @first.shape_for(a[at..])
     (x, y) = (@first.frame.load(a[at..]), @first.frame.load(b[at..]))
     if at >= @last or not shape.have_same_live_bytes(x, y) {
+      // They may still tie, if they only differ in the signs of zeros.
       lead = shape.compare(x, y)
       if at >= @last or not lead.is_tie() { return lead }
-      hint.cold_path()  // They only differed in the signs of zeros.
     }
 
     at = min(at + @step, @last)

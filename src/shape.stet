@@ -2,7 +2,6 @@
 // loaded into a row of n lanes, which is a vector, and a shape says what each lane means. Bit k of
 // a mask stands for lane k.
 
-import hint
 import masks
 import ./mixing
 import ./order { Order }
@@ -24,7 +23,8 @@ pub type Shape<n> {
   float_rests: u64 = 0,
 }
 
-// What a run of lanes holds. Only the numbers that are one group are little-endian.
+// What a run of lanes holds. The first three are little-endian, and a big-endian unsigned integer
+// is bytes.
 pub type Role = unsigned | signed | float | boolean | bytes | signed_big_endian | text
 
 // Every NaN's sign byte is at least this, once its sign is cleared. So are those of the infinities
@@ -64,8 +64,6 @@ pub fn Shape.is_plain(self) -> Bool { @float_tops == 0 and @text_ends == u64.max
 // the records are. A caller's test of the order then comes down to one comparison.
 pub data Lead { a: u64, b: u64 }
 
-pub const tie = Lead { a: 0, b: 0 }
-
 // The answer when the deciding float may be a NaN. No lane can really be ahead in both records.
 pub const undecided = Lead { a: 1, b: 1 }
 
@@ -99,7 +97,6 @@ pub inline fn Shape.equal(self, a: [u8; n], b: [u8; n]) -> Bool? {
   only_floats_differ = (differences != 0) & (differences & ~(@float_tops | @float_rests) == 0)
   if not only_floats_differ { return differences == 0 }
 
-  hint.cold_path()
   @compare(a, b).equality()
 }
 
@@ -117,7 +114,6 @@ pub inline fn Shape.compare(self, a: [u8; n], b: [u8; n]) -> Lead {
 
   // Bits misorder floats only if both are zeros or one is a NaN, which the sign bytes can rule out.
   if group & @float_tops & mask_of<n>(k => larger_top(a[k], b[k]) -% 1 >= huge - 1) != 0 {
-    hint.cold_path()
     zeros = @negative_zeros(mask_of<n>(k => a[k] | b[k] == 0), mask_of<n>(k => a[k] | b[k] == 0x80))
     group = @first_group(differences & ~zeros)
     if group & @float_tops & mask_of<n>(k => larger_top(a[k], b[k]) >= huge) != 0 {

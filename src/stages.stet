@@ -1,6 +1,5 @@
 // Runs some of a record's pieces by their route, or by their general steps where that can't answer.
 
-import hint
 import ./equality
 import ./hashing
 import ./order { Order }
@@ -15,12 +14,10 @@ pub fn Stage.new(run: [Piece], take route: Route) -> Stage {
 }
 
 pub fn all_agree(stages: [Stage], a: [u8], b: [u8]) -> Bool {
-  hint.no_inline()
   stages.all(stage => stage.route.equal(a, b) else stage.checks.agree(a, b, 0))
 }
 
 pub fn compare(stages: [Stage], a: [u8], b: [u8]) -> Order {
-  hint.no_inline()
   for stage in stages {
     lead = stage.route.compare(a, b)
     found = if lead.is_undecided() { ordering.compare(stage.steps, a, b, 0) } else { lead.order() }
@@ -31,7 +28,6 @@ pub fn compare(stages: [Stage], a: [u8], b: [u8]) -> Order {
 }
 
 pub fn mix(start: u64, stages: [Stage], record: [u8]) -> u64 {
-  hint.no_inline()
   var state = start
   for stage in stages {
     state = stage.route.mix(state, record) else hashing.mix_checks(state, stage.checks, record, 0)

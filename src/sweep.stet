@@ -1,6 +1,5 @@
 // Runs a long array, with as many elements in each row as will fit.
 
-import hint
 import ./control { Repeat, Stride }
 import ./frame { Frame }
 import ./pieces { Piece }
@@ -49,7 +48,6 @@ pub simd fn Sweep.compare(self, a: [u8], b: [u8]) -> Lead {
     if at >= @last or not @shape.have_same_bytes(x, y) {
       lead = if @is_plain { @shape.compare_plain(x, y) } else { @shape.compare(x, y) }
       if at >= @last or not lead.is_tie() { return lead }
-      hint.cold_path()
     }
 
     at = min(at + @step, @last)
