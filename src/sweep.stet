@@ -43,15 +43,21 @@ pub simd fn Sweep.compare(self, a: [u8], b: [u8]) -> Lead {
   require a.size >= @end, b.size >= @end
 
   var at: Size = 0
-  loop {
+  while at < @last {
     (x, y) = (@frame.load(a[at..]), @frame.load(b[at..]))
-    if at >= @last or not @shape.have_same_bytes(x, y) {
-      lead = if @is_plain { @shape.compare_plain(x, y) } else { @shape.compare(x, y) }
-      if at >= @last or not lead.is_tie() { return lead }
+    if not @shape.have_same_bytes(x, y) {
+      lead = @compare_rows(x, y)
+      if not lead.is_tie() { return lead }
     }
 
-    at = min(at + @step, @last)
+    at += @step
   }
+
+  @compare_rows(@frame.load(a[@last..]), @frame.load(b[@last..]))
+}
+
+inline fn Sweep.compare_rows(self, a: [u8; lanes], b: [u8; lanes]) -> Lead {
+  if @is_plain { @shape.compare_plain(a, b) } else { @shape.compare(a, b) }
 }
 
 pub simd fn Sweep.mix(self, start: u64, record: [u8]) -> u64? {
