@@ -34,7 +34,7 @@ demo/main.stet sorts a buffer of tagged unions and finds its duplicates. Build i
 | `plan.equal(a, b)` | Says whether every field has the same value. |
 | `plan.compare(a, b)` | Returns `:less`, `:equal` or `:greater`. The first field in declared order that differs decides. |
 | `plan.hash(record, seed = 0)` | Returns a u64 that's the same for equal records. |
-| `plan.describe()` | Lists the plan's steps, so that you can see what was merged. |
+| `plan.describe()` | Lists the plan's general steps, so that you can see what was merged. It doesn't show which of them are run in vectors. |
 
 Pass a record as a slice that starts with it, such as `buffer[i * plan.record_size..]`. It needs no alignment. A slice that's shorter than the record is a panic. The hash is for tables in memory: it isn't cryptographic, isn't designed to resist chosen collisions, and may change between versions.
 
@@ -57,27 +57,53 @@ Sizes and offsets are in bytes, and an offset counts from the start of the recor
 Pointers aren't followed. Planning and comparing recurse as deep as the layout nests, so limit the depth of a layout that comes from a stranger. A thousand levels are tested.
 
 ## Speed
-These are nanoseconds for one record, from bench/main.stet on one machine. The records are in cache, and are equal but for their unused bytes, so every field is visited. "Plain" walks the layout and decodes each field a byte at a time.
+A plan has *general steps*, which can run any layout. Where it can, it also has a *route*, which loads up to 64 bytes into a vector and compares all their fields at once, with no branch on a tag, a text's length or which field differs. A large record gets a route for each part that can have one. The answers are the same either way.
+
+These are left to the general steps:
+- Fields that take part of a byte, booleans wider than a byte, big-endian floats, and bytes, texts or array elements that spread over more than 64 bytes.
+- A union that holds another union or a long array, or whose tags are negative, sparse, over 255 or big-endian in several bytes.
+- Most fields that are declared out of address order, unless they're integers in the record's first 16 bytes. A tag may follow its payload.
+- Hashing a record that holds a NaN, an infinity or a float near its type's limit, and a comparison that such a float decides.
+
+bench/load.stet puts a buffer of each type through a hash table, in which half of the records are repeats, and then sorts it. These are its milliseconds on one machine with AVX-512, where much of the time is spent waiting for memory.
+
+| Records | table | sort |
+|-|-:|-:|
+| 1,000,000 keys of three integers | 50 | 305 |
+| 1,000,000 network keys | 94 | 507 |
+| 1,000,000 rows with floats and a text | 119 | 657 |
+| 1,000,000 unions of five cases | 84 | 229 |
+| 1,000,000 tuples of four unions | 231 | 877 |
+| 50,000 arrays of 256 floats | 10 | 52 |
+| 50,000 arrays of 64 padded pairs | 6 | 33 |
+
+These are nanoseconds for one record, from bench/main.stet. The records are in cache, and are equal but for their unused bytes, so every field is visited. "Plain" walks the layout and decodes each field a byte at a time.
 
 | Record | equal | compare | hash | plain |
 |-|-:|-:|-:|-:|
-| 8 integers in 32 bytes | 3 | 6 | 4 | 93 |
-| An id, two floats and a text | 13 | 12 | 13 | 49 |
-| A union with unpredictable tags | 16 | 16 | 16 | 45 |
-| 1,000 integers | 46 | 66 | 220 | 12,800 |
-| 1,000 floats | 92 | 86 | 4,700 | 9,000 |
-| 1,000 padded pairs | 2,600 | 2,800 | 1,500 | 25,000 |
+| 3 integers in 6 bytes | 3 | 3 | 2 | 27 |
+| 8 integers in 32 bytes | 3 | 4 | 4 | 100 |
+| An id, two floats and a text | 4 | 5 | 8 | 54 |
+| A union with unpredictable tags | 6 | 7 | 6 | 40 |
+| The same, tagged by a bit field | 19 | 18 | 19 | 48 |
+| 1,000 integers | 48 | 48 | 190 | 13,600 |
+| 1,000 floats | 49 | 49 | 300 | 9,800 |
+| The same, with NaNs | 120 | 110 | 5,200 | 9,800 |
+| 1,000 padded pairs | 88 | 88 | 370 | 27,800 |
 
 ## What's proved, and what's only tested
 Proved:
 - `equal`, `compare` and `hash` never loop forever. The compiler also checks that they never allocate, in this package's own native build.
+
+Proved of the general steps, and not of the routes:
 - A wide read gives exactly the record's bytes, with zeros past its end, and can't panic if it starts inside the record.
 - The search of a word for a terminator finds exactly its first zero byte.
 - Numbers are compared by integer keys. For a little-endian float of 4 or 8 bytes at the start of a word, the keys have the floats' own order, with the zeros equal and the NaNs together at the end. The order of other numbers' keys is only tested.
 - Two numbers of one field that have the same raw bits under its mask have the same key. Two integers have the same key only then.
 
 Only tested:
-- That a whole plan gives the right answers: equality and order agree with comparing field by field, equal records hash alike, and merging changes nothing. Plans are checked against tests/plain.stet on random nested layouts, and on extreme sizes and values.
+- That a whole plan gives the right answers: equality and order agree with comparing field by field, equal records hash alike, and merging changes nothing. Plans are checked against tests/plain.stet on random nested layouts, on random structs, unions and arrays of the kinds that get routes, and on extreme sizes and values.
+- Everything that a route computes, including its own search for terminators and its order of floats.
 - That bad layouts are refused, that no record's contents cause a panic, and that hashes spread well.
 
-Checked at run time: that a slice is long enough, and any read that isn't proved to lie inside the record.
+Checked at run time: that a slice is long enough, that a route ends inside its record, and any read that isn't proved to lie inside the record.

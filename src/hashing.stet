@@ -1,5 +1,5 @@
 // Hashes a record by following equality's checks. It mixes in just what each check compares, so
-// equal records hash alike, and hashing has no plan of its own to disagree with equality's.
+// equal records hash alike, and the general steps have no plan for hashing that could disagree.
 
 import ./equality { Checks, Step }
 import ./mixing { mix, salt }
