@@ -25,7 +25,8 @@ pub type Problem = layout.Problem
 pub type Order = order.Order
 
 // Its methods take a record as a slice that starts with it. The slice may go on, as it does in the
-// middle of a buffer, but only its first `record_size` bytes are read.
+// middle of a buffer, but only its first `record_size` bytes are read. Each method cuts it to
+// that size before it passes it on, so nothing else in the package can see what follows.
 pub type Plan {
   pub readonly record_size: Size,
   // Most records have one route. Any other has stages, or else only its general steps.
@@ -57,8 +58,8 @@ pub inline fn Plan.equal(self, a: [u8], b: [u8]) -> Bool {
   claim never allocates
   claim terminates
 
-  if @route is not :general and @route.equal(a, b) is some(answer) { return answer }
   (x, y) = (a[..@record_size], b[..@record_size])
+  if @route is not :general and @route.equal(x, y) is some(answer) { return answer }
   if @stages.is_empty() { @checks.agree(x, y, 0) } else { stages.all_agree(@stages, x, y) }
 }
 
@@ -68,13 +69,10 @@ pub inline fn Plan.compare(self, a: [u8], b: [u8]) -> Order {
   claim never allocates
   claim terminates
 
-  lead = @route.compare(a, b)
+  (x, y) = (a[..@record_size], b[..@record_size])
+  lead = @route.compare(x, y)
   if not lead.is_undecided() { return lead.order() }
-  if @stages.is_empty() {
-    @compare_by_steps(a, b)
-  } else {
-    stages.compare(@stages, a[..@record_size], b[..@record_size])
-  }
+  if @stages.is_empty() { @compare_by_steps(x, y) } else { stages.compare(@stages, x, y) }
 }
 
 // Equal records have the same hash, given the same seed. It's meant for tables in memory: it isn't
@@ -84,12 +82,12 @@ pub inline fn Plan.hash(self, record: [u8], seed: u64 = 0) -> u64 {
   claim never allocates
   claim terminates
 
+  bytes = record[..@record_size]
   state = mixing.start(seed)
-  if @route is not :general and @route.mix(state, record) is some(mixed) {
+  if @route is not :general and @route.mix(state, bytes) is some(mixed) {
     return mixing.finish(mixed)
   }
 
-  bytes = record[..@record_size]
   mixing.finish(
     if @stages.is_empty() {
       hashing.mix_checks(state, @checks, bytes, 0)
@@ -103,9 +101,4 @@ pub inline fn Plan.hash(self, record: [u8], seed: u64 = 0) -> u64 {
 pub fn Plan.describe(self) -> Text { listing.of_plan(@checks, @steps) }
 
 // A sort inlines `compare` many times, so this is a function of its own.
-fn Plan.compare_by_steps(self, a: [u8], b: [u8]) -> Order {
-  require a.size >= @record_size, b.size >= @record_size
-
-  (x, y) = (a[..@record_size], b[..@record_size])
-  ordering.compare(@steps, x, y, 0)
-}
+fn Plan.compare_by_steps(self, a: [u8], b: [u8]) -> Order { ordering.compare(@steps, a, b, 0) }
