@@ -1,9 +1,12 @@
 // Laws about keys, which hold for every pair of values. Users can't import this file.
 
+import ./src/model
 import ./src/scalar { Scalar }
 import ./src/words { Span }
 
 fn float_field(size: Size) -> Scalar {
+  require size is 2 | 4 | 8
+
   Scalar(Span { offset: 0, size }, false, 0, 8 * size, :float(scalar.infinity_bits(size)))
 }
 
@@ -22,10 +25,37 @@ pub proof fn singles_keep_their_order(x: u32, y: u32) {
     == is_before_32(F32.from_bits(x), F32.from_bits(y))
 }
 
+// The model orders floats of any size and position by their ranks.
+pub proof fn doubles_have_their_ranks_order(x: u64, y: u64) {
+  claim (model.float_rank(x, 8) < model.float_rank(y, 8))
+    == is_before_64(F64.from_bits(x), F64.from_bits(y))
+}
+
+pub proof fn singles_have_their_ranks_order(x: u32, y: u32) {
+  claim (model.float_rank(x, 4) < model.float_rank(y, 4))
+    == is_before_32(F32.from_bits(x), F32.from_bits(y))
+}
+
+pub proof fn halves_have_their_ranks_order(x: u16, y: u16) {
+  claim (model.float_rank(x, 2) < model.float_rank(y, 2)) == match (half_value(x), half_value(y)) {
+    (some(first), some(second)) => first < second
+    (some(_), none) => true
+    (none, _) => false
+  }
+}
+
+// Stet has no two-byte floats. This is IEEE 754's value in units of 2^-24, or none for a NaN. The
+// same formula puts the infinities beyond every finite value.
+spec fn half_value(bits: u16) -> Int? {
+  (exponent, fraction) = (Int(bits) / 1024 % 32, Int(bits) % 1024)
+  if exponent == 31 and fraction != 0 { return none }
+  magnitude = if exponent == 0 { fraction } else { (1024 + fraction) << (exponent - 1) }
+  if bits >= 0x8000 { -magnitude } else { magnitude }
+}
+
 // A plan may pass over a number whose raw bits are the same in both records. For an integer the
 // reverse holds too, so equality may compare its raw bits in place of its value.
 pub proof fn raw_bits_stand_for_keys(number: Scalar, x: u64, y: u64) {
-  require (number.mask <<% number.shift) >> number.shift == number.mask
   claim if (x ^ y) & number.footprint() == 0 { number.key(x) == number.key(y) }
   claim if number.kind is :integer(_) and number.key(x) == number.key(y) {
     (x ^ y) & number.footprint() == 0

@@ -11,14 +11,35 @@ pub type Branch<Body: Owned> {
   pub readonly arms: List<Arm<Body>>,
   pub readonly otherwise: Body,
 }
+  claim every j in 0..@arms.size {
+    every i in 0..j { @arms[i].key < @arms[j].key }
+  }
 
 pub data Arm<Body: Owned> { key: u64, body: Body }
+
+// The body that a tag's key selects.
+pub spec fn Branch.body(self, key: u64) -> Body { look_up(@arms, @otherwise, key) }
+
+pub spec fn look_up<Body: Owned>(arms: [Arm<Body>], otherwise: Body, key: u64) -> Body {
+  if arms.find_where(arm => arm.key == key) is some(at) { arms[at].body } else { otherwise }
+}
+
+pub spec fn have_their_own_keys<Body: Owned>(arms: [Arm<Body>]) -> Bool {
+  every j in 0..arms.size {
+    every i in 0..j { arms[i].key != arms[j].key }
+  }
+}
 
 pub fn Branch.new<Body: Owned + Equal>(
   tag: Scalar,
   take arms: List<Arm<Body>>,
   take otherwise: Body,
 ) -> Branch<Body> {
+  proved require have_their_own_keys(arms)
+  claim result.tag == tag, result.otherwise == otherwise
+  claim every arm in result.arms { arms.has(arm) }
+  claim every key: u64 { result.body(key) == look_up(arms, otherwise, key) }
+
   arms.retain(arm => arm.body != otherwise)
   arms.sort_by(arm => arm.key)
   Branch { tag, arms, otherwise }
@@ -34,6 +55,8 @@ pub inline fn Branch.select(self, record: [u8], base: Size) -> read Body {
 }
 
 pub inline fn Branch.body_for(self, key: u64) -> read Body {
+  claim identical(result, @body(key))
+
   // Most unions number their cases without gaps, and then the key gives the arm's position.
   guess = Int.wrap(key -% (@arms.first()?.key else 0))
   if @arms.get(guess) is some(arm) and arm.key == key { return arm.body }
@@ -46,6 +69,13 @@ pub inline fn Branch.body_for(self, key: u64) -> read Body {
 pub data Repeat<Body: Owned> { span: words.Span, stride: Stride, body: Body }
 
 pub type Stride = Size where it > 0
+
+pub spec fn Repeat.count(self) -> Int { @span.size / @stride }
+
+// Whether it has a whole number of elements, which lie in the first `room` bytes.
+pub spec fn Repeat.fits(self, room: Int) -> Bool {
+  @count() > 0 and @span.size == @count() * @stride and @span.offset + @span.size <= room
+}
 
 pub fn Repeat.with_body<Body: Owned, New: Owned>(self, take body: New) -> Repeat<New> {
   Repeat { span: @span, stride: @stride, body }

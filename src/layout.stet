@@ -1,5 +1,7 @@
 // How a caller describes a record, and the check that a description makes sense.
 
+import ./model
+
 // The fields are compared in the order that they're listed, wherever they lie. They may overlap,
 // and bytes that none of them covers are padding.
 pub data Layout { size: Size, fields: List<Field> }
@@ -66,11 +68,16 @@ pub LayoutError is Shown {
 }
 
 pub fn Layout.check(self) fails LayoutError {
+  claim succeeds == model.are_valid(@fields, @size)
+
   for field in @fields { check_field(field, @size) }
 }
 
 // Returns none for an array that's too large for any record.
 pub fn Meaning.size(self) -> Size? {
+  claim (result is not none) == model.has_a_size(self)
+  claim if result is some(size) { size == model.size_of(self) }
+
   match self {
     :unsigned(size) | :signed(size) | :boolean(size) | :float(size) => size
     :bytes(size) | :text(size) => size
@@ -84,6 +91,12 @@ pub fn Meaning.size(self) -> Size? {
 
 // Returns the lowest and highest values of a tag, or none if the meaning can't be a tag's.
 fn Meaning.tag_range(self) -> (i128, i128)? {
+  proved require model.is_valid(self)
+  claim (result is not none) == model.can_be_a_tag(self)
+  claim if result is some((lowest, highest)) {
+    every value: i128 { model.can_hold(self, value) == (lowest <= value <= highest) }
+  }
+
   match self {
     :unsigned(size) => unsigned_range(8 * size)
     :signed(size) => signed_range(8 * size)
@@ -103,6 +116,8 @@ fn signed_range(bits: Int) -> (i128, i128) {
 }
 
 fn check_field(field: Field, room: Size) fails LayoutError {
+  claim succeeds == model.is_valid_field(field, room)
+
   check_meaning(field.meaning) catch error {
     path = if error.path.is_empty() { field.name } else { "{field.name}.{error.path}" }
     fail LayoutError { path, problem: error.problem }
@@ -115,6 +130,8 @@ fn check_field(field: Field, room: Size) fails LayoutError {
 }
 
 fn check_meaning(meaning: Meaning) fails LayoutError {
+  claim succeeds == model.is_valid(meaning)
+
   match meaning {
     :unsigned(size) | :signed(size) | :boolean(size) => check_integer_size(size)
     :unsigned_bits(bits) | :signed_bits(bits) => {
@@ -134,12 +151,24 @@ fn check_integer_size(size: Size) fails LayoutError {
 }
 
 fn check_union(union: Union) fails LayoutError {
+  claim succeeds == model.is_valid_union(union)
+
   check_field(union.tag, union.size)
   (lowest, highest) = union.tag.meaning.tag_range()
     else fail LayoutError { path: union.tag.name, problem: :unsuitable_tag }
 
   var seen = Set<i128>()
-  for case in union.cases {
+  for done, case in union.cases {
+    invariant every tag: i128 {
+      seen.has(tag) == any i in 0..done { union.cases[i].tag == tag }
+    }
+
+    invariant every i in 0..done {
+      model.can_hold(union.tag.meaning, union.cases[i].tag)
+        and model.are_valid(union.cases[i].fields, union.size)
+        and every j in 0..i { union.cases[j].tag != union.cases[i].tag }
+    }
+
     if case.tag < lowest or case.tag > highest { fail unnamed(:impossible_tag(case.tag)) }
     if seen.has(case.tag) { fail unnamed(:repeated_tag(case.tag)) }
     seen.add(case.tag)

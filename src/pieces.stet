@@ -3,8 +3,12 @@
 
 import ./control { Arm, Branch, Repeat }
 import ./layout { Bits, Field, Layout, Meaning, Union }
+import ./model { Pair, first_unequal, then }
+import ./order { Order }
 import ./scalar { Kind, Scalar }
 import ./words { Span }
+
+part proofs/pieces
 
 // A larger array stays a loop, so a plan's size doesn't depend on its arrays' lengths.
 const max_unrolled_size = 32
@@ -18,7 +22,60 @@ pub type Piece =
   | repeat(Repeat<List<Piece>>)
   | branch(Branch<List<Piece>>)
 
-pub fn flatten(layout: Layout) -> List<Piece> { of_fields(layout.fields, 0, false) }
+// How two records are ordered by these pieces. Each later form of a plan is proved to keep this.
+pub spec fn order(run: [Piece], pair: Pair) -> Order {
+  first_unequal(run.map(piece => piece.order(pair)))
+}
+
+pub spec fn Piece.order(self, pair: Pair) -> Order {
+  (a, b, base) = (pair.a, pair.b, pair.base)
+  match self {
+    :scalar(number) => number.order(pair)
+    :bytes(span) => model.bytes_order(a, b, base + span.offset, base + span.offset + span.size)
+    :text(span) => model.text_order(a, b, base + span.offset, base + span.offset + span.size)
+    :repeat(repeat) =>
+      elements_order(repeat.body, repeat.stride, repeat.count(), pair.moved(repeat.span.offset))
+    :branch(branch) => {
+      key = branch.tag.key_at(a, base)
+      at = branch.arms.find_where(arm => arm.key == key) else return order(branch.otherwise, pair)
+      order(branch.arms[at].body, pair)
+    }
+  }
+}
+
+pub spec fn elements_order(body: [Piece], stride: Int, count: Int, pair: Pair) -> Order {
+  if count <= 0 { return :equal }
+  then(elements_order(body, stride, count - 1, pair), order(body, pair.moved((count - 1) * stride)))
+}
+
+// Whether the pieces lie in the first `room` bytes, and are as the comment on Piece says.
+pub spec fn fit(run: [Piece], room: Int) -> Bool {
+  every i, piece in run {
+    piece.fits(room) and if piece is :branch(branch) { i > 0 and run[i - 1] == :scalar(branch.tag) }
+  }
+}
+
+pub spec fn Piece.fits(self, room: Int) -> Bool {
+  match self {
+    :scalar(number) => number.limit() <= room
+    :bytes(span) | :text(span) => span.size > 0 and span.offset + span.size <= room
+    :repeat(repeat) => repeat.fits(room) and fit(repeat.body, repeat.stride)
+    :branch(branch) => branch.tag.limit() <= room
+      and branch.tag.kind is not :float(_)
+      and fit(branch.otherwise, room)
+      and every arm in branch.arms { arm.key <= branch.tag.mask and fit(arm.body, room) }
+  }
+}
+
+pub fn flatten(layout: Layout) -> List<Piece> {
+  proved require model.are_valid(layout.fields, layout.size)
+  claim fit(result, layout.size)
+  claim every pair: Pair {
+    order(result, pair) == model.fields_order(layout.fields, false, pair)
+  }
+
+  of_fields(layout.fields, 0, false, proof_only(layout.size))
+}
 
 // Returns the same pieces, for a value that lies `distance` bytes later.
 pub fn moved(run: [Piece], distance: Size) -> List<Piece> {
@@ -37,31 +94,84 @@ pub fn moved(run: [Piece], distance: Size) -> List<Piece> {
   })
 }
 
-fn of_fields(fields: [Field], base: Size, is_big_endian: Bool) -> List<Piece> {
+fn of_fields(
+  fields: [Field],
+  base: Size,
+  is_big_endian: Bool,
+  room: ProofOnly<Int>,
+) -> List<Piece> {
+  proved require model.are_valid(fields, room - base)
+  claim fit(result, room)
+  claim every pair: Pair {
+    order(result, pair) == model.fields_order(fields, is_big_endian, pair.moved(base))
+  }
+
   var pieces = List<Piece>()
-  add_fields(edit pieces, fields, base, is_big_endian)
+  add_fields(edit pieces, fields, base, is_big_endian, room)
   pieces
 }
 
-fn add_fields(edit pieces: List<Piece>, fields: [Field], base: Size, is_big_endian: Bool) {
-  for field in fields {
-    add(edit pieces, field.meaning, base + field.offset, is_big_endian)
+fn add_fields(
+  edit pieces: List<Piece>,
+  fields: [Field],
+  base: Size,
+  is_big_endian: Bool,
+  room: ProofOnly<Int>,
+) {
+  proved require fit(pieces, room), model.are_valid(fields, room - base)
+  claim fit(pieces, room)
+  claim every pair: Pair {
+    order(pieces, pair)
+      == then(order(old pieces, pair), model.fields_order(fields, is_big_endian, pair.moved(base)))
+  }
+
+  for done, field in fields {
+    invariant fit(pieces, room)
+    invariant every pair: Pair {
+      order(pieces, pair) == then(
+        order(old pieces, pair),
+        model.fields_order(fields[..done], is_big_endian, pair.moved(base)),
+      )
+    }
+
+    add(edit pieces, field.meaning, base + field.offset, is_big_endian, room)
   }
 }
 
-fn add(edit pieces: List<Piece>, meaning: Meaning, offset: Size, is_big_endian: Bool) {
+fn add(
+  edit pieces: List<Piece>,
+  meaning: Meaning,
+  offset: Size,
+  is_big_endian: Bool,
+  room: ProofOnly<Int>,
+) {
+  proved require fit(pieces, room), can_lie_at(meaning, offset, room)
+  claim fit(pieces, room)
+  claim every pair: Pair {
+    order(pieces, pair) == then(
+      order(old pieces, pair),
+      model.value_order(meaning, is_big_endian, pair.moved(offset)),
+    )
+  }
+
   span = Span { offset, size: meaning.size() else panic("a checked layout's fields have sizes") }
-  if span.size == 0 { return }
+  if span.size == 0 {
+    prove every pair: Pair { model.value_order(meaning, is_big_endian, pair) is :equal } by {
+      nothing_is_equal(meaning, is_big_endian, pair)
+    }
+
+    return
+  }
 
   match meaning {
     :unsigned(_) | :signed(_) | :unsigned_bits(_) | :signed_bits(_) | :boolean(_) | :float(_) =>
       pieces.push(:scalar(scalar_of(meaning, offset, is_big_endian)))
     :bytes(_) => pieces.push(:bytes(span))
     :text(_) => pieces.push(:text(span))
-    :array(count, element) => add_array(edit pieces, element, count, span, is_big_endian)
-    :record(layout) => add_fields(edit pieces, layout.fields, offset, is_big_endian)
-    :union(union) => add_union(edit pieces, union, offset, is_big_endian)
-    :big_endian(inner) => add(edit pieces, inner, offset, true)
+    :array(count, element) => add_array(edit pieces, element, count, span, is_big_endian, room)
+    :record(layout) => add_fields(edit pieces, layout.fields, offset, is_big_endian, room)
+    :union(union) => add_union(edit pieces, union, offset, is_big_endian, room)
+    :big_endian(inner) => add(edit pieces, inner, offset, true, room)
   }
 }
 
@@ -71,30 +181,64 @@ fn add_array(
   count: Size,
   span: Span,
   is_big_endian: Bool,
+  room: ProofOnly<Int>,
 ) {
+  proved require fit(pieces, room), model.is_valid(element), model.has_a_size(element)
+  proved require span.size == count * model.size_of(element), 0 < span.size <= room - span.offset
+  claim fit(pieces, room)
+  claim every pair: Pair {
+    order(pieces, pair) == then(
+      order(old pieces, pair),
+      model.elements_order(element, count, is_big_endian, pair.moved(span.offset)),
+    )
+  }
+
   stride = span.size / count
+  prove stride == model.size_of(element)
   if count == 1 or span.size <= max_unrolled_size {
     for i in 0..count {
-      add(edit pieces, element, span.offset + i * stride, is_big_endian)
+      invariant fit(pieces, room)
+      invariant every pair: Pair {
+        order(pieces, pair) == then(
+          order(old pieces, pair),
+          model.elements_order(element, i, is_big_endian, pair.moved(span.offset)),
+        )
+      }
+
+      add(edit pieces, element, span.offset + i * stride, is_big_endian, room)
     }
 
     return
   }
 
   var body = List<Piece>()
-  add(edit body, element, 0, is_big_endian)
+  add(edit body, element, 0, is_big_endian, proof_only(stride))
+  prove every pair: Pair {
+    elements_order(body, stride, count, pair)
+      == model.elements_order(element, count, is_big_endian, pair)
+  } by {
+    elements_are_the_models(body, element, count, is_big_endian, pair)
+  }
+
   if not body.is_empty() { pieces.push(:repeat(Repeat { span, stride, body })) }
 }
 
-fn add_union(edit pieces: List<Piece>, union: Union, offset: Size, is_big_endian: Bool) {
-  tag = scalar_of(union.tag.meaning, offset + union.tag.offset, is_big_endian)
-  arms = union.cases.map(case => Arm {
-    key: tag.key_of(case.tag),
-    body: of_fields(case.fields, offset, is_big_endian),
-  })
+fn add_union(
+  edit pieces: List<Piece>,
+  union: Union,
+  offset: Size,
+  is_big_endian: Bool,
+  room: ProofOnly<Int>,
+) {
+  proved require fit(pieces, room), model.is_valid_union(union), offset + union.size <= room
+  claim fit(pieces, room)
+  claim every pair: Pair {
+    order(pieces, pair)
+      == then(order(old pieces, pair), model.union_order(union, is_big_endian, pair.moved(offset)))
+  }
 
-  branch = Branch<List<Piece>>.new(tag, arms, of_fields(union.otherwise, offset, is_big_endian))
-  pieces.push(:scalar(tag))
+  branch = branch_of(union, offset, is_big_endian, room)
+  pieces.push(:scalar(branch.tag))
   if branch.arms.is_empty() {
     pieces.extend(branch.otherwise)
   } else {
@@ -102,7 +246,56 @@ fn add_union(edit pieces: List<Piece>, union: Union, offset: Size, is_big_endian
   }
 }
 
+fn branch_of(
+  union: Union,
+  offset: Size,
+  is_big_endian: Bool,
+  room: ProofOnly<Int>,
+) -> Branch<List<Piece>> {
+  proved require model.is_valid_union(union), offset + union.size <= room
+  claim Piece.branch(result).fits(room)
+  claim every pair: Pair {
+    then(result.tag.order(pair), Piece.branch(result).order(pair))
+      == model.union_order(union, is_big_endian, pair.moved(offset))
+  }
+
+  tag = scalar_of(union.tag.meaning, offset + union.tag.offset, is_big_endian)
+  var arms = List<Arm<List<Piece>>>()
+  for done, case in union.cases {
+    invariant arms.size == done
+    invariant every i, arm in arms {
+      arm.key == union.cases[i].tag + tag.bias() and arm.key <= tag.mask and fit(arm.body, room)
+    }
+
+    invariant every i, arm in arms {
+      every pair: Pair {
+        order(arm.body, pair)
+          == model.fields_order(union.cases[i].fields, is_big_endian, pair.moved(offset))
+      }
+    }
+
+    body = of_fields(case.fields, offset, is_big_endian, room)
+    arms.push(Arm { key: tag.key_of(case.tag), body })
+  }
+
+  Branch<List<Piece>>.new(tag, arms, of_fields(union.otherwise, offset, is_big_endian, room))
+}
+
 fn scalar_of(meaning: Meaning, offset: Size, is_big_endian: Bool) -> Scalar {
+  proved require model.is_valid(meaning), meaning is :float(_) or model.can_be_a_tag(meaning)
+  claim result.limit() <= offset + model.size_of(meaning)
+  claim (result.kind is :float(_)) == (meaning is :float(_))
+  claim every value: i128 {
+    if model.can_hold(meaning, value) { 0 <= value + result.bias() <= result.mask }
+  }
+
+  claim every pair: Pair {
+    result.key_at(pair.a, pair.base) - result.bias()
+        == model.number(meaning, is_big_endian, pair.a, pair.base + offset)
+      and result.key_at(pair.b, pair.base) - result.bias()
+        == model.number(meaning, is_big_endian, pair.b, pair.base + offset)
+  }
+
   (bits, kind) = match meaning {
     :unsigned(size) => (all_of(size), Kind.integer(0))
     :signed(size) => (all_of(size), signed(8 * size))
@@ -114,7 +307,18 @@ fn scalar_of(meaning: Meaning, offset: Size, is_big_endian: Bool) -> Scalar {
     :bytes(_) | :text(_) | :array(_, _) | :record(_) | :union(_) => panic("not a number")
   }
 
-  Scalar(Span { offset, size: bits.size }, is_big_endian, bits.low, bits.count, kind)
+  number = Scalar(Span { offset, size: bits.size }, is_big_endian, bits.low, bits.count, kind)
+  prove every pair: Pair {
+    number.key_at(pair.a, pair.base) - number.bias()
+        == model.number(meaning, is_big_endian, pair.a, pair.base + offset)
+      and number.key_at(pair.b, pair.base) - number.bias()
+        == model.number(meaning, is_big_endian, pair.b, pair.base + offset)
+  } by {
+    key_is_the_models(number, bits, meaning, pair.a, pair.base)
+    key_is_the_models(number, bits, meaning, pair.b, pair.base)
+  }
+
+  number
 }
 
 fn all_of(size: Size) -> Bits { Bits { size, low: 0, count: 8 * size } }

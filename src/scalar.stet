@@ -1,11 +1,24 @@
 // Turns a number of any kind into a key: an unsigned integer that's equal and ordered just as the
 // number is. Everything else in the package then has only keys to compare.
 
-import ./words
+import ./layout
+import ./model { Pair, order_of }
+import ./order { Order }
+import ./words { word_at }
+
+part proofs/scalar
 
 // A number inside the word at `offset`. Its bits are `(word >> shift) & mask`, after the word's
 // bytes have been swapped if it's big-endian.
-pub data Scalar { offset: Size, is_big_endian: Bool, shift: Shift, mask: u64, kind: Kind }
+pub type Scalar {
+  pub readonly offset: Size,
+  pub readonly is_big_endian: Bool,
+  pub readonly shift: Shift,
+  pub readonly mask: u64,
+  pub readonly kind: Kind,
+}
+  claim 1 <= @mask.count_ones() <= 64 - @shift and @mask == words.low_bits(@mask.count_ones())
+  claim suits(@kind, @mask.count_ones())
 
 pub type Shift = Int where 0 <= it < 64
 
@@ -13,6 +26,43 @@ pub type Kind =
   | integer(u64)  // The sign bit, or 0 if it's unsigned.
   | boolean
   | float(u64)  // The bits of infinity.
+
+pub spec fn suits(kind: Kind, bit_count: Int) -> Bool {
+  match kind {
+    :integer(sign) => sign == 0 or (1 <= bit_count <= 64 and sign == 1 << (bit_count - 1))
+    :boolean => true
+    :float(infinity) => bit_count is 16 | 32 | 64 and infinity == infinity_bits(bit_count / 8)
+  }
+}
+
+pub spec fn Scalar.bit_count(self) -> Int { @mask.count_ones() }
+
+// The offset just after the number's last byte.
+pub spec fn Scalar.limit(self) -> Int {
+  claim @offset < result <= @offset + 8
+
+  @offset + if @is_big_endian { 8 - @shift / 8 } else { (@shift + @bit_count() + 7) / 8 }
+}
+
+pub spec fn Scalar.key_at(self, record: [u8], base: Int) -> u64 {
+  opaque
+
+  @key(word_at(record, base + @offset))
+}
+
+// How two records are ordered by this number.
+pub spec fn Scalar.order(self, pair: Pair) -> Order {
+  order_of(@key_at(pair.a, pair.base), @key_at(pair.b, pair.base))
+}
+
+// How much greater a key is than the number that it stands for.
+pub spec fn Scalar.bias(self) -> Int {
+  match @kind {
+    :integer(sign) => sign
+    :boolean => 0
+    :float(_) => @mask / 2 + 1
+  }
+}
 
 // Describes `count` bits, from bit `low` up, of the integer that's stored in `span`.
 pub fn Scalar.new(
@@ -22,6 +72,12 @@ pub fn Scalar.new(
   count: Int,
   kind: Kind,
 ) -> Scalar {
+  proved require 1 <= span.size <= 8, low >= 0, count >= 1, low + count <= 8 * span.size
+  proved require suits(kind, count)
+  claim result.offset == span.offset, result.is_big_endian == is_big_endian, result.kind == kind
+  claim result.shift == if is_big_endian { 64 - 8 * span.size + low } else { low }
+  claim result.bit_count() == count, result.limit() <= span.offset + span.size
+
   // Swapping a word moves its first bytes to the top.
   shift = if is_big_endian { 64 - 8 * span.size + low } else { low }
   Scalar { offset: span.offset, is_big_endian, shift, mask: words.low_bits(count), kind }
@@ -29,12 +85,19 @@ pub fn Scalar.new(
 
 // The bits of the unswapped word that the number occupies.
 pub fn Scalar.footprint(self) -> u64 {
+  claim never panics
+
   bits = @mask << @shift
   if @is_big_endian { bits.swap_bytes() } else { bits }
 }
 
 // The offset just after the last byte that the number occupies.
-pub fn Scalar.end(self) -> Size { @offset + @footprint().bit_width().ceil_div(8) }
+pub fn Scalar.end(self) -> Size {
+  claim result == @limit()
+
+  proof footprint_ends(@bit_count(), @shift)
+  @offset + @footprint().bit_width().ceil_div(8)
+}
 
 // Returns the bytes that the number occupies, or none if it takes only part of one.
 pub fn Scalar.whole_bytes(self) -> words.Span? {
@@ -44,23 +107,42 @@ pub fn Scalar.whole_bytes(self) -> words.Span? {
 }
 
 pub fn Scalar.moved(self, distance: Size) -> Scalar {
+  claim result.limit() == @limit() + distance, result.mask == @mask, result.kind == @kind
+  claim every pair: Pair {
+    result.key_at(pair.a, pair.base) == @key_at(pair.a, pair.base + distance)
+      and result.key_at(pair.b, pair.base) == @key_at(pair.b, pair.base + distance)
+  }
+
   Scalar { ..self, offset: @offset + distance }
 }
 
 // Describes the same number as part of a word that starts earlier.
 pub fn Scalar.within_word_at(self, offset: Size) -> Scalar {
   require offset <= @offset, @end() <= offset + 8
+  claim result.offset == offset, result.limit() == @limit()
+  claim every pair: Pair { result.order(pair) == @order(pair) }
 
   moved = 8 * (@offset - offset)
-  Scalar { ..self, offset, shift: if @is_big_endian { @shift - moved } else { @shift + moved } }
+  shift = if @is_big_endian { @shift - moved } else { @shift + moved }
+  spec earlier = Scalar { ..self, offset, shift }
+  prove every pair: Pair { earlier.order(pair) == @order(pair) } by {
+    has_the_same_key(self, earlier, pair.a, pair.base)
+    has_the_same_key(self, earlier, pair.b, pair.base)
+  }
+
+  Scalar { ..self, offset, shift }
 }
 
 // `base` is the offset of the array element that the number is in, or 0.
 pub inline fn Scalar.read_key(self, record: [u8], base: Size) -> u64 {
+  claim result == @key_at(record, base)
+
   @key(words.load(record, base + @offset))
 }
 
 pub inline fn Scalar.key(self, word: u64) -> u64 {
+  claim never panics
+
   in_order = if @is_big_endian { word.swap_bytes() } else { word }
   bits = (in_order >> @shift) & @mask
   match @kind {

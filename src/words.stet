@@ -1,5 +1,7 @@
 // Reads a record eight bytes at a time. A word is little-endian, so its low byte comes first.
 
+import ./model { byte }
+
 // A stretch of consecutive bytes.
 pub data Span { offset: Size, size: Size }
 
@@ -16,6 +18,8 @@ pub inline fn load(record: [u8], at: Int) -> u64 {
     byte_of(result, k) == if at + k < record.size { record[at + k] } else { 0 }
   }
 
+  claim result == word_at(record, at)
+
   excess = at + 8 - record.size
   if excess <= 0 {
     record.load_le64(at)
@@ -24,6 +28,21 @@ pub inline fn load(record: [u8], at: Int) -> u64 {
   } else {
     record[at..].load_le64_padded()
   }
+}
+
+pub spec fn word_at(record: [u8], at: Int) -> u64 {
+  opaque
+
+  claim every k in 0..8 { byte_of(result, k) == byte(record, at + k) }
+
+  u64(byte(record, at))
+    | (u64(byte(record, at + 1)) << 8)
+    | (u64(byte(record, at + 2)) << 16)
+    | (u64(byte(record, at + 3)) << 24)
+    | (u64(byte(record, at + 4)) << 32)
+    | (u64(byte(record, at + 5)) << 40)
+    | (u64(byte(record, at + 6)) << 48)
+    | (u64(byte(record, at + 7)) << 56)
 }
 
 // Returns a mask of the lowest `count` bits.
@@ -76,7 +95,7 @@ pub inline fn through_terminator(word: u64) -> u64? {
   if zeros == 0 { none } else { zeros ^ (zeros - 1) }
 }
 
-spec fn byte_of(word: u64, position: Int) -> u8 {
+pub spec fn byte_of(word: u64, position: Int) -> u8 {
   require 0 <= position < 8
 
   u8.wrap(word >> (8 * position))

@@ -9,6 +9,7 @@ import ./plain
 const telling_bytes: [u8] = [0, 0, 1, 2, 0x7c, 0x7f, 0x80, 0x80, 0xf0, 0xff]
 
 pub fn layout(edit rng: Rng, depth: Int = 3) -> Layout {
+  // allow(may-not-terminate): `depth` falls, except at a big_endian, which is seldom drawn.
   fields = some_fields(edit rng, 0, depth)
   Layout { size: end_of(fields) + padding(edit rng), fields }
 }
@@ -84,6 +85,7 @@ fn integer(edit rng: Rng) -> Meaning {
     5 => :unsigned_bits(bits)
     6 => :signed_bits(bits)
     7 => :boolean(size)
+    // allow(may-not-terminate): this is drawn only one time in nine.
     else => :big_endian(integer(edit rng))
   }
 }

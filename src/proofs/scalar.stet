@@ -1,0 +1,150 @@
+part of scalar
+
+// The bits of a number, before they're made into a key.
+pub spec fn Scalar.bits(self, word: u64) -> u64 {
+  ((if @is_big_endian { word.swap_bytes() } else { word }) >> @shift) & @mask
+}
+
+proof fn has_the_same_key(number: Scalar, earlier: Scalar, record: [u8], base: Int) {
+  spec moved = 8 * (number.offset - earlier.offset)
+
+  require earlier.offset <= number.offset, number.limit() <= earlier.offset + 8
+  require earlier.is_big_endian == number.is_big_endian
+  require earlier.mask == number.mask, earlier.kind == number.kind
+  require earlier.shift == number.shift + if number.is_big_endian { -moved } else { moved }
+
+  claim earlier.key_at(record, base) == number.key_at(record, base)
+
+  (late, early) = (word_at(record, base + number.offset), word_at(record, base + earlier.offset))
+  words_overlap(record, base + earlier.offset, number.offset - earlier.offset)
+  if number.is_big_endian {
+    high_bits_overlap(early, moved / 8, number.shift, number.bit_count())
+    high_bits_overlap(early.swap_bytes(), moved / 8, number.shift, number.bit_count())
+    high_bits_overlap(late, moved / 8, number.shift, number.bit_count())
+  } else {
+    low_bits_overlap(early, moved / 8, number.shift, number.bit_count())
+    low_bits_overlap(late, moved / 8, number.shift, number.bit_count())
+  }
+
+  prove earlier.bits(early) == number.bits(late)
+}
+
+proof fn low_bits_overlap(word: u64, distance: Int, shift: Int, count: Int) {
+  spec mask = words.low_bits(count)
+
+  require 0 <= distance < 8, 0 <= shift, 1 <= count, 8 * distance + shift + count <= 64
+
+  claim (word >> (8 * distance)) >> shift == word >> (shift + 8 * distance)
+  claim ((word & words.low_bits(64 - 8 * distance)) >> shift) & mask == (word >> shift) & mask
+}
+
+proof fn high_bits_overlap(word: u64, distance: Int, shift: Int, count: Int) {
+  spec mask = words.low_bits(count)
+
+  require 0 <= distance < 8, 8 * distance <= shift, 1 <= count, shift + count <= 64
+
+  claim (word >> (8 * distance)).swap_bytes() == word.swap_bytes() <<% (8 * distance)
+  claim ((word <<% (8 * distance)) >> shift) & mask == (word >> (shift - 8 * distance)) & mask by {
+    prove (word <<% (8 * distance)) >> (8 * distance) == word & words.low_bits(64 - 8 * distance)
+    low_bits_overlap(word <<% (8 * distance), distance, shift - 8 * distance, count)
+    low_bits_overlap(word, distance, shift - 8 * distance, count)
+  }
+
+  claim (word & words.low_bits(64 - 8 * distance)).swap_bytes() >> shift
+    == word.swap_bytes() >> shift
+}
+
+proof fn footprint_ends(count: Int, shift: Int) {
+  require 1 <= count, 0 <= shift, shift + count <= 64
+  claim words.low_bits(count) << shift == words.low_bits(count) <<% shift
+  claim (words.low_bits(count) <<% shift).bit_width() == count + shift
+  claim (words.low_bits(count) <<% shift).swap_bytes().bit_width().ceil_div(8) == 8 - shift / 8
+}
+
+proof fn words_overlap(record: [u8], at: Int, distance: Int) {
+  require 0 <= distance < 8
+  claim word_at(record, at) >> (8 * distance)
+    == word_at(record, at + distance) & words.low_bits(64 - 8 * distance)
+}
+
+// The bits that a Scalar picks from a word are the ones that the model reads a byte at a time.
+pub proof fn bits_are_the_models(number: Scalar, field: layout.Bits, record: [u8], at: Int) {
+  require 1 <= field.size <= 8, field.low + field.count <= 8 * field.size
+  require number.bit_count() == field.count
+  require number.shift == field.low + if number.is_big_endian { 64 - 8 * field.size } else { 0 }
+  claim number.bits(word_at(record, at))
+    == model.bit_field(model.unsigned(record, at, field.size, number.is_big_endian), field)
+  claim if field.count == 8 * field.size {
+    number.bits(word_at(record, at)) == model.unsigned(record, at, field.size, number.is_big_endian)
+  }
+
+  word = word_at(record, at)
+  whole = if number.is_big_endian {
+    word.swap_bytes() >> (64 - 8 * field.size)
+  } else {
+    word & words.low_bits(8 * field.size)
+  }
+
+  word_holds_the_integer(record, at, field.size)
+  dividing_is_shifting(whole, field.low, field.count)
+  other_bytes_drop_out(if number.is_big_endian { word.swap_bytes() } else { word }, field)
+  prove (whole >> field.low) & number.mask == number.bits(word)
+}
+
+proof fn other_bytes_drop_out(word: u64, field: layout.Bits) {
+  spec mask = words.low_bits(field.count)
+  spec spare = 64 - 8 * field.size
+
+  require 1 <= field.size <= 8, 1 <= field.count, field.low + field.count <= 8 * field.size
+
+  claim ((word & words.low_bits(8 * field.size)) >> field.low) & mask == (word >> field.low) & mask
+  claim (word >> spare) >> field.low == word >> (spare + field.low)
+}
+
+proof fn word_holds_the_integer(record: [u8], at: Int, size: Int) {
+  require 1 <= size <= 8
+  claim model.unsigned(record, at, size, false) == word_at(record, at) & words.low_bits(8 * size)
+  claim model.unsigned(record, at, size, true)
+    == word_at(record, at).swap_bytes() >> (64 - 8 * size)
+}
+
+proof fn dividing_is_shifting(word: u64, low: Int, count: Int) {
+  require 1 <= count, 0 <= low, low + count <= 64
+  claim Int(word) / (1 << low) % (1 << count) == (word >> low) & words.low_bits(count)
+}
+
+// A key is the number that those bits stand for, and a bias.
+pub proof fn key_is_biased(number: Scalar, word: u64) {
+  spec bits = number.bits(word)
+  claim number.key(word) - number.bias() == match number.kind {
+    :integer(0) => Int(bits)
+    :integer(_) => model.with_sign(bits, number.bit_count())
+    :boolean => if bits == 0 { 0 } else { 1 }
+    :float(_) => model.float_rank(bits, number.bit_count() / 8)
+  }
+
+  prove bits <= number.mask
+  if number.kind is :float(_) {
+    float_keys_are_ranks(bits, number.bit_count() / 8)
+  } else {
+    flipping_adds_the_sign(bits, number.bit_count())
+  }
+}
+
+proof fn flipping_adds_the_sign(bits: u64, count: Int) {
+  require 1 <= count <= 64, bits <= words.low_bits(count)
+  claim (bits ^ (u64(1) << (count - 1))) - (1 << (count - 1)) == model.with_sign(bits, count) by {
+    cases count
+  }
+}
+
+proof fn float_keys_are_ranks(bits: u64, size: Int) {
+  spec mask = words.low_bits(8 * size)
+
+  require size is 2 | 4 | 8, bits <= mask
+
+  claim float_key(bits, mask, infinity_bits(size)) - (mask / 2 + 1)
+      == model.float_rank(bits, size) by {
+    cases size
+  }
+}
