@@ -45,6 +45,19 @@ pub fn Branch.new<Body: Owned + Equal>(
   Branch { tag, arms, otherwise }
 }
 
+// Replaces the tag and each body, and keeps every arm.
+pub fn Branch.with_parts(
+  self,
+  tag: Scalar,
+  take arms: List<Arm<Body>>,
+  take otherwise: Body,
+) -> Branch<Body> {
+  proved require arms.size == @arms.size, every i, arm in arms { arm.key == @arms[i].key }
+  claim result.tag == tag, identical(result.arms, arms), identical(result.otherwise, otherwise)
+
+  Branch { tag, arms, otherwise }
+}
+
 pub fn Branch.map<Body: Owned, New: Owned + Equal>(self, convert: fn(Body) -> New) -> Branch<New> {
   arms = @arms.map(arm => Arm { key: arm.key, body: convert(arm.body) })
   Branch<New>.new(@tag, arms, convert(@otherwise))

@@ -50,9 +50,13 @@ pub spec fn elements_order(body: [Piece], stride: Int, count: Int, pair: Pair) -
 
 // Whether the pieces lie in the first `room` bytes, and are as the comment on Piece says.
 pub spec fn fit(run: [Piece], room: Int) -> Bool {
-  every i, piece in run {
-    piece.fits(room) and if piece is :branch(branch) { i > 0 and run[i - 1] == :scalar(branch.tag) }
-  }
+  every i, piece in run { piece.fits(room) and follows_its_tag(run, i) }
+}
+
+pub spec fn follows_its_tag(run: [Piece], at: Int) -> Bool {
+  require 0 <= at < run.size
+
+  if run[at] is :branch(branch) { at > 0 and run[at - 1] == :scalar(branch.tag) } else { true }
 }
 
 pub spec fn Piece.fits(self, room: Int) -> Bool {
@@ -79,19 +83,66 @@ pub fn flatten(layout: Layout) -> List<Piece> {
 
 // Returns the same pieces, for a value that lies `distance` bytes later.
 pub fn moved(run: [Piece], distance: Size) -> List<Piece> {
-  run.map(piece => match piece {
-    :scalar(number) => Piece.scalar(number.moved(distance))
+  claim are_moved(run, result, distance)
+
+  var later = List<Piece>()
+  for done, piece in run {
+    invariant later.size == done, every i in 0..done { run[i].is_moved_to(later[i], distance) }
+
+    later.push(piece.moved(distance))
+  }
+
+  later
+}
+
+fn Piece.moved(self, distance: Size) -> Piece {
+  claim @is_moved_to(result, distance)
+
+  match self {
+    :scalar(number) => :scalar(number.moved(distance))
     :bytes(span) => :bytes(span.moved(distance))
     :text(span) => :text(span.moved(distance))
     :repeat(repeat) => :repeat(Repeat { ..repeat, span: repeat.span.moved(distance) })
-    :branch(branch) => :branch(
-      Branch<List<Piece>>.new(
-        branch.tag.moved(distance),
-        branch.arms.map(arm => Arm { key: arm.key, body: moved(arm.body, distance) }),
-        moved(branch.otherwise, distance),
+    :branch(branch) => {
+      var arms = List<Arm<List<Piece>>>()
+      for done, arm in branch.arms {
+        invariant arms.size == done,
+          every i in 0..done {
+            arms[i].key == branch.arms[i].key
+              and are_moved(branch.arms[i].body, arms[i].body, distance)
+          }
+
+        arms.push(Arm { key: arm.key, body: moved(arm.body, distance) })
+      }
+
+      :branch(
+        branch.with_parts(branch.tag.moved(distance), arms, moved(branch.otherwise, distance))
       )
-    )
-  })
+    }
+  }
+}
+
+pub spec fn are_moved(run: [Piece], later: [Piece], distance: Int) -> Bool {
+  later.size == run.size and every i, piece in run { piece.is_moved_to(later[i], distance) }
+}
+
+pub spec fn Piece.is_moved_to(self, later: Piece, distance: Int) -> Bool {
+  match (self, later) {
+    (:scalar(number), :scalar(other)) => number.is_moved_to(other, distance)
+    (:bytes(span), :bytes(other)) | (:text(span), :text(other)) =>
+      other.offset == span.offset + distance and other.size == span.size
+    (:repeat(repeat), :repeat(other)) => other.span.offset == repeat.span.offset + distance
+      and other.span.size == repeat.span.size
+      and other.stride == repeat.stride
+      and other.body == repeat.body
+    (:branch(branch), :branch(other)) => branch.tag.is_moved_to(other.tag, distance)
+      and are_moved(branch.otherwise, other.otherwise, distance)
+      and other.arms.size == branch.arms.size
+      and every i, arm in branch.arms {
+        other.arms[i].key == arm.key and are_moved(arm.body, other.arms[i].body, distance)
+      }
+    else => false
+  }
 }
 
 fn of_fields(

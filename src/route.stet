@@ -4,7 +4,10 @@ import ./choice { Choice }
 import ./choices { Choices }
 import ./control { Repeat, Stride }
 import ./key { Key, ShortKey }
+import ./model { Pair }
+import ./order { Order }
 import ./pieces { Piece }
+import ./rows
 import ./shape { Lead }
 import ./sweep { Sweep }
 import ./window { Window }
@@ -25,8 +28,36 @@ pub type Route =
   | sweep(Sweep)
   | general
 
+// The order that the route's answers stand for.
+pub spec fn Route.order(self, pair: Pair) -> Order {
+  match self {
+    :short_key(part) => part.order(pair)
+    :key(part) => part.order(pair)
+    :window16(part) => pieces.order(part.run, pair)
+    :window32(part) => pieces.order(part.run, pair)
+    :window64(part) => pieces.order(part.run, pair)
+    :choice16(part) => pieces.order(part.run, pair)
+    :choice32(part) => pieces.order(part.run, pair)
+    :choice64(part) => pieces.order(part.run, pair)
+    :choices16(part) => part.order(pair, 0)
+    :choices32(part) => part.order(pair, 0)
+    :choices64(part) => part.order(pair, 0)
+    :sweep(part) => part.order(pair, 0)
+    :general => :equal
+  }
+}
+
+// Whether the route can stand for these pieces, and reads only the first `room` bytes.
+pub spec fn Route.runs(self, run: [Piece], room: Int) -> Bool {
+  self is :general
+    or (@end() <= room and every pair: Pair { @order(pair) == pieces.order(run, pair) })
+}
+
 // Returns a route for pieces that fit in one row, which reads only the first `room` bytes.
 pub fn for_row(run: [Piece], room: Size) -> Route? {
+  proved require pieces.fit(run, room)
+  claim if result is some(route) { route.runs(run, room) }
+
   if ShortKey.fit(run, room) is some(fitted) { return :short_key(fitted) }
   if Key.fit(run, room) is some(fitted) { return :key(fitted) }
   if Window<16>.fit(run, room) is some(fitted) { return :window16(fitted) }
@@ -39,13 +70,50 @@ pub fn for_row(run: [Piece], room: Size) -> Route? {
 }
 
 pub fn for_array(array: Repeat<List<Piece>>, room: Size) -> Route? {
+  proved require Piece.repeat(array).fits(room)
+  claim if result is some(route) { route.runs([:repeat(array)], room) }
+
+  prove every pair: Pair {
+    pieces.order([:repeat(array)], pair) == Piece.repeat(array).order(pair)
+  }
+
   if Sweep.fit(array, room) is some(fitted) { return :sweep(fitted) }
   first = pieces.moved(array.body, array.span.offset)
-  for_unions(first, room, array.stride, array.span.size - array.stride)
+  last = array.span.size - array.stride
+  proof {
+    pieces.moving_keeps_the_fit(array.body, first, array.span.offset, array.stride)
+    pieces.more_room_is_enough(first, array.span.offset + array.stride, room - last)
+  }
+
+  spec whole = rows.Array {
+    body: array.body,
+    stride: array.stride,
+    count: array.count(),
+    offset: array.span.offset,
+    per_row: 1,
+  }
+
+  prove every pair: Pair { pieces.order(first, pair) == whole.order(1, pair) } by {
+    pieces.moving_keeps_the_order(array.body, first, array.span.offset, pair)
+  }
+
+  prove every pair: Pair {
+    rows.order(first, array.stride, last, 0, pair) == Piece.repeat(array).order(pair)
+  } by {
+    rows.cover_the_array(whole, first, 0, pair)
+  }
+
+  for_unions(first, room, array.stride, last)
 }
 
 // The run has a union, and comes again every `step` bytes until it has moved by `last`.
 pub fn for_unions(run: [Piece], room: Size, step: Stride, last: Size) -> Route? {
+  proved require last <= room, pieces.fit(run, room - last)
+  claim if result is some(route) {
+    route.end() <= room
+      and every pair: Pair { route.order(pair) == rows.order(run, step, last, 0, pair) }
+  }
+
   if Choices<16>.fit(run, room, step, last) is some(fitted) { return :choices16(fitted) }
   if Choices<32>.fit(run, room, step, last) is some(fitted) { return :choices32(fitted) }
   if Choices<64>.fit(run, room, step, last) is some(fitted) { return :choices64(fitted) }
@@ -74,6 +142,9 @@ pub inline fn Route.end(self) -> Size {
 // Returns none if the general steps have to answer.
 pub inline fn Route.equal(self, a: [u8], b: [u8]) -> Bool? {
   require a.size >= @end(), b.size >= @end()
+  claim if result is some(is_equal) {
+    self is not :general and is_equal == (@order(Pair { a, b }) is :equal)
+  }
 
   match self {
     :short_key(part) => part.equal(a, b)
@@ -94,6 +165,11 @@ pub inline fn Route.equal(self, a: [u8], b: [u8]) -> Bool? {
 
 pub inline fn Route.compare(self, a: [u8], b: [u8]) -> Lead {
   require a.size >= @end(), b.size >= @end()
+  claim if self is :general {
+    result.verdict() is none
+  } else {
+    result.allows(@order(Pair { a, b }))
+  }
 
   match self {
     :short_key(part) => part.compare(a, b)
@@ -112,9 +188,11 @@ pub inline fn Route.compare(self, a: [u8], b: [u8]) -> Lead {
   }
 }
 
-// Returns none if the general steps have to hash the record. They then hash all that equal it.
+// Returns none if the general steps have to hash the record. They then hash all that equal it,
+// as equal_records_mix_alike shows.
 pub inline fn Route.mix(self, state: u64, record: [u8]) -> u64? {
   require record.size >= @end()
+  claim result == @hash(state, record)
 
   match self {
     :short_key(part) => part.mix(state, record)
@@ -131,4 +209,46 @@ pub inline fn Route.mix(self, state: u64, record: [u8]) -> u64? {
     :sweep(part) => part.mix(state, record)
     :general => none
   }
+}
+
+// What `mix` returns.
+pub spec fn Route.hash(self, state: u64, record: [u8]) -> u64? {
+  require @end() <= record.size <= 1 << 48
+
+  match self {
+    :short_key(part) => part.mix(state, record)
+    :key(part) => part.mix(state, record)
+    :window16(part) => part.mix(state, record)
+    :window32(part) => part.mix(state, record)
+    :window64(part) => part.mix(state, record)
+    :choice16(part) => part.mix_row(state, record)
+    :choice32(part) => part.mix_row(state, record)
+    :choice64(part) => part.mix_row(state, record)
+    :choices16(part) => part.hash(state, record, 0)
+    :choices32(part) => part.hash(state, record, 0)
+    :choices64(part) => part.hash(state, record, 0)
+    :sweep(part) => part.hash(state, record, 0)
+    :general => none
+  }
+}
+
+// Equal records take the same path: the route hashes both alike, or leaves both to the general
+// steps.
+pub proof fn equal_records_mix_alike(route: Route, state: u64, a: [u8], b: [u8]) {
+  require route.end() <= a.size <= 1 << 48, route.end() <= b.size <= 1 << 48
+  require route.order(Pair { a, b }) is :equal
+  claim route.hash(state, a) == route.hash(state, b)
+
+  if route is :short_key(part) { key.equal_short_records_mix_alike(part, state, a, b) }
+  if route is :key(part) { key.equal_records_mix_alike(part, state, a, b) }
+  if route is :window16(part) { window.equal_records_mix_alike(part, state, a, b) }
+  if route is :window32(part) { window.equal_records_mix_alike(part, state, a, b) }
+  if route is :window64(part) { window.equal_records_mix_alike(part, state, a, b) }
+  if route is :choice16(part) { choice.equal_records_mix_alike(part, state, a, b, 0) }
+  if route is :choice32(part) { choice.equal_records_mix_alike(part, state, a, b, 0) }
+  if route is :choice64(part) { choice.equal_records_mix_alike(part, state, a, b, 0) }
+  if route is :choices16(part) { choices.equal_records_mix_alike(part, state, a, b, 0) }
+  if route is :choices32(part) { choices.equal_records_mix_alike(part, state, a, b, 0) }
+  if route is :choices64(part) { choices.equal_records_mix_alike(part, state, a, b, 0) }
+  if route is :sweep(part) { sweep.equal_records_mix_alike(part, state, a, b, 0) }
 }

@@ -44,6 +44,11 @@ pub spec fn Scalar.limit(self) -> Int {
   @offset + if @is_big_endian { 8 - @shift / 8 } else { (@shift + @bit_count() + 7) / 8 }
 }
 
+pub spec fn Scalar.fills_its_bytes(self) -> Bool { @shift % 8 == 0 and @bit_count() % 8 == 0 }
+
+// The offset of the first byte, of a number that fills its bytes.
+pub spec fn Scalar.start(self) -> Int { @limit() - @bit_count() / 8 }
+
 pub spec fn Scalar.key_at(self, record: [u8], base: Int) -> u64 {
   opaque
 
@@ -101,17 +106,26 @@ pub fn Scalar.end(self) -> Size {
 
 // Returns the bytes that the number occupies, or none if it takes only part of one.
 pub fn Scalar.whole_bytes(self) -> words.Span? {
+  claim (result is not none) == @fills_its_bytes()
+  claim if result is some(span) {
+    span.offset == @start() and span.offset + span.size == @limit()
+  }
+
   bit_count = @mask.count_ones()
   if @shift % 8 != 0 or bit_count % 8 != 0 { return none }
   words.Span { offset: @end() - bit_count / 8, size: bit_count / 8 }
 }
 
+pub spec fn Scalar.is_moved_to(self, later: Scalar, distance: Int) -> Bool {
+  later.offset == @offset + distance
+    and later.is_big_endian == @is_big_endian
+    and later.shift == @shift
+    and later.mask == @mask
+    and later.kind == @kind
+}
+
 pub fn Scalar.moved(self, distance: Size) -> Scalar {
-  claim result.limit() == @limit() + distance, result.mask == @mask, result.kind == @kind
-  claim every pair: Pair {
-    result.key_at(pair.a, pair.base) == @key_at(pair.a, pair.base + distance)
-      and result.key_at(pair.b, pair.base) == @key_at(pair.b, pair.base + distance)
-  }
+  claim @is_moved_to(result, distance)
 
   Scalar { ..self, offset: @offset + distance }
 }

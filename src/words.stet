@@ -45,6 +45,34 @@ pub spec fn word_at(record: [u8], at: Int) -> u64 {
     | (u64(byte(record, at + 7)) << 56)
 }
 
+pub proof fn masks_apply_to_bytes(x: u64, y: u64, mask: u64) {
+  claim ((x ^ y) & mask == 0)
+    == every k in 0..8 { (byte_of(x, k) ^ byte_of(y, k)) & byte_of(mask, k) == 0 }
+}
+
+pub spec fn first_masked_difference(x: u64, y: u64, mask: u64) -> Int {
+  opaque
+
+  require (x ^ y) & mask != 0
+  claim 0 <= result < 8 and (byte_of(x, result) ^ byte_of(y, result)) & byte_of(mask, result) != 0
+
+  ((x ^ y) & mask).trailing_zeros() / 8
+}
+
+pub proof fn same_under_the_mask(x: u64, y: u64, mask: u64) {
+  claim ((x ^ y) & mask == 0) == (x & mask == y & mask)
+}
+
+pub proof fn loads_a_word(record: [u8], at: Int) {
+  require 0 <= at, at + 8 <= record.size
+  claim record.load_le64(at) == word_at(record, at)
+}
+
+pub proof fn word_of_the_rest(record: [u8], start: Int, at: Int) {
+  require 0 <= start <= record.size, 0 <= at
+  claim word_at(record[start..], at) == word_at(record, start + at)
+}
+
 // Returns a mask of the lowest `count` bits.
 pub inline fn low_bits(count: Int) -> u64 {
   require 1 <= count <= 64

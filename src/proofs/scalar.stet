@@ -148,3 +148,41 @@ proof fn float_keys_are_ranks(bits: u64, size: Int) {
     cases size
   }
 }
+
+pub proof fn whole_bytes_are_the_models(number: Scalar, record: [u8], base: Int) {
+  spec size = number.bit_count() / 8
+
+  require number.fills_its_bytes()
+
+  claim number.bits(word_at(record, base + number.offset))
+    == model.unsigned(record, base + number.start(), size, number.is_big_endian)
+
+  distance = number.start() - number.offset
+  (early, late) = (word_at(record, base + number.offset), word_at(record, base + number.start()))
+  words_overlap(record, base + number.offset, distance)
+  word_holds_the_integer(record, base + number.start(), size)
+  if number.is_big_endian {
+    high_bits_overlap(early, distance, 64 - 8 * size, 8 * size)
+    high_bits_overlap(early.swap_bytes(), distance, 64 - 8 * size, 8 * size)
+    high_bits_overlap(late, distance, 64 - 8 * size, 8 * size)
+    top_bytes_need_no_mask(late.swap_bytes(), size)
+  } else {
+    low_bits_overlap(early, distance, 0, 8 * size)
+    low_bits_overlap(late, distance, 0, 8 * size)
+  }
+}
+
+proof fn top_bytes_need_no_mask(word: u64, size: Int) {
+  require 1 <= size <= 8
+  claim (word >> (64 - 8 * size)) & words.low_bits(8 * size) == word >> (64 - 8 * size)
+}
+
+pub proof fn integer_in_a_word(record: [u8], at: Int, distance: Int, size: Int) {
+  require 0 <= distance, 1 <= size, distance + size <= 8
+  claim (word_at(record, at) >> (8 * distance)) & words.low_bits(8 * size)
+    == model.unsigned(record, at + distance, size, false)
+
+  words_overlap(record, at, distance)
+  word_holds_the_integer(record, at + distance, size)
+  low_bits_overlap(word_at(record, at + distance), distance, 0, 8 * size)
+}
