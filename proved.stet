@@ -52,51 +52,3 @@ spec fn half_value(bits: u16) -> Int? {
   magnitude = if exponent == 0 { fraction } else { (1024 + fraction) << (exponent - 1) }
   if bits >= 0x8000 { -magnitude } else { magnitude }
 }
-
-// A plan may pass over a number whose raw bits are the same in both records. For an integer the
-// reverse holds too, so equality may compare its raw bits in place of its value.
-pub proof fn raw_bits_stand_for_keys(number: Scalar, x: u64, y: u64) {
-  claim if (x ^ y) & number.footprint() == 0 { number.key(x) == number.key(y) }
-  claim if number.kind is :integer(_) and number.key(x) == number.key(y) {
-    (x ^ y) & number.footprint() == 0
-  }
-
-  if number.kind is :integer(sign) {
-    (first, second) = if number.is_big_endian { (x.swap_bytes(), y.swap_bytes()) } else { (x, y) }
-    flipping_loses_nothing(
-      (first >> number.shift) & number.mask,
-      (second >> number.shift) & number.mask,
-      sign,
-    )
-  }
-
-  if number.is_big_endian {
-    swapping_moves_the_mask(x, y, number.mask <<% number.shift)
-    shifting_moves_the_mask(x.swap_bytes(), y.swap_bytes(), number.mask, number.shift)
-  } else {
-    shifting_moves_the_mask(x, y, number.mask, number.shift)
-  }
-}
-
-proof fn shifting_moves_the_mask(x: u64, y: u64, mask: u64, shift: scalar.Shift) {
-  require (mask <<% shift) >> shift == mask
-  claim ((x ^ y) & (mask <<% shift) == 0) == ((x >> shift) & mask == (y >> shift) & mask)
-}
-
-proof fn swapping_moves_the_mask(x: u64, y: u64, mask: u64) {
-  claim ((x ^ y) & mask.swap_bytes() == 0) == ((x.swap_bytes() ^ y.swap_bytes()) & mask == 0)
-
-  swapping_distributes(x, y)
-  swapping_distributes(x ^ y, mask.swap_bytes())
-}
-
-proof fn swapping_distributes(x: u64, y: u64) {
-  claim (x ^ y).swap_bytes() == x.swap_bytes() ^ y.swap_bytes() by bits
-  claim (x & y).swap_bytes() == x.swap_bytes() & y.swap_bytes() by bits
-  claim x.swap_bytes().swap_bytes() == x by bits
-  claim (x.swap_bytes() == 0) == (x == 0) by bits
-}
-
-proof fn flipping_loses_nothing(x: u64, y: u64, sign: u64) {
-  claim (x ^ sign == y ^ sign) == (x == y) by bits
-}

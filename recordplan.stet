@@ -8,6 +8,7 @@ import ./src/hashing
 import ./src/layout
 import ./src/listing
 import ./src/mixing
+import ./src/model { Pair }
 import ./src/order
 import ./src/ordering
 import ./src/pieces
@@ -34,22 +35,34 @@ pub type Plan {
   stages: List<Stage>,
   checks: equality.Checks,
   steps: List<ordering.Step>,
+  // The layout that it was built from, for claims.
+  pub readonly layout: ProofOnly<Layout>,
 } where route.end() <= record_size
+  claim @record_size == @layout.size
+  claim @route is :general or every pair: Pair { @route.order(pair) == @order(pair) }
+  claim stages.fit(@stages, @record_size)
+  claim @stages.is_empty() or every pair: Pair { stages.order_by(@stages, pair) == @order(pair) }
+  claim ordering.fit(@steps, @record_size)
+  claim every pair: Pair { ordering.order_by(@steps, pair) == @order(pair) }
+
+spec fn Plan.order(self, pair: Pair) -> Order { model.fields_order(@layout.fields, false, pair) }
 
 pub fn Plan.new(record: Layout) -> Plan fails LayoutError {
+  claim succeeds == model.are_valid(record.fields, record.size)
+  claim if succeeds {
+    result.layout == record and result.record_size == record.size
+  }
+
   record.check()
   flat = pieces.flatten(record)
   cuts = cutting.cut(flat, record.size)
   Plan {
     record_size: record.size,
     route: if cuts is [only] { only.route } else { :general },
-    stages: if cuts.size > 1 {
-      cuts.map(cut => Stage(flat[cut.start..cut.end], cut.route))
-    } else {
-      []
-    },
+    stages: if cuts.size > 1 { stages.of_cuts(flat, cuts, record.size) } else { [] },
     checks: equality.plan(flat),
-    steps: ordering.plan(flat),
+    steps: ordering.plan(flat, proof_only(record.size)),
+    layout: proof_only(record),
   }
 }
 
@@ -66,6 +79,7 @@ pub inline fn Plan.equal(self, a: [u8], b: [u8]) -> Bool {
 // Returns :less if `a` comes before `b`.
 pub inline fn Plan.compare(self, a: [u8], b: [u8]) -> Order {
   require a.size >= @record_size, b.size >= @record_size
+  claim result == model.compare(@layout, a[..@record_size], b[..@record_size])
   claim never allocates
   claim terminates
 
@@ -101,4 +115,9 @@ pub inline fn Plan.hash(self, record: [u8], seed: u64 = 0) -> u64 {
 pub fn Plan.describe(self) -> Text { listing.of_plan(@checks, @steps) }
 
 // A sort inlines `compare` many times, so this is a function of its own.
-fn Plan.compare_by_steps(self, a: [u8], b: [u8]) -> Order { ordering.compare(@steps, a, b, 0) }
+fn Plan.compare_by_steps(self, a: [u8], b: [u8]) -> Order {
+  proved require a.size == @record_size, b.size == @record_size
+  claim result == model.compare(@layout, a, b)
+
+  ordering.compare(@steps, a, b, 0)
+}

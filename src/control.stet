@@ -1,6 +1,7 @@
 // The two ways in which a plan's steps nest: a branch on a tag, and a loop over an array. Body is
 // whatever a stage of planning keeps for a list of fields.
 
+import ./model
 import ./scalar { Scalar }
 import ./words
 
@@ -64,6 +65,8 @@ pub fn Branch.map<Body: Owned, New: Owned + Equal>(self, convert: fn(Body) -> Ne
 }
 
 pub inline fn Branch.select(self, record: [u8], base: Size) -> read Body {
+  claim identical(result, @body(@tag.key_at(record, base)))
+
   @body_for(@tag.read_key(record, base))
 }
 
@@ -98,6 +101,10 @@ pub fn Repeat.with_body<Body: Owned, New: Owned>(self, take body: New) -> Repeat
 // in both records. Elements with the same bytes are equal whatever they mean, so a comparison can
 // pass over them with wide reads.
 pub inline fn Repeat.next_unlike(self, a: [u8], b: [u8], base: Size, start: Size) -> Size? {
+  spec end = base + @span.offset + @span.size
+  claim model.are_same(a, b, start, result else end)
+  claim if result is some(found) { start <= found < end and (found - start) % @stride == 0 }
+
   distance = (try words.first_difference(a, b, start, base + @span.end())) - start
 
   // This spares a division for each element of an array whose padding differs throughout.

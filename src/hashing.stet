@@ -24,12 +24,7 @@ fn mix_steps(start: u64, steps: [Step], record: [u8], base: Size) -> u64 {
     match step {
       :range(span) => state = mix_range(state, record[base + span.offset..base + span.end()])
       :scalar(number) => state = mix(state, number.read_key(record, base))
-      :text(span) => text.each_word(
-        record,
-        base + span.offset,
-        base + span.end(),
-        word => state = mix(state, word),
-      )
+      :text(span) => state = text.mix(state, record, base + span.offset, base + span.end())
       :repeat(repeat) => {
         for element in base + repeat.span.offset..base + repeat.span.end() by repeat.stride {
           state = mix_checks(state, repeat.body, record, element)

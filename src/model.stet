@@ -56,9 +56,14 @@ pub spec fn union_order(union: Union, is_big: Bool, pair: Pair) -> Order {
 
 pub spec fn bytes_order(a: [u8], b: [u8], start: Int, end: Int) -> Order {
   decreases end - start
+  claim (result is :equal) == are_same(a, b, start, end)
 
   if start >= end { return :equal }
   then(order_of(byte(a, start), byte(b, start)), bytes_order(a, b, start + 1, end))
+}
+
+pub spec fn are_same(a: [u8], b: [u8], start: Int, end: Int) -> Bool {
+  every at in start..end { byte(a, at) == byte(b, at) }
 }
 
 pub spec fn text_order(a: [u8], b: [u8], start: Int, end: Int) -> Order {
@@ -215,4 +220,21 @@ pub proof fn first_unequal_is_at(orders: [Order], at: Int) {
 
 pub proof fn first_unequal_of_both(first: [Order], second: [Order]) {
   claim first_unequal(first + second) == then(first_unequal(first), first_unequal(second))
+}
+
+pub proof fn bytes_in_two_parts(a: [u8], b: [u8], start: Int, middle: Int, end: Int) {
+  require start <= middle <= end
+  decreases middle - start
+  claim bytes_order(a, b, start, end)
+    == then(bytes_order(a, b, start, middle), bytes_order(a, b, middle, end))
+
+  if start < middle { bytes_in_two_parts(a, b, start + 1, middle, end) }
+}
+
+pub proof fn same_texts_are_equal(a: [u8], b: [u8], start: Int, end: Int) {
+  require are_same(a, b, start, end)
+  decreases end - start
+  claim text_order(a, b, start, end) is :equal
+
+  if start < end { same_texts_are_equal(a, b, start + 1, end) }
 }

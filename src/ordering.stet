@@ -1,12 +1,17 @@
 // Plans and runs a comparison for order. Unlike equality's checks, its steps keep the declared
 // order, so only fields that are declared one after another are merged.
 
-import ./control { Branch, Repeat }
+import ./control { Arm, Branch, Repeat }
+import ./model { Pair, first_unequal, then }
 import ./order { Order }
 import ./pieces { Piece }
+import ./roles
 import ./scalar { Scalar }
+import ./shape
 import ./text
 import ./words { Span }
+
+part proofs/ordering
 
 // A shorter span is quicker as words, which it can share with its neighbors.
 const min_range_size = 32
@@ -23,10 +28,27 @@ pub type Step =
 // all equal. Otherwise the raw bits don't tell the order, and the numbers' keys decide.
 pub data Word { offset: Size, mask: u64, numbers: List<Scalar> }
 
+// How two records are ordered by these steps.
+pub spec fn order_by(steps: [Step], pair: Pair) -> Order {
+  first_unequal(steps.map(step => step.order(pair)))
+}
+
+// Whether the steps stay in the first `room` bytes.
+pub spec fn fit(steps: [Step], room: Int) -> Bool {
+  every step in steps { step.fits(room) }
+}
+
 pub inline fn compare(steps: [Step], a: [u8], b: [u8], base: Size) -> Order {
+  proved require a.size == b.size, fit(steps, a.size - base)
+  claim result == order_by(steps, Pair { a, b, base })
+  decreases (weight(steps), 1)
+
   // Words are the commonest steps, and those at the start are run here without a call.
   for at, step in steps {
+    invariant order_by(steps[at..], Pair { a, b, base }) == order_by(steps, Pair { a, b, base })
+
     :word(word) = step else return compare_steps(steps[at..], a, b, base)
+    proof first_step_leads(steps, at, Pair { a, b, base })
     found = word.compare(a, b, base)
     if found != :equal { return found }
   }
@@ -35,7 +57,15 @@ pub inline fn compare(steps: [Step], a: [u8], b: [u8], base: Size) -> Order {
 }
 
 fn compare_steps(steps: [Step], a: [u8], b: [u8], base: Size) -> Order {
-  for step in steps {
+  proved require a.size == b.size, fit(steps, a.size - base)
+  claim result == order_by(steps, Pair { a, b, base })
+  decreases (weight(steps), 0)
+
+  for at, step in steps {
+    invariant order_by(steps[at..], Pair { a, b, base }) == order_by(steps, Pair { a, b, base })
+
+    proof first_step_leads(steps, at, Pair { a, b, base })
+    prove step.fits(a.size - base)
     found = match step {
       :word(word) => word.compare(a, b, base)
       :range(span) => compare_bytes(a, b, base + span.offset, base + span.end())
@@ -44,6 +74,7 @@ fn compare_steps(steps: [Step], a: [u8], b: [u8], base: Size) -> Order {
       :branch(branch) => compare(branch.select(a, base), a, b, base)
     }
 
+    prove found == step.order(Pair { a, b, base })
     if found != :equal { return found }
   }
 
@@ -51,11 +82,20 @@ fn compare_steps(steps: [Step], a: [u8], b: [u8], base: Size) -> Order {
 }
 
 inline fn Word.compare(self, a: [u8], b: [u8], base: Size) -> Order {
+  proved require a.size == b.size, @fits(a.size - base)
+  claim result == @order(Pair { a, b, base })
+
   x = words.load(a, base + @offset)
   y = words.load(b, base + @offset)
+  proof numbers_are_in_the_word(self, a.size - base, Pair { a, b, base })
   if (x ^ y) & @mask == 0 { return :equal }
-  for number in @numbers {
+  spec orders = @numbers.map(number => number.order(Pair { a, b, base }))
+  for at, number in @numbers {
+    invariant every i in 0..at { orders[i] is :equal }
+
     found = order.of_keys(number.key(x), number.key(y))
+    prove found == orders[at]
+    proof if found != :equal { model.first_unequal_is_at(orders, at) }
     if found != :equal { return found }
   }
 
@@ -63,93 +103,267 @@ inline fn Word.compare(self, a: [u8], b: [u8], base: Size) -> Order {
 }
 
 fn compare_bytes(a: [u8], b: [u8], start: Size, end: Size) -> Order {
+  proved require a.size == b.size, start <= end <= a.size
+  claim result == model.bytes_order(a, b, start, end)
+
   at = words.first_difference(a, b, start, end) else return :equal
+  proof model.bytes_in_two_parts(a, b, start, at, end)
   order.of_keys(a[at], b[at])
 }
 
 fn compare_elements(repeat: Repeat<List<Step>>, a: [u8], b: [u8], base: Size) -> Order {
+  spec first = Pair { a, b, base: base + repeat.span.offset }
+  proved require a.size == b.size, repeat.fits(a.size - base), fit(repeat.body, repeat.stride)
+  claim result == elements_order(repeat.body, repeat.stride, repeat.count(), first)
+  decreases (weight(repeat.body), 2)
+
   var start = base + repeat.span.offset
-  while repeat.next_unlike(a, b, base, start) is some(element) {
+  spec var done = 0
+  loop {
+    invariant 0 <= done <= repeat.count(), start == first.base + done * repeat.stride
+    invariant elements_order(repeat.body, repeat.stride, done, first) is :equal
+    decreases repeat.count() - done
+
+    element = repeat.next_unlike(a, b, base, start) else {
+      proof same_elements_tie(repeat.body, repeat.stride, done, repeat.count(), first)
+      return :equal
+    }
+
+    spec next = done + (element - start) / repeat.stride
+    prove element == first.base + next * repeat.stride, done <= next < repeat.count()
+    proof {
+      same_elements_tie(repeat.body, repeat.stride, done, next, first)
+      more_room_is_enough(repeat.body, repeat.stride, a.size - element)
+      first_elements_lead(repeat.body, repeat.stride, next + 1, repeat.count(), first)
+    }
+
     found = compare(repeat.body, a, b, element)
     if found != :equal { return found }
     start = element + repeat.stride
+    spec done = next + 1
   }
-
-  :equal
 }
 
-pub fn plan(pieces: [Piece]) -> List<Step> {
-  var steps = List<Step>()
-  for piece in join_spans(pieces) {
-    match piece {
-      :scalar(number) => add_number(edit steps, number)
-      :bytes(span) => add_bytes(edit steps, span)
-      :text(span) => steps.push(:text(span))
-      // allow(may-not-terminate): a body is part of `pieces`, and is nested as its layout is.
-      :repeat(repeat) => steps.push(:repeat(repeat.with_body(plan(repeat.body))))
-      // allow(may-not-terminate): so is each arm.
-      :branch(branch) => steps.push(:branch(branch.map(plan)))
+pub fn plan(run: [Piece], room: ProofOnly<Int>) -> List<Step> {
+  proved require pieces.fit(run, room), 0 <= room <= model.max_size
+  claim fit(result, room)
+  claim every pair: Pair { order_by(result, pair) == pieces.order(run, pair) }
+
+  // Pieces that are ordered as their bytes are get joined, if each starts just as the last one
+  // ends.
+  var steps = List<Step>(), joined = Span { offset: 0, size: 0 }
+  for done, piece in run {
+    invariant fit(steps, room), joined.offset + joined.size <= room
+    invariant every pair: Pair {
+      then(order_by(steps, pair), span_order(joined, pair)) == pieces.order(run[..done], pair)
     }
-  }
 
-  steps
-}
+    prove piece.fits(room)
+    prove every pair: Pair {
+      pieces.order(run[..done + 1], pair)
+        == then(pieces.order(run[..done], pair), piece.order(pair))
+    }
 
-// Joins pieces that are ordered as their bytes are, where each starts just as the last one ends.
-fn join_spans(pieces: [Piece]) -> List<Piece> {
-  var joined = List<Piece>()
-  for piece in pieces {
-    span = ordered_as_bytes(piece) else {
-      joined.push(piece)
+    span = ordered_as_bytes(piece, room) else {
+      add_bytes(edit steps, joined, room)
+      add_piece(edit steps, piece, room)
+      joined = Span { offset: 0, size: 0 }
       continue
     }
 
-    if edit joined.last() is some(:bytes(last)) and last.end() == span.offset {
-      last.size += span.size
+    if joined.end() == span.offset {
+      spec both = Span { ..joined, size: joined.size + span.size }
+      prove every pair: Pair {
+        span_order(both, pair) == then(span_order(joined, pair), span_order(span, pair))
+      } by {
+        start = pair.base + joined.offset
+        model.bytes_in_two_parts(pair.a, pair.b, start, start + joined.size, start + both.size)
+      }
+
+      joined.size += span.size
     } else {
-      joined.push(:bytes(span))
+      add_bytes(edit steps, joined, room)
+      joined = copy span
     }
   }
 
-  joined
+  add_bytes(edit steps, joined, room)
+  steps
+}
+
+fn add_piece(edit steps: List<Step>, piece: Piece, room: ProofOnly<Int>) {
+  proved require fit(steps, room), piece.fits(room), 0 <= room <= model.max_size
+  claim fit(steps, room)
+  claim every pair: Pair {
+    order_by(steps, pair) == then(order_by(old steps, pair), piece.order(pair))
+  }
+
+  match piece {
+    :scalar(number) => add_number(edit steps, number, room)
+    :bytes(span) => add_bytes(edit steps, span, room)
+    :text(span) => steps.push(:text(span))
+    :repeat(repeat) => {
+      body = plan(repeat.body, proof_only(repeat.stride))
+      prove every pair: Pair {
+        elements_order(body, repeat.stride, repeat.count(), pair)
+          == pieces.elements_order(repeat.body, repeat.stride, repeat.count(), pair)
+      } by {
+        elements_keep_their_order(body, repeat.body, repeat.stride, repeat.count(), pair)
+      }
+
+      steps.push(:repeat(repeat.with_body(body)))
+    }
+    :branch(branch) => steps.push(:branch(plan_branch(branch, room)))
+  }
+}
+
+fn plan_branch(branch: Branch<List<Piece>>, room: ProofOnly<Int>) -> Branch<List<Step>> {
+  proved require Piece.branch(branch).fits(room), 0 <= room <= model.max_size
+  claim Step.branch(result).fits(room)
+  claim every pair: Pair {
+    Step.branch(result).order(pair) == Piece.branch(branch).order(pair)
+  }
+
+  var arms = List<Arm<List<Step>>>()
+  for done, arm in branch.arms {
+    invariant arms.size == done
+    invariant every i in 0..done {
+      arms[i].key == branch.arms[i].key and fit(arms[i].body, room) and every pair: Pair {
+        order_by(arms[i].body, pair) == pieces.order(branch.arms[i].body, pair)
+      }
+    }
+
+    arms.push(Arm { key: arm.key, body: plan(arm.body, room) })
+  }
+
+  Branch<List<Step>>.new(branch.tag, arms, plan(branch.otherwise, room))
 }
 
 // Apart from bytes themselves, that's an unsigned integer that fills its bytes, and has the most
 // significant one first.
-fn ordered_as_bytes(piece: Piece) -> Span? {
+fn ordered_as_bytes(piece: Piece, room: ProofOnly<Int>) -> Span? {
+  proved require piece.fits(room), room <= model.max_size
+  claim if result is some(span) {
+    span.offset + span.size <= room
+      and every pair: Pair { span_order(span, pair) == piece.order(pair) }
+  }
+
   if piece is :bytes(span) { return span }
   :scalar(number) = piece else return none
   span = try number.whole_bytes()
-  if number.kind == :integer(0) and (number.is_big_endian or span.size == 1) { span } else { none }
+  if number.kind != :integer(0) or not (number.is_big_endian or span.size == 1) { return none }
+  prove every pair: Pair { span_order(span, pair) == number.order(pair) } by {
+    number_is_its_bytes(number, span, pair)
+  }
+
+  span
 }
 
-fn add_bytes(edit steps: List<Step>, span: Span) {
+fn add_bytes(edit steps: List<Step>, span: Span, room: ProofOnly<Int>) {
+  proved require fit(steps, room), span.offset + span.size <= room <= model.max_size
+  claim fit(steps, room)
+  claim every pair: Pair {
+    order_by(steps, pair) == then(order_by(old steps, pair), span_order(span, pair))
+  }
+
   if span.size >= min_range_size { return steps.push(:range(span)) }
-  for offset in span.offset..span.end() by 8 {
-    size = min(span.end() - offset, 8)
-    add_number(edit steps, Scalar(Span { offset, size }, true, 0, 8 * size, :integer(0)))
+  var done: Size = 0
+  while done < span.size {
+    invariant done <= span.size, fit(steps, room)
+    invariant every pair: Pair {
+      order_by(steps, pair)
+        == then(order_by(old steps, pair), span_order(Span { ..span, size: done }, pair))
+    }
+
+    part = Span { offset: span.offset + done, size: min(span.size - done, 8) }
+    number = Scalar(part, true, 0, 8 * part.size, :integer(0))
+    prove every pair: Pair {
+      span_order(Span { ..span, size: done + part.size }, pair)
+        == then(span_order(Span { ..span, size: done }, pair), number.order(pair))
+    } by {
+      start = pair.base + span.offset
+      model.bytes_in_two_parts(pair.a, pair.b, start, start + done, start + done + part.size)
+      number_is_its_bytes(number, part, pair)
+    }
+
+    add_number(edit steps, number, room)
+    done += part.size
   }
 }
 
-fn add_number(edit steps: List<Step>, number: Scalar) {
-  if edit steps.last() is some(:word(word)) and word.try_add(number) { return }
-  steps.push(:word(Word { offset: number.offset, mask: number.footprint(), numbers: [number] }))
+fn add_number(edit steps: List<Step>, number: Scalar, room: ProofOnly<Int>) {
+  proved require fit(steps, room), number.limit() <= room <= model.max_size
+  claim fit(steps, room)
+  claim every pair: Pair {
+    order_by(steps, pair) == then(order_by(old steps, pair), number.order(pair))
+  }
+
+  spec before = steps
+  if edit steps.last() is some(:word(last)) and last.try_add(number, room) {
+    prove steps[..steps.size - 1] == before[..before.size - 1]
+    prove every pair: Pair {
+      order_by(steps, pair) == then(order_by(before, pair), number.order(pair))
+    } by {
+      last_step_follows(steps, pair)
+      last_step_follows(before, pair)
+    }
+
+    return
+  }
+
+  var word = Word { offset: number.offset, mask: 0, numbers: [] }
+  word.push(number, room)
+  steps.push(:word(word))
 }
 
 // Returns false if no one word can hold this number as well as the others.
-fn Word.try_add(edit self, number: Scalar) -> Bool {
+fn Word.try_add(edit self, number: Scalar, room: ProofOnly<Int>) -> Bool {
+  proved require @fits(room), number.limit() <= room <= model.max_size
+  claim @fits(room), result or identical(self, old self)
+  claim if result {
+    every pair: Pair {
+      @order(pair) == then((old self).order(pair), number.order(pair))
+    }
+  }
+
   offset = min(@offset, number.offset)
   end = max(@offset + @mask.bit_width().ceil_div(8), number.end())
   if end > offset + 8 { return false }
 
-  if offset < @offset {
-    for edit earlier in @numbers { earlier = earlier.within_word_at(offset) }
-    @mask <<= 8 * (@offset - offset)
-    @offset = offset
+  if offset < @offset { @move_to(offset, room) }
+  @push(number.within_word_at(offset), room)
+  true
+}
+
+// Starts the word earlier.
+fn Word.move_to(edit self, offset: Size, room: ProofOnly<Int>) {
+  proved require @fits(room), room <= model.max_size
+  proved require offset <= @offset, @offset + @mask.bit_width().ceil_div(8) <= offset + 8
+  claim @fits(room), @offset == offset
+  claim every pair: Pair { @order(pair) == (old self).order(pair) }
+
+  prove every number in @numbers { number.limit() <= offset + 8 } by {
+    mask_covers_the_number(self, number)
   }
 
-  added = number.within_word_at(offset)
-  @mask |= added.footprint()
-  @numbers.push(added)
-  true
+  var moved = Word { offset, mask: 0, numbers: [] }
+  for done, number in @numbers {
+    invariant moved.offset == offset, moved.numbers.size == done, moved.holds_its_numbers(room)
+    invariant every pair: Pair { moved.order(pair) == numbers_order(@numbers[..done], pair) }
+
+    moved.push(number.within_word_at(offset), room)
+  }
+
+  self = moved
+}
+
+fn Word.push(edit self, number: Scalar, room: ProofOnly<Int>) {
+  proved require @holds_its_numbers(room), number.offset == @offset, number.limit() <= room
+  claim @holds_its_numbers(room), @offset == old @offset, @numbers == old @numbers + [number]
+  claim every pair: Pair {
+    @order(pair) == then((old self).order(pair), number.order(pair))
+  }
+
+  @mask |= number.footprint()
+  @numbers.push(number)
 }

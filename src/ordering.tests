@@ -2,7 +2,7 @@ import ./layout { Field, Layout, Meaning }
 
 fn steps_for(fields: [(Size, Meaning)]) -> List<Step> {
   named = fields.map(((offset, meaning)) => Field("f", offset, meaning))
-  plan(pieces.flatten(Layout { size: 100, fields: named }))
+  plan(pieces.flatten(Layout { size: 100, fields: named }), proof_only(100))
 }
 
 test "little-endian fields share a read, but the first one declared decides" {

@@ -1,16 +1,73 @@
 // Runs some of a record's pieces by their route, or by their general steps where that can't answer.
 
+import ./cutting { Cut }
 import ./equality
 import ./hashing
+import ./model { Pair }
 import ./order { Order }
 import ./ordering
 import ./pieces { Piece }
 import ./route { Route }
 
-pub data Stage { route: Route, checks: equality.Checks, steps: List<ordering.Step> }
+pub type Stage {
+  route: Route,
+  checks: equality.Checks,
+  steps: List<ordering.Step>,
+  pub readonly run: ProofOnly<List<Piece>>,
+  pub readonly room: ProofOnly<Int>,
+}
+  claim @route.runs(@run, @room), ordering.fit(@steps, @room)
+  claim every pair: Pair { ordering.order_by(@steps, pair) == pieces.order(@run, pair) }
 
-pub fn Stage.new(run: [Piece], take route: Route) -> Stage {
-  Stage { route, checks: equality.plan(run), steps: ordering.plan(run) }
+// How two records are ordered by the pieces of these stages.
+pub spec fn order_by(stages: [Stage], pair: Pair) -> Order {
+  model.first_unequal(stages.map(stage => pieces.order(stage.run, pair)))
+}
+
+pub spec fn fit(stages: [Stage], room: Int) -> Bool {
+  every stage in stages { stage.room == room }
+}
+
+// Makes a stage for each cut.
+pub fn of_cuts(run: [Piece], cuts: [Cut], room: Size) -> List<Stage> {
+  proved require pieces.fit(run, room), cutting.cover(cuts, run, room, run.size)
+  claim result.size == cuts.size, fit(result, room)
+  claim every pair: Pair { order_by(result, pair) == pieces.order(run, pair) }
+
+  var stages = List<Stage>()
+  for done, cut in cuts {
+    invariant stages.size == done, fit(stages, room), 0 <= cutting.start_of(cuts, done) <= run.size
+    invariant every pair: Pair {
+      order_by(stages, pair) == pieces.order(run[..cutting.start_of(cuts, done)], pair)
+    }
+
+    prove cut.is_of(run, room)
+    part = run[cut.start..cut.end]
+    proof pieces.a_part_fits(run, cut.start, cut.end, room)
+    prove every pair: Pair {
+      pieces.order(run[..cut.end], pair)
+        == model.then(pieces.order(run[..cut.start], pair), pieces.order(part, pair))
+    } by {
+      pieces.order_in_two_parts(run, 0, cut.start, cut.end, pair)
+    }
+
+    stages.push(Stage(part, cut.route, room))
+  }
+
+  stages
+}
+
+fn Stage.new(run: [Piece], take route: Route, room: Size) -> Stage {
+  proved require pieces.fit(run, room), route.runs(run, room)
+  claim result.run == run, result.room == room
+
+  Stage {
+    route,
+    checks: equality.plan(run),
+    steps: ordering.plan(run, proof_only(room)),
+    run: proof_only(run),
+    room: proof_only(room),
+  }
 }
 
 pub fn all_agree(stages: [Stage], a: [u8], b: [u8]) -> Bool {
@@ -18,9 +75,17 @@ pub fn all_agree(stages: [Stage], a: [u8], b: [u8]) -> Bool {
 }
 
 pub fn compare(stages: [Stage], a: [u8], b: [u8]) -> Order {
-  for stage in stages {
+  proved require a.size == b.size, fit(stages, a.size)
+  claim result == order_by(stages, Pair { a, b })
+
+  spec orders = stages.map(stage => pieces.order(stage.run, Pair { a, b }))
+  for at, stage in stages {
+    invariant every i in 0..at { orders[i] is :equal }
+
     lead = stage.route.compare(a, b)
     found = if lead.is_undecided() { ordering.compare(stage.steps, a, b, 0) } else { lead.order() }
+    prove found == orders[at]
+    proof if found != :equal { model.first_unequal_is_at(orders, at) }
     if found != :equal { return found }
   }
 

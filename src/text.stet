@@ -1,13 +1,22 @@
 // Reads text that ends at a zero byte, a word at a time. It lies between `start` and `end`.
 
+import ./mixing
+import ./model { byte, text_order }
 import ./order { Order }
-import ./words
+import ./words { byte_of }
+
+part proofs/text
 
 // Orders two texts by their bytes. A terminator is the least byte, so a prefix comes first.
 pub fn compare(a: [u8], b: [u8], start: Size, end: Size) -> Order {
   require end <= a.size, end <= b.size
+  claim result == text_order(a, b, start, end)
 
-  for at in start..end by 8 {
+  var at: Int = start
+  while at < end {
+    invariant text_order(a, b, at, end) == text_order(a, b, start, end)
+
+    proof compares_a_word(a, b, at, end)
     x = load_before(a, at, end)
     y = load_before(b, at, end)
     ending = words.through_terminator(x)
@@ -18,23 +27,44 @@ pub fn compare(a: [u8], b: [u8], start: Size, end: Size) -> Order {
     }
 
     if ending is not none { break }
+    at += 8
   }
 
   :equal
 }
 
-// Visits a text's words, up to the one with its terminator. What follows that is cleared.
-pub inline fn each_word(record: [u8], start: Size, end: Size, visit: fn(u64)) {
+// Mixes in a text's words, up to the one with its terminator. What follows that is cleared.
+pub inline fn mix(first_state: u64, record: [u8], start: Size, end: Size) -> u64 {
   require end <= record.size
+  claim result == hash(first_state, record, start, end)
 
-  for at in start..end by 8 {
+  var state = first_state, at: Int = start
+  while at < end {
+    invariant hash(state, record, at, end) == hash(first_state, record, start, end)
+
     word = load_before(record, at, end)
-    if words.through_terminator(word) is some(mask) { return visit(word & mask) }
-    visit(word)
+    if words.through_terminator(word) is some(mask) { return mixing.mix(state, word & mask) }
+    state = mixing.mix(state, word)
+    at += 8
   }
+
+  state
+}
+
+// What `mix` returns.
+pub spec fn hash(state: u64, record: [u8], at: Int, end: Int) -> u64 {
+  decreases end - at
+
+  if at >= end { return state }
+  word = word_before(record, at, end)
+  if words.through_terminator(word) is some(mask) { return mixing.mix(state, word & mask) }
+  hash(mixing.mix(state, word), record, at + 8, end)
 }
 
 // What lies after the field reads as zeros, which ends a text that fills it.
 inline fn load_before(record: [u8], at: Size, end: Size) -> u64 {
+  require at < end <= record.size
+  claim result == word_before(record, at, end)
+
   words.load(record, at) & words.low_bits(8 * min(end - at, 8))
 }

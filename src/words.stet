@@ -1,6 +1,6 @@
 // Reads a record eight bytes at a time. A word is little-endian, so its low byte comes first.
 
-import ./model { byte }
+import ./model { are_same, byte }
 
 // A stretch of consecutive bytes.
 pub data Span { offset: Size, size: Size }
@@ -63,6 +63,10 @@ pub proof fn same_under_the_mask(x: u64, y: u64, mask: u64) {
   claim ((x ^ y) & mask == 0) == (x & mask == y & mask)
 }
 
+pub proof fn width_covers_the_bytes(mask: u64) {
+  claim every k in 0..8 { k < mask.bit_width().ceil_div(8) or byte_of(mask, k) == 0 }
+}
+
 pub proof fn loads_a_word(record: [u8], at: Int) {
   require 0 <= at, at + 8 <= record.size
   claim record.load_le64(at) == word_at(record, at)
@@ -83,19 +87,34 @@ pub inline fn low_bits(count: Int) -> u64 {
 // Returns the first position from `start` up to `end` at which the records' bytes differ.
 pub inline fn first_difference(a: [u8], b: [u8], start: Int, end: Int) -> Int? {
   require a.size == b.size, 0 <= start <= end <= a.size
+  claim are_same(a, b, start, result else end)
+  claim if result is some(found) { start <= found < end and a[found] != b[found] }
 
   var at = start
   while at + 32 <= end {
+    invariant at >= start, are_same(a, b, start, at)
+
     var difference = u64(0)
     for k in 0..4 {
       difference |= a.load_le64(at + 8 * k) ^ b.load_le64(at + 8 * k)
     }
 
     if difference != 0 { break }
+    prove every k in 0..4 { a.load_le64(at + 8 * k) == b.load_le64(at + 8 * k) }
+    proof {
+      same_loads(a, b, at)
+      same_loads(a, b, at + 8)
+      same_loads(a, b, at + 16)
+      same_loads(a, b, at + 24)
+    }
+
     at += 32
   }
 
   while at < end {
+    invariant at >= start, are_same(a, b, start, at)
+
+    proof lowest_bit_is_first_byte(a, b, at)
     difference = load(a, at) ^ load(b, at)
     if difference != 0 {
       found = at + difference.trailing_zeros() / 8
@@ -106,6 +125,33 @@ pub inline fn first_difference(a: [u8], b: [u8], start: Int, end: Int) -> Int? {
   }
 
   none
+}
+
+proof fn same_loads(a: [u8], b: [u8], at: Int) {
+  require 0 <= at, at + 8 <= min(a.size, b.size), a.load_le64(at) == b.load_le64(at)
+  claim are_same(a, b, at, at + 8)
+}
+
+proof fn lowest_bit_is_first_byte(a: [u8], b: [u8], at: Int) {
+  spec (x, y) = (word_at(a, at), word_at(b, at))
+  spec count = (x ^ y).trailing_zeros() / 8
+  claim are_same(a, b, at, at + count)
+  claim if x ^ y == 0 {
+    count == 8
+  } else {
+    count < 8 and byte(a, at + count) != byte(b, at + count)
+  }
+
+  lowest_bit_is_in_first_byte(x, y)
+  prove every i in at..at + count { byte(a, i) == byte(b, i) } by {
+    prove byte_of(x, i - at) == byte_of(y, i - at)
+  }
+}
+
+proof fn lowest_bit_is_in_first_byte(x: u64, y: u64) {
+  spec count = (x ^ y).trailing_zeros() / 8
+  claim every k in 0..8 { k >= count or byte_of(x, k) == byte_of(y, k) }
+  claim if x ^ y == 0 { count == 8 } else { count < 8 and byte_of(x, count) != byte_of(y, count) }
 }
 
 // Returns a mask of the bytes of a word up to and including its first zero byte, or none if it has

@@ -186,3 +186,80 @@ pub proof fn integer_in_a_word(record: [u8], at: Int, distance: Int, size: Int) 
   word_holds_the_integer(record, at + distance, size)
   low_bits_overlap(word_at(record, at + distance), distance, 0, 8 * size)
 }
+
+// A plan may pass over a number whose raw bits are the same in both records. For an integer the
+// reverse holds too, so equality may compare its raw bits in place of its value.
+pub proof fn raw_bits_stand_for_keys(number: Scalar, x: u64, y: u64) {
+  claim if (x ^ y) & number.footprint() == 0 { number.key(x) == number.key(y) }
+  claim if number.kind is :integer(_) and number.key(x) == number.key(y) {
+    (x ^ y) & number.footprint() == 0
+  }
+
+  if number.kind is :integer(sign) {
+    (first, second) = if number.is_big_endian { (x.swap_bytes(), y.swap_bytes()) } else { (x, y) }
+    flipping_loses_nothing(
+      (first >> number.shift) & number.mask,
+      (second >> number.shift) & number.mask,
+      sign,
+    )
+  }
+
+  if number.is_big_endian {
+    swapping_moves_the_mask(x, y, number.mask <<% number.shift)
+    shifting_moves_the_mask(x.swap_bytes(), y.swap_bytes(), number.mask, number.shift)
+  } else {
+    shifting_moves_the_mask(x, y, number.mask, number.shift)
+  }
+}
+
+proof fn shifting_moves_the_mask(x: u64, y: u64, mask: u64, shift: Shift) {
+  require (mask <<% shift) >> shift == mask
+  claim ((x ^ y) & (mask <<% shift) == 0) == ((x >> shift) & mask == (y >> shift) & mask)
+}
+
+proof fn swapping_moves_the_mask(x: u64, y: u64, mask: u64) {
+  claim ((x ^ y) & mask.swap_bytes() == 0) == ((x.swap_bytes() ^ y.swap_bytes()) & mask == 0)
+
+  swapping_distributes(x, y)
+  swapping_distributes(x ^ y, mask.swap_bytes())
+}
+
+proof fn swapping_distributes(x: u64, y: u64) {
+  claim (x ^ y).swap_bytes() == x.swap_bytes() ^ y.swap_bytes() by bits
+  claim (x & y).swap_bytes() == x.swap_bytes() & y.swap_bytes() by bits
+  claim x.swap_bytes().swap_bytes() == x by bits
+  claim (x.swap_bytes() == 0) == (x == 0) by bits
+}
+
+proof fn flipping_loses_nothing(x: u64, y: u64, sign: u64) {
+  claim (x ^ sign == y ^ sign) == (x == y) by bits
+}
+
+pub proof fn footprint_is_inside(number: Scalar) {
+  claim number.footprint() != 0
+  claim number.offset + number.footprint().bit_width().ceil_div(8) == number.limit()
+  claim every k in 0..8 {
+    number.offset + k < number.limit() or words.byte_of(number.footprint(), k) == 0
+  }
+
+  footprint_ends(number.bit_count(), number.shift)
+  words.width_covers_the_bytes(number.footprint())
+}
+
+pub proof fn same_bytes_tie(number: Scalar, pair: Pair) {
+  spec at = pair.base + number.offset
+
+  require model.are_same(pair.a, pair.b, at, pair.base + number.limit())
+
+  claim number.order(pair) is :equal
+
+  (x, y) = (word_at(pair.a, at), word_at(pair.b, at))
+  footprint_is_inside(number)
+  if (x ^ y) & number.footprint() != 0 {
+    k = words.first_masked_difference(x, y, number.footprint())
+    prove words.byte_of(x, k) != words.byte_of(y, k), words.byte_of(number.footprint(), k) != 0
+    prove model.byte(pair.a, at + k) == model.byte(pair.b, at + k)
+  }
+
+  raw_bits_stand_for_keys(number, x, y)
+}
