@@ -42,6 +42,10 @@ pub type Plan {
   claim @route is :general or every pair: Pair { @route.order(pair) == @order(pair) }
   claim stages.fit(@stages, @record_size)
   claim @stages.is_empty() or every pair: Pair { stages.order_by(@stages, pair) == @order(pair) }
+  claim @checks.fit(@record_size)
+  claim every pair: Pair, is_strict: Bool {
+    @checks.hold(pair, is_strict) == (@order(pair) is :equal)
+  }
   claim ordering.fit(@steps, @record_size)
   claim every pair: Pair { ordering.order_by(@steps, pair) == @order(pair) }
 
@@ -60,7 +64,7 @@ pub fn Plan.new(record: Layout) -> Plan fails LayoutError {
     record_size: record.size,
     route: if cuts is [only] { only.route } else { :general },
     stages: if cuts.size > 1 { stages.of_cuts(flat, cuts, record.size) } else { [] },
-    checks: equality.plan(flat),
+    checks: equality.plan(flat, proof_only(record.size)),
     steps: ordering.plan(flat, proof_only(record.size)),
     layout: proof_only(record),
   }
@@ -68,6 +72,7 @@ pub fn Plan.new(record: Layout) -> Plan fails LayoutError {
 
 pub inline fn Plan.equal(self, a: [u8], b: [u8]) -> Bool {
   require a.size >= @record_size, b.size >= @record_size
+  claim result == (model.compare(@layout, a[..@record_size], b[..@record_size]) is :equal)
   claim never allocates
   claim terminates
 

@@ -59,11 +59,6 @@ pub fn Branch.with_parts(
   Branch { tag, arms, otherwise }
 }
 
-pub fn Branch.map<Body: Owned, New: Owned + Equal>(self, convert: fn(Body) -> New) -> Branch<New> {
-  arms = @arms.map(arm => Arm { key: arm.key, body: convert(arm.body) })
-  Branch<New>.new(@tag, arms, convert(@otherwise))
-}
-
 pub inline fn Branch.select(self, record: [u8], base: Size) -> read Body {
   claim identical(result, @body(@tag.key_at(record, base)))
 
@@ -102,6 +97,7 @@ pub fn Repeat.with_body<Body: Owned, New: Owned>(self, take body: New) -> Repeat
 // pass over them with wide reads.
 pub inline fn Repeat.next_unlike(self, a: [u8], b: [u8], base: Size, start: Size) -> Size? {
   spec end = base + @span.offset + @span.size
+  proved require a.size == b.size, start <= end <= a.size
   claim model.are_same(a, b, start, result else end)
   claim if result is some(found) { start <= found < end and (found - start) % @stride == 0 }
 

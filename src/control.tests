@@ -8,9 +8,9 @@ test "a branch finds the arm for each tag, however they're numbered" {
   }
 }
 
-test "a branch drops the arms that have become the same as its fallback" {
-  branch = Branch<Int>.new(first_byte, [Arm { key: 1, body: 10 }, Arm { key: 2, body: 11 }], 20)
-  expect branch.map(body => body % 2).arms == [Arm { key: 2, body: 1 }]
+test "a branch drops the arms that are the same as its fallback" {
+  branch = Branch<Int>.new(first_byte, [Arm { key: 1, body: 0 }, Arm { key: 2, body: 1 }], 0)
+  expect branch.arms == [Arm { key: 2, body: 1 }]
 }
 
 test "a loop skips to the start of the next element that differs" {

@@ -2,7 +2,7 @@ import ./layout { Bits, Case, Field, Layout, Meaning, Union }
 
 fn checks_for(fields: [(Size, Meaning)]) -> Checks {
   named = fields.map(((offset, meaning)) => Field("f", offset, meaning))
-  plan(pieces.flatten(Layout { size: 1 << 50, fields: named }))
+  plan(pieces.flatten(Layout { size: 1 << 50, fields: named }), proof_only(1 << 50))
 }
 
 test "integers share a word in any order, and its mask leaves out the padding" {

@@ -17,6 +17,7 @@ pub type Stage {
   pub readonly room: ProofOnly<Int>,
 }
   claim @route.runs(@run, @room), ordering.fit(@steps, @room)
+  claim @checks.fit(@room), @checks.stand_for(@run)
   claim every pair: Pair { ordering.order_by(@steps, pair) == pieces.order(@run, pair) }
 
 // How two records are ordered by the pieces of these stages.
@@ -63,7 +64,7 @@ fn Stage.new(run: [Piece], take route: Route, room: Size) -> Stage {
 
   Stage {
     route,
-    checks: equality.plan(run),
+    checks: equality.plan(run, proof_only(room)),
     steps: ordering.plan(run, proof_only(room)),
     run: proof_only(run),
     room: proof_only(room),
@@ -71,7 +72,19 @@ fn Stage.new(run: [Piece], take route: Route, room: Size) -> Stage {
 }
 
 pub fn all_agree(stages: [Stage], a: [u8], b: [u8]) -> Bool {
-  stages.all(stage => stage.route.equal(a, b) else stage.checks.agree(a, b, 0))
+  proved require a.size == b.size, fit(stages, a.size)
+  claim result == (order_by(stages, Pair { a, b }) is :equal)
+
+  spec orders = stages.map(stage => pieces.order(stage.run, Pair { a, b }))
+  for at, stage in stages {
+    invariant every i in 0..at { orders[i] is :equal }
+
+    agrees = stage.route.equal(a, b) else stage.checks.agree(a, b, 0)
+    prove agrees == (orders[at] is :equal)
+    if not agrees { return false }
+  }
+
+  true
 }
 
 pub fn compare(stages: [Stage], a: [u8], b: [u8]) -> Order {
