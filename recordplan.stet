@@ -126,3 +126,15 @@ fn Plan.compare_by_steps(self, a: [u8], b: [u8]) -> Order {
 
   ordering.compare(@steps, a, b, 0)
 }
+
+// Rule 2 of NOTES.md.
+pub proof fn equal_records_hash_alike(plan: Plan, a: [u8], b: [u8], seed: u64) {
+  require a.size >= plan.record_size, b.size >= plan.record_size, plan.equal(a, b)
+  claim plan.hash(a, seed) == plan.hash(b, seed)
+
+  (x, y, state) = (a[..plan.record_size], b[..plan.record_size], mixing.start(seed))
+  prove plan.order(Pair { a: x, b: y }) is :equal
+  route.equal_records_mix_alike(plan.route, state, x, y)
+  stages.equal_records_mix_alike(state, plan.stages, x, y)
+  hashing.equal_records_mix_alike(state, plan.checks, Pair { a: x, b: y })
+}

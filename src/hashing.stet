@@ -1,17 +1,33 @@
 // Hashes a record by following equality's checks. It mixes in just what each check compares, so
 // equal records hash alike, and the general steps have no plan for hashing that could disagree.
 
-import ./equality { Checks, Step }
+import ./control { Repeat }
+import ./equality { Checks, MaskedWord, Step, weight }
 import ./mixing { mix, salt }
+import ./model { Pair }
 import ./text
 import ./words
+
+part proofs/hashing
 
 const lane_count = 4
 const block_size = 8 * lane_count
 
+// What mix_checks returns.
+pub spec fn hash(state: u64, checks: Checks, record: [u8], base: Int) -> u64 {
+  start = words_hash(state, checks.words, record, base)
+  steps_hash(start, checks.steps, checks.steps.size, record, base)
+}
+
 pub inline fn mix_checks(start: u64, checks: Checks, record: [u8], base: Size) -> u64 {
+  proved require checks.fit(record.size - base)
+  claim result == hash(start, checks, record, base)
+  decreases (weight(checks.steps), 1)
+
   var state = start
-  for word in checks.words {
+  for done, word in checks.words {
+    invariant state == words_hash(start, checks.words[..done], record, base)
+
     state = mix(state, words.load(record, base + word.offset) & word.mask)
   }
 
@@ -19,19 +35,45 @@ pub inline fn mix_checks(start: u64, checks: Checks, record: [u8], base: Size) -
 }
 
 fn mix_steps(start: u64, steps: [Step], record: [u8], base: Size) -> u64 {
+  proved require equality.steps_fit(steps, record.size - base)
+  claim result == steps_hash(start, steps, steps.size, record, base)
+  decreases (weight(steps), 0)
+
   var state = start
-  for step in steps {
-    match step {
-      :range(span) => state = mix_range(state, record[base + span.offset..base + span.end()])
-      :scalar(number) => state = mix(state, number.read_key(record, base))
-      :text(span) => state = text.mix(state, record, base + span.offset, base + span.end())
-      :repeat(repeat) => {
-        for element in base + repeat.span.offset..base + repeat.span.end() by repeat.stride {
-          state = mix_checks(state, repeat.body, record, element)
-        }
-      }
-      :branch(branch) => state = mix_checks(state, branch.select(record, base), record, base)
+  for done, step in steps {
+    invariant state == steps_hash(start, steps, done, record, base)
+
+    prove step.fits(record.size - base)
+    state = match step {
+      :range(span) => mix_range(state, record[base + span.offset..base + span.end()])
+      :scalar(number) => mix(state, number.read_key(record, base))
+      :text(span) => text.mix(state, record, base + span.offset, base + span.end())
+      :repeat(repeat) => mix_elements(state, repeat, record, base)
+      :branch(branch) => mix_checks(state, branch.select(record, base), record, base)
     }
+  }
+
+  state
+}
+
+inline fn mix_elements(start: u64, repeat: Repeat<Checks>, record: [u8], base: Size) -> u64 {
+  spec first = base + repeat.span.offset
+  proved require repeat.fits(record.size - base), repeat.body.fit(repeat.stride)
+  claim result == elements_hash(start, repeat.body, repeat.stride, repeat.count(), record, first)
+  decreases (weight(repeat.body.steps), 2)
+
+  var state = start, element = base + repeat.span.offset
+  spec var done = 0
+  end = base + repeat.span.end()
+  while element < end {
+    invariant 0 <= done <= repeat.count(), element == first + done * repeat.stride
+    invariant state == elements_hash(start, repeat.body, repeat.stride, done, record, first)
+
+    prove done < repeat.count(), element + repeat.stride <= end
+    proof equality.more_room_is_enough(repeat.body, repeat.stride, record.size - element)
+    state = mix_checks(state, repeat.body, record, element)
+    element += repeat.stride
+    spec done += 1
   }
 
   state
@@ -40,6 +82,7 @@ fn mix_steps(start: u64, steps: [Step], record: [u8], base: Size) -> u64 {
 // Mixes several lanes side by side, so that each product doesn't wait for the one before.
 fn mix_range(start: u64, bytes: [u8]) -> u64 {
   require bytes.size >= block_size
+  claim never panics
 
   var lanes = [start; lane_count]
   last = bytes.size - block_size

@@ -106,10 +106,38 @@ pub fn compare(stages: [Stage], a: [u8], b: [u8]) -> Order {
 }
 
 pub fn mix(start: u64, stages: [Stage], record: [u8]) -> u64 {
+  proved require fit(stages, record.size)
+  claim result == hash(start, stages, record)
+
   var state = start
-  for stage in stages {
+  for done, stage in stages {
+    invariant state == hash(start, stages[..done], record)
+
     state = stage.route.mix(state, record) else hashing.mix_checks(state, stage.checks, record, 0)
   }
 
   state
+}
+
+// What `mix` returns.
+pub spec fn hash(start: u64, stages: [Stage], record: [u8]) -> u64 {
+  require fit(stages, record.size), record.size <= 1 << 48
+
+  last = stages.last() else return start
+  state = hash(start, stages[..stages.size - 1], record)
+  last.route.hash(state, record) else hashing.hash(state, last.checks, record, 0)
+}
+
+pub proof fn equal_records_mix_alike(start: u64, stages: [Stage], a: [u8], b: [u8]) {
+  require fit(stages, a.size),
+    a.size == b.size <= 1 << 48,
+    order_by(stages, Pair { a, b }) is :equal
+  claim hash(start, stages, a) == hash(start, stages, b)
+
+  if stages.last() is some(last) {
+    equal_records_mix_alike(start, stages[..stages.size - 1], a, b)
+    state = hash(start, stages[..stages.size - 1], a)
+    route.equal_records_mix_alike(last.route, state, a, b)
+    hashing.equal_records_mix_alike(state, last.checks, Pair { a, b })
+  }
 }
