@@ -70,7 +70,7 @@ fn cut_at(run: [Piece], start: Size, room: Size) -> Cut {
   }
 
   var best = route.for_row(run[start..end], room) else return Cut { start, end, route: :general }
-  if tuple_at(run, start, room, room - best.end()) is some(tuple) { return tuple }
+  if tuple_at(run, start, room, best.end()) is some(tuple) { return tuple }
   while end < run.size {
     invariant start < end, can_be_cut(run, end), best.runs(run[start..end], room)
     decreases run.size - end
@@ -94,9 +94,9 @@ fn field_end(run: [Piece], start: Size, room: ProofOnly<Int>) -> Size {
 }
 
 // Finds unions of one type that are evenly spaced, and so can be run as an array. The first one's
-// row can move by `reach` and still be inside the record.
-fn tuple_at(run: [Piece], start: Size, room: Size, reach: Size) -> Cut? {
-  proved require pieces.fit(run, room), can_be_cut(run, start), reach <= room
+// row ends at `row_end`.
+fn tuple_at(run: [Piece], start: Size, room: Size, row_end: Size) -> Cut? {
+  proved require pieces.fit(run, room), can_be_cut(run, start), row_end <= room
   claim if result is some(tuple) {
     tuple.start == start and tuple.end > start and tuple.is_of(run, room)
   }
@@ -108,7 +108,14 @@ fn tuple_at(run: [Piece], start: Size, room: Size, reach: Size) -> Cut? {
   union = run[start..start + 2]
   var end = start + 2, last = 0
   spec var count = 1
-  proof pieces.a_part_fits(run, start, end, room)
+  proof {
+    pieces.a_part_fits(run, start, end, room)
+    pieces.more_room_is_enough(union, room, model.max_size)
+  }
+
+  // The union can move this far and still be inside the record. Its row may leave out some of its
+  // pieces, as it does the `otherwise` of a boolean tag that has both its cases.
+  reach = room - max(row_end, pieces.end_of(union))
   while last + step <= reach {
     invariant count >= 1, last == (count - 1) * step, 0 <= last <= reach
     invariant start + 2 <= end <= run.size,

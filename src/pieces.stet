@@ -81,6 +81,47 @@ pub fn flatten(layout: Layout) -> List<Piece> {
   of_fields(layout.fields, 0, false, proof_only(layout.size))
 }
 
+// Returns the offset just after the last byte of any piece, in any case of a union.
+pub fn end_of(run: [Piece]) -> Size {
+  proved require fit(run, model.max_size)
+  claim every room: Size { fit(run, room) == (result <= room) }
+
+  var end: Size = 0
+  for done, piece in run {
+    invariant every room: Size {
+      (every i in 0..done { run[i].fits(room) }) == (end <= room)
+    }
+
+    end = max(end, piece.end())
+  }
+
+  end
+}
+
+fn Piece.end(self) -> Size {
+  proved require @fits(model.max_size)
+  claim every room: Size { @fits(room) == (result <= room) }
+
+  match self {
+    :scalar(number) => number.end()
+    :bytes(span) | :text(span) => span.end()
+    :repeat(repeat) => repeat.span.end()
+    :branch(branch) => {
+      var end = max(branch.tag.end(), end_of(branch.otherwise))
+      spec start = end
+      for done, arm in branch.arms {
+        invariant every room: Size {
+          (start <= room and every i in 0..done { fit(branch.arms[i].body, room) }) == (end <= room)
+        }
+
+        end = max(end, end_of(arm.body))
+      }
+
+      end
+    }
+  }
+}
+
 // Returns the same pieces, for a value that lies `distance` bytes later.
 pub fn moved(run: [Piece], distance: Size) -> List<Piece> {
   claim are_moved(run, result, distance)

@@ -109,3 +109,18 @@ test "unions at both ends of the largest record" {
   plan = Plan(Layout { size, fields: [Field("first", 0, union), Field("last", size - 16, union)] })
   expect plan.record_size == size
 }
+
+// No row holds the `otherwise` fields of a boolean tag that has both its cases.
+test "a union at the start of the largest record, with unused fields that its row leaves out" {
+  tag = Field("tag", 0, :boolean(1))
+  cases: List<Case> = [
+    Case { tag: 0, fields: [Field("x", 8, :float(8))] },
+    Case { tag: 1, fields: [Field("n", 8, :signed(8))] },
+  ]
+
+  wide = Union { size: 64, tag, cases, otherwise: [Field("unused", 56, :unsigned(8))] }
+  narrow = Union { ..wide, size: 16, otherwise: [] }
+  size = 1 << 56
+  fields = [Field("first", 0, :union(wide)), Field("last", size - 16, :union(narrow))]
+  expect Plan(Layout { size, fields: copy fields[..] }).record_size == size
+}
