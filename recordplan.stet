@@ -2,6 +2,8 @@
 
 pub module
 
+must only panic explicitly
+
 import ./src/cutting
 import ./src/equality
 import ./src/hashing
@@ -57,6 +59,9 @@ pub fn Plan.new(record: Layout) -> Plan fails LayoutError {
     result.layout == record and result.record_size == record.size
   }
 
+  claim never panics except ["deep recursion", "deep values"]
+  claim terminates
+
   record.check()
   flat = pieces.flatten(record)
   cuts = cutting.cut(flat, record.size)
@@ -74,6 +79,7 @@ pub inline fn Plan.equal(self, a: [u8], b: [u8]) -> Bool {
   require a.size >= @record_size, b.size >= @record_size
   claim result == (model.compare(@layout, a[..@record_size], b[..@record_size]) is :equal)
   claim never allocates
+  claim never panics except ["deep recursion"]
   claim terminates
 
   (x, y) = (a[..@record_size], b[..@record_size])
@@ -86,6 +92,7 @@ pub inline fn Plan.compare(self, a: [u8], b: [u8]) -> Order {
   require a.size >= @record_size, b.size >= @record_size
   claim result == model.compare(@layout, a[..@record_size], b[..@record_size])
   claim never allocates
+  claim never panics except ["deep recursion"]
   claim terminates
 
   (x, y) = (a[..@record_size], b[..@record_size])
@@ -99,6 +106,7 @@ pub inline fn Plan.compare(self, a: [u8], b: [u8]) -> Order {
 pub inline fn Plan.hash(self, record: [u8], seed: u64 = 0) -> u64 {
   require record.size >= @record_size
   claim never allocates
+  claim never panics except ["deep recursion"]
   claim terminates
 
   bytes = record[..@record_size]

@@ -60,6 +60,7 @@ pub fn Branch.with_parts(
 }
 
 pub inline fn Branch.select(self, record: [u8], base: Size) -> read Body {
+  proved require base + @tag.limit() <= record.size
   claim identical(result, @body(@tag.key_at(record, base)))
 
   @body_for(@tag.read_key(record, base))

@@ -85,7 +85,7 @@ fn cut_at(run: [Piece], start: Size, room: Size) -> Cut {
 }
 
 // A tag stays with its branch.
-fn field_end(run: [Piece], start: Size, room: ProofOnly<Int>) -> Size {
+fn field_end(run: [Piece], start: Size, room: ProofOnly<Size>) -> Size {
   proved require pieces.fit(run, room), start < run.size
   claim result > start, can_be_cut(run, result), result == start + 1 or run[start] is :scalar(_)
 
@@ -127,6 +127,7 @@ fn tuple_at(run: [Piece], start: Size, room: Size, row_end: Size) -> Cut? {
 
     decreases run.size - end
 
+    proof pieces.more_room_is_enough(union, room - reach, model.max_size - (last + step))
     next = pieces.moved(union, last + step)
     if not run[end..].starts_with(next) { break }
     prove next == run[end..end + 2],
@@ -163,5 +164,5 @@ fn tuple_at(run: [Piece], start: Size, room: Size, row_end: Size) -> Cut? {
 
 fn is_worth_a_row(run: [Piece]) -> Bool {
   run.any(piece => piece is :branch(_) | :text(_))
-    or run.filter_map(frame.role_of).sum(((_, span)) => span.size) >= min_row_bytes
+    or run.filter_map(frame.role_of).sum(((_, span)) => i128(span.size)) >= min_row_bytes
 }

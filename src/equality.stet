@@ -135,8 +135,8 @@ fn elements_agree(repeat: Repeat<Checks>, a: [u8], b: [u8], base: Size) -> Bool 
   }
 }
 
-pub fn plan(run: [Piece], room: ProofOnly<Int>) -> Checks {
-  proved require pieces.fit(run, room), 0 <= room <= model.max_size
+pub fn plan(run: [Piece], room: ProofOnly<Size>) -> Checks {
+  proved require pieces.fit(run, room)
   claim result.fit(room), result.stand_for(run)
 
   gather(run, room).finish(room)
@@ -146,8 +146,8 @@ pub fn plan(run: [Piece], room: ProofOnly<Int>) -> Checks {
 // may overlap.
 type Draft { spans: List<Span> = [], byte_masks: Map<Size, u8> = Map(), steps: List<Step> = [] }
 
-fn gather(run: [Piece], room: ProofOnly<Int>) -> Draft {
-  proved require pieces.fit(run, room), 0 <= room <= model.max_size
+fn gather(run: [Piece], room: ProofOnly<Size>) -> Draft {
+  proved require pieces.fit(run, room)
   claim result.fits(room)
   claim every pair: Pair, is_strict: Bool {
     result.holds(pair, is_strict) == (pieces.order(run, pair) is :equal)
@@ -191,7 +191,7 @@ fn gather(run: [Piece], room: ProofOnly<Int>) -> Draft {
   draft
 }
 
-fn Draft.add_span(edit self, span: Span, room: ProofOnly<Int>) {
+fn Draft.add_span(edit self, span: Span, room: ProofOnly<Size>) {
   proved require @fits(room), span_fits(span, room)
   claim @fits(room)
   claim every pair: Pair, is_strict: Bool {
@@ -201,7 +201,7 @@ fn Draft.add_span(edit self, span: Span, room: ProofOnly<Int>) {
   @spans.push(span)
 }
 
-fn Draft.add_step(edit self, take step: Step, room: ProofOnly<Int>) {
+fn Draft.add_step(edit self, take step: Step, room: ProofOnly<Size>) {
   proved require @fits(room), step.fits(room)
   claim @fits(room)
   claim every pair: Pair, is_strict: Bool {
@@ -211,8 +211,8 @@ fn Draft.add_step(edit self, take step: Step, room: ProofOnly<Int>) {
   if step is :range(span) { @add_span(span, room) } else { @steps.push(step) }
 }
 
-fn Draft.add_integer(edit self, number: Scalar, room: ProofOnly<Int>) {
-  proved require @fits(room), number.kind is :integer(_), number.limit() <= room <= model.max_size
+fn Draft.add_integer(edit self, number: Scalar, room: ProofOnly<Size>) {
+  proved require @fits(room), number.kind is :integer(_), number.limit() <= room
   claim @fits(room)
   claim every pair: Pair, is_strict: Bool {
     @holds(pair, is_strict) == ((old self).holds(pair, is_strict) and number.order(pair) is :equal)
@@ -228,8 +228,8 @@ fn Draft.add_integer(edit self, number: Scalar, room: ProofOnly<Int>) {
   @add_word(word, room)
 }
 
-fn Draft.add_word(edit self, word: MaskedWord, room: ProofOnly<Int>) {
-  proved require @fits(room), word.fits(room), room <= model.max_size
+fn Draft.add_word(edit self, word: MaskedWord, room: ProofOnly<Size>) {
+  proved require @fits(room), word.fits(room)
   claim @fits(room)
   claim every pair: Pair, is_strict: Bool {
     @holds(pair, is_strict) == ((old self).holds(pair, is_strict) and word.holds(pair))
@@ -252,7 +252,7 @@ fn Draft.add_word(edit self, word: MaskedWord, room: ProofOnly<Int>) {
   }
 }
 
-fn add_mask(edit masks: Map<Size, u8>, offset: Size, mask: u8, room: ProofOnly<Int>) {
+fn add_mask(edit masks: Map<Size, u8>, offset: Size, mask: u8, room: ProofOnly<Size>) {
   proved require masks_fit(masks, room), offset < room
   claim masks_fit(masks, room)
   claim every pair: Pair {
@@ -269,7 +269,7 @@ fn add_mask(edit masks: Map<Size, u8>, offset: Size, mask: u8, room: ProofOnly<I
 }
 
 // An array is one range if every bit of its element stands for itself.
-fn Draft.add_repeat(edit self, repeat: Repeat<List<Piece>>, room: ProofOnly<Int>) {
+fn Draft.add_repeat(edit self, repeat: Repeat<List<Piece>>, room: ProofOnly<Size>) {
   proved require @fits(room), Piece.repeat(repeat).fits(room)
   claim @fits(room)
   claim every pair: Pair, is_strict: Bool {
@@ -277,7 +277,7 @@ fn Draft.add_repeat(edit self, repeat: Repeat<List<Piece>>, room: ProofOnly<Int>
       == ((old self).holds(pair, is_strict) and Piece.repeat(repeat).order(pair) is :equal)
   }
 
-  stride: ProofOnly<Int> = proof_only(repeat.stride)
+  stride: ProofOnly<Size> = proof_only(repeat.stride)
   element = gather(repeat.body, stride)
   whole = Span { offset: 0, size: repeat.stride }
   if element.steps.is_empty() and element.whole_spans(stride) == [whole] {
@@ -309,8 +309,8 @@ fn Draft.add_repeat(edit self, repeat: Repeat<List<Piece>>, room: ProofOnly<Int>
 }
 
 // Cases that are ordered differently may still have the same checks, as an i32 and a u32 do.
-fn Draft.add_branch(edit self, branch: Branch<List<Piece>>, room: ProofOnly<Int>) {
-  proved require @fits(room), Piece.branch(branch).fits(room), 0 <= room <= model.max_size
+fn Draft.add_branch(edit self, branch: Branch<List<Piece>>, room: ProofOnly<Size>) {
+  proved require @fits(room), Piece.branch(branch).fits(room)
   proved require every pair: Pair, is_strict: Bool {
     if @holds(pair, is_strict) { branch.tag.order(pair) is :equal }
   }
@@ -329,8 +329,8 @@ fn Draft.add_branch(edit self, branch: Branch<List<Piece>>, room: ProofOnly<Int>
   }
 }
 
-fn plan_branch(branch: Branch<List<Piece>>, room: ProofOnly<Int>) -> Branch<Checks> {
-  proved require Piece.branch(branch).fits(room), 0 <= room <= model.max_size
+fn plan_branch(branch: Branch<List<Piece>>, room: ProofOnly<Size>) -> Branch<Checks> {
+  proved require Piece.branch(branch).fits(room)
   claim result.tag == branch.tag, Step.branch(result).fits(room)
   claim every pair: Pair, is_strict: Bool {
     body_holds(result, pair, is_strict) == (Piece.branch(branch).order(pair) is :equal)
@@ -351,8 +351,8 @@ fn plan_branch(branch: Branch<List<Piece>>, room: ProofOnly<Int>) -> Branch<Chec
   Branch<Checks>.new(branch.tag, arms, plan(branch.otherwise, room))
 }
 
-fn Draft.add_checks(edit self, checks: Checks, room: ProofOnly<Int>) {
-  proved require @fits(room), checks.fit(room), room <= model.max_size
+fn Draft.add_checks(edit self, checks: Checks, room: ProofOnly<Size>) {
+  proved require @fits(room), checks.fit(room)
   claim @fits(room)
   claim every pair: Pair, is_strict: Bool {
     @holds(pair, is_strict) == ((old self).holds(pair, is_strict) and checks.hold(pair, is_strict))
@@ -381,8 +381,8 @@ fn Draft.add_checks(edit self, checks: Checks, room: ProofOnly<Int>) {
 }
 
 // Returns the longest spans of bytes whose bits all count, in address order.
-fn Draft.whole_spans(self, room: ProofOnly<Int>) -> List<Span> {
-  proved require @fits(room), room <= model.max_size
+fn Draft.whole_spans(self, room: ProofOnly<Size>) -> List<Span> {
+  proved require @fits(room)
   claim spans_fit(result, room)
   claim every pair: Pair {
     spans_hold(result, pair) == (spans_hold(@spans, pair) and whole_bytes_hold(@byte_masks, pair))
@@ -391,7 +391,7 @@ fn Draft.whole_spans(self, room: ProofOnly<Int>) -> List<Span> {
   merge((@spans + whole_bytes(@byte_masks, room)).sorted_by(span => span.offset), room)
 }
 
-fn whole_bytes(masks: Map<Size, u8>, room: ProofOnly<Int>) -> List<Span> {
+fn whole_bytes(masks: Map<Size, u8>, room: ProofOnly<Size>) -> List<Span> {
   proved require masks_fit(masks, room)
   claim spans_fit(result, room)
   claim every pair: Pair { spans_hold(result, pair) == whole_bytes_hold(masks, pair) }
@@ -416,8 +416,8 @@ fn whole_bytes(masks: Map<Size, u8>, room: ProofOnly<Int>) -> List<Span> {
 }
 
 // Joins the spans that touch or overlap.
-fn merge(spans: [Span], room: ProofOnly<Int>) -> List<Span> {
-  proved require spans_fit(spans, room), room <= model.max_size
+fn merge(spans: [Span], room: ProofOnly<Size>) -> List<Span> {
+  proved require spans_fit(spans, room)
   proved require every j in 0..spans.size {
     every i in 0..j { spans[i].offset <= spans[j].offset }
   }
@@ -463,8 +463,8 @@ fn merge(spans: [Span], room: ProofOnly<Int>) -> List<Span> {
 // Some bits of one byte.
 data MaskedByte { offset: Size, mask: u8 }
 
-fn Draft.finish(self, room: ProofOnly<Int>) -> Checks {
-  proved require @fits(room), room <= model.max_size
+fn Draft.finish(self, room: ProofOnly<Size>) -> Checks {
+  proved require @fits(room)
   claim result.fit(room)
   claim every pair: Pair, is_strict: Bool {
     result.hold(pair, is_strict) == @holds(pair, is_strict)
@@ -503,7 +503,7 @@ fn Draft.finish(self, room: ProofOnly<Int>) -> Checks {
   Checks { words: pack(sorted, room), steps: ranges + @steps }
 }
 
-fn partial_bytes(masks: Map<Size, u8>, room: ProofOnly<Int>) -> List<MaskedByte> {
+fn partial_bytes(masks: Map<Size, u8>, room: ProofOnly<Size>) -> List<MaskedByte> {
   proved require masks_fit(masks, room)
   claim bytes_fit(result, room)
   claim every pair: Pair {
@@ -523,8 +523,8 @@ fn partial_bytes(masks: Map<Size, u8>, room: ProofOnly<Int>) -> List<MaskedByte>
   bytes
 }
 
-fn add_bytes(edit bytes: List<MaskedByte>, span: Span, room: ProofOnly<Int>) {
-  proved require bytes_fit(bytes, room), span_fits(span, room), room <= model.max_size
+fn add_bytes(edit bytes: List<MaskedByte>, span: Span, room: ProofOnly<Size>) {
+  proved require bytes_fit(bytes, room), span_fits(span, room)
   claim bytes_fit(bytes, room)
   claim every pair: Pair {
     bytes_hold(bytes, pair) == (bytes_hold(old bytes, pair) and span_holds(span, pair))
@@ -547,7 +547,7 @@ fn add_bytes(edit bytes: List<MaskedByte>, span: Span, room: ProofOnly<Int>) {
 }
 
 // Covers bytes, which are in address order, with the fewest words.
-fn pack(bytes: [MaskedByte], room: ProofOnly<Int>) -> List<MaskedWord> {
+fn pack(bytes: [MaskedByte], room: ProofOnly<Size>) -> List<MaskedWord> {
   proved require bytes_fit(bytes, room)
   proved require every j in 0..bytes.size {
     every i in 0..j { bytes[i].offset <= bytes[j].offset }
@@ -593,7 +593,7 @@ fn pack(bytes: [MaskedByte], room: ProofOnly<Int>) -> List<MaskedWord> {
   packed
 }
 
-fn MaskedWord.with_byte(self, item: MaskedByte, room: ProofOnly<Int>) -> MaskedWord {
+fn MaskedWord.with_byte(self, item: MaskedByte, room: ProofOnly<Size>) -> MaskedWord {
   proved require @fits(room), @offset <= item.offset < min(@offset + 8, room)
   claim result.offset == @offset, result.fits(room)
   claim every pair: Pair {

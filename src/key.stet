@@ -51,7 +51,7 @@ pub fn Key.fit(run: [Piece], room: Size) -> Key? {
 }
 
 // Returns none unless the pieces are integers and bytes, and fit in a key.
-fn digits_of(run: [Piece], room: ProofOnly<Int>) -> List<Digit>? {
+fn digits_of(run: [Piece], room: ProofOnly<Size>) -> List<Digit>? {
   proved require pieces.fit(run, room)
   claim if result is some(digits) {
     1 <= digits.size <= size

@@ -108,9 +108,15 @@ fn Meaning.tag_range(self) -> (i128, i128)? {
   }
 }
 
-fn unsigned_range(bits: Int) -> (i128, i128) { (0, (i128(1) << bits) - 1) }
+fn unsigned_range(bits: Int) -> (i128, i128) {
+  require 1 <= bits <= 64
+
+  (0, (i128(1) << bits) - 1)
+}
 
 fn signed_range(bits: Int) -> (i128, i128) {
+  require 1 <= bits <= 64
+
   half = i128(1) << (bits - 1)
   (-half, half - 1)
 }

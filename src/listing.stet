@@ -8,36 +8,39 @@ import ./words { Span }
 
 pub fn of_plan(checks: equality.Checks, steps: [ordering.Step]) -> Text {
   var out = "equality and hashing:\n"
-  add_checks(edit out, checks, 1)
+  add_checks(edit out, checks, deeper(""))
   out.add("ordering:\n")
-  add_steps(edit out, steps, 1)
+  add_steps(edit out, steps, deeper(""))
   out
 }
 
-fn add_checks(edit out: Text, checks: equality.Checks, depth: Size) {
-  for word in checks.words { add_line(edit out, depth, word_text(word.offset, word.mask)) }
+fn add_checks(edit out: Text, checks: equality.Checks, indent: Str) {
+  for word in checks.words {
+    add_line(edit out, indent, word_text(word.offset, word.mask))
+  }
+
   for step in checks.steps {
     match step {
-      :range(span) => add_line(edit out, depth, "range {span_text(span)}")
-      :scalar(number) => add_line(edit out, depth, number_text(number))
-      :text(span) => add_line(edit out, depth, "text {span_text(span)}")
-      :repeat(repeat) => add_repeat(edit out, repeat, depth, add_checks)
-      :branch(branch) => add_branch(edit out, branch, depth, add_checks)
+      :range(span) => add_line(edit out, indent, "range {span_text(span)}")
+      :scalar(number) => add_line(edit out, indent, number_text(number))
+      :text(span) => add_line(edit out, indent, "text {span_text(span)}")
+      :repeat(repeat) => add_repeat(edit out, repeat, indent, add_checks)
+      :branch(branch) => add_branch(edit out, branch, indent, add_checks)
     }
   }
 }
 
-fn add_steps(edit out: Text, steps: [ordering.Step], depth: Size) {
+fn add_steps(edit out: Text, steps: [ordering.Step], indent: Str) {
   for step in steps {
     match step {
       :word(word) => {
         numbers = word.numbers.map(number_text).join(", ")
-        add_line(edit out, depth, "{word_text(word.offset, word.mask)}: {numbers}")
+        add_line(edit out, indent, "{word_text(word.offset, word.mask)}: {numbers}")
       }
-      :range(span) => add_line(edit out, depth, "range {span_text(span)}")
-      :text(span) => add_line(edit out, depth, "text {span_text(span)}")
-      :repeat(repeat) => add_repeat(edit out, repeat, depth, add_steps)
-      :branch(branch) => add_branch(edit out, branch, depth, add_steps)
+      :range(span) => add_line(edit out, indent, "range {span_text(span)}")
+      :text(span) => add_line(edit out, indent, "text {span_text(span)}")
+      :repeat(repeat) => add_repeat(edit out, repeat, indent, add_steps)
+      :branch(branch) => add_branch(edit out, branch, indent, add_steps)
     }
   }
 }
@@ -45,30 +48,32 @@ fn add_steps(edit out: Text, steps: [ordering.Step], depth: Size) {
 fn add_repeat<Body: Owned>(
   edit out: Text,
   repeat: Repeat<Body>,
-  depth: Size,
-  add_body: fn(edit Text, Body, Size),
+  indent: Str,
+  add_body: fn(edit Text, Body, Str),
 ) {
-  add_line(edit out, depth, "each {repeat.stride} bytes of {span_text(repeat.span)}")
-  add_body(edit out, repeat.body, depth + 1)
+  add_line(edit out, indent, "each {repeat.stride} bytes of {span_text(repeat.span)}")
+  add_body(edit out, repeat.body, deeper(indent))
 }
 
 fn add_branch<Body: Owned>(
   edit out: Text,
   branch: Branch<Body>,
-  depth: Size,
-  add_body: fn(edit Text, Body, Size),
+  indent: Str,
+  add_body: fn(edit Text, Body, Str),
 ) {
-  add_line(edit out, depth, "branch on {number_text(branch.tag)}")
+  add_line(edit out, indent, "branch on {number_text(branch.tag)}")
   for arm in branch.arms {
-    add_line(edit out, depth + 1, "case {branch.tag.value_of(arm.key)}")
-    add_body(edit out, arm.body, depth + 2)
+    add_line(edit out, deeper(indent), "case {branch.tag.value_of(arm.key)}")
+    add_body(edit out, arm.body, deeper(deeper(indent)))
   }
 
-  add_line(edit out, depth + 1, "otherwise")
-  add_body(edit out, branch.otherwise, depth + 2)
+  add_line(edit out, deeper(indent), "otherwise")
+  add_body(edit out, branch.otherwise, deeper(deeper(indent)))
 }
 
-fn add_line(edit out: Text, depth: Size, line: Str) { out.add("{"  ".repeat(depth)}{line}\n") }
+fn deeper(indent: Str) -> Text { "{indent}  " }
+
+fn add_line(edit out: Text, indent: Str, line: Str) { out.add("{indent}{line}\n") }
 
 fn word_text(offset: Size, mask: u64) -> Text { "word {offset} & {mask.hex(16)}" }
 

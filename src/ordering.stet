@@ -144,8 +144,8 @@ fn compare_elements(repeat: Repeat<List<Step>>, a: [u8], b: [u8], base: Size) ->
   }
 }
 
-pub fn plan(run: [Piece], room: ProofOnly<Int>) -> List<Step> {
-  proved require pieces.fit(run, room), 0 <= room <= model.max_size
+pub fn plan(run: [Piece], room: ProofOnly<Size>) -> List<Step> {
+  proved require pieces.fit(run, room)
   claim fit(result, room)
   claim every pair: Pair { order_by(result, pair) == pieces.order(run, pair) }
 
@@ -191,8 +191,8 @@ pub fn plan(run: [Piece], room: ProofOnly<Int>) -> List<Step> {
   steps
 }
 
-fn add_piece(edit steps: List<Step>, piece: Piece, room: ProofOnly<Int>) {
-  proved require fit(steps, room), piece.fits(room), 0 <= room <= model.max_size
+fn add_piece(edit steps: List<Step>, piece: Piece, room: ProofOnly<Size>) {
+  proved require fit(steps, room), piece.fits(room)
   claim fit(steps, room)
   claim every pair: Pair {
     order_by(steps, pair) == then(order_by(old steps, pair), piece.order(pair))
@@ -217,8 +217,8 @@ fn add_piece(edit steps: List<Step>, piece: Piece, room: ProofOnly<Int>) {
   }
 }
 
-fn plan_branch(branch: Branch<List<Piece>>, room: ProofOnly<Int>) -> Branch<List<Step>> {
-  proved require Piece.branch(branch).fits(room), 0 <= room <= model.max_size
+fn plan_branch(branch: Branch<List<Piece>>, room: ProofOnly<Size>) -> Branch<List<Step>> {
+  proved require Piece.branch(branch).fits(room)
   claim Step.branch(result).fits(room)
   claim every pair: Pair {
     Step.branch(result).order(pair) == Piece.branch(branch).order(pair)
@@ -241,8 +241,8 @@ fn plan_branch(branch: Branch<List<Piece>>, room: ProofOnly<Int>) -> Branch<List
 
 // Apart from bytes themselves, that's an unsigned integer that fills its bytes, and has the most
 // significant one first.
-fn ordered_as_bytes(piece: Piece, room: ProofOnly<Int>) -> Span? {
-  proved require piece.fits(room), room <= model.max_size
+fn ordered_as_bytes(piece: Piece, room: ProofOnly<Size>) -> Span? {
+  proved require piece.fits(room)
   claim if result is some(span) {
     span.offset + span.size <= room
       and every pair: Pair { span_order(span, pair) == piece.order(pair) }
@@ -259,8 +259,8 @@ fn ordered_as_bytes(piece: Piece, room: ProofOnly<Int>) -> Span? {
   span
 }
 
-fn add_bytes(edit steps: List<Step>, span: Span, room: ProofOnly<Int>) {
-  proved require fit(steps, room), span.offset + span.size <= room <= model.max_size
+fn add_bytes(edit steps: List<Step>, span: Span, room: ProofOnly<Size>) {
+  proved require fit(steps, room), span.offset + span.size <= room
   claim fit(steps, room)
   claim every pair: Pair {
     order_by(steps, pair) == then(order_by(old steps, pair), span_order(span, pair))
@@ -291,8 +291,8 @@ fn add_bytes(edit steps: List<Step>, span: Span, room: ProofOnly<Int>) {
   }
 }
 
-fn add_number(edit steps: List<Step>, number: Scalar, room: ProofOnly<Int>) {
-  proved require fit(steps, room), number.limit() <= room <= model.max_size
+fn add_number(edit steps: List<Step>, number: Scalar, room: ProofOnly<Size>) {
+  proved require fit(steps, room), number.limit() <= room
   claim fit(steps, room)
   claim every pair: Pair {
     order_by(steps, pair) == then(order_by(old steps, pair), number.order(pair))
@@ -317,8 +317,8 @@ fn add_number(edit steps: List<Step>, number: Scalar, room: ProofOnly<Int>) {
 }
 
 // Returns false if no one word can hold this number as well as the others.
-fn Word.try_add(edit self, number: Scalar, room: ProofOnly<Int>) -> Bool {
-  proved require @fits(room), number.limit() <= room <= model.max_size
+fn Word.try_add(edit self, number: Scalar, room: ProofOnly<Size>) -> Bool {
+  proved require @fits(room), number.limit() <= room
   claim @fits(room), result or identical(self, old self)
   claim if result {
     every pair: Pair {
@@ -336,8 +336,8 @@ fn Word.try_add(edit self, number: Scalar, room: ProofOnly<Int>) -> Bool {
 }
 
 // Starts the word earlier.
-fn Word.move_to(edit self, offset: Size, room: ProofOnly<Int>) {
-  proved require @fits(room), room <= model.max_size
+fn Word.move_to(edit self, offset: Size, room: ProofOnly<Size>) {
+  proved require @fits(room)
   proved require offset <= @offset, @offset + @mask.bit_width().ceil_div(8) <= offset + 8
   claim @fits(room), @offset == offset
   claim every pair: Pair { @order(pair) == (old self).order(pair) }
@@ -357,7 +357,7 @@ fn Word.move_to(edit self, offset: Size, room: ProofOnly<Int>) {
   self = moved
 }
 
-fn Word.push(edit self, number: Scalar, room: ProofOnly<Int>) {
+fn Word.push(edit self, number: Scalar, room: ProofOnly<Size>) {
   proved require @holds_its_numbers(room), number.offset == @offset, number.limit() <= room
   claim @holds_its_numbers(room), @offset == old @offset, @numbers == old @numbers + [number]
   claim every pair: Pair {

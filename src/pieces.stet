@@ -124,6 +124,7 @@ fn Piece.end(self) -> Size {
 
 // Returns the same pieces, for a value that lies `distance` bytes later.
 pub fn moved(run: [Piece], distance: Size) -> List<Piece> {
+  proved require fit(run, model.max_size - distance)
   claim are_moved(run, result, distance)
 
   var later = List<Piece>()
@@ -137,6 +138,7 @@ pub fn moved(run: [Piece], distance: Size) -> List<Piece> {
 }
 
 fn Piece.moved(self, distance: Size) -> Piece {
+  proved require @fits(model.max_size - distance)
   claim @is_moved_to(result, distance)
 
   match self {
@@ -190,7 +192,7 @@ fn of_fields(
   fields: [Field],
   base: Size,
   is_big_endian: Bool,
-  room: ProofOnly<Int>,
+  room: ProofOnly<Size>,
 ) -> List<Piece> {
   proved require model.are_valid(fields, room - base)
   claim fit(result, room)
@@ -208,7 +210,7 @@ fn add_fields(
   fields: [Field],
   base: Size,
   is_big_endian: Bool,
-  room: ProofOnly<Int>,
+  room: ProofOnly<Size>,
 ) {
   proved require fit(pieces, room), model.are_valid(fields, room - base)
   claim fit(pieces, room)
@@ -235,7 +237,7 @@ fn add(
   meaning: Meaning,
   offset: Size,
   is_big_endian: Bool,
-  room: ProofOnly<Int>,
+  room: ProofOnly<Size>,
 ) {
   proved require fit(pieces, room), can_lie_at(meaning, offset, room)
   claim fit(pieces, room)
@@ -273,7 +275,7 @@ fn add_array(
   count: Size,
   span: Span,
   is_big_endian: Bool,
-  room: ProofOnly<Int>,
+  room: ProofOnly<Size>,
 ) {
   proved require fit(pieces, room), model.is_valid(element), model.has_a_size(element)
   proved require span.size == count * model.size_of(element), 0 < span.size <= room - span.offset
@@ -320,7 +322,7 @@ fn add_union(
   union: Union,
   offset: Size,
   is_big_endian: Bool,
-  room: ProofOnly<Int>,
+  room: ProofOnly<Size>,
 ) {
   proved require fit(pieces, room), model.is_valid_union(union), offset + union.size <= room
   claim fit(pieces, room)
@@ -342,7 +344,7 @@ fn branch_of(
   union: Union,
   offset: Size,
   is_big_endian: Bool,
-  room: ProofOnly<Int>,
+  room: ProofOnly<Size>,
 ) -> Branch<List<Piece>> {
   proved require model.is_valid_union(union), offset + union.size <= room
   claim Piece.branch(result).fits(room)
@@ -375,6 +377,7 @@ fn branch_of(
 
 fn scalar_of(meaning: Meaning, offset: Size, is_big_endian: Bool) -> Scalar {
   proved require model.is_valid(meaning), meaning is :float(_) or model.can_be_a_tag(meaning)
+  proved require offset + model.size_of(meaning) <= model.max_size
   claim result.limit() <= offset + model.size_of(meaning)
   claim (result.kind is :float(_)) == (meaning is :float(_))
   claim every value: i128 {
@@ -413,6 +416,14 @@ fn scalar_of(meaning: Meaning, offset: Size, is_big_endian: Bool) -> Scalar {
   number
 }
 
-fn all_of(size: Size) -> Bits { Bits { size, low: 0, count: 8 * size } }
+fn all_of(size: Size) -> Bits {
+  require size <= 8
 
-fn signed(bit_count: Size) -> Kind { :integer(u64(1) << (bit_count - 1)) }
+  Bits { size, low: 0, count: 8 * size }
+}
+
+fn signed(bit_count: Size) -> Kind {
+  require 1 <= bit_count <= 64
+
+  :integer(u64(1) << (bit_count - 1))
+}

@@ -78,6 +78,7 @@ pub fn for_array(array: Repeat<List<Piece>>, room: Size) -> Route? {
   }
 
   if Sweep.fit(array, room) is some(fitted) { return :sweep(fitted) }
+  proof pieces.more_room_is_enough(array.body, array.stride, model.max_size - array.span.offset)
   first = pieces.moved(array.body, array.span.offset)
   last = array.span.size - array.stride
   proof {

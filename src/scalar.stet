@@ -19,6 +19,7 @@ pub type Scalar {
 }
   claim 1 <= @mask.count_ones() <= 64 - @shift and @mask == words.low_bits(@mask.count_ones())
   claim suits(@kind, @mask.count_ones())
+  claim @offset + bytes_in_word(@is_big_endian, @shift, @mask.count_ones()) <= model.max_size
 
 pub type Shift = Int where 0 <= it < 64
 
@@ -31,7 +32,8 @@ pub spec fn suits(kind: Kind, bit_count: Int) -> Bool {
   match kind {
     :integer(sign) => sign == 0 or (1 <= bit_count <= 64 and sign == 1 << (bit_count - 1))
     :boolean => true
-    :float(infinity) => bit_count is 16 | 32 | 64 and infinity == infinity_bits(bit_count / 8)
+    :float(infinity) =>
+      (bit_count, infinity) is (16, 0x7c00) | (32, 0x7f80_0000) | (64, 0x7ff0_0000_0000_0000)
   }
 }
 
@@ -41,7 +43,11 @@ pub spec fn Scalar.bit_count(self) -> Int { @mask.count_ones() }
 pub spec fn Scalar.limit(self) -> Int {
   claim @offset < result <= @offset + 8
 
-  @offset + if @is_big_endian { 8 - @shift / 8 } else { (@shift + @bit_count() + 7) / 8 }
+  @offset + bytes_in_word(@is_big_endian, @shift, @bit_count())
+}
+
+spec fn bytes_in_word(is_big_endian: Bool, shift: Int, bit_count: Int) -> Int {
+  if is_big_endian { 8 - shift / 8 } else { (shift + bit_count + 7) / 8 }
 }
 
 pub spec fn Scalar.fills_its_bytes(self) -> Bool { @shift % 8 == 0 and @bit_count() % 8 == 0 }
@@ -125,6 +131,7 @@ pub spec fn Scalar.is_moved_to(self, later: Scalar, distance: Int) -> Bool {
 }
 
 pub fn Scalar.moved(self, distance: Size) -> Scalar {
+  proved require @limit() + distance <= model.max_size
   claim @is_moved_to(result, distance)
 
   Scalar { ..self, offset: @offset + distance }
@@ -149,6 +156,7 @@ pub fn Scalar.within_word_at(self, offset: Size) -> Scalar {
 
 // `base` is the offset of the array element that the number is in, or 0.
 pub inline fn Scalar.read_key(self, record: [u8], base: Size) -> u64 {
+  proved require base + @limit() <= record.size
   claim result == @key_at(record, base)
 
   @key(words.load(record, base + @offset))
@@ -168,6 +176,8 @@ pub inline fn Scalar.key(self, word: u64) -> u64 {
 
 // Returns the key of an integer's or a boolean's value.
 pub fn Scalar.key_of(self, value: i128) -> u64 {
+  proved require @kind is not :float(_), 0 <= value + @bias() <= u64.max_value()
+
   if @kind is :integer(sign) { u64(value + sign) } else { u64(value) }
 }
 

@@ -14,7 +14,7 @@ pub type Stage {
   checks: equality.Checks,
   steps: List<ordering.Step>,
   pub readonly run: ProofOnly<List<Piece>>,
-  pub readonly room: ProofOnly<Int>,
+  pub readonly room: ProofOnly<Size>,
 }
   claim @route.runs(@run, @room), ordering.fit(@steps, @room)
   claim @checks.fit(@room), @checks.stand_for(@run)

@@ -69,7 +69,7 @@ pub fn Sweep.fit(array: Repeat<List<Piece>>, room: Size) -> Sweep? {
 }
 
 fn first_elements(array: Repeat<List<Piece>>, count: Size) -> List<Piece> {
-  proved require pieces.fit(array.body, array.stride)
+  proved require pieces.fit(array.body, array.stride), count * array.stride <= array.span.size
   claim pieces.fit(result, array.span.offset + count * array.stride)
   claim every pair: Pair {
     pieces.order(result, pair)
@@ -85,6 +85,8 @@ fn first_elements(array: Repeat<List<Piece>>, count: Size) -> List<Piece> {
     }
 
     offset = array.span.offset + i * array.stride
+    prove offset + array.stride <= array.span.end()
+    proof pieces.more_room_is_enough(array.body, array.stride, model.max_size - offset)
     element = pieces.moved(array.body, offset)
     proof {
       pieces.moving_keeps_the_fit(array.body, element, offset, array.stride)

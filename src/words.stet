@@ -3,11 +3,15 @@
 import ./model { are_same, byte }
 
 // A stretch of consecutive bytes.
-pub data Span { offset: Size, size: Size }
+pub data Span { offset: Size, size: Size } where offset + size <= model.max_size
 
 pub fn Span.end(self) -> Size { @offset + @size }
 
-pub fn Span.moved(self, distance: Size) -> Span { Span { ..self, offset: @offset + distance } }
+pub fn Span.moved(self, distance: Size) -> Span {
+  require @offset + @size + distance <= model.max_size
+
+  Span { ..self, offset: @offset + distance }
+}
 
 // Returns the eight bytes from `at` on, with zeros for any that lie past the end. That lets a plan
 // use wide reads anywhere, even in a short record or in the last element of an array.
