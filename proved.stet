@@ -1,8 +1,56 @@
-// Laws about keys, which hold for every pair of values. Users can't import this file.
+// Laws that hold for every plan and every value. Users can't import this file.
 
-import ./src/model
+import ./recordplan { Plan }
+import ./src/laws { Trio }
+import ./src/model { Pair }
 import ./src/scalar { Scalar }
 import ./src/words { Span }
+
+// A plan's own claims say that it follows the model. The next three say what mustn't happen to a
+// caller, whatever the model says.
+
+// A sort or a search tree goes wrong if the order ever runs in a circle.
+pub proof fn order_is_transitive(plan: Plan, a: [u8], b: [u8], c: [u8]) {
+  spec size = plan.record_size
+
+  require a.size >= size, b.size >= size, c.size >= size
+  require plan.compare(a, b) is not :greater, plan.compare(b, c) is not :greater
+
+  claim plan.compare(a, c) == if plan.equal(a, b) and plan.equal(b, c) { :equal } else { :less }
+
+  laws.fields_line_up(plan.layout.fields, false, Trio { a: a[..size], b: b[..size], c: c[..size] })
+}
+
+// It also goes wrong if the answer depends on which record is passed first.
+pub proof fn swapping_reverses_the_order(plan: Plan, a: [u8], b: [u8]) {
+  spec size = plan.record_size
+
+  require a.size >= size, b.size >= size
+
+  claim (plan.compare(a, b) is :less) == (plan.compare(b, a) is :greater)
+  claim plan.equal(a, b) == plan.equal(b, a)
+
+  laws.same_fields_are_equal(plan.layout.fields, size, false, Pair { a: a[..size], b: a[..size] })
+  laws.fields_line_up(plan.layout.fields, false, Trio { a: a[..size], b: b[..size], c: a[..size] })
+}
+
+// A table always finds a copy of a record, whatever its padding holds and whatever follows it.
+pub proof fn a_copy_is_found(plan: Plan, a: [u8], b: [u8], seed: u64) {
+  spec size = plan.record_size
+
+  require a.size >= size, b.size >= size
+  require laws.share_their_fields(plan.layout.fields, Pair { a, b })
+
+  claim plan.equal(a, b), plan.hash(a, seed) == plan.hash(b, seed)
+
+  prove every at in 0..size {
+    model.byte(a[..size], at) == model.byte(a, at)
+      and model.byte(b[..size], at) == model.byte(b, at)
+  }
+
+  laws.same_fields_are_equal(plan.layout.fields, size, false, Pair { a: a[..size], b: b[..size] })
+  recordplan.equal_records_hash_alike(plan, a, b, seed)
+}
 
 fn float_field(size: Size) -> Scalar {
   require size is 2 | 4 | 8

@@ -40,7 +40,7 @@ pub type Plan {
   // The layout that it was built from, for claims.
   pub readonly layout: ProofOnly<Layout>,
 } where route.end() <= record_size
-  claim @record_size == @layout.size
+  claim @record_size == @layout.size, model.are_valid(@layout.fields, @layout.size)
   claim @route is :general or every pair: Pair { @route.order(pair) == @order(pair) }
   claim stages.fit(@stages, @record_size)
   claim @stages.is_empty() or every pair: Pair { stages.order_by(@stages, pair) == @order(pair) }

@@ -95,3 +95,27 @@ test "a large record is cut into rows, arrays and what's left" {
 
   expect routes is [:window64(_), :window32(_), :sweep(_), :general]
 }
+
+// A route that left everything to the general steps would meet its claims.
+test "each route answers for ordinary records by itself" {
+  value = tagged_by(:unsigned(1), [0, 1])
+  meaning: Meaning = each(
+    :signed(4),
+    :bytes(16),
+    :array(2, :float(8)),
+    :text(32),
+    :text(64),
+    value,
+    :array(9, value),
+    :array(99, :float(4)),
+  )
+
+  size = meaning.size() else panic("these are small")
+  route = route_for(size, [(0, meaning)])
+  a = List.filled(size, u8(1))
+  var b = copy a
+  b[if meaning == value or meaning == :array(9, value) { 8 } else { size - 1 }] = 2
+  expect route.equal(a, a) == true and route.equal(a, b) == false
+  expect not route.compare(a, b).is_undecided() and route.compare(a, b).order() == :less
+  expect route.mix(0, a) is some(hash) and route.mix(0, b) is some(other) and hash != other
+}

@@ -1,0 +1,190 @@
+// Lemmas about the model alone, for the laws in proved.stet.
+
+import ./layout { Field, Meaning, Union }
+import ./model {
+  Pair, are_same, bytes_order, elements_order, fields_order, size_of, text_order, value_order,
+}
+import ./order { Order }
+
+// Whether the orders of a and b, b and c, and a and c could be those of three values on one line.
+pub spec fn line_up(ab: Order, bc: Order, ac: Order) -> Bool {
+  if ab is :equal { ac == bc } else if bc is :equal or bc == ab { ac == ab } else { true }
+}
+
+pub spec data Trio { a: List<u8>, b: List<u8>, c: List<u8>, base: Int = 0 }
+
+inline spec fn Trio.ab(self) -> Pair { Pair { a: @a, b: @b, base: @base } }
+
+inline spec fn Trio.bc(self) -> Pair { Pair { a: @b, b: @c, base: @base } }
+
+inline spec fn Trio.ac(self) -> Pair { Pair { a: @a, b: @c, base: @base } }
+
+inline spec fn Trio.moved(self, distance: Int) -> Trio {
+  Trio { a: @a, b: @b, c: @c, base: @base + distance }
+}
+
+pub proof fn fields_line_up(fields: [Field], is_big: Bool, trio: Trio) {
+  claim line_up(
+    fields_order(fields, is_big, trio.ab()),
+    fields_order(fields, is_big, trio.bc()),
+    fields_order(fields, is_big, trio.ac()),
+  )
+
+  ab = fields.map(field => value_order(field.meaning, is_big, trio.ab().moved(field.offset)))
+  bc = fields.map(field => value_order(field.meaning, is_big, trio.bc().moved(field.offset)))
+  ac = fields.map(field => value_order(field.meaning, is_big, trio.ac().moved(field.offset)))
+  prove every i, field in fields { line_up(ab[i], bc[i], ac[i]) } by {
+    values_line_up(field.meaning, is_big, trio.moved(field.offset))
+  }
+
+  lists_line_up(ab, bc, ac)
+}
+
+proof fn lists_line_up(ab: [Order], bc: [Order], ac: [Order]) {
+  require ab.size == bc.size == ac.size, every i in 0..ab.size { line_up(ab[i], bc[i], ac[i]) }
+  claim line_up(model.first_unequal(ab), model.first_unequal(bc), model.first_unequal(ac))
+
+  if ab.size > 0 {
+    lists_line_up(ab[..ab.size - 1], bc[..ab.size - 1], ac[..ab.size - 1])
+  }
+}
+
+proof fn values_line_up(meaning: Meaning, is_big: Bool, trio: Trio) {
+  claim line_up(
+    value_order(meaning, is_big, trio.ab()),
+    value_order(meaning, is_big, trio.bc()),
+    value_order(meaning, is_big, trio.ac()),
+  )
+
+  if meaning is :bytes(size) | :text(size) {
+    bytes_line_up(trio.a, trio.b, trio.c, trio.base, trio.base + size)
+  }
+
+  if meaning is :array(count, element) { elements_line_up(element, count, is_big, trio) }
+  if meaning is :record(layout) { fields_line_up(layout.fields, is_big, trio) }
+  if meaning is :union(union) { unions_line_up(union, is_big, trio) }
+  if meaning is :big_endian(inner) { values_line_up(inner, true, trio) }
+}
+
+proof fn bytes_line_up(a: [u8], b: [u8], c: [u8], start: Int, end: Int) {
+  decreases end - start
+  claim line_up(
+    bytes_order(a, b, start, end),
+    bytes_order(b, c, start, end),
+    bytes_order(a, c, start, end),
+  )
+  claim line_up(
+    text_order(a, b, start, end),
+    text_order(b, c, start, end),
+    text_order(a, c, start, end),
+  )
+
+  if start < end { bytes_line_up(a, b, c, start + 1, end) }
+}
+
+proof fn elements_line_up(element: Meaning, count: Int, is_big: Bool, trio: Trio) {
+  claim line_up(
+    elements_order(element, count, is_big, trio.ab()),
+    elements_order(element, count, is_big, trio.bc()),
+    elements_order(element, count, is_big, trio.ac()),
+  )
+
+  if count > 0 {
+    elements_line_up(element, count - 1, is_big, trio)
+    values_line_up(element, is_big, trio.moved((count - 1) * size_of(element)))
+  }
+}
+
+proof fn unions_line_up(union: Union, is_big: Bool, trio: Trio) {
+  claim line_up(
+    model.union_order(union, is_big, trio.ab()),
+    model.union_order(union, is_big, trio.bc()),
+    model.union_order(union, is_big, trio.ac()),
+  )
+
+  tag = model.number(union.tag.meaning, is_big, trio.b, trio.base + union.tag.offset)
+  if union.cases.find_where(case => case.tag == tag) is some(at) {
+    fields_line_up(union.cases[at].fields, is_big, trio)
+  } else {
+    fields_line_up(union.otherwise, is_big, trio)
+  }
+}
+
+// Whether two records have the same bytes in each of these fields.
+pub spec fn share_their_fields(fields: [Field], pair: Pair) -> Bool {
+  every field in fields {
+    are_same(
+      pair.a,
+      pair.b,
+      pair.base + field.offset,
+      pair.base + field.offset + size_of(field.meaning),
+    )
+  }
+}
+
+pub proof fn same_fields_are_equal(fields: [Field], room: Int, is_big: Bool, pair: Pair) {
+  require model.are_valid(fields, room), share_their_fields(fields, pair)
+  claim fields_order(fields, is_big, pair) is :equal
+
+  prove every field in fields {
+    value_order(field.meaning, is_big, pair.moved(field.offset)) is :equal
+  } by {
+    same_values_are_equal(field.meaning, is_big, pair.moved(field.offset))
+  }
+}
+
+proof fn same_values_are_equal(meaning: Meaning, is_big: Bool, pair: Pair) {
+  require model.is_valid(meaning), are_same(pair.a, pair.b, pair.base, pair.base + size_of(meaning))
+  claim value_order(meaning, is_big, pair) is :equal
+
+  same_numbers(meaning, is_big, pair.a, pair.b, pair.base)
+  if meaning is :text(size) {
+    model.same_texts_are_equal(pair.a, pair.b, pair.base, pair.base + size)
+  }
+
+  if meaning is :array(count, element) { same_elements_are_equal(element, count, is_big, pair) }
+  if meaning is :record(layout) {
+    same_fields_are_equal(layout.fields, layout.size, is_big, pair)
+  }
+
+  if meaning is :big_endian(inner) { same_values_are_equal(inner, true, pair) }
+  if meaning is :union(union) {
+    same_numbers(union.tag.meaning, is_big, pair.a, pair.b, pair.base + union.tag.offset)
+    tag = model.number(union.tag.meaning, is_big, pair.a, pair.base + union.tag.offset)
+    if union.cases.find_where(case => case.tag == tag) is some(at) {
+      same_fields_are_equal(union.cases[at].fields, union.size, is_big, pair)
+    } else {
+      same_fields_are_equal(union.otherwise, union.size, is_big, pair)
+    }
+  }
+}
+
+proof fn same_elements_are_equal(element: Meaning, count: Int, is_big: Bool, pair: Pair) {
+  require model.is_valid(element),
+    are_same(pair.a, pair.b, pair.base, pair.base + count * size_of(element))
+  claim elements_order(element, count, is_big, pair) is :equal
+
+  if count > 0 {
+    prove (count - 1) * size_of(element) >= 0
+    same_elements_are_equal(element, count - 1, is_big, pair)
+    same_values_are_equal(element, is_big, pair.moved((count - 1) * size_of(element)))
+  }
+}
+
+proof fn same_numbers(meaning: Meaning, is_big: Bool, a: [u8], b: [u8], at: Int) {
+  require are_same(a, b, at, at + size_of(meaning))
+  claim model.number(meaning, is_big, a, at) == model.number(meaning, is_big, b, at)
+
+  same_integers(a, b, at, size_of(meaning), is_big)
+  if meaning is :big_endian(inner) { same_numbers(inner, true, a, b, at) }
+}
+
+proof fn same_integers(a: [u8], b: [u8], at: Int, size: Int, is_big: Bool) {
+  require are_same(a, b, at, at + size)
+  decreases size
+  claim model.unsigned(a, at, size, is_big) == model.unsigned(b, at, size, is_big)
+
+  if size > 0 {
+    same_integers(a, b, if is_big { at } else { at + 1 }, size - 1, is_big)
+  }
+}
