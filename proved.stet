@@ -3,8 +3,7 @@
 import ./recordplan { Plan }
 import ./src/laws { Trio }
 import ./src/model { Pair }
-import ./src/scalar { Scalar }
-import ./src/words { Span }
+import ./src/plan as plans
 
 // A plan's own claims say that it follows the model. The next three say what mustn't happen to a
 // caller, whatever the model says.
@@ -49,13 +48,7 @@ pub proof fn a_copy_is_found(plan: Plan, a: [u8], b: [u8], seed: u64) {
   }
 
   laws.same_fields_are_equal(plan.layout.fields, size, false, Pair { a: a[..size], b: b[..size] })
-  recordplan.equal_records_hash_alike(plan, a, b, seed)
-}
-
-fn float_field(size: Size) -> Scalar {
-  require size is 2 | 4 | 8
-
-  Scalar(Span { offset: 0, size }, false, 0, 8 * size, :float(scalar.infinity_bits(size)))
+  plans.equal_records_hash_alike(plan, a, b, seed)
 }
 
 // Whether x comes before y: as IEEE 754 has it, but with the NaNs together at the end.
@@ -64,12 +57,12 @@ spec fn is_before_64(x: F64, y: F64) -> Bool { x < y or (y.is_nan() and not x.is
 spec fn is_before_32(x: F32, y: F32) -> Bool { x < y or (y.is_nan() and not x.is_nan()) }
 
 pub proof fn doubles_keep_their_order(x: u64, y: u64) {
-  claim (float_field(8).key(x) < float_field(8).key(y))
+  claim (laws.float_field(8).key(x) < laws.float_field(8).key(y))
     == is_before_64(F64.from_bits(x), F64.from_bits(y))
 }
 
 pub proof fn singles_keep_their_order(x: u32, y: u32) {
-  claim (float_field(4).key(x) < float_field(4).key(y))
+  claim (laws.float_field(4).key(x) < laws.float_field(4).key(y))
     == is_before_32(F32.from_bits(x), F32.from_bits(y))
 }
 

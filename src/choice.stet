@@ -30,7 +30,7 @@ pub type Choice<n> {
   }
 
 // The run has to include the piece for its branch's tag.
-pub fn Choice.fit<n>(run: [Piece], room: Size) -> Choice<n>? {
+internal fn Choice.fit<n>(run: [Piece], room: Size) -> Choice<n>? {
   proved require pieces.fit(run, room)
   claim if result is some(choice) { choice.run == run and choice.frame.end <= room }
 

@@ -19,7 +19,7 @@ pub spec fn Choices.order(self, pair: Pair, from: Int) -> Order {
 }
 
 // The run has the first element's pieces.
-pub fn Choices.fit<n>(run: [Piece], room: Size, step: Stride, last: Size) -> Choices<n>? {
+internal fn Choices.fit<n>(run: [Piece], room: Size, step: Stride, last: Size) -> Choices<n>? {
   proved require last <= room, pieces.fit(run, room - last)
   claim if result is some(choices) {
     choices.end <= room and every pair: Pair {

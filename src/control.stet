@@ -31,7 +31,7 @@ pub spec fn have_their_own_keys<Body: Owned>(arms: [Arm<Body>]) -> Bool {
   }
 }
 
-pub fn Branch.new<Body: Owned + Equal>(
+internal fn Branch.new<Body: Owned + Equal>(
   tag: Scalar,
   take arms: List<Arm<Body>>,
   take otherwise: Body,
@@ -47,7 +47,7 @@ pub fn Branch.new<Body: Owned + Equal>(
 }
 
 // Replaces the tag and each body, and keeps every arm.
-pub fn Branch.with_parts(
+internal fn Branch.with_parts(
   self,
   tag: Scalar,
   take arms: List<Arm<Body>>,
@@ -59,7 +59,7 @@ pub fn Branch.with_parts(
   Branch { tag, arms, otherwise }
 }
 
-pub inline fn Branch.select(self, record: [u8], base: Size) -> read Body {
+internal inline fn Branch.select(self, record: [u8], base: Size) -> read Body {
   proved require base + @tag.limit() <= record.size
   claim identical(result, @body(@tag.key_at(record, base)))
 
@@ -96,7 +96,7 @@ pub fn Repeat.with_body<Body: Owned, New: Owned>(self, take body: New) -> Repeat
 // Returns the offset of the first element, from the one at `start` on, whose bytes aren't the same
 // in both records. Elements with the same bytes are equal whatever they mean, so a comparison can
 // pass over them with wide reads.
-pub inline fn Repeat.next_unlike(self, a: [u8], b: [u8], base: Size, start: Size) -> Size? {
+internal inline fn Repeat.next_unlike(self, a: [u8], b: [u8], base: Size, start: Size) -> Size? {
   spec end = base + @span.offset + @span.size
   proved require a.size == b.size, start <= end <= a.size
   claim model.are_same(a, b, start, result else end)

@@ -32,7 +32,7 @@ pub spec fn start_of(cuts: [Cut], at: Int) -> Int {
 }
 
 // The cuts cover all of the pieces, in order. There's at least one.
-pub fn cut(run: [Piece], room: Size) -> List<Cut> {
+internal fn cut(run: [Piece], room: Size) -> List<Cut> {
   proved require pieces.fit(run, room)
   claim result.size > 0, cover(result, run, room, run.size)
 

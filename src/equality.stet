@@ -43,7 +43,7 @@ pub spec fn Checks.fit(self, room: Int) -> Bool {
   words_fit(@words, room) and steps_fit(@steps, room)
 }
 
-pub inline fn Checks.agree(self, a: [u8], b: [u8], base: Size) -> Bool {
+internal inline fn Checks.agree(self, a: [u8], b: [u8], base: Size) -> Bool {
   proved require a.size == b.size, @fit(a.size - base)
   claim result == @hold(Pair { a, b, base }, false)
   decreases (weight(@steps), 1)
@@ -135,7 +135,7 @@ fn elements_agree(repeat: Repeat<Checks>, a: [u8], b: [u8], base: Size) -> Bool 
   }
 }
 
-pub fn plan(run: [Piece], room: ProofOnly<Size>) -> Checks {
+internal fn plan(run: [Piece], room: ProofOnly<Size>) -> Checks {
   proved require pieces.fit(run, room)
   claim result.fit(room), result.stand_for(run)
 

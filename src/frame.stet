@@ -60,7 +60,7 @@ pub fn may_fit(run: [Piece]) -> Bool {
 
 // Finds a frame in the first `room` bytes that holds any one of these runs of pieces, in its order.
 // It comes with a shape for each run.
-pub fn fit<n>(runs: [List<Piece>], room: Size) -> (Frame<n>, List<Shape<n>>)? {
+internal fn fit<n>(runs: [List<Piece>], room: Size) -> (Frame<n>, List<Shape<n>>)? {
   proved require every run in runs {
     every piece in run { piece.fits(room) }
   }

@@ -19,7 +19,7 @@ pub spec fn hash(state: u64, checks: Checks, record: [u8], base: Int) -> u64 {
   steps_hash(start, checks.steps, checks.steps.size, record, base)
 }
 
-pub inline fn mix_checks(start: u64, checks: Checks, record: [u8], base: Size) -> u64 {
+internal inline fn mix_checks(start: u64, checks: Checks, record: [u8], base: Size) -> u64 {
   proved require checks.fit(record.size - base)
   claim result == hash(start, checks, record, base)
   decreases (weight(checks.steps), 1)

@@ -41,7 +41,7 @@ pub type Key {
 
 pub spec fn Key.order(self, pair: Pair) -> Order { digits_order(@digits, pair) }
 
-pub fn Key.fit(run: [Piece], room: Size) -> Key? {
+internal fn Key.fit(run: [Piece], room: Size) -> Key? {
   proved require pieces.fit(run, room)
   claim if result is some(key) {
     room >= size and every pair: Pair { key.order(pair) == pieces.order(run, pair) }
@@ -201,7 +201,7 @@ pub type ShortKey { pub readonly end: Size, key: Key }
 
 pub spec fn ShortKey.order(self, pair: Pair) -> Order { @key.order(pair) }
 
-pub fn ShortKey.fit(run: [Piece], room: Size) -> ShortKey? {
+internal fn ShortKey.fit(run: [Piece], room: Size) -> ShortKey? {
   proved require pieces.fit(run, room)
   claim if result is some(key) {
     key.end == room and every pair: Pair { key.order(pair) == pieces.order(run, pair) }

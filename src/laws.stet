@@ -1,10 +1,12 @@
-// Lemmas about the model alone, for the laws in proved.stet.
+// What the laws in proved.stet need: mostly lemmas about the model.
 
 import ./layout { Field, Meaning, Union }
 import ./model {
   Pair, are_same, bytes_order, elements_order, fields_order, size_of, text_order, value_order,
 }
 import ./order { Order }
+import ./scalar { Scalar }
+import ./words { Span }
 
 // Whether the orders of a and b, b and c, and a and c could be those of three values on one line.
 pub spec fn line_up(ab: Order, bc: Order, ac: Order) -> Bool {
@@ -187,4 +189,11 @@ proof fn same_integers(a: [u8], b: [u8], at: Int, size: Int, is_big: Bool) {
   if size > 0 {
     same_integers(a, b, if is_big { at } else { at + 1 }, size - 1, is_big)
   }
+}
+
+// A little-endian float at the start of a word.
+pub fn float_field(size: Size) -> Scalar {
+  require size is 2 | 4 | 8
+
+  Scalar(Span { offset: 0, size }, false, 0, 8 * size, :float(scalar.infinity_bits(size)))
 }

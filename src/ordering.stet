@@ -38,7 +38,7 @@ pub spec fn fit(steps: [Step], room: Int) -> Bool {
   every step in steps { step.fits(room) }
 }
 
-pub inline fn compare(steps: [Step], a: [u8], b: [u8], base: Size) -> Order {
+internal inline fn compare(steps: [Step], a: [u8], b: [u8], base: Size) -> Order {
   proved require a.size == b.size, fit(steps, a.size - base)
   claim result == order_by(steps, Pair { a, b, base })
   decreases (weight(steps), 1)
@@ -144,7 +144,7 @@ fn compare_elements(repeat: Repeat<List<Step>>, a: [u8], b: [u8], base: Size) ->
   }
 }
 
-pub fn plan(run: [Piece], room: ProofOnly<Size>) -> List<Step> {
+internal fn plan(run: [Piece], room: ProofOnly<Size>) -> List<Step> {
   proved require pieces.fit(run, room)
   claim fit(result, room)
   claim every pair: Pair { order_by(result, pair) == pieces.order(run, pair) }
@@ -350,6 +350,14 @@ fn Word.move_to(edit self, offset: Size, room: ProofOnly<Size>) {
   for done, number in @numbers {
     invariant moved.offset == offset, moved.numbers.size == done, moved.holds_its_numbers(room)
     invariant every pair: Pair { moved.order(pair) == numbers_order(@numbers[..done], pair) }
+
+    prove every pair: Pair {
+      numbers_order(@numbers[..done + 1], pair)
+        == then(numbers_order(@numbers[..done], pair), number.order(pair))
+    } by {
+      // Without this step, the proof is only just found.
+      prove @numbers[..done + 1] == @numbers[..done] + [number]
+    }
 
     moved.push(number.within_word_at(offset), room)
   }

@@ -71,7 +71,7 @@ pub spec fn Piece.fits(self, room: Int) -> Bool {
   }
 }
 
-pub fn flatten(layout: Layout) -> List<Piece> {
+internal fn flatten(layout: Layout) -> List<Piece> {
   proved require model.are_valid(layout.fields, layout.size)
   claim fit(result, layout.size)
   claim every pair: Pair {
@@ -82,7 +82,7 @@ pub fn flatten(layout: Layout) -> List<Piece> {
 }
 
 // Returns the offset just after the last byte of any piece, in any case of a union.
-pub fn end_of(run: [Piece]) -> Size {
+internal fn end_of(run: [Piece]) -> Size {
   proved require fit(run, model.max_size)
   claim every room: Size { fit(run, room) == (result <= room) }
 
@@ -123,7 +123,7 @@ fn Piece.end(self) -> Size {
 }
 
 // Returns the same pieces, for a value that lies `distance` bytes later.
-pub fn moved(run: [Piece], distance: Size) -> List<Piece> {
+internal fn moved(run: [Piece], distance: Size) -> List<Piece> {
   proved require fit(run, model.max_size - distance)
   claim are_moved(run, result, distance)
 

@@ -54,7 +54,7 @@ pub spec fn Route.runs(self, run: [Piece], room: Int) -> Bool {
 }
 
 // Returns a route for pieces that fit in one row, which reads only the first `room` bytes.
-pub fn for_row(run: [Piece], room: Size) -> Route? {
+internal fn for_row(run: [Piece], room: Size) -> Route? {
   proved require pieces.fit(run, room)
   claim if result is some(route) { route.runs(run, room) }
 
@@ -69,7 +69,7 @@ pub fn for_row(run: [Piece], room: Size) -> Route? {
   none
 }
 
-pub fn for_array(array: Repeat<List<Piece>>, room: Size) -> Route? {
+internal fn for_array(array: Repeat<List<Piece>>, room: Size) -> Route? {
   proved require Piece.repeat(array).fits(room)
   claim if result is some(route) { route.runs([:repeat(array)], room) }
 
@@ -108,7 +108,7 @@ pub fn for_array(array: Repeat<List<Piece>>, room: Size) -> Route? {
 }
 
 // The run has a union, and comes again every `step` bytes until it has moved by `last`.
-pub fn for_unions(run: [Piece], room: Size, step: Stride, last: Size) -> Route? {
+internal fn for_unions(run: [Piece], room: Size, step: Stride, last: Size) -> Route? {
   proved require last <= room, pieces.fit(run, room - last)
   claim if result is some(route) {
     route.end() <= room

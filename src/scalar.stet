@@ -76,7 +76,7 @@ pub spec fn Scalar.bias(self) -> Int {
 }
 
 // Describes `count` bits, from bit `low` up, of the integer that's stored in `span`.
-pub fn Scalar.new(
+internal fn Scalar.new(
   span: words.Span,
   is_big_endian: Bool,
   low: Int,
@@ -130,7 +130,7 @@ pub spec fn Scalar.is_moved_to(self, later: Scalar, distance: Int) -> Bool {
     and later.kind == @kind
 }
 
-pub fn Scalar.moved(self, distance: Size) -> Scalar {
+internal fn Scalar.moved(self, distance: Size) -> Scalar {
   proved require @limit() + distance <= model.max_size
   claim @is_moved_to(result, distance)
 
@@ -155,7 +155,7 @@ pub fn Scalar.within_word_at(self, offset: Size) -> Scalar {
 }
 
 // `base` is the offset of the array element that the number is in, or 0.
-pub inline fn Scalar.read_key(self, record: [u8], base: Size) -> u64 {
+internal inline fn Scalar.read_key(self, record: [u8], base: Size) -> u64 {
   proved require base + @limit() <= record.size
   claim result == @key_at(record, base)
 
@@ -175,7 +175,7 @@ pub inline fn Scalar.key(self, word: u64) -> u64 {
 }
 
 // Returns the key of an integer's or a boolean's value.
-pub fn Scalar.key_of(self, value: i128) -> u64 {
+internal fn Scalar.key_of(self, value: i128) -> u64 {
   proved require @kind is not :float(_), 0 <= value + @bias() <= u64.max_value()
 
   if @kind is :integer(sign) { u64(value + sign) } else { u64(value) }

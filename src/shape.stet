@@ -71,7 +71,7 @@ pub fn Shape.new<n>() -> Shape<n> {
 }
 
 // Gives a role to the lanes from `first` to `last`, which have none yet.
-pub fn Shape.add(edit self, role: Role, first: Size, last: Size) {
+internal fn Shape.add(edit self, role: Role, first: Size, last: Size) {
   require first <= last < n <= 64
   proved require every group in @groups { group.last < first }
   proved require role is not :boolean or first == last

@@ -30,7 +30,7 @@ pub spec fn fit(stages: [Stage], room: Int) -> Bool {
 }
 
 // Makes a stage for each cut.
-pub fn of_cuts(run: [Piece], cuts: [Cut], room: Size) -> List<Stage> {
+internal fn of_cuts(run: [Piece], cuts: [Cut], room: Size) -> List<Stage> {
   proved require pieces.fit(run, room), cutting.cover(cuts, run, room, run.size)
   claim result.size == cuts.size, fit(result, room)
   claim every pair: Pair { order_by(result, pair) == pieces.order(run, pair) }
@@ -71,7 +71,7 @@ fn Stage.new(run: [Piece], take route: Route, room: Size) -> Stage {
   }
 }
 
-pub fn all_agree(stages: [Stage], a: [u8], b: [u8]) -> Bool {
+internal fn all_agree(stages: [Stage], a: [u8], b: [u8]) -> Bool {
   proved require a.size == b.size, fit(stages, a.size)
   claim result == (order_by(stages, Pair { a, b }) is :equal)
 
@@ -87,7 +87,7 @@ pub fn all_agree(stages: [Stage], a: [u8], b: [u8]) -> Bool {
   true
 }
 
-pub fn compare(stages: [Stage], a: [u8], b: [u8]) -> Order {
+internal fn compare(stages: [Stage], a: [u8], b: [u8]) -> Order {
   proved require a.size == b.size, fit(stages, a.size)
   claim result == order_by(stages, Pair { a, b })
 
@@ -105,7 +105,7 @@ pub fn compare(stages: [Stage], a: [u8], b: [u8]) -> Order {
   :equal
 }
 
-pub fn mix(start: u64, stages: [Stage], record: [u8]) -> u64 {
+internal fn mix(start: u64, stages: [Stage], record: [u8]) -> u64 {
   proved require fit(stages, record.size)
   claim result == hash(start, stages, record)
 

@@ -27,7 +27,7 @@ pub spec fn Sweep.order(self, pair: Pair, from: Int) -> Order {
   rows.order(@run, @step, @last, from, pair)
 }
 
-pub fn Sweep.fit(array: Repeat<List<Piece>>, room: Size) -> Sweep? {
+internal fn Sweep.fit(array: Repeat<List<Piece>>, room: Size) -> Sweep? {
   proved require Piece.repeat(array).fits(room)
   claim if result is some(sweep) {
     sweep.end <= room

@@ -13,7 +13,7 @@ pub type Window<n> {
 }
   claim @frame.lays_out(@shape, @run), @is_plain == @shape.is_plain()
 
-pub fn Window.fit<n>(run: [Piece], room: Size) -> Window<n>? {
+internal fn Window.fit<n>(run: [Piece], room: Size) -> Window<n>? {
   proved require pieces.fit(run, room)
   claim if result is some(window) { window.run == run and window.frame.end <= room }
 
