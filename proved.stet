@@ -42,11 +42,6 @@ pub proof fn a_copy_is_found(plan: Plan, a: [u8], b: [u8], seed: u64) {
 
   claim plan.equal(a, b), plan.hash(a, seed) == plan.hash(b, seed)
 
-  prove every at in 0..size {
-    model.byte(a[..size], at) == model.byte(a, at)
-      and model.byte(b[..size], at) == model.byte(b, at)
-  }
-
   laws.same_fields_are_equal(plan.layout.fields, size, false, Pair { a: a[..size], b: b[..size] })
   plans.equal_records_hash_alike(plan, a, b, seed)
 }

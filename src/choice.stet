@@ -130,7 +130,6 @@ pub inline fn Choice.shape_for(self, record: [u8]) -> read Shape<n> {
     @shapes[position(@tag_offset, @tag_shift, @tag_mask, @shapes.size, record, 0)],
   )
 
-  proof words.loads_a_word(record, @tag_offset)
   tag = (record.load_le64(@tag_offset) >> @tag_shift) & @tag_mask
   @shapes[Int(min(tag, u64(@shapes.size - 1)))]
 }

@@ -36,7 +36,6 @@ internal fn cut(run: [Piece], room: Size) -> List<Cut> {
   proved require pieces.fit(run, room)
   claim result.size > 0, cover(result, run, room, run.size)
 
-  prove run.size == 0 or pieces.follows_its_tag(run, 0)
   if route.for_row(run, room) is some(whole) {
     return [Cut { start: 0, end: run.size, route: whole }]
   }
@@ -63,20 +62,16 @@ fn cut_at(run: [Piece], start: Size, room: Size) -> Cut {
   claim result.start == start, result.end > start, result.is_of(run, room)
 
   var end = field_end(run, start, proof_only(room))
-  proof pieces.a_part_fits(run, start, end, room)
   if run[start] is :repeat(array) {
-    prove run[start..end] == [:repeat(array)], run[start].fits(room)
     return Cut { start, end, route: route.for_array(array, room) else :general }
   }
 
   var best = route.for_row(run[start..end], room) else return Cut { start, end, route: :general }
   if tuple_at(run, start, room, best.end()) is some(tuple) { return tuple }
   while end < run.size {
-    invariant start < end, can_be_cut(run, end), best.runs(run[start..end], room)
     decreases run.size - end
 
     further = field_end(run, end, proof_only(room))
-    proof pieces.a_part_fits(run, start, further, room)
     best = route.for_row(run[start..further], room) else break
     end = further
   }
@@ -89,7 +84,6 @@ fn field_end(run: [Piece], start: Size, room: ProofOnly<Size>) -> Size {
   proved require pieces.fit(run, room), start < run.size
   claim result > start, can_be_cut(run, result), result == start + 1 or run[start] is :scalar(_)
 
-  prove every at in start + 1..min(start + 3, run.size) { pieces.follows_its_tag(run, at) }
   if run.get(start + 1) is some(:branch(_)) { start + 2 } else { start + 1 }
 }
 
@@ -108,10 +102,7 @@ fn tuple_at(run: [Piece], start: Size, room: Size, row_end: Size) -> Cut? {
   union = run[start..start + 2]
   var end = start + 2, last = 0
   spec var count = 1
-  proof {
-    pieces.a_part_fits(run, start, end, room)
-    pieces.more_room_is_enough(union, room, model.max_size)
-  }
+  proof { pieces.more_room_is_enough(union, room, model.max_size) }
 
   // The union can move this far and still be inside the record. Its row may leave out some of its
   // pieces, as it does the `otherwise` of a boolean tag that has both its cases.
@@ -127,16 +118,11 @@ fn tuple_at(run: [Piece], start: Size, room: Size, row_end: Size) -> Cut? {
 
     decreases run.size - end
 
-    proof pieces.more_room_is_enough(union, room - reach, model.max_size - (last + step))
     next = pieces.moved(union, last + step)
     if not run[end..].starts_with(next) { break }
     prove next == run[end..end + 2],
       union[0].is_moved_to(next[0], last + step),
       union[1].is_moved_to(next[1], last + step)
-    proof {
-      pieces.a_part_fits(run, end, end + 2, room)
-      pieces.moving_keeps_the_fit(union, next, last + step, room - (last + step))
-    }
 
     prove every pair: Pair {
       pieces.order(run[start..end + 2], pair) == pieces.elements_order(union, step, count + 1, pair)
@@ -150,7 +136,6 @@ fn tuple_at(run: [Piece], start: Size, room: Size, row_end: Size) -> Cut? {
   }
 
   if last == 0 { return none }
-  prove end == run.size or pieces.follows_its_tag(run, end)
   spec whole = rows.Array { body: union, stride: step, count, offset: 0, per_row: 1 }
   prove every pair: Pair { pieces.order(union, pair) == whole.order(1, pair) }
   prove every pair: Pair {

@@ -48,9 +48,7 @@ internal inline fn Checks.agree(self, a: [u8], b: [u8], base: Size) -> Bool {
   claim result == @hold(Pair { a, b, base }, false)
   decreases (weight(@steps), 1)
 
-  for done, word in @words {
-    invariant words_hold(@words[..done], Pair { a, b, base })
-
+  for word in @words {
     at = base + word.offset
     if (words.load(a, at) ^ words.load(b, at)) & word.mask != 0 { return false }
   }
@@ -75,7 +73,6 @@ fn steps_agree(steps: [Step], a: [u8], b: [u8], base: Size) -> Bool {
       :branch(branch) => branch.select(a, base).agree(a, b, base)
     }
 
-    prove agrees == step.holds(Pair { a, b, base }, false)
     if not agrees { return false }
   }
 
@@ -84,9 +81,7 @@ fn steps_agree(steps: [Step], a: [u8], b: [u8], base: Size) -> Bool {
 
 inline fn bytes_agree(a: [u8], b: [u8], start: Size, end: Size) -> Bool {
   proved require a.size == b.size, start <= end <= a.size
-  claim result == are_same(a, b, start, end) by {
-    model.same_bytes_are_equal_slices(a, b, start, end)
-  }
+  claim result == are_same(a, b, start, end)
 
   a[start..end] == b[start..end]
 }
@@ -122,7 +117,6 @@ fn elements_agree(repeat: Repeat<Checks>, a: [u8], b: [u8], base: Size) -> Bool 
     }
 
     spec next = done + (element - start) / repeat.stride
-    prove element == first.base + next * repeat.stride, done <= next < repeat.count()
     proof {
       same_elements_hold(repeat.body, repeat.stride, done, next, first, false)
       more_room_is_enough(repeat.body, repeat.stride, a.size - element)
@@ -236,14 +230,12 @@ fn Draft.add_word(edit self, word: MaskedWord, room: ProofOnly<Size>) {
   }
 
   for i in 0..8 {
-    invariant @fits(room), @spans == old @spans, @steps == old @steps
     invariant every pair: Pair {
       masks_hold(@byte_masks, pair)
         == (masks_hold(old @byte_masks, pair) and word.first_bytes_hold(i, pair))
     }
 
     mask = u8.wrap(word.mask >> (8 * i))
-    prove mask == byte_of(word.mask, i)
     if mask != 0 { add_mask(edit @byte_masks, word.offset + i, mask, room) }
   }
 
@@ -281,13 +273,6 @@ fn Draft.add_repeat(edit self, repeat: Repeat<List<Piece>>, room: ProofOnly<Size
   element = gather(repeat.body, stride)
   whole = Span { offset: 0, size: repeat.stride }
   if element.steps.is_empty() and element.whole_spans(stride) == [whole] {
-    prove every pair: Pair {
-      (pieces.order(repeat.body, pair) is :equal) == span_holds(whole, pair)
-    } by {
-      prove spans_hold([whole], pair) == span_holds(whole, pair)
-      prove element.holds(pair, false) == span_holds(whole, pair)
-    }
-
     prove every pair: Pair {
       span_holds(repeat.span, pair) == (Piece.repeat(repeat).order(pair) is :equal)
     } by {
@@ -359,7 +344,6 @@ fn Draft.add_checks(edit self, checks: Checks, room: ProofOnly<Size>) {
   }
 
   for done, word in checks.words {
-    invariant @fits(room)
     invariant every pair: Pair, is_strict: Bool {
       @holds(pair, is_strict)
         == ((old self).holds(pair, is_strict) and words_hold(checks.words[..done], pair))
@@ -370,7 +354,6 @@ fn Draft.add_checks(edit self, checks: Checks, room: ProofOnly<Size>) {
 
   spec with_words = self
   for done, step in checks.steps {
-    invariant @fits(room)
     invariant every pair: Pair, is_strict: Bool {
       @holds(pair, is_strict)
         == (with_words.holds(pair, is_strict) and steps_hold(checks.steps[..done], pair, is_strict))
@@ -398,18 +381,7 @@ fn whole_bytes(masks: Map<Size, u8>, room: ProofOnly<Size>) -> List<Span> {
 
   var spans = List<Span>()
   for offset, mask in masks {
-    invariant every span in spans { span.size == 1 and masks.get(span.offset) == 0xff }
-    invariant every other, bits in masks {
-      _rest.has(other) or bits != 0xff or spans.has(Span { offset: other, size: 1 })
-    }
-
     if mask == 0xff { spans.push(Span { offset, size: 1 }) }
-  }
-
-  prove every pair: Pair { spans_hold(spans, pair) == whole_bytes_hold(masks, pair) } by {
-    prove every other, _ in masks {
-      span_holds(Span { offset: other, size: 1 }, pair) == byte_holds(other, 0xff, pair)
-    }
   }
 
   spans
@@ -427,33 +399,13 @@ fn merge(spans: [Span], room: ProofOnly<Size>) -> List<Span> {
 
   var merged = List<Span>()
   for done, span in spans {
-    invariant spans_fit(merged, room)
     invariant merged.size == 0
       or (done > 0 and merged[merged.size - 1].offset <= spans[done - 1].offset)
-    invariant every pair: Pair { spans_hold(merged, pair) == spans_hold(spans[..done], pair) }
 
-    spec before = merged
     if edit merged.last() is some(last) and span.offset <= last.end() {
       last.size = max(last.end(), span.end()) - last.offset
     } else {
       merged.push(span)
-    }
-
-    prove every pair: Pair {
-      spans_hold(merged, pair) == (spans_hold(before, pair) and span_holds(span, pair))
-    } by {
-      last_span_follows(merged, pair)
-      if merged.size == before.size {
-        last_span_follows(before, pair)
-        prove merged[..merged.size - 1] == before[..before.size - 1]
-      } else {
-        prove merged[..merged.size - 1] == before
-      }
-    }
-
-    prove every pair: Pair {
-      spans_hold(spans[..done + 1], pair)
-        == (spans_hold(spans[..done], pair) and span_holds(span, pair))
     }
   }
 
@@ -480,11 +432,6 @@ fn Draft.finish(self, room: ProofOnly<Size>) -> Checks {
         == (bytes_hold(partial, pair) and spans_hold(spans[..done], pair))
     }
 
-    prove every pair: Pair {
-      spans_hold(spans[..done + 1], pair)
-        == (spans_hold(spans[..done], pair) and span_holds(span, pair))
-    }
-
     if span.size >= min_range_size {
       ranges.push(:range(span))
     } else {
@@ -492,13 +439,7 @@ fn Draft.finish(self, room: ProofOnly<Size>) -> Checks {
     }
   }
 
-  spec unsorted = bytes
   sorted = bytes.sorted_by(item => item.offset)
-  prove every pair: Pair { bytes_hold(sorted, pair) == bytes_hold(unsorted, pair) }
-  prove every pair: Pair, is_strict: Bool {
-    steps_hold(ranges + @steps, pair, is_strict)
-      == (steps_hold(ranges, pair, is_strict) and steps_hold(@steps, pair, is_strict))
-  }
 
   Checks { words: pack(sorted, room), steps: ranges + @steps }
 }
@@ -512,11 +453,6 @@ fn partial_bytes(masks: Map<Size, u8>, room: ProofOnly<Size>) -> List<MaskedByte
 
   var bytes = List<MaskedByte>()
   for offset, mask in masks {
-    invariant every item in bytes { masks.get(item.offset) == item.mask }
-    invariant every other, bits in masks {
-      _rest.has(other) or bits == 0xff or bytes.has(MaskedByte { offset: other, mask: bits })
-    }
-
     if mask != 0xff { bytes.push(MaskedByte { offset, mask }) }
   }
 
@@ -531,17 +467,6 @@ fn add_bytes(edit bytes: List<MaskedByte>, span: Span, room: ProofOnly<Size>) {
   }
 
   for i in 0..span.size {
-    invariant bytes_fit(bytes, room)
-    invariant every pair: Pair {
-      bytes_hold(bytes, pair)
-        == (bytes_hold(old bytes, pair) and span_holds(Span { ..span, size: i }, pair))
-    }
-
-    prove every pair: Pair {
-      span_holds(Span { ..span, size: i + 1 }, pair)
-        == (span_holds(Span { ..span, size: i }, pair) and byte_holds(span.offset + i, 0xff, pair))
-    }
-
     bytes.push(MaskedByte { offset: span.offset + i, mask: 0xff })
   }
 }
@@ -557,36 +482,12 @@ fn pack(bytes: [MaskedByte], room: ProofOnly<Size>) -> List<MaskedWord> {
   claim every pair: Pair { words_hold(result, pair) == bytes_hold(bytes, pair) }
 
   var packed = List<MaskedWord>()
-  for done, item in bytes {
-    invariant words_fit(packed, room)
-    invariant packed.size == 0
-      or (done > 0 and packed[packed.size - 1].offset <= bytes[done - 1].offset)
-    invariant every pair: Pair { words_hold(packed, pair) == bytes_hold(bytes[..done], pair) }
-
-    spec before = packed
+  for item in bytes {
     if edit packed.last() is some(word) and item.offset < word.offset + 8 {
       word = word.with_byte(item, room)
     } else {
       empty = MaskedWord { offset: item.offset, mask: 0 }
       packed.push(empty.with_byte(item, room))
-    }
-
-    prove every pair: Pair {
-      words_hold(packed, pair)
-        == (words_hold(before, pair) and byte_holds(item.offset, item.mask, pair))
-    } by {
-      last_word_follows(packed, pair)
-      if packed.size == before.size {
-        last_word_follows(before, pair)
-        prove packed[..packed.size - 1] == before[..before.size - 1]
-      } else {
-        prove packed[..packed.size - 1] == before
-      }
-    }
-
-    prove every pair: Pair {
-      bytes_hold(bytes[..done + 1], pair)
-        == (bytes_hold(bytes[..done], pair) and byte_holds(item.offset, item.mask, pair))
     }
   }
 

@@ -76,13 +76,11 @@ internal fn fit<n>(runs: [List<Piece>], room: Size) -> (Frame<n>, List<Shape<n>>
 
   var start = room, end = 0
   for i, run in runs {
-    invariant end <= room
     invariant every earlier in runs[..i] {
       every piece in earlier { is_flat_in(piece, end) }
     }
 
     for j, piece in run {
-      invariant end <= room
       invariant every earlier in runs[..i] {
         every other in earlier { is_flat_in(other, end) }
       }

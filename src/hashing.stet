@@ -40,9 +40,7 @@ fn mix_steps(start: u64, steps: [Step], record: [u8], base: Size) -> u64 {
   decreases (weight(steps), 0)
 
   var state = start
-  for done, step in steps {
-    invariant state == steps_hash(start, steps, done, record, base)
-
+  for step in steps {
     prove step.fits(record.size - base)
     state = match step {
       :range(span) => mix_range(state, record[base + span.offset..base + span.end()])
@@ -69,7 +67,6 @@ inline fn mix_elements(start: u64, repeat: Repeat<Checks>, record: [u8], base: S
     invariant 0 <= done <= repeat.count(), element == first + done * repeat.stride
     invariant state == elements_hash(start, repeat.body, repeat.stride, done, record, first)
 
-    prove done < repeat.count(), element + repeat.stride <= end
     proof equality.more_room_is_enough(repeat.body, repeat.stride, record.size - element)
     state = mix_checks(state, repeat.body, record, element)
     element += repeat.stride

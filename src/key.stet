@@ -82,6 +82,10 @@ fn digits_of(run: [Piece], room: ProofOnly<Size>) -> List<Digit>? {
       prove group.is_little_endian() == (role is :unsigned | :signed)
       digits_have_the_order(piece, role, more, pair)
       order_of_both(digits, more, pair)
+
+      // Without this step, the proof needs the longer search.
+      prove pieces.order(run[..done + 1], pair)
+        == model.then(pieces.order(run[..done], pair), piece.order(pair))
     }
 
     digits.append(more)
@@ -185,12 +189,7 @@ inline fn Key.compare_rows(self, a: [u8; size], b: [u8; size]) -> Lead {
   for k in 0..size { x[k] = i8.wrap(a[Int(@sources[k])] ^ @flips[k]) }
   for k in 0..size { y[k] = i8.wrap(b[Int(@sources[k])] ^ @flips[k]) }
   lead = Lead { a: masks.bitmask_x16(k => x[k] > y[k]), b: masks.bitmask_x16(k => y[k] > x[k]) }
-  prove every k in 0..size {
-    x[k] == @digit_in(k).weight(a, 0) and y[k] == @digit_in(k).weight(b, 0)
-  }
 
-  prove every k in 0..64 { lane(lead.a, k) == (k < size and x[k] > y[k]) }
-  prove every k in 0..64 { lane(lead.b, k) == (k < size and y[k] > x[k]) }
   proof highest_lane_decides(self, a, b, lead)
   lead
 }
@@ -226,9 +225,6 @@ pub simd fn ShortKey.compare(self, a: [u8], b: [u8]) -> Lead {
   var x = [u8(0); size], y = [u8(0); size]
   x.store_le64(0, @word_of(a))
   y.store_le64(0, @word_of(b))
-  prove every k in 0..8 {
-    x[k] == byte_of(@word_of(a), k) and y[k] == byte_of(@word_of(b), k)
-  }
 
   proof copies_have_the_order(@key.digits, x, y, a, b)
   @key.compare_rows(x, y)

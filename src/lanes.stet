@@ -39,12 +39,6 @@ pub proof fn of_shift(x: u64, k: Int) {
   claim lane(x <<% 1, k) == (k < 64 and lane(x, k - 1))
 }
 
-pub proof fn of_constants() {
-  claim every k: Int { not lane(0, k) }
-  claim every k: Int { lane(1, k) == (k == 0) }
-  claim every k: Int { lane(u64.max_value(), k) == (0 <= k < 64) }
-}
-
 pub proof fn of_run(first: Int, last: Int) {
   require 0 <= first <= last < 64
   claim every k: Int { lane(u64(1) <<% last, k) == (k == last) }
@@ -53,16 +47,8 @@ pub proof fn of_run(first: Int, last: Int) {
   }
 }
 
-pub proof fn of_lowest(mask: u64) {
-  claim every k: Int {
-    lane(mask & (0 -% mask), k) == (k == lowest(mask) and k < 64)
-  }
-}
-
 pub proof fn is_empty(mask: u64) {
   claim (mask == 0) == every k in 0..64 { not lane(mask, k) }
-
-  prove mask == 0 or lane(mask, lowest(mask))
 }
 
 // As numbers, masks are ordered by the highest lane in which they differ.
@@ -70,8 +56,6 @@ pub proof fn highest_decides(x: u64, y: u64, at: Int) {
   require lane(x, at), not lane(y, at)
   require every k in at + 1..64 { not lane(y, k) }
   claim x > y
-
-  prove every k in 0..64 { not lane(y >> at, k) } by { prove lane(y >> at, k) == lane(y, k + at) }
 
   is_empty(y >> at)
 }

@@ -64,7 +64,6 @@ proof fn values_line_up(meaning: Meaning, is_big: Bool, trio: Trio) {
 
   if meaning is :array(count, element) { elements_line_up(element, count, is_big, trio) }
   if meaning is :record(layout) { fields_line_up(layout.fields, is_big, trio) }
-  if meaning is :union(union) { unions_line_up(union, is_big, trio) }
   if meaning is :big_endian(inner) { values_line_up(inner, true, trio) }
 }
 
@@ -94,21 +93,6 @@ proof fn elements_line_up(element: Meaning, count: Int, is_big: Bool, trio: Trio
   if count > 0 {
     elements_line_up(element, count - 1, is_big, trio)
     values_line_up(element, is_big, trio.moved((count - 1) * size_of(element)))
-  }
-}
-
-proof fn unions_line_up(union: Union, is_big: Bool, trio: Trio) {
-  claim line_up(
-    model.union_order(union, is_big, trio.ab()),
-    model.union_order(union, is_big, trio.bc()),
-    model.union_order(union, is_big, trio.ac()),
-  )
-
-  tag = model.number(union.tag.meaning, is_big, trio.b, trio.base + union.tag.offset)
-  if union.cases.find_where(case => case.tag == tag) is some(at) {
-    fields_line_up(union.cases[at].fields, is_big, trio)
-  } else {
-    fields_line_up(union.otherwise, is_big, trio)
   }
 }
 
@@ -145,9 +129,6 @@ proof fn same_values_are_equal(meaning: Meaning, is_big: Bool, pair: Pair) {
   }
 
   if meaning is :array(count, element) { same_elements_are_equal(element, count, is_big, pair) }
-  if meaning is :record(layout) {
-    same_fields_are_equal(layout.fields, layout.size, is_big, pair)
-  }
 
   if meaning is :big_endian(inner) { same_values_are_equal(inner, true, pair) }
   if meaning is :union(union) {
@@ -155,8 +136,6 @@ proof fn same_values_are_equal(meaning: Meaning, is_big: Bool, pair: Pair) {
     tag = model.number(union.tag.meaning, is_big, pair.a, pair.base + union.tag.offset)
     if union.cases.find_where(case => case.tag == tag) is some(at) {
       same_fields_are_equal(union.cases[at].fields, union.size, is_big, pair)
-    } else {
-      same_fields_are_equal(union.otherwise, union.size, is_big, pair)
     }
   }
 }
@@ -167,7 +146,6 @@ proof fn same_elements_are_equal(element: Meaning, count: Int, is_big: Bool, pai
   claim elements_order(element, count, is_big, pair) is :equal
 
   if count > 0 {
-    prove (count - 1) * size_of(element) >= 0
     same_elements_are_equal(element, count - 1, is_big, pair)
     same_values_are_equal(element, is_big, pair.moved((count - 1) * size_of(element)))
   }

@@ -242,8 +242,4 @@ pub proof fn same_texts_are_equal(a: [u8], b: [u8], start: Int, end: Int) {
 pub proof fn same_bytes_are_equal_slices(a: [u8], b: [u8], start: Int, end: Int) {
   require 0 <= start <= end <= min(a.size, b.size)
   claim are_same(a, b, start, end) == (a[start..end] == b[start..end])
-
-  prove every k in 0..end - start {
-    a[start..end][k] == byte(a, start + k) and b[start..end][k] == byte(b, start + k)
-  }
 }

@@ -45,8 +45,6 @@ internal inline fn compare(steps: [Step], a: [u8], b: [u8], base: Size) -> Order
 
   // Words are the commonest steps, and those at the start are run here without a call.
   for at, step in steps {
-    invariant order_by(steps[at..], Pair { a, b, base }) == order_by(steps, Pair { a, b, base })
-
     :word(word) = step else return compare_steps(steps[at..], a, b, base)
     proof first_step_leads(steps, at, Pair { a, b, base })
     found = word.compare(a, b, base)
@@ -74,7 +72,6 @@ fn compare_steps(steps: [Step], a: [u8], b: [u8], base: Size) -> Order {
       :branch(branch) => compare(branch.select(a, base), a, b, base)
     }
 
-    prove found == step.order(Pair { a, b, base })
     if found != :equal { return found }
   }
 
@@ -91,8 +88,6 @@ inline fn Word.compare(self, a: [u8], b: [u8], base: Size) -> Order {
   if (x ^ y) & @mask == 0 { return :equal }
   spec orders = @numbers.map(number => number.order(Pair { a, b, base }))
   for at, number in @numbers {
-    invariant every i in 0..at { orders[i] is :equal }
-
     found = order.of_keys(number.key(x), number.key(y))
     prove found == orders[at]
     proof if found != :equal { model.first_unequal_is_at(orders, at) }
@@ -130,7 +125,6 @@ fn compare_elements(repeat: Repeat<List<Step>>, a: [u8], b: [u8], base: Size) ->
     }
 
     spec next = done + (element - start) / repeat.stride
-    prove element == first.base + next * repeat.stride, done <= next < repeat.count()
     proof {
       same_elements_tie(repeat.body, repeat.stride, done, next, first)
       more_room_is_enough(repeat.body, repeat.stride, a.size - element)
@@ -269,7 +263,6 @@ fn add_bytes(edit steps: List<Step>, span: Span, room: ProofOnly<Size>) {
   if span.size >= min_range_size { return steps.push(:range(span)) }
   var done: Size = 0
   while done < span.size {
-    invariant done <= span.size, fit(steps, room)
     invariant every pair: Pair {
       order_by(steps, pair)
         == then(order_by(old steps, pair), span_order(Span { ..span, size: done }, pair))
@@ -300,7 +293,6 @@ fn add_number(edit steps: List<Step>, number: Scalar, room: ProofOnly<Size>) {
 
   spec before = steps
   if edit steps.last() is some(:word(last)) and last.try_add(number, room) {
-    prove steps[..steps.size - 1] == before[..before.size - 1]
     prove every pair: Pair {
       order_by(steps, pair) == then(order_by(before, pair), number.order(pair))
     } by {
@@ -348,7 +340,6 @@ fn Word.move_to(edit self, offset: Size, room: ProofOnly<Size>) {
 
   var moved = Word { offset, mask: 0, numbers: [] }
   for done, number in @numbers {
-    invariant moved.offset == offset, moved.numbers.size == done, moved.holds_its_numbers(room)
     invariant every pair: Pair { moved.order(pair) == numbers_order(@numbers[..done], pair) }
 
     prove every pair: Pair {

@@ -87,13 +87,7 @@ internal fn end_of(run: [Piece]) -> Size {
   claim every room: Size { fit(run, room) == (result <= room) }
 
   var end: Size = 0
-  for done, piece in run {
-    invariant every room: Size {
-      (every i in 0..done { run[i].fits(room) }) == (end <= room)
-    }
-
-    end = max(end, piece.end())
-  }
+  for piece in run { end = max(end, piece.end()) }
 
   end
 }
@@ -128,11 +122,7 @@ internal fn moved(run: [Piece], distance: Size) -> List<Piece> {
   claim are_moved(run, result, distance)
 
   var later = List<Piece>()
-  for done, piece in run {
-    invariant later.size == done, every i in 0..done { run[i].is_moved_to(later[i], distance) }
-
-    later.push(piece.moved(distance))
-  }
+  for piece in run { later.push(piece.moved(distance)) }
 
   later
 }
@@ -148,13 +138,7 @@ fn Piece.moved(self, distance: Size) -> Piece {
     :repeat(repeat) => :repeat(Repeat { ..repeat, span: repeat.span.moved(distance) })
     :branch(branch) => {
       var arms = List<Arm<List<Piece>>>()
-      for done, arm in branch.arms {
-        invariant arms.size == done,
-          every i in 0..done {
-            arms[i].key == branch.arms[i].key
-              and are_moved(branch.arms[i].body, arms[i].body, distance)
-          }
-
+      for arm in branch.arms {
         arms.push(Arm { key: arm.key, body: moved(arm.body, distance) })
       }
 
@@ -220,7 +204,6 @@ fn add_fields(
   }
 
   for done, field in fields {
-    invariant fit(pieces, room)
     invariant every pair: Pair {
       order(pieces, pair) == then(
         order(old pieces, pair),
@@ -291,7 +274,6 @@ fn add_array(
   prove stride == model.size_of(element)
   if count == 1 or span.size <= max_unrolled_size {
     for i in 0..count {
-      invariant fit(pieces, room)
       invariant every pair: Pair {
         order(pieces, pair) == then(
           order(old pieces, pair),

@@ -181,8 +181,6 @@ pub proof fn bytes_have_the_verdict(group: Group, a: [u8], b: [u8]) {
   if group.first < group.last {
     bytes_have_the_verdict(Group { ..group, first: group.first + 1 }, a, b)
   }
-
-  unfold group.decider(a, b)
 }
 
 proof fn number_has_the_verdict(number: Scalar, role: Role, pair: Pair) {
@@ -247,8 +245,6 @@ proof fn ranks_have_the_verdict(group: Group, a: [u8], b: [u8]) {
   top_byte_leads(group, a)
   top_byte_leads(group, b)
   zero_has_no_bits(group, a)
-  zero_has_no_bits(group, b)
-  cases group.size()
 }
 
 proof fn decider_orders_the_bits(group: Group, a: [u8], b: [u8]) {
@@ -284,21 +280,12 @@ proof fn top_byte_leads(group: Group, record: [u8]) {
   claim top << (8 * group.size() - 8) <= group.bits(record) < (top + 1) << (8 * group.size() - 8)
   claim group.bits(record) < 1 << (8 * group.size())
   claim (2 * group.bits(record) >= 1 << (8 * group.size())) == (top >= 0x80)
-
-  cases group.size()
 }
 
 proof fn zero_has_no_bits(group: Group, record: [u8]) {
   require group.role is :float, group.size() is 2 | 4 | 8
   claim group.is_zero(record)
     == (group.bits(record) == 0 or 2 * group.bits(record) == 1 << (8 * group.size()))
-
-  cases group.size()
-}
-
-pub proof fn has_one_decider(group: Group, a: [u8], b: [u8], at: Int) {
-  require group.is_decider(a, b, at)
-  claim group.decider(a, b) == at
 }
 
 pub proof fn ties_unless_it_differs(group: Group, a: [u8], b: [u8]) {
@@ -307,12 +294,4 @@ pub proof fn ties_unless_it_differs(group: Group, a: [u8], b: [u8]) {
   claim if group.verdict(a, b) is some(:equal) {
     every k in group.first..group.last + 1 { not group.differs_at(a, b, k) }
   }
-}
-
-pub proof fn ties_are_spelled_alike(group: Group, a: [u8], b: [u8]) {
-  require group.is_sound(), group.verdict(a, b) is some(:equal)
-  claim every k in group.first..group.last + 1 { group.spelling(a, k) == group.spelling(b, k) }
-  claim group.is_huge(a) == group.is_huge(b)
-
-  ties_unless_it_differs(group, a, b)
 }

@@ -73,17 +73,12 @@ internal fn for_array(array: Repeat<List<Piece>>, room: Size) -> Route? {
   proved require Piece.repeat(array).fits(room)
   claim if result is some(route) { route.runs([:repeat(array)], room) }
 
-  prove every pair: Pair {
-    pieces.order([:repeat(array)], pair) == Piece.repeat(array).order(pair)
-  }
-
   if Sweep.fit(array, room) is some(fitted) { return :sweep(fitted) }
   proof pieces.more_room_is_enough(array.body, array.stride, model.max_size - array.span.offset)
   first = pieces.moved(array.body, array.span.offset)
   last = array.span.size - array.stride
   proof {
     pieces.moving_keeps_the_fit(array.body, first, array.span.offset, array.stride)
-    pieces.more_room_is_enough(first, array.span.offset + array.stride, room - last)
   }
 
   spec whole = rows.Array {

@@ -44,7 +44,6 @@ pub proof fn cover_the_array(array: Array, row: [Piece], done: Int, pair: Pair) 
   }
 
   if reached == array.count { return }
-  prove done * array.stride < last, next * array.stride == min(done * array.stride + step, last)
   if array.order(reached, pair) is :equal {
     pieces.elements_in_two_parts(array.body, array.stride, next, reached - next, start)
     cover_the_array(array, row, next, pair)

@@ -66,7 +66,6 @@ pub spec fn Shape.tells_apart(self, a: [u8], b: [u8]) -> Bool {
 pub fn Shape.new<n>() -> Shape<n> {
   claim result.groups.size == 0
 
-  proof lanes.of_constants()
   Shape<n> {}
 }
 
@@ -196,8 +195,10 @@ pub inline fn Shape.compare(self, a: [u8; n], b: [u8; n]) -> Lead {
   var group = @first_group(differences)
 
   spec real = differences & ~@signs_of_zeros(a, b)
+
+  // These are the lanes that differ in more than spelling. Both paths below find their first group.
+  prove @are_real_differences(a, b, real)
   proof {
-    real_differences(self, a, b, ahead, @live_lanes(a), @signs_of_zeros(a, b))
     first_group_decides(
       self,
       a,
@@ -264,7 +265,6 @@ inline fn Shape.has_huge_float(self, row: [u8; n]) -> Bool {
   found = @float_tops & mask_of<n>(k => row[k] & 0x7f >= huge)
   prove every group in @groups { lane(found, group.last) == group.is_huge(row) }
   prove found == 0 or lane(found, lowest(found))
-  proof lanes.of_constants()
   found != 0
 }
 
@@ -356,7 +356,6 @@ inline fn Shape.signs_of_zeros(self, a: [u8; n], b: [u8; n]) -> u64 {
   }
 
   proof lanes.is_empty(signs & ~odd_tops(a, b))
-  prove signs & ~odd_tops(a, b) == 0
   @negative_zeros(zeros, signs)
 }
 
@@ -364,7 +363,7 @@ inline fn Shape.signs_of_zeros(self, a: [u8; n], b: [u8; n]) -> u64 {
 // one may be that of two zeros, or of a huge float.
 inline fn odd_tops<n>(a: [u8; n], b: [u8; n]) -> u64 {
   claim every k in 0..n { lane(result, k) != (0 < larger_top(a[k], b[k]) < huge) }
-  claim huge_tops(a, b) & ~result == 0 by { lanes.is_empty(huge_tops(a, b) & ~result) }
+  claim huge_tops(a, b) & ~result == 0
 
   mask_of<n>(k => larger_top(a[k], b[k]) -% 1 >= huge - 1)
 }

@@ -42,7 +42,6 @@ internal fn of_cuts(run: [Piece], cuts: [Cut], room: Size) -> List<Stage> {
       order_by(stages, pair) == pieces.order(run[..cutting.start_of(cuts, done)], pair)
     }
 
-    prove cut.is_of(run, room)
     part = run[cut.start..cut.end]
     proof pieces.a_part_fits(run, cut.start, cut.end, room)
     prove every pair: Pair {
@@ -77,8 +76,6 @@ internal fn all_agree(stages: [Stage], a: [u8], b: [u8]) -> Bool {
 
   spec orders = stages.map(stage => pieces.order(stage.run, Pair { a, b }))
   for at, stage in stages {
-    invariant every i in 0..at { orders[i] is :equal }
-
     agrees = stage.route.equal(a, b) else stage.checks.agree(a, b, 0)
     prove agrees == (orders[at] is :equal)
     if not agrees { return false }
@@ -93,11 +90,8 @@ internal fn compare(stages: [Stage], a: [u8], b: [u8]) -> Order {
 
   spec orders = stages.map(stage => pieces.order(stage.run, Pair { a, b }))
   for at, stage in stages {
-    invariant every i in 0..at { orders[i] is :equal }
-
     lead = stage.route.compare(a, b)
     found = if lead.is_undecided() { ordering.compare(stage.steps, a, b, 0) } else { lead.order() }
-    prove found == orders[at]
     proof if found != :equal { model.first_unequal_is_at(orders, at) }
     if found != :equal { return found }
   }
@@ -110,9 +104,7 @@ internal fn mix(start: u64, stages: [Stage], record: [u8]) -> u64 {
   claim result == hash(start, stages, record)
 
   var state = start
-  for done, stage in stages {
-    invariant state == hash(start, stages[..done], record)
-
+  for stage in stages {
     state = stage.route.mix(state, record) else hashing.mix_checks(state, stage.checks, record, 0)
   }
 

@@ -36,7 +36,6 @@ internal fn Sweep.fit(array: Repeat<List<Piece>>, room: Size) -> Sweep? {
 
   if not frame.may_fit(array.body) { return none }
   count = max(min(lanes, array.span.size) / array.stride, 1)
-  prove count <= array.count()
   run = first_elements(array, count)
   step = count * array.stride
   last = array.span.size - step
@@ -78,14 +77,7 @@ fn first_elements(array: Repeat<List<Piece>>, count: Size) -> List<Piece> {
 
   var run = List<Piece>()
   for i in 0..count {
-    invariant pieces.fit(run, array.span.offset + i * array.stride)
-    invariant every pair: Pair {
-      pieces.order(run, pair)
-        == pieces.elements_order(array.body, array.stride, i, pair.moved(array.span.offset))
-    }
-
     offset = array.span.offset + i * array.stride
-    prove offset + array.stride <= array.span.end()
     proof pieces.more_room_is_enough(array.body, array.stride, model.max_size - offset)
     element = pieces.moved(array.body, offset)
     proof {
@@ -174,7 +166,6 @@ pub proof fn equal_records_mix_alike(sweep: Sweep, state: u64, a: [u8], b: [u8],
   (x, y) = (sweep.frame.load(a[at..]), sweep.frame.load(b[at..]))
   frame.rows_stand_for_records(sweep.frame, sweep.shape, sweep.run, x, y, Pair { a, b, base: at })
   shape.alike_rows_mix_alike(sweep.shape, state, x, y)
-  prove sweep.mix_row(state, a, at) == sweep.mix_row(state, b, at)
   if at < sweep.last and sweep.mix_row(state, a, at) is some(mixed) {
     equal_records_mix_alike(sweep, mixed, a, b, min(at + sweep.step, sweep.last))
   }

@@ -67,10 +67,6 @@ pub proof fn same_under_the_mask(x: u64, y: u64, mask: u64) {
   claim ((x ^ y) & mask == 0) == (x & mask == y & mask)
 }
 
-pub proof fn width_covers_the_bytes(mask: u64) {
-  claim every k in 0..8 { k < mask.bit_width().ceil_div(8) or byte_of(mask, k) == 0 }
-}
-
 pub proof fn loads_a_word(record: [u8], at: Int) {
   require 0 <= at, at + 8 <= record.size
   claim record.load_le64(at) == word_at(record, at)
@@ -96,8 +92,6 @@ pub inline fn first_difference(a: [u8], b: [u8], start: Int, end: Int) -> Int? {
 
   var at = start
   while at + 32 <= end {
-    invariant at >= start, are_same(a, b, start, at)
-
     var difference = u64(0)
     for k in 0..4 {
       difference |= a.load_le64(at + 8 * k) ^ b.load_le64(at + 8 * k)
@@ -108,8 +102,6 @@ pub inline fn first_difference(a: [u8], b: [u8], start: Int, end: Int) -> Int? {
     proof {
       same_loads(a, b, at)
       same_loads(a, b, at + 8)
-      same_loads(a, b, at + 16)
-      same_loads(a, b, at + 24)
     }
 
     at += 32
@@ -147,9 +139,6 @@ proof fn lowest_bit_is_first_byte(a: [u8], b: [u8], at: Int) {
   }
 
   lowest_bit_is_in_first_byte(x, y)
-  prove every i in at..at + count { byte(a, i) == byte(b, i) } by {
-    prove byte_of(x, i - at) == byte_of(y, i - at)
-  }
 }
 
 proof fn lowest_bit_is_in_first_byte(x: u64, y: u64) {

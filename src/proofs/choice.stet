@@ -39,9 +39,6 @@ spec fn case_run(run: [Piece], at: Int, branch: Branch<List<Piece>>, value: Int)
 proof fn case_run_fits(run: [Piece], at: Int, branch: Branch<List<Piece>>, value: Int, room: Int) {
   require 0 <= at < run.size, run[at] == :branch(branch), pieces.fit(run, room)
   claim every piece in case_run(run, at, branch, value) { piece.fits(room) }
-
-  prove run[at].fits(room)
-  prove pieces.fit(branch.body(u64.wrap(value + branch.tag.bias())), room)
 }
 
 proof fn table_is_right(
@@ -71,11 +68,6 @@ proof fn table_is_right(
   prove runs[value] == run[..at] + body + run[at + 1..]
   prove run == run[..at] + [run[at]] + run[at + 1..]
   prove pieces.order([run[at]], pair) == pieces.order(body, pair)
-  pieces.order_of_both(run[..at], body, pair)
-  pieces.order_of_both(run[..at] + body, run[at + 1..], pair)
-  pieces.order_of_both(run[..at], [run[at]], pair)
-  pieces.order_of_both(run[..at] + [run[at]], run[at + 1..], pair)
-  prove pieces.order(runs[value], pair) == pieces.order(run, pair)
   if pieces.order(run, pair) is :equal {
     prove run[at - 1].order(pair) is :equal
     scalar.key_is_biased(tag, word)
@@ -110,7 +102,6 @@ proof fn table_has_the_body(branch: Branch<List<Piece>>, count: Int, word: u64) 
 
   scalar.key_is_biased(tag, word)
   prove tag.bits(word) <= tag.mask, tag.mask + 1 == 1 << tag.bit_count()
-  prove tag.kind is :boolean or tag.bias() == 0 or 2 * tag.bias() == tag.mask + 1
 }
 
 pub proof fn shape_stands_for_records<n>(choice: Choice<n>, a: [u8], b: [u8], base: Int) {
@@ -132,7 +123,6 @@ pub proof fn shape_stands_for_records<n>(choice: Choice<n>, a: [u8], b: [u8], ba
   }
 
   pair = Pair { a, b, base }
-  words.word_of_the_rest(a, base, choice.tag_offset)
   words.word_of_the_rest(b, base, choice.tag_offset)
   at = position(choice.tag_offset, choice.tag_shift, choice.tag_mask, choice.shapes.size, a, base)
   prove looks_up(

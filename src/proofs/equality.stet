@@ -154,10 +154,6 @@ proof fn word_is_its_bytes(word: MaskedWord, pair: Pair) {
   (x, y) =
     (words.word_at(pair.a, pair.base + word.offset), words.word_at(pair.b, pair.base + word.offset))
   words.masks_apply_to_bytes(x, y, word.mask)
-  prove every k in 0..8 {
-    byte_holds(word.offset + k, byte_of(word.mask, k), pair)
-      == ((byte_of(x, k) ^ byte_of(y, k)) & byte_of(word.mask, k) == 0)
-  }
 }
 
 proof fn other_bytes_stay(mask: u64, position: Int, bits: u8) {
@@ -170,21 +166,7 @@ proof fn other_bytes_stay(mask: u64, position: Int, bits: u8) {
 proof fn one_more_byte(x: u64, y: u64, mask: u64, position: Int, bits: u8) {
   require 0 <= position < 8
   claim ((x ^ y) & (mask | (u64(bits) << (8 * position))) == 0)
-      == ((x ^ y) & mask == 0 and (byte_of(x, position) ^ byte_of(y, position)) & bits == 0) by {
-    cases position
-  }
-}
-
-proof fn last_span_follows(spans: [Span], pair: Pair) {
-  require spans.size > 0
-  claim spans_hold(spans, pair)
-    == (spans_hold(spans[..spans.size - 1], pair) and span_holds(spans[spans.size - 1], pair))
-}
-
-proof fn last_word_follows(masked: [MaskedWord], pair: Pair) {
-  require masked.size > 0
-  claim words_hold(masked, pair)
-    == (words_hold(masked[..masked.size - 1], pair) and masked[masked.size - 1].holds(pair))
+    == ((x ^ y) & mask == 0 and (byte_of(x, position) ^ byte_of(y, position)) & bits == 0)
 }
 
 proof fn dense_elements_are_a_span(body: [Piece], whole: Span, count: Int, pair: Pair) {
@@ -196,10 +178,7 @@ proof fn dense_elements_are_a_span(body: [Piece], whole: Span, count: Int, pair:
   claim (pieces.elements_order(body, whole.size, count, pair) is :equal)
     == are_same(pair.a, pair.b, pair.base, pair.base + count * whole.size)
 
-  if count > 0 {
-    dense_elements_are_a_span(body, whole, count - 1, pair)
-    prove (count - 1) * whole.size >= 0
-  }
+  if count > 0 { dense_elements_are_a_span(body, whole, count - 1, pair) }
 }
 
 proof fn elements_keep_their_answer(
@@ -267,7 +246,6 @@ proof fn same_elements_hold(
     == elements_hold(body, stride, from, pair, is_strict)
 
   if from < to {
-    prove from * stride <= (to - 1) * stride
     same_elements_hold(body, stride, from, to - 1, pair, is_strict)
     same_bytes_hold(body, stride, pair.moved((to - 1) * stride), is_strict)
   }
@@ -277,10 +255,7 @@ proof fn same_bytes_hold(checks: Checks, room: Int, pair: Pair, is_strict: Bool)
   require checks.fit(room), are_same(pair.a, pair.b, pair.base, pair.base + room)
   claim checks.hold(pair, is_strict)
 
-  prove every word in checks.words { word.holds(pair) } by {
-    prove word.fits(room)
-    word_is_its_bytes(word, pair)
-  }
+  prove every word in checks.words { word.holds(pair) } by { word_is_its_bytes(word, pair) }
 
   prove every step in checks.steps { step.holds(pair, is_strict) } by {
     prove step.fits(room)
@@ -294,19 +269,7 @@ proof fn same_bytes_hold(checks: Checks, room: Int, pair: Pair, is_strict: Bool)
       )
     }
 
-    if step is :repeat(repeat) {
-      same_elements_hold(
-        repeat.body,
-        repeat.stride,
-        0,
-        repeat.count(),
-        pair.moved(repeat.span.offset),
-        is_strict,
-      )
-    }
-
     if step is :branch(branch) {
-      scalar.same_bytes_tie(branch.tag, pair)
       same_bytes_hold(branch.otherwise, room, pair, is_strict)
       prove every arm in branch.arms { arm.body.hold(pair, is_strict) } by {
         same_bytes_hold(arm.body, room, pair, is_strict)

@@ -70,25 +70,17 @@ proof fn lanes_have_the_verdict<n>(
   source = pair.base + frame.source(at)
   lanes_are_the_same_float(frame, lanes, bytes, x, pair.a, pair.base)
   lanes_are_the_same_float(frame, lanes, bytes, y, pair.b, pair.base)
-  prove byte(x, at) == byte(pair.a, source), byte(y, at) == byte(pair.b, source)
   if lanes.is_little_endian() {
     prove every j in source + 1..bytes.last + 1 { byte(pair.a, j) == byte(pair.b, j) } by {
       k = frame.last_lane(lanes, j - pair.base)
       prove at < k <= lanes.last, pair.base + frame.source(k) == j
-      prove byte(x, k) == byte(y, k)
     }
   } else {
     prove every j in bytes.first..source { not bytes.stops(pair.a, pair.b, j) } by {
       k = frame.first_lane(lanes, j - pair.base)
       prove lanes.first <= k < at, pair.base + frame.source(k) == j
-      prove not lanes.stops(x, y, k)
     }
   }
-
-  roles.has_one_decider(bytes, pair.a, pair.b, source)
-  prove lanes.has_sign_at(at) == bytes.has_sign_at(source)
-  prove lanes.weight(x, at) == bytes.weight(pair.a, source)
-  prove lanes.weight(y, at) == bytes.weight(pair.b, source)
 }
 
 // A byte that both halves hold has two lanes in its group.
@@ -120,13 +112,6 @@ proof fn lanes_are_the_same_float<n>(
     prove every j in bytes.first..bytes.last { byte(record, j) == 0 } by {
       k = frame.first_lane(lanes, j - base)
       prove lanes.first <= k < lanes.last, base + frame.source(k) == j
-      prove byte(row, k) == 0
-    }
-  }
-
-  if bytes.is_zero(record) {
-    prove every k in lanes.first..lanes.last { byte(row, k) == 0 } by {
-      prove bytes.first <= base + frame.source(k) < bytes.last
     }
   }
 }

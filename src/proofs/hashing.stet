@@ -119,7 +119,6 @@ proof fn step_mixes_alike(state: u64, step: Step, pair: Pair) {
 
   if step is :branch(branch) {
     key = branch.tag.key_at(pair.a, pair.base)
-    prove key == branch.tag.key_at(pair.b, pair.base)
     if branch.arms.find_where(arm => arm.key == key) is some(at) {
       equal_records_mix_alike(state, branch.arms[at].body, pair)
     } else {

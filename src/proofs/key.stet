@@ -108,9 +108,7 @@ proof fn highest_lane_decides(key: Key, a: [u8], b: [u8], lead: Lead) {
   orders = key.digits.map(digit => digit.order(pair))
   if orders.find_where(found => found is not :equal) is some(at) {
     model.first_unequal_is_at(orders, at)
-    prove every k in size - at..64 { not lane(lead.a, k) and not lane(lead.b, k) } by {
-      prove k >= size or orders[size - 1 - k] is :equal
-    }
+    prove every k in size - at..64 { not lane(lead.a, k) and not lane(lead.b, k) }
 
     if orders[at] is :greater {
       lanes.highest_decides(lead.a, lead.b, size - 1 - at)
@@ -118,7 +116,6 @@ proof fn highest_lane_decides(key: Key, a: [u8], b: [u8], lead: Lead) {
       lanes.highest_decides(lead.b, lead.a, size - 1 - at)
     }
   } else {
-    prove every k in 0..size { orders[min(size - 1 - k, orders.size - 1)] is :equal }
     lanes.is_empty(lead.a)
     lanes.is_empty(lead.b)
   }
@@ -132,10 +129,6 @@ proof fn masks_tell_equality(key: Key, a: [u8], b: [u8]) {
 
   claim (low == 0 and high == 0) == (key.order(Pair { a, b }) is :equal)
 
-  words.loads_a_word(a, 0)
-  words.loads_a_word(b, 0)
-  words.loads_a_word(a, 8)
-  words.loads_a_word(b, 8)
   word_tells_equality(key.digits, key.low_mask, 0, a.load_le64(0), b.load_le64(0), a, b)
   word_tells_equality(key.digits, key.high_mask, 8, a.load_le64(8), b.load_le64(8), a, b)
   ties_are_equal_bytes(key.digits, a, b)
@@ -147,17 +140,11 @@ proof fn mask_tells_equality(key: ShortKey, a: [u8], b: [u8]) {
     == (key.order(Pair { a, b }) is :equal)
 
   word_tells_equality(key.key.digits, key.key.low_mask, 0, key.word_of(a), key.word_of(b), a, b)
-  ties_are_equal_bytes(key.key.digits, a, b)
 }
 
 proof fn ties_are_equal_bytes(digits: [Digit], a: [u8], b: [u8]) {
   claim (digits_order(digits, Pair { a, b }) is :equal)
     == every digit in digits { byte(a, digit.source) == byte(b, digit.source) }
-
-  orders = digits.map(digit => digit.order(Pair { a, b }))
-  prove every i, digit in digits {
-    (orders[i] is :equal) == (byte(a, digit.source) == byte(b, digit.source))
-  }
 }
 
 proof fn word_tells_equality(

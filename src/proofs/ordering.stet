@@ -120,9 +120,6 @@ proof fn first_step_leads(steps: [Step], at: Int, pair: Pair) {
   require 0 <= at < steps.size
   claim order_by(steps[at..], pair) == then(steps[at].order(pair), order_by(steps[at + 1..], pair))
 
-  prove steps[at..].map(step => step.order(pair))
-    == [steps[at].order(pair)] + steps[at + 1..].map(step => step.order(pair))
-
   model.first_unequal_of_both(
     [steps[at].order(pair)],
     steps[at + 1..].map(step => step.order(pair)),
@@ -180,7 +177,6 @@ proof fn same_elements_tie(body: [Step], stride: Int, from: Int, to: Int, pair: 
   claim elements_order(body, stride, to, pair) == elements_order(body, stride, from, pair)
 
   if from < to {
-    prove from * stride <= (to - 1) * stride
     same_elements_tie(body, stride, from, to - 1, pair)
     same_bytes_tie(body, stride, pair.moved((to - 1) * stride))
   }

@@ -85,7 +85,6 @@ proof fn key_is_the_models(number: Scalar, bits: Bits, meaning: Meaning, record:
 
   scalar.bits_are_the_models(number, bits, record, base + number.offset)
   scalar.key_is_biased(number, words.word_at(record, base + number.offset))
-  unfold number.key_at(record, base)
 }
 
 pub proof fn moving_keeps_the_order(run: [Piece], later: [Piece], distance: Int, pair: Pair) {
@@ -95,8 +94,6 @@ pub proof fn moving_keeps_the_order(run: [Piece], later: [Piece], distance: Int,
   prove every i, piece in run { later[i].order(pair) == piece.order(pair.moved(distance)) } by {
     piece_keeps_its_order(piece, later[i], distance, pair)
   }
-
-  prove later.map(piece => piece.order(pair)) == run.map(piece => piece.order(pair.moved(distance)))
 }
 
 proof fn piece_keeps_its_order(piece: Piece, later: Piece, distance: Int, pair: Pair) {
@@ -105,13 +102,10 @@ proof fn piece_keeps_its_order(piece: Piece, later: Piece, distance: Int, pair: 
 
   if piece is :branch(branch) and later is :branch(other) {
     key = other.tag.key_at(pair.a, pair.base)
-    prove key == branch.tag.key_at(pair.a, pair.base + distance)
     prove other.arms.find_where(arm => arm.key == key)
       == branch.arms.find_where(arm => arm.key == key)
     if branch.arms.find_where(arm => arm.key == key) is some(at) {
       moving_keeps_the_order(branch.arms[at].body, other.arms[at].body, distance, pair)
-    } else {
-      moving_keeps_the_order(branch.otherwise, other.otherwise, distance, pair)
     }
   }
 }
@@ -136,11 +130,6 @@ proof fn piece_keeps_its_fit(piece: Piece, later: Piece, distance: Int, room: In
 
   if piece is :branch(branch) and later is :branch(other) {
     moving_keeps_the_fit(branch.otherwise, other.otherwise, distance, room)
-    prove every i, arm in branch.arms {
-      fit(other.arms[i].body, room + distance) == fit(arm.body, room)
-    } by {
-      moving_keeps_the_fit(arm.body, other.arms[i].body, distance, room)
-    }
   }
 }
 
@@ -183,10 +172,6 @@ pub spec fn can_be_cut(run: [Piece], at: Int) -> Bool {
 pub proof fn a_part_fits(run: [Piece], start: Int, end: Int, room: Int) {
   require fit(run, room), can_be_cut(run, start), start <= end <= run.size
   claim fit(run[start..end], room)
-
-  prove every i in 0..end - start { follows_its_tag(run[start..end], i) } by {
-    prove follows_its_tag(run, start + i)
-  }
 }
 
 pub proof fn order_in_two_parts(run: [Piece], start: Int, middle: Int, end: Int, pair: Pair) {
@@ -195,6 +180,4 @@ pub proof fn order_in_two_parts(run: [Piece], start: Int, middle: Int, end: Int,
     == then(order(run[start..middle], pair), order(run[middle..end], pair))
 
   prove run[start..end] == run[start..middle] + run[middle..end]
-
-  order_of_both(run[start..middle], run[middle..end], pair)
 }

@@ -25,8 +25,6 @@ proof fn has_the_same_key(number: Scalar, earlier: Scalar, record: [u8], base: I
     low_bits_overlap(early, moved / 8, number.shift, number.bit_count())
     low_bits_overlap(late, moved / 8, number.shift, number.bit_count())
   }
-
-  prove earlier.bits(early) == number.bits(late)
 }
 
 proof fn low_bits_overlap(word: u64, distance: Int, shift: Int, count: Int) {
@@ -123,7 +121,6 @@ pub proof fn key_is_biased(number: Scalar, word: u64) {
     :float(_) => model.float_rank(bits, number.bit_count() / 8)
   }
 
-  prove bits <= number.mask
   if number.kind is :float(_) {
     float_keys_are_ranks(bits, number.bit_count() / 8)
   } else {
@@ -133,9 +130,7 @@ pub proof fn key_is_biased(number: Scalar, word: u64) {
 
 proof fn flipping_adds_the_sign(bits: u64, count: Int) {
   require 1 <= count <= 64, bits <= words.low_bits(count)
-  claim (bits ^ (u64(1) << (count - 1))) - (1 << (count - 1)) == model.with_sign(bits, count) by {
-    cases count
-  }
+  claim (bits ^ (u64(1) << (count - 1))) - (1 << (count - 1)) == model.with_sign(bits, count)
 }
 
 proof fn float_keys_are_ranks(bits: u64, size: Int) {
@@ -143,10 +138,7 @@ proof fn float_keys_are_ranks(bits: u64, size: Int) {
 
   require size is 2 | 4 | 8, bits <= mask
 
-  claim float_key(bits, mask, infinity_bits(size)) - (mask / 2 + 1)
-      == model.float_rank(bits, size) by {
-    cases size
-  }
+  claim float_key(bits, mask, infinity_bits(size)) - (mask / 2 + 1) == model.float_rank(bits, size)
 }
 
 pub proof fn whole_bytes_are_the_models(number: Scalar, record: [u8], base: Int) {
@@ -167,7 +159,6 @@ pub proof fn whole_bytes_are_the_models(number: Scalar, record: [u8], base: Int)
     high_bits_overlap(late, distance, 64 - 8 * size, 8 * size)
     top_bytes_need_no_mask(late.swap_bytes(), size)
   } else {
-    low_bits_overlap(early, distance, 0, 8 * size)
     low_bits_overlap(late, distance, 0, 8 * size)
   }
 }
@@ -243,7 +234,6 @@ pub proof fn footprint_is_inside(number: Scalar) {
   }
 
   footprint_ends(number.bit_count(), number.shift)
-  words.width_covers_the_bytes(number.footprint())
 }
 
 pub proof fn same_bytes_tie(number: Scalar, pair: Pair) {
@@ -258,7 +248,6 @@ pub proof fn same_bytes_tie(number: Scalar, pair: Pair) {
   if (x ^ y) & number.footprint() != 0 {
     k = words.first_masked_difference(x, y, number.footprint())
     prove words.byte_of(x, k) != words.byte_of(y, k), words.byte_of(number.footprint(), k) != 0
-    prove model.byte(pair.a, at + k) == model.byte(pair.b, at + k)
   }
 
   raw_bits_stand_for_keys(number, x, y)

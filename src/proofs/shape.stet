@@ -128,7 +128,6 @@ proof fn signed_lanes_are_weights<n>(shape: Shape<n>, a: [u8], b: [u8]) {
       shape.signed_lane(a, k) - shape.signed_lane(b, k) == group.weight(a, k) - group.weight(b, k)
     }
   } by {
-    prove shape.gives_lane_to(group, k)
     prove shape.signed_lane(a, k) + shape.flips[k] == group.weight(a, k) by {
       flipping_moves_the_range(min(byte(a, k), shape.caps[k]))
     }
@@ -152,19 +151,14 @@ proof fn live_differences_tell<n>(shape: Shape<n>, a: [u8], b: [u8], differences
   claim if differences & live == 0 { shape.ties(a, b) }
   claim if sure != 0 { shape.tells_apart(a, b) }
 
-  lanes.of_constants()
   prove every group in shape.groups {
     if group.verdict(a, b) is not some(:equal) { lane(differences & live, group.decider(a, b)) }
-  } by {
-    roles.ties_unless_it_differs(group, a, b)
   }
 
   prove every group in shape.groups {
     if group.has(lowest(sure)) { group.verdict(a, b) is some(:less | :greater) }
   } by {
     prove shape.gives_lane_to(group, lowest(sure))
-    prove group.role is not :float, group.differs_at(a, b, lowest(sure))
-    roles.ties_unless_it_differs(group, a, b)
   }
 
   prove sure == 0 or lane(differences, lowest(sure))
@@ -177,8 +171,6 @@ proof fn plain_groups_are_simple<n>(shape: Shape<n>) {
   } by {
     prove shape.gives_lane_to(group, group.first), shape.gives_lane_to(group, group.last)
   }
-
-  lanes.of_constants()
 }
 
 proof fn plain_differences_tell<n>(shape: Shape<n>, a: [u8], b: [u8], differences: u64) {
@@ -186,27 +178,8 @@ proof fn plain_differences_tell<n>(shape: Shape<n>, a: [u8], b: [u8], difference
   claim if differences != 0 { shape.tells_apart(a, b) }
 
   plain_groups_are_simple(shape)
-  prove every group in shape.groups {
-    if group.has(lowest(differences)) { group.verdict(a, b) is some(:less | :greater) }
-  } by {
-    prove group.differs_at(a, b, lowest(differences))
-    roles.ties_unless_it_differs(group, a, b)
-  }
 
   prove differences == 0 or lane(differences, lowest(differences))
-}
-
-proof fn real_differences<n>(
-  shape: Shape<n>,
-  a: [u8],
-  b: [u8],
-  ahead: Lead,
-  live: u64,
-  signs: u64,
-) {
-  require shape.is_ahead_in(a, b, ahead.a), shape.is_ahead_in(b, a, ahead.b)
-  require shape.are_live(a, live), shape.are_signs_of_zeros(a, b, signs)
-  claim shape.are_real_differences(a, b, (ahead.a | ahead.b) & live & ~signs)
 }
 
 proof fn ordinary_tops_change_nothing(
@@ -232,7 +205,6 @@ proof fn plain_group_decides<n>(shape: Shape<n>, a: [u8], b: [u8], ahead: Lead, 
   claim shape.has_verdict(a, b, Lead { a: ahead.a & mask, b: ahead.b & mask }.verdict())
 
   plain_groups_are_simple(shape)
-  lanes.of_constants()
   first_group_decides(shape, a, b, ahead, ahead.a | ahead.b, mask, 0, 0)
 }
 
@@ -273,39 +245,20 @@ proof fn first_group_decides<n>(
   low = lowest(real)
   prove every group in shape.groups {
     if group.last < low { group.verdict(a, b) is some(:equal) }
-  } by {
-    prove not lane(real, group.decider(a, b))
-    roles.ties_unless_it_differs(group, a, b)
   }
 
-  if real == 0 {
-    prove verdict is some(:equal)
-    return
-  }
+  // With no real difference, every group has tied. Otherwise the one that has the lowest decides.
+  if real == 0 { return }
 
-  prove lane(real, low)
   prove every group in shape.groups {
     if group.has(low) {
       group.verdict(a, b) == verdict and verdict is not some(:equal)
     }
   } by {
-    prove is_run(mask, low, end_of(group, real))
-    prove every k in group.first..group.last + 1 { shape.gives_lane_to(group, k) }
-    prove every k in 0..64 {
-      lane(float_top, k) == (group.role is :float and k == group.last)
-    }
-
     one_lane_meets(float_top, huges, group)
     one_lane_meets(float_top, negatives, group)
-    prove every k in group.first..low { not group.differs_at(a, b, k) } by {
-      prove not lane(real, k)
-    }
 
     group_decides(group, a, b, ahead, low, mask)
-  }
-
-  prove every i, group in shape.groups {
-    if group.has(low) { shape.ties_before(a, b, i) }
   }
 }
 
@@ -316,8 +269,6 @@ proof fn one_lane_meets(float_top: u64, other: u64, group: Group) {
   }
 
   claim (float_top & other != 0) == (group.role is :float and lane(other, group.last))
-
-  prove lane(float_top & other, group.last) == (group.role is :float and lane(other, group.last))
 
   lanes.is_empty(float_top & other)
 }
@@ -340,11 +291,8 @@ proof fn group_decides(group: Group, a: [u8], b: [u8], ahead: Lead, low: Int, ma
   at = group.decider(a, b)
   roles.ties_unless_it_differs(group, a, b)
   prove group.differs_at(a, b, at)
-  prove low <= at, group.is_little_endian() or at == low
   (x, y) = (mask & ahead.a, mask & ahead.b)
-  prove every k in 0..64 { not lane(x & y, k) }
   lanes.is_empty(x & y)
-  prove every k in at + 1..64 { not lane(x, k) and not lane(y, k) }
   if group.weight(a, at) > group.weight(b, at) {
     lanes.highest_decides(x, y, at)
   } else {
@@ -358,33 +306,17 @@ proof fn alike_rows_are_spelled_alike<n>(shape: Shape<n>, a: [u8; n], b: [u8; n]
   claim shape.has_huge_float(a) or shape.spelling(a) == shape.spelling(b)
   claim if shape.is_plain() { shape.plain_spelling(a) == shape.plain_spelling(b) }
 
-  prove every group in shape.groups { group.is_huge(a) == group.is_huge(b) } by {
-    if group.verdict(a, b) is some(:equal) { roles.ties_are_spelled_alike(group, a, b) }
-  }
-
   prove every group in shape.groups {
     every k in group.first..group.last + 1 {
       group.is_huge(a) or group.spelling(a, k) == group.spelling(b, k)
     }
-  } by {
-    if not group.is_huge(a) { roles.ties_are_spelled_alike(group, a, b) }
   }
 
   if not shape.has_huge_float(a) {
     prove every k in 0..n { shape.spelling(a)[k] == shape.spelling(b)[k] }
   }
 
-  if shape.is_plain() {
-    plain_groups_are_simple(shape)
-    prove every group in shape.groups {
-      every k in group.first..group.last + 1 {
-        min(a[k], shape.caps[k]) == group.spelling(a, k)
-          and min(b[k], shape.caps[k]) == group.spelling(b, k)
-      }
-    }
-
-    prove every k in 0..n { min(a[k], shape.caps[k]) == min(b[k], shape.caps[k]) }
-  }
+  if shape.is_plain() { plain_groups_are_simple(shape) }
 }
 
 // Each of the three subtractions is proved by saying how a lane follows from the one below it.
@@ -412,11 +344,8 @@ proof fn borrow_runs_up(tops: u64, differences: u64, top: Int) {
   claim is_run(mask, lowest(differences), top)
 
   prove mask == low | ((mask & ~tops) <<% 1) by bits
-  lanes.of_lowest(differences)
   prove every k in 0..64 {
     lane(mask, k) == (k == lowest(differences) or (lane(mask, k - 1) and not lane(tops, k - 1)))
-  } by {
-    prove lane(mask, k) == lane(low | ((mask & ~tops) <<% 1), k)
   }
 
   prove every k in 0..64 { lane(mask, k) == (lowest(differences) <= k <= top) }
@@ -436,7 +365,6 @@ proof fn borrow_stops_at_terminator<n>(shape: Shape<n>, row: [u8], stops: u64) {
   prove every group in shape.groups {
     every k in group.first..group.last + 1 { lane(mask, k) == group.is_live(row, k) }
   } by {
-    prove every j in group.first..group.last + 1 { shape.gives_lane_to(group, j) }
     prove every j in group.first..group.last + 1 { lane(mask, j) == group.is_live(row, j) }
   }
 }
@@ -451,8 +379,6 @@ proof fn live_lanes_follow(starts: u64, ends: u64, stops: u64) {
   } by {
     prove lane(mask, k) == lane(starts | ((mask & ~stops) <<% 1), k)
   }
-
-  prove mask == starts | ((mask & ~stops) <<% 1) by bits
 }
 
 proof fn nonzero_bytes_borrow<n>(shape: Shape<n>, zeros: u64, signs: u64) {
@@ -461,11 +387,6 @@ proof fn nonzero_bytes_borrow<n>(shape: Shape<n>, zeros: u64, signs: u64) {
   claim shape.are_negative_zeros(zeros, signs, mask)
 
   borrows = (shape.float_tops -% rests) ^ shape.float_tops ^ rests
-  prove every k in 0..64 { not lane(shape.float_tops & shape.float_rests, k) }
-  lanes.is_empty(shape.float_tops & shape.float_rests)
-  prove every k in 0..64 {
-    if lane(shape.float_rests, k) { lane(shape.float_rests | shape.float_tops, k + 1) }
-  }
 
   borrows_follow(shape.float_tops, shape.float_rests, zeros)
   prove every group in shape.groups {
@@ -492,14 +413,9 @@ proof fn borrows_follow(tops: u64, rests: u64, zeros: u64) {
 
   claim every k in 0..64 {
     lane(borrows, k) == (lane(rests, k - 1) and (lane(borrows, k - 1) or not lane(zeros, k - 1)))
-  } by {
-    prove lane(borrows, k) == lane((rests & (borrows | ~zeros)) <<% 1, k)
   }
 
   claim every k in 0..64 { lane(difference & tops, k) == lane(tops & ~borrows, k) }
 
-  lanes.is_empty((rests <<% 1) & ~(rests | tops))
-  prove (rests <<% 1) & ~(rests | tops) == 0
   prove borrows == (rests & (borrows | ~zeros)) <<% 1 by bits
-  prove difference & tops == tops & ~borrows by bits
 }

@@ -71,9 +71,6 @@ proof fn compares_a_word(a: [u8], b: [u8], at: Int, end: Int) {
 
   stop = first_stop(x, y, 0)
   first_stop_decides(x, y, stop)
-  prove every i in at..at + stop { byte(a, i) == byte(b, i) and byte(a, i) != 0 } by {
-    prove byte_of(x, i - at) == byte_of(y, i - at), byte_of(x, i - at) != 0
-  }
 
   prove stop == 0 or byte_of(x, stop - 1) != 0
   text_goes_on(a, b, at, at + stop, end)
@@ -97,7 +94,6 @@ proof fn first_stop_decides(x: u64, y: u64, stop: Int) {
   mask = words.through_terminator(x) else u64.max_value()
   words.masks_apply_to_bytes(x, y, mask)
   prove every k in 0..8 { k > stop or byte_of(mask, k) == 0xff }
-  prove every k in 0..8 { k <= stop or byte_of(x, stop) != 0 or byte_of(mask, k) == 0 }
   if stop < 8 and byte_of(x, stop) != byte_of(y, stop) {
     prove (byte_of(x, stop) ^ byte_of(y, stop)) & byte_of(mask, stop) != 0
     first_byte_leads(x, y, stop)
