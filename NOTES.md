@@ -15,6 +15,7 @@
 
 ## Other rules
 - A layout is refused if a field sticks out of its record or union, a number has a size that can't be read, a bit field is empty or sticks out of its integer, a tag isn't an integer or a boolean, or a case's tag is repeated or is one that the tag field can't hold.
+- No array may be larger than the largest record, 2^56 bytes, even as the element of an empty array.
 - A union's cases are ordered by their tags' values, and not by the order in which they're listed. A boolean tag's cases are 0 and 1.
 - Fields and arrays of size 0 are allowed, and are always equal. Fields may share a name.
 - `layout.check()` refuses the same layouts as `Plan(layout)`, and `meaning.size()` gives the bytes that a field takes.

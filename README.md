@@ -92,18 +92,26 @@ These are nanoseconds for one record, from bench/main.stet. The records are in c
 | 1,000 padded pairs | 88 | 88 | 370 | 27,800 |
 
 ## What's proved, and what's only tested
-Proved:
-- `equal`, `compare` and `hash` never loop forever. The compiler also checks that they never allocate, in this package's own native build.
+src/model.stet says what the right answer is, by comparing two records field by field, a byte at a time. It calls none of the package's code. The claims that tie a plan to it are in src/plan.stet, and the laws are in proved.stet, so those three files are all that you have to read to check this list.
 
-Proved of the general steps, and not of the routes:
-- A wide read gives exactly the record's bytes, with zeros past its end, and can't panic if it starts inside the record.
-- The search of a word for a terminator finds exactly its first zero byte.
-- Numbers are compared by integer keys. For a little-endian float of 4 or 8 bytes at the start of a word, the keys have the floats' own order, with the zeros equal and the NaNs together at the end. The order of other numbers' keys is only tested.
-- Two numbers of one field that have the same raw bits under its mask have the same key. Two integers have the same key only then.
+Proved for every layout and all contents of its records, whether a route or the general steps answer:
+- `compare` gives the model's order, and `equal` is true exactly when every field is equal. So no merging of fields changes an answer, and padding, unused union space, text after a terminator and the sign of a zero never matter.
+- Records that are equal hash alike, with any seed.
+- The order is safe to sort by: it never runs in a circle, and swapping two records reverses it. Two records with the same bytes in each field are equal and hash alike, whatever lies between those fields or after them.
+- Integers, bit fields, booleans and floats are ordered by their values, at every size and position and in both byte orders. Floats of 4 and 8 bytes are proved against Stet's own `<`, and those of 2 bytes against IEEE 754's formula.
+- Given slices that are long enough, `equal`, `compare` and `hash` end, and don't panic. They read nothing outside a record, since each first cuts its slices to the record's size, and no read is out of range after that. The compiler also checks that they never allocate, in this package's own native build.
+- `Plan(layout)` ends and doesn't panic. It gives a plan for every layout that the model calls valid, and a `LayoutError` for every other. `layout.check()` refuses the same ones.
+
+Where the proofs stop:
+- They don't rule out running out of stack on a layout that nests very deeply, or out of memory while planning. Nor do they say how long anything takes.
+- They're about the source, and take the compiler and std's claims as given.
+- `stet add` counts guards, loops and calls of `panic` without reading the claims, so it still says that some could fail. The claims rule those out, apart from the stack, and `stet prove deps` proves them in your project.
 
 Only tested:
-- That a whole plan gives the right answers: equality and order agree with comparing field by field, equal records hash alike, and merging changes nothing. Plans are checked against tests/plain.stet on random nested layouts, on random structs, unions and arrays of the kinds that get routes, and on extreme sizes and values.
-- Everything that a route computes, including its own search for terminators and its order of floats.
-- That bad layouts are refused, that no record's contents cause a panic, and that hashes spread well.
+- That the model is what this page describes. Plans are also checked against tests/plain.stet, which shares no code with it, on random layouts and on extreme sizes and values.
+- That real vector instructions give the same answers. test/vectors.sh runs 60,000 random layouts through builds with and without AVX-512. On a processor that lacks it, both use the narrower vectors.
+- That hashes spread well. A hash that was always 0 would meet the claims.
+- That ordinary records get a route and are answered by it, and that fields are merged where they can be. A plan that did neither would be right, but slow.
+- Which field and problem a `LayoutError` names, and what `describe` writes.
 
-Checked at run time: that a slice is long enough, that a route ends inside its record, and any read that isn't proved to lie inside the record.
+Checked at run time: that a slice is at least as long as the record.
