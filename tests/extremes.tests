@@ -101,6 +101,17 @@ test "unions nested a hundred deep" {
   expect_order(plan, ones[1..] + [0, 1], ones[1..] + [0, 2], :equal)
 }
 
+test "unions nested half a million deep are refused" {
+  tag = Field("tag", 0, :unsigned(1))
+  var fields = List<Field>()
+  for _ in 0..500_000 {
+    union = Union { size: 1, tag, cases: [], otherwise: fields }
+    fields = [Field("next", 0, :union(union))]
+  }
+
+  expect Plan(Layout { size: 1, fields }) fails LayoutError { .. }
+}
+
 test "unions at both ends of the largest record" {
   cases: List<Case> = [Case { tag: 1, fields: [Field("x", 8, :float(8))] }]
   union =
