@@ -68,7 +68,7 @@ pub LayoutError is Shown {
 }
 
 pub fn Layout.check(self) fails LayoutError {
-  claim succeeds == model.are_valid(@fields, @size)
+  claim succeeds == model.is_valid_layout(self)
 
   for field in @fields { check_field(field, @size) }
 }

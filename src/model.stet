@@ -5,6 +5,7 @@ import ./layout { Bits, Field, Layout, Meaning, Union }
 import ./order { Order }
 
 pub const max_size = 1 << 56
+pub const max_nesting = 1000
 
 // Two buffers, and the position in both of the values that are compared.
 pub spec data Pair { a: List<u8>, b: List<u8>, base: Int = 0 }
@@ -119,6 +120,30 @@ pub spec fn float_rank(bits: Int, size: Int) -> Int {
 
   magnitude = if bits >= sign { bits - sign } else { bits }
   if magnitude > infinity { sign - 1 } else if bits >= sign { -magnitude } else { magnitude }
+}
+
+// Whether a layout gets a plan. Its depth is limited so that the stack can hold it.
+pub spec fn is_valid_layout(layout: Layout) -> Bool {
+  are_valid(layout.fields, layout.size) and all_nest_within(layout.fields, max_nesting)
+}
+
+// Each array, record, union and big_endian is a level.
+pub spec fn nests_within(meaning: Meaning, levels: Int) -> Bool {
+  match meaning {
+    :unsigned(_) | :signed(_) | :unsigned_bits(_) | :signed_bits(_) | :boolean(_) | :float(_) =>
+      true
+    :bytes(_) | :text(_) => true
+    :array(_, inner) | :big_endian(inner) => levels > 0 and nests_within(inner, levels - 1)
+    :record(layout) => levels > 0 and all_nest_within(layout.fields, levels - 1)
+    :union(union) => levels > 0
+      and nests_within(union.tag.meaning, levels - 1)
+      and all_nest_within(union.otherwise, levels - 1)
+      and every case in union.cases { all_nest_within(case.fields, levels - 1) }
+  }
+}
+
+pub spec fn all_nest_within(fields: [Field], levels: Int) -> Bool {
+  every field in fields { nests_within(field.meaning, levels) }
 }
 
 // Whether these fields make sense in a record or a union of `room` bytes.

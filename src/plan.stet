@@ -40,7 +40,7 @@ pub type Plan {
 spec fn Plan.order(self, pair: Pair) -> Order { model.fields_order(@layout.fields, false, pair) }
 
 pub fn Plan.new(record: Layout) -> Plan fails LayoutError {
-  claim succeeds == model.are_valid(record.fields, record.size)
+  claim succeeds == model.is_valid_layout(record)
   claim if succeeds {
     result.layout == record and result.record_size == record.size
   }

@@ -1,0 +1,10 @@
+#!/bin/sh
+# Tests and programs get 64 MiB of stack, but a runtime's threads often have far less. This runs the
+# deepest layouts with 2 MiB.
+set -eu
+
+folder=$(mktemp -d)
+trap 'rm -rf "$folder"' EXIT
+
+stet build tests/deep.stet --stack 2097152 -o "$folder/deep"
+"$folder/deep"
