@@ -4,6 +4,7 @@
 - **Is a NaN equal to itself?** The spec names only the two zeros. Here every NaN equals every other, and comes after infinity, since a record that doesn't equal itself can't be sorted or found in a hash table. To compare a float by its bits, describe it as an integer.
 - **What does a tag mean if the layout doesn't list it?** The layout has to say, in the union's `otherwise` fields. There's no default, since a guess could make different records equal.
 - **May fields overlap?** Here they may, and each is compared in its turn. Runtimes keep tags inside payloads, as with a pointer that's zero for "none".
+- **How deep may a layout nest?** The spec gives no limit, but the stack does. Here it's 1,000 levels, which take about 1 MiB of stack to plan. A runtime whose threads have less needs a lower limit, or one that the caller passes.
 
 ## Rules that must always hold
 1. Two records are equal exactly when all their fields have the same values. Padding, unused union space, text after a terminator and the spelling of a zero never matter.
@@ -18,4 +19,4 @@
 - No array may be larger than the largest record, 2^56 bytes, even as the element of an empty array.
 - A union's cases are ordered by their tags' values, and not by the order in which they're listed. A boolean tag's cases are 0 and 1.
 - Fields and arrays of size 0 are allowed, and are always equal. Fields may share a name.
-- `layout.check()` refuses the same layouts as `Plan(layout)`, and `meaning.size()` gives the bytes that a field takes.
+- `layout.check()` refuses the same layouts as `Plan(layout)`, and `meaning.size()` gives the bytes that a field takes, or none if it's too large or too deep for any record.

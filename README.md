@@ -54,7 +54,7 @@ Sizes and offsets are in bytes, and an offset counts from the start of the recor
 | `:union(Union { size, tag, cases, otherwise })` | By the tag's value, and then by the fields of its `Case`. The tag is an integer, a bit field or a boolean. A tag with no case uses the `otherwise` fields, and `[]` there means that only the tag counts. |
 | `:big_endian(meaning)` | The same, with every number inside it big-endian. Numbers are otherwise little-endian. |
 
-Pointers aren't followed. Planning and comparing recurse as deep as the layout nests, so limit the depth of a layout that comes from a stranger. A thousand levels are tested.
+Pointers aren't followed. Arrays, records, unions and `:big_endian`s may nest 1,000 levels deep in all, and a deeper layout is refused as `:too_deep`. Planning takes about 1 KB of stack for each level, and in a layout of nested unions its time grows with the depth times the count of fields.
 
 ## Speed
 A plan has *general steps*, which can run any layout. Where it can, it also has a *route*, which loads up to 64 bytes into a vector and compares all their fields at once, with no branch on a tag, a text's length or which field differs. A large record gets a route for each part that can have one. The answers are the same either way.
@@ -100,16 +100,17 @@ Proved for every layout and all contents of its records, whether a route or the 
 - The order is safe to sort by: it never runs in a circle, and swapping two records reverses it. Two records with the same bytes in each field are equal and hash alike, whatever lies between those fields or after them.
 - Integers, bit fields, booleans and floats are ordered by their values, at every size and position and in both byte orders. Floats of 4 and 8 bytes are proved against Stet's own `<`, and those of 2 bytes against IEEE 754's formula.
 - Given slices that are long enough, `equal`, `compare` and `hash` end, and don't panic. They read nothing outside a record, since each first cuts its slices to the record's size, and no read is out of range after that. The compiler also checks that they never allocate, in this package's own native build.
-- `Plan(layout)` ends and doesn't panic. It gives a plan for every layout that the model calls valid, and a `LayoutError` for every other. `layout.check()` refuses the same ones.
+- `Plan(layout)` ends and doesn't panic. It gives a plan for every layout that the model calls valid, and a `LayoutError` for every other, including any that nests more than 1,000 levels deep. `layout.check()` refuses the same ones.
 
 Where the proofs stop:
-- They don't rule out running out of stack on a layout that nests very deeply, or out of memory while planning. Nor do they say how long anything takes.
+- They don't rule out running out of stack, or out of memory while planning. Nor do they say how long anything takes.
 - They're about the source, and take the compiler and std's claims as given.
 - `stet add` counts guards, loops and calls of `panic` without reading the claims, so it still says that some could fail. The claims rule those out, apart from the stack, and `stet prove deps` proves them in your project.
 
 Only tested:
 - That the model is what this page describes. Plans are also checked against tests/plain.stet, which shares no code with it, on random layouts and on extreme sizes and values.
 - That real vector instructions give the same answers. test/vectors.sh runs 60,000 random layouts through builds with and without AVX-512. On a processor that lacks it, both use the narrower vectors.
+- That 2 MiB of stack is enough for any layout. test/stack.sh tries each way to nest, at the limit and far past it.
 - That hashes spread well. A hash that was always 0 would meet the claims.
 - That ordinary records get a route and are answered by it, and that fields are merged where they can be. A plan that did neither would be right, but slow.
 - Which field and problem a `LayoutError` names, and what `describe` writes.

@@ -2,6 +2,9 @@
 
 import ./model
 
+// Every stage recurses as deep as a layout nests, and planning takes about 1 KB of stack a level.
+const max_nesting = 1000
+
 // The fields are compared in the order that they're listed, wherever they lie. They may overlap,
 // and bytes that none of them covers are padding.
 pub data Layout { size: Size, fields: List<Field> }
@@ -51,6 +54,7 @@ pub type Problem =
   | unsuitable_tag
   | impossible_tag(i128)
   | repeated_tag(i128)
+  | too_deep
 
 pub LayoutError is Shown {
   fn text(self) -> Text {
@@ -61,6 +65,7 @@ pub LayoutError is Shown {
       :unsuitable_tag => "is a tag, so it has to be an integer or a boolean"
       :impossible_tag(tag) => "has a case for {tag}, which its tag can't hold"
       :repeated_tag(tag) => "has two cases for {tag}"
+      :too_deep => "nests more than {max_nesting} levels deep"
     }
 
     "the field {@path} {reason}"
@@ -70,22 +75,60 @@ pub LayoutError is Shown {
 pub fn Layout.check(self) fails LayoutError {
   claim succeeds == model.is_valid_layout(self)
 
-  for field in @fields { check_field(field, @size) }
+  for field in @fields {
+    // This comes first, since the other checks recurse without a limit.
+    if not field.meaning.nests_within(max_nesting) {
+      fail LayoutError { path: field.name, problem: :too_deep }
+    }
+
+    check_field(field, @size)
+  }
 }
 
-// Returns none for an array that's too large for any record.
+// Returns none for a meaning that's too large or too deep for any record.
 pub fn Meaning.size(self) -> Size? {
-  claim (result is not none) == model.has_a_size(self)
+  claim (result is not none)
+    == (model.has_a_size(self) and model.nests_within(self, model.max_nesting))
   claim if result is some(size) { size == model.size_of(self) }
 
+  if @nests_within(max_nesting) { size_of(self) } else { none }
+}
+
+// Looks no deeper than `levels`, so it's safe to call on any meaning.
+fn Meaning.nests_within(self, levels: Size) -> Bool {
+  claim result == model.nests_within(self, levels)
+
   match self {
+    :unsigned(_) | :signed(_) | :unsigned_bits(_) | :signed_bits(_) => true
+    :boolean(_) | :float(_) | :bytes(_) | :text(_) => true
+    :array(_, inner) | :big_endian(inner) => levels > 0 and inner.nests_within(levels - 1)
+    :record(layout) => levels > 0 and all_nest_within(layout.fields, levels - 1)
+    :union(union) => levels > 0
+      and union.tag.meaning.nests_within(levels - 1)
+      and all_nest_within(union.otherwise, levels - 1)
+      and union.cases.all(case => all_nest_within(case.fields, levels - 1))
+  }
+}
+
+fn all_nest_within(fields: [Field], levels: Size) -> Bool {
+  claim result == model.all_nest_within(fields, levels)
+
+  fields.all(field => field.meaning.nests_within(levels))
+}
+
+// The size of a meaning whose depth has been checked, or none for an array that's too large.
+internal fn size_of(meaning: Meaning) -> Size? {
+  claim (result is not none) == model.has_a_size(meaning)
+  claim if result is some(size) { size == model.size_of(meaning) }
+
+  match meaning {
     :unsigned(size) | :signed(size) | :boolean(size) | :float(size) => size
     :bytes(size) | :text(size) => size
     :unsigned_bits(bits) | :signed_bits(bits) => bits.size
-    :array(count, element) => Size.of(try count.checked_mul(try element.size()))
+    :array(count, element) => Size.of(try count.checked_mul(try size_of(element)))
     :record(layout) => layout.size
     :union(union) => union.size
-    :big_endian(inner) => inner.size()
+    :big_endian(inner) => size_of(inner)
   }
 }
 
@@ -129,7 +172,7 @@ fn check_field(field: Field, room: Size) fails LayoutError {
     fail LayoutError { path, problem: error.problem }
   }
 
-  fits = field.meaning.size() is some(size) and field.offset + size <= room
+  fits = size_of(field.meaning) is some(size) and field.offset + size <= room
   if not fits {
     fail LayoutError { path: field.name, problem: :does_not_fit }
   }
@@ -147,7 +190,7 @@ fn check_meaning(meaning: Meaning) fails LayoutError {
     :float(size) => if size is not 2 | 4 | 8 { fail unnamed(:unsupported_size(size)) }
     :bytes(_) | :text(_) => {}
     :array(_, inner) | :big_endian(inner) => check_meaning(inner)
-    :record(layout) => layout.check()
+    :record(layout) => for field in layout.fields { check_field(field, layout.size) }
     :union(union) => check_union(union)
   }
 }

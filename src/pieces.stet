@@ -2,7 +2,7 @@
 // records disappear and short arrays are unrolled, so that their fields can merge with neighbors.
 
 import ./control { Arm, Branch, Repeat }
-import ./layout { Bits, Field, Layout, Meaning, Union }
+import ./layout { Bits, Field, Layout, Meaning, Union, size_of }
 import ./model { Pair, first_unequal, then }
 import ./order { Order }
 import ./scalar { Kind, Scalar }
@@ -231,7 +231,7 @@ fn add(
     )
   }
 
-  span = Span { offset, size: meaning.size() else panic("a checked layout's fields have sizes") }
+  span = Span { offset, size: size_of(meaning) else panic("a checked layout's fields have sizes") }
   if span.size == 0 {
     prove every pair: Pair { model.value_order(meaning, is_big_endian, pair) is :equal } by {
       nothing_is_equal(meaning, is_big_endian, pair)

@@ -109,7 +109,7 @@ test "unions nested half a million deep are refused" {
     fields = [Field("next", 0, :union(union))]
   }
 
-  expect Plan(Layout { size: 1, fields }) fails LayoutError { .. }
+  expect Plan(Layout { size: 1, fields }) fails LayoutError { path: "next", problem: :too_deep }
 }
 
 test "unions at both ends of the largest record" {
