@@ -81,3 +81,16 @@ test "a seed changes the hash, and isn't undone by the same change to the record
   one = [u8(1)] + zero[1..]
   expect plan.hash(zero, 1) != plan.hash(zero, 0) and plan.hash(zero, 1) != plan.hash(one, 0)
 }
+
+// The second half of each record is its first half, with some bits flipped.
+test "records whose halves mirror each other don't share a hash" {
+  plan = plan_for(32, :array(4, :unsigned(8)))
+  seed: u64 = each(0, 1, 0x5eed_5eed_5eed_5eed)
+  var hashes = Set<u64>()
+  for id in 0..100 {
+    words = [u64(id), 0, u64(id) ^ 0x1b37_70b6_ef3e_1fcd, 0xe121_19c4_114f_22a7]
+    hashes.add(plan.hash(words.flat_map(word => word.le_bytes()), seed))
+  }
+
+  expect hashes.size == 100
+}
