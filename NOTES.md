@@ -5,6 +5,7 @@
 - **What does a tag mean if the layout doesn't list it?** The layout has to say, in the union's `otherwise` fields. There's no default, since a guess could make different records equal.
 - **May fields overlap?** Here they may, and each is compared in its turn. Runtimes keep tags inside payloads, as with a pointer that's zero for "none".
 - **How deep may a layout nest?** The spec gives no limit, but the stack does. Here it's 1,000 levels, which take about 1 MiB of stack to plan. A runtime whose threads have less needs a lower limit, or one that the caller passes.
+- **Must the hash hold up against an attacker?** The spec only asks that equal records hash alike. Here the hash is a fast one that takes a seed, which is 0 unless the caller passes another. A keyed hash such as SipHash would resist a determined attacker, and be slower.
 
 ## Rules that must always hold
 1. Two records are equal exactly when all their fields have the same values. Padding, unused union space, text after a terminator and the spelling of a zero never matter.

@@ -36,7 +36,7 @@ demo/main.stet sorts a buffer of tagged unions and finds its duplicates. Build i
 | `plan.hash(record, seed = 0)` | Returns a u64 that's the same for equal records. |
 | `plan.describe()` | Lists the plan's general steps, so that you can see what was merged. It doesn't show which of them are run in vectors. |
 
-Pass a record as a slice that starts with it, such as `buffer[i * plan.record_size..]`. It needs no alignment. A slice that's shorter than the record is a panic. The hash is for tables in memory: it isn't cryptographic, isn't designed to resist chosen collisions, and may change between versions.
+Pass a record as a slice that starts with it, such as `buffer[i * plan.record_size..]`. It needs no alignment. A slice that's shorter than the record is a panic. The hash is for tables in memory, and may change between versions. Anyone who knows the seed can choose records that collide, so pass a random one if records come from strangers. That's only a hurdle, since the hash isn't cryptographic.
 
 ## Meanings
 Sizes and offsets are in bytes, and an offset counts from the start of the record or union that lists the field. Fields may be listed in any order, and may overlap.
@@ -111,7 +111,7 @@ Only tested:
 - That the model is what this page describes. Plans are also checked against tests/plain.stet, which shares no code with it, on random layouts and on extreme sizes and values.
 - That real vector instructions give the same answers. test/vectors.sh runs 60,000 random layouts through builds with and without AVX-512. On a processor that lacks it, both use the narrower vectors.
 - That 2 MiB of stack is enough for any layout. test/stack.sh tries each way to nest, at the limit and far past it.
-- That hashes spread well. A hash that was always 0 would meet the claims.
+- That hashes spread well, even for a few kinds of record that are chosen to collide without knowing the seed. A hash that was always 0 would meet the claims.
 - That ordinary records get a route and are answered by it, and that fields are merged where they can be. A plan that did neither would be right, but slow.
 - Which field and problem a `LayoutError` names, and what `describe` writes.
 

@@ -24,21 +24,25 @@ pub inline fn finish(state: u64) -> u64 { mix(state, salt) }
 pub inline fn mix(state: u64, word: u64) -> u64 { folded_product(state ^ word, multiplier) }
 
 pub inline fn mix_pair(state: u64, first: u64, second: u64) -> u64 {
-  pair_product(state, first ^ row_salts[0], second ^ row_salts[1])
+  pair_product(state, 0, first ^ row_salts[0], second ^ row_salts[1])
 }
 
 // None of a row's products waits for another.
 pub inline fn mix_row<n>(state: u64, row: [u8; n]) -> u64 {
   var words = [u64(0); n / 8], mixed = u64(0)
   for k in 0..n / 8 { words[k] = row.load_le64(8 * k) ^ row_salts[k] }
-  for k in 0..n / 16 { mixed ^= pair_product(state, words[2 * k], words[2 * k + 1]) }
+  for k in 0..n / 16 {
+    mixed ^= pair_product(state, 2 * k, words[2 * k], words[2 * k + 1])
+  }
+
   mixed
 }
 
-// The state goes into both factors, so the one word that would make a factor zero depends on the
+// Multiplies the words at `place` and `place + 1` of a row. Each place gets its own rotation of the
+// state. So the word that would make a factor zero, or the same as another factor, depends on the
 // seed and on all that came before.
-inline fn pair_product(state: u64, first: u64, second: u64) -> u64 {
-  folded_product(first +% state, second ^ state)
+inline fn pair_product(state: u64, place: Size, first: u64, second: u64) -> u64 {
+  folded_product(first ^ state.rotate_left(9 * place), second ^ state.rotate_left(9 * place + 9))
 }
 
 // Folding the product's halves together lets high bits affect low ones.
