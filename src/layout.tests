@@ -74,3 +74,34 @@ test "a message names the path to the field" {
 
   expect false
 }
+
+fn message_for(union: Union) -> Text {
+  Layout { size: 8, fields: [Field("shape", 0, :union(union))] }.check() catch error {
+    return "{error}"
+  }
+
+  "no error"
+}
+
+test "a fault in a union is blamed on its tag, on one of its fields, or on the union itself" {
+  fits = Union { size: 4, tag: Field("kind", 0, :unsigned(1)), cases: [], otherwise: [] }
+  empty = Case { tag: 7, fields: [] }
+  stray = Case { tag: 1, fields: [Field("radius", 1, :float(4))] }
+  no_bits = Field("flags", 1, :unsigned_bits(Bits { size: 1, low: 0, count: 0 }))
+
+  expect message_for(Union { ..fits, tag: Field("kind", 0, :text(1)) })
+    == "the field shape.kind is a tag, so it has to be an integer or a boolean"
+  expect message_for(Union { ..fits, cases: [empty, stray] })
+    == "the field shape.radius doesn't fit in its record or union"
+  expect message_for(Union { ..fits, otherwise: [no_bits] })
+    == "the field shape.flags needs at least one bit, and all of them inside its integer"
+  expect message_for(Union { ..fits, cases: [empty, empty] })
+    == "the field shape has two cases for 7"
+  expect message_for(Union { ..fits, cases: [Case { tag: 256, fields: [] }] })
+    == "the field shape has a case for 256, which its tag can't hold"
+
+  var deep = Meaning.unsigned(1)
+  for _ in 0..1000 { deep = :big_endian(deep) }
+  expect message_for(Union { ..fits, otherwise: [Field("inner", 1, deep)] })
+    == "the field shape nests more than 1000 levels deep"
+}
