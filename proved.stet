@@ -38,7 +38,7 @@ pub proof fn a_copy_is_found(plan: Plan, a: [u8], b: [u8], seed: u64) {
   spec size = plan.record_size
 
   require a.size >= size, b.size >= size
-  require laws.share_their_fields(plan.layout.fields, Pair { a, b })
+  require model.share_their_fields(plan.layout.fields, Pair { a, b })
 
   claim plan.equal(a, b), plan.hash(a, seed) == plan.hash(b, seed)
 

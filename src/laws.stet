@@ -96,20 +96,8 @@ proof fn elements_line_up(element: Meaning, count: Int, is_big: Bool, trio: Trio
   }
 }
 
-// Whether two records have the same bytes in each of these fields.
-pub spec fn share_their_fields(fields: [Field], pair: Pair) -> Bool {
-  every field in fields {
-    are_same(
-      pair.a,
-      pair.b,
-      pair.base + field.offset,
-      pair.base + field.offset + size_of(field.meaning),
-    )
-  }
-}
-
 pub proof fn same_fields_are_equal(fields: [Field], room: Int, is_big: Bool, pair: Pair) {
-  require model.are_valid(fields, room), share_their_fields(fields, pair)
+  require model.are_valid(fields, room), model.share_their_fields(fields, pair)
   claim fields_order(fields, is_big, pair) is :equal
 
   prove every field in fields {

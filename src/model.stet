@@ -67,6 +67,18 @@ pub spec fn are_same(a: [u8], b: [u8], start: Int, end: Int) -> Bool {
   every at in start..end { byte(a, at) == byte(b, at) }
 }
 
+// Whether two records have the same bytes in each of these fields.
+pub spec fn share_their_fields(fields: [Field], pair: Pair) -> Bool {
+  every field in fields {
+    are_same(
+      pair.a,
+      pair.b,
+      pair.base + field.offset,
+      pair.base + field.offset + size_of(field.meaning),
+    )
+  }
+}
+
 pub spec fn text_order(a: [u8], b: [u8], start: Int, end: Int) -> Order {
   decreases end - start
 
