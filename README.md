@@ -99,11 +99,12 @@ Proved for every layout and all contents of its records, whether a route or the 
 - Records that are equal hash alike, with any seed.
 - The order is safe to sort by: it never runs in a circle, and swapping two records reverses it. Two records with the same bytes in each field are equal and hash alike, whatever lies between those fields or after them.
 - Integers, bit fields, booleans and floats are ordered by their values, at every size and position and in both byte orders. Floats of 4 and 8 bytes are proved against Stet's own `<`, and those of 2 bytes against IEEE 754's formula.
-- Given slices that are long enough, `equal`, `compare` and `hash` end, and don't panic. They read nothing outside a record, since each first cuts its slices to the record's size, and no read is out of range after that. The compiler also checks that they never allocate, in this package's own native build.
+- Given slices that are long enough, `equal`, `compare` and `hash` end, and don't panic. They read nothing outside the slices, and their answers don't depend on what follows a record. The compiler also checks that they never allocate, in this package's own native build.
 - `Plan(layout)` ends and doesn't panic. It gives a plan for every layout that the model calls valid, and a `LayoutError` for every other, including any that nests more than 1,000 levels deep. `layout.check()` refuses the same ones.
 
 Where the proofs stop:
 - They don't rule out running out of stack, or out of memory while planning. Nor do they say how long anything takes.
+- No claim says that the bytes after a record aren't even read. That holds because each method in src/plan.stet begins by cutting its slices to the record's size.
 - They're about the source, and take the compiler and std's claims as given.
 - `stet add` counts guards, loops and calls of `panic` without reading the claims, so it still says that some could fail. The claims rule those out, apart from the stack, and `stet prove deps` proves them in your project.
 
