@@ -89,20 +89,24 @@ pub spec fn Repeat.fits(self, room: Int) -> Bool {
   @count() > 0 and @span.size == @count() * @stride and @span.offset + @span.size <= room
 }
 
+// Whether its first `size` bytes are a whole number of its elements.
+pub spec fn Repeat.has_prefix(self, size: Int) -> Bool {
+  0 <= size <= @span.size and size == size / @stride * @stride
+}
+
 pub fn Repeat.with_body<Body: Owned, New: Owned>(self, take body: New) -> Repeat<New> {
   Repeat { span: @span, stride: @stride, body }
 }
 
-// Returns the offset of the first element, from the one at `start` on, whose bytes aren't the same
-// in both records. Elements with the same bytes are equal whatever they mean, so a comparison can
-// pass over them with wide reads.
-internal inline fn Repeat.next_unlike(self, a: [u8], b: [u8], base: Size, start: Size) -> Size? {
-  spec end = base + @span.offset + @span.size
+// Returns the offset of the first element, from the one at `start` up to `end`, whose bytes aren't
+// the same in both records. Elements with the same bytes are equal whatever they mean, so a
+// comparison can pass over them with wide reads.
+internal inline fn Repeat.next_unlike(self, a: [u8], b: [u8], start: Size, end: Size) -> Size? {
   proved require a.size == b.size, start <= end <= a.size
   claim model.are_same(a, b, start, result else end)
   claim if result is some(found) { start <= found < end and (found - start) % @stride == 0 }
 
-  distance = (try words.first_difference(a, b, start, base + @span.end())) - start
+  distance = (try words.first_difference(a, b, start, end)) - start
 
   // This spares a division for each element of an array whose padding differs throughout.
   if distance < @stride { start } else { start + distance - distance % @stride }

@@ -17,7 +17,8 @@ test "a loop skips to the start of the next element that differs" {
   repeat = Repeat { span: words.Span { offset: 1, size: 9 }, stride: 3, body: 0 }
   a = [u8(0); 12]
   b: [u8; 12] = [9, 9, 0, 0, 9, 0, 0, 0, 0, 9, 0, 9]
-  expect repeat.next_unlike(a, b, 1, 2) == 2
-  expect repeat.next_unlike(a, b, 1, 5) == 8
-  expect repeat.next_unlike(a, b, 1, 11) is none
+  expect repeat.next_unlike(a, b, 2, 11) == 2
+  expect repeat.next_unlike(a, b, 5, 11) == 8
+  expect repeat.next_unlike(a, b, 11, 11) is none
+  expect repeat.next_unlike(a, b, 5, 8) is none
 }

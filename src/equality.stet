@@ -69,7 +69,7 @@ fn steps_agree(steps: [Step], a: [u8], b: [u8], base: Size) -> Bool {
       :range(span) => bytes_agree(a, b, base + span.offset, base + span.end())
       :scalar(number) => numbers_agree(number, a, b, base)
       :text(span) => text.compare(a, b, base + span.offset, base + span.end()) == :equal
-      :repeat(repeat) => elements_agree(repeat, a, b, base)
+      :repeat(repeat) => elements_agree(repeat, repeat.span.size, a, b, base)
       :branch(branch) => branch.select(a, base).agree(a, b, base)
     }
 
@@ -98,21 +98,25 @@ inline fn numbers_agree(number: Scalar, a: [u8], b: [u8], base: Size) -> Bool {
   (x ^ y) & number.footprint() == 0 or number.key(x) == number.key(y)
 }
 
-fn elements_agree(repeat: Repeat<Checks>, a: [u8], b: [u8], base: Size) -> Bool {
+// Tests the elements in the array's first `size` bytes.
+fn elements_agree(repeat: Repeat<Checks>, size: Size, a: [u8], b: [u8], base: Size) -> Bool {
   spec first = Pair { a, b, base: base + repeat.span.offset }
+  spec count = size / repeat.stride
   proved require a.size == b.size, repeat.fits(a.size - base), repeat.body.fit(repeat.stride)
-  claim result == elements_hold(repeat.body, repeat.stride, repeat.count(), first, false)
+  proved require repeat.has_prefix(size)
+  claim result == elements_hold(repeat.body, repeat.stride, count, first, false)
   decreases (weight(repeat.body.steps), 2)
 
   var start = base + repeat.span.offset
+  end = start + size
   spec var done = 0
   loop {
-    invariant 0 <= done <= repeat.count(), start == first.base + done * repeat.stride
+    invariant 0 <= done <= count, start == first.base + done * repeat.stride
     invariant elements_hold(repeat.body, repeat.stride, done, first, false)
-    decreases repeat.count() - done
+    decreases count - done
 
-    element = repeat.next_unlike(a, b, base, start) else {
-      proof same_elements_hold(repeat.body, repeat.stride, done, repeat.count(), first, false)
+    element = repeat.next_unlike(a, b, start, end) else {
+      proof same_elements_hold(repeat.body, repeat.stride, done, count, first, false)
       return true
     }
 
@@ -120,7 +124,7 @@ fn elements_agree(repeat: Repeat<Checks>, a: [u8], b: [u8], base: Size) -> Bool 
     proof {
       same_elements_hold(repeat.body, repeat.stride, done, next, first, false)
       more_room_is_enough(repeat.body, repeat.stride, a.size - element)
-      first_elements_hold(repeat.body, repeat.stride, next + 1, repeat.count(), first, false)
+      first_elements_hold(repeat.body, repeat.stride, next + 1, count, first, false)
     }
 
     if not repeat.body.agree(a, b, element) { return false }

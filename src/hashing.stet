@@ -46,7 +46,7 @@ fn mix_steps(start: u64, steps: [Step], record: [u8], base: Size) -> u64 {
       :range(span) => mix_range(state, record[base + span.offset..base + span.end()])
       :scalar(number) => mix(state, number.read_key(record, base))
       :text(span) => text.mix(state, record, base + span.offset, base + span.end())
-      :repeat(repeat) => mix_elements(state, repeat, record, base)
+      :repeat(repeat) => mix_elements(state, repeat, repeat.span.size, record, base)
       :branch(branch) => mix_checks(state, branch.select(record, base), record, base)
     }
   }
@@ -54,17 +54,26 @@ fn mix_steps(start: u64, steps: [Step], record: [u8], base: Size) -> u64 {
   state
 }
 
-inline fn mix_elements(start: u64, repeat: Repeat<Checks>, record: [u8], base: Size) -> u64 {
+// Mixes in the elements in the array's first `size` bytes.
+inline fn mix_elements(
+  start: u64,
+  repeat: Repeat<Checks>,
+  size: Size,
+  record: [u8],
+  base: Size,
+) -> u64 {
   spec first = base + repeat.span.offset
+  spec count = size / repeat.stride
   proved require repeat.fits(record.size - base), repeat.body.fit(repeat.stride)
-  claim result == elements_hash(start, repeat.body, repeat.stride, repeat.count(), record, first)
+  proved require repeat.has_prefix(size)
+  claim result == elements_hash(start, repeat.body, repeat.stride, count, record, first)
   decreases (weight(repeat.body.steps), 2)
 
   var state = start, element = base + repeat.span.offset
   spec var done = 0
-  end = base + repeat.span.end()
+  end = element + size
   while element < end {
-    invariant 0 <= done <= repeat.count(), element == first + done * repeat.stride
+    invariant 0 <= done <= count, element == first + done * repeat.stride
     invariant state == elements_hash(start, repeat.body, repeat.stride, done, record, first)
 
     proof equality.more_room_is_enough(repeat.body, repeat.stride, record.size - element)

@@ -68,7 +68,7 @@ fn compare_steps(steps: [Step], a: [u8], b: [u8], base: Size) -> Order {
       :word(word) => word.compare(a, b, base)
       :range(span) => compare_bytes(a, b, base + span.offset, base + span.end())
       :text(span) => text.compare(a, b, base + span.offset, base + span.end())
-      :repeat(repeat) => compare_elements(repeat, a, b, base)
+      :repeat(repeat) => compare_elements(repeat, repeat.span.size, a, b, base)
       :branch(branch) => compare(branch.select(a, base), a, b, base)
     }
 
@@ -106,21 +106,25 @@ fn compare_bytes(a: [u8], b: [u8], start: Size, end: Size) -> Order {
   order.of_keys(a[at], b[at])
 }
 
-fn compare_elements(repeat: Repeat<List<Step>>, a: [u8], b: [u8], base: Size) -> Order {
+// Compares the elements in the array's first `size` bytes.
+fn compare_elements(repeat: Repeat<List<Step>>, size: Size, a: [u8], b: [u8], base: Size) -> Order {
   spec first = Pair { a, b, base: base + repeat.span.offset }
+  spec count = size / repeat.stride
   proved require a.size == b.size, repeat.fits(a.size - base), fit(repeat.body, repeat.stride)
-  claim result == elements_order(repeat.body, repeat.stride, repeat.count(), first)
+  proved require repeat.has_prefix(size)
+  claim result == elements_order(repeat.body, repeat.stride, count, first)
   decreases (weight(repeat.body), 2)
 
   var start = base + repeat.span.offset
+  end = start + size
   spec var done = 0
   loop {
-    invariant 0 <= done <= repeat.count(), start == first.base + done * repeat.stride
+    invariant 0 <= done <= count, start == first.base + done * repeat.stride
     invariant elements_order(repeat.body, repeat.stride, done, first) is :equal
-    decreases repeat.count() - done
+    decreases count - done
 
-    element = repeat.next_unlike(a, b, base, start) else {
-      proof same_elements_tie(repeat.body, repeat.stride, done, repeat.count(), first)
+    element = repeat.next_unlike(a, b, start, end) else {
+      proof same_elements_tie(repeat.body, repeat.stride, done, count, first)
       return :equal
     }
 
@@ -128,7 +132,7 @@ fn compare_elements(repeat: Repeat<List<Step>>, a: [u8], b: [u8], base: Size) ->
     proof {
       same_elements_tie(repeat.body, repeat.stride, done, next, first)
       more_room_is_enough(repeat.body, repeat.stride, a.size - element)
-      first_elements_lead(repeat.body, repeat.stride, next + 1, repeat.count(), first)
+      first_elements_lead(repeat.body, repeat.stride, next + 1, count, first)
     }
 
     found = compare(repeat.body, a, b, element)
