@@ -1,6 +1,7 @@
-// The two ways in which a plan's steps nest: a branch on a tag, and a loop over an array. Body is
-// whatever a stage of planning keeps for a list of fields.
+// The ways in which a plan's steps nest: a branch on a tag, a loop over an array, and a loop over
+// a counted field's live elements. Body is whatever a stage of planning keeps for a list of fields.
 
+import ./length { Length }
 import ./model
 import ./scalar { Scalar }
 import ./words
@@ -98,6 +99,17 @@ pub fn Repeat.with_body<Body: Owned, New: Owned>(self, take body: New) -> Repeat
   Repeat { span: @span, stride: @stride, body }
 }
 
+pub fn Repeat.moved<Body: Owned + Copy>(self, distance: Size) -> Repeat<Body> {
+  Repeat { ..self, span: @span.moved(distance) }
+}
+
+pub spec fn Repeat.is_moved_to(self, later: Repeat<Body>, distance: Int) -> Bool {
+  later.span.offset == @span.offset + distance
+    and later.span.size == @span.size
+    and later.stride == @stride
+    and identical(later.body, @body)
+}
+
 // Returns the offset of the first element, from the one at `start` up to `end`, whose bytes aren't
 // the same in both records. Elements with the same bytes are equal whatever they mean, so a
 // comparison can pass over them with wide reads.
@@ -110,4 +122,12 @@ internal inline fn Repeat.next_unlike(self, a: [u8], b: [u8], start: Size, end: 
 
   // This spares a division for each element of an array whose padding differs throughout.
   if distance < @stride { start } else { start + distance - distance % @stride }
+}
+
+// The slots are an array of the full capacity. There are none if they'd have nothing to compare.
+pub data Vector<Body: Owned> { length: Length, slots: Repeat<Body>? }
+
+pub spec fn Vector.fits(self, room: Int) -> Bool {
+  @length.fits(room)
+    and if @slots is some(slots) { slots.fits(room) and slots.count() == @length.capacity }
 }

@@ -1,7 +1,7 @@
 // Plans and runs the test for equality. Its answer doesn't depend on the order of its checks, so
 // all the bits that stand for themselves are merged by address, whichever fields they came from.
 
-import ./control { Arm, Branch, Repeat }
+import ./control { Arm, Branch, Repeat, Vector }
 import ./model { Pair, are_same, byte }
 import ./pieces { Piece }
 import ./scalar { Scalar }
@@ -24,6 +24,7 @@ pub type Step =
   | text(Span)
   | repeat(Repeat<Checks>)
   | branch(Branch<Checks>)
+  | vector(Vector<Checks>)
 
 // Whether two records pass these checks. A branch takes its tag from the first record, and the
 // strict test also asks that the other's is the same, which is what hashing needs.
@@ -71,6 +72,7 @@ fn steps_agree(steps: [Step], a: [u8], b: [u8], base: Size) -> Bool {
       :text(span) => text.compare(a, b, base + span.offset, base + span.end()) == :equal
       :repeat(repeat) => elements_agree(repeat, repeat.span.size, a, b, base)
       :branch(branch) => branch.select(a, base).agree(a, b, base)
+      :vector(vector) => vectors_agree(vector, a, b, base)
     }
 
     if not agrees { return false }
@@ -96,6 +98,17 @@ inline fn numbers_agree(number: Scalar, a: [u8], b: [u8], base: Size) -> Bool {
   // Most equal numbers are spelled alike, and then there's no need for their keys.
   proof scalar.raw_bits_stand_for_keys(number, x, y)
   (x ^ y) & number.footprint() == 0 or number.key(x) == number.key(y)
+}
+
+fn vectors_agree(vector: Vector<Checks>, a: [u8], b: [u8], base: Size) -> Bool {
+  proved require a.size == b.size, Step.vector(vector).fits(a.size - base)
+  claim result == Step.vector(vector).holds(Pair { a, b, base }, false)
+  decreases (Step.vector(vector).weight() - 1, 3)
+
+  length = vector.length.read(a, base)
+  if length != vector.length.read(b, base) { return false }
+  slots = vector.slots else return true
+  elements_agree(slots, vector.length.live(length) * slots.stride, a, b, base)
 }
 
 // Tests the elements in the array's first `size` bytes.
@@ -183,6 +196,7 @@ fn gather(run: [Piece], room: ProofOnly<Size>) -> Draft {
       :text(span) => draft.add_step(:text(span), room)
       :repeat(repeat) => draft.add_repeat(repeat, room)
       :branch(branch) => draft.add_branch(branch, room)
+      :vector(vector) => draft.add_step(plan_vector(vector, room), room)
     }
   }
 
@@ -295,6 +309,18 @@ fn Draft.add_repeat(edit self, repeat: Repeat<List<Piece>>, room: ProofOnly<Size
 
     @add_step(:repeat(repeat.with_body(body)), room)
   }
+}
+
+fn plan_vector(vector: Vector<List<Piece>>, room: ProofOnly<Size>) -> Step {
+  proved require Piece.vector(vector).fits(room)
+  claim result.fits(room)
+  claim every pair: Pair, is_strict: Bool {
+    result.holds(pair, is_strict) == (Piece.vector(vector).order(pair) is :equal)
+  }
+
+  slots = vector.slots else return :vector(Vector { length: vector.length, slots: none })
+  body = plan(slots.body, proof_only(slots.stride))
+  :vector(Vector { length: vector.length, slots: slots.with_body(body) })
 }
 
 // Cases that are ordered differently may still have the same checks, as an i32 and a u32 do.

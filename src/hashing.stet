@@ -1,7 +1,7 @@
 // Hashes a record by following equality's checks. It mixes in just what each check compares, so
 // equal records hash alike, and the general steps have no plan for hashing that could disagree.
 
-import ./control { Repeat }
+import ./control { Repeat, Vector }
 import ./equality { Checks, MaskedWord, Step, weight }
 import ./mixing { mix, salt }
 import ./model { Pair }
@@ -48,10 +48,23 @@ fn mix_steps(start: u64, steps: [Step], record: [u8], base: Size) -> u64 {
       :text(span) => text.mix(state, record, base + span.offset, base + span.end())
       :repeat(repeat) => mix_elements(state, repeat, repeat.span.size, record, base)
       :branch(branch) => mix_checks(state, branch.select(record, base), record, base)
+      :vector(vector) => mix_vector(state, vector, record, base)
     }
   }
 
   state
+}
+
+fn mix_vector(start: u64, vector: Vector<Checks>, record: [u8], base: Size) -> u64 {
+  proved require Step.vector(vector).fits(record.size - base)
+  claim result == step_hash(start, :vector(vector), record, base)
+  decreases (Step.vector(vector).weight() - 1, 3)
+
+  // A count has 64 bits at most, so the low bits of its lengths tell them all apart.
+  length = vector.length.read(record, base)
+  state = mix(start, u64.wrap(length))
+  slots = vector.slots else return state
+  mix_elements(state, slots, vector.length.live(length) * slots.stride, record, base)
 }
 
 // Mixes in the elements in the array's first `size` bytes.

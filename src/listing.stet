@@ -1,7 +1,8 @@
 // Writes a plan as text, one step to a line, so that its author can see what was merged.
 
-import ./control { Branch, Repeat }
+import ./control { Branch, Repeat, Vector }
 import ./equality
+import ./length { Length }
 import ./ordering
 import ./scalar { Scalar }
 import ./words { Span }
@@ -26,6 +27,7 @@ fn add_checks(edit out: Text, checks: equality.Checks, indent: Str) {
       :text(span) => add_line(edit out, indent, "text {span_text(span)}")
       :repeat(repeat) => add_repeat(edit out, repeat, indent, add_checks)
       :branch(branch) => add_branch(edit out, branch, indent, add_checks)
+      :vector(vector) => add_vector(edit out, vector, indent, add_checks)
     }
   }
 }
@@ -41,6 +43,7 @@ fn add_steps(edit out: Text, steps: [ordering.Step], indent: Str) {
       :text(span) => add_line(edit out, indent, "text {span_text(span)}")
       :repeat(repeat) => add_repeat(edit out, repeat, indent, add_steps)
       :branch(branch) => add_branch(edit out, branch, indent, add_steps)
+      :vector(vector) => add_vector(edit out, vector, indent, add_steps)
     }
   }
 }
@@ -69,6 +72,21 @@ fn add_branch<Body: Owned>(
 
   add_line(edit out, deeper(indent), "otherwise")
   add_body(edit out, branch.otherwise, deeper(deeper(indent)))
+}
+
+fn add_vector<Body: Owned>(
+  edit out: Text,
+  vector: Vector<Body>,
+  indent: Str,
+  add_body: fn(edit Text, Body, Str),
+) {
+  add_line(edit out, indent, length_text(vector.length))
+  if vector.slots is some(slots) { add_repeat(edit out, slots, deeper(indent), add_body) }
+}
+
+fn length_text(length: Length) -> Text {
+  counted = if length.counts_free { "free" } else { "used" }
+  "capacity {length.capacity}, with {counted} slots counted by {number_text(length.count)}"
 }
 
 fn deeper(indent: Str) -> Text { "{indent}  " }

@@ -1,7 +1,7 @@
 // Plans and runs a comparison for order. Unlike equality's checks, its steps keep the declared
 // order, so only fields that are declared one after another are merged.
 
-import ./control { Arm, Branch, Repeat }
+import ./control { Arm, Branch, Repeat, Vector }
 import ./model { Pair, first_unequal, then }
 import ./order { Order }
 import ./pieces { Piece }
@@ -23,6 +23,7 @@ pub type Step =
   | text(Span)
   | repeat(Repeat<List<Step>>)
   | branch(Branch<List<Step>>)
+  | vector(Vector<List<Step>>)
 
 // Numbers that lie in one word, in declared order. If the bits in the mask are the same, they're
 // all equal. Otherwise the raw bits don't tell the order, and the numbers' keys decide.
@@ -70,6 +71,7 @@ fn compare_steps(steps: [Step], a: [u8], b: [u8], base: Size) -> Order {
       :text(span) => text.compare(a, b, base + span.offset, base + span.end())
       :repeat(repeat) => compare_elements(repeat, repeat.span.size, a, b, base)
       :branch(branch) => compare(branch.select(a, base), a, b, base)
+      :vector(vector) => compare_vectors(vector, a, b, base)
     }
 
     if found != :equal { return found }
@@ -104,6 +106,20 @@ fn compare_bytes(a: [u8], b: [u8], start: Size, end: Size) -> Order {
   at = words.first_difference(a, b, start, end) else return :equal
   proof model.bytes_in_two_parts(a, b, start, at, end)
   order.of_keys(a[at], b[at])
+}
+
+fn compare_vectors(vector: Vector<List<Step>>, a: [u8], b: [u8], base: Size) -> Order {
+  proved require a.size == b.size, Step.vector(vector).fits(a.size - base)
+  claim result == Step.vector(vector).order(Pair { a, b, base })
+  decreases (Step.vector(vector).weight() - 1, 3)
+
+  (x, y) = (vector.length.read(a, base), vector.length.read(b, base))
+  if vector.slots is some(slots) {
+    found = compare_elements(slots, vector.length.live(min(x, y)) * slots.stride, a, b, base)
+    if found != :equal { return found }
+  }
+
+  order.of_lengths(x, y)
 }
 
 // Compares the elements in the array's first `size` bytes.
@@ -200,19 +216,32 @@ fn add_piece(edit steps: List<Step>, piece: Piece, room: ProofOnly<Size>) {
     :scalar(number) => add_number(edit steps, number, room)
     :bytes(span) => add_bytes(edit steps, span, room)
     :text(span) => steps.push(:text(span))
-    :repeat(repeat) => {
-      body = plan(repeat.body, proof_only(repeat.stride))
-      prove every pair: Pair {
-        elements_order(body, repeat.stride, repeat.count(), pair)
-          == pieces.elements_order(repeat.body, repeat.stride, repeat.count(), pair)
-      } by {
-        elements_keep_their_order(body, repeat.body, repeat.stride, repeat.count(), pair)
-      }
-
-      steps.push(:repeat(repeat.with_body(body)))
-    }
+    :repeat(repeat) => steps.push(:repeat(plan_repeat(repeat)))
     :branch(branch) => steps.push(:branch(plan_branch(branch, room)))
+    :vector(vector) => {
+      slots = vector.slots.map(slots => plan_repeat(slots))
+      steps.push(:vector(Vector { length: vector.length, slots }))
+    }
   }
+}
+
+fn plan_repeat(repeat: Repeat<List<Piece>>) -> Repeat<List<Step>> {
+  proved require pieces.fit(repeat.body, repeat.stride)
+  claim result.span == repeat.span, result.stride == repeat.stride, fit(result.body, repeat.stride)
+  claim every count: Int, pair: Pair {
+    elements_order(result.body, repeat.stride, count, pair)
+      == pieces.elements_order(repeat.body, repeat.stride, count, pair)
+  }
+
+  body = plan(repeat.body, proof_only(repeat.stride))
+  prove every count: Int, pair: Pair {
+    elements_order(body, repeat.stride, count, pair)
+      == pieces.elements_order(repeat.body, repeat.stride, count, pair)
+  } by {
+    elements_keep_their_order(body, repeat.body, repeat.stride, count, pair)
+  }
+
+  repeat.with_body(body)
 }
 
 fn plan_branch(branch: Branch<List<Piece>>, room: ProofOnly<Size>) -> Branch<List<Step>> {

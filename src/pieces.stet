@@ -1,7 +1,7 @@
 // Flattens a checked layout into the pieces that a comparison visits, in declared order. Nested
 // records disappear and short arrays are unrolled, so that their fields can merge with neighbors.
 
-import ./control { Arm, Branch, Repeat }
+import ./control { Arm, Branch, Repeat, Vector }
 import ./layout { Bits, Field, Layout, Meaning, Union, size_of }
 import ./model { Pair, first_unequal, then }
 import ./order { Order }
@@ -21,6 +21,7 @@ pub type Piece =
   | text(Span)
   | repeat(Repeat<List<Piece>>)
   | branch(Branch<List<Piece>>)
+  | vector(Vector<List<Piece>>)  // A counted field.
 
 // How two records are ordered by these pieces. Each later form of a plan is proved to keep this.
 pub spec fn order(run: [Piece], pair: Pair) -> Order {
@@ -39,6 +40,14 @@ pub spec fn Piece.order(self, pair: Pair) -> Order {
       key = branch.tag.key_at(a, base)
       at = branch.arms.find_where(arm => arm.key == key) else return order(branch.otherwise, pair)
       order(branch.arms[at].body, pair)
+    }
+    :vector(vector) => {
+      slots = vector.slots else return vector.length.order(pair)
+      count = vector.length.live_in_both(pair)
+      then(
+        elements_order(slots.body, slots.stride, count, pair.moved(slots.span.offset)),
+        vector.length.order(pair),
+      )
     }
   }
 }
@@ -68,6 +77,8 @@ pub spec fn Piece.fits(self, room: Int) -> Bool {
       and branch.tag.kind is not :float(_)
       and fit(branch.otherwise, room)
       and every arm in branch.arms { arm.key <= branch.tag.mask and fit(arm.body, room) }
+    :vector(vector) => vector.fits(room)
+      and if vector.slots is some(slots) { fit(slots.body, slots.stride) }
   }
 }
 
@@ -113,6 +124,7 @@ fn Piece.end(self) -> Size {
 
       end
     }
+    :vector(vector) => max(vector.length.count.end(), vector.slots?.span.end() else 0)
   }
 }
 
@@ -135,7 +147,7 @@ fn Piece.moved(self, distance: Size) -> Piece {
     :scalar(number) => :scalar(number.moved(distance))
     :bytes(span) => :bytes(span.moved(distance))
     :text(span) => :text(span.moved(distance))
-    :repeat(repeat) => :repeat(Repeat { ..repeat, span: repeat.span.moved(distance) })
+    :repeat(repeat) => :repeat(repeat.moved(distance))
     :branch(branch) => {
       var arms = List<Arm<List<Piece>>>()
       for arm in branch.arms {
@@ -146,6 +158,10 @@ fn Piece.moved(self, distance: Size) -> Piece {
         branch.with_parts(branch.tag.moved(distance), arms, moved(branch.otherwise, distance))
       )
     }
+    :vector(vector) => :vector(Vector {
+      length: vector.length.moved(distance),
+      slots: vector.slots.map(slots => slots.moved(distance)),
+    })
   }
 }
 
@@ -158,15 +174,18 @@ pub spec fn Piece.is_moved_to(self, later: Piece, distance: Int) -> Bool {
     (:scalar(number), :scalar(other)) => number.is_moved_to(other, distance)
     (:bytes(span), :bytes(other)) | (:text(span), :text(other)) =>
       other.offset == span.offset + distance and other.size == span.size
-    (:repeat(repeat), :repeat(other)) => other.span.offset == repeat.span.offset + distance
-      and other.span.size == repeat.span.size
-      and other.stride == repeat.stride
-      and other.body == repeat.body
+    (:repeat(repeat), :repeat(other)) => repeat.is_moved_to(other, distance)
     (:branch(branch), :branch(other)) => branch.tag.is_moved_to(other.tag, distance)
       and are_moved(branch.otherwise, other.otherwise, distance)
       and other.arms.size == branch.arms.size
       and every i, arm in branch.arms {
         other.arms[i].key == arm.key and are_moved(arm.body, other.arms[i].body, distance)
+      }
+    (:vector(vector), :vector(other)) => vector.length.is_moved_to(other.length, distance)
+      and match (vector.slots, other.slots) {
+        (some(slots), some(other_slots)) => slots.is_moved_to(other_slots, distance)
+        (none, none) => true
+        else => false
       }
     else => false
   }

@@ -27,6 +27,11 @@ pub spec fn Step.holds(self, pair: Pair, is_strict: Bool) -> Bool {
     )
     :branch(branch) =>
       body_holds(branch, pair, is_strict) and (not is_strict or branch.tag.order(pair) is :equal)
+    :vector(vector) => vector.length.order(pair) is :equal
+      and if vector.slots is some(slots) {
+        count = vector.length.live_at(pair.a, pair.base)
+        elements_hold(slots.body, slots.stride, count, pair.moved(slots.span.offset), is_strict)
+      }
   }
 }
 
@@ -109,6 +114,8 @@ pub spec fn Step.fits(self, room: Int) -> Bool {
     :branch(branch) => branch.tag.limit() <= room
       and branch.otherwise.fit(room)
       and every arm in branch.arms { arm.body.fit(room) }
+    :vector(vector) => vector.fits(room)
+      and if vector.slots is some(slots) { slots.body.fit(slots.stride) }
   }
 }
 
@@ -145,6 +152,7 @@ pub spec fn Step.weight(self) -> Int {
     :repeat(repeat) => 1 + weight(repeat.body.steps)
     :branch(branch) =>
       1 + weight(branch.otherwise.steps) + branch.arms.sum(arm => weight(arm.body.steps))
+    :vector(vector) => 1 + if vector.slots is some(slots) { weight(slots.body.steps) } else { 0 }
   }
 }
 

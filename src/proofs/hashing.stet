@@ -30,6 +30,12 @@ spec fn step_hash(state: u64, step: Step, record: [u8], base: Int) -> u64 {
         else return hash(state, branch.otherwise, record, base)
       hash(state, branch.arms[at].body, record, base)
     }
+    :vector(vector) => {
+      start = mix(state, u64.wrap(vector.length.at(record, base)))
+      slots = vector.slots else return start
+      count = vector.length.live_at(record, base)
+      elements_hash(start, slots.body, slots.stride, count, record, base + slots.span.offset)
+    }
   }
 }
 

@@ -14,6 +14,14 @@ spec fn Step.order(self, pair: Pair) -> Order {
         else return order_by(branch.otherwise, pair)
       order_by(branch.arms[at].body, pair)
     }
+    :vector(vector) => {
+      slots = vector.slots else return vector.length.order(pair)
+      count = vector.length.live_in_both(pair)
+      then(
+        elements_order(slots.body, slots.stride, count, pair.moved(slots.span.offset)),
+        vector.length.order(pair),
+      )
+    }
   }
 }
 
@@ -49,6 +57,7 @@ spec fn Step.weight(self) -> Int {
     :word(_) | :range(_) | :text(_) => 1
     :repeat(repeat) => 1 + weight(repeat.body)
     :branch(branch) => 1 + weight(branch.otherwise) + branch.arms.sum(arm => weight(arm.body))
+    :vector(vector) => 1 + if vector.slots is some(slots) { weight(slots.body) } else { 0 }
   }
 }
 
@@ -60,6 +69,8 @@ spec fn Step.fits(self, room: Int) -> Bool {
     :branch(branch) => branch.tag.limit() <= room
       and fit(branch.otherwise, room)
       and every arm in branch.arms { fit(arm.body, room) }
+    :vector(vector) => vector.fits(room)
+      and if vector.slots is some(slots) { fit(slots.body, slots.stride) }
   }
 }
 
