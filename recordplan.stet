@@ -14,6 +14,8 @@ pub type Meaning = layout.Meaning
 pub type Bits = layout.Bits
 pub type Union = layout.Union
 pub type Case = layout.Case
+pub type Counted = layout.Counted
+pub type Slots = layout.Slots
 pub type LayoutError = layout.LayoutError
 pub type Problem = layout.Problem
 pub type Order = order.Order

@@ -27,3 +27,30 @@ test "a description shows loops, branches and ranges" {
 
     """
 }
+
+test "a description shows a counted field's count, its capacity and its element's steps" {
+  levels = Counted {
+    size: 14,
+    count: Field("spare", 12, :big_endian(:signed(2))),
+    counts: :free,
+    elements_offset: 0,
+    capacity: 3,
+    element: :float(4),
+  }
+
+  empty = Counted { ..levels, counts: :used, capacity: 0 }
+  fields: List<Field> = [Field("levels", 2, :counted(levels)), Field("empty", 16, :counted(empty))]
+  expect Plan(Layout { size: 30, fields }).describe() == """
+    equality and hashing:
+      capacity 3, with free slots counted by i16be at 14
+        each 4 bytes of 2..14
+          f32 at 0
+      capacity 0, with used slots counted by i16be at 28
+    ordering:
+      capacity 3, with free slots counted by i16be at 14
+        each 4 bytes of 2..14
+          word 0 & 00000000ffffffff: f32 at 0
+      capacity 0, with used slots counted by i16be at 28
+
+    """
+}

@@ -9,8 +9,8 @@ const max_nesting = 1000
 // and bytes that none of them covers are padding.
 pub data Layout { size: Size, fields: List<Field> }
 
-// The offset counts bytes from the start of the record or union that lists the field. The name is
-// only used in error messages.
+// The offset counts bytes from the start of the record, union or counted field that lists the
+// field. The name is only used in error messages.
 pub data Field { name: Text, offset: Size, meaning: Meaning }
 
 pub fn Field.new(name: Str, offset: Size, take meaning: Meaning) -> Field {
@@ -32,6 +32,7 @@ pub type Meaning =
   | record(Layout)
   | union(Union)
   | big_endian(Meaning)
+  | counted(Counted)
 
 // A bit field: `count` bits of an integer of `size` bytes, from bit `low` up. Bit 0 is the least
 // significant.
@@ -44,6 +45,22 @@ pub data Union { size: Size, tag: Field, cases: List<Case>, otherwise: List<Fiel
 // A boolean tag is 0 for false and 1 for true.
 pub data Case { tag: i128, fields: List<Field> }
 
+// A short string or an inline vector: a count, beside room for `capacity` elements. Only the live
+// elements are compared, and then the lengths, so it's ordered as words in a dictionary are.
+pub data Counted {
+  size: Size,
+  // An integer or a bit field, which may overlap the elements.
+  count: Field,
+  counts: Slots,
+  // From the start of the counted field. There's no gap between elements.
+  elements_offset: Size,
+  capacity: Size,
+  element: Meaning,
+}
+
+// Which slots a count gives the number of.
+pub type Slots = used | free
+
 // The path has the names that lead to the field at fault, as in "shape.radius".
 pub data LayoutError { path: Text, problem: Problem }
 
@@ -55,6 +72,8 @@ pub type Problem =
   | impossible_tag(i128)
   | repeated_tag(i128)
   | too_deep
+  | unsuitable_count
+  | capacity_does_not_fit
 
 pub LayoutError is Shown {
   fn text(self) -> Text {
@@ -66,6 +85,8 @@ pub LayoutError is Shown {
       :impossible_tag(tag) => "has a case for {tag}, which its tag can't hold"
       :repeated_tag(tag) => "has two cases for {tag}"
       :too_deep => "nests more than {max_nesting} levels deep"
+      :unsuitable_count => "is a count, so it has to be an integer or a bit field"
+      :capacity_does_not_fit => "is too small for its capacity"
     }
 
     "the field {@path} {reason}"
@@ -107,6 +128,9 @@ fn Meaning.nests_within(self, levels: Size) -> Bool {
       and union.tag.meaning.nests_within(levels - 1)
       and all_nest_within(union.otherwise, levels - 1)
       and union.cases.all(case => all_nest_within(case.fields, levels - 1))
+    :counted(counted) => levels > 0
+      and counted.count.meaning.nests_within(levels - 1)
+      and counted.element.nests_within(levels - 1)
   }
 }
 
@@ -129,6 +153,7 @@ internal fn size_of(meaning: Meaning) -> Size? {
     :record(layout) => layout.size
     :union(union) => union.size
     :big_endian(inner) => size_of(inner)
+    :counted(counted) => counted.size
   }
 }
 
@@ -147,8 +172,15 @@ fn Meaning.tag_range(self) -> (i128, i128)? {
     :signed_bits(bits) => signed_range(bits.count)
     :boolean(_) => unsigned_range(1)
     :big_endian(inner) => inner.tag_range()
-    :float(_) | :bytes(_) | :text(_) | :array(_, _) | :record(_) | :union(_) => none
+    :float(_) | :bytes(_) | :text(_) | :array(_, _) | :record(_) | :union(_) | :counted(_) => none
   }
+}
+
+fn Meaning.can_be_a_count(self) -> Bool {
+  claim result == model.can_be_a_count(self)
+
+  if self is :big_endian(inner) { return inner.can_be_a_count() }
+  self is :unsigned(_) | :signed(_) | :unsigned_bits(_) | :signed_bits(_)
 }
 
 fn unsigned_range(bits: Int) -> (i128, i128) {
@@ -192,6 +224,7 @@ fn check_meaning(meaning: Meaning) fails LayoutError {
     :array(_, inner) | :big_endian(inner) => check_meaning(inner)
     :record(layout) => for field in layout.fields { check_field(field, layout.size) }
     :union(union) => check_union(union)
+    :counted(counted) => check_counted(counted)
   }
 }
 
@@ -225,6 +258,21 @@ fn check_union(union: Union) fails LayoutError {
   }
 
   for field in union.otherwise { check_field(field, union.size) }
+}
+
+fn check_counted(counted: Counted) fails LayoutError {
+  claim succeeds == model.is_valid_counted(counted)
+
+  check_field(counted.count, counted.size)
+  if not counted.count.meaning.can_be_a_count() {
+    fail LayoutError { path: counted.count.name, problem: :unsuitable_count }
+  }
+
+  check_meaning(counted.element)
+  stride = size_of(counted.element) else fail unnamed(:does_not_fit)
+  if counted.elements_offset + i128(counted.capacity) * stride > counted.size {
+    fail unnamed(:capacity_does_not_fit)
+  }
 }
 
 // check_field adds the names as the failure passes up.

@@ -105,3 +105,61 @@ test "a fault in a union is blamed on its tag, on one of its fields, or on the u
   expect message_for(Union { ..fits, otherwise: [Field("inner", 1, deep)] })
     == "the field shape nests more than 1000 levels deep"
 }
+
+fn short_string() -> Counted {
+  Counted {
+    size: 5,
+    count: Field("length", 0, :unsigned(1)),
+    counts: :used,
+    elements_offset: 1,
+    capacity: 4,
+    element: :unsigned(1),
+  }
+}
+
+fn counted_by(count: Meaning, offset: Size = 0) -> Counted {
+  Counted { ..short_string(), count: Field("length", offset, count) }
+}
+
+test "a fault in a counted field is blamed on its count, or on the field itself" {
+  empty = Counted { ..short_string(), capacity: 0 }
+  point = Layout { size: 1, fields: [Field("x", 0, :signed(2))] }
+  not_a_count = "name.length is a count, so it has to be an integer or a bit field"
+  (counted, message): (Counted, Str) = each(
+    (Counted { ..short_string(), capacity: 5 }, "name is too small for its capacity"),
+    (Counted { ..empty, elements_offset: 6 }, "name is too small for its capacity"),
+    (
+      Counted { ..empty, capacity: 1 << 56, element: :bytes(1 << 56) },
+      "name is too small for its capacity",
+    ),
+    (counted_by(:unsigned(1), 5), "name.length doesn't fit in its record or union"),
+    (counted_by(:unsigned(0)), "name.length can't be 0 bytes wide"),
+    (counted_by(:boolean(1)), not_a_count),
+    (counted_by(:big_endian(:boolean(1))), not_a_count),
+    (counted_by(:float(2)), not_a_count),
+    (counted_by(:counted(short_string())), not_a_count),
+    (Counted { ..empty, element: :float(3) }, "name can't be 3 bytes wide"),
+    (Counted { ..empty, element: :record(point) }, "name.x doesn't fit in its record or union"),
+    (
+      Counted { ..empty, element: :array(1 << 56, :bytes(2)) },
+      "name doesn't fit in its record or union",
+    ),
+  )
+
+  Layout { size: 16, fields: [Field("name", 0, :counted(counted))] }.check() catch error {
+    expect "{error}" == "the field {message}"
+    return
+  }
+
+  expect false
+}
+
+test "a counted field can't be a tag" {
+  expect problem_with(tagged_by(:counted(short_string()), [])) == :unsuitable_tag
+}
+
+test "a count may overlap the elements, and needn't be able to hold the capacity" {
+  one_bit = Meaning.big_endian(:signed_bits(Bits { size: 2, low: 3, count: 1 }))
+  expect problem_with(:counted(counted_by(one_bit, 3)), 11) is none
+  expect problem_with(:counted(counted_by(one_bit, 3)), 12) == :does_not_fit
+}

@@ -1,7 +1,7 @@
 // What the right answer is: two records compared field by field, as README.md describes. Only
 // claims use this, so it's written to be plainly right. It has to stay apart from the code.
 
-import ./layout { Bits, Field, Layout, Meaning, Union }
+import ./layout { Bits, Counted, Field, Layout, Meaning, Union }
 import ./order { Order }
 
 pub const max_size = 1 << 56
@@ -33,6 +33,7 @@ pub spec fn value_order(meaning: Meaning, is_big: Bool, pair: Pair) -> Order {
     :record(layout) => fields_order(layout.fields, is_big, pair)
     :union(union) => union_order(union, is_big, pair)
     :big_endian(inner) => value_order(inner, true, pair)
+    :counted(counted) => counted_order(counted, is_big, pair)
   }
 }
 
@@ -53,6 +54,26 @@ pub spec fn union_order(union: Union, is_big: Bool, pair: Pair) -> Order {
   } else {
     fields_order(union.otherwise, is_big, pair)
   }
+}
+
+// The elements that are live in both records come first, and then the true lengths.
+pub spec fn counted_order(counted: Counted, is_big: Bool, pair: Pair) -> Order {
+  x = length(counted, is_big, pair.a, pair.base)
+  y = length(counted, is_big, pair.b, pair.base)
+  live_in_both = min(live_count(counted, x), live_count(counted, y))
+  then(
+    elements_order(counted.element, live_in_both, is_big, pair.moved(counted.elements_offset)),
+    order_of(x, y),
+  )
+}
+
+pub spec fn length(counted: Counted, is_big: Bool, record: [u8], at: Int) -> Int {
+  count = number(counted.count.meaning, is_big, record, at + counted.count.offset)
+  if counted.counts is :free { counted.capacity - count } else { count }
+}
+
+pub spec fn live_count(counted: Counted, true_length: Int) -> Int {
+  if true_length < 0 { 0 } else { min(true_length, counted.capacity) }
 }
 
 pub spec fn bytes_order(a: [u8], b: [u8], start: Int, end: Int) -> Order {
@@ -97,7 +118,7 @@ pub spec fn number(meaning: Meaning, is_big: Bool, record: [u8], at: Int) -> Int
     :boolean(size) => if unsigned(record, at, size, is_big) == 0 { 0 } else { 1 }
     :float(size) => float_rank(unsigned(record, at, size, is_big), size)
     :big_endian(inner) => number(inner, true, record, at)
-    :bytes(_) | :text(_) | :array(_, _) | :record(_) | :union(_) => 0
+    :bytes(_) | :text(_) | :array(_, _) | :record(_) | :union(_) | :counted(_) => 0
   }
 }
 
@@ -139,7 +160,7 @@ pub spec fn is_valid_layout(layout: Layout) -> Bool {
   are_valid(layout.fields, layout.size) and all_nest_within(layout.fields, max_nesting)
 }
 
-// Each array, record, union and big_endian is a level.
+// Each array, record, union, counted field and big_endian is a level.
 pub spec fn nests_within(meaning: Meaning, levels: Int) -> Bool {
   match meaning {
     :unsigned(_) | :signed(_) | :unsigned_bits(_) | :signed_bits(_) | :boolean(_) | :float(_) =>
@@ -151,6 +172,9 @@ pub spec fn nests_within(meaning: Meaning, levels: Int) -> Bool {
       and nests_within(union.tag.meaning, levels - 1)
       and all_nest_within(union.otherwise, levels - 1)
       and every case in union.cases { all_nest_within(case.fields, levels - 1) }
+    :counted(counted) => levels > 0
+      and nests_within(counted.count.meaning, levels - 1)
+      and nests_within(counted.element, levels - 1)
   }
 }
 
@@ -179,6 +203,7 @@ pub spec fn is_valid(meaning: Meaning) -> Bool {
     :array(_, inner) | :big_endian(inner) => is_valid(inner)
     :record(layout) => are_valid(layout.fields, layout.size)
     :union(union) => is_valid_union(union)
+    :counted(counted) => is_valid_counted(counted)
   }
 }
 
@@ -193,6 +218,22 @@ pub spec fn is_valid_union(union: Union) -> Bool {
     }
 }
 
+pub spec fn is_valid_counted(counted: Counted) -> Bool {
+  is_valid_field(counted.count, counted.size)
+    and can_be_a_count(counted.count.meaning)
+    and is_valid(counted.element)
+    and has_a_size(counted.element)
+    and counted.elements_offset + counted.capacity * size_of(counted.element) <= counted.size
+}
+
+pub spec fn can_be_a_count(meaning: Meaning) -> Bool {
+  match meaning {
+    :unsigned(_) | :signed(_) | :unsigned_bits(_) | :signed_bits(_) => true
+    :big_endian(inner) => can_be_a_count(inner)
+    else => false
+  }
+}
+
 pub spec fn can_be_a_tag(meaning: Meaning) -> Bool { can_hold(meaning, 0) }
 
 pub spec fn can_hold(tag: Meaning, value: Int) -> Bool {
@@ -203,7 +244,7 @@ pub spec fn can_hold(tag: Meaning, value: Int) -> Bool {
     :signed_bits(bits) => -(1 << bits.count) <= 2 * value < 1 << bits.count
     :boolean(_) => value is 0 | 1
     :big_endian(inner) => can_hold(inner, value)
-    :float(_) | :bytes(_) | :text(_) | :array(_, _) | :record(_) | :union(_) => false
+    :float(_) | :bytes(_) | :text(_) | :array(_, _) | :record(_) | :union(_) | :counted(_) => false
   }
 }
 
@@ -226,6 +267,7 @@ pub spec fn size_of(meaning: Meaning) -> Int {
     :record(layout) => layout.size
     :union(union) => union.size
     :big_endian(inner) => size_of(inner)
+    :counted(counted) => counted.size
   }
 }
 

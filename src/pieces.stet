@@ -1,8 +1,9 @@
 // Flattens a checked layout into the pieces that a comparison visits, in declared order. Nested
 // records disappear and short arrays are unrolled, so that their fields can merge with neighbors.
 
-import ./control { Arm, Branch, Repeat, Vector }
-import ./layout { Bits, Field, Layout, Meaning, Union, size_of }
+import ./control { Arm, Branch, Repeat, Stride, Vector }
+import ./layout { Bits, Counted, Field, Layout, Meaning, Union, size_of }
+import ./length { Length }
 import ./model { Pair, first_unequal, then }
 import ./order { Order }
 import ./scalar { Kind, Scalar }
@@ -268,6 +269,7 @@ fn add(
     :record(layout) => add_fields(edit pieces, layout.fields, offset, is_big_endian, room)
     :union(union) => add_union(edit pieces, union, offset, is_big_endian, room)
     :big_endian(inner) => add(edit pieces, inner, offset, true, room)
+    :counted(counted) => pieces.push(:vector(vector_of(counted, offset, is_big_endian, room)))
   }
 }
 
@@ -306,16 +308,72 @@ fn add_array(
     return
   }
 
+  if repeat_of(element, span, stride, is_big_endian) is some(repeat) {
+    pieces.push(:repeat(repeat))
+  }
+}
+
+// Returns none if the element has nothing to compare.
+fn repeat_of(
+  element: Meaning,
+  span: Span,
+  stride: Stride,
+  is_big_endian: Bool,
+) -> Repeat<List<Piece>>? {
+  proved require model.is_valid(element),
+    model.has_a_size(element),
+    stride == model.size_of(element)
+  claim if result is some(repeat) {
+    repeat.span == span and repeat.stride == stride and fit(repeat.body, stride)
+  }
+
+  claim every count: Int, pair: Pair {
+    model.elements_order(element, count, is_big_endian, pair)
+      == if result is some(repeat) {
+        elements_order(repeat.body, stride, count, pair)
+      } else {
+        :equal
+      }
+  }
+
   var body = List<Piece>()
   add(edit body, element, 0, is_big_endian, proof_only(stride))
-  prove every pair: Pair {
-    elements_order(body, stride, count, pair)
-      == model.elements_order(element, count, is_big_endian, pair)
+  prove every count: Int, pair: Pair {
+    model.elements_order(element, count, is_big_endian, pair)
+      == if body.size > 0 { elements_order(body, stride, count, pair) } else { :equal }
   } by {
     elements_are_the_models(body, element, count, is_big_endian, pair)
   }
 
-  if not body.is_empty() { pieces.push(:repeat(Repeat { span, stride, body })) }
+  if body.is_empty() { none } else { Repeat { span, stride, body } }
+}
+
+fn vector_of(
+  counted: Counted,
+  offset: Size,
+  is_big_endian: Bool,
+  room: ProofOnly<Size>,
+) -> Vector<List<Piece>> {
+  proved require model.is_valid_counted(counted), offset + counted.size <= room
+  claim Piece.vector(result).fits(room)
+  claim every pair: Pair {
+    Piece.vector(result).order(pair)
+      == model.counted_order(counted, is_big_endian, pair.moved(offset))
+  }
+
+  length = Length {
+    count: scalar_of(counted.count.meaning, offset + counted.count.offset, is_big_endian),
+    counts_free: counted.counts is :free,
+    capacity: counted.capacity,
+  }
+
+  stride = size_of(counted.element) else panic("a checked layout's elements have sizes")
+  span = Span { offset: offset + counted.elements_offset, size: counted.capacity * stride }
+
+  // With no capacity, the element may be larger than its field. Planning it anyway would let nested
+  // arrays unroll without limit.
+  if span.size == 0 { return Vector { length, slots: none } }
+  Vector { length, slots: repeat_of(counted.element, span, stride, is_big_endian) }
 }
 
 fn add_union(
@@ -400,7 +458,8 @@ fn scalar_of(meaning: Meaning, offset: Size, is_big_endian: Bool) -> Scalar {
     :boolean(size) => (all_of(size), Kind.boolean)
     :float(size) => (all_of(size), Kind.float(scalar.infinity_bits(size)))
     :big_endian(inner) => return scalar_of(inner, offset, true)
-    :bytes(_) | :text(_) | :array(_, _) | :record(_) | :union(_) => panic("not a number")
+    :bytes(_) | :text(_) | :array(_, _) | :record(_) | :union(_) | :counted(_) =>
+      panic("not a number")
   }
 
   number = Scalar(Span { offset, size: bits.size }, is_big_endian, bits.low, bits.count, kind)

@@ -1,7 +1,7 @@
 // The plain version that plans are tested and timed against. It decodes each field one byte at a
 // time and compares the values in declared order. It has to stay apart from the package's code.
 
-import ../recordplan { Bits, Field, Layout, Meaning, Order, Union }
+import ../recordplan { Bits, Counted, Field, Layout, Meaning, Order, Union }
 
 pub fn compare(layout: Layout, a: [u8], b: [u8]) -> Order {
   require a.size >= layout.size, b.size >= layout.size
@@ -37,6 +37,27 @@ fn compare_values(meaning: Meaning, is_big: Bool, a: [u8], b: [u8]) -> Order {
     :record(layout) => compare_fields(layout.fields, is_big, a, b)
     :union(union) => compare_unions(union, is_big, a, b)
     :big_endian(inner) => compare_values(inner, true, a, b)
+    :counted(counted) => compare_counted(counted, is_big, a, b)
+  }
+}
+
+fn compare_counted(counted: Counted, is_big: Bool, a: [u8], b: [u8]) -> Order {
+  (a_length, b_length) = (length(counted, is_big, a), length(counted, is_big, b))
+  for i in 0..counted.capacity {
+    if i >= a_length or i >= b_length { break }
+    at = counted.elements_offset + i * size_of(counted.element)
+    order = compare_values(counted.element, is_big, a[at..], b[at..])
+    if order != :equal { return order }
+  }
+
+  order_of(a_length, b_length)
+}
+
+fn length(counted: Counted, is_big: Bool, bytes: [u8]) -> i128 {
+  count = integer(counted.count.meaning, is_big, bytes[counted.count.offset..])
+  match counted.counts {
+    :used => count
+    :free => counted.capacity - count
   }
 }
 
@@ -120,5 +141,6 @@ pub fn size_of(meaning: Meaning) -> Size {
     :record(layout) => layout.size
     :union(union) => union.size
     :big_endian(inner) => size_of(inner)
+    :counted(counted) => counted.size
   }
 }
