@@ -110,7 +110,7 @@ Where the proofs stop:
 
 Only tested:
 - That the model is what this page describes. Plans are also checked against tests/plain.stet, which shares no code with it, on random layouts and on extreme sizes and values.
-- That real vector instructions give the same answers. test/vectors.sh runs 60,000 random layouts through builds with and without AVX-512. On a processor that lacks it, both use the narrower vectors.
+- That real vector instructions give the same answers. test/vectors.sh runs 70,000 random layouts through builds with and without AVX-512. On a processor that lacks it, both use the narrower vectors.
 - That 2 MiB of stack is enough for any layout. test/stack.sh tries each way to nest, at the limit and far past it.
 - That hashes spread well, even for a few kinds of record that are chosen to collide without knowing the seed. A hash that was always 0 would meet the claims.
 - That ordinary records get a route and are answered by it, and that fields are merged where they can be. A plan that did neither would be right, but slow.

@@ -7,7 +7,7 @@ import ./plain
 import ./samples
 import ./structs
 
-const layout_count = 60_000
+const layout_count = 70_000
 
 fn main() {
   var equal_count = 0, pair_count = 0
@@ -26,12 +26,13 @@ fn main() {
 }
 
 fn any_layout(edit rng: Rng) -> Layout {
-  match rng.below(6) {
+  match rng.below(7) {
     0 => structs.small_struct(edit rng)
     1 => structs.small_union(edit rng)
     2 => structs.array(edit rng)
     3 => structs.key(edit rng)
     4 => structs.large_struct(edit rng)
+    5 => structs.vector(edit rng)
     else => samples.layout(edit rng)
   }
 }

@@ -1,12 +1,13 @@
 // Nests layouts in every way, up to their limit and far past it. test/stack.sh runs this with a
 // small stack, which no call may run out of.
 
-import ../recordplan { Case, Field, Layout, Meaning, Plan, Union }
+import ../recordplan { Case, Counted, Field, Layout, Meaning, Plan, Union }
 
 const limit = 1000
 
-// Where the next level goes. A tag has to be a number, so only big_endians can nest in one.
-type Place = element | big_endian | field | case | otherwise | tag
+// Where the next level goes. A tag or a count has to be a number, so only big_endians can nest in
+// one.
+type Place = element | big_endian | field | case | otherwise | tag | slot | count
 
 fn main() {
   for place in Place.all {
@@ -22,7 +23,7 @@ fn expect_a_plan(place: Place) {
   plan = Plan(layout)
   if plan.describe().is_empty() { panic("{place}: it has no description") }
 
-  // The first byte holds every tag, and only the innermost level reads the second.
+  // The first byte holds every tag and count, and only the innermost level reads the second.
   (a, b) = ([u8(0), 1], [u8(0), 2])
   if plan.equal(a, b) or plan.compare(a, b) != :less or plan.hash(a) == plan.hash(b) {
     panic("{place}: the innermost field was missed")
@@ -41,8 +42,8 @@ fn expect_a_refusal(place: Place, depth: Size) {
 fn nested(place: Place, depth: Size) -> Layout {
   var meaning = Meaning.unsigned(2)
   for level in 1..=depth {
-    is_inside_tag = place is :tag and level < depth
-    meaning = wrapped(meaning, if is_inside_tag { :big_endian } else { place })
+    is_inside_number = place is :tag | :count and level < depth
+    meaning = wrapped(meaning, if is_inside_number { :big_endian } else { place })
   }
 
   holding(meaning)
@@ -50,6 +51,15 @@ fn nested(place: Place, depth: Size) -> Layout {
 
 fn wrapped(take inner: Meaning, place: Place) -> Meaning {
   union = Union { size: 2, tag: Field("tag", 0, :unsigned(1)), cases: [], otherwise: [] }
+  counted = Counted {
+    size: 2,
+    count: Field("free", 0, :unsigned(1)),
+    counts: :free,
+    elements_offset: 0,
+    capacity: 1,
+    element: :bytes(0),
+  }
+
   match place {
     :element => :array(1, inner)
     :big_endian => :big_endian(inner)
@@ -61,6 +71,8 @@ fn wrapped(take inner: Meaning, place: Place) -> Meaning {
       otherwise: [Field("f", 0, inner)],
     })
     :tag => :union(Union { ..union, tag: Field("tag", 0, inner) })
+    :slot => :counted(Counted { ..counted, element: inner })
+    :count => :counted(Counted { ..counted, count: Field("used", 0, inner), counts: :used })
   }
 }
 

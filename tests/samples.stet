@@ -2,7 +2,7 @@
 // would differ in their first field, and test nothing after it.
 
 import random { Rng }
-import ../recordplan { Bits, Case, Field, Layout, Meaning, Union }
+import ../recordplan { Bits, Case, Counted, Field, Layout, Meaning, Union }
 import ./plain
 
 // Bytes that make zeros of both signs, infinities, NaNs, terminators and small tags.
@@ -62,7 +62,7 @@ fn some_fields(edit rng: Rng, start: Size, depth: Int) -> List<Field> {
 }
 
 fn meaning(edit rng: Rng, depth: Int) -> Meaning {
-  match rng.below(if depth > 0 { 12 } else { 7 }) {
+  match rng.below(if depth > 0 { 13 } else { 7 }) {
     0..=3 => integer(edit rng)
     4 => :float(pick(edit rng, [2, 4, 8]))
     5 => :bytes(pick(edit rng, [0, 1, 3, 8, 13, 32, 70]))
@@ -71,6 +71,16 @@ fn meaning(edit rng: Rng, depth: Int) -> Meaning {
     8 => :array(rng.below(4), meaning(edit rng, depth - 1))
     9 => :record(layout(edit rng, depth - 1))
     10 => :union(union(edit rng, depth - 1))
+    11 => {
+      element = meaning(edit rng, depth - 1)
+      capacity = if plain.size_of(element) > 8 {
+        rng.below(4)
+      } else {
+        pick(edit rng, [0, 1, 3, 9, 40])
+      }
+
+      :counted(counted(edit rng, capacity, element))
+    }
     else => :big_endian(meaning(edit rng, depth))
   }
 }
@@ -106,6 +116,42 @@ fn union(edit rng: Rng, depth: Int) -> Union {
   }
 
   Union { size, tag, cases, otherwise }
+}
+
+// The count lies before the elements, after them or among them.
+pub fn counted(edit rng: Rng, capacity: Size, take element: Meaning) -> Counted {
+  number = count_meaning(edit rng)
+  (gap, slots_size) = (padding(edit rng), capacity * plain.size_of(element))
+  (count_offset, elements_offset) = match rng.below(5) {
+    0 | 1 => (0, plain.size_of(number) + gap)
+    2 | 3 => (slots_size + gap, 0)
+    else => (rng.below(slots_size + 1), gap)
+  }
+
+  count = Field("count", count_offset, number)
+  size = max(end_of([count]), elements_offset + slots_size) + padding(edit rng)
+  Counted {
+    size,
+    count,
+    counts: if rng.chance(0.3) { :free } else { :used },
+    elements_offset,
+    capacity,
+    element,
+  }
+}
+
+// A wide count is nearly always above the capacity, so most are narrow.
+fn count_meaning(edit rng: Rng) -> Meaning {
+  if rng.chance(0.3) {
+    return :unsigned_bits(Bits { size: 1, low: rng.below(3), count: rng.between(1, 6) })
+  }
+
+  number = integer(edit rng)
+  if is_boolean(number) { :unsigned(1) } else { number }
+}
+
+fn is_boolean(number: Meaning) -> Bool {
+  if number is :big_endian(inner) { is_boolean(inner) } else { number is :boolean(_) }
 }
 
 fn end_of(fields: [Field]) -> Size {

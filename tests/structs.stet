@@ -30,6 +30,34 @@ pub fn array(edit rng: Rng) -> Layout {
   Layout { size, fields: [Field("f", offset, whole)] }
 }
 
+// A struct with an inline vector of numbers, structs or short strings, or an array of those
+// strings.
+pub fn vector(edit rng: Rng) -> Layout {
+  string = Meaning.counted(samples.counted(edit rng, rng.between(1, 15), :unsigned(1)))
+  element: Meaning = match rng.below(4) {
+    0 => :unsigned(1)
+    1 => simple_meaning(edit rng)
+    2 => :record(simple_struct(edit rng, rng.between(1, 40)))
+    else => string
+  }
+
+  capacity = rng.between(1, 200 / plain.size_of(element))
+  whole: Meaning = if element is :counted(_) and rng.chance(0.5) {
+    :array(capacity, element)
+  } else {
+    :counted(samples.counted(edit rng, capacity, element))
+  }
+
+  start = rng.below(2) * rng.below(40)
+  end = start + plain.size_of(whole)
+  size = end + rng.below(2) * rng.below(40)
+  before = simple_fields(edit rng, 0, start)
+  Layout {
+    size,
+    fields: before + [Field("vector", start, whole)] + simple_fields(edit rng, end, size),
+  }
+}
+
 // Integers and bytes in one or two words, in any order, which may overlap.
 pub fn key(edit rng: Rng) -> Layout {
   room = if rng.chance(0.5) { 16 } else { rng.between(1, 8) }

@@ -26,6 +26,12 @@ test "an array of numbers, structs or unions" (seed: u64) {
   expect_plain_answers_at_random(edit rng, layout)
 }
 
+test "a struct with an inline vector, or with an array of short strings" (seed: u64) {
+  var rng = random.new(seed)
+  layout = vector(edit rng)
+  expect_plain_answers_at_random(edit rng, layout)
+}
+
 test "integers and bytes in one or two words, in any order, which may overlap" (seed: u64) {
   var rng = random.new(seed)
   layout = key(edit rng)
