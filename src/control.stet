@@ -78,8 +78,14 @@ pub inline fn Branch.body_for(self, key: u64) -> read Body {
   if @arms.get(at) is some(arm) and arm.key == key { arm.body } else { @otherwise }
 }
 
-// The offsets in the body count from the start of an element.
-pub data Repeat<Body: Owned> { span: words.Span, stride: Stride, body: Body }
+// The offsets in the body count from the start of an element. `has_vector` says that there's a
+// counted field somewhere inside one.
+pub data Repeat<Body: Owned> {
+  span: words.Span,
+  stride: Stride,
+  body: Body,
+  has_vector: Bool = false,
+}
 
 pub type Stride = Size where it > 0
 
@@ -96,7 +102,7 @@ pub spec fn Repeat.has_prefix(self, size: Int) -> Bool {
 }
 
 pub fn Repeat.with_body<Body: Owned, New: Owned>(self, take body: New) -> Repeat<New> {
-  Repeat { span: @span, stride: @stride, body }
+  Repeat { span: @span, stride: @stride, body, has_vector: @has_vector }
 }
 
 pub fn Repeat.moved<Body: Owned + Copy>(self, distance: Size) -> Repeat<Body> {
@@ -107,16 +113,20 @@ pub spec fn Repeat.is_moved_to(self, later: Repeat<Body>, distance: Int) -> Bool
   later.span.offset == @span.offset + distance
     and later.span.size == @span.size
     and later.stride == @stride
+    and later.has_vector == @has_vector
     and identical(later.body, @body)
 }
 
-// Returns the offset of the first element, from the one at `start` up to `end`, whose bytes aren't
-// the same in both records. Elements with the same bytes are equal whatever they mean, so a
-// comparison can pass over them with wide reads.
+// Returns the offset of the first element, from the one at `start` up to `end`, that has to be
+// compared. Elements with the same bytes are equal whatever they mean, so a comparison can pass
+// over them with wide reads.
 internal inline fn Repeat.next_unlike(self, a: [u8], b: [u8], start: Size, end: Size) -> Size? {
   proved require a.size == b.size, start <= end <= a.size
   claim model.are_same(a, b, start, result else end)
   claim if result is some(found) { start <= found < end and (found - start) % @stride == 0 }
+
+  // Those reads would go through a vector's stale slots too, and take as long as its capacity.
+  if @has_vector and start < end { return start }
 
   distance = (try words.first_difference(a, b, start, end)) - start
 

@@ -345,7 +345,16 @@ fn repeat_of(
     elements_are_the_models(body, element, count, is_big_endian, pair)
   }
 
-  if body.is_empty() { none } else { Repeat { span, stride, body } }
+  if body.is_empty() { none } else { Repeat { span, stride, has_vector: has_vector(body), body } }
+}
+
+fn has_vector(run: [Piece]) -> Bool {
+  run.any(piece => match piece {
+    :scalar(_) | :bytes(_) | :text(_) => false
+    :repeat(repeat) => repeat.has_vector
+    :branch(branch) => has_vector(branch.otherwise) or branch.arms.any(arm => has_vector(arm.body))
+    :vector(_) => true
+  })
 }
 
 fn vector_of(

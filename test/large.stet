@@ -1,7 +1,7 @@
 // Plans and compares records that are too large for the ordinary tests. A planner that took
 // quadratic time would never get through them.
 
-import recordplan { Case, Field, Layout, Meaning, Plan, Union }
+import recordplan { Case, Counted, Field, Layout, Meaning, Plan, Union }
 
 const many = 200_000
 const depth = 1000
@@ -28,6 +28,66 @@ fn main() {
   }
 
   check("deep unions", nested, deciding_byte: 4 * depth)
+
+  // A count of no free slots makes every element live.
+  for element in [Meaning.unsigned(4), :float(4), :counted(vector(3, :unsigned(1), 1))] {
+    full = Counted { ..vector(1 << 24, element), counts: :free }
+    check("a full vector", :counted(full), deciding_byte: full.size - 4)
+  }
+
+  roomy = Meaning.counted(vector(1 << 24, :unsigned(1)))
+  room = size_of(roomy)
+  in_case: List<Case> = [Case { tag: 3, fields: [Field("f", 0, roomy)] }]
+  in_union = Union { size: room, tag, cases: in_case, otherwise: [] }
+  in_otherwise = Union {
+    ..in_union,
+    cases: [Case { tag: 9, fields: [] }],
+    otherwise: in_case[0].fields,
+  }
+
+  check_nearly_empty("a roomy vector", roomy)
+  check_nearly_empty("an array of them", :array(2, roomy))
+  check_nearly_empty("an array of arrays of them", :array(2, :array(2, roomy)))
+  check_nearly_empty("an array of them in cases", :array(2, :union(in_union)))
+  check_nearly_empty("an array of them in otherwise", :array(2, :union(in_otherwise)))
+  check_nearly_empty("a vector of them", :counted(Counted {
+    ..vector(2, roomy),
+    elements_offset: 0,
+  }))
+}
+
+fn vector(capacity: Size, take element: Meaning, count_size: Size = 4) -> Counted {
+  Counted {
+    size: count_size + capacity * size_of(element),
+    count: Field("count", 0, :unsigned(count_size)),
+    counts: :used,
+    elements_offset: count_size,
+    capacity,
+    element,
+  }
+}
+
+fn size_of(meaning: Meaning) -> Size { meaning.size() else panic("too large") }
+
+// The first count is 3, and the stale slots are the same in both records. A plan that read those
+// would take many minutes.
+fn check_nearly_empty(name: Str, meaning: Meaning) {
+  size = size_of(meaning)
+  plan = Plan(Layout { size, fields: [Field(name, 0, meaning)] })
+  var a = List.filled(size, u8(0))
+  a[0] = 3
+  var b = copy a
+  start = Clock.monotonic()
+  for round in 0..many {
+    (a[4], b[4]) = (u8(round % 256), u8(round % 256))
+    if not plan.equal(a, b) or plan.compare(a, b) != :equal or plan.hash(a) != plan.hash(b) {
+      panic("{name}: a copy isn't equal")
+    }
+
+    if Clock.monotonic() - start > 20s { panic("{name}: the time grows with the capacity") }
+  }
+
+  Console.print("{name}, {many} times: {Clock.monotonic() - start}")
 }
 
 // Compares a record of zeros with itself, and with one in which a single byte is 1.
