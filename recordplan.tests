@@ -39,18 +39,29 @@ test "a description shows a counted field's count, its capacity and its element'
   }
 
   empty = Counted { ..levels, counts: :used, capacity: 0 }
-  fields: List<Field> = [Field("levels", 2, :counted(levels)), Field("empty", 16, :counted(empty))]
-  expect Plan(Layout { size: 30, fields }).describe() == """
+  ids = Counted { ..levels, element: :unsigned(4) }
+  fields: List<Field> = [
+    Field("levels", 2, :counted(levels)),
+    Field("empty", 16, :counted(empty)),
+    Field("ids", 30, :counted(ids)),
+  ]
+  expect Plan(Layout { size: 44, fields }).describe() == """
     equality and hashing:
       capacity 3, with free slots counted by i16be at 14
         each 4 bytes of 2..14
           f32 at 0
       capacity 0, with used slots counted by i16be at 28
+      capacity 3, with free slots counted by i16be at 42, as one range
+        each 4 bytes of 30..42
+          word 0 & 00000000ffffffff
     ordering:
       capacity 3, with free slots counted by i16be at 14
         each 4 bytes of 2..14
           word 0 & 00000000ffffffff: f32 at 0
       capacity 0, with used slots counted by i16be at 28
+      capacity 3, with free slots counted by i16be at 42
+        each 4 bytes of 30..42
+          word 0 & 00000000ffffffff: u32 at 0
 
     """
 }

@@ -2,6 +2,7 @@
 // all the bits that stand for themselves are merged by address, whichever fields they came from.
 
 import ./control { Arm, Branch, Repeat, Vector }
+import ./length { Length }
 import ./model { Pair, are_same, byte }
 import ./pieces { Piece }
 import ./scalar { Scalar }
@@ -25,6 +26,8 @@ pub type Step =
   | repeat(Repeat<Checks>)
   | branch(Branch<Checks>)
   | vector(Vector<Checks>)
+  // A vector whose live elements are one range. Its element's checks are only kept for the listing.
+  | dense_vector(Length, Repeat<Checks>)
 
 // Whether two records pass these checks. A branch takes its tag from the first record, and the
 // strict test also asks that the other's is the same, which is what hashing needs.
@@ -73,6 +76,7 @@ fn steps_agree(steps: [Step], a: [u8], b: [u8], base: Size) -> Bool {
       :repeat(repeat) => elements_agree(repeat, repeat.span.size, a, b, base)
       :branch(branch) => branch.select(a, base).agree(a, b, base)
       :vector(vector) => vectors_agree(vector, a, b, base)
+      :dense_vector(length, slots) => live_bytes_agree(length, slots, a, b, base)
     }
 
     if not agrees { return false }
@@ -109,6 +113,16 @@ fn vectors_agree(vector: Vector<Checks>, a: [u8], b: [u8], base: Size) -> Bool {
   if length != vector.length.read(b, base) { return false }
   slots = vector.slots else return true
   elements_agree(slots, vector.length.live(length) * slots.stride, a, b, base)
+}
+
+fn live_bytes_agree(length: Length, slots: Repeat<Checks>, a: [u8], b: [u8], base: Size) -> Bool {
+  proved require a.size == b.size, Step.dense_vector(length, slots).fits(a.size - base)
+  claim result == live_bytes_hold(length, slots, Pair { a, b, base })
+
+  found = length.read(a, base)
+  start = base + slots.span.offset
+  found == length.read(b, base)
+    and bytes_agree(a, b, start, start + length.live(found) * slots.stride)
 }
 
 // Tests the elements in the array's first `size` bytes.
@@ -289,8 +303,8 @@ fn Draft.add_repeat(edit self, repeat: Repeat<List<Piece>>, room: ProofOnly<Size
 
   stride: ProofOnly<Size> = proof_only(repeat.stride)
   element = gather(repeat.body, stride)
-  whole = Span { offset: 0, size: repeat.stride }
-  if element.steps.is_empty() and element.whole_spans(stride) == [whole] {
+  spec whole = Span { offset: 0, size: repeat.stride }
+  if element.is_dense(repeat.stride) {
     prove every pair: Pair {
       span_holds(repeat.span, pair) == (Piece.repeat(repeat).order(pair) is :equal)
     } by {
@@ -319,8 +333,23 @@ fn plan_vector(vector: Vector<List<Piece>>, room: ProofOnly<Size>) -> Step {
   }
 
   slots = vector.slots else return :vector(Vector { length: vector.length, slots: none })
-  body = plan(slots.body, proof_only(slots.stride))
-  :vector(Vector { length: vector.length, slots: slots.with_body(body) })
+  stride: ProofOnly<Size> = proof_only(slots.stride)
+  element = gather(slots.body, stride)
+  planned = slots.with_body(element.finish(stride))
+  if element.is_dense(slots.stride) { return :dense_vector(vector.length, planned) }
+  :vector(Vector { length: vector.length, slots: planned })
+}
+
+// Whether every bit of an element stands for itself.
+fn Draft.is_dense(self, size: Size) -> Bool {
+  proved require @fits(size)
+  claim if result {
+    every pair: Pair {
+      @holds(pair, false) == span_holds(Span { offset: 0, size }, pair)
+    }
+  }
+
+  @steps.is_empty() and @whole_spans(proof_only(size)) == [Span { offset: 0, size }]
 }
 
 // Cases that are ordered differently may still have the same checks, as an i32 and a u32 do.

@@ -1,4 +1,4 @@
-import ./layout { Bits, Case, Field, Layout, Meaning, Union }
+import ./layout { Bits, Case, Counted, Field, Layout, Meaning, Union }
 
 fn checks_for(fields: [(Size, Meaning)]) -> Checks {
   named = fields.map(((offset, meaning)) => Field("f", offset, meaning))
@@ -53,5 +53,27 @@ test "a branch that's dropped leaves all its checks, and its ranges merge with t
   expect checks_for([(0, :union(union))]) == Checks {
     words: [],
     steps: [:range(Span { offset: 0, size: 41 }), :text(Span { offset: 41, size: 7 })],
+  }
+}
+
+fn vector_of(element: Meaning) -> Meaning {
+  count = Field("count", 0, :unsigned(8))
+  :counted(Counted {
+    size: 1 << 50,
+    count,
+    counts: :used,
+    elements_offset: 8,
+    capacity: 1 << 40,
+    element,
+  })
+}
+
+test "a vector's live elements are one range only if all their bits stand for themselves" {
+  dense: Meaning = each(:unsigned(1), :big_endian(:signed(4)), :bytes(3), :array(20, :signed(2)))
+  expect checks_for([(0, vector_of(dense))]).steps is [:dense_vector(_, _)]
+
+  seven_bits = Meaning.unsigned_bits(Bits { size: 1, low: 0, count: 7 })
+  for element in [seven_bits, :float(4), :boolean(1), :text(2)] {
+    expect checks_for([(0, vector_of(element))]).steps is [:vector(_)]
   }
 }

@@ -3,6 +3,7 @@
 
 import ./control { Repeat, Vector }
 import ./equality { Checks, MaskedWord, Step, weight }
+import ./length { Length }
 import ./mixing { mix, salt }
 import ./model { Pair }
 import ./text
@@ -49,6 +50,7 @@ fn mix_steps(start: u64, steps: [Step], record: [u8], base: Size) -> u64 {
       :repeat(repeat) => mix_elements(state, repeat, repeat.span.size, record, base)
       :branch(branch) => mix_checks(state, branch.select(record, base), record, base)
       :vector(vector) => mix_vector(state, vector, record, base)
+      :dense_vector(length, slots) => mix_live_bytes(state, length, slots, record, base)
     }
   }
 
@@ -60,12 +62,29 @@ fn mix_vector(start: u64, vector: Vector<Checks>, record: [u8], base: Size) -> u
   claim result == step_hash(start, :vector(vector), record, base)
   decreases (Step.vector(vector).weight() - 1, 3)
 
-  // A count has 64 bits at most, so the low bits of its lengths tell them all apart.
   length = vector.length.read(record, base)
-  state = mix(start, u64.wrap(length))
+  state = mix_length(start, length)
   slots = vector.slots else return state
   mix_elements(state, slots, vector.length.live(length) * slots.stride, record, base)
 }
+
+fn mix_live_bytes(
+  start: u64,
+  length: Length,
+  slots: Repeat<Checks>,
+  record: [u8],
+  base: Size,
+) -> u64 {
+  proved require Step.dense_vector(length, slots).fits(record.size - base)
+  claim result == step_hash(start, :dense_vector(length, slots), record, base)
+
+  found = length.read(record, base)
+  first = base + slots.span.offset
+  mix_bytes(mix_length(start, found), record[first..first + length.live(found) * slots.stride])
+}
+
+// A count has 64 bits at most, so the low bits of its lengths tell them all apart.
+inline fn mix_length(state: u64, length: i128) -> u64 { mix(state, u64.wrap(length)) }
 
 // Mixes in the elements in the array's first `size` bytes.
 inline fn mix_elements(
@@ -98,6 +117,15 @@ inline fn mix_elements(
   state
 }
 
+inline fn mix_bytes(start: u64, bytes: [u8]) -> u64 {
+  claim never panics
+
+  if bytes.size >= block_size { return mix_range(start, bytes) }
+  var state = start
+  for at in 0..bytes.size by 8 { state = mix(state, words.load(bytes, at)) }
+  state
+}
+
 // Mixes several lanes side by side, so that each product doesn't wait for the one before.
 fn mix_range(start: u64, bytes: [u8]) -> u64 {
   require bytes.size >= block_size
@@ -107,7 +135,8 @@ fn mix_range(start: u64, bytes: [u8]) -> u64 {
   last = bytes.size - block_size
   for at in 0..last by block_size { mix_block(edit lanes, bytes[at..at + block_size]) }
 
-  // The last block may overlap the one before. A range's size is fixed, so that confuses nothing.
+  // The last block may overlap the one before. A range's size is fixed, or else has been mixed in
+  // already, so that confuses nothing.
   mix_block(edit lanes, bytes[last..])
 
   var state = salt

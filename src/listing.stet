@@ -28,6 +28,10 @@ fn add_checks(edit out: Text, checks: equality.Checks, indent: Str) {
       :repeat(repeat) => add_repeat(edit out, repeat, indent, add_checks)
       :branch(branch) => add_branch(edit out, branch, indent, add_checks)
       :vector(vector) => add_vector(edit out, vector, indent, add_checks)
+      :dense_vector(length, slots) => {
+        add_line(edit out, indent, "{length_text(length)}, as one range")
+        add_repeat(edit out, slots, deeper(indent), add_checks)
+      }
     }
   }
 }

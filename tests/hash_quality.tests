@@ -1,7 +1,7 @@
 // A hash that was always 0 would keep the rule for equal records. These check that it's of use.
 
 import random
-import ../recordplan { Field, Layout, Meaning, Plan }
+import ../recordplan { Counted, Field, Layout, Meaning, Plan }
 
 fn plan_for(size: Size, meaning: Meaning) -> Plan {
   Plan(Layout { size, fields: [Field("f", 0, meaning)] })
@@ -65,6 +65,31 @@ test "moving a bit anywhere in an array changes the hash" {
   }
 
   expect hashes.size == 8 * 200
+}
+
+test "each length and each live bit of a string changes its hash, and no stale bit does" {
+  count = Field("count", 0, :unsigned(1))
+  string = Counted {
+    size: 71,
+    count,
+    counts: :used,
+    elements_offset: 1,
+    capacity: 70,
+    element: :unsigned(1),
+  }
+
+  plan = plan_for(71, :counted(string))
+  var hashes = Set<u64>()
+  for length in 0..=70 {
+    zeros = [u8(length)] + List.filled(70, u8(0))
+    expect hashes.add(plan.hash(zeros))
+    for bit in 0..8 * 70 {
+      var record = copy zeros
+      record[1 + bit / 8] = u8(1) << (bit % 8)
+      hash = plan.hash(record)
+      expect if bit / 8 < length { hashes.add(hash) } else { hash == plan.hash(zeros) }
+    }
+  }
 }
 
 test "moving a word from one text to the next changes the hash" {

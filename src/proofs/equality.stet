@@ -32,7 +32,14 @@ pub spec fn Step.holds(self, pair: Pair, is_strict: Bool) -> Bool {
         count = vector.length.live_at(pair.a, pair.base)
         elements_hold(slots.body, slots.stride, count, pair.moved(slots.span.offset), is_strict)
       }
+    :dense_vector(length, slots) => live_bytes_hold(length, slots, pair)
   }
+}
+
+pub spec fn live_bytes_hold(length: Length, slots: Repeat<Checks>, pair: Pair) -> Bool {
+  start = pair.base + slots.span.offset
+  length.order(pair) is :equal
+    and are_same(pair.a, pair.b, start, start + length.live_at(pair.a, pair.base) * slots.stride)
 }
 
 pub spec fn elements_hold(
@@ -116,6 +123,8 @@ pub spec fn Step.fits(self, room: Int) -> Bool {
       and every arm in branch.arms { arm.body.fit(room) }
     :vector(vector) => vector.fits(room)
       and if vector.slots is some(slots) { slots.body.fit(slots.stride) }
+    :dense_vector(length, slots) =>
+      length.fits(room) and slots.fits(room) and slots.count() == length.capacity
   }
 }
 
@@ -148,7 +157,7 @@ pub spec fn Step.weight(self) -> Int {
   claim result >= 1
 
   match self {
-    :range(_) | :scalar(_) | :text(_) => 1
+    :range(_) | :scalar(_) | :text(_) | :dense_vector(_, _) => 1
     :repeat(repeat) => 1 + weight(repeat.body.steps)
     :branch(branch) =>
       1 + weight(branch.otherwise.steps) + branch.arms.sum(arm => weight(arm.body.steps))

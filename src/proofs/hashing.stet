@@ -36,12 +36,25 @@ spec fn step_hash(state: u64, step: Step, record: [u8], base: Int) -> u64 {
       count = vector.length.live_at(record, base)
       elements_hash(start, slots.body, slots.stride, count, record, base + slots.span.offset)
     }
+    :dense_vector(length, slots) => {
+      first = base + slots.span.offset
+      end = first + length.live_at(record, base) * slots.stride
+      bytes_hash(mix(state, u64.wrap(length.at(record, base))), record, first, end)
+    }
   }
 }
 
 spec fn range_hash(state: u64, record: [u8], start: Int, end: Int) -> u64 {
   is_inside = 0 <= start and start + block_size <= end <= record.size <= 1 << 48
   if is_inside { mix_range(state, record[start..end]) } else { state }
+}
+
+spec fn bytes_hash(state: u64, record: [u8], start: Int, end: Int) -> u64 {
+  if 0 <= start <= end <= record.size <= 1 << 48 {
+    mix_bytes(state, record[start..end])
+  } else {
+    state
+  }
 }
 
 spec fn elements_hash(
