@@ -2,7 +2,7 @@
 // different unused bytes, so that every field has to be visited.
 
 import random
-import recordplan { Case, Field, Layout, Meaning, Plan, Union }
+import recordplan { Case, Counted, Field, Layout, Meaning, Plan, Union }
 import ../tests/plain
 
 // Each buffer fits in a processor's cache, so that the times are the plan's and not the memory's.
@@ -32,6 +32,12 @@ fn main() {
   report("1,000 floats", aligned([:array(1000, :float(4))]), byte_mask: 0xbf)
   report("the same, with NaNs", aligned([:array(1000, :float(4))]))
   report("1,000 padded pairs", aligned([:array(1000, :record(aligned([:signed(1), :signed(4)])))]))
+
+  report_counted("string of 0 to 15", 15, :unsigned(1), fewest: 0, most: 15)
+  report_counted("3 of 1,000,000 bytes", 1_000_000, :unsigned(1), fewest: 3, most: 3)
+  report_counted("4,000 live bytes", 8000, :unsigned(1), fewest: 4000, most: 4000)
+  report_counted("1,000 live integers", 2000, :signed(4), fewest: 1000, most: 1000)
+  report_counted("1,000 live floats", 2000, :float(4), fewest: 1000, most: 1000)
 }
 
 fn tagged_value(tag_meaning: Meaning) -> Union {
@@ -55,9 +61,30 @@ fn aligned(meanings: [Meaning]) -> Layout {
 
 // The records' bytes are random, under the mask. One of 0xbf leaves out the NaNs.
 fn report(name: Str, layout: Layout, byte_mask: u8 = 0xff) {
-  plan = Plan(layout)
+  report_records(name, layout, random_records(layout.size, byte_mask))
+}
+
+// Each record's length is random, from `fewest` to `most`.
+fn report_counted(name: Str, capacity: Size, element: Meaning, fewest: Size, most: Size) {
+  width = if capacity < 256 { 1 } else { 4 }
+  size = width + capacity * plain.size_of(element)
+  count = Field("count", 0, :unsigned(width))
+  counted = Counted { size, count, counts: :used, elements_offset: width, capacity, element }
+  var rng = random.new(2), records = random_records(size, 0xbf)
+  for at in 0..records.size by size {
+    records[at..at + width].copy_from(u32(rng.between(fewest, most)).le_bytes()[..width])
+  }
+
+  report_records(name, aligned([:counted(counted)]), records)
+}
+
+fn random_records(size: Size, byte_mask: u8) -> List<u8> {
   var rng = random.new(1)
-  a = rng.bytes(buffer_size / layout.size * layout.size).map(byte => byte & byte_mask)
+  rng.bytes(max(buffer_size / size, 1) * size).map(byte => byte & byte_mask)
+}
+
+fn report_records(name: Str, layout: Layout, a: [u8]) {
+  plan = Plan(layout)
   b = disguised(plan, a)
   times = [
     time_each(plan, a, at => u64(plan.equal(a[at..], b[at..]))),
@@ -83,17 +110,21 @@ fn disguised(plan: Plan, buffer: [u8]) -> List<u8> {
 
 // Returns the nanoseconds that a record takes, in the best of several rounds.
 fn time_each(plan: Plan, buffer: [u8], work: fn(Int) -> u64) -> F64 {
+  count = buffer.size / plan.record_size
+
+  // A buffer of one record takes more passes, so that reading the clock doesn't count.
+  passes = if count == 1 { 1000 } else { 10 }
   var best = F64.infinity(), total = u64(0)
   for _ in 0..rounds {
     start = Clock.monotonic()
-    for _ in 0..10 {
+    for _ in 0..passes {
       for at in 0..buffer.size by plan.record_size { total +%= work(at) }
     }
 
-    best = min(best, (Clock.monotonic() - start).float_seconds() / 10.0)
+    best = min(best, (Clock.monotonic() - start).float_seconds() / F64(passes))
   }
 
   // Using the answers also keeps the compiler from dropping the work.
   if total == 0 { panic("the records should have been equal") }
-  best * 1e9 / F64(buffer.size / plan.record_size)
+  best * 1e9 / F64(count)
 }
