@@ -101,11 +101,21 @@ pub spec fn Repeat.has_prefix(self, size: Int) -> Bool {
   0 <= size <= @span.size and size == size / @stride * @stride
 }
 
+// Returns the bytes that its first `count` elements take.
+internal inline fn Repeat.prefix_size(self, count: Size) -> Size {
+  proved require count <= @count()
+  claim result == count * @stride, result / @stride == count, @has_prefix(result)
+
+  count * @stride
+}
+
 pub fn Repeat.with_body<Body: Owned, New: Owned>(self, take body: New) -> Repeat<New> {
   Repeat { span: @span, stride: @stride, body, has_vector: @has_vector }
 }
 
 pub fn Repeat.moved<Body: Owned + Copy>(self, distance: Size) -> Repeat<Body> {
+  require @span.offset + @span.size + distance <= model.max_size
+
   Repeat { ..self, span: @span.moved(distance) }
 }
 

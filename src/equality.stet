@@ -112,7 +112,7 @@ fn vectors_agree(vector: Vector<Checks>, a: [u8], b: [u8], base: Size) -> Bool {
   length = vector.length.read(a, base)
   if length != vector.length.read(b, base) { return false }
   slots = vector.slots else return true
-  elements_agree(slots, vector.length.live(length) * slots.stride, a, b, base)
+  elements_agree(slots, slots.prefix_size(vector.length.live(length)), a, b, base)
 }
 
 fn live_bytes_agree(length: Length, slots: Repeat<Checks>, a: [u8], b: [u8], base: Size) -> Bool {
@@ -122,7 +122,7 @@ fn live_bytes_agree(length: Length, slots: Repeat<Checks>, a: [u8], b: [u8], bas
   found = length.read(a, base)
   start = base + slots.span.offset
   found == length.read(b, base)
-    and bytes_agree(a, b, start, start + length.live(found) * slots.stride)
+    and bytes_agree(a, b, start, start + slots.prefix_size(length.live(found)))
 }
 
 // Tests the elements in the array's first `size` bytes.
@@ -336,7 +336,37 @@ fn plan_vector(vector: Vector<List<Piece>>, room: ProofOnly<Size>) -> Step {
   stride: ProofOnly<Size> = proof_only(slots.stride)
   element = gather(slots.body, stride)
   planned = slots.with_body(element.finish(stride))
-  if element.is_dense(slots.stride) { return :dense_vector(vector.length, planned) }
+  if element.is_dense(slots.stride) {
+    prove every pair: Pair {
+      live_bytes_hold(vector.length, planned, pair) == (Piece.vector(vector).order(pair) is :equal)
+    } by {
+      whole = Span { offset: 0, size: slots.stride }
+      dense_elements_are_a_span(
+        slots.body,
+        whole,
+        vector.length.live_in_both(pair),
+        pair.moved(slots.span.offset),
+      )
+    }
+
+    return :dense_vector(vector.length, planned)
+  }
+
+  prove every pair: Pair, is_strict: Bool {
+    Step.vector(Vector { length: vector.length, slots: planned }).holds(pair, is_strict)
+      == (Piece.vector(vector).order(pair) is :equal)
+  } by {
+    count = vector.length.live_in_both(pair)
+    elements_keep_their_answer(
+      planned.body,
+      slots.body,
+      slots.stride,
+      count,
+      pair.moved(slots.span.offset),
+      is_strict,
+    )
+  }
+
   :vector(Vector { length: vector.length, slots: planned })
 }
 

@@ -41,7 +41,9 @@ fn mix_steps(start: u64, steps: [Step], record: [u8], base: Size) -> u64 {
   decreases (weight(steps), 0)
 
   var state = start
-  for step in steps {
+  for done, step in steps {
+    invariant state == steps_hash(start, steps, done, record, base)
+
     prove step.fits(record.size - base)
     state = match step {
       :range(span) => mix_range(state, record[base + span.offset..base + span.end()])
@@ -65,7 +67,7 @@ fn mix_vector(start: u64, vector: Vector<Checks>, record: [u8], base: Size) -> u
   length = vector.length.read(record, base)
   state = mix_length(start, length)
   slots = vector.slots else return state
-  mix_elements(state, slots, vector.length.live(length) * slots.stride, record, base)
+  mix_elements(state, slots, slots.prefix_size(vector.length.live(length)), record, base)
 }
 
 fn mix_live_bytes(
@@ -80,7 +82,7 @@ fn mix_live_bytes(
 
   found = length.read(record, base)
   first = base + slots.span.offset
-  mix_bytes(mix_length(start, found), record[first..first + length.live(found) * slots.stride])
+  mix_bytes(mix_length(start, found), record[first..first + slots.prefix_size(length.live(found))])
 }
 
 // A count has 64 bits at most, so the low bits of its lengths tell them all apart.

@@ -1,6 +1,6 @@
 // What the laws in proved.stet need: mostly lemmas about the model.
 
-import ./layout { Field, Meaning, Union }
+import ./layout { Counted, Field, Meaning, Union }
 import ./model {
   Pair, are_same, bytes_order, elements_order, fields_order, size_of, text_order, value_order,
 }
@@ -65,6 +65,34 @@ proof fn values_line_up(meaning: Meaning, is_big: Bool, trio: Trio) {
   if meaning is :array(count, element) { elements_line_up(element, count, is_big, trio) }
   if meaning is :record(layout) { fields_line_up(layout.fields, is_big, trio) }
   if meaning is :big_endian(inner) { values_line_up(inner, true, trio) }
+  if meaning is :counted(counted) { counted_fields_line_up(counted, is_big, trio) }
+}
+
+// The elements that are live in all three line up, and past those the shortest has run out.
+proof fn counted_fields_line_up(counted: Counted, is_big: Bool, trio: Trio) {
+  claim line_up(
+    model.counted_order(counted, is_big, trio.ab()),
+    model.counted_order(counted, is_big, trio.bc()),
+    model.counted_order(counted, is_big, trio.ac()),
+  )
+
+  a = model.live_count(counted, model.length(counted, is_big, trio.a, trio.base))
+  b = model.live_count(counted, model.length(counted, is_big, trio.b, trio.base))
+  c = model.live_count(counted, model.length(counted, is_big, trio.c, trio.base))
+  (shared, slots) = (min(a, min(b, c)), trio.moved(counted.elements_offset))
+  elements_line_up(counted.element, shared, is_big, slots)
+  first_elements_lead(counted.element, shared, min(a, b), is_big, slots.ab())
+  first_elements_lead(counted.element, shared, min(b, c), is_big, slots.bc())
+  first_elements_lead(counted.element, shared, min(a, c), is_big, slots.ac())
+}
+
+proof fn first_elements_lead(element: Meaning, first: Int, count: Int, is_big: Bool, pair: Pair) {
+  require first <= count
+  decreases count - first
+  claim elements_order(element, first, is_big, pair) is :equal
+    or elements_order(element, count, is_big, pair) == elements_order(element, first, is_big, pair)
+
+  if first < count { first_elements_lead(element, first, count - 1, is_big, pair) }
 }
 
 proof fn bytes_line_up(a: [u8], b: [u8], c: [u8], start: Int, end: Int) {
@@ -125,6 +153,13 @@ proof fn same_values_are_equal(meaning: Meaning, is_big: Bool, pair: Pair) {
     if union.cases.find_where(case => case.tag == tag) is some(at) {
       same_fields_are_equal(union.cases[at].fields, union.size, is_big, pair)
     }
+  }
+
+  if meaning is :counted(counted) {
+    same_numbers(counted.count.meaning, is_big, pair.a, pair.b, pair.base + counted.count.offset)
+    live = model.live_count(counted, model.length(counted, is_big, pair.a, pair.base))
+    prove live * size_of(counted.element) <= counted.capacity * size_of(counted.element)
+    same_elements_are_equal(counted.element, live, is_big, pair.moved(counted.elements_offset))
   }
 }
 

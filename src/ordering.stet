@@ -115,7 +115,7 @@ fn compare_vectors(vector: Vector<List<Step>>, a: [u8], b: [u8], base: Size) -> 
 
   (x, y) = (vector.length.read(a, base), vector.length.read(b, base))
   if vector.slots is some(slots) {
-    found = compare_elements(slots, vector.length.live(min(x, y)) * slots.stride, a, b, base)
+    found = compare_elements(slots, slots.prefix_size(vector.length.live(min(x, y))), a, b, base)
     if found != :equal { return found }
   }
 

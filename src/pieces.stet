@@ -370,6 +370,7 @@ fn vector_of(
       == model.counted_order(counted, is_big_endian, pair.moved(offset))
   }
 
+  proof counts_are_integers(counted.count.meaning)
   length = Length {
     count: scalar_of(counted.count.meaning, offset + counted.count.offset, is_big_endian),
     counts_free: counted.counts is :free,
@@ -381,8 +382,34 @@ fn vector_of(
 
   // With no capacity, the element may be larger than its field. Planning it anyway would let nested
   // arrays unroll without limit.
-  if span.size == 0 { return Vector { length, slots: none } }
-  Vector { length, slots: repeat_of(counted.element, span, stride, is_big_endian) }
+  slots = if span.size == 0 {
+    none
+  } else {
+    repeat_of(counted.element, span, stride, is_big_endian)
+  }
+
+  vector = Vector { length, slots }
+  prove length.fits(room)
+  prove span.size == 0 or span.size / stride == counted.capacity
+  prove every pair: Pair {
+    Piece.vector(vector).order(pair)
+      == model.counted_order(counted, is_big_endian, pair.moved(offset))
+  } by {
+    prove length.at(pair.a, pair.base)
+      == model.length(counted, is_big_endian, pair.a, pair.base + offset)
+    prove length.at(pair.b, pair.base)
+      == model.length(counted, is_big_endian, pair.b, pair.base + offset)
+    if span.size == 0 {
+      no_elements_are_equal(
+        counted.element,
+        length.live_in_both(pair),
+        is_big_endian,
+        pair.moved(span.offset),
+      )
+    }
+  }
+
+  vector
 }
 
 fn add_union(
@@ -448,6 +475,7 @@ fn scalar_of(meaning: Meaning, offset: Size, is_big_endian: Bool) -> Scalar {
   proved require offset + model.size_of(meaning) <= model.max_size
   claim result.limit() <= offset + model.size_of(meaning)
   claim (result.kind is :float(_)) == (meaning is :float(_))
+  claim if model.can_be_a_count(meaning) { result.kind is :integer(_) }
   claim every value: i128 {
     if model.can_hold(meaning, value) { 0 <= value + result.bias() <= result.mask }
   }

@@ -286,6 +286,38 @@ proof fn same_bytes_hold(checks: Checks, room: Int, pair: Pair, is_strict: Bool)
       )
     }
 
+    if step is :vector(vector) {
+      scalar.same_bytes_tie(vector.length.count, pair)
+      if vector.slots is some(slots) {
+        count = vector.length.live_at(pair.a, pair.base)
+        prove count * slots.stride <= slots.span.size
+        same_elements_hold(
+          slots.body,
+          slots.stride,
+          0,
+          count,
+          pair.moved(slots.span.offset),
+          is_strict,
+        )
+      }
+    }
+
+    if step is :dense_vector(length, slots) {
+      scalar.same_bytes_tie(length.count, pair)
+      prove length.live_at(pair.a, pair.base) * slots.stride <= slots.span.size
+    }
+
+    if step is :repeat(repeat) {
+      same_elements_hold(
+        repeat.body,
+        repeat.stride,
+        0,
+        repeat.count(),
+        pair.moved(repeat.span.offset),
+        is_strict,
+      )
+    }
+
     if step is :branch(branch) {
       same_bytes_hold(branch.otherwise, room, pair, is_strict)
       prove every arm in branch.arms { arm.body.hold(pair, is_strict) } by {

@@ -136,6 +136,24 @@ proof fn step_mixes_alike(state: u64, step: Step, pair: Pair) {
     )
   }
 
+  if step is :vector(vector) and vector.slots is some(slots) {
+    elements_mix_alike(
+      mix(state, u64.wrap(vector.length.at(pair.a, pair.base))),
+      slots.body,
+      slots.stride,
+      vector.length.live_at(pair.a, pair.base),
+      pair.moved(slots.span.offset),
+    )
+  }
+
+  if step is :dense_vector(length, slots) {
+    first = pair.base + slots.span.offset
+    last = first + length.live_at(pair.a, pair.base) * slots.stride
+    if 0 <= first and last <= pair.a.size {
+      model.same_bytes_are_equal_slices(pair.a, pair.b, first, last)
+    }
+  }
+
   if step is :branch(branch) {
     key = branch.tag.key_at(pair.a, pair.base)
     if branch.arms.find_where(arm => arm.key == key) is some(at) {

@@ -224,6 +224,15 @@ proof fn same_bytes_tie(steps: [Step], room: Int, pair: Pair) {
       )
     }
 
+    if step is :vector(vector) {
+      scalar.same_bytes_tie(vector.length.count, pair)
+      if vector.slots is some(slots) {
+        count = vector.length.live_in_both(pair)
+        prove count * slots.stride <= slots.span.size
+        same_elements_tie(slots.body, slots.stride, 0, count, pair.moved(slots.span.offset))
+      }
+    }
+
     if step is :branch(branch) {
       same_bytes_tie(branch.otherwise, room, pair)
       prove every arm in branch.arms { order_by(arm.body, pair) is :equal } by {

@@ -29,6 +29,10 @@ proof fn nothing_is_equal(meaning: Meaning, is_big: Bool, pair: Pair) {
   }
 
   if meaning is :union(union) { tags_take_room(union.tag.meaning) }
+  if meaning is :counted(counted) {
+    counts_are_integers(counted.count.meaning)
+    tags_take_room(counted.count.meaning)
+  }
 }
 
 proof fn no_elements_are_equal(element: Meaning, count: Int, is_big: Bool, pair: Pair) {
@@ -44,6 +48,13 @@ proof fn no_elements_are_equal(element: Meaning, count: Int, is_big: Bool, pair:
 proof fn tags_take_room(tag: Meaning) {
   require model.is_valid(tag), model.can_be_a_tag(tag)
   claim model.size_of(tag) > 0
+}
+
+proof fn counts_are_integers(count: Meaning) {
+  require model.is_valid(count), model.can_be_a_count(count)
+  claim model.can_be_a_tag(count)
+
+  if count is :big_endian(inner) { counts_are_integers(inner) }
 }
 
 proof fn elements_are_the_models(
