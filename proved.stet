@@ -5,7 +5,7 @@ import ./src/laws { Trio }
 import ./src/model { Pair }
 import ./src/plan as plans
 
-// A plan's own claims say that it follows the model. The next three say what mustn't happen to a
+// A plan's own claims say that it follows the model. The next four say what mustn't happen to a
 // caller, whatever the model says.
 
 // A sort or a search tree goes wrong if the order ever runs in a circle.
@@ -43,6 +43,28 @@ pub proof fn a_copy_is_found(plan: Plan, a: [u8], b: [u8], seed: u64) {
   claim plan.equal(a, b), plan.hash(a, seed) == plan.hash(b, seed)
 
   laws.same_fields_are_equal(plan.layout.fields, size, false, Pair { a: a[..size], b: b[..size] })
+  plans.equal_records_hash_alike(plan, a, b, seed)
+}
+
+// Stale slots can't split a key in two, or move it in a sorted list. `a` and `b` may have anything
+// in the slots that aren't live, and no answer about them and a third record shows it.
+pub proof fn stale_slots_change_nothing(plan: Plan, a: [u8], b: [u8], other: [u8], seed: u64) {
+  spec size = plan.record_size
+
+  require a.size >= size, b.size >= size, other.size >= size
+  require model.share_what_is_live(plan.layout.fields, false, Pair { a: a[..size], b: b[..size] })
+
+  claim plan.equal(a, b), plan.hash(a, seed) == plan.hash(b, seed)
+  claim plan.compare(a, other) == plan.compare(b, other),
+    plan.equal(a, other) == plan.equal(b, other)
+
+  laws.live_fields_are_equal(plan.layout.fields, false, Pair { a: a[..size], b: b[..size] })
+  laws.fields_line_up(plan.layout.fields, false, Trio {
+    a: a[..size],
+    b: b[..size],
+    c: other[..size],
+  })
+
   plans.equal_records_hash_alike(plan, a, b, seed)
 }
 

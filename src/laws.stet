@@ -174,6 +174,53 @@ proof fn same_elements_are_equal(element: Meaning, count: Int, is_big: Bool, pai
   }
 }
 
+pub proof fn live_fields_are_equal(fields: [Field], is_big: Bool, pair: Pair) {
+  require model.share_what_is_live(fields, is_big, pair)
+  claim fields_order(fields, is_big, pair) is :equal
+
+  prove every field in fields {
+    value_order(field.meaning, is_big, pair.moved(field.offset)) is :equal
+  } by {
+    live_values_are_equal(field.meaning, is_big, pair.moved(field.offset))
+  }
+}
+
+proof fn live_values_are_equal(meaning: Meaning, is_big: Bool, pair: Pair) {
+  require model.is_same_where_live(meaning, is_big, pair)
+  claim value_order(meaning, is_big, pair) is :equal
+
+  if meaning is :text(size) {
+    model.same_texts_are_equal(pair.a, pair.b, pair.base, pair.base + size)
+  }
+
+  if meaning is :array(count, element) { live_elements_are_equal(element, count, is_big, pair) }
+  if meaning is :record(layout) { live_fields_are_equal(layout.fields, is_big, pair) }
+  if meaning is :big_endian(inner) { live_values_are_equal(inner, true, pair) }
+  if meaning is :union(union) {
+    tag = model.number(union.tag.meaning, is_big, pair.a, pair.base + union.tag.offset)
+    if union.cases.find_where(case => case.tag == tag) is some(at) {
+      live_fields_are_equal(union.cases[at].fields, is_big, pair)
+    } else {
+      live_fields_are_equal(union.otherwise, is_big, pair)
+    }
+  }
+
+  if meaning is :counted(counted) {
+    live = model.live_count(counted, model.length(counted, is_big, pair.a, pair.base))
+    live_elements_are_equal(counted.element, live, is_big, pair.moved(counted.elements_offset))
+  }
+}
+
+proof fn live_elements_are_equal(element: Meaning, count: Int, is_big: Bool, pair: Pair) {
+  require model.share_their_elements(element, count, is_big, pair)
+  claim elements_order(element, count, is_big, pair) is :equal
+
+  if count > 0 {
+    live_elements_are_equal(element, count - 1, is_big, pair)
+    live_values_are_equal(element, is_big, pair.moved((count - 1) * size_of(element)))
+  }
+}
+
 proof fn same_numbers(meaning: Meaning, is_big: Bool, a: [u8], b: [u8], at: Int) {
   require are_same(a, b, at, at + size_of(meaning))
   claim model.number(meaning, is_big, a, at) == model.number(meaning, is_big, b, at)

@@ -100,6 +100,46 @@ pub spec fn share_their_fields(fields: [Field], pair: Pair) -> Bool {
   }
 }
 
+// The same, but for the slots that aren't live in the first record's counted fields, at any depth,
+// and for padding and unused union space.
+pub spec fn share_what_is_live(fields: [Field], is_big: Bool, pair: Pair) -> Bool {
+  every field in fields {
+    is_same_where_live(field.meaning, is_big, pair.moved(field.offset))
+  }
+}
+
+pub spec fn is_same_where_live(meaning: Meaning, is_big: Bool, pair: Pair) -> Bool {
+  match meaning {
+    :unsigned(_) | :signed(_) | :unsigned_bits(_) | :signed_bits(_) | :boolean(_) | :float(_) =>
+      number(meaning, is_big, pair.a, pair.base) == number(meaning, is_big, pair.b, pair.base)
+    :bytes(size) | :text(size) => are_same(pair.a, pair.b, pair.base, pair.base + size)
+    :array(count, element) => share_their_elements(element, count, is_big, pair)
+    :record(layout) => share_what_is_live(layout.fields, is_big, pair)
+    :union(union) => {
+      tag = number(union.tag.meaning, is_big, pair.a, pair.base + union.tag.offset)
+      tag == number(union.tag.meaning, is_big, pair.b, pair.base + union.tag.offset)
+        and if union.cases.find_where(case => case.tag == tag) is some(at) {
+          share_what_is_live(union.cases[at].fields, is_big, pair)
+        } else {
+          share_what_is_live(union.otherwise, is_big, pair)
+        }
+    }
+    :big_endian(inner) => is_same_where_live(inner, true, pair)
+    :counted(counted) => {
+      x = length(counted, is_big, pair.a, pair.base)
+      slots = pair.moved(counted.elements_offset)
+      x == length(counted, is_big, pair.b, pair.base)
+        and share_their_elements(counted.element, min(x, counted.capacity), is_big, slots)
+    }
+  }
+}
+
+pub spec fn share_their_elements(element: Meaning, count: Int, is_big: Bool, pair: Pair) -> Bool {
+  count <= 0
+    or (share_their_elements(element, count - 1, is_big, pair)
+      and is_same_where_live(element, is_big, pair.moved((count - 1) * size_of(element))))
+}
+
 pub spec fn text_order(a: [u8], b: [u8], start: Int, end: Int) -> Order {
   decreases end - start
 

@@ -1,6 +1,7 @@
 // Counted fields, worked by hand. Records are in hex.
 
 import codec
+import random
 import ../recordplan { Bits, Case, Counted, Field, Layout, Meaning, Order, Plan, Union }
 import ./plain
 
@@ -47,6 +48,26 @@ test "a short string is in dictionary order, whatever its stale slots hold" {
   expect_rising(string, ["02 61 61 00 00", "01 62 00 00 00"])
   expect_rising(string, ["01 61 ff ff ff", "02 61 00 00 00"])
   expect_rising(string, ["03 61 00 62 00", "03 61 00 63 00"])
+}
+
+test "words are ordered as Stet orders their bytes, with random stale slots" (seed: u64) {
+  var rng = random.new(seed)
+  capacity = rng.between(0, 100)
+  plan = Plan(layout_of(:counted(vector(capacity))))
+  stem = rng.bytes(capacity)
+  words = List.filled_by(8, _ => {
+    word = stem[..rng.between(0, capacity)]
+    if word.size < capacity and rng.chance(0.5) { word + rng.bytes(1) } else { copy word }
+  })
+
+  for x in words {
+    for y in words {
+      a = concat([[u8(x.size)], x, rng.bytes(capacity - x.size)])
+      b = concat([[u8(y.size)], y, rng.bytes(capacity - y.size)])
+      expect plan.compare(a, b) == if x < y { :less } else if x == y { :equal } else { :greater }
+      expect plan.equal(a, b) == (x == y) and (plan.hash(a) == plan.hash(b)) == (x == y)
+    }
+  }
 }
 
 test "a damaged count is ordered by its true length" {
