@@ -108,7 +108,6 @@ inline fn mix_elements(
   end = element + size
   while element < end {
     invariant 0 <= done <= count, element == first + done * repeat.stride
-    invariant state == elements_hash(start, repeat.body, repeat.stride, done, record, first)
 
     proof equality.more_room_is_enough(repeat.body, repeat.stride, record.size - element)
     state = mix_checks(state, repeat.body, record, element)

@@ -157,9 +157,6 @@ proof fn same_values_are_equal(meaning: Meaning, is_big: Bool, pair: Pair) {
 
   if meaning is :counted(counted) {
     same_numbers(counted.count.meaning, is_big, pair.a, pair.b, pair.base + counted.count.offset)
-    live = model.live_count(counted, model.length(counted, is_big, pair.a, pair.base))
-    prove live * size_of(counted.element) <= counted.capacity * size_of(counted.element)
-    same_elements_are_equal(counted.element, live, is_big, pair.moved(counted.elements_offset))
   }
 }
 
@@ -196,15 +193,8 @@ proof fn live_values_are_equal(meaning: Meaning, is_big: Bool, pair: Pair) {
   if meaning is :array(count, element) { live_elements_are_equal(element, count, is_big, pair) }
   if meaning is :record(layout) { live_fields_are_equal(layout.fields, is_big, pair) }
   if meaning is :big_endian(inner) { live_values_are_equal(inner, true, pair) }
-  if meaning is :union(union) {
-    tag = model.number(union.tag.meaning, is_big, pair.a, pair.base + union.tag.offset)
-    if union.cases.find_where(case => case.tag == tag) is some(at) {
-      live_fields_are_equal(union.cases[at].fields, is_big, pair)
-    } else {
-      live_fields_are_equal(union.otherwise, is_big, pair)
-    }
-  }
 
+  // The lengths are the same, so the order only looks at elements that the records share.
   if meaning is :counted(counted) {
     live = model.live_count(counted, model.length(counted, is_big, pair.a, pair.base))
     live_elements_are_equal(counted.element, live, is_big, pair.moved(counted.elements_offset))

@@ -245,12 +245,6 @@ fn check_union(union: Union) fails LayoutError {
       seen.has(tag) == any i in 0..done { union.cases[i].tag == tag }
     }
 
-    invariant every i in 0..done {
-      model.can_hold(union.tag.meaning, union.cases[i].tag)
-        and model.are_valid(union.cases[i].fields, union.size)
-        and every j in 0..i { union.cases[j].tag != union.cases[i].tag }
-    }
-
     if case.tag < lowest or case.tag > highest { fail unnamed(:impossible_tag(case.tag)) }
     if seen.has(case.tag) { fail unnamed(:repeated_tag(case.tag)) }
     seen.add(case.tag)

@@ -292,16 +292,8 @@ fn add_array(
   }
 
   stride = span.size / count
-  prove stride == model.size_of(element)
   if count == 1 or span.size <= max_unrolled_size {
     for i in 0..count {
-      invariant every pair: Pair {
-        order(pieces, pair) == then(
-          order(old pieces, pair),
-          model.elements_order(element, i, is_big_endian, pair.moved(span.offset)),
-        )
-      }
-
       add(edit pieces, element, span.offset + i * stride, is_big_endian, room)
     }
 
@@ -395,10 +387,6 @@ fn vector_of(
     Piece.vector(vector).order(pair)
       == model.counted_order(counted, is_big_endian, pair.moved(offset))
   } by {
-    prove length.at(pair.a, pair.base)
-      == model.length(counted, is_big_endian, pair.a, pair.base + offset)
-    prove length.at(pair.b, pair.base)
-      == model.length(counted, is_big_endian, pair.b, pair.base + offset)
     if span.size == 0 {
       no_elements_are_equal(
         counted.element,

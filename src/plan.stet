@@ -131,7 +131,6 @@ pub proof fn equal_records_hash_alike(plan: Plan, a: [u8], b: [u8], seed: u64) {
   claim plan.hash(a, seed) == plan.hash(b, seed)
 
   (x, y, state) = (a[..plan.record_size], b[..plan.record_size], mixing.start(seed))
-  prove plan.order(Pair { a: x, b: y }) is :equal
   route.equal_records_mix_alike(plan.route, state, x, y)
   stages.equal_records_mix_alike(state, plan.stages, x, y)
   hashing.equal_records_mix_alike(state, plan.checks, Pair { a: x, b: y })

@@ -290,7 +290,6 @@ proof fn same_bytes_hold(checks: Checks, room: Int, pair: Pair, is_strict: Bool)
       scalar.same_bytes_tie(vector.length.count, pair)
       if vector.slots is some(slots) {
         count = vector.length.live_at(pair.a, pair.base)
-        prove count * slots.stride <= slots.span.size
         same_elements_hold(
           slots.body,
           slots.stride,
@@ -302,10 +301,7 @@ proof fn same_bytes_hold(checks: Checks, room: Int, pair: Pair, is_strict: Bool)
       }
     }
 
-    if step is :dense_vector(length, slots) {
-      scalar.same_bytes_tie(length.count, pair)
-      prove length.live_at(pair.a, pair.base) * slots.stride <= slots.span.size
-    }
+    if step is :dense_vector(length, slots) { scalar.same_bytes_tie(length.count, pair) }
 
     if step is :repeat(repeat) {
       same_elements_hold(

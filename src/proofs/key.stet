@@ -131,7 +131,6 @@ proof fn masks_tell_equality(key: Key, a: [u8], b: [u8]) {
 
   word_tells_equality(key.digits, key.low_mask, 0, a.load_le64(0), b.load_le64(0), a, b)
   word_tells_equality(key.digits, key.high_mask, 8, a.load_le64(8), b.load_le64(8), a, b)
-  ties_are_equal_bytes(key.digits, a, b)
 }
 
 proof fn mask_tells_equality(key: ShortKey, a: [u8], b: [u8]) {
@@ -140,11 +139,6 @@ proof fn mask_tells_equality(key: ShortKey, a: [u8], b: [u8]) {
     == (key.order(Pair { a, b }) is :equal)
 
   word_tells_equality(key.key.digits, key.key.low_mask, 0, key.word_of(a), key.word_of(b), a, b)
-}
-
-proof fn ties_are_equal_bytes(digits: [Digit], a: [u8], b: [u8]) {
-  claim (digits_order(digits, Pair { a, b }) is :equal)
-    == every digit in digits { byte(a, digit.source) == byte(b, digit.source) }
 }
 
 proof fn word_tells_equality(

@@ -228,7 +228,6 @@ proof fn same_bytes_tie(steps: [Step], room: Int, pair: Pair) {
       scalar.same_bytes_tie(vector.length.count, pair)
       if vector.slots is some(slots) {
         count = vector.length.live_in_both(pair)
-        prove count * slots.stride <= slots.span.size
         same_elements_tie(slots.body, slots.stride, 0, count, pair.moved(slots.span.offset))
       }
     }

@@ -113,8 +113,6 @@ proof fn piece_keeps_its_order(piece: Piece, later: Piece, distance: Int, pair: 
 
   if piece is :branch(branch) and later is :branch(other) {
     key = other.tag.key_at(pair.a, pair.base)
-    prove other.arms.find_where(arm => arm.key == key)
-      == branch.arms.find_where(arm => arm.key == key)
     if branch.arms.find_where(arm => arm.key == key) is some(at) {
       moving_keeps_the_order(branch.arms[at].body, other.arms[at].body, distance, pair)
     }
