@@ -39,7 +39,7 @@ demo/main.stet sorts a buffer of tagged unions and finds its duplicates. Build i
 Pass a record as a slice that starts with it, such as `buffer[i * plan.record_size..]`. It needs no alignment. A slice that's shorter than the record is a panic. The hash is for tables in memory, and may change between versions. Anyone who knows the seed can choose records that collide, so pass a random one if records come from strangers. That's only a hurdle, since the hash isn't cryptographic.
 
 ## Meanings
-Sizes and offsets are in bytes, and an offset counts from the start of the record or union that lists the field. Fields may be listed in any order, and may overlap.
+Sizes and offsets are in bytes, and an offset counts from the start of the record, union or counted field that lists the field. Fields may be listed in any order, and may overlap.
 
 | Meaning | How it's compared |
 |-|-|
@@ -52,9 +52,40 @@ Sizes and offsets are in bytes, and an offset counts from the start of the recor
 | `:array(count, element)` | Element by element. For a gap between elements, use a record with padding. |
 | `:record(layout)` | Field by field. |
 | `:union(Union { size, tag, cases, otherwise })` | By the tag's value, and then by the fields of its `Case`. The tag is an integer, a bit field or a boolean. A tag with no case uses the `otherwise` fields, and `[]` there means that only the tag counts. |
+| `:counted(Counted { … })` | By its live elements, and then by its length, as words in a dictionary are. See below. |
 | `:big_endian(meaning)` | The same, with every number inside it big-endian. Numbers are otherwise little-endian. |
 
-Pointers aren't followed. Arrays, records, unions and `:big_endian`s may nest 1,000 levels deep in all, and a deeper layout is refused as `:too_deep`. Planning takes about 1 KB of stack for each level, and in a layout of nested unions its time grows with the depth times the count of fields.
+Pointers aren't followed. Arrays, records, unions, counted fields and `:big_endian`s may nest 1,000 levels deep in all, and a deeper layout is refused as `:too_deep`. Planning takes about 1 KB of stack for each level, and in a layout of nested unions its time grows with the depth times the count of fields.
+
+### Counted fields
+A counted field is a short string or an inline vector: a count beside room for some elements, with stale bytes in the unused slots.
+
+```stet
+import my/recordplan { Counted, Field, Layout, Plan }
+
+fn main() {
+  // struct { uint8_t length; char bytes[4]; }
+  string = Counted {
+    size: 5,
+    count: Field("length", 0, :unsigned(1)),
+    counts: :used,
+    elements_offset: 1,
+    capacity: 4,
+    element: :unsigned(1),
+  }
+
+  plan = Plan(Layout { size: 5, fields: [Field("name", 0, :counted(string))] })
+  Console.print("{plan.equal([2, 'a', 'b', 0xff, 0xff], [2, 'a', 'b', 0, 0x11])}")  // true
+  Console.print("{plan.compare([2, 'a', 'a', 0, 0], [1, 'b', 0, 0, 0])}")  // less
+}
+```
+
+- The count is a signed or unsigned integer or bit field, in either byte order. It may lie before the elements or after them, or overlap them. The element may be any meaning, and there's no gap between elements.
+- The *length* is the count, or with `counts: :free` the capacity less the count. The *live* elements are the first that many.
+- The first live element that differs decides. If either record runs out first, or both do, the smaller length comes first.
+- A damaged record still gets an answer. A length above the capacity makes every element live, and one below zero makes none live. The true lengths are still compared, so different counts are never equal.
+- The capacity and the element's size may be zero, and the capacity may be more than the count can hold.
+- A count of any other kind is refused as `:unsuitable_count`, and a capacity that sticks out of the size as `:capacity_does_not_fit`. A counted field can't be a tag.
 
 ## Speed
 A plan has *general steps*, which can run any layout. Where it can, it also has a *route*, which loads up to 64 bytes into a vector and compares all their fields at once, with no branch on a tag, a text's length or which field differs. A large record gets a route for each part that can have one. The answers are the same either way.
@@ -62,6 +93,7 @@ A plan has *general steps*, which can run any layout. Where it can, it also has 
 These are left to the general steps:
 - Fields that take part of a byte, booleans wider than a byte, big-endian floats, and bytes, texts or array elements that spread over more than 64 bytes.
 - A union that holds another union or a long array, or whose tags are negative, sparse, over 255 or big-endian in several bytes.
+- Counted fields, and the unions and arrays that hold them.
 - Most fields that are declared out of address order, unless they're integers in the record's first 16 bytes. A tag may follow its payload.
 - Hashing a record that holds a NaN, an infinity or a float near its type's limit, and a comparison that such a float decides.
 
@@ -91,6 +123,17 @@ These are nanoseconds for one record, from bench/main.stet. The records are in c
 | The same, with NaNs | 120 | 110 | 5,200 | 9,800 |
 | 1,000 padded pairs | 88 | 88 | 370 | 27,800 |
 
+A counted field's time grows with its live bytes, and its capacity adds nothing to that or to planning. Live bytes and integers get wide reads. Other elements, such as floats or padded records, are hashed one at a time, and compared one at a time where their bytes differ. These come from the same benchmark on a slower day, so the first row repeats a plain array for scale.
+
+| Record | equal | compare | hash | plain |
+|-|-:|-:|-:|-:|
+| 1,000 integers in a plain array | 83 | 83 | 460 | 15,600 |
+| A string of 0 to 15 bytes, with unpredictable lengths | 21 | 23 | 21 | 83 |
+| 3 bytes in room for 1,000,000 | 11 | 17 | 10 | 39 |
+| 4,000 bytes in room for 8,000 | 110 | 120 | 240 | 32,100 |
+| 1,000 integers in room for 2,000 | 110 | 120 | 230 | 17,600 |
+| 1,000 floats in room for 2,000 | 120 | 120 | 4,600 | 13,800 |
+
 ## What's proved, and what's only tested
 src/model.stet says what the right answer is, by comparing two records field by field, a byte at a time. It calls none of the package's code. The claims that tie a plan to it are in src/plan.stet, and the laws are in proved.stet, so those three files are all that you have to read to check this list.
 
@@ -98,8 +141,9 @@ Proved for every layout and all contents of its records, whether a route or the 
 - `compare` gives the model's order, and `equal` is true exactly when every field is equal. So no merging of fields changes an answer, and padding, unused union space, text after a terminator and the sign of a zero never matter.
 - Records that are equal hash alike, with any seed.
 - The order is safe to sort by: it never runs in a circle, and swapping two records reverses it. Two records with the same bytes in each field are equal and hash alike, whatever lies between those fields or after them.
+- What lies in a counted field's slots that aren't live changes neither equality, order nor the hash, at any depth, unless the count or another field covers those bytes.
 - Integers, bit fields, booleans and floats are ordered by their values, at every size and position and in both byte orders. Floats of 4 and 8 bytes are proved against Stet's own `<`, and those of 2 bytes against IEEE 754's formula.
-- Given slices that are long enough, `equal`, `compare` and `hash` end, and don't panic. They read nothing outside the slices, and their answers don't depend on what follows a record. The compiler also checks that they never allocate, in this package's own native build.
+- Given slices that are long enough, `equal`, `compare` and `hash` end, and don't panic, whatever a count holds. They read nothing outside the slices, and their answers don't depend on what follows a record. The compiler also checks that they never allocate, in this package's own native build.
 - `Plan(layout)` ends and doesn't panic. It gives a plan for every layout that the model calls valid, and a `LayoutError` for every other, including any that nests more than 1,000 levels deep. `layout.check()` refuses the same ones.
 
 Where the proofs stop:
@@ -114,6 +158,7 @@ Only tested:
 - That 2 MiB of stack is enough for any layout. test/stack.sh tries each way to nest, at the limit and far past it.
 - That hashes spread well, even for a few kinds of record that are chosen to collide without knowing the seed. A hash that was always 0 would meet the claims.
 - That ordinary records get a route and are answered by it, and that fields are merged where they can be. A plan that did neither would be right, but slow.
+- That a counted field's capacity costs no time. test/large.stet tries a few live elements in room for 16 million, alone and inside arrays, unions and another counted field.
 - Which field and problem a `LayoutError` names, and what `describe` writes.
 
 Checked at run time: that a slice is at least as long as the record.
