@@ -1,3 +1,9 @@
+import ./equality
+import ./hashing
+import ./order { Order }
+import ./ordering
+import ./pieces { Piece }
+
 const first_byte = Scalar(words.Span { offset: 0, size: 1 }, false, 0, 8, :integer(0))
 
 test "a branch finds the arm for each tag, however they're numbered" {
@@ -28,4 +34,31 @@ test "a loop skips no element that has a vector, since it would read all the slo
   same = [u8(0); 6]
   expect repeat.next_unlike(same, same, 3, 6) == 3
   expect repeat.next_unlike(same, same, 6, 6) is none
+}
+
+// A count, and then room for three bytes.
+fn short_string() -> List<Piece> {
+  body: List<Piece> = [:scalar(first_byte)]
+  vector = Vector {
+    length: Length { count: first_byte, counts_free: false, capacity: 3 },
+    slots: Repeat { span: words.Span { offset: 1, size: 3 }, stride: 1, body },
+  }
+
+  [:vector(vector)]
+}
+
+test "a vector's steps visit its live elements, and then its length" {
+  steps = ordering.plan(short_string(), proof_only(4))
+  checks = equality.plan(short_string(), proof_only(4))
+  (a, b, expected): (List<u8>, List<u8>, Order) = each(
+    ([1, 7, 0, 0], [1, 7, 9, 9], :equal),
+    ([2, 7, 7, 0], [1, 8, 0, 0], :less),
+    ([2, 7, 0, 0], [1, 7, 9, 9], :greater),
+    ([3, 7, 7, 7], [3, 7, 7, 8], :less),
+  )
+
+  expect ordering.compare(steps, a, b, 0) == expected
+  expect checks.agree(a, b, 0) == (expected == :equal)
+  hash_alike = hashing.mix_checks(0, checks, a, 0) == hashing.mix_checks(0, checks, b, 0)
+  expect hash_alike == (expected == :equal)
 }
