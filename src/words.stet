@@ -157,9 +157,13 @@ pub inline fn through_terminator(word: u64) -> u64? {
     }
   }
 
-  // The top bit of each zero byte is set. A borrow can set others, but only above the first.
-  zeros = (word -% 0x0101_0101_0101_0101) & ~word & 0x8080_8080_8080_8080
+  zeros = mark_zeros(word)
   if zeros == 0 { none } else { zeros ^ (zeros - 1) }
+}
+
+// Sets the top bit of each zero byte. A borrow can set others, but only above the first.
+pub inline fn mark_zeros(word: u64) -> u64 {
+  (word -% 0x0101_0101_0101_0101) & ~word & 0x8080_8080_8080_8080
 }
 
 pub spec fn byte_of(word: u64, position: Int) -> u8 {
