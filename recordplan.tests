@@ -65,3 +65,16 @@ test "a description shows a counted field's count, its capacity and its element'
 
     """
 }
+
+test "a description tells a padded text from a plain one" {
+  fields: List<Field> = [Field("plain", 0, :text(4)), Field("padded", 4, :padded_text(4))]
+  expect Plan(Layout { size: 8, fields }).describe() == """
+    equality and hashing:
+      text 0..4
+      padded text 4..8
+    ordering:
+      text 0..4
+      padded text 4..8
+
+    """
+}

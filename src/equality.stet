@@ -4,6 +4,7 @@
 import ./control { Arm, Branch, Repeat, Vector }
 import ./length { Length }
 import ./model { Pair, are_same, byte }
+import ./padded
 import ./pieces { Piece }
 import ./scalar { Scalar }
 import ./text
@@ -23,6 +24,7 @@ pub type Step =
   | range(Span)
   | scalar(Scalar)  // A float or a boolean, whose values have several spellings.
   | text(Span)
+  | padded_text(Span)
   | repeat(Repeat<Checks>)
   | branch(Branch<Checks>)
   | vector(Vector<Checks>)
@@ -73,6 +75,7 @@ fn steps_agree(steps: [Step], a: [u8], b: [u8], base: Size) -> Bool {
       :range(span) => bytes_agree(a, b, base + span.offset, base + span.end())
       :scalar(number) => numbers_agree(number, a, b, base)
       :text(span) => text.compare(a, b, base + span.offset, base + span.end()) == :equal
+      :padded_text(span) => padded.compare(a, b, base + span.offset, base + span.end()) == :equal
       :repeat(repeat) => elements_agree(repeat, repeat.span.size, a, b, base)
       :branch(branch) => branch.select(a, base).agree(a, b, base)
       :vector(vector) => vectors_agree(vector, a, b, base)
@@ -208,6 +211,7 @@ fn gather(run: [Piece], room: ProofOnly<Size>) -> Draft {
       }
       :bytes(span) => draft.add_span(span, room)
       :text(span) => draft.add_step(:text(span), room)
+      :padded_text(span) => draft.add_step(:padded_text(span), room)
       :repeat(repeat) => draft.add_repeat(repeat, room)
       :branch(branch) => draft.add_branch(branch, room)
       :vector(vector) => draft.add_step(plan_vector(vector, room), room)

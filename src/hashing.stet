@@ -6,6 +6,7 @@ import ./equality { Checks, MaskedWord, Step, weight }
 import ./length { Length }
 import ./mixing { mix, salt }
 import ./model { Pair }
+import ./padded
 import ./text
 import ./words
 
@@ -49,6 +50,7 @@ fn mix_steps(start: u64, steps: [Step], record: [u8], base: Size) -> u64 {
       :range(span) => mix_range(state, record[base + span.offset..base + span.end()])
       :scalar(number) => mix(state, number.read_key(record, base))
       :text(span) => text.mix(state, record, base + span.offset, base + span.end())
+      :padded_text(span) => mix_padded(state, record, base + span.offset, base + span.end())
       :repeat(repeat) => mix_elements(state, repeat, repeat.span.size, record, base)
       :branch(branch) => mix_checks(state, branch.select(record, base), record, base)
       :vector(vector) => mix_vector(state, vector, record, base)
@@ -57,6 +59,15 @@ fn mix_steps(start: u64, steps: [Step], record: [u8], base: Size) -> u64 {
   }
 
   state
+}
+
+// The length goes in too, or an empty text could change places with its neighbor.
+fn mix_padded(state: u64, record: [u8], start: Size, end: Size) -> u64 {
+  proved require start <= end <= record.size
+  claim result == padded_hash(state, record, start, end)
+
+  name = record[start..padded.trimmed_end(record, start, end)]
+  mix_bytes(mix_length(state, name.size), name)
 }
 
 fn mix_vector(start: u64, vector: Vector<Checks>, record: [u8], base: Size) -> u64 {

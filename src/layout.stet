@@ -28,6 +28,7 @@ pub type Meaning =
   | float(Size)    // IEEE 754, in 2, 4 or 8 bytes. The zeros are equal, and so are all NaNs.
   | bytes(Size)
   | text(Size)            // It ends at the first zero byte, or else fills the field.
+  | padded_text(Size)     // The same, but the spaces at its end don't count.
   | array(Size, Meaning)  // A count, and an element. There's no gap between elements.
   | record(Layout)
   | union(Union)
@@ -121,7 +122,7 @@ fn Meaning.nests_within(self, levels: Size) -> Bool {
 
   match self {
     :unsigned(_) | :signed(_) | :unsigned_bits(_) | :signed_bits(_) => true
-    :boolean(_) | :float(_) | :bytes(_) | :text(_) => true
+    :boolean(_) | :float(_) | :bytes(_) | :text(_) | :padded_text(_) => true
     :array(_, inner) | :big_endian(inner) => levels > 0 and inner.nests_within(levels - 1)
     :record(layout) => levels > 0 and all_nest_within(layout.fields, levels - 1)
     :union(union) => levels > 0
@@ -147,7 +148,7 @@ internal fn size_of(meaning: Meaning) -> Size? {
 
   match meaning {
     :unsigned(size) | :signed(size) | :boolean(size) | :float(size) => size
-    :bytes(size) | :text(size) => size
+    :bytes(size) | :text(size) | :padded_text(size) => size
     :unsigned_bits(bits) | :signed_bits(bits) => bits.size
     :array(count, element) => Size.of(try count.checked_mul(try size_of(element)))
     :record(layout) => layout.size
@@ -172,7 +173,14 @@ fn Meaning.tag_range(self) -> (i128, i128)? {
     :signed_bits(bits) => signed_range(bits.count)
     :boolean(_) => unsigned_range(1)
     :big_endian(inner) => inner.tag_range()
-    :float(_) | :bytes(_) | :text(_) | :array(_, _) | :record(_) | :union(_) | :counted(_) => none
+    :float(_)
+      | :bytes(_)
+      | :text(_)
+      | :padded_text(_)
+      | :array(_, _)
+      | :record(_)
+      | :union(_)
+      | :counted(_) => none
   }
 }
 
@@ -220,7 +228,7 @@ fn check_meaning(meaning: Meaning) fails LayoutError {
       if bits.count == 0 or bits.low + bits.count > 8 * bits.size { fail unnamed(:bad_bit_range) }
     }
     :float(size) => if size is not 2 | 4 | 8 { fail unnamed(:unsupported_size(size)) }
-    :bytes(_) | :text(_) => {}
+    :bytes(_) | :text(_) | :padded_text(_) => {}
     :array(_, inner) | :big_endian(inner) => check_meaning(inner)
     :record(layout) => for field in layout.fields { check_field(field, layout.size) }
     :union(union) => check_union(union)

@@ -12,7 +12,8 @@ fn tagged_by(tag: Meaning, tags: [i128]) -> Meaning {
 }
 
 test "a field may end at the end of its record, and no later" {
-  meaning: Meaning = each(:unsigned(4), :text(4), :array(2, :big_endian(:float(2))))
+  meaning: Meaning =
+    each(:unsigned(4), :text(4), :padded_text(4), :array(2, :big_endian(:float(2))))
   expect problem_with(meaning, 12) is none
   expect problem_with(meaning, 13) == :does_not_fit
 }
@@ -137,6 +138,7 @@ test "a fault in a counted field is blamed on its count, or on the field itself"
     (counted_by(:boolean(1)), not_a_count),
     (counted_by(:big_endian(:boolean(1))), not_a_count),
     (counted_by(:float(2)), not_a_count),
+    (counted_by(:padded_text(1)), not_a_count),
     (counted_by(:counted(short_string())), not_a_count),
     (Counted { ..empty, element: :float(3) }, "name can't be 3 bytes wide"),
     (Counted { ..empty, element: :record(point) }, "name.x doesn't fit in its record or union"),
@@ -156,6 +158,11 @@ test "a fault in a counted field is blamed on its count, or on the field itself"
 
 test "a counted field can't be a tag" {
   expect problem_with(tagged_by(:counted(short_string()), [])) == :unsuitable_tag
+}
+
+test "a padded text is refused where a text is" {
+  expect problem_with(:padded_text(5), room: 4) == :does_not_fit
+  expect problem_with(tagged_by(:padded_text(1), [])) == :unsuitable_tag
 }
 
 test "a count may overlap the elements, and needn't be able to hold the capacity" {

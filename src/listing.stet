@@ -25,6 +25,7 @@ fn add_checks(edit out: Text, checks: equality.Checks, indent: Str) {
       :range(span) => add_line(edit out, indent, "range {span_text(span)}")
       :scalar(number) => add_line(edit out, indent, number_text(number))
       :text(span) => add_line(edit out, indent, "text {span_text(span)}")
+      :padded_text(span) => add_line(edit out, indent, "padded text {span_text(span)}")
       :repeat(repeat) => add_repeat(edit out, repeat, indent, add_checks)
       :branch(branch) => add_branch(edit out, branch, indent, add_checks)
       :vector(vector) => add_vector(edit out, vector, indent, add_checks)
@@ -45,6 +46,7 @@ fn add_steps(edit out: Text, steps: [ordering.Step], indent: Str) {
       }
       :range(span) => add_line(edit out, indent, "range {span_text(span)}")
       :text(span) => add_line(edit out, indent, "text {span_text(span)}")
+      :padded_text(span) => add_line(edit out, indent, "padded text {span_text(span)}")
       :repeat(repeat) => add_repeat(edit out, repeat, indent, add_steps)
       :branch(branch) => add_branch(edit out, branch, indent, add_steps)
       :vector(vector) => add_vector(edit out, vector, indent, add_steps)

@@ -29,6 +29,7 @@ pub spec fn value_order(meaning: Meaning, is_big: Bool, pair: Pair) -> Order {
       order_of(number(meaning, is_big, a, at), number(meaning, is_big, b, at))
     :bytes(size) => bytes_order(a, b, at, at + size)
     :text(size) => text_order(a, b, at, at + size)
+    :padded_text(size) => padded_order(a, b, at, at + size)
     :array(count, element) => elements_order(element, count, is_big, pair)
     :record(layout) => fields_order(layout.fields, is_big, pair)
     :union(union) => union_order(union, is_big, pair)
@@ -112,7 +113,8 @@ pub spec fn is_same_where_live(meaning: Meaning, is_big: Bool, pair: Pair) -> Bo
   match meaning {
     :unsigned(_) | :signed(_) | :unsigned_bits(_) | :signed_bits(_) | :boolean(_) | :float(_) =>
       number(meaning, is_big, pair.a, pair.base) == number(meaning, is_big, pair.b, pair.base)
-    :bytes(size) | :text(size) => are_same(pair.a, pair.b, pair.base, pair.base + size)
+    :bytes(size) | :text(size) | :padded_text(size) =>
+      are_same(pair.a, pair.b, pair.base, pair.base + size)
     :array(count, element) => share_their_elements(element, count, is_big, pair)
     :record(layout) => share_what_is_live(layout.fields, is_big, pair)
     :union(union) => {
@@ -147,6 +149,33 @@ pub spec fn text_order(a: [u8], b: [u8], start: Int, end: Int) -> Order {
   then(order_of(byte(a, start), byte(b, start)), text_order(a, b, start + 1, end))
 }
 
+// The bytes that count in both texts come first, and then the shorter text.
+pub spec fn padded_order(a: [u8], b: [u8], start: Int, end: Int) -> Order {
+  (x, y) = (trimmed_end(a, start, end), trimmed_end(b, start, end))
+  then(bytes_order(a, b, start, min(x, y)), order_of(x, y))
+}
+
+// Where a text ends, once its trailing spaces are dropped.
+pub spec fn trimmed_end(record: [u8], start: Int, end: Int) -> Int {
+  before_spaces(record, start, text_end(record, start, end))
+}
+
+pub spec fn text_end(record: [u8], start: Int, end: Int) -> Int {
+  decreases end - start
+
+  if start >= end or byte(record, start) == 0 { start } else { text_end(record, start + 1, end) }
+}
+
+pub spec fn before_spaces(record: [u8], start: Int, end: Int) -> Int {
+  decreases end - start
+
+  if end > start and byte(record, end - 1) == ' ' {
+    before_spaces(record, start, end - 1)
+  } else {
+    end
+  }
+}
+
 // The value of an integer or a boolean, or a float's rank.
 pub spec fn number(meaning: Meaning, is_big: Bool, record: [u8], at: Int) -> Int {
   match meaning {
@@ -158,7 +187,8 @@ pub spec fn number(meaning: Meaning, is_big: Bool, record: [u8], at: Int) -> Int
     :boolean(size) => if unsigned(record, at, size, is_big) == 0 { 0 } else { 1 }
     :float(size) => float_rank(unsigned(record, at, size, is_big), size)
     :big_endian(inner) => number(inner, true, record, at)
-    :bytes(_) | :text(_) | :array(_, _) | :record(_) | :union(_) | :counted(_) => 0
+    :bytes(_) | :text(_) | :padded_text(_) | :array(_, _) | :record(_) | :union(_) | :counted(_) =>
+      0
   }
 }
 
@@ -205,7 +235,7 @@ pub spec fn nests_within(meaning: Meaning, levels: Int) -> Bool {
   match meaning {
     :unsigned(_) | :signed(_) | :unsigned_bits(_) | :signed_bits(_) | :boolean(_) | :float(_) =>
       true
-    :bytes(_) | :text(_) => true
+    :bytes(_) | :text(_) | :padded_text(_) => true
     :array(_, inner) | :big_endian(inner) => levels > 0 and nests_within(inner, levels - 1)
     :record(layout) => levels > 0 and all_nest_within(layout.fields, levels - 1)
     :union(union) => levels > 0
@@ -239,7 +269,7 @@ pub spec fn is_valid(meaning: Meaning) -> Bool {
     :unsigned_bits(bits) | :signed_bits(bits) =>
       1 <= bits.size <= 8 and bits.count > 0 and bits.low + bits.count <= 8 * bits.size
     :float(size) => size is 2 | 4 | 8
-    :bytes(_) | :text(_) => true
+    :bytes(_) | :text(_) | :padded_text(_) => true
     :array(_, inner) | :big_endian(inner) => is_valid(inner)
     :record(layout) => are_valid(layout.fields, layout.size)
     :union(union) => is_valid_union(union)
@@ -284,7 +314,14 @@ pub spec fn can_hold(tag: Meaning, value: Int) -> Bool {
     :signed_bits(bits) => -(1 << bits.count) <= 2 * value < 1 << bits.count
     :boolean(_) => value is 0 | 1
     :big_endian(inner) => can_hold(inner, value)
-    :float(_) | :bytes(_) | :text(_) | :array(_, _) | :record(_) | :union(_) | :counted(_) => false
+    :float(_)
+      | :bytes(_)
+      | :text(_)
+      | :padded_text(_)
+      | :array(_, _)
+      | :record(_)
+      | :union(_)
+      | :counted(_) => false
   }
 }
 
@@ -301,7 +338,7 @@ pub spec fn size_of(meaning: Meaning) -> Int {
 
   match meaning {
     :unsigned(size) | :signed(size) | :boolean(size) | :float(size) => size
-    :bytes(size) | :text(size) => size
+    :bytes(size) | :text(size) | :padded_text(size) => size
     :unsigned_bits(bits) | :signed_bits(bits) => bits.size
     :array(count, element) => count * size_of(element)
     :record(layout) => layout.size

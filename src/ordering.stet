@@ -4,6 +4,7 @@
 import ./control { Arm, Branch, Repeat, Vector }
 import ./model { Pair, first_unequal, then }
 import ./order { Order }
+import ./padded
 import ./pieces { Piece }
 import ./roles
 import ./scalar { Scalar }
@@ -21,6 +22,7 @@ pub type Step =
   | word(Word)
   | range(Span)
   | text(Span)
+  | padded_text(Span)
   | repeat(Repeat<List<Step>>)
   | branch(Branch<List<Step>>)
   | vector(Vector<List<Step>>)
@@ -69,6 +71,7 @@ fn compare_steps(steps: [Step], a: [u8], b: [u8], base: Size) -> Order {
       :word(word) => word.compare(a, b, base)
       :range(span) => compare_bytes(a, b, base + span.offset, base + span.end())
       :text(span) => text.compare(a, b, base + span.offset, base + span.end())
+      :padded_text(span) => padded.compare(a, b, base + span.offset, base + span.end())
       :repeat(repeat) => compare_elements(repeat, repeat.span.size, a, b, base)
       :branch(branch) => compare(branch.select(a, base), a, b, base)
       :vector(vector) => compare_vectors(vector, a, b, base)
@@ -216,6 +219,7 @@ fn add_piece(edit steps: List<Step>, piece: Piece, room: ProofOnly<Size>) {
     :scalar(number) => add_number(edit steps, number, room)
     :bytes(span) => add_bytes(edit steps, span, room)
     :text(span) => steps.push(:text(span))
+    :padded_text(span) => steps.push(:padded_text(span))
     :repeat(repeat) => steps.push(:repeat(plan_repeat(repeat)))
     :branch(branch) => steps.push(:branch(plan_branch(branch, room)))
     :vector(vector) => {

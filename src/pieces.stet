@@ -20,6 +20,7 @@ pub type Piece =
   | scalar(Scalar)
   | bytes(Span)
   | text(Span)
+  | padded_text(Span)
   | repeat(Repeat<List<Piece>>)
   | branch(Branch<List<Piece>>)
   | vector(Vector<List<Piece>>)  // A counted field.
@@ -35,6 +36,8 @@ pub spec fn Piece.order(self, pair: Pair) -> Order {
     :scalar(number) => number.order(pair)
     :bytes(span) => model.bytes_order(a, b, base + span.offset, base + span.offset + span.size)
     :text(span) => model.text_order(a, b, base + span.offset, base + span.offset + span.size)
+    :padded_text(span) =>
+      model.padded_order(a, b, base + span.offset, base + span.offset + span.size)
     :repeat(repeat) =>
       elements_order(repeat.body, repeat.stride, repeat.count(), pair.moved(repeat.span.offset))
     :branch(branch) => {
@@ -72,7 +75,8 @@ pub spec fn follows_its_tag(run: [Piece], at: Int) -> Bool {
 pub spec fn Piece.fits(self, room: Int) -> Bool {
   match self {
     :scalar(number) => number.limit() <= room
-    :bytes(span) | :text(span) => span.size > 0 and span.offset + span.size <= room
+    :bytes(span) | :text(span) | :padded_text(span) =>
+      span.size > 0 and span.offset + span.size <= room
     :repeat(repeat) => repeat.fits(room) and fit(repeat.body, repeat.stride)
     :branch(branch) => branch.tag.limit() <= room
       and branch.tag.kind is not :float(_)
@@ -110,7 +114,7 @@ fn Piece.end(self) -> Size {
 
   match self {
     :scalar(number) => number.end()
-    :bytes(span) | :text(span) => span.end()
+    :bytes(span) | :text(span) | :padded_text(span) => span.end()
     :repeat(repeat) => repeat.span.end()
     :branch(branch) => {
       var end = max(branch.tag.end(), end_of(branch.otherwise))
@@ -148,6 +152,7 @@ fn Piece.moved(self, distance: Size) -> Piece {
     :scalar(number) => :scalar(number.moved(distance))
     :bytes(span) => :bytes(span.moved(distance))
     :text(span) => :text(span.moved(distance))
+    :padded_text(span) => :padded_text(span.moved(distance))
     :repeat(repeat) => :repeat(repeat.moved(distance))
     :branch(branch) => {
       var arms = List<Arm<List<Piece>>>()
@@ -173,8 +178,10 @@ pub spec fn are_moved(run: [Piece], later: [Piece], distance: Int) -> Bool {
 pub spec fn Piece.is_moved_to(self, later: Piece, distance: Int) -> Bool {
   match (self, later) {
     (:scalar(number), :scalar(other)) => number.is_moved_to(other, distance)
-    (:bytes(span), :bytes(other)) | (:text(span), :text(other)) =>
-      other.offset == span.offset + distance and other.size == span.size
+    (:bytes(span), :bytes(other))
+      | (:text(span), :text(other))
+      | (:padded_text(span), :padded_text(other)) =>
+        other.offset == span.offset + distance and other.size == span.size
     (:repeat(repeat), :repeat(other)) => repeat.is_moved_to(other, distance)
     (:branch(branch), :branch(other)) => branch.tag.is_moved_to(other.tag, distance)
       and are_moved(branch.otherwise, other.otherwise, distance)
@@ -265,6 +272,7 @@ fn add(
       pieces.push(:scalar(scalar_of(meaning, offset, is_big_endian)))
     :bytes(_) => pieces.push(:bytes(span))
     :text(_) => pieces.push(:text(span))
+    :padded_text(_) => pieces.push(:padded_text(span))
     :array(count, element) => add_array(edit pieces, element, count, span, is_big_endian, room)
     :record(layout) => add_fields(edit pieces, layout.fields, offset, is_big_endian, room)
     :union(union) => add_union(edit pieces, union, offset, is_big_endian, room)
@@ -342,7 +350,7 @@ fn repeat_of(
 
 fn has_vector(run: [Piece]) -> Bool {
   run.any(piece => match piece {
-    :scalar(_) | :bytes(_) | :text(_) => false
+    :scalar(_) | :bytes(_) | :text(_) | :padded_text(_) => false
     :repeat(repeat) => repeat.has_vector
     :branch(branch) => has_vector(branch.otherwise) or branch.arms.any(arm => has_vector(arm.body))
     :vector(_) => true
@@ -483,7 +491,7 @@ fn scalar_of(meaning: Meaning, offset: Size, is_big_endian: Bool) -> Scalar {
     :boolean(size) => (all_of(size), Kind.boolean)
     :float(size) => (all_of(size), Kind.float(scalar.infinity_bits(size)))
     :big_endian(inner) => return scalar_of(inner, offset, true)
-    :bytes(_) | :text(_) | :array(_, _) | :record(_) | :union(_) | :counted(_) =>
+    :bytes(_) | :text(_) | :padded_text(_) | :array(_, _) | :record(_) | :union(_) | :counted(_) =>
       panic("not a number")
   }
 

@@ -1,8 +1,8 @@
 // Counted fields, worked by hand. Records are in hex.
 
-import codec
 import random
-import ../recordplan { Bits, Case, Counted, Field, Layout, Meaning, Order, Plan, Union }
+import ../recordplan { Bits, Case, Counted, Field, Layout, Meaning, Plan, Union }
+import ./by_hand { bytes_of, expect_equal, expect_rising, layout_of }
 import ./plain
 
 // A one-byte count, and then the elements.
@@ -16,31 +16,6 @@ fn vector(capacity: Size, element: Meaning = :unsigned(1)) -> Counted {
     element,
   }
 }
-
-fn layout_of(meaning: Meaning) -> Layout {
-  Layout { size: plain.size_of(meaning), fields: [Field("f", 0, meaning)] }
-}
-
-fn bytes_of(hex: Str) -> List<u8> { codec.from_hex(hex.replace(" ", "")) else panic("not hex") }
-
-// Checks each record against all that follow it, in both directions.
-fn expect_order(meaning: Meaning, records: [Str], expected: Order) {
-  layout = layout_of(meaning)
-  plan = Plan(layout)
-  for i, first in records {
-    for second in records[i + 1..] {
-      (a, b) = (bytes_of(first), bytes_of(second))
-      expect plan.compare(a, b) == expected and plain.compare(layout, a, b) == expected
-      expect plan.compare(b, a) == if expected is :less { :greater } else { :equal }
-      expect plan.equal(a, b) == (expected is :equal) and plan.equal(b, a) == (expected is :equal)
-      expect (plan.hash(a) == plan.hash(b)) == (expected is :equal)
-    }
-  }
-}
-
-fn expect_equal(meaning: Meaning, records: [Str]) { expect_order(meaning, records, :equal) }
-
-fn expect_rising(meaning: Meaning, records: [Str]) { expect_order(meaning, records, :less) }
 
 test "a short string is in dictionary order, whatever its stale slots hold" {
   string = Meaning.counted(vector(4))

@@ -25,6 +25,7 @@ fn compare_values(meaning: Meaning, is_big: Bool, a: [u8], b: [u8]) -> Order {
     :float(size) => compare_floats(float(a[..size], is_big), float(b[..size], is_big))
     :bytes(size) => order_of(a[..size], b[..size])
     :text(size) => order_of(a[..size].cut(0).0, b[..size].cut(0).0)
+    :padded_text(size) => order_of(trimmed(a[..size].cut(0).0), trimmed(b[..size].cut(0).0))
     :array(count, element) => {
       stride = size_of(element)
       for i in 0..count {
@@ -39,6 +40,12 @@ fn compare_values(meaning: Meaning, is_big: Bool, a: [u8], b: [u8]) -> Order {
     :big_endian(inner) => compare_values(inner, true, a, b)
     :counted(counted) => compare_counted(counted, is_big, a, b)
   }
+}
+
+fn trimmed(text: [u8]) -> [u8] {
+  var size = text.size
+  while size > 0 and text[size - 1] == ' ' { size -= 1 }
+  text[..size]
 }
 
 fn compare_counted(counted: Counted, is_big: Bool, a: [u8], b: [u8]) -> Order {
@@ -135,7 +142,7 @@ fn half_float(bits: Int) -> F64 {
 pub fn size_of(meaning: Meaning) -> Size {
   match meaning {
     :unsigned(size) | :signed(size) | :boolean(size) | :float(size) => size
-    :bytes(size) | :text(size) => size
+    :bytes(size) | :text(size) | :padded_text(size) => size
     :unsigned_bits(bits) | :signed_bits(bits) => bits.size
     :array(count, element) => count * size_of(element)
     :record(layout) => layout.size

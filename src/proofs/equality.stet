@@ -18,6 +18,7 @@ pub spec fn Step.holds(self, pair: Pair, is_strict: Bool) -> Bool {
     :range(span) => span_holds(span, pair)
     :scalar(number) => number.order(pair) is :equal
     :text(span) => Piece.text(span).order(pair) is :equal
+    :padded_text(span) => Piece.padded_text(span).order(pair) is :equal
     :repeat(repeat) => elements_hold(
       repeat.body,
       repeat.stride,
@@ -116,7 +117,7 @@ pub spec fn Step.fits(self, room: Int) -> Bool {
   match self {
     :range(span) => span.size >= min_range_size and span_fits(span, room)
     :scalar(number) => number.limit() <= room
-    :text(span) => span_fits(span, room)
+    :text(span) | :padded_text(span) => span_fits(span, room)
     :repeat(repeat) => repeat.fits(room) and repeat.body.fit(repeat.stride)
     :branch(branch) => branch.tag.limit() <= room
       and branch.otherwise.fit(room)
@@ -157,7 +158,7 @@ pub spec fn Step.weight(self) -> Int {
   claim result >= 1
 
   match self {
-    :range(_) | :scalar(_) | :text(_) | :dense_vector(_, _) => 1
+    :range(_) | :scalar(_) | :text(_) | :padded_text(_) | :dense_vector(_, _) => 1
     :repeat(repeat) => 1 + weight(repeat.body.steps)
     :branch(branch) =>
       1 + weight(branch.otherwise.steps) + branch.arms.sum(arm => weight(arm.body.steps))

@@ -16,6 +16,8 @@ spec fn step_hash(state: u64, step: Step, record: [u8], base: Int) -> u64 {
     :range(span) => range_hash(state, record, base + span.offset, base + span.offset + span.size)
     :scalar(number) => mix(state, number.key_at(record, base))
     :text(span) => text.hash(state, record, base + span.offset, base + span.offset + span.size)
+    :padded_text(span) =>
+      padded_hash(state, record, base + span.offset, base + span.offset + span.size)
     :repeat(repeat) => elements_hash(
       state,
       repeat.body,
@@ -47,6 +49,11 @@ spec fn step_hash(state: u64, step: Step, record: [u8], base: Int) -> u64 {
 spec fn range_hash(state: u64, record: [u8], start: Int, end: Int) -> u64 {
   is_inside = 0 <= start and start + block_size <= end <= record.size <= 1 << 48
   if is_inside { mix_range(state, record[start..end]) } else { state }
+}
+
+spec fn padded_hash(state: u64, record: [u8], start: Int, end: Int) -> u64 {
+  trimmed = model.trimmed_end(record, start, end)
+  bytes_hash(mix(state, u64.wrap(trimmed - start)), record, start, trimmed)
 }
 
 spec fn bytes_hash(state: u64, record: [u8], start: Int, end: Int) -> u64 {

@@ -6,6 +6,7 @@ spec fn Step.order(self, pair: Pair) -> Order {
     :range(span) => span_order(span, pair)
     :text(span) =>
       model.text_order(pair.a, pair.b, pair.base + span.offset, pair.base + span.offset + span.size)
+    :padded_text(span) => Piece.padded_text(span).order(pair)
     :repeat(repeat) =>
       elements_order(repeat.body, repeat.stride, repeat.count(), pair.moved(repeat.span.offset))
     :branch(branch) => {
@@ -54,7 +55,7 @@ spec fn Step.weight(self) -> Int {
   claim result >= 1
 
   match self {
-    :word(_) | :range(_) | :text(_) => 1
+    :word(_) | :range(_) | :text(_) | :padded_text(_) => 1
     :repeat(repeat) => 1 + weight(repeat.body)
     :branch(branch) => 1 + weight(branch.otherwise) + branch.arms.sum(arm => weight(arm.body))
     :vector(vector) => 1 + if vector.slots is some(slots) { weight(slots.body) } else { 0 }
@@ -64,7 +65,7 @@ spec fn Step.weight(self) -> Int {
 spec fn Step.fits(self, room: Int) -> Bool {
   match self {
     :word(word) => word.fits(room)
-    :range(span) | :text(span) => span.offset + span.size <= room
+    :range(span) | :text(span) | :padded_text(span) => span.offset + span.size <= room
     :repeat(repeat) => repeat.fits(room) and fit(repeat.body, repeat.stride)
     :branch(branch) => branch.tag.limit() <= room
       and fit(branch.otherwise, room)

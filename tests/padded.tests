@@ -1,0 +1,90 @@
+// Padded texts, worked by hand. Records are in hex.
+
+import ../recordplan { Case, Counted, Field, Layout, Meaning, Union }
+import ./by_hand { expect_equal, expect_rising }
+
+fn with_a_byte_after(take name: Meaning, size: Size) -> Meaning {
+  fields: List<Field> = [Field("name", 0, name), Field("last", size, :unsigned(1))]
+  :record(Layout { size: size + 1, fields })
+}
+
+test "a name that's filled with spaces equals one that's ended by a zero" {
+  name = each(Meaning.padded_text(4), :big_endian(:padded_text(4)))
+  expect_equal(name, ["61 62 20 20", "61 62 00 ff", "61 62 20 00"])
+  expect_rising(name, ["61 62 20 20", "62 61 00 00"])
+}
+
+test "blank names are all equal, and come first" {
+  blanks = ["20 20 20 20", "00 61 62 63", "20 00 61 00"]
+  expect_equal(:padded_text(4), blanks)
+  for blank in blanks { expect_rising(:padded_text(4), [blank, "20 61 00 00"]) }
+}
+
+test "spaces at the start or in the middle count, and so do other blanks at the end" {
+  name = Meaning.padded_text(4)
+  expect_rising(name, ["20 61 00 00", "61 00 00 00"])
+  expect_rising(name, ["61 20 20 20", "61 20 20 62", "61 20 62 00", "61 62 20 20"])
+  expect_rising(name, ["61 20 00 00", "61 a0 00 00"])
+  expect_rising(name, ["61 00 00 00", "61 09 00 00", "61 0a 00 00", "61 0d 00 00"])
+}
+
+// As plain texts, "a" < "a\t" < "a ". See the open question in NOTES.md.
+test "a byte below the space doesn't come between two spellings of a name" {
+  short = each("61 00 00 00", "61 20 00 00", "61 20 20 20")
+  expect_rising(:padded_text(4), [
+    short,
+    "61 09 00 00",
+    "61 1f 20 20",
+    "61 20 01 00",
+    "61 21 00 00",
+  ])
+}
+
+test "the field after equal names decides, but a plain text's spaces still count" {
+  expect_rising(with_a_byte_after(:padded_text(4), 4), ["61 20 20 20 41", "61 00 00 00 42"])
+  expect_rising(with_a_byte_after(:text(4), 4), ["61 00 00 00 42", "61 20 20 20 41"])
+}
+
+test "a long padded text" {
+  (filled, ended) = ("61" + "20".repeat(99), "61 00" + "7a".repeat(98))
+  expect_equal(:padded_text(100), [filled, ended])
+  expect_rising(:padded_text(100), [each(filled, ended), "61" + "20".repeat(98) + "62"])
+}
+
+test "a padded text of size zero has nothing to compare" {
+  expect_equal(:padded_text(0), ["", ""])
+  expect_rising(with_a_byte_after(:padded_text(0), 0), ["00", "20"])
+}
+
+test "each padded text in an array is trimmed by itself" {
+  names = Meaning.array(2, :padded_text(2))
+  expect_equal(names, ["61 20 62 20", "61 00 62 00"])
+  expect_rising(names, ["20 20 61 20", "61 20 20 20"])
+}
+
+test "padded texts in a counted field" {
+  names = Meaning.counted(Counted {
+    size: 7,
+    count: Field("count", 0, :unsigned(1)),
+    counts: :used,
+    elements_offset: 1,
+    capacity: 2,
+    element: :padded_text(3),
+  })
+
+  one_name = ["01 61 20 20 78 79 7a", "01 61 00 62 20 20 20"]
+  expect_equal(names, one_name)
+  for record in one_name { expect_rising(names, [record, "02 61 00 00 20 20 20"]) }
+}
+
+test "a union's cases aren't merged if only one of their texts is padded" {
+  union = Meaning.union(Union {
+    size: 3,
+    tag: Field("tag", 0, :unsigned(1)),
+    cases: [Case { tag: 1, fields: [Field("name", 1, :padded_text(2))] }],
+    otherwise: [Field("name", 1, :text(2))],
+  })
+
+  expect_equal(union, ["01 61 00", "01 61 20"])
+  expect_rising(union, ["02 61 00", "02 61 20"])
+}
