@@ -20,6 +20,7 @@ fn main() {
 
   check("many cases", :union(Union { size: 6, tag, cases, otherwise: [] }), deciding_byte: 4)
   check("a long array", :array(1 << 24, :float(4)), deciding_byte: (4 << 24) - 1)
+  check_padded(1 << 28)
 
   var nested = Meaning.unsigned(1)
   for level in 1..=depth {
@@ -88,6 +89,26 @@ fn check_nearly_empty(name: Str, meaning: Meaning) {
   }
 
   Console.print("{name}, {many} times: {Clock.monotonic() - start}")
+}
+
+// Compares a letter and its spaces with the same letter and a zero, and then with a longer name.
+fn check_padded(size: Size) {
+  start = Clock.monotonic()
+  plan = Plan(Layout { size, fields: [Field("name", 0, :padded_text(size))] })
+  var filled = List.filled(size, u8(' '))
+  filled[0] = 'a'
+  var other = copy filled
+  (other[1], other[size - 1]) = (0, 'b')
+  if not plan.equal(filled, other) or plan.hash(filled) != plan.hash(other) {
+    panic("a long padded text: its spaces counted")
+  }
+
+  other[1] = ' '
+  if plan.compare(filled, other) != :less or plan.hash(filled) == plan.hash(other) {
+    panic("a long padded text: its last letter was missed")
+  }
+
+  Console.print("a long padded text: {Clock.monotonic() - start}")
 }
 
 // Compares a record of zeros with itself, and with one in which a single byte is 1.

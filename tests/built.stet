@@ -1,19 +1,21 @@
 // Checks plans against the plain version in a real build, where vector code is run by the
 // processor's own instructions. test/vectors.sh builds it for each kind of vector.
 
-import random { Rng }
+import random
 import ../recordplan { Layout, Plan }
 import ./plain
 import ./samples
 import ./structs
 
 const layout_count = 70_000
+const padded_count = 20_000
 
 fn main() {
   var equal_count = 0, pair_count = 0
-  for seed in 0..layout_count {
+  for seed in 0..layout_count + padded_count {
     var rng = random.new(seed)
-    layout = any_layout(edit rng)
+    var layout = structs.any_layout(edit rng)
+    if seed >= layout_count { samples.pad_texts(edit rng, edit layout.fields) }
     plan = Plan(layout)
     samples.each_pair(edit rng, layout, (a, b) => {
       if not has_plain_answers(plan, layout, a, b) { panic("seed {seed}: {a} against {b}") }
@@ -23,18 +25,6 @@ fn main() {
   }
 
   Console.print("{pair_count} pairs of records, of which {equal_count} were equal")
-}
-
-fn any_layout(edit rng: Rng) -> Layout {
-  match rng.below(7) {
-    0 => structs.small_struct(edit rng)
-    1 => structs.small_union(edit rng)
-    2 => structs.array(edit rng)
-    3 => structs.key(edit rng)
-    4 => structs.large_struct(edit rng)
-    5 => structs.vector(edit rng)
-    else => samples.layout(edit rng)
-  }
 }
 
 // The second record is also tried in the middle of a buffer, where other bytes follow it.

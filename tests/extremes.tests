@@ -28,7 +28,7 @@ test "records with no fields are all equal" {
 }
 
 test "what follows a record in its buffer doesn't count" {
-  meaning: Meaning = each(:unsigned(3), :text(5), :bytes(33), :array(11, :text(3)))
+  meaning: Meaning = each(:unsigned(3), :text(5), :padded_text(5), :bytes(33), :array(11, :text(3)))
   plan = Plan(layout_of(meaning))
   record = List.filled(plan.record_size, u8('x'))
   expect_order(plan, record + [1], record + List.filled(40, u8(2)), :equal)

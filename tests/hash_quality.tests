@@ -99,6 +99,17 @@ test "moving a word from one text to the next changes the hash" {
   expect plan.hash(filled + empty) != plan.hash(empty + filled)
 }
 
+test "moving letters from one padded text to the next changes the hash" {
+  plan = plan_for(160, :array(2, :padded_text(80)))
+  var hashes = Set<u64>()
+  for total in 0..=80 {
+    for first in 0..=total {
+      record = "a".repeat(first).pad_end(80) + "a".repeat(total - first).pad_end(80)
+      expect hashes.add(plan.hash(record))
+    }
+  }
+}
+
 test "a seed changes the hash, and isn't undone by the same change to the record" {
   size: Size = each(1, 16, 40, 70)
   plan = plan_for(size, :bytes(size))

@@ -1,7 +1,7 @@
 // Padded texts, worked by hand. Records are in hex.
 
-import ../recordplan { Case, Counted, Field, Layout, Meaning, Union }
-import ./by_hand { expect_equal, expect_rising }
+import ../recordplan { Case, Counted, Field, Layout, Meaning, Plan, Union }
+import ./by_hand { expect_equal, expect_rising, layout_of }
 
 fn with_a_byte_after(take name: Meaning, size: Size) -> Meaning {
   fields: List<Field> = [Field("name", 0, name), Field("last", size, :unsigned(1))]
@@ -87,4 +87,34 @@ test "a union's cases aren't merged if only one of their texts is padded" {
 
   expect_equal(union, ["01 61 00", "01 61 20"])
   expect_rising(union, ["02 61 00", "02 61 20"])
+}
+
+// Every name of three bytes that are zeros, spaces, or just below or above a space.
+fn short_names() -> List<List<u8>> {
+  bytes: List<u8> = [0, 0x1f, ' ', 0x21]
+  List.filled_by(64, i => [bytes[i / 16], bytes[i / 4 % 4], bytes[i % 4]])
+}
+
+// The order is only changed for a pair if keeping it would put one name on both sides of another.
+test "unequal names are in their order as plain texts, unless that would run in a circle" {
+  (padded, text) = (Plan(layout_of(:padded_text(3))), Plan(layout_of(:text(3))))
+  names = short_names()
+  for a in names {
+    for b in names {
+      if padded.equal(a, b) or padded.compare(a, b) == text.compare(a, b) { continue }
+      expect names.any(other => {
+        (padded.equal(other, a) and text.compare(other, b) != text.compare(a, b))
+          or (padded.equal(other, b) and text.compare(a, other) != text.compare(a, b))
+      })
+    }
+  }
+}
+
+test "sorting puts every name before all that are greater, and so equal ones together" {
+  plan = Plan(layout_of(:padded_text(3)))
+  var names = short_names()
+  names.sort_with((a, b) => plan.compare(a, b) == :less)
+  for i, name in names {
+    expect names[i..].all(later => plan.compare(name, later) != :greater)
+  }
 }

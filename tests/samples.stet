@@ -5,8 +5,8 @@ import random { Rng }
 import ../recordplan { Bits, Case, Counted, Field, Layout, Meaning, Union }
 import ./plain
 
-// Bytes that make zeros of both signs, infinities, NaNs, terminators and small tags.
-const telling_bytes: [u8] = [0, 0, 1, 2, 0x7c, 0x7f, 0x80, 0x80, 0xf0, 0xff]
+// Bytes that make zeros of both signs, infinities, NaNs, terminators, spaces and small tags.
+const telling_bytes: [u8] = [0, 0, 1, 2, ' ', 0x7c, 0x7f, 0x80, 0x80, 0xf0, 0xff]
 
 pub fn layout(edit rng: Rng, depth: Int = 3) -> Layout {
   // allow(may-not-terminate): `depth` falls, except at a big_endian, which is seldom drawn.
@@ -33,7 +33,7 @@ pub fn each_pair(edit rng: Rng, layout: Layout, check: fn([u8], [u8])) {
 }
 
 fn record(edit rng: Rng, size: Size) -> List<u8> {
-  filler: u8 = pick(edit rng, [0, 0, 1, 0x41, 0xff])
+  filler: u8 = pick(edit rng, [0, 0, 1, ' ', 0x41, 0xff])
   var bytes = List.filled(size, filler)
   for _ in 0..rng.below(size + 1) { change_byte(edit rng, edit bytes) }
   bytes
@@ -152,6 +152,25 @@ fn count_meaning(edit rng: Rng) -> Meaning {
 
 fn is_boolean(number: Meaning) -> Bool {
   if number is :big_endian(inner) { is_boolean(inner) } else { number is :boolean(_) }
+}
+
+// Turns most of a layout's texts and bytes into padded texts, at any depth.
+pub fn pad_texts(edit rng: Rng, edit fields: [Field]) {
+  for edit field in fields { pad_meaning(edit rng, edit field.meaning) }
+}
+
+fn pad_meaning(edit rng: Rng, edit inner: Meaning) {
+  if inner is :text(size) | :bytes(size) and rng.chance(0.7) { inner = :padded_text(size) }
+  match edit inner {
+    :array(_, element) | :big_endian(element) => pad_meaning(edit rng, edit element)
+    :record(nested) => pad_texts(edit rng, edit nested.fields)
+    :union(choice) => {
+      for edit case in choice.cases { pad_texts(edit rng, edit case.fields) }
+      pad_texts(edit rng, edit choice.otherwise)
+    }
+    :counted(vector) => pad_meaning(edit rng, edit vector.element)
+    else => {}
+  }
 }
 
 fn end_of(fields: [Field]) -> Size {

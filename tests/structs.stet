@@ -95,6 +95,19 @@ pub fn large_struct(edit rng: Rng) -> Layout {
 // A small struct.
 pub fn small_struct(edit rng: Rng) -> Layout { simple_struct(edit rng, rng.between(1, 64)) }
 
+// One of the kinds above, or a wholly random layout.
+pub fn any_layout(edit rng: Rng) -> Layout {
+  match rng.below(7) {
+    0 => small_struct(edit rng)
+    1 => small_union(edit rng)
+    2 => array(edit rng)
+    3 => key(edit rng)
+    4 => large_struct(edit rng)
+    5 => vector(edit rng)
+    else => samples.layout(edit rng)
+  }
+}
+
 fn simple_meaning(edit rng: Rng) -> Meaning {
   match rng.below(9) {
     0 => :unsigned(rng.between(1, 8))

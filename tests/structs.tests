@@ -50,6 +50,12 @@ test "a small struct" (seed: u64) {
   expect_plain_answers_at_random(edit rng, layout)
 }
 
+test "any kind of layout, with padded texts" (seed: u64) {
+  var rng = random.new(seed), layout = any_layout(edit rng)
+  samples.pad_texts(edit rng, edit layout.fields)
+  expect_plain_answers_at_random(edit rng, layout)
+}
+
 test "a float's edges, wherever it lies, with a field after it to break ties" {
   (width, infinity) = each((2, u64(0x7c00)), (4, u64(0x7f80_0000)), (8, F64.infinity().bits()))
   size: Size = each(13, 27, 53)
