@@ -160,6 +160,7 @@ pub fn pad_texts(edit rng: Rng, edit fields: [Field]) {
 }
 
 fn pad_meaning(edit rng: Rng, edit inner: Meaning) {
+  // allow(may-not-terminate): it walks a layout, and adds nothing to it.
   if inner is :text(size) | :bytes(size) and rng.chance(0.7) { inner = :padded_text(size) }
   match edit inner {
     :array(_, element) | :big_endian(element) => pad_meaning(edit rng, edit element)
