@@ -38,6 +38,10 @@ fn main() {
   report_counted("4,000 live bytes", 8000, :unsigned(1), fewest: 4000, most: 4000)
   report_counted("1,000 live integers", 2000, :signed(4), fewest: 1000, most: 1000)
   report_counted("1,000 live floats", 2000, :float(4), fewest: 1000, most: 1000)
+
+  report_names("text of 24", :text(24))
+  report_names("padded text of 24", :padded_text(24))
+  report_names("padded text of 255", :padded_text(255))
 }
 
 fn tagged_value(tag_meaning: Meaning) -> Union {
@@ -78,14 +82,32 @@ fn report_counted(name: Str, capacity: Size, element: Meaning, fewest: Size, mos
   report_records(name, aligned([:counted(counted)]), records)
 }
 
+// Each name has 0 to 20 letters, and is filled out with spaces. If a zero byte can end it as well,
+// the other record's does.
+fn report_names(name: Str, meaning: Meaning) {
+  size = plain.size_of(meaning)
+  layout = aligned([meaning])
+  var rng = random.new(2), a = List<u8>(), b = List<u8>()
+  for _ in 0..buffer_size / size {
+    letters = "a".repeat(rng.between(0, 20))
+    a.extend(letters.pad_end(size))
+    b.extend(letters.pad_end(size, if meaning is :padded_text(_) { '\0' } else { ' ' }))
+  }
+
+  report_pairs(name, layout, a, b)
+}
+
 fn random_records(size: Size, byte_mask: u8) -> List<u8> {
   var rng = random.new(1)
   rng.bytes(max(buffer_size / size, 1) * size).map(byte => byte & byte_mask)
 }
 
 fn report_records(name: Str, layout: Layout, a: [u8]) {
+  report_pairs(name, layout, a, disguised(Plan(layout), a))
+}
+
+fn report_pairs(name: Str, layout: Layout, a: [u8], b: [u8]) {
   plan = Plan(layout)
-  b = disguised(plan, a)
   times = [
     time_each(plan, a, at => u64(plan.equal(a[at..], b[at..]))),
     time_each(plan, a, at => u64(plan.compare(a[at..], b[at..]) == :equal)),
