@@ -156,11 +156,11 @@ fn is_boolean(number: Meaning) -> Bool {
 
 // Turns most of a layout's texts and bytes into padded texts, at any depth.
 pub fn pad_texts(edit rng: Rng, edit fields: [Field]) {
+  // allow(may-not-terminate): it walks a layout, and adds nothing to it.
   for edit field in fields { pad_meaning(edit rng, edit field.meaning) }
 }
 
 fn pad_meaning(edit rng: Rng, edit inner: Meaning) {
-  // allow(may-not-terminate): it walks a layout, and adds nothing to it.
   if inner is :text(size) | :bytes(size) and rng.chance(0.7) { inner = :padded_text(size) }
   match edit inner {
     :array(_, element) | :big_endian(element) => pad_meaning(edit rng, edit element)
