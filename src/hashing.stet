@@ -46,6 +46,7 @@ fn mix_steps(start: u64, steps: [Step], record: [u8], base: Size) -> u64 {
     invariant state == steps_hash(start, steps, done, record, base)
 
     prove step.fits(record.size - base)
+    spec before = state
     state = match step {
       :range(span) => mix_range(state, record[base + span.offset..base + span.end()])
       :scalar(number) => mix(state, number.read_key(record, base))
@@ -56,6 +57,9 @@ fn mix_steps(start: u64, steps: [Step], record: [u8], base: Size) -> u64 {
       :vector(vector) => mix_vector(state, vector, record, base)
       :dense_vector(length, slots) => mix_live_bytes(state, length, slots, record, base)
     }
+
+    // Without this step, the proof takes a long search.
+    prove state == step_hash(before, step, record, base) by { cases step }
   }
 
   state

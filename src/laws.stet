@@ -62,6 +62,10 @@ proof fn values_line_up(meaning: Meaning, is_big: Bool, trio: Trio) {
     bytes_line_up(trio.a, trio.b, trio.c, trio.base, trio.base + size)
   }
 
+  if meaning is :padded_text(size) {
+    padded_texts_line_up(trio.a, trio.b, trio.c, trio.base, trio.base + size)
+  }
+
   if meaning is :array(count, element) { elements_line_up(element, count, is_big, trio) }
   if meaning is :record(layout) { fields_line_up(layout.fields, is_big, trio) }
   if meaning is :big_endian(inner) { values_line_up(inner, true, trio) }
@@ -111,6 +115,24 @@ proof fn bytes_line_up(a: [u8], b: [u8], c: [u8], start: Int, end: Int) {
   if start < end { bytes_line_up(a, b, c, start + 1, end) }
 }
 
+// The bytes that count in all three line up, and past those the shortest has run out.
+proof fn padded_texts_line_up(a: [u8], b: [u8], c: [u8], start: Int, end: Int) {
+  claim line_up(
+    model.padded_order(a, b, start, end),
+    model.padded_order(b, c, start, end),
+    model.padded_order(a, c, start, end),
+  )
+
+  x = model.trimmed_end(a, start, end)
+  y = model.trimmed_end(b, start, end)
+  z = model.trimmed_end(c, start, end)
+  shared = min(x, min(y, z))
+  bytes_line_up(a, b, c, start, shared)
+  model.bytes_in_two_parts(a, b, start, shared, min(x, y))
+  model.bytes_in_two_parts(b, c, start, shared, min(y, z))
+  model.bytes_in_two_parts(a, c, start, shared, min(x, z))
+}
+
 proof fn elements_line_up(element: Meaning, count: Int, is_big: Bool, trio: Trio) {
   claim line_up(
     elements_order(element, count, is_big, trio.ab()),
@@ -142,6 +164,10 @@ proof fn same_values_are_equal(meaning: Meaning, is_big: Bool, pair: Pair) {
   same_numbers(meaning, is_big, pair.a, pair.b, pair.base)
   if meaning is :text(size) {
     model.same_texts_are_equal(pair.a, pair.b, pair.base, pair.base + size)
+  }
+
+  if meaning is :padded_text(size) {
+    model.same_padded_texts_are_equal(pair.a, pair.b, pair.base, pair.base + size)
   }
 
   if meaning is :array(count, element) { same_elements_are_equal(element, count, is_big, pair) }
@@ -188,6 +214,10 @@ proof fn live_values_are_equal(meaning: Meaning, is_big: Bool, pair: Pair) {
 
   if meaning is :text(size) {
     model.same_texts_are_equal(pair.a, pair.b, pair.base, pair.base + size)
+  }
+
+  if meaning is :padded_text(size) {
+    model.same_padded_texts_are_equal(pair.a, pair.b, pair.base, pair.base + size)
   }
 
   if meaning is :array(count, element) { live_elements_are_equal(element, count, is_big, pair) }

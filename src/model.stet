@@ -162,12 +162,16 @@ pub spec fn trimmed_end(record: [u8], start: Int, end: Int) -> Int {
 
 pub spec fn text_end(record: [u8], start: Int, end: Int) -> Int {
   decreases end - start
+  claim start <= result <= max(start, end), result >= end or byte(record, result) == 0
+  claim every at in start..result { byte(record, at) != 0 }
 
   if start >= end or byte(record, start) == 0 { start } else { text_end(record, start + 1, end) }
 }
 
 pub spec fn before_spaces(record: [u8], start: Int, end: Int) -> Int {
   decreases end - start
+  claim min(start, end) <= result <= end, result <= start or byte(record, result - 1) != ' '
+  claim every at in result..end { byte(record, at) == ' ' }
 
   if end > start and byte(record, end - 1) == ' ' {
     before_spaces(record, start, end - 1)
@@ -393,6 +397,11 @@ pub proof fn same_texts_are_equal(a: [u8], b: [u8], start: Int, end: Int) {
   claim text_order(a, b, start, end) is :equal
 
   if start < end { same_texts_are_equal(a, b, start + 1, end) }
+}
+
+pub proof fn same_padded_texts_are_equal(a: [u8], b: [u8], start: Int, end: Int) {
+  require are_same(a, b, start, end)
+  claim padded_order(a, b, start, end) is :equal
 }
 
 pub proof fn same_bytes_are_equal_slices(a: [u8], b: [u8], start: Int, end: Int) {

@@ -133,6 +133,11 @@ proof fn step_mixes_alike(state: u64, step: Step, pair: Pair) {
     )
   }
 
+  if step is :padded_text(span) {
+    start = pair.base + span.offset
+    padded_texts_mix_alike(state, pair.a, pair.b, start, start + span.size)
+  }
+
   if step is :repeat(repeat) {
     elements_mix_alike(
       state,
@@ -169,6 +174,14 @@ proof fn step_mixes_alike(state: u64, step: Step, pair: Pair) {
       equal_records_mix_alike(state, branch.otherwise, pair)
     }
   }
+}
+
+proof fn padded_texts_mix_alike(state: u64, a: [u8], b: [u8], start: Int, end: Int) {
+  require a.size == b.size, model.padded_order(a, b, start, end) is :equal
+  claim padded_hash(state, a, start, end) == padded_hash(state, b, start, end)
+
+  trimmed = model.trimmed_end(a, start, end)
+  if 0 <= start and trimmed <= a.size { model.same_bytes_are_equal_slices(a, b, start, trimmed) }
 }
 
 proof fn elements_mix_alike(state: u64, body: Checks, stride: Int, count: Int, pair: Pair) {
