@@ -2,7 +2,8 @@
 
 import ./recordplan { Plan }
 import ./src/laws { Trio }
-import ./src/model { Pair }
+import ./src/model { Pair, are_same, byte }
+import ./src/padded
 import ./src/plan as plans
 
 // A plan's own claims say that it follows the model. The next four say what mustn't happen to a
@@ -66,6 +67,77 @@ pub proof fn stale_slots_change_nothing(plan: Plan, a: [u8], b: [u8], other: [u8
   })
 
   plans.equal_records_hash_alike(plan, a, b, seed)
+}
+
+// The next three are about a record that's one padded text, in the words of its callers.
+spec fn is_one_padded_text(plan: Plan) -> Bool {
+  plan.layout.fields is [field]
+    and field.offset == 0
+    and field.meaning == :padded_text(plan.record_size)
+}
+
+// A table doesn't keep a name twice because one writer filled it out and another ended it.
+pub proof fn a_filled_name_equals_an_ended_one(
+  plan: Plan,
+  filled: [u8],
+  ended: [u8],
+  length: Size,
+  seed: u64,
+) {
+  spec size = plan.record_size
+
+  require is_one_padded_text(plan), filled.size == size, ended.size == size, length < size
+  require are_same(filled, ended, 0, length), ended[length] == 0
+  require every at in length..size { filled[at] == ' ' }
+
+  claim plan.equal(filled, ended), plan.hash(filled, seed) == plan.hash(ended, seed)
+
+  one_padded_text_decides(plan, filled, ended)
+  laws.filled_equals_ended(filled, ended, length, size)
+  plans.equal_records_hash_alike(plan, filled, ended, seed)
+}
+
+// Nor does it take two names for one. They're the same up to any byte of either but a space.
+pub proof fn only_trailing_spaces_are_ignored(plan: Plan, a: [u8], b: [u8], last: Size) {
+  spec size = plan.record_size
+
+  require is_one_padded_text(plan), a.size == size, b.size == size, last < size
+  require a[last] != ' ', every at in 0..last + 1 { a[at] != 0 }
+
+  claim if plan.equal(a, b) { are_same(a, b, 0, last + 1) }
+
+  one_padded_text_decides(plan, a, b)
+}
+
+// Unequal names keep their order as plain texts, but for the pairs in NOTES.md's open question.
+pub proof fn unequal_names_keep_their_order(plan: Plan, a: [u8], b: [u8]) {
+  spec size = plan.record_size
+
+  require is_one_padded_text(plan), a.size == size, b.size == size, not plan.equal(a, b)
+
+  claim plan.compare(a, b) == model.text_order(a, b, 0, size)
+    or any at in 0..size { clashes_at(a, b, at) or clashes_at(b, a, at) }
+
+  one_padded_text_decides(plan, a, b)
+  at = laws.parting(a, b, 0, size)
+  padded.first_stop_decides(a, b, 0, at, size)
+  prove plan.compare(a, b) == model.text_order(a, b, 0, size)
+    or clashes_at(a, b, at)
+    or clashes_at(b, a, at)
+}
+
+// Whether two texts first differ where `a` has a trailing space, and `b` a byte from 01 to 1f.
+spec fn clashes_at(a: [u8], b: [u8], at: Int) -> Bool {
+  are_same(a, b, 0, at)
+    and 0 < byte(b, at) < ' '
+    and at < model.text_end(a, 0, a.size)
+    and every later in at..model.text_end(a, 0, a.size) { byte(a, later) == ' ' }
+}
+
+proof fn one_padded_text_decides(plan: Plan, a: [u8], b: [u8]) {
+  require is_one_padded_text(plan), a.size == plan.record_size, b.size == plan.record_size
+  claim model.compare(plan.layout, a[..plan.record_size], b[..plan.record_size])
+    == model.padded_order(a, b, 0, plan.record_size)
 }
 
 // Whether x comes before y: as IEEE 754 has it, but with the NaNs together at the end.

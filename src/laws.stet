@@ -5,6 +5,7 @@ import ./model {
   Pair, are_same, bytes_order, elements_order, fields_order, size_of, text_order, value_order,
 }
 import ./order { Order }
+import ./padded
 import ./scalar { Scalar }
 import ./words { Span }
 
@@ -256,6 +257,31 @@ proof fn same_integers(a: [u8], b: [u8], at: Int, size: Int, is_big: Bool) {
 
   if size > 0 {
     same_integers(a, b, if is_big { at } else { at + 1 }, size - 1, is_big)
+  }
+}
+
+pub proof fn filled_equals_ended(filled: [u8], ended: [u8], length: Int, size: Int) {
+  require 0 <= length < size, are_same(filled, ended, 0, length), model.byte(ended, length) == 0
+  require every at in length..size { model.byte(filled, at) == ' ' }
+  claim model.padded_order(filled, ended, 0, size) is :equal
+}
+
+// The first position at which two texts differ or end. It decides their order as plain texts.
+pub spec fn parting(a: [u8], b: [u8], start: Int, end: Int) -> Int {
+  require start <= end
+  decreases end - start
+  claim padded.is_first_stop(a, b, start, result, end)
+  claim text_order(a, b, start, end)
+    == if result == end {
+      :equal
+    } else {
+      model.order_of(model.byte(a, result), model.byte(b, result))
+    }
+
+  if start < end and padded.go_on(a, b, start, start + 1) {
+    parting(a, b, start + 1, end)
+  } else {
+    start
   }
 }
 

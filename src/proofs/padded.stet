@@ -5,18 +5,18 @@ spec fn are_spaces(record: [u8], start: Int, end: Int) -> Bool {
 }
 
 // Whether the texts neither differ nor end in these bytes.
-spec fn go_on(a: [u8], b: [u8], start: Int, end: Int) -> Bool {
+pub spec fn go_on(a: [u8], b: [u8], start: Int, end: Int) -> Bool {
   every at in start..end { byte(a, at) == byte(b, at) and byte(a, at) != 0 }
 }
 
-spec fn is_first_stop(a: [u8], b: [u8], start: Int, at: Int, end: Int) -> Bool {
+pub spec fn is_first_stop(a: [u8], b: [u8], start: Int, at: Int, end: Int) -> Bool {
   start <= at <= end
     and go_on(a, b, start, at)
     and (at == end or byte(a, at) != byte(b, at) or byte(a, at) == 0)
 }
 
 // A text that's blank from the stop on is the start of the other, once it's trimmed.
-proof fn first_stop_decides(a: [u8], b: [u8], start: Int, at: Int, end: Int) {
+pub proof fn first_stop_decides(a: [u8], b: [u8], start: Int, at: Int, end: Int) {
   spec (x, y) = (model.trimmed_end(a, at, end), model.trimmed_end(b, at, end))
 
   require is_first_stop(a, b, start, at, end)
