@@ -93,7 +93,6 @@ pub proof fn a_filled_name_equals_an_ended_one(
   claim plan.equal(filled, ended), plan.hash(filled, seed) == plan.hash(ended, seed)
 
   one_padded_text_decides(plan, filled, ended)
-  laws.filled_equals_ended(filled, ended, length, size)
   plans.equal_records_hash_alike(plan, filled, ended, seed)
 }
 
@@ -105,8 +104,6 @@ pub proof fn only_trailing_spaces_are_ignored(plan: Plan, a: [u8], b: [u8], last
   require a[last] != ' ', every at in 0..last + 1 { a[at] != 0 }
 
   claim if plan.equal(a, b) { are_same(a, b, 0, last + 1) }
-
-  one_padded_text_decides(plan, a, b)
 }
 
 // Unequal names keep their order as plain texts, but for the pairs in NOTES.md's open question.
@@ -121,9 +118,6 @@ pub proof fn unequal_names_keep_their_order(plan: Plan, a: [u8], b: [u8]) {
   one_padded_text_decides(plan, a, b)
   at = laws.parting(a, b, 0, size)
   padded.first_stop_decides(a, b, 0, at, size)
-  prove plan.compare(a, b) == model.text_order(a, b, 0, size)
-    or clashes_at(a, b, at)
-    or clashes_at(b, a, at)
 }
 
 // Whether two texts first differ where `a` has a trailing space, and `b` a byte from 01 to 1f.

@@ -167,10 +167,6 @@ proof fn same_values_are_equal(meaning: Meaning, is_big: Bool, pair: Pair) {
     model.same_texts_are_equal(pair.a, pair.b, pair.base, pair.base + size)
   }
 
-  if meaning is :padded_text(size) {
-    model.same_padded_texts_are_equal(pair.a, pair.b, pair.base, pair.base + size)
-  }
-
   if meaning is :array(count, element) { same_elements_are_equal(element, count, is_big, pair) }
 
   if meaning is :big_endian(inner) { same_values_are_equal(inner, true, pair) }
@@ -217,10 +213,6 @@ proof fn live_values_are_equal(meaning: Meaning, is_big: Bool, pair: Pair) {
     model.same_texts_are_equal(pair.a, pair.b, pair.base, pair.base + size)
   }
 
-  if meaning is :padded_text(size) {
-    model.same_padded_texts_are_equal(pair.a, pair.b, pair.base, pair.base + size)
-  }
-
   if meaning is :array(count, element) { live_elements_are_equal(element, count, is_big, pair) }
   if meaning is :record(layout) { live_fields_are_equal(layout.fields, is_big, pair) }
   if meaning is :big_endian(inner) { live_values_are_equal(inner, true, pair) }
@@ -258,12 +250,6 @@ proof fn same_integers(a: [u8], b: [u8], at: Int, size: Int, is_big: Bool) {
   if size > 0 {
     same_integers(a, b, if is_big { at } else { at + 1 }, size - 1, is_big)
   }
-}
-
-pub proof fn filled_equals_ended(filled: [u8], ended: [u8], length: Int, size: Int) {
-  require 0 <= length < size, are_same(filled, ended, 0, length), model.byte(ended, length) == 0
-  require every at in length..size { model.byte(filled, at) == ' ' }
-  claim model.padded_order(filled, ended, 0, size) is :equal
 }
 
 // The first position at which two texts differ or end. It decides their order as plain texts.

@@ -399,11 +399,6 @@ pub proof fn same_texts_are_equal(a: [u8], b: [u8], start: Int, end: Int) {
   if start < end { same_texts_are_equal(a, b, start + 1, end) }
 }
 
-pub proof fn same_padded_texts_are_equal(a: [u8], b: [u8], start: Int, end: Int) {
-  require are_same(a, b, start, end)
-  claim padded_order(a, b, start, end) is :equal
-}
-
 pub proof fn same_bytes_are_equal_slices(a: [u8], b: [u8], start: Int, end: Int) {
   require 0 <= start <= end <= min(a.size, b.size)
   claim are_same(a, b, start, end) == (a[start..end] == b[start..end])

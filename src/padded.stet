@@ -30,20 +30,8 @@ pub fn trimmed_end(record: [u8], start: Size, end: Size) -> Size {
   claim result == model.trimmed_end(record, start, end)
 
   var at = start + record[start..end].find_or_end(0)
-  spec terminator = at
-  prove terminator == model.text_end(record, start, end)
-  while at - start >= 8 and record.load_le64(at - 8) == eight_spaces {
-    invariant start <= at <= terminator, are_spaces(record, at, terminator)
-
-    at -= 8
-  }
-
-  while at > start and record[at - 1] == ' ' {
-    invariant start <= at <= terminator, are_spaces(record, at, terminator)
-
-    at -= 1
-  }
-
+  while at - start >= 8 and record.load_le64(at - 8) == eight_spaces { at -= 8 }
+  while at > start and record[at - 1] == ' ' { at -= 1 }
   at
 }
 

@@ -278,11 +278,6 @@ proof fn same_bytes_hold(checks: Checks, room: Int, pair: Pair, is_strict: Bool)
   prove every step in checks.steps { step.holds(pair, is_strict) } by {
     prove step.fits(room)
     if step is :scalar(number) { scalar.same_bytes_tie(number, pair) }
-    if step is :padded_text(span) {
-      start = pair.base + span.offset
-      model.same_padded_texts_are_equal(pair.a, pair.b, start, start + span.size)
-    }
-
     if step is :text(span) {
       model.same_texts_are_equal(
         pair.a,

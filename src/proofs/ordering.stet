@@ -206,11 +206,6 @@ proof fn same_bytes_tie(steps: [Step], room: Int, pair: Pair) {
       }
     }
 
-    if step is :padded_text(span) {
-      start = pair.base + span.offset
-      model.same_padded_texts_are_equal(pair.a, pair.b, start, start + span.size)
-    }
-
     if step is :text(span) {
       model.same_texts_are_equal(
         pair.a,

@@ -1,9 +1,5 @@
 part of padded
 
-spec fn are_spaces(record: [u8], start: Int, end: Int) -> Bool {
-  every at in start..end { byte(record, at) == ' ' }
-}
-
 // Whether the texts neither differ nor end in these bytes.
 pub spec fn go_on(a: [u8], b: [u8], start: Int, end: Int) -> Bool {
   every at in start..end { byte(a, at) == byte(b, at) and byte(a, at) != 0 }
@@ -28,11 +24,9 @@ pub proof fn first_stop_decides(a: [u8], b: [u8], start: Int, at: Int, end: Int)
       model.order_of(byte(a, at), byte(b, at))
     }
 
+  // Neither text ends before the stop, so each ends where its rest does.
   prove model.text_end(a, start, end) == model.text_end(a, at, end)
   prove model.text_end(b, start, end) == model.text_end(b, at, end)
-  (first, second) = (model.trimmed_end(a, start, end), model.trimmed_end(b, start, end))
-  prove if x == at { first <= at } else { first == x }
-  prove if y == at { second <= at } else { second == y }
   if x > at and y > at { model.bytes_in_two_parts(a, b, start, at, min(x, y)) }
 }
 
