@@ -49,6 +49,7 @@ Sizes and offsets are in bytes, and an offset counts from the start of the recor
 | `:float(size)` | As an IEEE 754 float of 2, 4 or 8 bytes. -0 equals 0. All NaNs are equal, and come after infinity. |
 | `:bytes(size)` | Byte by byte. |
 | `:text(size)` | Byte by byte, up to the first zero byte or the end of the field. |
+| `:padded_text(size)` | As a text, but without the spaces at its end. See below. |
 | `:array(count, element)` | Element by element. For a gap between elements, use a record with padding. |
 | `:record(layout)` | Field by field. |
 | `:union(Union { size, tag, cases, otherwise })` | By the tag's value, and then by the fields of its `Case`. The tag is an integer, a bit field or a boolean. A tag with no case uses the `otherwise` fields, and `[]` there means that only the tag counts. |
@@ -56,6 +57,13 @@ Sizes and offsets are in bytes, and an offset counts from the start of the recor
 | `:big_endian(meaning)` | The same, with every number inside it big-endian. Numbers are otherwise little-endian. |
 
 Pointers aren't followed. Arrays, records, unions, counted fields and `:big_endian`s may nest 1,000 levels deep in all, and a deeper layout is refused as `:too_deep`. Planning takes about 1 KB of stack for each level, and in a layout of nested unions its time grows with the depth times the count of fields.
+
+### Padded texts
+A padded text is for a name that one writer fills out with spaces and another ends with a zero byte. In a `:padded_text(4)`, the bytes `61 62 20 20`, `61 62 00 ff` and `61 62 20 00` are all "ab". It can go wherever a text can.
+
+- It ends where a text does, and then its trailing spaces are dropped. One that holds only spaces equals the empty one.
+- Only the space, hex 20, is ignored. Spaces at the start or in the middle count like any other byte.
+- Unequal ones come in their order as plain texts, with one exception. If they first differ where one has a trailing space and the other has a byte from hex 01 to 1f, the one with the space comes first. So "a " comes before "a\t", as "a" does. Otherwise "a\t" would lie between two equal names, and sorting would go wrong.
 
 ### Counted fields
 A counted field is a short string or an inline vector: a count beside room for some elements, with stale bytes in the unused slots.
@@ -93,7 +101,7 @@ A plan has *general steps*, which can run any layout. Where it can, it also has 
 These are left to the general steps:
 - Fields that take part of a byte, booleans wider than a byte, big-endian floats, and bytes, texts or array elements that spread over more than 64 bytes.
 - A union that holds another union or a long array, or whose tags are negative, sparse, over 255 or big-endian in several bytes.
-- Counted fields, and the unions and arrays that hold them.
+- Padded texts and counted fields, and the unions and arrays that hold them.
 - Most fields that are declared out of address order, unless they're integers in the record's first 16 bytes. A tag may follow its payload.
 - Hashing a record that holds a NaN, an infinity or a float near its type's limit, and a comparison that such a float decides.
 
@@ -134,17 +142,30 @@ A counted field's time grows with its live bytes, and its capacity adds nothing 
 | 1,000 integers in room for 2,000 | 110 | 120 | 230 | 17,600 |
 | 1,000 floats in room for 2,000 | 120 | 120 | 4,600 | 13,800 |
 
+Padded texts get wide reads but no route, so a short one is several times slower than a plain text. These names have 0 to 20 letters, unpredictably. One padded text of each pair is filled out with spaces, and the other is ended by a zero.
+
+| Record | equal | compare | hash | plain |
+|-|-:|-:|-:|-:|
+| A plain text of 24 bytes | 4 | 5 | 6 | 10 |
+| A padded text of 24 bytes | 18 | 19 | 23 | 25 |
+| A padded text of 255 bytes | 30 | 32 | 30 | 98 |
+
 ## What's proved, and what's only tested
 src/model.stet says what the right answer is, by comparing two records field by field, a byte at a time. It calls none of the package's code. The claims that tie a plan to it are in src/plan.stet, and the laws are in proved.stet, so those three files are all that you have to read to check this list.
 
 Proved for every layout and all contents of its records, whether a route or the general steps answer:
-- `compare` gives the model's order, and `equal` is true exactly when every field is equal. So no merging of fields changes an answer, and padding, unused union space, text after a terminator and the sign of a zero never matter.
+- `compare` gives the model's order, and `equal` is true exactly when every field is equal. So no merging of fields changes an answer, and padding, unused union space, text after a terminator, a padded text's trailing spaces and the sign of a zero never matter.
 - Records that are equal hash alike, with any seed.
 - The order is safe to sort by: it never runs in a circle, and swapping two records reverses it. Two records with the same bytes in each field are equal and hash alike, whatever lies between those fields or after them.
 - What lies in a counted field's slots that aren't live changes neither equality, order nor the hash, at any depth, unless the count or another field covers those bytes.
 - Integers, bit fields, booleans and floats are ordered by their values, at every size and position and in both byte orders. Floats of 4 and 8 bytes are proved against Stet's own `<`, and those of 2 bytes against IEEE 754's formula.
 - Given slices that are long enough, `equal`, `compare` and `hash` end, and don't panic, whatever a count holds. They read nothing outside the slices, and their answers don't depend on what follows a record. The compiler also checks that they never allocate, in this package's own native build.
 - `Plan(layout)` ends and doesn't panic. It gives a plan for every layout that the model calls valid, and a `LayoutError` for every other, including any that nests more than 1,000 levels deep. `layout.check()` refuses the same ones.
+
+Proved for a record that's one padded text, of any size. The model orders a padded text in the same way wherever it lies.
+- A name that's filled out with spaces equals the same name ended by a zero byte, whatever follows that byte, and hashes alike.
+- Equal names differ only in their trailing spaces and in what follows a terminator.
+- Unequal names come in their order as plain texts, but for the one exception above.
 
 Where the proofs stop:
 - They don't rule out running out of stack, or out of memory while planning. Nor do they say how long anything takes.
@@ -154,7 +175,7 @@ Where the proofs stop:
 
 Only tested:
 - That the model is what this page describes. Plans are also checked against tests/plain.stet, which shares no code with it, on random layouts and on extreme sizes and values.
-- That real vector instructions give the same answers. test/vectors.sh runs 70,000 random layouts through builds with and without AVX-512. On a processor that lacks it, both use the narrower vectors.
+- That real vector instructions give the same answers. test/vectors.sh runs 90,000 random layouts through builds with and without AVX-512. On a processor that lacks it, both use the narrower vectors.
 - That 2 MiB of stack is enough for any layout. test/stack.sh tries each way to nest, at the limit and far past it.
 - That hashes spread well, even for a few kinds of record that are chosen to collide without knowing the seed. A hash that was always 0 would meet the claims.
 - That ordinary records get a route and are answered by it, and that fields are merged where they can be. A plan that did neither would be right, but slow.

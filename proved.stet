@@ -96,7 +96,7 @@ pub proof fn a_filled_name_equals_an_ended_one(
   plans.equal_records_hash_alike(plan, filled, ended, seed)
 }
 
-// Nor does it take two names for one. They're the same up to any byte of either but a space.
+// Nor does it take two names for one. Equal names share all that leads up to any byte but a space.
 pub proof fn only_trailing_spaces_are_ignored(plan: Plan, a: [u8], b: [u8], last: Size) {
   spec size = plan.record_size
 
