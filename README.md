@@ -151,27 +151,28 @@ Padded texts get wide reads but no route, so a short one is several times slower
 | A padded text of 255 bytes | 30 | 32 | 30 | 98 |
 
 ## What's proved, and what's only tested
-src/model.stet says what the right answer is, by comparing two records field by field, a byte at a time. It calls none of the package's code. The claims that tie a plan to it are in src/plan.stet, and the laws are in proved.stet, so those three files are all that you have to read to check this list.
+src/model.stet says what the right answer is, by comparing two records field by field, a byte at a time. It calls none of the package's code. To check this list, read that model, the claims that tie a plan to it in src/plan.stet, and the laws in proved.stet. The claim about `layout.check()` is in src/layout.stet.
 
 Proved for every layout and all contents of its records, whether a route or the general steps answer:
-- `compare` gives the model's order, and `equal` is true exactly when every field is equal. So no merging of fields changes an answer, and padding, unused union space, text after a terminator, a padded text's trailing spaces and the sign of a zero never matter.
+- `compare` gives the model's order, and `equal` is true exactly when every field is equal. So no merging of fields changes an answer.
 - Records that are equal hash alike, with any seed.
-- The order is safe to sort by: it never runs in a circle, and swapping two records reverses it. Two records with the same bytes in each field are equal and hash alike, whatever lies between those fields or after them.
-- What lies in a counted field's slots that aren't live changes neither equality, order nor the hash, at any depth, unless the count or another field covers those bytes.
-- Integers, bit fields, booleans and floats are ordered by their values, at every size and position and in both byte orders. Floats of 4 and 8 bytes are proved against Stet's own `<`, and those of 2 bytes against IEEE 754's formula.
+- The order is safe to sort by: it never runs in a circle, and swapping two records reverses it.
+- Two records with the same bytes in each field are equal, whatever lies between those fields or after them.
+- These never change equality, order or the hash, at any depth: padding, unused union space, a counted field's slots that aren't live, text after a terminator, a padded text's trailing spaces and the sign of a zero. Such bytes do count if another field, a tag or a count overlaps them.
+- Integers, bit fields, booleans and floats are ordered by their values, at every size and position and in both byte orders. NaNs are equal, and come last. Floats of 4 and 8 bytes are proved against Stet's own `<`, and those of 2 bytes against IEEE 754's formula.
 - Given slices that are long enough, `equal`, `compare` and `hash` end, and don't panic, whatever a count holds. They read nothing outside the slices, and their answers don't depend on what follows a record. The compiler also checks that they never allocate, in this package's own native build.
 - `Plan(layout)` ends and doesn't panic. It gives a plan for every layout that the model calls valid, and a `LayoutError` for every other, including any that nests more than 1,000 levels deep. `layout.check()` refuses the same ones.
 
-Proved for a record that's one padded text, of any size. The model orders a padded text in the same way wherever it lies.
+These are proved for a record that's just one padded text, of any size. Inside a larger record, the model compares a padded text in the same way.
 - A name that's filled out with spaces equals the same name ended by a zero byte, whatever follows that byte, and hashes alike.
 - Equal names differ only in their trailing spaces and in what follows a terminator.
-- Unequal names come in their order as plain texts, but for the one exception above.
+- Unequal names come in their order as plain texts, unless they first differ where one has a trailing space and the other has a byte from hex 01 to 1f, such as a tab.
 
 Where the proofs stop:
 - They don't rule out running out of stack, or out of memory while planning. Nor do they say how long anything takes.
 - No claim says that the bytes after a record aren't even read. That holds because each method in src/plan.stet begins by cutting its slices to the record's size.
 - They're about the source, and take the compiler and std's claims as given.
-- `stet add` counts guards, loops and calls of `panic` without reading the claims, so it still says that some could fail. The claims rule those out, apart from the stack, and `stet prove deps` proves them in your project.
+- `stet add` warns that this package could panic or loop forever, because it doesn't read the claims. They rule that out, except for a slice that's too short or a stack that's too small. `stet prove deps` proves them in your project.
 
 Only tested:
 - That the model is what this page describes. Plans are also checked against tests/plain.stet, which shares no code with it, on random layouts and on extreme sizes and values.
