@@ -1,5 +1,5 @@
 import random
-import ./layout { Field, Layout, Meaning }
+import ./layout { Case, Field, Layout, Meaning, Union }
 import ./plan { Plan }
 
 // Anyone can read the salts, and so choose the words that get past them. These records put a few
@@ -31,4 +31,75 @@ test "words that are chosen without knowing the seed don't collide" (seed: u64) 
   }
 
   expect hashes.size == count
+}
+
+// These are hashed as a key, a row of each width, a range, a long array and unions.
+fn wide_meaning(edit rng: random.Rng) -> Meaning {
+  union = Union {
+    size: 32,
+    tag: Field("tag", 0, :unsigned(1)),
+    cases: [Case { tag: 1, fields: [Field("rest", 1, :signed(8)), Field("more", 9, :bytes(23))] }],
+    otherwise: [Field("rest", 1, :bytes(31))],
+  }
+
+  meanings: List<Meaning> = [
+    :bytes(16),
+    :bytes(32),
+    :bytes(64),
+    :bytes(128),
+    :array(24, :unsigned(8)),
+    :union(union),
+    :array(3, :union(union)),
+  ]
+
+  meanings[rng.below(meanings.size)]
+}
+
+// If the secrets that go into two words are related, a change to one word can make up for a change
+// to the other. So this changes a few bits of each, at every distance apart.
+test "no change to one word makes up for a change to another" (seed: u64) {
+  var rng = random.new(seed)
+  meaning = wide_meaning(edit rng)
+  size = meaning.size() else panic("these are small")
+  plan = Plan(Layout { size, fields: [Field("f", 0, meaning)] })
+
+  secret = rng.next()
+  is_salted = rng.chance(0.5)
+  start = List.filled_by(size / 8, k => if is_salted { row_salts[k % 8] } else { 0 })
+  first = rng.below(start.size)
+  second = if rng.chance(0.5) {
+    first ^ 1
+  } else {
+    (first + rng.between(1, start.size - 1)) % start.size
+  }
+
+  low = if rng.chance(0.5) { 0 } else { rng.below(64) }
+
+  var record = start.flat_map(word => word.le_bytes())
+  for distance in 0..64 {
+    var hashes = Set<u64>()
+    for i in 0..8 {
+      record.store_le64(8 * first, start[first] ^ u64(i).rotate_left(low))
+      for j in 0..8 {
+        record.store_le64(8 * second, start[second] ^ u64(j).rotate_left((low + distance) % 64))
+        hashes.add(plan.hash(record, secret))
+      }
+    }
+
+    expect hashes.size == 64
+  }
+}
+
+// A stranger who could guess how a change to a word changes the state could undo that in the next
+// word. If some effects are far likelier than others, they come up twice among this many states.
+test "a change to a word has another effect on each state" {
+  bit = each(0..64)
+  var rng = random.new(1), effects = Set<u64>()
+  word = rng.next()
+  for _ in 0..1 << 17 {
+    state = rng.next()
+    effects.add(mix(state, word) ^ mix(state, word ^ (u64(1) << bit)))
+  }
+
+  expect effects.size == 1 << 17
 }
