@@ -18,7 +18,7 @@
 - A union has to say what its unlisted tags mean, in its `otherwise` fields. There's no default.
 - Fields may overlap, and each is compared in its turn.
 - A layout nests 1,000 levels at most. A counted field is one level, for its count as well as its element.
-- The hash is fast and seeded, and isn't cryptographic. The seed is 0 unless the caller passes another.
+- The hash is fast and seeded, and isn't cryptographic. The seed is 0 unless the caller passes another. Records that are chosen without knowing the seed spread as any others do, even if whoever chose them has read the package.
 - A padded text ends where a text does, and is compared as that text without the spaces (hex 20) at its end. No other byte is ignored, and nor is a space at the start or in the middle.
 - A padded text is allowed and refused wherever a text is, so it can't be a tag or a count. A big-endian meaning around it changes nothing. A plan's listing calls it "padded text".
 - A counted field's length is its count, or its capacity less its count if that gives the free slots. Its first that many elements are live: all of them if the length is above the capacity, and none if it's below zero.

@@ -223,7 +223,7 @@ pub spec fn Route.hash(self, state: u64, record: [u8]) -> u64? {
     :choices16(part) => part.hash(state, record, 0)
     :choices32(part) => part.hash(state, record, 0)
     :choices64(part) => part.hash(state, record, 0)
-    :sweep(part) => part.hash(state, record, 0)
+    :sweep(part) => part.hash(state, state, record, 0)
     :general => none
   }
 }
@@ -246,5 +246,5 @@ pub proof fn equal_records_mix_alike(route: Route, state: u64, a: [u8], b: [u8])
   if route is :choices16(part) { choices.equal_records_mix_alike(part, state, a, b, 0) }
   if route is :choices32(part) { choices.equal_records_mix_alike(part, state, a, b, 0) }
   if route is :choices64(part) { choices.equal_records_mix_alike(part, state, a, b, 0) }
-  if route is :sweep(part) { sweep.equal_records_mix_alike(part, state, a, b, 0) }
+  if route is :sweep(part) { sweep.equal_records_mix_alike(part, state, state, a, b, 0) }
 }
