@@ -170,3 +170,40 @@ test "a count may overlap the elements, and needn't be able to hold the capacity
   expect problem_with(:counted(counted_by(one_bit, 3)), 11) is none
   expect problem_with(:counted(counted_by(one_bit, 3)), 12) == :does_not_fit
 }
+
+fn message_about(fields: [Field]) -> Text {
+  Layout { size: 8, fields: copy fields }.check() catch error { return "{error}" }
+  "no error"
+}
+
+fn shape_of(fields: [Field]) -> Field {
+  Field("shape", 0, :record(Layout { size: 8, fields: copy fields }))
+}
+
+test "an unnamed field is called by its place in its list" {
+  stray: List<Field> = [Field("x", 0, :unsigned(1)), Field("", 4, :unsigned(8))]
+  expect message_about([shape_of(stray)]) == "the field shape.#1 doesn't fit in its record or union"
+  expect message_about(stray) == "the field #1 doesn't fit in its record or union"
+
+  circle = Meaning.record(Layout { size: 4, fields: [Field("radius", 0, :float(3))] })
+  expect message_about([shape_of([Field("", 0, circle)])])
+    == "the field shape.#0.radius can't be 3 bytes wide"
+  expect message_about([shape_of([Field("circle", 0, circle)])])
+    == "the field shape.circle.radius can't be 3 bytes wide"
+}
+
+test "an unnamed tag or count is called by its role" {
+  value = Union { size: 4, tag: Field("", 0, :float(4)), cases: [], otherwise: [] }
+  expect message_about([Field("value", 0, :union(value))])
+    == "the field value.#tag is a tag, so it has to be an integer or a boolean"
+
+  name = Counted {
+    ..short_string(),
+    size: 4,
+    count: Field("", 4, :unsigned(1)),
+    elements_offset: 0,
+  }
+
+  expect message_about([Field("name", 0, :counted(name))])
+    == "the field name.#count doesn't fit in its record or union"
+}
