@@ -1,0 +1,123 @@
+// Plants one fault in a random layout, and checks that the error's path leads to it. The layout is
+// built from the fault outward, and its path with it.
+
+import random { Rng }
+import ../recordplan {
+  Bits, Case, Counted, Field, Layout, LayoutError, Meaning, Plan, Problem, Union,
+}
+
+// The size of every record, union and counted field here.
+const size = 16
+
+// What holds the next level. The first five hold it in a field.
+type Holder = record | case | otherwise | tag | count | array | slots | big_endian
+
+// A meaning with a fault in it, and the steps from the field that has it to the field at fault.
+data Planted { meaning: Meaning, path: List<Text> = [], problem: Problem }
+
+test "an error's path leads to the field at fault, whichever fields have names" (seed: u64) {
+  var rng = random.new(seed)
+  for first in faults(edit rng) {
+    var planted = first
+    for _ in 0..rng.below(5) {
+      holder = Holder.all[rng.below(Holder.all.size)]
+      planted = held_by(edit rng, holder, planted)
+    }
+
+    (fields, step) = among_others(edit rng, planted.meaning)
+    path = ([step] + planted.path).join(".")
+    expect error_of(fields) == LayoutError { path, problem: planted.problem }
+  }
+}
+
+test "a layout that's too deep is blamed on its outermost field" (seed: u64) {
+  var rng = random.new(seed), deep = Meaning.unsigned(1)
+  for _ in 0..1001 { deep = :big_endian(deep) }
+  (fields, path) = among_others(edit rng, deep)
+  expect error_of(fields) == LayoutError { path, problem: :too_deep }
+}
+
+fn error_of(take fields: List<Field>) -> LayoutError? {
+  _ = Plan(Layout { size, fields }) catch error { return error }
+  none
+}
+
+// One of each kind.
+fn faults(edit rng: Rng) -> List<Planted> {
+  stray = Planted { meaning: :bytes(size + 1), problem: :does_not_fit }
+  holder = Holder.all[rng.below(5)]
+  empty = Case { tag: 7, fields: [] }
+  [
+    held_by(edit rng, holder, stray),
+    held_by(edit rng, :tag, Planted { meaning: :float(4), problem: :unsuitable_tag }),
+    held_by(edit rng, :count, Planted { meaning: :boolean(1), problem: :unsuitable_count }),
+    Planted { meaning: :float(3), problem: :unsupported_size(3) },
+    Planted { meaning: :signed_bits(Bits { size: 1, low: 0, count: 0 }), problem: :bad_bit_range },
+    Planted {
+      meaning: :union(Union { ..sound_union(), cases: [empty, empty] }),
+      problem: :repeated_tag(7),
+    },
+    Planted {
+      meaning: :union(Union { ..sound_union(), cases: [Case { tag: -1, fields: [] }] }),
+      problem: :impossible_tag(-1),
+    },
+    Planted {
+      meaning: :counted(Counted { ..sound_counted(), capacity: size + 1 }),
+      problem: :capacity_does_not_fit,
+    },
+  ]
+}
+
+fn held_by(edit rng: Rng, holder: Holder, inner: Planted) -> Planted {
+  (fields, listed) = among_others(edit rng, inner.meaning)
+  (single, alone) = perhaps_named(edit rng, inner.meaning, "#{holder.name}")
+  cases = List.filled_by(rng.below(3), tag => Case { tag, fields: sound_fields(edit rng) })
+  union = Union { ..sound_union(), cases, otherwise: sound_fields(edit rng) }
+  (meaning, steps): (Meaning, List<Text>) = match holder {
+    :record => (:record(Layout { size, fields }), [listed])
+    :case => (:union(Union { ..union, cases: union.cases + [Case { tag: 9, fields }] }), [listed])
+    :otherwise => (:union(Union { ..union, otherwise: fields }), [listed])
+    :tag => (:union(Union { ..union, tag: single }), [alone])
+    :count => (:counted(Counted { ..sound_counted(), count: single }), [alone])
+    :array => (:array(1, inner.meaning), [])
+    :slots => (:counted(Counted { ..sound_counted(), element: inner.meaning }), [])
+    :big_endian => (:big_endian(inner.meaning), [])
+  }
+
+  Planted { meaning, path: steps + inner.path, problem: inner.problem }
+}
+
+// Returns a list that has a field with this meaning, and what a path should call that field.
+fn among_others(edit rng: Rng, meaning: Meaning) -> (List<Field>, Text) {
+  before = sound_fields(edit rng)
+  (field, step) = perhaps_named(edit rng, meaning, "#{before.size}")
+  (before + [field] + sound_fields(edit rng), step)
+}
+
+fn perhaps_named(edit rng: Rng, meaning: Meaning, stand_in: Str) -> (Field, Text) {
+  if rng.chance(0.6) { return (Field("", 0, meaning), stand_in) }
+  name = "f{rng.below(100)}"
+  (Field(name, 0, meaning), name)
+}
+
+fn sound_fields(edit rng: Rng) -> List<Field> {
+  List.filled_by(
+    rng.below(4),
+    _ => Field(if rng.chance(0.5) { "" } else { "other" }, 0, :signed(1)),
+  )
+}
+
+fn sound_union() -> Union {
+  Union { size, tag: Field("", 0, :unsigned(1)), cases: [], otherwise: [] }
+}
+
+fn sound_counted() -> Counted {
+  Counted {
+    size,
+    count: Field("", 0, :unsigned(1)),
+    counts: :used,
+    elements_offset: 0,
+    capacity: 1,
+    element: :unsigned(1),
+  }
+}
