@@ -12,12 +12,13 @@
 6. Whatever bytes a record holds, even in a count, comparing or hashing it gives an answer, and reads nothing outside it. A layout that would break this is refused when its plan is built.
 7. What lies in a counted field's slot that isn't live never changes equality, order or the hash, unless the count or another field covers those bytes.
 8. In a padded text, a name that's filled out with spaces equals the same name ended by a zero byte, whatever follows that byte. In a plain text, trailing spaces count.
+9. An error's path leads to the field at fault, whether or not the fields have names.
 
 ## Other rules
 - Every NaN equals every other, and comes after infinity. To compare a float by its bits, describe it as an integer.
 - A union has to say what its unlisted tags mean, in its `otherwise` fields. There's no default.
 - Fields may overlap, and each is compared in its turn.
-- A layout nests 1,000 levels at most. A counted field is one level, for its count as well as its element.
+- A layout nests 1,000 levels at most. A counted field is one level, for its count as well as its element. A deeper layout is blamed on the outermost field that holds those levels.
 - The hash is fast and seeded, and isn't cryptographic. The seed is 0 unless the caller passes another. Records that are chosen without knowing the seed spread as any others do, even if whoever chose them has read the package.
 - A padded text ends where a text does, and is compared as that text without the spaces (hex 20) at its end. No other byte is ignored, and nor is a space at the start or in the middle.
 - A padded text is allowed and refused wherever a text is, so it can't be a tag or a count. A big-endian meaning around it changes nothing. A plan's listing calls it "padded text".

@@ -36,6 +36,8 @@ demo/main.stet sorts a buffer of tagged unions and finds its duplicates. Build i
 | `plan.hash(record, seed = 0)` | Returns a u64 that's the same for equal records. |
 | `plan.describe()` | Lists the plan's general steps, so that you can see what was merged. It doesn't show which of them are run in vectors. |
 
+An error's path has the names that lead to the field at fault, as in `shape.radius`. A name may be empty. The path then has `#` and the field's place in its list, counting from 0, as in `shape.#1`. In a union, that's its case's list or `otherwise`. An unnamed tag is `#tag`, and an unnamed count is `#count`.
+
 Pass a record as a slice that starts with it, such as `buffer[i * plan.record_size..]`. It needs no alignment. A slice that's shorter than the record is a panic. The hash is for tables in memory, and may change between versions. Anyone who knows the seed can choose records that collide, so pass a random one if records come from strangers. That's only a hurdle, since the hash isn't cryptographic.
 
 ## Meanings
@@ -181,6 +183,7 @@ Only tested:
 - That hashes spread well, even for records that are chosen to collide without knowing the seed, such as those in which a change to one word is meant to make up for a change to another. A hash that was always 0 would meet the claims. The best such choice that's known is two records with every bit of a word flipped, which share a hash for about one seed in 100 million.
 - That ordinary records get a route and are answered by it, and that fields are merged where they can be. A plan that did neither would be right, but slow.
 - That a counted field's capacity costs no time. test/large.stet tries a few live elements in room for 16 million, alone and inside arrays, unions and another counted field.
-- Which field and problem a `LayoutError` names, and what `describe` writes.
+- Which field and problem a `LayoutError` names. tests/blame.tests plants faults in random layouts, with and without names.
+- What `describe` writes.
 
 Checked at run time: that a slice is at least as long as the record.

@@ -10,7 +10,7 @@ const max_nesting = 1000
 pub data Layout { size: Size, fields: List<Field> }
 
 // The offset counts bytes from the start of the record, union or counted field that lists the
-// field. The name is only used in error messages.
+// field. The name is only used in error messages, and may be empty.
 pub data Field { name: Text, offset: Size, meaning: Meaning }
 
 pub fn Field.new(name: Str, offset: Size, take meaning: Meaning) -> Field {
@@ -62,7 +62,8 @@ pub data Counted {
 // Which slots a count gives the number of.
 pub type Slots = used | free
 
-// The path has the names that lead to the field at fault, as in "shape.radius".
+// The path has the names that lead to the field at fault, as in "shape.radius". A field with no
+// name is called by its place in its list, as in "shape.#1", or else "#tag" or "#count".
 pub data LayoutError { path: Text, problem: Problem }
 
 pub type Problem =
@@ -97,13 +98,13 @@ pub LayoutError is Shown {
 pub fn Layout.check(self) fails LayoutError {
   claim succeeds == model.is_valid_layout(self)
 
-  for field in @fields {
+  for at, field in @fields {
     // This comes first, since the other checks recurse without a limit.
     if not field.meaning.nests_within(max_nesting) {
-      fail LayoutError { path: field.name, problem: :too_deep }
+      fail LayoutError { path: field.label(:listed(at)), problem: :too_deep }
     }
 
-    check_field(field, @size)
+    check_field(field, :listed(at), @size)
   }
 }
 
@@ -204,18 +205,40 @@ fn signed_range(bits: Int) -> (i128, i128) {
   (-half, half - 1)
 }
 
-fn check_field(field: Field, room: Size) fails LayoutError {
+// Where a field is held.
+type Place = listed(Size) | tag | count
+
+// What a path calls the field. It's never empty, since that would blame the field's holder.
+fn Field.label(self, place: Place) -> Text {
+  claim result.size > 0
+
+  if not @name.is_empty() { return @name }
+  match place {
+    :listed(at) => "#{at}"
+    :tag => "#tag"
+    :count => "#count"
+  }
+}
+
+fn check_field(field: Field, place: Place, room: Size) fails LayoutError {
   claim succeeds == model.is_valid_field(field, room)
 
   check_meaning(field.meaning) catch error {
-    path = if error.path.is_empty() { field.name } else { "{field.name}.{error.path}" }
+    label = field.label(place)
+    path = if error.path.is_empty() { label } else { "{label}.{error.path}" }
     fail LayoutError { path, problem: error.problem }
   }
 
   fits = size_of(field.meaning) is some(size) and field.offset + size <= room
   if not fits {
-    fail LayoutError { path: field.name, problem: :does_not_fit }
+    fail LayoutError { path: field.label(place), problem: :does_not_fit }
   }
+}
+
+fn check_fields(fields: [Field], room: Size) fails LayoutError {
+  claim succeeds == model.are_valid(fields, room)
+
+  for at, field in fields { check_field(field, :listed(at), room) }
 }
 
 fn check_meaning(meaning: Meaning) fails LayoutError {
@@ -225,27 +248,29 @@ fn check_meaning(meaning: Meaning) fails LayoutError {
     :unsigned(size) | :signed(size) | :boolean(size) => check_integer_size(size)
     :unsigned_bits(bits) | :signed_bits(bits) => {
       check_integer_size(bits.size)
-      if bits.count == 0 or bits.low + bits.count > 8 * bits.size { fail unnamed(:bad_bit_range) }
+      if bits.count == 0 or bits.low + bits.count > 8 * bits.size {
+        fail without_path(:bad_bit_range)
+      }
     }
-    :float(size) => if size is not 2 | 4 | 8 { fail unnamed(:unsupported_size(size)) }
+    :float(size) => if size is not 2 | 4 | 8 { fail without_path(:unsupported_size(size)) }
     :bytes(_) | :text(_) | :padded_text(_) => {}
     :array(_, inner) | :big_endian(inner) => check_meaning(inner)
-    :record(layout) => for field in layout.fields { check_field(field, layout.size) }
+    :record(layout) => check_fields(layout.fields, layout.size)
     :union(union) => check_union(union)
     :counted(counted) => check_counted(counted)
   }
 }
 
 fn check_integer_size(size: Size) fails LayoutError {
-  if size is not 1..=8 { fail unnamed(:unsupported_size(size)) }
+  if size is not 1..=8 { fail without_path(:unsupported_size(size)) }
 }
 
 fn check_union(union: Union) fails LayoutError {
   claim succeeds == model.is_valid_union(union)
 
-  check_field(union.tag, union.size)
+  check_field(union.tag, :tag, union.size)
   (lowest, highest) = union.tag.meaning.tag_range()
-    else fail LayoutError { path: union.tag.name, problem: :unsuitable_tag }
+    else fail LayoutError { path: union.tag.label(:tag), problem: :unsuitable_tag }
 
   var seen = Set<i128>()
   for done, case in union.cases {
@@ -253,29 +278,29 @@ fn check_union(union: Union) fails LayoutError {
       seen.has(tag) == any i in 0..done { union.cases[i].tag == tag }
     }
 
-    if case.tag < lowest or case.tag > highest { fail unnamed(:impossible_tag(case.tag)) }
-    if seen.has(case.tag) { fail unnamed(:repeated_tag(case.tag)) }
+    if case.tag < lowest or case.tag > highest { fail without_path(:impossible_tag(case.tag)) }
+    if seen.has(case.tag) { fail without_path(:repeated_tag(case.tag)) }
     seen.add(case.tag)
-    for field in case.fields { check_field(field, union.size) }
+    check_fields(case.fields, union.size)
   }
 
-  for field in union.otherwise { check_field(field, union.size) }
+  check_fields(union.otherwise, union.size)
 }
 
 fn check_counted(counted: Counted) fails LayoutError {
   claim succeeds == model.is_valid_counted(counted)
 
-  check_field(counted.count, counted.size)
+  check_field(counted.count, :count, counted.size)
   if not counted.count.meaning.can_be_a_count() {
-    fail LayoutError { path: counted.count.name, problem: :unsuitable_count }
+    fail LayoutError { path: counted.count.label(:count), problem: :unsuitable_count }
   }
 
   check_meaning(counted.element)
-  stride = size_of(counted.element) else fail unnamed(:does_not_fit)
+  stride = size_of(counted.element) else fail without_path(:does_not_fit)
   if counted.elements_offset + i128(counted.capacity) * stride > counted.size {
-    fail unnamed(:capacity_does_not_fit)
+    fail without_path(:capacity_does_not_fit)
   }
 }
 
-// check_field adds the names as the failure passes up.
-fn unnamed(problem: Problem) -> LayoutError { LayoutError { path: "", problem } }
+// A fault in a meaning itself. check_field adds the labels as the failure passes up.
+fn without_path(problem: Problem) -> LayoutError { LayoutError { path: "", problem } }
