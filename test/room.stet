@@ -1,45 +1,115 @@
-// Checks that unused room costs no time, by timing the same values with little room and with a lot.
+// Checks that unused room costs no time, wherever it lies.
 
 import recordplan { Case, Counted, Field, Layout, Meaning, Plan, Union }
 
-const little = 4096
+// What holds the next level.
+type Holder = array | counted | record | case | otherwise
+
+// The same values, held by arrays and counted fields, and spelled out as separate fields.
+data Twins { looped: Meaning, separate: Meaning, element_count: Size }
 
 fn main() {
-  check("16 texts", 65_536, room => :array(16, :text(room)), named: 16)
-  check("16 padded texts", 65_536, room => :array(16, :padded_text(room)), named: 16)
-  check("16 unions", 65_536, room => :array(16, roomy_union(room)))
-  check("16 live unions", 65_536, room => all_live(16, roomy_union(room)))
+  check("16 texts", room => :array(16, :text(room)), named: 16)
+  check("16 padded texts", room => :array(16, :padded_text(room)), named: 16)
+  check("16 unions", room => :array(16, roomy_union(room)))
+  check("16 live unions", room => :counted(counted_of(16, roomy_union(room))))
+
+  for room in [4096, 65_536] {
+    for kind, meaning in roomy_meanings(room) {
+      check_inside(
+        "{kind} of {room}",
+        Twins { looped: meaning, separate: meaning, element_count: 1 },
+        3,
+      )
+    }
+  }
+}
+
+// Each way to leave `room` bytes unused, in a record of zeros.
+fn roomy_meanings(room: Size) -> Map<Text, Meaning> {
+  small = Field("small", 1, :float(4))
+  large = Field("large", 1, :bytes(room))
+  Map.of_pairs([
+    ("a text", Meaning.text(room)),
+    ("a padded text", :padded_text(room)),
+    ("another case", roomy_union(room)),
+    ("otherwise", union_of(1 + room, [Case { tag: 0, fields: [small] }], [large])),
+    ("every case", union_of(1 + room, [Case { tag: 1, fields: [large] }], [])),
+    ("a union's tail", union_of(room, [], [small])),
+    ("padding", :record(Layout { size: room, fields: [small] })),
+    ("stale slots", :counted(Counted { ..counted_of(room, :unsigned(1)), counts: :used })),
+  ])
+}
+
+// Tries every way to put the twins inside up to `levels` holders.
+fn check_inside(name: Str, inner: Twins, levels: Size) {
+  if levels == 0 { return }
+  for holder in Holder.all {
+    (title, twins) = ("{name}, in {holder}", held_by(holder, inner))
+    (looped, separate) = (time_of(twins.looped), time_of(twins.separate))
+
+    // An element may cost 50 ns more. Reading 4,096 bytes of it twice takes several times that.
+    if looped > separate * 3 + 5us * twins.element_count {
+      panic("{title}: {looped}, and {separate} as separate fields")
+    }
+
+    // allow(may-not-terminate): `levels` falls with each call.
+    check_inside(title, twins, levels - 1)
+  }
+}
+
+fn held_by(holder: Holder, inner: Twins) -> Twins {
+  count = if holder is :array | :counted { 4 } else { 1 }
+  stride = size_of(inner.looped)
+  start = if holder is :array { 0 } else { 1 }
+  size = start + count * stride
+  copies = List.filled_by(count, i => Field("f", start + i * stride, inner.separate))
+  field = Field("f", start, inner.looped)
+  (looped, separate): (Meaning, Meaning) = match holder {
+    :array => (:array(count, inner.looped), :record(Layout { size, fields: copies }))
+    :counted =>
+      (:counted(counted_of(count, inner.looped)), :record(Layout { size, fields: copies }))
+    :record => (:record(Layout { size, fields: [field] }), :record(Layout { size, fields: copies }))
+    :case => (
+      union_of(size, [Case { tag: 0, fields: [field] }], []),
+      union_of(size, [Case { tag: 0, fields: copies }], []),
+    )
+    :otherwise => (
+      union_of(size, [Case { tag: 1, fields: [] }], [field]),
+      union_of(size, [Case { tag: 1, fields: [] }], copies),
+    )
+  }
+
+  Twins { looped, separate, element_count: count * inner.element_count }
+}
+
+fn union_of(size: Size, take cases: List<Case>, take otherwise: List<Field>) -> Meaning {
+  :union(Union { size, tag: Field("tag", 0, :unsigned(1)), cases, otherwise })
 }
 
 fn roomy_union(room: Size) -> Meaning {
-  :union(Union {
-    size: 8 + room,
-    tag: Field("tag", 0, :unsigned(1)),
-    cases: [
-      Case { tag: 0, fields: [Field("small", 8, :unsigned(8))] },
-      Case { tag: 1, fields: [Field("large", 8, :bytes(room))] },
-    ],
-    otherwise: [],
-  })
+  small = Case { tag: 0, fields: [Field("small", 8, :unsigned(8))] }
+  large = Case { tag: 1, fields: [Field("large", 8, :bytes(room))] }
+  union_of(8 + room, [small, large], [])
 }
 
 // It counts its free slots, so every element is live in a record of zeros.
-fn all_live(capacity: Size, take element: Meaning) -> Meaning {
-  :counted(Counted {
+fn counted_of(capacity: Size, take element: Meaning) -> Counted {
+  Counted {
     size: 1 + capacity * size_of(element),
     count: Field("free", 0, :unsigned(1)),
     counts: :free,
     elements_offset: 1,
     capacity,
     element,
-  })
+  }
 }
 
 fn size_of(meaning: Meaning) -> Size { meaning.size() else panic("too large") }
 
-// A plan that read the room would take at least 16 times as long with a lot of it.
-fn check(name: Str, lot: Size, with_room: fn(Size) -> Meaning, named: Size = 0) {
-  (quick, slow) = (time_of(with_room(little), named), time_of(with_room(lot), named))
+// A plan that read the room would take 16 times as long with 16 times as much.
+fn check(name: Str, with_room: fn(Size) -> Meaning, named: Size = 0) {
+  (quick, slow) = (time_of(with_room(4096), named), time_of(with_room(65_536), named))
   if slow > quick * 4 + 100us {
     panic("{name}: {slow} with a lot of room, and {quick} with little")
   }
@@ -47,7 +117,7 @@ fn check(name: Str, lot: Size, with_room: fn(Size) -> Meaning, named: Size = 0) 
 
 // Times 100 tests for equality and as many for order, in the best of several rounds. The records
 // are all zeros, but for "name" at the start of each of `named` equal parts.
-fn time_of(meaning: Meaning, named: Size) -> Duration {
+fn time_of(meaning: Meaning, named: Size = 0) -> Duration {
   size = size_of(meaning)
   plan = Plan(Layout { size, fields: [Field("f", 0, meaning)] })
   var a = List.filled(size, u8(0))
