@@ -25,6 +25,7 @@
 - A counted field's length is its count, or its capacity less its count if that gives the free slots. Its first that many elements are live: all of them if the length is above the capacity, and none if it's below zero.
 - Counted fields are ordered as words in a dictionary are. The first live element that differs decides, and otherwise the smaller length comes first. That's the true length, so different counts are never equal, even if the capacity or the element's size is zero.
 - Planning takes no longer for a larger capacity. The time to compare or hash grows with a counted field's live bytes and not its capacity, even inside an array or another counted field.
+- Unused room of any kind, padding included, costs no more time in an array or in a counted field's live elements than in separate fields, but for a small, fixed cost for each element.
 - A plan's listing shows a counted field's count, its capacity and its element's steps. With a capacity of zero there's no element, and so no steps.
 - A counted field is refused if its count isn't an integer or a bit field, if its count or its full capacity sticks out of its size, or if its count or its element would be refused anywhere else. That holds at a capacity of zero too, where the first element's offset still can't be past the size. A fault in the count is blamed on the count, and one in the capacity or the element on the counted field. A counted field can't be a tag.
 - A layout is refused if a field sticks out of its record or union, a number has a size that can't be read, a bit field is empty or sticks out of its integer, a tag isn't an integer or a boolean, or a case's tag is repeated or is one that the tag field can't hold.

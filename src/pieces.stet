@@ -14,6 +14,9 @@ part proofs/pieces
 // A larger array stays a loop, so a plan's size doesn't depend on its arrays' lengths.
 const max_unrolled_size = 32
 
+// Wide reads get through about this many bytes in the time that one step of a plan takes.
+const bytes_per_step = 128
+
 // No piece is empty. A branch always follows the piece for its own tag, so a comparison that gets
 // to one may read the tag from either record.
 pub type Piece =
@@ -345,16 +348,45 @@ fn repeat_of(
     elements_are_the_models(body, element, count, is_big_endian, pair)
   }
 
-  if body.is_empty() { none } else { Repeat { span, stride, has_vector: has_vector(body), body } }
+  if body.is_empty() { return none }
+  is_roomy = has_roomy_piece(body) or wasted_bytes(body, stride) > bytes_per_step
+  Repeat { span, stride, body, is_roomy }
 }
 
-fn has_vector(run: [Piece]) -> Bool {
+// A counted field is always roomy, so its stale slots cost nothing however few they are.
+fn has_roomy_piece(run: [Piece]) -> Bool {
   run.any(piece => match piece {
     :scalar(_) | :bytes(_) | :text(_) | :padded_text(_) => false
-    :repeat(repeat) => repeat.has_vector
-    :branch(branch) => has_vector(branch.otherwise) or branch.arms.any(arm => has_vector(arm.body))
+    :repeat(repeat) => repeat.is_roomy
+    :branch(branch) =>
+      has_roomy_piece(branch.otherwise) or branch.arms.any(arm => has_roomy_piece(arm.body))
     :vector(_) => true
   })
+}
+
+// Estimates how many of `size` bytes wide reads would have left, in the time that these pieces take
+// to tie at their quickest. That's when each text is empty, and each union is in its smallest case.
+fn wasted_bytes(run: [Piece], size: Size) -> Size {
+  var left = size
+  for piece in run {
+    // A number pays for as much padding as it has bytes.
+    paid_for = match piece {
+      :scalar(number) => 2 * number.mask.count_ones().ceil_div(8)
+      :bytes(span) => span.size
+      :text(span) | :padded_text(span) => min(span.size, bytes_per_step)
+      :repeat(repeat) => repeat.span.size
+      :branch(branch) => {
+        var most = wasted_bytes(branch.otherwise, left)
+        for arm in branch.arms { most = max(most, wasted_bytes(arm.body, left)) }
+        left - most + bytes_per_step
+      }
+      :vector(_) => 0
+    }
+
+    left = max(left - paid_for, 0)
+  }
+
+  left
 }
 
 fn vector_of(

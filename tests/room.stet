@@ -1,6 +1,6 @@
-// Checks that unused room costs no time, wherever it lies.
+// Checks that unused room costs no time, wherever it lies. test/room.sh builds and runs this.
 
-import recordplan { Case, Counted, Field, Layout, Meaning, Plan, Union }
+import ../recordplan { Case, Counted, Field, Layout, Meaning, Plan, Union }
 
 // What holds the next level.
 type Holder = array | counted | record | case | otherwise
