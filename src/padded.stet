@@ -2,6 +2,7 @@
 
 import ./model { byte }
 import ./order { Order }
+import ./text
 import ./words { byte_of }
 
 part proofs/padded
@@ -49,6 +50,7 @@ inline fn first_stop(a: [u8], b: [u8], start: Size, end: Size) -> Size {
     stops = (word ^ words.load(b, at)) | words.mark_zeros(word)
     if stops != 0 { return min(at + stops.trailing_zeros() / 8, end) }
     at += 8
+    if at - start == text.block_size and at < end { at = text.skip_blocks(a, b, at, end) }
   }
 
   end

@@ -1,11 +1,15 @@
 // Reads text that ends at a zero byte, a word at a time. It lies between `start` and `end`.
 
+import masks
 import ./mixing
 import ./model { byte, text_order }
 import ./order { Order }
 import ./words { byte_of }
 
 part proofs/text
+
+// Most texts end or differ within this many bytes. One that goes on is read in blocks of this size.
+pub const block_size = 64
 
 // Orders two texts by their bytes. A terminator is the least byte, so a prefix comes first.
 pub fn compare(a: [u8], b: [u8], start: Size, end: Size) -> Order {
@@ -28,9 +32,26 @@ pub fn compare(a: [u8], b: [u8], start: Size, end: Size) -> Order {
 
     if ending is not none { break }
     at += 8
+    if at - start == block_size and at < end { at = skip_blocks(a, b, at, end) }
   }
 
   :equal
+}
+
+// Passes over the whole blocks, from `start` on, in which two texts neither differ nor end.
+pub simd fn skip_blocks(a: [u8], b: [u8], start: Size, end: Size) -> Size {
+  require start <= end <= a.size, end <= b.size
+  claim start <= result <= end
+  claim every at in start..result { byte(a, at) == byte(b, at) and byte(a, at) != 0 }
+
+  var at = start
+  while at + block_size <= end {
+    (x, y) = (a[at..at + block_size], b[at..at + block_size])
+    if masks.bitmask_x64(k => (x[k] != y[k]) | (x[k] == 0)) != 0 { break }
+    at += block_size
+  }
+
+  at
 }
 
 // Mixes in a text's words, up to the one with its terminator. What follows that is cleared.

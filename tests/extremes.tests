@@ -135,3 +135,19 @@ test "a union at the start of the largest record, with unused fields that its ro
   fields = [Field("first", 0, :union(wide)), Field("last", size - 16, :union(narrow))]
   expect Plan(Layout { size, fields: copy fields[..] }).record_size == size
 }
+
+test "a long text that differs or ends at any position" {
+  size: Size = each(64, 127, 128, 129, 200, 256)
+  name: Meaning = each(:text(size), :padded_text(size))
+  layout = Layout { size: size + 3, fields: [Field("name", 1, name)] }
+  plan = Plan(layout)
+  filler: u8 = each('a', ' ')
+  for at in 0..layout.size {
+    for (x, y) in [(0, 0), (0, 0x80), (0x20, 0), (0xff, 0x7f)] {
+      var a = List.filled(layout.size, filler), b = List.filled(layout.size, filler)
+      (a[size], b[size]) = ('x', 'y')
+      (a[at], b[at]) = (u8(x), u8(y))
+      expect_order(plan, a, b, plain.compare(layout, a, b))
+    }
+  }
+}
