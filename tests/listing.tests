@@ -1,0 +1,50 @@
+// Checks that a listing says all that decides an order.
+
+import ../recordplan { Bits, Case, Counted, Field, Layout, Meaning, Plan, Union }
+import ./by_hand { layout_of }
+
+fn bits(size: Size, low: Size, count: Size) -> Meaning { :unsigned_bits(Bits { size, low, count }) }
+
+// The listed steps for ordering, with no masks.
+fn steps_for(meaning: Meaning) -> List<Text> {
+  (_, steps) = Plan(layout_of(meaning)).describe().cut_text("ordering:\n")
+  (steps else "").lines().map(line => copy (line.cut(':').1 else line).trim())
+}
+
+test "bit fields in one byte are listed in their order" {
+  (low, high) = (Field("low", 0, bits(1, 0, 3)), Field("high", 0, bits(1, 5, 3)))
+  expect steps_for(:record(Layout { size: 1, fields: [low, high] }))
+    == ["u3 in bits 0 to 2 of u8 at 0, u3 in bits 5 to 7 of u8 at 0"]
+  expect steps_for(:record(Layout { size: 1, fields: [high, low] }))
+    == ["u3 in bits 5 to 7 of u8 at 0, u3 in bits 0 to 2 of u8 at 0"]
+}
+
+test "a listing says which bits a tag or a count takes" {
+  (low, name): (Size, Str) =
+    each((0, "u2 in bits 0 to 1 of u8 at 0"), (6, "u2 in bits 6 to 7 of u8 at 0"))
+  number = Field("number", 0, bits(1, low, 2))
+  cases: List<Case> = [Case { tag: 1, fields: [Field("n", 1, :signed(1))] }]
+  expect steps_for(:union(Union { size: 2, tag: number, cases, otherwise: [] }))
+    == [name, "branch on {name}", "case 1", "i8 at 1", "otherwise"]
+
+  counted = Counted {
+    size: 4,
+    count: number,
+    counts: :used,
+    elements_offset: 1,
+    capacity: 3,
+    element: :signed(1),
+  }
+
+  expect steps_for(:counted(counted))
+    == ["capacity 3, with used slots counted by {name}", "each 1 bytes of 1..4", "i8 at 0"]
+}
+
+test "a bit field is listed within the bytes that it touches, in their order" {
+  expect steps_for(bits(2, 6, 4)) == ["u4 in bits 6 to 9 of u16 at 0"]
+  expect steps_for(:big_endian(bits(2, 6, 4))) == ["u4 in bits 6 to 9 of u16be at 0"]
+  expect steps_for(bits(4, 9, 1)) == ["u1 in bits 1 to 1 of u8 at 1"]
+  expect steps_for(:big_endian(bits(4, 9, 1))) == ["u1 in bits 1 to 1 of u8 at 2"]
+  expect steps_for(bits(2, 4, 8)) == ["u8 in bits 4 to 11 of u16 at 0"]
+  expect steps_for(bits(4, 8, 16)) == ["u16 at 1"]
+}
