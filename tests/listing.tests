@@ -1,7 +1,12 @@
 // Checks that a listing says all that decides an order.
 
+import random
 import ../recordplan { Bits, Case, Counted, Field, Layout, Meaning, Plan, Union }
 import ./by_hand { layout_of }
+import ./listed
+import ./plain
+import ./samples
+import ./structs
 
 fn bits(size: Size, low: Size, count: Size) -> Meaning { :unsigned_bits(Bits { size, low, count }) }
 
@@ -47,4 +52,37 @@ test "a bit field is listed within the bytes that it touches, in their order" {
   expect steps_for(:big_endian(bits(4, 9, 1))) == ["u1 in bits 1 to 1 of u8 at 2"]
   expect steps_for(bits(2, 4, 8)) == ["u8 in bits 4 to 11 of u16 at 0"]
   expect steps_for(bits(4, 8, 16)) == ["u16 at 1"]
+}
+
+fn expect_the_listed_order(edit rng: random.Rng, layout: Layout) {
+  plan = Plan(layout)
+  as_listed = Layout { size: layout.size, fields: listed.fields_of(plan.describe()) }
+  samples.each_pair(edit rng, layout, (a, b) => {
+    expect plain.compare(as_listed, a, b) == plan.compare(a, b)
+  })
+}
+
+test "a listing alone gives its plan's order" (seed: u64) {
+  var rng = random.new(seed)
+  for layout in take [samples.layout(edit rng), structs.any_layout(edit rng)] {
+    var padded = layout
+    if rng.chance(0.3) { samples.pad_texts(edit rng, edit padded.fields) }
+    expect_the_listed_order(edit rng, padded)
+  }
+}
+
+// The byte before it shares its word if there's room, which moves it within that word.
+test "a listing alone gives the order of every bit field" {
+  size: Size = each(1, 2, 3, 8)
+  var rng = random.new(size)
+  for low in 0..8 * size {
+    for count in 1..=8 * size - low {
+      range = Bits { size, low, count }
+      number: Meaning = if rng.chance(0.5) { :signed_bits(range) } else { :unsigned_bits(range) }
+      for meaning in [number, :big_endian(number)] {
+        fields: List<Field> = [Field("bits", 1, meaning), Field("before", 0, :signed(1))]
+        expect_the_listed_order(edit rng, Layout { size: 1 + size, fields })
+      }
+    }
+  }
 }
