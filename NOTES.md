@@ -13,6 +13,7 @@
 7. What lies in a counted field's slot that isn't live never changes equality, order or the hash, unless the count or another field covers those bytes.
 8. In a padded text, a name that's filled out with spaces equals the same name ended by a zero byte, whatever follows that byte. In a plain text, trailing spaces count.
 9. An error's path leads to the field at fault, whether or not the fields have names.
+10. Two plans that order some pair of records differently never have the same listing.
 
 ## Other rules
 - Every NaN equals every other, and comes after infinity. To compare a float by its bits, describe it as an integer.

@@ -34,7 +34,7 @@ demo/main.stet sorts a buffer of tagged unions and finds its duplicates. Build i
 | `plan.equal(a, b)` | Says whether every field has the same value. |
 | `plan.compare(a, b)` | Returns `:less`, `:equal` or `:greater`. The first field in declared order that differs decides. |
 | `plan.hash(record, seed = 0)` | Returns a u64 that's the same for equal records. |
-| `plan.describe()` | Lists the plan's general steps, so that you can see what was merged. It doesn't show which of them are run in vectors. |
+| `plan.describe()` | Lists the plan's general steps, so that you can see what was merged. It doesn't show which of them are run in vectors. See Listings, below. |
 
 An error's path has the names that lead to the field at fault, as in `shape.radius`. A name may be empty. The path then has `#` and the field's place in its list, counting from 0, as in `shape.#1`. In a union, that's its case's list or `otherwise`. An unnamed tag is `#tag`, and an unnamed count is `#count`.
 
@@ -96,6 +96,21 @@ fn main() {
 - A damaged record still gets an answer. A length above the capacity makes every element live, and one below zero makes none live. The true lengths are still compared, so different counts are never equal.
 - The capacity and the element's size may be zero, and the capacity may be more than the count can hold.
 - A count of any other kind is refused as `:unsuitable_count`, and a capacity that sticks out of the size as `:capacity_does_not_fit`. A counted field can't be a tag.
+
+## Listings
+`plan.describe()` lists the steps for equality and hashing, and then those for ordering. Two plans that order some pair of records differently never have the same listing.
+
+A number is listed by its kind (`u`, `i`, `f` or `bool`), its bits and its first byte, as in `i16 at 4`, or `i16be at 4` if it's big-endian. Inside an `each`, offsets count from the start of an element.
+
+A bit field is listed as some bits of the unsigned integer that's made by just the bytes it touches, whether it's a field, a tag or a count. Bit 0 is the least significant, and both ends are included. One that takes only whole bytes is listed as the integer that it is.
+
+| A bit field at offset 0 | Its listing |
+|-|-|
+| Bits 5 to 7 of a byte | `u3 in bits 5 to 7 of u8 at 0` |
+| Bits 6 to 9 of a two-byte integer | `u4 in bits 6 to 9 of u16 at 0` |
+| The same, big-endian | `u4 in bits 6 to 9 of u16be at 0` |
+| Bits 9 to 10 of a four-byte integer, signed | `i2 in bits 1 to 2 of u8 at 1` |
+| Bits 8 to 23 of a four-byte integer | `u16 at 1` |
 
 ## Speed
 A plan has *general steps*, which can run any layout. Where it can, it also has a *route*, which loads up to 64 bytes into a vector and compares all their fields at once, with no branch on a tag, a text's length or which field differs. A large record gets a route for each part that can have one. The answers are the same either way.
@@ -186,6 +201,6 @@ Only tested:
 - That ordinary records get a route and are answered by it, and that fields are merged where they can be. A plan that did neither would be right, but slow.
 - That unused room costs no time. test/room.sh times each kind of it inside arrays, counted fields and unions, against separate fields. test/large.stet tries a few live elements in room for 16 million.
 - Which field and problem a `LayoutError` names. tests/blame.tests plants faults in random layouts, with and without names.
-- What `describe` writes.
+- What `describe` writes, and that plans with different orders have different listings. tests/listing.tests reads random plans' listings back, and orders records by them.
 
 Checked at run time: that a slice is at least as long as the record.

@@ -103,7 +103,8 @@ fn word_text(offset: Size, mask: u64) -> Text { "word {offset} & {mask.hex(16)}"
 
 fn span_text(span: Span) -> Text { "{span.offset}..{span.end()}" }
 
-// A short name, such as u16 or f64be, and the first byte that the number occupies.
+// A short name, such as u16 or f64be, and the first byte that the number occupies. One that takes
+// only part of a byte is some bits of the integer that its bytes make.
 fn number_text(number: Scalar) -> Text {
   letters = match number.kind {
     :integer(sign) => if sign == 0 { "u" } else { "i" }
@@ -112,6 +113,10 @@ fn number_text(number: Scalar) -> Text {
   }
 
   bit_count = number.mask.count_ones()
-  suffix = if number.is_big_endian and bit_count > 8 { "be" } else { "" }
-  "{letters}{bit_count}{suffix} at {number.offset + number.footprint().trailing_zeros() / 8}"
+  low = number.shift % 8
+  width = (low + bit_count).round_up(8)
+  suffix = if number.is_big_endian and width > 8 { "be" } else { "" }
+  bits = if bit_count < width { " in bits {low} to {low + bit_count - 1} of u{width}" } else { "" }
+  first_byte = number.offset + number.footprint().trailing_zeros() / 8
+  "{letters}{bit_count}{bits}{suffix} at {first_byte}"
 }

@@ -35,12 +35,14 @@ fn indent_of(line: Str) -> Size { line.size - line.trim_start().size }
 fn fields_of_step(step: Step) -> List<Field> {
   words = step.line.words().list()
   match words {
-    ["word", ..] => (step.line.cut(':').1 else "").split(',').map(text => number_of(text.words().list()))
+    ["word", ..] =>
+      (step.line.cut(':').1 else "").split(',').map(text => number_of(text.words().list()))
     ["range", span] => [Field("", start_of(span), :bytes(size_of(span)))]
     ["text", span] => [Field("", start_of(span), :text(size_of(span)))]
     ["padded", "text", span] => [Field("", start_of(span), :padded_text(size_of(span)))]
-    ["each", stride, "bytes", "of", span] =>
-      [Field("", start_of(span), :array(size_of(span) / int(stride), element_of(step)))]
+    ["each", stride, "bytes", "of", span] => [
+      Field("", start_of(span), :array(size_of(span) / int(stride), element_of(step))),
+    ]
     ["branch", "on", ..] => [Field("", 0, :union(union_of(number_of(words[2..]), step.inner)))]
     ["capacity", capacity, "with", slots, "slots", "counted", "by", ..] => {
       each_slot = steps_in(step.inner)
@@ -48,7 +50,11 @@ fn fields_of_step(step: Step) -> List<Field> {
         size: unknown_size,
         count: number_of(words[7..]),
         counts: if slots == "free" { :free } else { :used },
-        elements_offset: if each_slot is [only] { start_of(only.line.words().list()[4]) } else { 0 },
+        elements_offset: if each_slot is [only] {
+          start_of(only.line.words().list()[4])
+        } else {
+          0
+        },
         capacity: int(capacity.trim_suffix(",")),
         element: if each_slot is [only] { element_of(only) } else { :bytes(0) },
       }
@@ -60,7 +66,10 @@ fn fields_of_step(step: Step) -> List<Field> {
 }
 
 fn element_of(loop_step: Step) -> Meaning {
-  :record(Layout { size: int(loop_step.line.words().list()[1]), fields: fields_in(loop_step.inner) })
+  :record(Layout {
+    size: int(loop_step.line.words().list()[1]),
+    fields: fields_in(loop_step.inner),
+  })
 }
 
 fn union_of(take tag: Field, lines: [Str]) -> Union {
