@@ -60,6 +60,8 @@ Sizes and offsets are in bytes, and an offset counts from the start of the recor
 
 Pointers aren't followed. Arrays, records, unions, counted fields and `:big_endian`s may nest 1,000 levels deep in all, and a deeper layout is refused as `:too_deep`. Planning takes about 1 KB of stack for each level, and in a layout of nested unions its time grows with the depth times the count of fields.
 
+**JavaScript and Wasm builds need a larger stack than they get by default** to reach that limit. On its engine's default stack, such a build can stop with "The recursion is too deep", either in `Plan(layout)` or in a later call on a plan that it accepted. In node 22, 500 levels of every kind worked in both builds with the default stack, and 700 didn't always. With 2 MiB (`node --stack-size=2048`), a JavaScript build worked at 1,000 levels. Other engines and workers may have less stack than node. A native program gets enough by default, and a native thread or library needs its caller to leave it 2 MiB.
+
 ### Padded texts
 A padded text is for a name that one writer fills out with spaces and another ends with a zero byte. In a `:padded_text(4)`, the bytes `61 62 20 20`, `61 62 00 ff` and `61 62 20 00` are all "ab". It can go wherever a text can.
 
@@ -196,7 +198,7 @@ Where the proofs stop:
 Only tested:
 - That the model is what this page describes. Plans are also checked against tests/plain.stet, which shares no code with it, on random layouts and on extreme sizes and values.
 - That real vector instructions give the same answers. test/vectors.sh runs 90,000 random layouts through builds with and without AVX-512. On a processor that lacks it, both use the narrower vectors.
-- That 2 MiB of stack is enough for any layout. test/stack.sh tries each way to nest, at the limit and far past it.
+- That 2 MiB of stack is enough for any layout in a native build. test/stack.sh tries each way to nest, at the limit and far past it. It also tries 500 levels as JavaScript and as Wasm, on the default stack.
 - That hashes spread well, even for records that are chosen to collide without knowing the seed, such as those in which a change to one word is meant to make up for a change to another. A hash that was always 0 would meet the claims. The best such choice that's known is two records with every bit of a word flipped, which share a hash for about one seed in 100 million.
 - That ordinary records get a route and are answered by it, and that fields are merged where they can be. A plan that did neither would be right, but slow.
 - That unused room costs no time. test/room.sh times each kind of it inside arrays, counted fields and unions, against separate fields. test/large.stet tries a few live elements in room for 16 million.

@@ -1,5 +1,5 @@
 // Nests layouts in every way, up to their limit and far past it. test/stack.sh runs this with a
-// small stack, which no call may run out of.
+// small stack, which no call may run out of. Given a depth, it only tries that one.
 
 import ../recordplan { Case, Counted, Field, Layout, Meaning, Plan, Union }
 
@@ -10,14 +10,20 @@ const limit = 1000
 type Place = element | big_endian | field | case | otherwise | tag | slot | count
 
 fn main() {
+  if Env.args() is [argument] {
+    depth = argument.to_int() else panic("not a depth")
+    for place in Place.all { expect_a_plan(place, depth) }
+    return
+  }
+
   for place in Place.all {
-    expect_a_plan(place)
+    expect_a_plan(place, limit)
     for depth in [limit + 1, 200 * limit] { expect_a_refusal(place, depth) }
   }
 }
 
-fn expect_a_plan(place: Place) {
-  layout = nested(place, limit)
+fn expect_a_plan(place: Place, depth: Size) {
+  layout = nested(place, depth)
   if layout.fields[0].meaning.size() is none { panic("{place}: it has no size") }
 
   plan = Plan(layout)
