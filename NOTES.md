@@ -1,8 +1,5 @@
 # Notes
 
-## Open questions about the spec
-- **Where does a padded text go when a byte from hex 01 to 1f, such as a tab, faces one of its trailing spaces?** The ticket that added padded texts says that "a" equals "a ", and that unequal ones come in their order as plain texts. But as plain texts "a" < "a\t" < "a ", so that order would run in a circle, against rule 3 below. Rule 3 wins, on just those pairs: "a " comes before "a\t", as "a" does. The other safe choice is SQL's, which puts "a\t" before both. It wasn't taken, because it reorders names that have no trailing spaces at all.
-
 ## Rules that must always hold
 1. Two records are equal exactly when all their fields have the same values. Padding, unused union space, text after a terminator, a padded text's trailing spaces and the spelling of a zero never matter.
 2. Records that compare equal hash alike, whatever their unused bytes contain.
@@ -22,6 +19,7 @@
 - A layout nests 1,000 levels at most. A counted field is one level, for its count as well as its element. A deeper layout is blamed on the outermost field that holds those levels.
 - The hash is fast and seeded, and isn't cryptographic. The seed is 0 unless the caller passes another. Records that are chosen without knowing the seed spread as any others do, even if whoever chose them has read the package.
 - A padded text ends where a text does, and is compared as that text without the spaces (hex 20) at its end. No other byte is ignored, and nor is a space at the start or in the middle.
+- A padded text's trailing spaces are dropped before it's ordered, so "a " comes before "a\t", as "a" does.
 - A padded text is allowed and refused wherever a text is, so it can't be a tag or a count. A big-endian meaning around it changes nothing. A plan's listing calls it "padded text".
 - A counted field's length is its count, or its capacity less its count if that gives the free slots. Its first that many elements are live: all of them if the length is above the capacity, and none if it's below zero.
 - Counted fields are ordered as words in a dictionary are. The first live element that differs decides, and otherwise the smaller length comes first. That's the true length, so different counts are never equal, even if the capacity or the element's size is zero.

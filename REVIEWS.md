@@ -14,7 +14,7 @@ No bug was found.
 ### For the owner to decide
 Neither is counted as a bug, since README.md names both.
 
-1. **Padded texts depart from the ticket's rule 3.** In a `:padded_text(4)`, `61 20 20 20` comes before `61 09 20 20`, but as plain texts it comes after. So a list that was sorted as plain texts, or by SQL's rule for padded columns, may be out of order for this plan if a name has a tab or another byte from 01 to 1f. A binary search of it could then miss a name. The ticket's rules 2 and 3 can't both hold in an order that's safe to sort by, so some departure is needed. Which one is the open question in NOTES.md.
+1. **Padded texts depart from the ticket's rule 3.** In a `:padded_text(4)`, `61 20 20 20` comes before `61 09 20 20`, but as plain texts it comes after. So a list that was sorted as plain texts, or by SQL's rule for padded columns, may be out of order for this plan if a name has a tab or another byte from 01 to 1f. A binary search of it could then miss a name. The ticket's rules 2 and 3 can't both hold in an order that's safe to sort by, so some departure is needed. The owner has since settled it as built.
 2. **With the default seed, a stranger can give any number of records one hash.** Take a record of two `:unsigned(8)` fields, whose first is `0xf29d0f5848d04500`. With seed 0, 100,000 values of the second all had the same hash, so a table of them would take quadratic time. With seed 1 they all differed. README.md says to pass a random seed for such records, but `plan.hash(record)` and its example don't.
 
 One fixed seed is also a little weak: `0x243f6a8885a308d3`, the first digits of pi. In the random layouts it gave 121 unequal pairs the same hash, and seed 0 and the random seeds gave none. No answer is wrong because of it.

@@ -106,7 +106,8 @@ pub proof fn only_trailing_spaces_are_ignored(plan: Plan, a: [u8], b: [u8], last
   claim if plan.equal(a, b) { are_same(a, b, 0, last + 1) }
 }
 
-// Unequal names keep their order as plain texts, but for the pairs in NOTES.md's open question.
+// Unequal names keep their order as plain texts, unless a trailing space that's dropped would have
+// decided it, as with "a " and "a\t".
 pub proof fn unequal_names_keep_their_order(plan: Plan, a: [u8], b: [u8]) {
   spec size = plan.record_size
 

@@ -28,7 +28,7 @@ test "spaces at the start or in the middle count, and so do other blanks at the 
   expect_rising(name, ["61 00 00 00", "61 09 00 00", "61 0a 00 00", "61 0d 00 00"])
 }
 
-// As plain texts, "a" < "a\t" < "a ". See the open question in NOTES.md.
+// As plain texts, "a" < "a\t" < "a ". But trailing spaces are dropped before ordering.
 test "a byte below the space doesn't come between two spellings of a name" {
   short = each("61 00 00 00", "61 20 00 00", "61 20 20 20")
   expect_rising(:padded_text(4), [
