@@ -41,7 +41,7 @@ inline fn first_stop(a: [u8], b: [u8], start: Size, end: Size) -> Size {
   require start <= end <= a.size, end <= b.size
   claim is_first_stop(a, b, start, result, end)
 
-  var at: Int = start
+  var at: Int = text.skip_shared(a, b, start, end)
   while at < end {
     invariant at >= start, go_on(a, b, start, at)
 
@@ -50,7 +50,6 @@ inline fn first_stop(a: [u8], b: [u8], start: Size, end: Size) -> Size {
     stops = (word ^ words.load(b, at)) | words.mark_zeros(word)
     if stops != 0 { return min(at + stops.trailing_zeros() / 8, end) }
     at += 8
-    if at - start == text.block_size and at < end { at = text.skip_blocks(a, b, at, end) }
   }
 
   end

@@ -8,11 +8,21 @@ import ./words { byte_of }
 
 part proofs/text
 
-// Most texts end or differ within this many bytes. One that goes on is read in blocks of this size.
-pub const block_size = 64
+// A text in a field that's larger than this may be read in blocks. A smaller one is quick in words.
+const max_short_size = 256
+const block_size = 64
 
 // Orders two texts by their bytes. A terminator is the least byte, so a prefix comes first.
-pub fn compare(a: [u8], b: [u8], start: Size, end: Size) -> Order {
+pub inline fn compare(a: [u8], b: [u8], start: Size, end: Size) -> Order {
+  require start <= end <= a.size, end <= b.size
+  claim result == text_order(a, b, start, end)
+
+  from = skip_shared(a, b, start, end)
+  proof text_goes_on(a, b, start, from, end)
+  compare_words(a, b, from, end)
+}
+
+fn compare_words(a: [u8], b: [u8], start: Size, end: Size) -> Order {
   require end <= a.size, end <= b.size
   claim result == text_order(a, b, start, end)
 
@@ -32,14 +42,25 @@ pub fn compare(a: [u8], b: [u8], start: Size, end: Size) -> Order {
 
     if ending is not none { break }
     at += 8
-    if at - start == block_size and at < end { at = skip_blocks(a, b, at, end) }
   }
 
   :equal
 }
 
-// Passes over the whole blocks, from `start` on, in which two texts neither differ nor end.
-pub simd fn skip_blocks(a: [u8], b: [u8], start: Size, end: Size) -> Size {
+// Passes over some of the bytes, from `start` on, in which two long texts neither differ nor end.
+pub inline fn skip_shared(a: [u8], b: [u8], start: Size, end: Size) -> Size {
+  require start <= end <= a.size, end <= b.size
+  claim start <= result <= end
+  claim every at in start..result { byte(a, at) == byte(b, at) and byte(a, at) != 0 }
+
+  if end - start <= max_short_size { return start }
+
+  // One byte spares most short texts the call.
+  last = start + block_size - 1
+  if a[last] == b[last] and a[last] != 0 { skip_blocks(a, b, start, end) } else { start }
+}
+
+simd fn skip_blocks(a: [u8], b: [u8], start: Size, end: Size) -> Size {
   require start <= end <= a.size, end <= b.size
   claim start <= result <= end
   claim every at in start..result { byte(a, at) == byte(b, at) and byte(a, at) != 0 }

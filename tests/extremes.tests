@@ -137,7 +137,7 @@ test "a union at the start of the largest record, with unused fields that its ro
 }
 
 test "a long text that differs or ends at any position" {
-  size: Size = each(64, 127, 128, 129, 200, 256)
+  size: Size = each(64, 127, 128, 129, 200, 256, 257, 319, 320, 321)
   name: Meaning = each(:text(size), :padded_text(size))
   layout = Layout { size: size + 3, fields: [Field("name", 1, name)] }
   plan = Plan(layout)
