@@ -156,11 +156,11 @@ A counted field's time grows with its live bytes, and its capacity adds nothing 
 
 | Record | equal | compare | hash | plain |
 |-|-:|-:|-:|-:|
-| 1,000 integers in a plain array | 83 | 83 | 460 | 15,600 |
+| 1,000 integers in a plain array | 83 | 83 | 270 | 15,600 |
 | A string of 0 to 15 bytes, with unpredictable lengths | 21 | 23 | 21 | 83 |
 | 3 bytes in room for 1,000,000 | 11 | 17 | 10 | 39 |
-| 4,000 bytes in room for 8,000 | 110 | 120 | 240 | 32,100 |
-| 1,000 integers in room for 2,000 | 110 | 120 | 230 | 17,600 |
+| 4,000 bytes in room for 8,000 | 110 | 120 | 260 | 32,100 |
+| 1,000 integers in room for 2,000 | 110 | 120 | 260 | 17,600 |
 | 1,000 floats in room for 2,000 | 120 | 120 | 4,600 | 13,800 |
 
 Padded texts get wide reads but no route, so a short one is several times slower than a plain text. These names have 0 to 20 letters, unpredictably. One padded text of each pair is filled out with spaces, and the other is ended by a zero.
@@ -199,7 +199,7 @@ Only tested:
 - That the model is what this page describes. Plans are also checked against tests/plain.stet, which shares no code with it, on random layouts and on extreme sizes and values.
 - That real vector instructions give the same answers. test/vectors.sh runs 90,000 random layouts through builds with and without AVX-512. On a processor that lacks it, both use the narrower vectors.
 - That 2 MiB of stack is enough for any layout in a native build. test/stack.sh tries each way to nest, at the limit and far past it. It also tries 500 levels as JavaScript and as Wasm, on the default stack.
-- That hashes spread well, even for records that are chosen to collide without knowing the seed, such as those in which a change to one word is meant to make up for a change to another. A hash that was always 0 would meet the claims. The best such choice that's known is two records with every bit of a word flipped, which share a hash for about one seed in 100 million.
+- That hashes spread well, even for records that are chosen to collide without knowing the seed, such as those in which a change to one word is meant to make up for a change to another. A hash that was always 0 would meet the claims. The best such choice that's known is two records that differ in every bit of one word, which share a hash for about one seed in 100 million.
 - That ordinary records get a route and are answered by it, and that fields are merged where they can be. A plan that did neither would be right, but slow.
 - That unused room costs no time. test/room.sh times each kind of it inside arrays, counted fields and unions, against separate fields. test/large.stet tries a few live elements in room for 16 million.
 - Which field and problem a `LayoutError` names. tests/blame.tests plants faults in random layouts, with and without names.
