@@ -46,16 +46,27 @@ fn check_inside(name: Str, inner: Twins, levels: Size) {
   if levels == 0 { return }
   for holder in Holder.all {
     (title, twins) = ("{name}, in {holder}", held_by(holder, inner))
-    (looped, separate) = (time_of(twins.looped), time_of(twins.separate))
-
-    // An element may cost 50 ns more. Reading 4,096 bytes of it twice takes several times that.
-    if looped > separate * 3 + 5us * twins.element_count {
-      panic("{title}: {looped}, and {separate} as separate fields")
-    }
+    check_twins(title, twins)
 
     // allow(may-not-terminate): `levels` falls with each call.
     check_inside(title, twins, levels - 1)
   }
+}
+
+// A shared machine can run at half speed for much longer than one timing takes. So twins that miss
+// the bound are timed again for a while, and the best time of each counts.
+fn check_twins(name: Str, twins: Twins) {
+  deadline = Clock.monotonic() + 10s
+  var looped = 1h, separate = 1h
+  while Clock.monotonic() < deadline {
+    looped = min(looped, time_of(twins.looped))
+    separate = min(separate, time_of(twins.separate))
+
+    // An element may cost 50 ns more. Reading 4,096 bytes of it twice takes several times that.
+    if looped <= separate * 3 + 5us * twins.element_count { return }
+  }
+
+  panic("{name}: {looped}, and {separate} as separate fields")
 }
 
 fn held_by(holder: Holder, inner: Twins) -> Twins {
