@@ -1,8 +1,8 @@
-import ./layout { Bits, Case, Field, Layout, Meaning, Union }
+import ../tests/layouts { record_of }
+import ./layout { Bits, Case, Field, Meaning, Union }
 
 fn routes_for(size: Size, fields: [(Size, Meaning)]) -> List<Route> {
-  named = fields.map(((offset, meaning)) => Field("f", offset, meaning))
-  cut(pieces.flatten(Layout { size, fields: named }), size).map(part => part.route)
+  cut(pieces.flatten(record_of(size, fields)), size).map(part => part.route)
 }
 
 fn route_for(size: Size, fields: [(Size, Meaning)]) -> Route {

@@ -1,8 +1,8 @@
-import ./layout { Bits, Case, Counted, Field, Layout, Meaning, Union }
+import ../tests/layouts { counted_of, record_of }
+import ./layout { Bits, Case, Field, Meaning, Union }
 
 fn checks_for(fields: [(Size, Meaning)]) -> Checks {
-  named = fields.map(((offset, meaning)) => Field("f", offset, meaning))
-  plan(pieces.flatten(Layout { size: 1 << 50, fields: named }), proof_only(1 << 50))
+  plan(pieces.flatten(record_of(1 << 50, fields)), proof_only(1 << 50))
 }
 
 test "integers share a word in any order, and its mask leaves out the padding" {
@@ -56,24 +56,16 @@ test "a branch that's dropped leaves all its checks, and its ranges merge with t
   }
 }
 
-fn vector_of(element: Meaning) -> Meaning {
-  count = Field("count", 0, :unsigned(8))
-  :counted(Counted {
-    size: 1 << 50,
-    count,
-    counts: :used,
-    elements_offset: 8,
-    capacity: 1 << 40,
-    element,
-  })
+fn huge_counted(element: Meaning) -> Meaning {
+  :counted(counted_of(1 << 40, element, count_size: 8))
 }
 
 test "a vector's live elements are one range only if all their bits stand for themselves" {
   dense: Meaning = each(:unsigned(1), :big_endian(:signed(4)), :bytes(3), :array(20, :signed(2)))
-  expect checks_for([(0, vector_of(dense))]).steps is [:dense_vector(_, _)]
+  expect checks_for([(0, huge_counted(dense))]).steps is [:dense_vector(_, _)]
 
   seven_bits = Meaning.unsigned_bits(Bits { size: 1, low: 0, count: 7 })
   for element in [seven_bits, :float(4), :boolean(1), :text(2)] {
-    expect checks_for([(0, vector_of(element))]).steps is [:vector(_)]
+    expect checks_for([(0, huge_counted(element))]).steps is [:vector(_)]
   }
 }

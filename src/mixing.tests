@@ -1,13 +1,13 @@
 import random
-import ./layout { Case, Field, Layout, Meaning, Union }
-import ./plan { Plan }
+import ../tests/layouts { plan_of }
+import ./layout { Case, Field, Meaning, Union }
 
 // Anyone can read the salts, and so choose the words that get past them. These records put a few
 // such words in every arrangement: repeated, swapped, complemented, and apart by just the top bit.
 test "words that are chosen without knowing the seed don't collide" (seed: u64) {
   meaning: Meaning = each(:bytes(16), :bytes(32), :bytes(64), :bytes(128), :array(16, :unsigned(8)))
-  size = meaning.size() else panic("these are small")
-  plan = Plan(Layout { size, fields: [Field("f", 0, meaning)] })
+  plan = plan_of(meaning)
+  size = plan.record_size
 
   var rng = random.new(seed)
   secret = rng.next()
@@ -59,9 +59,8 @@ fn wide_meaning(edit rng: random.Rng) -> Meaning {
 // to the other. So this changes a few bits of each, at every distance apart.
 test "no change to one word makes up for a change to another" (seed: u64) {
   var rng = random.new(seed)
-  meaning = wide_meaning(edit rng)
-  size = meaning.size() else panic("these are small")
-  plan = Plan(Layout { size, fields: [Field("f", 0, meaning)] })
+  plan = plan_of(wide_meaning(edit rng))
+  size = plan.record_size
 
   secret = rng.next()
   is_salted = rng.chance(0.5)

@@ -1,8 +1,8 @@
-import ./layout { Field, Layout, Meaning }
+import ../tests/layouts { record_of }
+import ./layout { Meaning }
 
 fn steps_for(fields: [(Size, Meaning)]) -> List<Step> {
-  named = fields.map(((offset, meaning)) => Field("f", offset, meaning))
-  plan(pieces.flatten(Layout { size: 100, fields: named }), proof_only(100))
+  plan(pieces.flatten(record_of(100, fields)), proof_only(100))
 }
 
 test "little-endian fields share a read, but the first one declared decides" {

@@ -1,7 +1,9 @@
 // Plans and compares records that are too large for the ordinary tests. A planner that took
 // quadratic time would never get through them.
 
-import recordplan { Case, Counted, Field, Layout, Meaning, Plan, Union }
+import recordplan { Case, Counted, Field, Layout, Meaning, Union }
+import ../tests/layouts { counted_of, plan_of }
+import ../tests/plain { size_of }
 
 const many = 200_000
 const depth = 1000
@@ -31,12 +33,12 @@ fn main() {
   check("deep unions", nested, deciding_byte: 4 * depth)
 
   // A count of no free slots makes every element live.
-  for element in [Meaning.unsigned(4), :float(4), :counted(vector(3, :unsigned(1), 1))] {
-    full = Counted { ..vector(1 << 24, element), counts: :free }
+  for element in [Meaning.unsigned(4), :float(4), :counted(counted_of(3))] {
+    full = Counted { ..counted_of(1 << 24, element, count_size: 4), counts: :free }
     check("a full vector", :counted(full), deciding_byte: full.size - 4)
   }
 
-  roomy = Meaning.counted(vector(1 << 24, :unsigned(1)))
+  roomy = Meaning.counted(counted_of(1 << 24, count_size: 4))
   room = size_of(roomy)
   in_case: List<Case> = [Case { tag: 3, fields: [Field("f", 0, roomy)] }]
   in_union = Union { size: room, tag, cases: in_case, otherwise: [] }
@@ -52,29 +54,16 @@ fn main() {
   check_nearly_empty("an array of them in cases", :array(2, :union(in_union)))
   check_nearly_empty("an array of them in otherwise", :array(2, :union(in_otherwise)))
   check_nearly_empty("a vector of them", :counted(Counted {
-    ..vector(2, roomy),
+    ..counted_of(2, roomy, count_size: 4),
     elements_offset: 0,
   }))
 }
-
-fn vector(capacity: Size, take element: Meaning, count_size: Size = 4) -> Counted {
-  Counted {
-    size: count_size + capacity * size_of(element),
-    count: Field("count", 0, :unsigned(count_size)),
-    counts: :used,
-    elements_offset: count_size,
-    capacity,
-    element,
-  }
-}
-
-fn size_of(meaning: Meaning) -> Size { meaning.size() else panic("too large") }
 
 // The first count is 3, and the stale slots are the same in both records. A plan that read those
 // would take many minutes.
 fn check_nearly_empty(name: Str, meaning: Meaning) {
   size = size_of(meaning)
-  plan = Plan(Layout { size, fields: [Field(name, 0, meaning)] })
+  plan = plan_of(meaning)
   var a = List.filled(size, u8(0))
   a[0] = 3
   var b = copy a
@@ -94,7 +83,7 @@ fn check_nearly_empty(name: Str, meaning: Meaning) {
 // Compares a letter and its spaces with the same letter and a zero, and then with a longer name.
 fn check_padded(size: Size) {
   start = Clock.monotonic()
-  plan = Plan(Layout { size, fields: [Field("name", 0, :padded_text(size))] })
+  plan = plan_of(:padded_text(size))
   var filled = List.filled(size, u8(' '))
   filled[0] = 'a'
   var other = copy filled
@@ -114,8 +103,8 @@ fn check_padded(size: Size) {
 // Compares a record of zeros with itself, and with one in which a single byte is 1.
 fn check(name: Str, meaning: Meaning, deciding_byte: Size) {
   start = Clock.monotonic()
-  size = meaning.size() else panic("{name}: too large")
-  plan = Plan(Layout { size, fields: [Field(name, 0, meaning)] })
+  size = size_of(meaning)
+  plan = plan_of(meaning)
   zeros = List.filled(size, u8(0))
   var changed = copy zeros
   if not plan.equal(zeros, changed) { panic("{name}: a copy isn't equal") }

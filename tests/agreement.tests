@@ -35,3 +35,10 @@ test "records hash alike exactly when their fields are equal" (seed: u64, hash_s
     expect hash_alike == (plain.compare(layout, a, b) == :equal)
   })
 }
+
+test "a meaning has the size that the plain version gives it" (seed: u64) {
+  var rng = random.new(seed)
+  for field in samples.layout(edit rng).fields {
+    expect field.meaning.size() == plain.size_of(field.meaning)
+  }
+}

@@ -1,12 +1,9 @@
 // Helpers for cases that are worked by hand, with records in hex.
 
 import codec
-import ../recordplan { Field, Layout, Meaning, Order, Plan }
+import ../recordplan { Meaning, Order, Plan }
+import ./layouts { layout_of }
 import ./plain
-
-pub fn layout_of(meaning: Meaning) -> Layout {
-  Layout { size: plain.size_of(meaning), fields: [Field("f", 0, meaning)] }
-}
 
 pub fn bytes_of(hex: Str) -> List<u8> { codec.from_hex(hex.replace(" ", "")) else panic("not hex") }
 

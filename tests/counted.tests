@@ -1,24 +1,12 @@
 // Counted fields, worked by hand. Records are in hex.
 
 import random
-import ../recordplan { Bits, Case, Counted, Field, Layout, Meaning, Plan, Union }
-import ./by_hand { bytes_of, expect_equal, expect_rising, layout_of }
-import ./plain
-
-// A one-byte count, and then the elements.
-fn vector(capacity: Size, element: Meaning = :unsigned(1)) -> Counted {
-  Counted {
-    size: 1 + capacity * plain.size_of(element),
-    count: Field("count", 0, :unsigned(1)),
-    counts: :used,
-    elements_offset: 1,
-    capacity,
-    element,
-  }
-}
+import ../recordplan { Bits, Case, Counted, Field, Layout, Meaning, Union }
+import ./by_hand { bytes_of, expect_equal, expect_rising }
+import ./layouts { counted_of, plan_of }
 
 test "a short string is in dictionary order, whatever its stale slots hold" {
-  string = Meaning.counted(vector(4))
+  string = Meaning.counted(counted_of(4))
   expect_equal(string, ["02 61 62 ff ff", "02 61 62 00 11"])
   expect_rising(string, ["02 61 61 00 00", "01 62 00 00 00"])
   expect_rising(string, ["01 61 ff ff ff", "02 61 00 00 00"])
@@ -28,7 +16,7 @@ test "a short string is in dictionary order, whatever its stale slots hold" {
 test "words are ordered as Stet orders their bytes, with random stale slots" (seed: u64) {
   var rng = random.new(seed)
   capacity = rng.between(0, 100)
-  plan = Plan(layout_of(:counted(vector(capacity))))
+  plan = plan_of(:counted(counted_of(capacity)))
   stem = rng.bytes(capacity)
   words = List.filled_by(8, _ => {
     word = stem[..rng.between(0, capacity)]
@@ -46,11 +34,11 @@ test "words are ordered as Stet orders their bytes, with random stale slots" (se
 }
 
 test "a damaged count is ordered by its true length" {
-  expect_rising(:counted(vector(4)), [
+  expect_rising(:counted(counted_of(4)), [
     "04 01 02 03 04", "05 01 02 03 04", "ff 01 02 03 04", "01 02 00 00 00",
   ])
 
-  signed = Meaning.counted(Counted { ..vector(4), count: Field("count", 0, :signed(1)) })
+  signed = Meaning.counted(Counted { ..counted_of(4), count: Field("count", 0, :signed(1)) })
   expect_equal(signed, ["ff 01 02 03 04", "ff 09 09 09 09"])
   expect_rising(signed, ["80 09 09 09 09", "ff 01 02 03 04", "00 00 00 00 00"])
   expect_rising(signed, ["ff 09 09 09 09", "00 00 00 00 00"])
@@ -58,7 +46,7 @@ test "a damaged count is ordered by its true length" {
 
 test "free slots, counted last" {
   count = Field("free", 3, :unsigned(1))
-  string = Meaning.counted(Counted { ..vector(3), count, counts: :free, elements_offset: 0 })
+  string = Meaning.counted(Counted { ..counted_of(3), count, counts: :free, elements_offset: 0 })
   expect_equal(string, ["61 62 ee 01", "61 62 00 01"])
   expect_rising(string, ["61 62 ee 01", "61 62 00 00"])
   expect_rising(string, ["61 62 00 01", "61 62 00 00"])
@@ -66,14 +54,7 @@ test "free slots, counted last" {
 }
 
 test "a big-endian meaning covers the count and the elements" {
-  count = Field("count", 0, :unsigned(2))
-  floats = Meaning.big_endian(:counted(Counted {
-    ..vector(2, :float(4)),
-    size: 10,
-    count,
-    elements_offset: 2,
-  }))
-
+  floats = Meaning.big_endian(:counted(counted_of(2, :float(4), count_size: 2)))
   expect_equal(floats, ["00 01 80 00 00 00 3f 80 00 00", "00 01 00 00 00 00 7f c0 00 00"])
   expect_rising(floats, ["00 02 bf 80 00 00 7f c0 00 00", "00 01 00 00 00 00 00 00 00 00"])
 }
@@ -83,7 +64,9 @@ test "a count may share its byte with a tag" {
   union = Meaning.union(Union {
     size: 4,
     tag: Field("tag", 0, :unsigned_bits(Bits { size: 1, low: 0, count: 1 })),
-    cases: [Case { tag: 0, fields: [Field("short", 0, :counted(Counted { ..vector(3), count }))] }],
+    cases: [
+      Case { tag: 0, fields: [Field("short", 0, :counted(Counted { ..counted_of(3), count }))] },
+    ],
     otherwise: [],
   })
 
@@ -92,24 +75,17 @@ test "a count may share its byte with a tag" {
 }
 
 test "a vector of strings decides before the field after it" {
-  strings = Field("strings", 0, :counted(vector(2, :counted(vector(2)))))
+  strings = Field("strings", 0, :counted(counted_of(2, :counted(counted_of(2)))))
   record = Meaning.record(Layout { size: 8, fields: [strings, Field("last", 7, :unsigned(1))] })
   expect_equal(record, ["01 01 61 ff 02 78 79 05", "01 01 61 00 00 00 00 05"])
   expect_rising(record, ["01 01 61 00 00 00 00 09", "02 01 61 00 00 00 00 01"])
 }
 
 test "elements that take no room take no time" {
-  nothings = Meaning.counted(Counted {
-    size: 8,
-    count: Field("count", 0, :unsigned(8)),
-    counts: :used,
-    elements_offset: 8,
-    capacity: 1 << 56,
-    element: :bytes(0),
-  })
+  nothings = Meaning.counted(counted_of(1 << 56, :bytes(0), count_size: 8))
 
   // Too many of these are live for the plain version to visit.
-  plan = Plan(layout_of(nothings))
+  plan = plan_of(nothings)
   (fewer, full) = (bytes_of("ff ff ff ff ff ff ff 00"), bytes_of("00 00 00 00 00 00 00 01"))
   same = copy full
   expect plan.equal(full, same) and plan.compare(full, same) == :equal
@@ -120,7 +96,7 @@ test "elements that take no room take no time" {
 
 test "the count is compared even if there's no capacity, or nothing in an element" {
   padding = Meaning.record(Layout { size: 1, fields: [] })
-  empty = each(Counted { ..vector(0, :float(8)), size: 2 }, vector(1, padding))
+  empty = each(Counted { ..counted_of(0, :float(8)), size: 2 }, counted_of(1, padding))
   expect_equal(:counted(empty), ["01 00", "01 ff"])
   expect_rising(:counted(empty), ["00 ff", "01 00", "02 00"])
   expect_rising(:counted(Counted { ..empty, counts: :free }), ["02 ff", "01 00", "00 00"])
@@ -129,6 +105,6 @@ test "the count is compared even if there's no capacity, or nothing in an elemen
 // Each level would be 32 times the work, if the elements were unrolled.
 test "elements that there's no room for aren't planned" {
   var nested = Meaning.unsigned(1)
-  for _ in 0..100 { nested = :counted(vector(0, :array(32, nested))) }
+  for _ in 0..100 { nested = :counted(counted_of(0, :array(32, nested))) }
   expect_rising(nested, ["00", "01"])
 }

@@ -3,11 +3,8 @@
 import sim
 import tasks
 import ../recordplan { Case, Field, Layout, LayoutError, Meaning, Order, Plan, Union }
+import ./layouts { layout_of, plan_of }
 import ./plain
-
-fn layout_of(meaning: Meaning) -> Layout {
-  Layout { size: plain.size_of(meaning), fields: [Field("f", 0, meaning)] }
-}
 
 fn expect_order(plan: Plan, a: [u8], b: [u8], expected: Order) {
   expect plan.compare(a, b) == expected
@@ -29,7 +26,7 @@ test "records with no fields are all equal" {
 
 test "what follows a record in its buffer doesn't count" {
   meaning: Meaning = each(:unsigned(3), :text(5), :padded_text(5), :bytes(33), :array(11, :text(3)))
-  plan = Plan(layout_of(meaning))
+  plan = plan_of(meaning)
   record = List.filled(plan.record_size, u8('x'))
   expect_order(plan, record + [1], record + List.filled(40, u8(2)), :equal)
 }
@@ -56,12 +53,12 @@ test "the edges of each float, against one another" {
 
 test "a tag may be a value that its own payload can't have" {
   none_tag = u64(1) << 63
-  plan = Plan(layout_of(:union(Union {
+  plan = plan_of(:union(Union {
     size: 16,
     tag: Field("capacity", 0, :unsigned(8)),
     cases: [Case { tag: none_tag, fields: [] }],
     otherwise: [Field("whole", 0, :bytes(16))],
-  })))
+  }))
 
   (one, two) = (u64(1).le_bytes(), u64(2).le_bytes())
   absent = none_tag.le_bytes()
@@ -71,7 +68,7 @@ test "a tag may be a value that its own payload can't have" {
 
 test "a long array is decided by its last element, after zeros of both signs" {
   count = 5000
-  plan = Plan(layout_of(:array(count, :float(4))))
+  plan = plan_of(:array(count, :float(4)))
   a = List.filled(4 * count, u8(0))
   var b = copy a
   for i in 0..count by 37 { b.store_le32(4 * i, F32(-0.0).bits()) }
@@ -82,7 +79,7 @@ test "a long array is decided by its last element, after zeros of both signs" {
 
 test "the largest record has a short plan" {
   pair = Layout { size: 16, fields: [Field("x", 0, :float(8)), Field("n", 8, :signed(4))] }
-  plan = Plan(layout_of(:array(1 << 26, :array(1 << 26, :record(pair)))))
+  plan = plan_of(:array(1 << 26, :array(1 << 26, :record(pair))))
   expect plan.record_size == 1 << 56 and plan.describe().lines().size == 10
 }
 
@@ -95,7 +92,7 @@ test "unions nested a hundred deep" {
       :union(Union { size: level + 1, tag: Field("tag", 0, :unsigned(1)), cases, otherwise: [] })
   }
 
-  plan = Plan(layout_of(meaning))
+  plan = plan_of(meaning)
   ones = List.filled(depth, u8(1))
   expect_order(plan, ones + [1], ones + [2], :less)
   expect_order(plan, ones[1..] + [0, 1], ones[1..] + [0, 2], :equal)

@@ -1,16 +1,13 @@
 // A hash that was always 0 would keep the rule for equal records. These check that it's of use.
 
 import random
-import ../recordplan { Counted, Field, Layout, Meaning, Plan }
-
-fn plan_for(size: Size, meaning: Meaning) -> Plan {
-  Plan(Layout { size, fields: [Field("f", 0, meaning)] })
-}
+import ../recordplan { Meaning }
+import ./layouts { counted_of, plan_of }
 
 test "a counter spreads over a table's buckets, by the hash's low bits or its high ones" {
   (size, at) =
     each((8, 0), (8, 6), (16, 0), (16, 14), (24, 11), (64, 40), (70, 0), (70, 37), (70, 68))
-  plan = plan_for(size, :bytes(size))
+  plan = plan_of(:bytes(size))
   var record = List.filled(size, u8(0)), low = [0; 64], high = [0; 64]
   for counter in 0..4096 {
     record.store_le16(at, u16(counter))
@@ -25,7 +22,7 @@ test "a counter spreads over a table's buckets, by the hash's low bits or its hi
 
 test "each bit of a record changes about half of the hash" {
   size: Size = each(3, 16, 45)
-  plan = plan_for(size, :bytes(size))
+  plan = plan_of(:bytes(size))
   var rng = random.new(1)
   for bit in 0..8 * size {
     var changed = 0
@@ -43,7 +40,7 @@ test "each bit of a record changes about half of the hash" {
 
 test "moving a bit anywhere in a range changes the hash" {
   size: Size = each(32, 64, 100)
-  plan = plan_for(size, :bytes(size))
+  plan = plan_of(:bytes(size))
   var hashes = Set<u64>()
   for bit in 0..8 * size {
     var record = List.filled(size, u8(0))
@@ -56,7 +53,7 @@ test "moving a bit anywhere in a range changes the hash" {
 
 test "moving a bit anywhere in an array changes the hash" {
   (size, element) = each((4, Meaning.signed(4)), (8, Meaning.float(8)))
-  plan = plan_for(200, :array(200 / size, element))
+  plan = plan_of(:array(200 / size, element))
   var hashes = Set<u64>()
   for bit in 0..8 * 200 {
     var record = List.filled(200, u8(1))
@@ -68,17 +65,7 @@ test "moving a bit anywhere in an array changes the hash" {
 }
 
 test "each length and each live bit of a string changes its hash, and no stale bit does" {
-  count = Field("count", 0, :unsigned(1))
-  string = Counted {
-    size: 71,
-    count,
-    counts: :used,
-    elements_offset: 1,
-    capacity: 70,
-    element: :unsigned(1),
-  }
-
-  plan = plan_for(71, :counted(string))
+  plan = plan_of(:counted(counted_of(70)))
   var hashes = Set<u64>()
   for length in 0..=70 {
     zeros = [u8(length)] + List.filled(70, u8(0))
@@ -93,14 +80,14 @@ test "each length and each live bit of a string changes its hash, and no stale b
 }
 
 test "moving a word from one text to the next changes the hash" {
-  plan = plan_for(32, :array(2, :text(16)))
+  plan = plan_of(:array(2, :text(16)))
   empty = List.filled(16, u8(0))
   filled = concat(["12345678", empty[..8]])
   expect plan.hash(filled + empty) != plan.hash(empty + filled)
 }
 
 test "moving letters from one padded text to the next changes the hash" {
-  plan = plan_for(160, :array(2, :padded_text(80)))
+  plan = plan_of(:array(2, :padded_text(80)))
   var hashes = Set<u64>()
   for total in 0..=80 {
     for first in 0..=total {
@@ -112,7 +99,7 @@ test "moving letters from one padded text to the next changes the hash" {
 
 test "a seed changes the hash, and isn't undone by the same change to the record" {
   size: Size = each(1, 16, 40, 70)
-  plan = plan_for(size, :bytes(size))
+  plan = plan_of(:bytes(size))
   zero = List.filled(size, u8(0))
   one = [u8(1)] + zero[1..]
   expect plan.hash(zero, 1) != plan.hash(zero, 0) and plan.hash(zero, 1) != plan.hash(one, 0)
@@ -120,7 +107,7 @@ test "a seed changes the hash, and isn't undone by the same change to the record
 
 // The second half of each record is its first half, with some bits flipped.
 test "records whose halves mirror each other don't share a hash" {
-  plan = plan_for(32, :array(4, :unsigned(8)))
+  plan = plan_of(:array(4, :unsigned(8)))
   seed: u64 = each(0, 1, 0x5eed_5eed_5eed_5eed)
   var hashes = Set<u64>()
   for id in 0..100 {
@@ -132,7 +119,7 @@ test "records whose halves mirror each other don't share a hash" {
 }
 
 test "a chosen pair of records has two hashes with every seed" {
-  plan = plan_for(16, :array(2, :unsigned(8)))
+  plan = plan_of(:array(2, :unsigned(8)))
   a = [u64(0x1319_8a2e_0370_7344), 0xa409_3822_299f_33d0].flat_map(word => word.le_bytes())
   b = [u64(0x1319_8a2e_0370_7345), 0xa409_3822_299f_31d0].flat_map(word => word.le_bytes())
   expect plan.hash(a, 7) != plan.hash(b, 7)
@@ -155,7 +142,7 @@ test "a chosen set of a million records has a million hashes" {
     0x9216_d5d9_8979_fb1b,
   ]
 
-  plan = plan_for(64, :bytes(64))
+  plan = plan_of(:bytes(64))
   var rng = random.new(1), record = [u8(0); 64]
   for seed in [1, rng.next(), rng.next()] {
     var hashes = Set<u64>()

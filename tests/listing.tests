@@ -2,7 +2,7 @@
 
 import random
 import ../recordplan { Bits, Case, Counted, Field, Layout, Meaning, Plan, Union }
-import ./by_hand { layout_of }
+import ./layouts { counted_of, plan_of }
 import ./listed
 import ./plain
 import ./samples
@@ -12,7 +12,7 @@ fn bits(size: Size, low: Size, count: Size) -> Meaning { :unsigned_bits(Bits { s
 
 // The listed steps for ordering, with no masks.
 fn steps_for(meaning: Meaning) -> List<Text> {
-  (_, steps) = Plan(layout_of(meaning)).describe().cut_text("ordering:\n")
+  (_, steps) = plan_of(meaning).describe().cut_text("ordering:\n")
   (steps else "").lines().map(line => copy (line.cut(':').1 else line).trim())
 }
 
@@ -32,15 +32,7 @@ test "a listing says which bits a tag or a count takes" {
   expect steps_for(:union(Union { size: 2, tag: number, cases, otherwise: [] }))
     == [name, "branch on {name}", "case 1", "i8 at 1", "otherwise"]
 
-  counted = Counted {
-    size: 4,
-    count: number,
-    counts: :used,
-    elements_offset: 1,
-    capacity: 3,
-    element: :signed(1),
-  }
-
+  counted = Counted { ..counted_of(3, :signed(1)), count: number }
   expect steps_for(:counted(counted))
     == ["capacity 3, with used slots counted by {name}", "each 1 bytes of 1..4", "i8 at 0"]
 }

@@ -1,7 +1,8 @@
 // Padded texts, worked by hand. Records are in hex.
 
-import ../recordplan { Case, Counted, Field, Layout, Meaning, Plan, Union }
-import ./by_hand { expect_equal, expect_rising, layout_of }
+import ../recordplan { Case, Field, Layout, Meaning, Union }
+import ./by_hand { expect_equal, expect_rising }
+import ./layouts { counted_of, plan_of }
 
 fn with_a_byte_after(take name: Meaning, size: Size) -> Meaning {
   fields: List<Field> = [Field("name", 0, name), Field("last", size, :unsigned(1))]
@@ -63,15 +64,7 @@ test "each padded text in an array is trimmed by itself" {
 }
 
 test "padded texts in a counted field" {
-  names = Meaning.counted(Counted {
-    size: 7,
-    count: Field("count", 0, :unsigned(1)),
-    counts: :used,
-    elements_offset: 1,
-    capacity: 2,
-    element: :padded_text(3),
-  })
-
+  names = Meaning.counted(counted_of(2, :padded_text(3)))
   one_name = ["01 61 20 20 78 79 7a", "01 61 00 62 20 20 20"]
   expect_equal(names, one_name)
   for record in one_name { expect_rising(names, [record, "02 61 00 00 20 20 20"]) }
@@ -97,7 +90,7 @@ fn short_names() -> List<List<u8>> {
 
 // The order is only changed for a pair if keeping it would put one name on both sides of another.
 test "unequal names are in their order as plain texts, unless that would run in a circle" {
-  (padded, text) = (Plan(layout_of(:padded_text(3))), Plan(layout_of(:text(3))))
+  (padded, text) = (plan_of(:padded_text(3)), plan_of(:text(3)))
   names = short_names()
   for a in names {
     for b in names {
@@ -111,7 +104,7 @@ test "unequal names are in their order as plain texts, unless that would run in 
 }
 
 test "sorting puts every name before all that are greater, and so equal ones together" {
-  plan = Plan(layout_of(:padded_text(3)))
+  plan = plan_of(:padded_text(3))
   var names = short_names()
   names.sort_with((a, b) => plan.compare(a, b) == :less)
   for i, name in names {

@@ -1,8 +1,7 @@
 import ../recordplan { Case }
+import ./layouts { layout_of }
 
-fn order_as(meaning: Meaning, a: [u8], b: [u8]) -> Order {
-  compare(Layout { size: size_of(meaning), fields: [Field("f", 0, meaning)] }, a, b)
-}
+fn order_as(meaning: Meaning, a: [u8], b: [u8]) -> Order { compare(layout_of(meaning), a, b) }
 
 test "integers, worked by hand" {
   expect order_as(:unsigned(2), [1, 0], [0, 1]) == :less

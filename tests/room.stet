@@ -1,6 +1,8 @@
 // Checks that unused room costs no time, wherever it lies. test/room.sh builds and runs this.
 
-import ../recordplan { Case, Counted, Field, Layout, Meaning, Plan, Union }
+import ../recordplan { Case, Counted, Field, Layout, Meaning, Union }
+import ./layouts { counted_of, plan_of }
+import ./plain { size_of }
 
 // What holds the next level.
 type Holder = array | counted | record | case | otherwise
@@ -12,7 +14,7 @@ fn main() {
   check("16 texts", room => :array(16, :text(room)), named: 16)
   check("16 padded texts", room => :array(16, :padded_text(room)), named: 16)
   check("16 unions", room => :array(16, roomy_union(room)))
-  check("16 live unions", room => :counted(counted_of(16, roomy_union(room))))
+  check("16 live unions", room => all_live(16, roomy_union(room)))
 
   for room in [4096, 65_536] {
     for kind, meaning in roomy_meanings(room) {
@@ -37,7 +39,7 @@ fn roomy_meanings(room: Size) -> Map<Text, Meaning> {
     ("every case", union_of(1 + room, [Case { tag: 1, fields: [large] }], [])),
     ("a union's tail", union_of(room, [], [small])),
     ("padding", :record(Layout { size: room, fields: [small] })),
-    ("stale slots", :counted(Counted { ..counted_of(room, :unsigned(1)), counts: :used })),
+    ("stale slots", :counted(counted_of(room))),
   ])
 }
 
@@ -78,8 +80,7 @@ fn held_by(holder: Holder, inner: Twins) -> Twins {
   field = Field("f", start, inner.looped)
   (looped, separate): (Meaning, Meaning) = match holder {
     :array => (:array(count, inner.looped), :record(Layout { size, fields: copies }))
-    :counted =>
-      (:counted(counted_of(count, inner.looped)), :record(Layout { size, fields: copies }))
+    :counted => (all_live(count, inner.looped), :record(Layout { size, fields: copies }))
     :record => (:record(Layout { size, fields: [field] }), :record(Layout { size, fields: copies }))
     :case => (
       union_of(size, [Case { tag: 0, fields: [field] }], []),
@@ -105,18 +106,9 @@ fn roomy_union(room: Size) -> Meaning {
 }
 
 // It counts its free slots, so every element is live in a record of zeros.
-fn counted_of(capacity: Size, take element: Meaning) -> Counted {
-  Counted {
-    size: 1 + capacity * size_of(element),
-    count: Field("free", 0, :unsigned(1)),
-    counts: :free,
-    elements_offset: 1,
-    capacity,
-    element,
-  }
+fn all_live(capacity: Size, element: Meaning) -> Meaning {
+  :counted(Counted { ..counted_of(capacity, element), counts: :free })
 }
-
-fn size_of(meaning: Meaning) -> Size { meaning.size() else panic("too large") }
 
 // A plan that read the room would take 16 times as long with 16 times as much.
 fn check(name: Str, with_room: fn(Size) -> Meaning, named: Size = 0) {
@@ -130,7 +122,7 @@ fn check(name: Str, with_room: fn(Size) -> Meaning, named: Size = 0) {
 // are all zeros, but for "name" at the start of each of `named` equal parts.
 fn time_of(meaning: Meaning, named: Size = 0) -> Duration {
   size = size_of(meaning)
-  plan = Plan(Layout { size, fields: [Field("f", 0, meaning)] })
+  plan = plan_of(meaning)
   var a = List.filled(size, u8(0))
   for i in 0..named { a[i * (size / named)..][..4].copy_from("name") }
   var b = copy a, best = 1h

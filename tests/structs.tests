@@ -1,6 +1,7 @@
 // Checks plans against the plain version, on layouts like a compiler's.
 
 import ../recordplan { Plan }
+import ./layouts { layout_of }
 
 fn expect_plain_answers(plan: Plan, layout: Layout, a: [u8], b: [u8]) {
   order = plain.compare(layout, a, b)
@@ -85,7 +86,7 @@ test "a tuple or an array goes on past zeros of both signs, and past NaNs of any
   cases: List<Case> = [Case { tag: 0, fields: [Field("x", 8, :float(8))] }]
   union = Union { size: 16, tag: Field("tag", 0, :unsigned(1)), cases, otherwise: [] }
   element: Meaning = each(:union(union), :array(2, :float(8)))
-  layout = Layout { size: 160, fields: [Field("f", 0, :array(10, element))] }
+  layout = layout_of(:array(10, element))
   plan = Plan(layout)
   (x, y) = each((u64(0), u64(1) << 63), (u64.max_value(), F64.infinity().bits() + 1))
   for spelled in 0..10 {
