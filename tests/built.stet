@@ -2,7 +2,8 @@
 // processor's own instructions. test/vectors.sh builds it for each kind of vector.
 
 import random
-import ../recordplan { Layout, Plan }
+import ../recordplan { Plan }
+import ./answers
 import ./plain
 import ./samples
 import ./structs
@@ -18,23 +19,14 @@ fn main() {
     if seed >= layout_count { samples.pad_texts(edit rng, edit layout.fields) }
     plan = Plan(layout)
     samples.each_pair(edit rng, layout, (a, b) => {
-      if not has_plain_answers(plan, layout, a, b) { panic("seed {seed}: {a} against {b}") }
+      if answers.wrong_answer(plan, a, b, plain.compare(layout, a, b)) is some(call) {
+        panic("seed {seed}: {call} is wrong for {a} against {b}")
+      }
+
       equal_count += Int(plan.equal(a, b))
       pair_count += 1
     })
   }
 
   Console.print("{pair_count} pairs of records, of which {equal_count} were equal")
-}
-
-// The second record is also tried in the middle of a buffer, where other bytes follow it.
-fn has_plain_answers(plan: Plan, layout: Layout, a: [u8], b: [u8]) -> Bool {
-  order = plain.compare(layout, a, b)
-  buffer = concat([b, [u8(0xa5); 64]])
-  plan.compare(a, b) == order
-    and plan.compare(buffer, a) == plain.compare(layout, b, a)
-    and plan.equal(a, b) == (order == :equal)
-    and plan.equal(buffer, a) == (order == :equal)
-    and (plan.hash(a) == plan.hash(b)) == (order == :equal)
-    and plan.hash(buffer) == plan.hash(b)
 }

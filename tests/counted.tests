@@ -2,7 +2,7 @@
 
 import random
 import ../recordplan { Bits, Case, Counted, Field, Layout, Meaning, Union }
-import ./by_hand { bytes_of, expect_equal, expect_rising }
+import ./helpers { bytes_of, expect_equal, expect_order, expect_rising }
 import ./layouts { counted_of, plan_of }
 
 test "a short string is in dictionary order, whatever its stale slots hold" {
@@ -27,8 +27,7 @@ test "words are ordered as Stet orders their bytes, with random stale slots" (se
     for y in words {
       a = concat([[u8(x.size)], x, rng.bytes(capacity - x.size)])
       b = concat([[u8(y.size)], y, rng.bytes(capacity - y.size)])
-      expect plan.compare(a, b) == if x < y { :less } else if x == y { :equal } else { :greater }
-      expect plan.equal(a, b) == (x == y) and (plan.hash(a) == plan.hash(b)) == (x == y)
+      expect_order(plan, a, b, if x < y { :less } else if x == y { :equal } else { :greater })
     }
   }
 }
@@ -87,11 +86,8 @@ test "elements that take no room take no time" {
   // Too many of these are live for the plain version to visit.
   plan = plan_of(nothings)
   (fewer, full) = (bytes_of("ff ff ff ff ff ff ff 00"), bytes_of("00 00 00 00 00 00 00 01"))
-  same = copy full
-  expect plan.equal(full, same) and plan.compare(full, same) == :equal
-  expect plan.hash(full) == plan.hash(same)
-  expect plan.compare(fewer, full) == :less and plan.compare(full, fewer) == :greater
-  expect not plan.equal(fewer, full) and plan.hash(fewer) != plan.hash(full)
+  expect_order(plan, full, full, :equal)
+  expect_order(plan, fewer, full, :less)
 }
 
 test "the count is compared even if there's no capacity, or nothing in an element" {

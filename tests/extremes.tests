@@ -2,15 +2,9 @@
 
 import sim
 import tasks
-import ../recordplan { Case, Field, Layout, LayoutError, Meaning, Order, Plan, Union }
+import ../recordplan { Case, Field, Layout, LayoutError, Meaning, Plan, Union }
+import ./helpers { expect_order, expect_plain_order }
 import ./layouts { layout_of, plan_of }
-import ./plain
-
-fn expect_order(plan: Plan, a: [u8], b: [u8], expected: Order) {
-  expect plan.compare(a, b) == expected
-  expect plan.equal(a, b) == (expected == :equal)
-  expect (plan.hash(a) == plan.hash(b)) == (expected == :equal)
-}
 
 test "a bad layout gets no plan" {
   expect Plan(Layout { size: 3, fields: [Field("id", 0, :unsigned(4))] }) fails LayoutError {
@@ -47,7 +41,7 @@ test "the edges of each float, against one another" {
   layout = layout_of(:float(size))
   plan = Plan(layout)
   for a in records {
-    for b in records { expect_order(plan, a, b, plain.compare(layout, a, b)) }
+    for b in records { expect_plain_order(plan, layout, a, b) }
   }
 }
 
@@ -144,7 +138,7 @@ test "a long text that differs or ends at any position" {
       var a = List.filled(layout.size, filler), b = List.filled(layout.size, filler)
       (a[size], b[size]) = ('x', 'y')
       (a[at], b[at]) = (u8(x), u8(y))
-      expect_order(plan, a, b, plain.compare(layout, a, b))
+      expect_plain_order(plan, layout, a, b)
     }
   }
 }

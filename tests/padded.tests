@@ -1,7 +1,7 @@
 // Padded texts, worked by hand. Records are in hex.
 
 import ../recordplan { Case, Field, Layout, Meaning, Union }
-import ./by_hand { expect_equal, expect_rising }
+import ./helpers { expect_equal, expect_rising }
 import ./layouts { counted_of, plan_of }
 
 fn with_a_byte_after(take name: Meaning, size: Size) -> Meaning {

@@ -1,60 +1,54 @@
 // Checks plans against the plain version, on layouts like a compiler's.
 
 import ../recordplan { Plan }
+import ./helpers { expect_plain_order }
 import ./layouts { layout_of }
 
-fn expect_plain_answers(plan: Plan, layout: Layout, a: [u8], b: [u8]) {
-  order = plain.compare(layout, a, b)
-  expect plan.compare(a, b) == order and plan.compare(b, a) == plain.compare(layout, b, a)
-  expect plan.equal(a, b) == (order == :equal) and plan.equal(b, a) == (order == :equal)
-  expect (plan.hash(a) == plan.hash(b)) == (order == :equal)
-}
-
-fn expect_plain_answers_at_random(edit rng: Rng, layout: Layout) {
+fn expect_plain_order_at_random(edit rng: Rng, layout: Layout) {
   plan = Plan(layout)
-  samples.each_pair(edit rng, layout, (a, b) => expect_plain_answers(plan, layout, a, b))
+  samples.each_pair(edit rng, layout, (a, b) => expect_plain_order(plan, layout, a, b))
 }
 
 test "a small union, which may have fields around it" (seed: u64) {
   var rng = random.new(seed)
   layout = small_union(edit rng)
-  expect_plain_answers_at_random(edit rng, layout)
+  expect_plain_order_at_random(edit rng, layout)
 }
 
 test "an array of numbers, structs or unions" (seed: u64) {
   var rng = random.new(seed)
   layout = array(edit rng)
-  expect_plain_answers_at_random(edit rng, layout)
+  expect_plain_order_at_random(edit rng, layout)
 }
 
 test "a struct with an inline vector, or with an array of short strings" (seed: u64) {
   var rng = random.new(seed)
   layout = vector(edit rng)
-  expect_plain_answers_at_random(edit rng, layout)
+  expect_plain_order_at_random(edit rng, layout)
 }
 
 test "integers and bytes in one or two words, in any order, which may overlap" (seed: u64) {
   var rng = random.new(seed)
   layout = key(edit rng)
-  expect_plain_answers_at_random(edit rng, layout)
+  expect_plain_order_at_random(edit rng, layout)
 }
 
 test "a large struct, with tuples of unions and fields that lanes can't hold" (seed: u64) {
   var rng = random.new(seed)
   layout = large_struct(edit rng)
-  expect_plain_answers_at_random(edit rng, layout)
+  expect_plain_order_at_random(edit rng, layout)
 }
 
 test "a small struct" (seed: u64) {
   var rng = random.new(seed)
   layout = small_struct(edit rng)
-  expect_plain_answers_at_random(edit rng, layout)
+  expect_plain_order_at_random(edit rng, layout)
 }
 
 test "any kind of layout, with padded texts" (seed: u64) {
   var rng = random.new(seed), layout = any_layout(edit rng)
   samples.pad_texts(edit rng, edit layout.fields)
-  expect_plain_answers_at_random(edit rng, layout)
+  expect_plain_order_at_random(edit rng, layout)
 }
 
 test "a float's edges, wherever it lies, with a field after it to break ties" {
@@ -76,7 +70,7 @@ test "a float's edges, wherever it lies, with a field after it to break ties" {
         a[offset..offset + width].copy_from(x[..width])
         b[offset..offset + width].copy_from(y[..width])
         b[size - 1] = u8(0x54 + (i + j + offset) % 3)
-        expect_plain_answers(plan, layout, a, b)
+        expect_plain_order(plan, layout, a, b)
       }
     }
   }
@@ -93,11 +87,11 @@ test "a tuple or an array goes on past zeros of both signs, and past NaNs of any
     var a = List.filled(160, u8(0)), b = List.filled(160, u8(0))
     a.store_le64(16 * spelled + 8, x)
     b.store_le64(16 * spelled + 8, y)
-    expect_plain_answers(plan, layout, a, b)
+    expect_plain_order(plan, layout, a, b)
     for changed in spelled + 1..10 {
       var later = copy b
       later.store_le64(16 * changed + 8, F64(-1.0).bits())
-      expect_plain_answers(plan, layout, a, later)
+      expect_plain_order(plan, layout, a, later)
     }
   }
 }
