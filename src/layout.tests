@@ -1,14 +1,40 @@
-fn problem_with(meaning: Meaning, offset: Size = 0, room: Size = 16) -> Problem? {
-  Layout { size: room, fields: [Field("f", offset, meaning)] }.check() catch error {
-    return error.problem
+// Which layouts are refused, and what their errors say.
+
+import random
+import ../tests/faults
+import ../tests/layouts { counted_of, record_of }
+import ./plan { Plan }
+
+// Returns the error of `Plan(layout)`, and expects `layout.check()` to agree.
+fn error_of(layout: Layout) -> LayoutError? {
+  _ = Plan(layout) catch error {
+    expect layout.check() fails error
+    return error
   }
 
+  expect layout.check() succeeds
   none
+}
+
+fn problem_with(meaning: Meaning, offset: Size = 0, room: Size = 16) -> Problem? {
+  error_of(record_of(room, [(offset, meaning)]))?.problem
+}
+
+fn message_about(fields: [Field], room: Size = 8) -> Text {
+  error = error_of(Layout { size: room, fields: copy fields }) else return "no error"
+  "{error}"
 }
 
 fn tagged_by(tag: Meaning, tags: [i128]) -> Meaning {
   cases = tags.map(value => Case { tag: value, fields: [] })
   :union(Union { size: 8, tag: Field("tag", 0, tag), cases, otherwise: [] })
+}
+
+test "a bad layout gets no plan" {
+  expect Plan(Layout { size: 3, fields: [Field("id", 0, :unsigned(4))] }) fails LayoutError {
+    path: "id",
+    problem: :does_not_fit,
+  }
 }
 
 test "a field may end at the end of its record, and no later" {
@@ -65,24 +91,11 @@ test "a union's tag and fields stay inside it, even if the record has room" {
 
 test "a message names the path to the field" {
   point = Layout { size: 8, fields: [Field("x", 0, :float(3))] }
-  Layout {
-    size: 16,
-    fields: [Field("corners", 0, :array(2, :record(point)))],
-  }.check() catch error {
-    expect "{error}" == "the field corners.x can't be 3 bytes wide"
-    return
-  }
-
-  expect false
+  expect message_about([Field("corners", 0, :array(2, :record(point)))], room: 16)
+    == "the field corners.x can't be 3 bytes wide"
 }
 
-fn message_for(union: Union) -> Text {
-  Layout { size: 8, fields: [Field("shape", 0, :union(union))] }.check() catch error {
-    return "{error}"
-  }
-
-  "no error"
-}
+fn message_for(union: Union) -> Text { message_about([Field("shape", 0, :union(union))]) }
 
 test "a fault in a union is blamed on its tag, on one of its fields, or on the union itself" {
   fits = Union { size: 4, tag: Field("kind", 0, :unsigned(1)), cases: [], otherwise: [] }
@@ -107,27 +120,16 @@ test "a fault in a union is blamed on its tag, on one of its fields, or on the u
     == "the field shape nests more than 1000 levels deep"
 }
 
-fn short_string() -> Counted {
-  Counted {
-    size: 5,
-    count: Field("length", 0, :unsigned(1)),
-    counts: :used,
-    elements_offset: 1,
-    capacity: 4,
-    element: :unsigned(1),
-  }
-}
-
 fn counted_by(count: Meaning, offset: Size = 0) -> Counted {
-  Counted { ..short_string(), count: Field("length", offset, count) }
+  Counted { ..counted_of(4), count: Field("length", offset, count) }
 }
 
 test "a fault in a counted field is blamed on its count, or on the field itself" {
-  empty = Counted { ..short_string(), capacity: 0 }
+  empty = Counted { ..counted_of(4), capacity: 0 }
   point = Layout { size: 1, fields: [Field("x", 0, :signed(2))] }
   not_a_count = "name.length is a count, so it has to be an integer or a bit field"
   (counted, message): (Counted, Str) = each(
-    (Counted { ..short_string(), capacity: 5 }, "name is too small for its capacity"),
+    (Counted { ..counted_of(4), capacity: 5 }, "name is too small for its capacity"),
     (Counted { ..empty, elements_offset: 6 }, "name is too small for its capacity"),
     (
       Counted { ..empty, capacity: 1 << 56, element: :bytes(1 << 56) },
@@ -139,7 +141,7 @@ test "a fault in a counted field is blamed on its count, or on the field itself"
     (counted_by(:big_endian(:boolean(1))), not_a_count),
     (counted_by(:float(2)), not_a_count),
     (counted_by(:padded_text(1)), not_a_count),
-    (counted_by(:counted(short_string())), not_a_count),
+    (counted_by(:counted(counted_of(4))), not_a_count),
     (Counted { ..empty, element: :float(3) }, "name can't be 3 bytes wide"),
     (Counted { ..empty, element: :record(point) }, "name.x doesn't fit in its record or union"),
     (
@@ -148,16 +150,11 @@ test "a fault in a counted field is blamed on its count, or on the field itself"
     ),
   )
 
-  Layout { size: 16, fields: [Field("name", 0, :counted(counted))] }.check() catch error {
-    expect "{error}" == "the field {message}"
-    return
-  }
-
-  expect false
+  expect message_about([Field("name", 0, :counted(counted))], room: 16) == "the field {message}"
 }
 
 test "a counted field can't be a tag" {
-  expect problem_with(tagged_by(:counted(short_string()), [])) == :unsuitable_tag
+  expect problem_with(tagged_by(:counted(counted_of(4)), [])) == :unsuitable_tag
 }
 
 test "a padded text is refused where a text is" {
@@ -169,11 +166,6 @@ test "a count may overlap the elements, and needn't be able to hold the capacity
   one_bit = Meaning.big_endian(:signed_bits(Bits { size: 2, low: 3, count: 1 }))
   expect problem_with(:counted(counted_by(one_bit, 3)), 11) is none
   expect problem_with(:counted(counted_by(one_bit, 3)), 12) == :does_not_fit
-}
-
-fn message_about(fields: [Field]) -> Text {
-  Layout { size: 8, fields: copy fields }.check() catch error { return "{error}" }
-  "no error"
 }
 
 fn shape_of(fields: [Field]) -> Field {
@@ -197,13 +189,19 @@ test "an unnamed tag or count is called by its role" {
   expect message_about([Field("value", 0, :union(value))])
     == "the field value.#tag is a tag, so it has to be an integer or a boolean"
 
-  name = Counted {
-    ..short_string(),
-    size: 4,
-    count: Field("", 4, :unsigned(1)),
-    elements_offset: 0,
-  }
+  name = Counted { ..counted_of(4), size: 4, count: Field("", 4, :unsigned(1)), elements_offset: 0 }
 
   expect message_about([Field("name", 0, :counted(name))])
     == "the field name.#count doesn't fit in its record or union"
+}
+
+test "an error's path leads to the field at fault, whichever fields have names" (seed: u64) {
+  var rng = random.new(seed)
+  for faulty in faults.of_each_kind(edit rng) { expect error_of(faulty.layout) == faulty.error }
+}
+
+test "a layout that's too deep is blamed on its outermost field" (seed: u64) {
+  var rng = random.new(seed)
+  faulty = faults.too_deep(edit rng)
+  expect error_of(faulty.layout) == faulty.error
 }

@@ -6,13 +6,6 @@ import ../recordplan { Case, Field, Layout, LayoutError, Meaning, Plan, Union }
 import ./helpers { expect_order, expect_plain_order }
 import ./layouts { layout_of, plan_of }
 
-test "a bad layout gets no plan" {
-  expect Plan(Layout { size: 3, fields: [Field("id", 0, :unsigned(4))] }) fails LayoutError {
-    path: "id",
-    problem: :does_not_fit,
-  }
-}
-
 test "records with no fields are all equal" {
   expect_order(Plan(Layout { size: 0, fields: [] }), [], [], :equal)
   expect_order(Plan(Layout { size: 2, fields: [] }), [1, 2], [3, 4], :equal)

@@ -1,10 +1,8 @@
-// Plants one fault in a random layout, and checks that the error's path leads to it. The layout is
-// built from the fault outward, and its path with it.
+// Plants faults in random layouts. Each layout is built from its fault outward, and the path that
+// its error should have is built with it.
 
 import random { Rng }
-import ../recordplan {
-  Bits, Case, Counted, Field, Layout, LayoutError, Meaning, Plan, Problem, Union,
-}
+import ../recordplan { Bits, Case, Counted, Field, Layout, LayoutError, Meaning, Problem, Union }
 
 // The size of every record, union and counted field here.
 const size = 16
@@ -15,8 +13,12 @@ type Holder = record | case | otherwise | tag | count | array | slots | big_endi
 // A meaning with a fault in it, and the steps from the field that has it to the field at fault.
 data Planted { meaning: Meaning, path: List<Text> = [], problem: Problem }
 
-test "an error's path leads to the field at fault, whichever fields have names" (seed: u64) {
-  var rng = random.new(seed)
+// A layout with one fault, and the error that it should get.
+pub data Faulty { layout: Layout, error: LayoutError }
+
+// One layout for each kind of fault but `:too_deep`, which lies up to four levels down.
+pub fn of_each_kind(edit rng: Rng) -> List<Faulty> {
+  var layouts = List<Faulty>()
   for first in faults(edit rng) {
     var planted = first
     for _ in 0..rng.below(5) {
@@ -24,22 +26,22 @@ test "an error's path leads to the field at fault, whichever fields have names" 
       planted = held_by(edit rng, holder, planted)
     }
 
-    (fields, step) = among_others(edit rng, planted.meaning)
-    path = ([step] + planted.path).join(".")
-    expect error_of(fields) == LayoutError { path, problem: planted.problem }
+    layouts.push(in_a_record(edit rng, planted))
   }
+
+  layouts
 }
 
-test "a layout that's too deep is blamed on its outermost field" (seed: u64) {
-  var rng = random.new(seed), deep = Meaning.unsigned(1)
+pub fn too_deep(edit rng: Rng) -> Faulty {
+  var deep = Meaning.unsigned(1)
   for _ in 0..1001 { deep = :big_endian(deep) }
-  (fields, path) = among_others(edit rng, deep)
-  expect error_of(fields) == LayoutError { path, problem: :too_deep }
+  in_a_record(edit rng, Planted { meaning: deep, problem: :too_deep })
 }
 
-fn error_of(take fields: List<Field>) -> LayoutError? {
-  _ = Plan(Layout { size, fields }) catch error { return error }
-  none
+fn in_a_record(edit rng: Rng, planted: Planted) -> Faulty {
+  (fields, step) = among_others(edit rng, planted.meaning)
+  path = ([step] + planted.path).join(".")
+  Faulty { layout: Layout { size, fields }, error: LayoutError { path, problem: planted.problem } }
 }
 
 // One of each kind.
