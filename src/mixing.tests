@@ -1,3 +1,6 @@
+// Records that are chosen to collide, by someone who has read the package but doesn't know the
+// seed.
+
 import random
 import ../tests/layouts { plan_of }
 import ./layout { Case, Field, Meaning, Union }
@@ -101,4 +104,59 @@ test "a change to a word has another effect on each state" {
   }
 
   expect effects.size == 1 << 17
+}
+
+// The second half of each record is its first half, with some bits flipped.
+test "records whose halves mirror each other don't share a hash" {
+  plan = plan_of(:array(4, :unsigned(8)))
+  seed: u64 = each(0, 1, 0x5eed_5eed_5eed_5eed)
+  var hashes = Set<u64>()
+  for id in 0..100 {
+    words = [u64(id), 0, u64(id) ^ 0x1b37_70b6_ef3e_1fcd, 0xe121_19c4_114f_22a7]
+    hashes.add(plan.hash(words.flat_map(word => word.le_bytes()), seed))
+  }
+
+  expect hashes.size == 100
+}
+
+test "a chosen pair of records has two hashes with every seed" {
+  plan = plan_of(:array(2, :unsigned(8)))
+  a = [u64(0x1319_8a2e_0370_7344), 0xa409_3822_299f_33d0].flat_map(word => word.le_bytes())
+  b = [u64(0x1319_8a2e_0370_7345), 0xa409_3822_299f_31d0].flat_map(word => word.le_bytes())
+  expect plan.hash(a, 7) != plan.hash(b, 7)
+
+  var rng = random.new(1)
+  seeds = List.filled_by(100_000, _ => rng.next())
+  expect seeds.count(seed => plan.hash(a, seed) == plan.hash(b, seed)) == 0
+}
+
+test "a chosen set of a million records has a million hashes" {
+  set_time_limit(120s)
+  words: [u64; 8] = [
+    0x1319_8a2e_0370_7344,
+    0xa409_3822_299f_31d0,
+    0x082e_fa98_ec4e_6c89,
+    0x4528_21e6_38d0_1377,
+    0xbe54_66cf_34e9_0c6c,
+    0xc0ac_29b7_c97c_50dd,
+    0x3f84_d5b5_b547_0917,
+    0x9216_d5d9_8979_fb1b,
+  ]
+
+  plan = plan_of(:bytes(64))
+  var rng = random.new(1), record = [u8(0); 64]
+  for seed in [1, rng.next(), rng.next()] {
+    var hashes = Set<u64>()
+    for choices in 0..1 << 20 {
+      for pair in 0..4 {
+        i = u64((choices >> (5 * pair)) % 32)
+        record.store_le64(16 * pair, words[2 * pair] ^ i)
+        record.store_le64(16 * pair + 8, words[2 * pair + 1] ^ (512 * (31 - i)))
+      }
+
+      hashes.add(plan.hash(record, seed))
+    }
+
+    expect hashes.size == 1 << 20
+  }
 }
