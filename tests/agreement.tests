@@ -1,9 +1,12 @@
-// Checks plans against the plain version, on random layouts.
+// Checks plans against the plain version, on random layouts: wholly random ones first, and then
+// those like a compiler's.
 
-import random
-import ../recordplan { Plan }
+import random { Rng }
+import ../recordplan { Layout, Plan }
+import ./helpers { expect_plain_order }
 import ./plain
 import ./samples
+import ./structs
 
 test "records are equal exactly when their fields are" (seed: u64) {
   var rng = random.new(seed)
@@ -41,4 +44,51 @@ test "a meaning has the size that the plain version gives it" (seed: u64) {
   for field in samples.layout(edit rng).fields {
     expect field.meaning.size() == plain.size_of(field.meaning)
   }
+}
+
+fn expect_plain_order_at_random(edit rng: Rng, layout: Layout) {
+  plan = Plan(layout)
+  samples.each_pair(edit rng, layout, (a, b) => expect_plain_order(plan, layout, a, b))
+}
+
+test "a small union, which may have fields around it" (seed: u64) {
+  var rng = random.new(seed)
+  layout = structs.small_union(edit rng)
+  expect_plain_order_at_random(edit rng, layout)
+}
+
+test "an array of numbers, structs or unions" (seed: u64) {
+  var rng = random.new(seed)
+  layout = structs.array(edit rng)
+  expect_plain_order_at_random(edit rng, layout)
+}
+
+test "a struct with an inline vector, or with an array of short strings" (seed: u64) {
+  var rng = random.new(seed)
+  layout = structs.vector(edit rng)
+  expect_plain_order_at_random(edit rng, layout)
+}
+
+test "integers and bytes in one or two words, in any order, which may overlap" (seed: u64) {
+  var rng = random.new(seed)
+  layout = structs.key(edit rng)
+  expect_plain_order_at_random(edit rng, layout)
+}
+
+test "a large struct, with tuples of unions and fields that lanes can't hold" (seed: u64) {
+  var rng = random.new(seed)
+  layout = structs.large_struct(edit rng)
+  expect_plain_order_at_random(edit rng, layout)
+}
+
+test "a small struct" (seed: u64) {
+  var rng = random.new(seed)
+  layout = structs.small_struct(edit rng)
+  expect_plain_order_at_random(edit rng, layout)
+}
+
+test "any kind of layout, with padded texts" (seed: u64) {
+  var rng = random.new(seed), layout = structs.any_layout(edit rng)
+  samples.pad_texts(edit rng, edit layout.fields)
+  expect_plain_order_at_random(edit rng, layout)
 }

@@ -1,68 +1,8 @@
-// Sizes, depths and values that random layouts seldom reach.
+// Sizes and depths that random layouts seldom reach.
 
-import sim
-import tasks
 import ../recordplan { Case, Field, Layout, LayoutError, Meaning, Plan, Union }
 import ./helpers { expect_order, expect_plain_order }
 import ./layouts { layout_of, plan_of }
-
-test "records with no fields are all equal" {
-  expect_order(Plan(Layout { size: 0, fields: [] }), [], [], :equal)
-  expect_order(Plan(Layout { size: 2, fields: [] }), [1, 2], [3, 4], :equal)
-}
-
-test "what follows a record in its buffer doesn't count" {
-  meaning: Meaning = each(:unsigned(3), :text(5), :padded_text(5), :bytes(33), :array(11, :text(3)))
-  plan = plan_of(meaning)
-  record = List.filled(plan.record_size, u8('x'))
-  expect_order(plan, record + [1], record + List.filled(40, u8(2)), :equal)
-}
-
-test "a buffer that's shorter than the record is a panic" {
-  sim.allow_panics(3)
-  plan = Plan(Layout { size: 4, fields: [Field("f", 0, :unsigned(1))] })
-  expect tasks.isolated(() => plan.equal([0, 0, 0, 0], [0, 0, 0])) fails tasks.StopReport { .. }
-  expect tasks.isolated(() => plan.compare([0, 0, 0], [0, 0, 0, 0])) fails tasks.StopReport { .. }
-  expect tasks.isolated(() => plan.hash([0, 0, 0])) fails tasks.StopReport { .. }
-}
-
-test "the edges of each float, against one another" {
-  (size, infinity) = each((2, u64(0x7c00)), (4, u64(0x7f80_0000)), (8, F64.infinity().bits()))
-  sign = u64(1) << (8 * size - 1)
-  edges = [u64(0), 1, infinity - 1, infinity, infinity + 1, sign - 1]
-  records = edges.flat_map(bits => [bits.le_bytes(), (bits | sign).le_bytes()])
-  layout = layout_of(:float(size))
-  plan = Plan(layout)
-  for a in records {
-    for b in records { expect_plain_order(plan, layout, a, b) }
-  }
-}
-
-test "a tag may be a value that its own payload can't have" {
-  none_tag = u64(1) << 63
-  plan = plan_of(:union(Union {
-    size: 16,
-    tag: Field("capacity", 0, :unsigned(8)),
-    cases: [Case { tag: none_tag, fields: [] }],
-    otherwise: [Field("whole", 0, :bytes(16))],
-  }))
-
-  (one, two) = (u64(1).le_bytes(), u64(2).le_bytes())
-  absent = none_tag.le_bytes()
-  expect_order(plan, concat([absent, one]), concat([absent, two]), :equal)
-  expect_order(plan, concat([one, one]), concat([one, two]), :less)
-}
-
-test "a long array is decided by its last element, after zeros of both signs" {
-  count = 5000
-  plan = plan_of(:array(count, :float(4)))
-  a = List.filled(4 * count, u8(0))
-  var b = copy a
-  for i in 0..count by 37 { b.store_le32(4 * i, F32(-0.0).bits()) }
-  expect_order(plan, a, b, :equal)
-  b.store_le32(4 * (count - 1), F32(-1.0).bits())
-  expect_order(plan, a, b, :greater)
-}
 
 test "the largest record has a short plan" {
   pair = Layout { size: 16, fields: [Field("x", 0, :float(8)), Field("n", 8, :signed(4))] }

@@ -1,54 +1,30 @@
-// Checks plans against the plain version, on layouts like a compiler's.
+// Zeros, infinities and NaNs, wherever they lie.
 
-import ../recordplan { Plan }
-import ./helpers { expect_plain_order }
-import ./layouts { layout_of }
+import ../recordplan { Case, Field, Layout, Meaning, Plan, Union }
+import ./helpers { expect_order, expect_plain_order }
+import ./layouts { layout_of, plan_of }
 
-fn expect_plain_order_at_random(edit rng: Rng, layout: Layout) {
+test "the edges of each float, against one another" {
+  (size, infinity) = each((2, u64(0x7c00)), (4, u64(0x7f80_0000)), (8, F64.infinity().bits()))
+  sign = u64(1) << (8 * size - 1)
+  edges = [u64(0), 1, infinity - 1, infinity, infinity + 1, sign - 1]
+  records = edges.flat_map(bits => [bits.le_bytes(), (bits | sign).le_bytes()])
+  layout = layout_of(:float(size))
   plan = Plan(layout)
-  samples.each_pair(edit rng, layout, (a, b) => expect_plain_order(plan, layout, a, b))
+  for a in records {
+    for b in records { expect_plain_order(plan, layout, a, b) }
+  }
 }
 
-test "a small union, which may have fields around it" (seed: u64) {
-  var rng = random.new(seed)
-  layout = small_union(edit rng)
-  expect_plain_order_at_random(edit rng, layout)
-}
-
-test "an array of numbers, structs or unions" (seed: u64) {
-  var rng = random.new(seed)
-  layout = array(edit rng)
-  expect_plain_order_at_random(edit rng, layout)
-}
-
-test "a struct with an inline vector, or with an array of short strings" (seed: u64) {
-  var rng = random.new(seed)
-  layout = vector(edit rng)
-  expect_plain_order_at_random(edit rng, layout)
-}
-
-test "integers and bytes in one or two words, in any order, which may overlap" (seed: u64) {
-  var rng = random.new(seed)
-  layout = key(edit rng)
-  expect_plain_order_at_random(edit rng, layout)
-}
-
-test "a large struct, with tuples of unions and fields that lanes can't hold" (seed: u64) {
-  var rng = random.new(seed)
-  layout = large_struct(edit rng)
-  expect_plain_order_at_random(edit rng, layout)
-}
-
-test "a small struct" (seed: u64) {
-  var rng = random.new(seed)
-  layout = small_struct(edit rng)
-  expect_plain_order_at_random(edit rng, layout)
-}
-
-test "any kind of layout, with padded texts" (seed: u64) {
-  var rng = random.new(seed), layout = any_layout(edit rng)
-  samples.pad_texts(edit rng, edit layout.fields)
-  expect_plain_order_at_random(edit rng, layout)
+test "a long array is decided by its last element, after zeros of both signs" {
+  count = 5000
+  plan = plan_of(:array(count, :float(4)))
+  a = List.filled(4 * count, u8(0))
+  var b = copy a
+  for i in 0..count by 37 { b.store_le32(4 * i, F32(-0.0).bits()) }
+  expect_order(plan, a, b, :equal)
+  b.store_le32(4 * (count - 1), F32(-1.0).bits())
+  expect_order(plan, a, b, :greater)
 }
 
 test "a float's edges, wherever it lies, with a field after it to break ties" {
