@@ -197,7 +197,7 @@ Where the proofs stop:
 
 Only tested:
 - That the model is what this page describes. Plans are also checked against tests/plain.stet, which shares no code with it, on random layouts and on extreme sizes and values.
-- That real vector instructions give the same answers. test/vectors.sh runs 90,000 random layouts through builds with and without AVX-512. On a processor that lacks it, both use the narrower vectors.
+- That real vector instructions give the same answers. test/vectors.sh runs 140,000 random layouts through builds with and without AVX-512. On a processor that lacks it, both use the narrower vectors.
 - That 2 MiB of stack is enough for any layout in a native build. test/stack.sh tries each way to nest, at the limit and far past it. It also tries 500 levels as JavaScript and as Wasm, on the default stack.
 - That hashes spread well, even for records that are chosen to collide without knowing the seed, such as those in which a change to one word is meant to make up for a change to another. A hash that was always 0 would meet the claims. The best such choice that's known is two records that differ in every bit of one word, which share a hash for about one seed in 100 million.
 - That ordinary records get a route and are answered by it, and that fields are merged where they can be. A plan that did neither would be right, but slow.

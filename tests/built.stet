@@ -8,15 +8,13 @@ import ./plain
 import ./samples
 import ./structs
 
-const layout_count = 70_000
-const padded_count = 20_000
+const layout_count = 140_000
 
 fn main() {
   var equal_count = 0, pair_count = 0
-  for seed in 0..layout_count + padded_count {
+  for seed in 0..layout_count {
     var rng = random.new(seed)
-    var layout = structs.any_layout(edit rng)
-    if seed >= layout_count { samples.pad_texts(edit rng, edit layout.fields) }
+    layout = structs.any_layout(edit rng)
     plan = Plan(layout)
     samples.each_pair(edit rng, layout, (a, b) => {
       if answers.wrong_answer(plan, a, b, plain.compare(layout, a, b)) is some(call) {

@@ -137,10 +137,8 @@ fn expect_the_listed_order(edit rng: random.Rng, layout: Layout) {
 
 test "a listing alone gives its plan's order" (seed: u64) {
   var rng = random.new(seed)
-  for layout in take [samples.layout(edit rng), structs.any_layout(edit rng)] {
-    var padded = layout
-    if rng.chance(0.3) { samples.pad_texts(edit rng, edit padded.fields) }
-    expect_the_listed_order(edit rng, padded)
+  for layout in [samples.layout(edit rng), structs.any_layout(edit rng)] {
+    expect_the_listed_order(edit rng, layout)
   }
 }
 

@@ -62,16 +62,17 @@ fn some_fields(edit rng: Rng, start: Size, depth: Int) -> List<Field> {
 }
 
 fn meaning(edit rng: Rng, depth: Int) -> Meaning {
-  match rng.below(if depth > 0 { 13 } else { 7 }) {
+  match rng.below(if depth > 0 { 14 } else { 8 }) {
     0..=3 => integer(edit rng)
     4 => :float(pick(edit rng, [2, 4, 8]))
     5 => :bytes(pick(edit rng, [0, 1, 3, 8, 13, 32, 70]))
     6 => :text(pick(edit rng, [0, 1, 3, 8, 9, 20]))
-    7 => :array(pick(edit rng, [0, 1, 2, 3, 9, 20]), meaning(edit rng, 0))
-    8 => :array(rng.below(4), meaning(edit rng, depth - 1))
-    9 => :record(layout(edit rng, depth - 1))
-    10 => :union(union(edit rng, depth - 1))
-    11 => {
+    7 => :padded_text(pick(edit rng, [0, 1, 3, 8, 9, 13, 20, 32, 70]))
+    8 => :array(pick(edit rng, [0, 1, 2, 3, 9, 20]), meaning(edit rng, 0))
+    9 => :array(rng.below(4), meaning(edit rng, depth - 1))
+    10 => :record(layout(edit rng, depth - 1))
+    11 => :union(union(edit rng, depth - 1))
+    12 => {
       element = meaning(edit rng, depth - 1)
       capacity = if plain.size_of(element) > 8 {
         rng.below(4)
@@ -94,7 +95,7 @@ fn integer(edit rng: Rng) -> Meaning {
     3 | 4 => :signed(size)
     5 => :unsigned_bits(bits)
     6 => :signed_bits(bits)
-    7 => :boolean(size)
+    8 => :boolean(size)
     // allow(may-not-terminate): this is drawn only one time in nine.
     else => :big_endian(integer(edit rng))
   }
@@ -152,26 +153,6 @@ fn count_meaning(edit rng: Rng) -> Meaning {
 
 fn is_boolean(number: Meaning) -> Bool {
   if number is :big_endian(inner) { is_boolean(inner) } else { number is :boolean(_) }
-}
-
-// Turns most of a layout's texts and bytes into padded texts, at any depth.
-pub fn pad_texts(edit rng: Rng, edit fields: [Field]) {
-  // allow(may-not-terminate): it walks a layout, and adds nothing to it.
-  for edit field in fields { pad_meaning(edit rng, edit field.meaning) }
-}
-
-fn pad_meaning(edit rng: Rng, edit inner: Meaning) {
-  if inner is :text(size) | :bytes(size) and rng.chance(0.7) { inner = :padded_text(size) }
-  match edit inner {
-    :array(_, element) | :big_endian(element) => pad_meaning(edit rng, edit element)
-    :record(nested) => pad_texts(edit rng, edit nested.fields)
-    :union(choice) => {
-      for edit case in choice.cases { pad_texts(edit rng, edit case.fields) }
-      pad_texts(edit rng, edit choice.otherwise)
-    }
-    :counted(vector) => pad_meaning(edit rng, edit vector.element)
-    else => {}
-  }
 }
 
 fn end_of(fields: [Field]) -> Size {

@@ -109,6 +109,9 @@ pub fn any_layout(edit rng: Rng) -> Layout {
 }
 
 fn simple_meaning(edit rng: Rng) -> Meaning {
+  // These are rare, since one of them keeps its whole union or array from having a route.
+  if rng.chance(0.03) { return :padded_text(rng.between(1, 36)) }
+
   match rng.below(9) {
     0 => :unsigned(rng.between(1, 8))
     1 => :signed(rng.between(1, 8))
