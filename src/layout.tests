@@ -184,6 +184,13 @@ test "an unnamed field is called by its place in its list" {
     == "the field shape.circle.radius can't be 3 bytes wide"
 }
 
+test "an unnamed field in an array's union is called by its place in `otherwise`" {
+  otherwise: List<Field> = [Field("y", 1, :unsigned(1)), Field("", 1, :float(4))]
+  item = Union { size: 4, tag: Field("tag", 0, :unsigned(1)), cases: [], otherwise }
+  expect message_about([Field("items", 0, :array(3, :union(item)))], room: 12)
+    == "the field items.#1 doesn't fit in its record or union"
+}
+
 test "an unnamed tag or count is called by its role" {
   value = Union { size: 4, tag: Field("", 0, :float(4)), cases: [], otherwise: [] }
   expect message_about([Field("value", 0, :union(value))])

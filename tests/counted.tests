@@ -3,7 +3,7 @@
 import random
 import ../recordplan { Bits, Case, Counted, Field, Layout, Meaning, Union }
 import ./helpers { bytes_of, expect_equal, expect_order, expect_rising }
-import ./layouts { counted_of, plan_of }
+import ./layouts { counted_of, plan_of, record_of }
 
 test "a short string is in dictionary order, whatever its stale slots hold" {
   string = Meaning.counted(counted_of(4))
@@ -78,6 +78,12 @@ test "a vector of strings decides before the field after it" {
   record = Meaning.record(Layout { size: 8, fields: [strings, Field("last", 7, :unsigned(1))] })
   expect_equal(record, ["01 01 61 ff 02 78 79 05", "01 01 61 00 00 00 00 05"])
   expect_rising(record, ["01 01 61 00 00 00 00 09", "02 01 61 00 00 00 00 01"])
+}
+
+test "a stale slot counts if another field covers it" {
+  record = Meaning.record(record_of(4, [(0, :counted(counted_of(3))), (3, :unsigned(1))]))
+  expect_equal(record, ["01 61 ee 05", "01 61 ff 05"])
+  expect_rising(record, ["01 61 ff 05", "01 61 ee 06"])
 }
 
 test "elements that take no room take no time" {

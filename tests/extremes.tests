@@ -1,7 +1,7 @@
 // Sizes and depths that random layouts seldom reach.
 
 import ../recordplan { Case, Field, Layout, LayoutError, Meaning, Plan, Union }
-import ./helpers { expect_order, expect_plain_order }
+import ./helpers { expect_equal, expect_order, expect_plain_order, expect_rising }
 import ./layouts { layout_of, plan_of }
 
 test "the largest record has a short plan" {
@@ -74,4 +74,11 @@ test "a long text that differs or ends at any position" {
       expect_plain_order(plan, layout, a, b)
     }
   }
+}
+
+test "long texts in an array that end or differ in their last bytes" {
+  texts = Meaning.array(2, :text(300))
+  stem = "78".repeat(598)
+  expect_equal(texts, [stem + "00 61", stem + "00 62"])
+  expect_rising(texts, [stem + "78 61", stem + "78 62"])
 }

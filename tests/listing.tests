@@ -127,6 +127,11 @@ test "a bit field is listed within the bytes that it touches, in their order" {
   expect steps_for(bits(4, 8, 16)) == ["u16 at 1"]
 }
 
+test "a signed, big-endian bit field is listed within the byte that it touches" {
+  expect steps_for(:big_endian(:signed_bits(Bits { size: 4, low: 9, count: 2 })))
+    == ["i2 in bits 1 to 2 of u8 at 2"]
+}
+
 fn expect_the_listed_order(edit rng: random.Rng, layout: Layout) {
   plan = Plan(layout)
   as_listed = Layout { size: layout.size, fields: listed.fields_of(plan.describe()) }

@@ -1,8 +1,8 @@
 // Padded texts, worked by hand. Records are in hex.
 
-import ../recordplan { Case, Field, Layout, Meaning, Union }
+import ../recordplan { Bits, Case, Counted, Field, Layout, Meaning, Union }
 import ./helpers { expect_equal, expect_rising }
-import ./layouts { counted_of, plan_of }
+import ./layouts { counted_of, plan_of, record_of }
 
 fn with_a_byte_after(take name: Meaning, size: Size) -> Meaning {
   fields: List<Field> = [Field("name", 0, name), Field("last", size, :unsigned(1))]
@@ -68,6 +68,27 @@ test "padded texts in a counted field" {
   one_name = ["01 61 20 20 78 79 7a", "01 61 00 62 20 20 20"]
   expect_equal(names, one_name)
   for record in one_name { expect_rising(names, [record, "02 61 00 00 20 20 20"]) }
+}
+
+test "padded texts whose free slots are counted in bits" {
+  names = Meaning.counted(Counted {
+    ..counted_of(2, :padded_text(2)),
+    count: Field("free", 4, :unsigned_bits(Bits { size: 1, low: 6, count: 2 })),
+    counts: :free,
+    elements_offset: 0,
+  })
+
+  expect_equal(names, ["61 20 78 78 40", "61 00 79 79 7f"])
+  expect_rising(names, ["61 20 78 78 40", "61 00 20 20 00"])
+
+  // The first one's length is -1.
+  expect_rising(names, ["7a 7a 7a 7a c0", "00 00 00 00 80"])
+}
+
+test "a plain text on the same bytes breaks a padded text's ties" {
+  both = Meaning.record(record_of(4, [(0, :padded_text(4)), (0, :text(4))]))
+  expect_rising(both, ["61 00 00 00", "61 20 00 00", "61 09 00 00"])
+  expect_equal(both, ["61 20 00 ee", "61 20 00 ff"])
 }
 
 test "a union's cases aren't merged if only one of their texts is padded" {
