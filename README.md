@@ -70,7 +70,7 @@ A padded text is for a name that one writer fills out with spaces and another en
 - Unequal ones come in their order as plain texts, with one exception. If they first differ where one has a trailing space and the other has a byte from hex 01 to 1f, the one with the space comes first. So "a " comes before "a\t", as "a" does. Otherwise "a\t" would lie between two equal names, and sorting would go wrong.
 
 ### Counted fields
-A counted field is a short string or an inline vector: a count beside room for some elements, with stale bytes in the unused slots.
+A counted field is a short string or an inline list: a count beside some slots for elements, with stale bytes in the unused slots.
 
 ```stet
 import my/recordplan { Counted, Field, Layout, Plan }

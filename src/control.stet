@@ -144,10 +144,11 @@ internal inline fn Repeat.next_unlike(self, a: [u8], b: [u8], start: Size, end: 
   if distance < @stride { start } else { start + distance - distance % @stride }
 }
 
-// The slots are an array of the full capacity. There are none if they'd have nothing to compare.
-pub data Vector<Body: Owned> { length: Length, slots: Repeat<Body>? }
+// A counted field. Its slots are an array of the full capacity, or none if they'd have nothing to
+// compare.
+pub data CountedRepeat<Body: Owned> { length: Length, slots: Repeat<Body>? }
 
-pub spec fn Vector.fits(self, room: Int) -> Bool {
+pub spec fn CountedRepeat.fits(self, room: Int) -> Bool {
   @length.fits(room)
     and if @slots is some(slots) { slots.fits(room) and slots.count() == @length.capacity }
 }

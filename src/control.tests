@@ -36,18 +36,18 @@ test "a loop skips no element that's roomy, since it would read all the room" {
   expect repeat.next_unlike(same, same, 6, 6) is none
 }
 
-// A count, and then room for three bytes.
+// A count, and then three slots of one byte.
 fn short_string() -> List<Piece> {
   body: List<Piece> = [:scalar(first_byte)]
-  vector = Vector {
+  counted = CountedRepeat {
     length: Length { count: first_byte, counts_free: false, capacity: 3 },
     slots: Repeat { span: words.Span { offset: 1, size: 3 }, stride: 1, body },
   }
 
-  [:vector(vector)]
+  [:counted(counted)]
 }
 
-test "a vector's steps visit its live elements, and then its length" {
+test "a counted field's steps visit its live elements, and then its length" {
   steps = ordering.plan(short_string(), proof_only(4))
   checks = equality.plan(short_string(), proof_only(4))
   (a, b, expected): (List<u8>, List<u8>, Order) = each(

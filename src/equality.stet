@@ -1,7 +1,7 @@
 // Plans and runs the test for equality. Its answer doesn't depend on the order of its checks, so
 // all the bits that stand for themselves are merged by address, whichever fields they came from.
 
-import ./control { Arm, Branch, Repeat, Vector }
+import ./control { Arm, Branch, CountedRepeat, Repeat }
 import ./length { Length }
 import ./model { Pair, are_same, byte }
 import ./padded
@@ -27,9 +27,9 @@ pub type Step =
   | padded_text(Span)
   | repeat(Repeat<Checks>)
   | branch(Branch<Checks>)
-  | vector(Vector<Checks>)
-  // A vector whose live elements are one range. Its element's checks are only kept for the listing.
-  | dense_vector(Length, Repeat<Checks>)
+  | counted(CountedRepeat<Checks>)
+  // Its live elements are one range. Its element's checks are only kept for the listing.
+  | dense_counted(Length, Repeat<Checks>)
 
 // Whether two records pass these checks. A branch takes its tag from the first record, and the
 // strict test also asks that the other's is the same, which is what hashing needs.
@@ -78,8 +78,8 @@ fn steps_agree(steps: [Step], a: [u8], b: [u8], base: Size) -> Bool {
       :padded_text(span) => padded.compare(a, b, base + span.offset, base + span.end()) == :equal
       :repeat(repeat) => elements_agree(repeat, repeat.span.size, a, b, base)
       :branch(branch) => branch.select(a, base).agree(a, b, base)
-      :vector(vector) => vectors_agree(vector, a, b, base)
-      :dense_vector(length, slots) => live_bytes_agree(length, slots, a, b, base)
+      :counted(counted) => counted_fields_agree(counted, a, b, base)
+      :dense_counted(length, slots) => live_bytes_agree(length, slots, a, b, base)
     }
 
     if not agrees { return false }
@@ -107,19 +107,19 @@ inline fn numbers_agree(number: Scalar, a: [u8], b: [u8], base: Size) -> Bool {
   (x ^ y) & number.footprint() == 0 or number.key(x) == number.key(y)
 }
 
-fn vectors_agree(vector: Vector<Checks>, a: [u8], b: [u8], base: Size) -> Bool {
-  proved require a.size == b.size, Step.vector(vector).fits(a.size - base)
-  claim result == Step.vector(vector).holds(Pair { a, b, base }, false)
-  decreases (Step.vector(vector).weight() - 1, 3)
+fn counted_fields_agree(counted: CountedRepeat<Checks>, a: [u8], b: [u8], base: Size) -> Bool {
+  proved require a.size == b.size, Step.counted(counted).fits(a.size - base)
+  claim result == Step.counted(counted).holds(Pair { a, b, base }, false)
+  decreases (Step.counted(counted).weight() - 1, 3)
 
-  length = vector.length.read(a, base)
-  if length != vector.length.read(b, base) { return false }
-  slots = vector.slots else return true
-  elements_agree(slots, slots.prefix_size(vector.length.live(length)), a, b, base)
+  length = counted.length.read(a, base)
+  if length != counted.length.read(b, base) { return false }
+  slots = counted.slots else return true
+  elements_agree(slots, slots.prefix_size(counted.length.live(length)), a, b, base)
 }
 
 fn live_bytes_agree(length: Length, slots: Repeat<Checks>, a: [u8], b: [u8], base: Size) -> Bool {
-  proved require a.size == b.size, Step.dense_vector(length, slots).fits(a.size - base)
+  proved require a.size == b.size, Step.dense_counted(length, slots).fits(a.size - base)
   claim result == live_bytes_hold(length, slots, Pair { a, b, base })
 
   found = length.read(a, base)
@@ -214,7 +214,7 @@ fn gather(run: [Piece], room: ProofOnly<Size>) -> Draft {
       :padded_text(span) => draft.add_step(:padded_text(span), room)
       :repeat(repeat) => draft.add_repeat(repeat, room)
       :branch(branch) => draft.add_branch(branch, room)
-      :vector(vector) => draft.add_step(plan_vector(vector, room), room)
+      :counted(counted) => draft.add_step(plan_counted(counted, room), room)
     }
   }
 
@@ -329,38 +329,39 @@ fn Draft.add_repeat(edit self, repeat: Repeat<List<Piece>>, room: ProofOnly<Size
   }
 }
 
-fn plan_vector(vector: Vector<List<Piece>>, room: ProofOnly<Size>) -> Step {
-  proved require Piece.vector(vector).fits(room)
+fn plan_counted(counted: CountedRepeat<List<Piece>>, room: ProofOnly<Size>) -> Step {
+  proved require Piece.counted(counted).fits(room)
   claim result.fits(room)
   claim every pair: Pair, is_strict: Bool {
-    result.holds(pair, is_strict) == (Piece.vector(vector).order(pair) is :equal)
+    result.holds(pair, is_strict) == (Piece.counted(counted).order(pair) is :equal)
   }
 
-  slots = vector.slots else return :vector(Vector { length: vector.length, slots: none })
+  slots = counted.slots else return :counted(CountedRepeat { length: counted.length, slots: none })
   stride: ProofOnly<Size> = proof_only(slots.stride)
   element = gather(slots.body, stride)
   planned = slots.with_body(element.finish(stride))
   if element.is_dense(slots.stride) {
     prove every pair: Pair {
-      live_bytes_hold(vector.length, planned, pair) == (Piece.vector(vector).order(pair) is :equal)
+      live_bytes_hold(counted.length, planned, pair)
+        == (Piece.counted(counted).order(pair) is :equal)
     } by {
       whole = Span { offset: 0, size: slots.stride }
       dense_elements_are_a_span(
         slots.body,
         whole,
-        vector.length.live_in_both(pair),
+        counted.length.live_in_both(pair),
         pair.moved(slots.span.offset),
       )
     }
 
-    return :dense_vector(vector.length, planned)
+    return :dense_counted(counted.length, planned)
   }
 
   prove every pair: Pair, is_strict: Bool {
-    Step.vector(Vector { length: vector.length, slots: planned }).holds(pair, is_strict)
-      == (Piece.vector(vector).order(pair) is :equal)
+    Step.counted(CountedRepeat { length: counted.length, slots: planned }).holds(pair, is_strict)
+      == (Piece.counted(counted).order(pair) is :equal)
   } by {
-    count = vector.length.live_in_both(pair)
+    count = counted.length.live_in_both(pair)
     elements_keep_their_answer(
       planned.body,
       slots.body,
@@ -371,7 +372,7 @@ fn plan_vector(vector: Vector<List<Piece>>, room: ProofOnly<Size>) -> Step {
     )
   }
 
-  :vector(Vector { length: vector.length, slots: planned })
+  :counted(CountedRepeat { length: counted.length, slots: planned })
 }
 
 // Whether every bit of an element stands for itself.

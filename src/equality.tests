@@ -60,12 +60,12 @@ fn huge_counted(element: Meaning) -> Meaning {
   :counted(counted_of(1 << 40, element, count_size: 8))
 }
 
-test "a vector's live elements are one range only if all their bits stand for themselves" {
+test "a counted field's live elements are one range only if all their bits stand for themselves" {
   dense: Meaning = each(:unsigned(1), :big_endian(:signed(4)), :bytes(3), :array(20, :signed(2)))
-  expect checks_for([(0, huge_counted(dense))]).steps is [:dense_vector(_, _)]
+  expect checks_for([(0, huge_counted(dense))]).steps is [:dense_counted(_, _)]
 
   seven_bits = Meaning.unsigned_bits(Bits { size: 1, low: 0, count: 7 })
   for element in [seven_bits, :float(4), :boolean(1), :text(2)] {
-    expect checks_for([(0, huge_counted(element))]).steps is [:vector(_)]
+    expect checks_for([(0, huge_counted(element))]).steps is [:counted(_)]
   }
 }

@@ -177,7 +177,7 @@ pub fn role_of(piece: Piece) -> (Role, Span)? {
     }
     :bytes(span) => (:bytes, span)
     :text(span) => (:text, span)
-    :padded_text(_) | :repeat(_) | :branch(_) | :vector(_) => none
+    :padded_text(_) | :repeat(_) | :branch(_) | :counted(_) => none
   }
 }
 

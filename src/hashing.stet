@@ -1,7 +1,7 @@
 // Hashes a record by following equality's checks. It mixes in just what each check compares, so
 // equal records hash alike, and the general steps have no plan for hashing that could disagree.
 
-import ./control { Repeat, Vector }
+import ./control { CountedRepeat, Repeat }
 import ./equality { Checks, MaskedWord, Step, weight }
 import ./length { Length }
 import ./mixing { mix, salt }
@@ -54,8 +54,8 @@ fn mix_steps(start: u64, steps: [Step], record: [u8], base: Size) -> u64 {
       :padded_text(span) => mix_padded(state, record, base + span.offset, base + span.end())
       :repeat(repeat) => mix_elements(state, repeat, repeat.span.size, record, base)
       :branch(branch) => mix_checks(state, branch.select(record, base), record, base)
-      :vector(vector) => mix_vector(state, vector, record, base)
-      :dense_vector(length, slots) => mix_live_bytes(state, length, slots, record, base)
+      :counted(counted) => mix_counted(state, counted, record, base)
+      :dense_counted(length, slots) => mix_live_bytes(state, length, slots, record, base)
     }
 
     // Without this step, the proof takes a long search.
@@ -74,15 +74,15 @@ fn mix_padded(state: u64, record: [u8], start: Size, end: Size) -> u64 {
   mix_bytes(mix_length(state, name.size), name)
 }
 
-fn mix_vector(start: u64, vector: Vector<Checks>, record: [u8], base: Size) -> u64 {
-  proved require Step.vector(vector).fits(record.size - base)
-  claim result == step_hash(start, :vector(vector), record, base)
-  decreases (Step.vector(vector).weight() - 1, 3)
+fn mix_counted(start: u64, counted: CountedRepeat<Checks>, record: [u8], base: Size) -> u64 {
+  proved require Step.counted(counted).fits(record.size - base)
+  claim result == step_hash(start, :counted(counted), record, base)
+  decreases (Step.counted(counted).weight() - 1, 3)
 
-  length = vector.length.read(record, base)
+  length = counted.length.read(record, base)
   state = mix_length(start, length)
-  slots = vector.slots else return state
-  mix_elements(state, slots, slots.prefix_size(vector.length.live(length)), record, base)
+  slots = counted.slots else return state
+  mix_elements(state, slots, slots.prefix_size(counted.length.live(length)), record, base)
 }
 
 fn mix_live_bytes(
@@ -92,8 +92,8 @@ fn mix_live_bytes(
   record: [u8],
   base: Size,
 ) -> u64 {
-  proved require Step.dense_vector(length, slots).fits(record.size - base)
-  claim result == step_hash(start, :dense_vector(length, slots), record, base)
+  proved require Step.dense_counted(length, slots).fits(record.size - base)
+  claim result == step_hash(start, :dense_counted(length, slots), record, base)
 
   found = length.read(record, base)
   first = base + slots.span.offset

@@ -46,7 +46,7 @@ pub data Union { size: Size, tag: Field, cases: List<Case>, otherwise: List<Fiel
 // A boolean tag is 0 for false and 1 for true.
 pub data Case { tag: i128, fields: List<Field> }
 
-// A short string or an inline vector: a count, beside room for `capacity` elements. Only the live
+// A short string or an inline list: a count, beside `capacity` slots for elements. Only the live
 // elements are compared, and then the lengths, so it's ordered as words in a dictionary are.
 pub data Counted {
   size: Size,

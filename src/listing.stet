@@ -1,6 +1,6 @@
 // Writes a plan as text, one step to a line, so that its author can see what was merged.
 
-import ./control { Branch, Repeat, Vector }
+import ./control { Branch, CountedRepeat, Repeat }
 import ./equality
 import ./length { Length }
 import ./ordering
@@ -28,8 +28,8 @@ fn add_checks(edit out: Text, checks: equality.Checks, indent: Str) {
       :padded_text(span) => add_line(edit out, indent, "padded text {span_text(span)}")
       :repeat(repeat) => add_repeat(edit out, repeat, indent, add_checks)
       :branch(branch) => add_branch(edit out, branch, indent, add_checks)
-      :vector(vector) => add_vector(edit out, vector, indent, add_checks)
-      :dense_vector(length, slots) => {
+      :counted(counted) => add_counted(edit out, counted, indent, add_checks)
+      :dense_counted(length, slots) => {
         add_line(edit out, indent, "{length_text(length)}, as one range")
         add_repeat(edit out, slots, deeper(indent), add_checks)
       }
@@ -49,7 +49,7 @@ fn add_steps(edit out: Text, steps: [ordering.Step], indent: Str) {
       :padded_text(span) => add_line(edit out, indent, "padded text {span_text(span)}")
       :repeat(repeat) => add_repeat(edit out, repeat, indent, add_steps)
       :branch(branch) => add_branch(edit out, branch, indent, add_steps)
-      :vector(vector) => add_vector(edit out, vector, indent, add_steps)
+      :counted(counted) => add_counted(edit out, counted, indent, add_steps)
     }
   }
 }
@@ -80,19 +80,19 @@ fn add_branch<Body: Owned>(
   add_body(edit out, branch.otherwise, deeper(deeper(indent)))
 }
 
-fn add_vector<Body: Owned>(
+fn add_counted<Body: Owned>(
   edit out: Text,
-  vector: Vector<Body>,
+  counted: CountedRepeat<Body>,
   indent: Str,
   add_body: fn(edit Text, Body, Str),
 ) {
-  add_line(edit out, indent, length_text(vector.length))
-  if vector.slots is some(slots) { add_repeat(edit out, slots, deeper(indent), add_body) }
+  add_line(edit out, indent, length_text(counted.length))
+  if counted.slots is some(slots) { add_repeat(edit out, slots, deeper(indent), add_body) }
 }
 
 fn length_text(length: Length) -> Text {
-  counted = if length.counts_free { "free" } else { "used" }
-  "capacity {length.capacity}, with {counted} slots counted by {number_text(length.count)}"
+  slots = if length.counts_free { "free" } else { "used" }
+  "capacity {length.capacity}, with {slots} slots counted by {number_text(length.count)}"
 }
 
 fn deeper(indent: Str) -> Text { "{indent}  " }

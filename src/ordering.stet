@@ -1,7 +1,7 @@
 // Plans and runs a comparison for order. Unlike equality's checks, its steps keep the declared
 // order, so only fields that are declared one after another are merged.
 
-import ./control { Arm, Branch, Repeat, Vector }
+import ./control { Arm, Branch, CountedRepeat, Repeat }
 import ./model { Pair, first_unequal, then }
 import ./order { Order }
 import ./padded
@@ -25,7 +25,7 @@ pub type Step =
   | padded_text(Span)
   | repeat(Repeat<List<Step>>)
   | branch(Branch<List<Step>>)
-  | vector(Vector<List<Step>>)
+  | counted(CountedRepeat<List<Step>>)
 
 // Numbers that lie in one word, in declared order. If the bits in the mask are the same, they're
 // all equal. Otherwise the raw bits don't tell the order, and the numbers' keys decide.
@@ -74,7 +74,7 @@ fn compare_steps(steps: [Step], a: [u8], b: [u8], base: Size) -> Order {
       :padded_text(span) => padded.compare(a, b, base + span.offset, base + span.end())
       :repeat(repeat) => compare_elements(repeat, repeat.span.size, a, b, base)
       :branch(branch) => compare(branch.select(a, base), a, b, base)
-      :vector(vector) => compare_vectors(vector, a, b, base)
+      :counted(counted) => compare_counted(counted, a, b, base)
     }
 
     if found != :equal { return found }
@@ -111,14 +111,14 @@ fn compare_bytes(a: [u8], b: [u8], start: Size, end: Size) -> Order {
   order.of_keys(a[at], b[at])
 }
 
-fn compare_vectors(vector: Vector<List<Step>>, a: [u8], b: [u8], base: Size) -> Order {
-  proved require a.size == b.size, Step.vector(vector).fits(a.size - base)
-  claim result == Step.vector(vector).order(Pair { a, b, base })
-  decreases (Step.vector(vector).weight() - 1, 3)
+fn compare_counted(counted: CountedRepeat<List<Step>>, a: [u8], b: [u8], base: Size) -> Order {
+  proved require a.size == b.size, Step.counted(counted).fits(a.size - base)
+  claim result == Step.counted(counted).order(Pair { a, b, base })
+  decreases (Step.counted(counted).weight() - 1, 3)
 
-  (x, y) = (vector.length.read(a, base), vector.length.read(b, base))
-  if vector.slots is some(slots) {
-    found = compare_elements(slots, slots.prefix_size(vector.length.live(min(x, y))), a, b, base)
+  (x, y) = (counted.length.read(a, base), counted.length.read(b, base))
+  if counted.slots is some(slots) {
+    found = compare_elements(slots, slots.prefix_size(counted.length.live(min(x, y))), a, b, base)
     if found != :equal { return found }
   }
 
@@ -222,9 +222,9 @@ fn add_piece(edit steps: List<Step>, piece: Piece, room: ProofOnly<Size>) {
     :padded_text(span) => steps.push(:padded_text(span))
     :repeat(repeat) => steps.push(:repeat(plan_repeat(repeat)))
     :branch(branch) => steps.push(:branch(plan_branch(branch, room)))
-    :vector(vector) => {
-      slots = vector.slots.map(slots => plan_repeat(slots))
-      steps.push(:vector(Vector { length: vector.length, slots }))
+    :counted(counted) => {
+      slots = counted.slots.map(slots => plan_repeat(slots))
+      steps.push(:counted(CountedRepeat { length: counted.length, slots }))
     }
   }
 }

@@ -1,7 +1,7 @@
 // Flattens a checked layout into the pieces that a comparison visits, in declared order. Nested
 // records disappear and short arrays are unrolled, so that their fields can merge with neighbors.
 
-import ./control { Arm, Branch, Repeat, Stride, Vector }
+import ./control { Arm, Branch, CountedRepeat, Repeat, Stride }
 import ./layout { Bits, Counted, Field, Layout, Meaning, Union, size_of }
 import ./length { Length }
 import ./model { Pair, first_unequal, then }
@@ -26,7 +26,7 @@ pub type Piece =
   | padded_text(Span)
   | repeat(Repeat<List<Piece>>)
   | branch(Branch<List<Piece>>)
-  | vector(Vector<List<Piece>>)  // A counted field.
+  | counted(CountedRepeat<List<Piece>>)
 
 // How two records are ordered by these pieces. Each later form of a plan is proved to keep this.
 pub spec fn order(run: [Piece], pair: Pair) -> Order {
@@ -48,12 +48,12 @@ pub spec fn Piece.order(self, pair: Pair) -> Order {
       at = branch.arms.find_where(arm => arm.key == key) else return order(branch.otherwise, pair)
       order(branch.arms[at].body, pair)
     }
-    :vector(vector) => {
-      slots = vector.slots else return vector.length.order(pair)
-      count = vector.length.live_in_both(pair)
+    :counted(counted) => {
+      slots = counted.slots else return counted.length.order(pair)
+      count = counted.length.live_in_both(pair)
       then(
         elements_order(slots.body, slots.stride, count, pair.moved(slots.span.offset)),
-        vector.length.order(pair),
+        counted.length.order(pair),
       )
     }
   }
@@ -85,8 +85,8 @@ pub spec fn Piece.fits(self, room: Int) -> Bool {
       and branch.tag.kind is not :float(_)
       and fit(branch.otherwise, room)
       and every arm in branch.arms { arm.key <= branch.tag.mask and fit(arm.body, room) }
-    :vector(vector) => vector.fits(room)
-      and if vector.slots is some(slots) { fit(slots.body, slots.stride) }
+    :counted(counted) => counted.fits(room)
+      and if counted.slots is some(slots) { fit(slots.body, slots.stride) }
   }
 }
 
@@ -132,7 +132,7 @@ fn Piece.end(self) -> Size {
 
       end
     }
-    :vector(vector) => max(vector.length.count.end(), vector.slots?.span.end() else 0)
+    :counted(counted) => max(counted.length.count.end(), counted.slots?.span.end() else 0)
   }
 }
 
@@ -167,9 +167,9 @@ fn Piece.moved(self, distance: Size) -> Piece {
         branch.with_parts(branch.tag.moved(distance), arms, moved(branch.otherwise, distance))
       )
     }
-    :vector(vector) => :vector(Vector {
-      length: vector.length.moved(distance),
-      slots: vector.slots.map(slots => slots.moved(distance)),
+    :counted(counted) => :counted(CountedRepeat {
+      length: counted.length.moved(distance),
+      slots: counted.slots.map(slots => slots.moved(distance)),
     })
   }
 }
@@ -192,8 +192,8 @@ pub spec fn Piece.is_moved_to(self, later: Piece, distance: Int) -> Bool {
       and every i, arm in branch.arms {
         other.arms[i].key == arm.key and are_moved(arm.body, other.arms[i].body, distance)
       }
-    (:vector(vector), :vector(other)) => vector.length.is_moved_to(other.length, distance)
-      and match (vector.slots, other.slots) {
+    (:counted(counted), :counted(other)) => counted.length.is_moved_to(other.length, distance)
+      and match (counted.slots, other.slots) {
         (some(slots), some(other_slots)) => slots.is_moved_to(other_slots, distance)
         (none, none) => true
         else => false
@@ -280,7 +280,8 @@ fn add(
     :record(layout) => add_fields(edit pieces, layout.fields, offset, is_big_endian, room)
     :union(union) => add_union(edit pieces, union, offset, is_big_endian, room)
     :big_endian(inner) => add(edit pieces, inner, offset, true, room)
-    :counted(counted) => pieces.push(:vector(vector_of(counted, offset, is_big_endian, room)))
+    :counted(counted) =>
+      pieces.push(:counted(counted_repeat_of(counted, offset, is_big_endian, room)))
   }
 }
 
@@ -360,7 +361,7 @@ fn has_roomy_piece(run: [Piece]) -> Bool {
     :repeat(repeat) => repeat.is_roomy
     :branch(branch) =>
       has_roomy_piece(branch.otherwise) or branch.arms.any(arm => has_roomy_piece(arm.body))
-    :vector(_) => true
+    :counted(_) => true
   })
 }
 
@@ -380,7 +381,7 @@ fn wasted_bytes(run: [Piece], size: Size) -> Size {
         for arm in branch.arms { most = max(most, wasted_bytes(arm.body, left)) }
         left - most + bytes_per_step
       }
-      :vector(_) => 0
+      :counted(_) => 0
     }
 
     left = max(left - paid_for, 0)
@@ -389,16 +390,16 @@ fn wasted_bytes(run: [Piece], size: Size) -> Size {
   left
 }
 
-fn vector_of(
+fn counted_repeat_of(
   counted: Counted,
   offset: Size,
   is_big_endian: Bool,
   room: ProofOnly<Size>,
-) -> Vector<List<Piece>> {
+) -> CountedRepeat<List<Piece>> {
   proved require model.is_valid_counted(counted), offset + counted.size <= room
-  claim Piece.vector(result).fits(room)
+  claim Piece.counted(result).fits(room)
   claim every pair: Pair {
-    Piece.vector(result).order(pair)
+    Piece.counted(result).order(pair)
       == model.counted_order(counted, is_big_endian, pair.moved(offset))
   }
 
@@ -420,11 +421,11 @@ fn vector_of(
     repeat_of(counted.element, span, stride, is_big_endian)
   }
 
-  vector = Vector { length, slots }
+  flat = CountedRepeat { length, slots }
   prove length.fits(room)
   prove span.size == 0 or span.size / stride == counted.capacity
   prove every pair: Pair {
-    Piece.vector(vector).order(pair)
+    Piece.counted(flat).order(pair)
       == model.counted_order(counted, is_big_endian, pair.moved(offset))
   } by {
     if span.size == 0 {
@@ -437,7 +438,7 @@ fn vector_of(
     }
   }
 
-  vector
+  flat
 }
 
 fn add_union(

@@ -133,7 +133,7 @@ pub spec fn plays(piece: Piece, role: Role) -> Bool {
     }
     :bytes(span) => role is :bytes and span.size > 0
     :text(span) => role is :text and span.size > 0
-    :padded_text(_) | :repeat(_) | :branch(_) | :vector(_) => false
+    :padded_text(_) | :repeat(_) | :branch(_) | :counted(_) => false
   }
 }
 
@@ -149,7 +149,7 @@ pub spec fn group_of(piece: Piece, role: Role, base: Int) -> Group {
       first: base + span.offset,
       last: base + span.offset + span.size - 1,
     }
-    :padded_text(_) | :repeat(_) | :branch(_) | :vector(_) => Group {
+    :padded_text(_) | :repeat(_) | :branch(_) | :counted(_) => Group {
       role,
       first: base,
       last: base,

@@ -35,7 +35,7 @@ fn main() {
   // A count of no free slots makes every element live.
   for element in [Meaning.unsigned(4), :float(4), :counted(counted_of(3))] {
     full = Counted { ..counted_of(1 << 24, element, count_size: 4), counts: :free }
-    check("a full vector", :counted(full), deciding_byte: full.size - 4)
+    check("a full counted field", :counted(full), deciding_byte: full.size - 4)
   }
 
   roomy = Meaning.counted(counted_of(1 << 24, count_size: 4))
@@ -48,12 +48,12 @@ fn main() {
     otherwise: in_case[0].fields,
   }
 
-  check_nearly_empty("a roomy vector", roomy)
+  check_nearly_empty("a roomy counted field", roomy)
   check_nearly_empty("an array of them", :array(2, roomy))
   check_nearly_empty("an array of arrays of them", :array(2, :array(2, roomy)))
   check_nearly_empty("an array of them in cases", :array(2, :union(in_union)))
   check_nearly_empty("an array of them in otherwise", :array(2, :union(in_otherwise)))
-  check_nearly_empty("a vector of them", :counted(Counted {
+  check_nearly_empty("a counted field of them", :counted(Counted {
     ..counted_of(2, roomy, count_size: 4),
     elements_offset: 0,
   }))

@@ -64,8 +64,8 @@ test "an array of numbers, structs or unions" (seed: u64) {
   expect_plain_order_at_random(seed, structs.array)
 }
 
-test "a struct with an inline vector, or with an array of short strings" (seed: u64) {
-  expect_plain_order_at_random(seed, structs.vector)
+test "a struct with a counted field, or with an array of short strings" (seed: u64) {
+  expect_plain_order_at_random(seed, structs.counted_struct)
 }
 
 test "integers and bytes in one or two words, in any order, which may overlap" (seed: u64) {

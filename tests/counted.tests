@@ -73,7 +73,7 @@ test "a count may share its byte with a tag" {
   expect_rising(union, [each("04 68 69 aa", "04 68 69 bb"), "02 69 00 00", "01 00 00 00"])
 }
 
-test "a vector of strings decides before the field after it" {
+test "a counted field of strings decides before the field after it" {
   strings = Field("strings", 0, :counted(counted_of(2, :counted(counted_of(2)))))
   record = Meaning.record(Layout { size: 8, fields: [strings, Field("last", 7, :unsigned(1))] })
   expect_equal(record, ["01 01 61 ff 02 78 79 05", "01 01 61 00 00 00 00 05"])

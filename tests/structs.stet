@@ -30,9 +30,8 @@ pub fn array(edit rng: Rng) -> Layout {
   Layout { size, fields: [Field("f", offset, whole)] }
 }
 
-// A struct with an inline vector of numbers, structs or short strings, or an array of those
-// strings.
-pub fn vector(edit rng: Rng) -> Layout {
+// A struct with a counted field of numbers, structs or short strings, or an array of those strings.
+pub fn counted_struct(edit rng: Rng) -> Layout {
   string = Meaning.counted(samples.counted(edit rng, rng.between(1, 15), :unsigned(1)))
   element: Meaning = match rng.below(4) {
     0 => :unsigned(1)
@@ -52,10 +51,7 @@ pub fn vector(edit rng: Rng) -> Layout {
   end = start + plain.size_of(whole)
   size = end + rng.below(2) * rng.below(40)
   before = simple_fields(edit rng, 0, start)
-  Layout {
-    size,
-    fields: before + [Field("vector", start, whole)] + simple_fields(edit rng, end, size),
-  }
+  Layout { size, fields: before + [Field("f", start, whole)] + simple_fields(edit rng, end, size) }
 }
 
 // Integers and bytes in one or two words, in any order, which may overlap.
@@ -103,7 +99,7 @@ pub fn any_layout(edit rng: Rng) -> Layout {
     2 => array(edit rng)
     3 => key(edit rng)
     4 => large_struct(edit rng)
-    5 => vector(edit rng)
+    5 => counted_struct(edit rng)
     else => samples.layout(edit rng)
   }
 }

@@ -28,12 +28,12 @@ pub spec fn Step.holds(self, pair: Pair, is_strict: Bool) -> Bool {
     )
     :branch(branch) =>
       body_holds(branch, pair, is_strict) and (not is_strict or branch.tag.order(pair) is :equal)
-    :vector(vector) => vector.length.order(pair) is :equal
-      and if vector.slots is some(slots) {
-        count = vector.length.live_at(pair.a, pair.base)
+    :counted(counted) => counted.length.order(pair) is :equal
+      and if counted.slots is some(slots) {
+        count = counted.length.live_at(pair.a, pair.base)
         elements_hold(slots.body, slots.stride, count, pair.moved(slots.span.offset), is_strict)
       }
-    :dense_vector(length, slots) => live_bytes_hold(length, slots, pair)
+    :dense_counted(length, slots) => live_bytes_hold(length, slots, pair)
   }
 }
 
@@ -122,9 +122,9 @@ pub spec fn Step.fits(self, room: Int) -> Bool {
     :branch(branch) => branch.tag.limit() <= room
       and branch.otherwise.fit(room)
       and every arm in branch.arms { arm.body.fit(room) }
-    :vector(vector) => vector.fits(room)
-      and if vector.slots is some(slots) { slots.body.fit(slots.stride) }
-    :dense_vector(length, slots) =>
+    :counted(counted) => counted.fits(room)
+      and if counted.slots is some(slots) { slots.body.fit(slots.stride) }
+    :dense_counted(length, slots) =>
       length.fits(room) and slots.fits(room) and slots.count() == length.capacity
   }
 }
@@ -158,11 +158,11 @@ pub spec fn Step.weight(self) -> Int {
   claim result >= 1
 
   match self {
-    :range(_) | :scalar(_) | :text(_) | :padded_text(_) | :dense_vector(_, _) => 1
+    :range(_) | :scalar(_) | :text(_) | :padded_text(_) | :dense_counted(_, _) => 1
     :repeat(repeat) => 1 + weight(repeat.body.steps)
     :branch(branch) =>
       1 + weight(branch.otherwise.steps) + branch.arms.sum(arm => weight(arm.body.steps))
-    :vector(vector) => 1 + if vector.slots is some(slots) { weight(slots.body.steps) } else { 0 }
+    :counted(counted) => 1 + if counted.slots is some(slots) { weight(slots.body.steps) } else { 0 }
   }
 }
 
@@ -287,10 +287,10 @@ proof fn same_bytes_hold(checks: Checks, room: Int, pair: Pair, is_strict: Bool)
       )
     }
 
-    if step is :vector(vector) {
-      scalar.same_bytes_tie(vector.length.count, pair)
-      if vector.slots is some(slots) {
-        count = vector.length.live_at(pair.a, pair.base)
+    if step is :counted(counted) {
+      scalar.same_bytes_tie(counted.length.count, pair)
+      if counted.slots is some(slots) {
+        count = counted.length.live_at(pair.a, pair.base)
         same_elements_hold(
           slots.body,
           slots.stride,
@@ -302,7 +302,7 @@ proof fn same_bytes_hold(checks: Checks, room: Int, pair: Pair, is_strict: Bool)
       }
     }
 
-    if step is :dense_vector(length, slots) { scalar.same_bytes_tie(length.count, pair) }
+    if step is :dense_counted(length, slots) { scalar.same_bytes_tie(length.count, pair) }
 
     if step is :repeat(repeat) {
       same_elements_hold(

@@ -4,7 +4,7 @@ spec fn is_flat_in(piece: Piece, room: Int) -> Bool {
   match piece {
     :scalar(number) => number.limit() <= room
     :bytes(span) | :text(span) => span.size > 0 and span.offset + span.size <= room
-    :padded_text(_) | :repeat(_) | :branch(_) | :vector(_) => false
+    :padded_text(_) | :repeat(_) | :branch(_) | :counted(_) => false
   }
 }
 

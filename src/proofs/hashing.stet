@@ -32,13 +32,13 @@ spec fn step_hash(state: u64, step: Step, record: [u8], base: Int) -> u64 {
         else return hash(state, branch.otherwise, record, base)
       hash(state, branch.arms[at].body, record, base)
     }
-    :vector(vector) => {
-      start = mix(state, u64.wrap(vector.length.at(record, base)))
-      slots = vector.slots else return start
-      count = vector.length.live_at(record, base)
+    :counted(counted) => {
+      start = mix(state, u64.wrap(counted.length.at(record, base)))
+      slots = counted.slots else return start
+      count = counted.length.live_at(record, base)
       elements_hash(start, slots.body, slots.stride, count, record, base + slots.span.offset)
     }
-    :dense_vector(length, slots) => {
+    :dense_counted(length, slots) => {
       first = base + slots.span.offset
       end = first + length.live_at(record, base) * slots.stride
       bytes_hash(mix(state, u64.wrap(length.at(record, base))), record, first, end)
@@ -148,17 +148,17 @@ proof fn step_mixes_alike(state: u64, step: Step, pair: Pair) {
     )
   }
 
-  if step is :vector(vector) and vector.slots is some(slots) {
+  if step is :counted(counted) and counted.slots is some(slots) {
     elements_mix_alike(
-      mix(state, u64.wrap(vector.length.at(pair.a, pair.base))),
+      mix(state, u64.wrap(counted.length.at(pair.a, pair.base))),
       slots.body,
       slots.stride,
-      vector.length.live_at(pair.a, pair.base),
+      counted.length.live_at(pair.a, pair.base),
       pair.moved(slots.span.offset),
     )
   }
 
-  if step is :dense_vector(length, slots) {
+  if step is :dense_counted(length, slots) {
     first = pair.base + slots.span.offset
     last = first + length.live_at(pair.a, pair.base) * slots.stride
     if 0 <= first and last <= pair.a.size {

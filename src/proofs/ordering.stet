@@ -15,12 +15,12 @@ spec fn Step.order(self, pair: Pair) -> Order {
         else return order_by(branch.otherwise, pair)
       order_by(branch.arms[at].body, pair)
     }
-    :vector(vector) => {
-      slots = vector.slots else return vector.length.order(pair)
-      count = vector.length.live_in_both(pair)
+    :counted(counted) => {
+      slots = counted.slots else return counted.length.order(pair)
+      count = counted.length.live_in_both(pair)
       then(
         elements_order(slots.body, slots.stride, count, pair.moved(slots.span.offset)),
-        vector.length.order(pair),
+        counted.length.order(pair),
       )
     }
   }
@@ -58,7 +58,7 @@ spec fn Step.weight(self) -> Int {
     :word(_) | :range(_) | :text(_) | :padded_text(_) => 1
     :repeat(repeat) => 1 + weight(repeat.body)
     :branch(branch) => 1 + weight(branch.otherwise) + branch.arms.sum(arm => weight(arm.body))
-    :vector(vector) => 1 + if vector.slots is some(slots) { weight(slots.body) } else { 0 }
+    :counted(counted) => 1 + if counted.slots is some(slots) { weight(slots.body) } else { 0 }
   }
 }
 
@@ -70,8 +70,8 @@ spec fn Step.fits(self, room: Int) -> Bool {
     :branch(branch) => branch.tag.limit() <= room
       and fit(branch.otherwise, room)
       and every arm in branch.arms { fit(arm.body, room) }
-    :vector(vector) => vector.fits(room)
-      and if vector.slots is some(slots) { fit(slots.body, slots.stride) }
+    :counted(counted) => counted.fits(room)
+      and if counted.slots is some(slots) { fit(slots.body, slots.stride) }
   }
 }
 
@@ -225,10 +225,10 @@ proof fn same_bytes_tie(steps: [Step], room: Int, pair: Pair) {
       )
     }
 
-    if step is :vector(vector) {
-      scalar.same_bytes_tie(vector.length.count, pair)
-      if vector.slots is some(slots) {
-        count = vector.length.live_in_both(pair)
+    if step is :counted(counted) {
+      scalar.same_bytes_tie(counted.length.count, pair)
+      if counted.slots is some(slots) {
+        count = counted.length.live_in_both(pair)
         same_elements_tie(slots.body, slots.stride, 0, count, pair.moved(slots.span.offset))
       }
     }
