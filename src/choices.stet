@@ -59,13 +59,13 @@ pub simd fn Choices.compare(self, a: [u8], b: [u8]) -> Lead {
   }
 }
 
-pub simd fn Choices.mix(self, start: u64, record: [u8]) -> u64? {
+pub simd fn Choices.mix(self, first_state: u64, record: [u8]) -> u64? {
   require record.size >= @end
-  claim result == @hash(start, record, 0)
+  claim result == @hash(first_state, record, 0)
 
-  var state = start, at: Size = 0
+  var state = first_state, at: Size = 0
   loop {
-    invariant at <= @last, @hash(state, record, at) == @hash(start, record, 0)
+    invariant at <= @last, @hash(state, record, at) == @hash(first_state, record, 0)
 
     state = try @first.mix_row(state, record[at..])
     if at >= @last { return state }

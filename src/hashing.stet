@@ -17,18 +17,18 @@ const block_size = 8 * lane_count
 
 // What mix_checks returns.
 pub spec fn hash(state: u64, checks: Checks, record: [u8], base: Int) -> u64 {
-  start = words_hash(state, checks.words, record, base)
-  steps_hash(start, checks.steps, checks.steps.size, record, base)
+  mixed = words_hash(state, checks.words, record, base)
+  steps_hash(mixed, checks.steps, checks.steps.size, record, base)
 }
 
-internal inline fn mix_checks(start: u64, checks: Checks, record: [u8], base: Size) -> u64 {
+internal inline fn mix_checks(first_state: u64, checks: Checks, record: [u8], base: Size) -> u64 {
   proved require checks.fit(record.size - base)
-  claim result == hash(start, checks, record, base)
+  claim result == hash(first_state, checks, record, base)
   decreases (weight(checks.steps), 1)
 
-  var state = start
+  var state = first_state
   for done, word in checks.words {
-    invariant state == words_hash(start, checks.words[..done], record, base)
+    invariant state == words_hash(first_state, checks.words[..done], record, base)
 
     state = mix(state, words.load(record, base + word.offset) & word.mask)
   }
@@ -36,14 +36,14 @@ internal inline fn mix_checks(start: u64, checks: Checks, record: [u8], base: Si
   if checks.steps.is_empty() { state } else { mix_steps(state, checks.steps, record, base) }
 }
 
-fn mix_steps(start: u64, steps: [Step], record: [u8], base: Size) -> u64 {
+fn mix_steps(first_state: u64, steps: [Step], record: [u8], base: Size) -> u64 {
   proved require equality.steps_fit(steps, record.size - base)
-  claim result == steps_hash(start, steps, steps.size, record, base)
+  claim result == steps_hash(first_state, steps, steps.size, record, base)
   decreases (weight(steps), 0)
 
-  var state = start
+  var state = first_state
   for done, step in steps {
-    invariant state == steps_hash(start, steps, done, record, base)
+    invariant state == steps_hash(first_state, steps, done, record, base)
 
     prove step.fits(record.size - base)
     spec before = state
@@ -74,30 +74,30 @@ fn mix_padded(state: u64, record: [u8], start: Size, end: Size) -> u64 {
   mix_bytes(mix_length(state, name.size), name)
 }
 
-fn mix_counted(start: u64, counted: CountedRepeat<Checks>, record: [u8], base: Size) -> u64 {
+fn mix_counted(first_state: u64, counted: CountedRepeat<Checks>, record: [u8], base: Size) -> u64 {
   proved require Step.counted(counted).fits(record.size - base)
-  claim result == step_hash(start, :counted(counted), record, base)
+  claim result == step_hash(first_state, :counted(counted), record, base)
   decreases (Step.counted(counted).weight() - 1, 3)
 
   length = counted.length.read(record, base)
-  state = mix_length(start, length)
+  state = mix_length(first_state, length)
   slots = counted.slots else return state
   mix_elements(state, slots, slots.prefix_size(counted.length.live(length)), record, base)
 }
 
 fn mix_live_bytes(
-  start: u64,
+  state: u64,
   length: Length,
   slots: Repeat<Checks>,
   record: [u8],
   base: Size,
 ) -> u64 {
   proved require Step.dense_counted(length, slots).fits(record.size - base)
-  claim result == step_hash(start, :dense_counted(length, slots), record, base)
+  claim result == step_hash(state, :dense_counted(length, slots), record, base)
 
   found = length.read(record, base)
-  first = base + slots.span.offset
-  mix_bytes(mix_length(start, found), record[first..first + slots.prefix_size(length.live(found))])
+  start = base + slots.span.offset
+  mix_bytes(mix_length(state, found), record[start..start + slots.prefix_size(length.live(found))])
 }
 
 // A count has 64 bits at most, so the low bits of its lengths tell them all apart.
@@ -105,7 +105,7 @@ inline fn mix_length(state: u64, length: i128) -> u64 { mix(state, u64.wrap(leng
 
 // Mixes in the elements in the array's first `size` bytes.
 inline fn mix_elements(
-  start: u64,
+  first_state: u64,
   repeat: Repeat<Checks>,
   size: Size,
   record: [u8],
@@ -115,10 +115,10 @@ inline fn mix_elements(
   spec count = size / repeat.stride
   proved require repeat.fits(record.size - base), repeat.body.fit(repeat.stride)
   proved require repeat.has_prefix(size)
-  claim result == elements_hash(start, repeat.body, repeat.stride, count, record, first)
+  claim result == elements_hash(first_state, repeat.body, repeat.stride, count, record, first)
   decreases (weight(repeat.body.steps), 2)
 
-  var state = start, element = base + repeat.span.offset
+  var state = first_state, element = base + repeat.span.offset
   spec var done = 0
   end = element + size
   while element < end {
@@ -133,21 +133,21 @@ inline fn mix_elements(
   state
 }
 
-inline fn mix_bytes(start: u64, bytes: [u8]) -> u64 {
+inline fn mix_bytes(first_state: u64, bytes: [u8]) -> u64 {
   claim never panics
 
-  if bytes.size >= block_size { return mix_range(start, bytes) }
-  var state = start
+  if bytes.size >= block_size { return mix_range(first_state, bytes) }
+  var state = first_state
   for at in 0..bytes.size by 8 { state = mix(state, words.load(bytes, at)) }
   state
 }
 
 // Mixes several lanes side by side, so that each product doesn't wait for the one before.
-fn mix_range(start: u64, bytes: [u8]) -> u64 {
+fn mix_range(first_state: u64, bytes: [u8]) -> u64 {
   require bytes.size >= block_size
   claim never panics
 
-  var lanes = [start; lane_count]
+  var lanes = [first_state; lane_count]
   last = bytes.size - block_size
   for at in 0..last by block_size { mix_block(edit lanes, bytes[at..at + block_size]) }
 

@@ -19,7 +19,7 @@ const row_salts: [u64; 8] = [
 ]
 
 // The salt comes last too, so that a seed that's the salt doesn't leave a row's secrets all zero.
-pub inline fn start(seed: u64) -> u64 { scramble(seed) +% salt }
+pub inline fn begin(seed: u64) -> u64 { scramble(seed) +% salt }
 
 // One product leaves patterns in the last word's effect, so the result is mixed once more.
 pub inline fn finish(state: u64) -> u64 { scramble(state) }

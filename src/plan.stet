@@ -96,7 +96,7 @@ pub inline fn Plan.hash(self, record: [u8], seed: u64 = 0) -> u64 {
   claim terminates
 
   bytes = record[..@record_size]
-  state = mixing.start(seed)
+  state = mixing.begin(seed)
   if @route is not :general and @route.mix(state, bytes) is some(mixed) {
     return mixing.finish(mixed)
   }
@@ -130,7 +130,7 @@ pub proof fn equal_records_hash_alike(plan: Plan, a: [u8], b: [u8], seed: u64) {
   require a.size >= plan.record_size, b.size >= plan.record_size, plan.equal(a, b)
   claim plan.hash(a, seed) == plan.hash(b, seed)
 
-  (x, y, state) = (a[..plan.record_size], b[..plan.record_size], mixing.start(seed))
+  (x, y, state) = (a[..plan.record_size], b[..plan.record_size], mixing.begin(seed))
   route.equal_records_mix_alike(plan.route, state, x, y)
   stages.equal_records_mix_alike(state, plan.stages, x, y)
   hashing.equal_records_mix_alike(state, plan.checks, Pair { a: x, b: y })

@@ -99,11 +99,11 @@ internal fn compare(stages: [Stage], a: [u8], b: [u8]) -> Order {
   :equal
 }
 
-internal fn mix(start: u64, stages: [Stage], record: [u8]) -> u64 {
+internal fn mix(first_state: u64, stages: [Stage], record: [u8]) -> u64 {
   proved require fit(stages, record.size)
-  claim result == hash(start, stages, record)
+  claim result == hash(first_state, stages, record)
 
-  var state = start
+  var state = first_state
   for stage in stages {
     state = stage.route.mix(state, record) else hashing.mix_checks(state, stage.checks, record, 0)
   }
@@ -112,23 +112,23 @@ internal fn mix(start: u64, stages: [Stage], record: [u8]) -> u64 {
 }
 
 // What `mix` returns.
-pub spec fn hash(start: u64, stages: [Stage], record: [u8]) -> u64 {
+pub spec fn hash(first_state: u64, stages: [Stage], record: [u8]) -> u64 {
   require fit(stages, record.size), record.size <= 1 << 48
 
-  last = stages.last() else return start
-  state = hash(start, stages[..stages.size - 1], record)
+  last = stages.last() else return first_state
+  state = hash(first_state, stages[..stages.size - 1], record)
   last.route.hash(state, record) else hashing.hash(state, last.checks, record, 0)
 }
 
-pub proof fn equal_records_mix_alike(start: u64, stages: [Stage], a: [u8], b: [u8]) {
+pub proof fn equal_records_mix_alike(first_state: u64, stages: [Stage], a: [u8], b: [u8]) {
   require fit(stages, a.size),
     a.size == b.size <= 1 << 48,
     order_by(stages, Pair { a, b }) is :equal
-  claim hash(start, stages, a) == hash(start, stages, b)
+  claim hash(first_state, stages, a) == hash(first_state, stages, b)
 
   if stages.last() is some(last) {
-    equal_records_mix_alike(start, stages[..stages.size - 1], a, b)
-    state = hash(start, stages[..stages.size - 1], a)
+    equal_records_mix_alike(first_state, stages[..stages.size - 1], a, b)
+    state = hash(first_state, stages[..stages.size - 1], a)
     route.equal_records_mix_alike(last.route, state, a, b)
     hashing.equal_records_mix_alike(state, last.checks, Pair { a, b })
   }

@@ -127,18 +127,19 @@ inline fn Sweep.compare_rows(self, a: [u8; lanes], b: [u8; lanes]) -> Lead {
   if @is_plain { @shape.compare_plain(a, b) } else { @shape.compare(a, b) }
 }
 
-// Each row is hashed from `start`, and then mixed in if there are several. So the secrets for a
-// row's words are only worked out once, and its products don't wait for the row before.
-pub simd fn Sweep.mix(self, start: u64, record: [u8]) -> u64? {
+// Each row is hashed from `first_state`, and then mixed in if there are several. So the secrets for
+// a row's words are only worked out once, and its products don't wait for the row before.
+pub simd fn Sweep.mix(self, first_state: u64, record: [u8]) -> u64? {
   require record.size >= @end
-  claim result == @hash(start, start, record, 0)
+  claim result == @hash(first_state, first_state, record, 0)
 
-  if @last == 0 { return @mix_row(start, record, 0) }
-  var state = start, at: Size = 0
+  if @last == 0 { return @mix_row(first_state, record, 0) }
+  var state = first_state, at: Size = 0
   loop {
-    invariant at <= @last, @hash(start, state, record, at) == @hash(start, start, record, 0)
+    invariant at <= @last,
+      @hash(first_state, state, record, at) == @hash(first_state, first_state, record, 0)
 
-    state = mixing.mix(state, try @mix_row(start, record, at))
+    state = mixing.mix(state, try @mix_row(first_state, record, at))
     if at >= @last { return state }
     at = min(at + @step, @last)
   }
@@ -153,18 +154,18 @@ inline fn Sweep.mix_row(self, state: u64, record: [u8], at: Size) -> u64? {
 }
 
 // What `mix` returns, from the row at `at` on.
-pub spec fn Sweep.hash(self, start: u64, state: u64, record: [u8], at: Int) -> u64? {
+pub spec fn Sweep.hash(self, first_state: u64, state: u64, record: [u8], at: Int) -> u64? {
   require @end <= record.size <= 1 << 48, 0 <= at <= @last
   decreases @last - at
 
-  if @last == 0 { return @mix_row(start, record, 0) }
-  mixed = mixing.mix(state, try @mix_row(start, record, at))
-  if at == @last { mixed } else { @hash(start, mixed, record, min(at + @step, @last)) }
+  if @last == 0 { return @mix_row(first_state, record, 0) }
+  mixed = mixing.mix(state, try @mix_row(first_state, record, at))
+  if at == @last { mixed } else { @hash(first_state, mixed, record, min(at + @step, @last)) }
 }
 
 pub proof fn equal_records_mix_alike(
   sweep: Sweep,
-  start: u64,
+  first_state: u64,
   state: u64,
   a: [u8],
   b: [u8],
@@ -173,15 +174,15 @@ pub proof fn equal_records_mix_alike(
   require sweep.end <= a.size <= 1 << 48, sweep.end <= b.size <= 1 << 48, 0 <= at <= sweep.last
   require sweep.order(Pair { a, b }, at) is :equal
   decreases sweep.last - at
-  claim sweep.hash(start, state, a, at) == sweep.hash(start, state, b, at)
+  claim sweep.hash(first_state, state, a, at) == sweep.hash(first_state, state, b, at)
 
   (x, y) = (sweep.frame.load(a[at..]), sweep.frame.load(b[at..]))
   frame.rows_stand_for_records(sweep.frame, sweep.shape, sweep.run, x, y, Pair { a, b, base: at })
-  shape.alike_rows_mix_alike(sweep.shape, start, x, y)
-  if at < sweep.last and sweep.mix_row(start, a, at) is some(row) {
+  shape.alike_rows_mix_alike(sweep.shape, first_state, x, y)
+  if at < sweep.last and sweep.mix_row(first_state, a, at) is some(row) {
     equal_records_mix_alike(
       sweep,
-      start,
+      first_state,
       mixing.mix(state, row),
       a,
       b,

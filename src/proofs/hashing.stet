@@ -33,10 +33,10 @@ spec fn step_hash(state: u64, step: Step, record: [u8], base: Int) -> u64 {
       hash(state, branch.arms[at].body, record, base)
     }
     :counted(counted) => {
-      start = mix(state, u64.wrap(counted.length.at(record, base)))
-      slots = counted.slots else return start
+      mixed = mix(state, u64.wrap(counted.length.at(record, base)))
+      slots = counted.slots else return mixed
       count = counted.length.live_at(record, base)
-      elements_hash(start, slots.body, slots.stride, count, record, base + slots.span.offset)
+      elements_hash(mixed, slots.body, slots.stride, count, record, base + slots.span.offset)
     }
     :dense_counted(length, slots) => {
       first = base + slots.span.offset
