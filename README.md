@@ -124,7 +124,7 @@ These are left to the general steps:
 - Most fields that are declared out of address order, unless they're integers in the record's first 16 bytes. A tag may follow its payload.
 - Hashing a record that holds a NaN, an infinity or a float near its type's limit, and a comparison that such a float decides.
 
-Unused room costs no more in an array or a counted field than in separate fields, but for a small, fixed time for each element. That goes for padding, for what follows a terminator and for a union's other cases, at any depth. Elements that are small or mostly in use are passed over with wide reads wherever their bytes are the same. Those that may have much unused room, such as a text of more than 256 bytes, are compared one at a time.
+Unused bytes cost no more in an array or a counted field than in separate fields, but for a small, fixed time for each element. That goes for padding, for what follows a terminator and for a union's other cases, at any depth. Elements that are small or mostly in use are passed over with wide reads wherever their bytes are the same. Those that may have many unused bytes, such as a text of more than 256 bytes, are compared one at a time.
 
 bench/load.stet puts a buffer of each type through a hash table, in which half of the records are repeats, and then sorts it. These are its milliseconds on one machine with AVX-512, where much of the time is spent waiting for memory.
 
@@ -201,7 +201,7 @@ Only tested:
 - That 2 MiB of stack is enough for any layout in a native build. test/stack.sh tries each way to nest, at the limit and far past it. It also tries 500 levels as JavaScript and as Wasm, on the default stack.
 - That hashes spread well, even for records that are chosen to collide without knowing the seed, such as those in which a change to one word is meant to make up for a change to another. A hash that was always 0 would meet the claims. The best such choice that's known is two records that differ in every bit of one word, which share a hash for about one seed in 100 million.
 - That ordinary records get a route and are answered by it, and that fields are merged where they can be. A plan that did neither would be right, but slow.
-- That unused room costs no time. test/room.sh times each kind of it inside arrays, counted fields and unions, against separate fields. test/large.stet tries a few live elements in room for 16 million.
+- That unused bytes cost no time. test/unused.sh times each kind of them inside arrays, counted fields and unions, against separate fields. test/large.stet tries a few live elements in room for 16 million.
 - Which field and problem a `LayoutError` names. tests/blame.tests plants faults in random layouts, with and without names.
 - What `describe` writes, and that plans with different orders have different listings. tests/listing.tests reads random plans' listings back, and orders records by them.
 

@@ -78,13 +78,13 @@ pub inline fn Branch.body_for(self, key: u64) -> read Body {
   if @arms.get(at) is some(arm) and arm.key == key { arm.body } else { @otherwise }
 }
 
-// The offsets in the body count from the start of an element. `is_roomy` says that an element may
-// have too much unused room to be worth reading whole.
+// The offsets in the body count from the start of an element. `is_wasteful` says that an element
+// may have too many unused bytes to be worth reading whole.
 pub data Repeat<Body: Owned> {
   span: words.Span,
   stride: Stride,
   body: Body,
-  is_roomy: Bool = false,
+  is_wasteful: Bool = false,
 }
 
 pub type Stride = Size where it > 0
@@ -110,7 +110,7 @@ internal inline fn Repeat.prefix_size(self, count: Size) -> Size {
 }
 
 pub fn Repeat.with_body<Body: Owned, New: Owned>(self, take body: New) -> Repeat<New> {
-  Repeat { span: @span, stride: @stride, body, is_roomy: @is_roomy }
+  Repeat { span: @span, stride: @stride, body, is_wasteful: @is_wasteful }
 }
 
 pub fn Repeat.moved<Body: Owned + Copy>(self, distance: Size) -> Repeat<Body> {
@@ -123,7 +123,7 @@ pub spec fn Repeat.is_moved_to(self, later: Repeat<Body>, distance: Int) -> Bool
   later.span.offset == @span.offset + distance
     and later.span.size == @span.size
     and later.stride == @stride
-    and later.is_roomy == @is_roomy
+    and later.is_wasteful == @is_wasteful
     and identical(later.body, @body)
 }
 
@@ -135,8 +135,8 @@ internal inline fn Repeat.next_unlike(self, a: [u8], b: [u8], start: Size, end: 
   claim model.are_same(a, b, start, result else end)
   claim if result is some(found) { start <= found < end and (found - start) % @stride == 0 }
 
-  // Those reads would go through unused room too, however little of an element is in use.
-  if @is_roomy and start < end { return start }
+  // Those reads would go through unused bytes too, however little of an element is in use.
+  if @is_wasteful and start < end { return start }
 
   distance = (try words.first_difference(a, b, start, end)) - start
 

@@ -29,8 +29,8 @@ test "a loop skips to the start of the next element that differs" {
   expect repeat.next_unlike(a, b, 5, 8) is none
 }
 
-test "a loop skips no element that's roomy, since it would read all the room" {
-  repeat = Repeat { span: words.Span { offset: 0, size: 6 }, stride: 3, body: 0, is_roomy: true }
+test "a loop skips no element that's wasteful, since it would read all its unused bytes" {
+  repeat = Repeat { span: words.Span { offset: 0, size: 6 }, stride: 3, body: 0, is_wasteful: true }
   same = [u8(0); 6]
   expect repeat.next_unlike(same, same, 3, 6) == 3
   expect repeat.next_unlike(same, same, 6, 6) is none

@@ -350,17 +350,17 @@ fn repeat_of(
   }
 
   if body.is_empty() { return none }
-  is_roomy = has_roomy_piece(body) or wasted_bytes(body, stride) > bytes_per_step
-  Repeat { span, stride, body, is_roomy }
+  is_wasteful = has_wasteful_piece(body) or wasted_bytes(body, stride) > bytes_per_step
+  Repeat { span, stride, body, is_wasteful }
 }
 
-// A counted field is always roomy, so its stale slots cost nothing however few they are.
-fn has_roomy_piece(run: [Piece]) -> Bool {
+// A counted field is always wasteful, so its stale slots cost nothing however few they are.
+fn has_wasteful_piece(run: [Piece]) -> Bool {
   run.any(piece => match piece {
     :scalar(_) | :bytes(_) | :text(_) | :padded_text(_) => false
-    :repeat(repeat) => repeat.is_roomy
+    :repeat(repeat) => repeat.is_wasteful
     :branch(branch) =>
-      has_roomy_piece(branch.otherwise) or branch.arms.any(arm => has_roomy_piece(arm.body))
+      has_wasteful_piece(branch.otherwise) or branch.arms.any(arm => has_wasteful_piece(arm.body))
     :counted(_) => true
   })
 }

@@ -32,9 +32,9 @@ test "a union has a branch only if its cases differ" {
   expect pieces_of(:union(Union { ..union, otherwise: [] })) is [:scalar(_), :branch(_)]
 }
 
-fn is_roomy(element: Meaning) -> Bool {
+fn is_wasteful(element: Meaning) -> Bool {
   [:repeat(repeat)] = pieces_of(:array(100, element)) else panic("not a loop")
-  repeat.is_roomy
+  repeat.is_wasteful
 }
 
 fn record_of(count: Size, field: Meaning, stride: Size) -> Meaning {
@@ -60,11 +60,11 @@ test "wide reads pass over elements that are small, or are mostly in use" {
     :array(1000, :text(16)),
   )
 
-  expect not is_roomy(element)
+  expect not is_wasteful(element)
 }
 
-test "wide reads don't pass over elements with much room, even if most of each is in use" {
+test "wide reads don't pass over elements with many unused bytes, even if most of each is in use" {
   fields: List<Field> = [Field("data", 0, :bytes(60_000)), Field("name", 60_000, :text(512))]
   mostly_used = Meaning.record(Layout { size: 60_512, fields })
-  expect is_roomy(each(:text(512), optional(512), :array(2, :text(512)), mostly_used))
+  expect is_wasteful(each(:text(512), optional(512), :array(2, :text(512)), mostly_used))
 }

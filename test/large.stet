@@ -38,23 +38,22 @@ fn main() {
     check("a full counted field", :counted(full), deciding_byte: full.size - 4)
   }
 
-  roomy = Meaning.counted(counted_of(1 << 24, count_size: 4))
-  room = size_of(roomy)
-  in_case: List<Case> = [Case { tag: 3, fields: [Field("f", 0, roomy)] }]
-  in_union = Union { size: room, tag, cases: in_case, otherwise: [] }
+  large = Meaning.counted(counted_of(1 << 24, count_size: 4))
+  in_case: List<Case> = [Case { tag: 3, fields: [Field("f", 0, large)] }]
+  in_union = Union { size: size_of(large), tag, cases: in_case, otherwise: [] }
   in_otherwise = Union {
     ..in_union,
     cases: [Case { tag: 9, fields: [] }],
     otherwise: in_case[0].fields,
   }
 
-  check_nearly_empty("a roomy counted field", roomy)
-  check_nearly_empty("an array of them", :array(2, roomy))
-  check_nearly_empty("an array of arrays of them", :array(2, :array(2, roomy)))
+  check_nearly_empty("a large counted field", large)
+  check_nearly_empty("an array of them", :array(2, large))
+  check_nearly_empty("an array of arrays of them", :array(2, :array(2, large)))
   check_nearly_empty("an array of them in cases", :array(2, :union(in_union)))
   check_nearly_empty("an array of them in otherwise", :array(2, :union(in_otherwise)))
   check_nearly_empty("a counted field of them", :counted(Counted {
-    ..counted_of(2, roomy, count_size: 4),
+    ..counted_of(2, large, count_size: 4),
     elements_offset: 0,
   }))
 }

@@ -1,4 +1,4 @@
-// Checks that unused room costs no time, wherever it lies. test/room.sh builds and runs this.
+// Checks that unused bytes cost no time, wherever they lie. test/unused.sh builds and runs this.
 
 import ../recordplan { Case, Counted, Field, Layout, Meaning, Union }
 import ./layouts { counted_of, plan_of }
@@ -11,15 +11,15 @@ type Holder = array | counted | record | case | otherwise
 data Twins { looped: Meaning, separate: Meaning, element_count: Size }
 
 fn main() {
-  check("16 texts", room => :array(16, :text(room)), named: 16)
-  check("16 padded texts", room => :array(16, :padded_text(room)), named: 16)
-  check("16 unions", room => :array(16, roomy_union(room)))
-  check("16 live unions", room => all_live(16, roomy_union(room)))
+  check("16 texts", unused => :array(16, :text(unused)), named: 16)
+  check("16 padded texts", unused => :array(16, :padded_text(unused)), named: 16)
+  check("16 unions", unused => :array(16, wasteful_union(unused)))
+  check("16 live unions", unused => all_live(16, wasteful_union(unused)))
 
-  for room in [4096, 65_536] {
-    for kind, meaning in roomy_meanings(room) {
+  for unused in [4096, 65_536] {
+    for kind, meaning in wasteful_meanings(unused) {
       check_inside(
-        "{kind} of {room}",
+        "{kind} of {unused}",
         Twins { looped: meaning, separate: meaning, element_count: 1 },
         3,
       )
@@ -27,19 +27,19 @@ fn main() {
   }
 }
 
-// Each way to leave `room` bytes unused, in a record of zeros.
-fn roomy_meanings(room: Size) -> Map<Text, Meaning> {
+// Each way to leave about this many bytes unused, in a record of zeros.
+fn wasteful_meanings(unused: Size) -> Map<Text, Meaning> {
   small = Field("small", 1, :float(4))
-  large = Field("large", 1, :bytes(room))
+  large = Field("large", 1, :bytes(unused))
   Map.of_pairs([
-    ("a text", Meaning.text(room)),
-    ("a padded text", :padded_text(room)),
-    ("another case", roomy_union(room)),
-    ("otherwise", union_of(1 + room, [Case { tag: 0, fields: [small] }], [large])),
-    ("every case", union_of(1 + room, [Case { tag: 1, fields: [large] }], [])),
-    ("a union's tail", union_of(room, [], [small])),
-    ("padding", :record(Layout { size: room, fields: [small] })),
-    ("stale slots", :counted(counted_of(room))),
+    ("a text", Meaning.text(unused)),
+    ("a padded text", :padded_text(unused)),
+    ("another case", wasteful_union(unused)),
+    ("otherwise", union_of(1 + unused, [Case { tag: 0, fields: [small] }], [large])),
+    ("every case", union_of(1 + unused, [Case { tag: 1, fields: [large] }], [])),
+    ("a union's tail", union_of(unused, [], [small])),
+    ("padding", :record(Layout { size: unused, fields: [small] })),
+    ("stale slots", :counted(counted_of(unused))),
   ])
 }
 
@@ -99,10 +99,10 @@ fn union_of(size: Size, take cases: List<Case>, take otherwise: List<Field>) -> 
   :union(Union { size, tag: Field("tag", 0, :unsigned(1)), cases, otherwise })
 }
 
-fn roomy_union(room: Size) -> Meaning {
+fn wasteful_union(unused: Size) -> Meaning {
   small = Case { tag: 0, fields: [Field("small", 8, :unsigned(8))] }
-  large = Case { tag: 1, fields: [Field("large", 8, :bytes(room))] }
-  union_of(8 + room, [small, large], [])
+  large = Case { tag: 1, fields: [Field("large", 8, :bytes(unused))] }
+  union_of(8 + unused, [small, large], [])
 }
 
 // It counts its free slots, so every element is live in a record of zeros.
@@ -110,11 +110,11 @@ fn all_live(capacity: Size, element: Meaning) -> Meaning {
   :counted(Counted { ..counted_of(capacity, element), counts: :free })
 }
 
-// A plan that read the room would take 16 times as long with 16 times as much.
-fn check(name: Str, with_room: fn(Size) -> Meaning, named: Size = 0) {
-  (quick, slow) = (time_of(with_room(4096), named), time_of(with_room(65_536), named))
+// A plan that read the unused bytes would take 16 times as long with 16 times as many.
+fn check(name: Str, with_unused: fn(Size) -> Meaning, named: Size = 0) {
+  (quick, slow) = (time_of(with_unused(4096), named), time_of(with_unused(65_536), named))
   if slow > quick * 4 + 100us {
-    panic("{name}: {slow} with a lot of room, and {quick} with little")
+    panic("{name}: {slow} with many unused bytes, and {quick} with few")
   }
 }
 
