@@ -201,7 +201,7 @@ Only tested:
 - That 2 MiB of stack is enough for any layout in a native build. test/stack.sh tries each way to nest, at the limit and far past it. It also tries 500 levels as JavaScript and as Wasm, on the default stack.
 - That hashes spread well, even for records that are chosen to collide without knowing the seed, such as those in which a change to one word is meant to make up for a change to another. A hash that was always 0 would meet the claims. The best such choice that's known is two records that differ in every bit of one word, which share a hash for about one seed in 100 million.
 - That ordinary records get a route and are answered by it, and that fields are merged where they can be. A plan that did neither would be right, but slow.
-- That unused bytes cost no time. test/unused.sh times each kind of them inside arrays, counted fields and unions, against separate fields. test/large.stet tries a few live elements in room for 16 million.
+- That unused bytes cost no time. test/unused.sh times each kind of them inside arrays, counted fields and unions, against separate fields. It also tries a few live elements among 16 million slots.
 - Which field and problem a `LayoutError` names. tests/blame.tests plants faults in random layouts, with and without names.
 - What `describe` writes, and that plans with different orders have different listings. tests/listing.tests reads random plans' listings back, and orders records by them.
 

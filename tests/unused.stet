@@ -15,6 +15,7 @@ fn main() {
   check("16 padded texts", unused => :array(16, :padded_text(unused)), named: 16)
   check("16 unions", unused => :array(16, wasteful_union(unused)))
   check("16 live unions", unused => all_live(16, wasteful_union(unused)))
+  check_large_capacities()
 
   for unused in [4096, 65_536] {
     for kind, meaning in wasteful_meanings(unused) {
@@ -141,4 +142,46 @@ fn time_of(meaning: Meaning, named: Size = 0) -> Duration {
   }
 
   best
+}
+
+// A few live elements among 16 million slots, alone and inside each kind of loop.
+fn check_large_capacities() {
+  large = Meaning.counted(counted_of(1 << 24, count_size: 4))
+  tag = Field("tag", 0, :unsigned(4))
+  in_case: List<Case> = [Case { tag: 3, fields: [Field("f", 0, large)] }]
+  in_union = Union { size: size_of(large), tag, cases: in_case, otherwise: [] }
+  in_otherwise = Union {
+    ..in_union,
+    cases: [Case { tag: 9, fields: [] }],
+    otherwise: in_case[0].fields,
+  }
+
+  check_nearly_empty("a large counted field", large)
+  check_nearly_empty("an array of them", :array(2, large))
+  check_nearly_empty("an array of arrays of them", :array(2, :array(2, large)))
+  check_nearly_empty("an array of them in cases", :array(2, :union(in_union)))
+  check_nearly_empty("an array of them in otherwise", :array(2, :union(in_otherwise)))
+  check_nearly_empty("a counted field of them", :counted(Counted {
+    ..counted_of(2, large, count_size: 4),
+    elements_offset: 0,
+  }))
+}
+
+// The first count is 3, and the stale slots are the same in both records. A plan that read those
+// would take many minutes.
+fn check_nearly_empty(name: Str, meaning: Meaning) {
+  size = size_of(meaning)
+  plan = plan_of(meaning)
+  var a = List.filled(size, u8(0))
+  a[0] = 3
+  var b = copy a
+  start = Clock.monotonic()
+  for round in 0..200_000 {
+    (a[4], b[4]) = (u8(round % 256), u8(round % 256))
+    if not plan.equal(a, b) or plan.compare(a, b) != :equal or plan.hash(a) != plan.hash(b) {
+      panic("{name}: a copy isn't equal")
+    }
+
+    if Clock.monotonic() - start > 20s { panic("{name}: the time grows with the capacity") }
+  }
 }
