@@ -1,8 +1,9 @@
 import ../tests/layouts { record_of }
+import ./flattening { flatten }
 import ./layout { Bits, Case, Field, Meaning, Union }
 
 fn routes_for(size: Size, fields: [(Size, Meaning)]) -> List<Route> {
-  cut(pieces.flatten(record_of(size, fields)), size).map(part => part.route)
+  cut(flatten(record_of(size, fields)), size).map(part => part.route)
 }
 
 fn route_for(size: Size, fields: [(Size, Meaning)]) -> Route {

@@ -1,8 +1,9 @@
 import ../tests/layouts { counted_of, record_of }
+import ./flattening { flatten }
 import ./layout { Bits, Case, Field, Meaning, Union }
 
 fn checks_for(fields: [(Size, Meaning)]) -> Checks {
-  plan(pieces.flatten(record_of(1 << 50, fields)), proof_only(1 << 50))
+  plan(flatten(record_of(1 << 50, fields)), proof_only(1 << 50))
 }
 
 test "integers share a word in any order, and its mask leaves out the padding" {

@@ -1,8 +1,9 @@
 import ../tests/layouts { record_of }
+import ./flattening { flatten }
 import ./layout { Meaning }
 
 fn steps_for(fields: [(Size, Meaning)]) -> List<Step> {
-  plan(pieces.flatten(record_of(100, fields)), proof_only(100))
+  plan(flatten(record_of(100, fields)), proof_only(100))
 }
 
 test "little-endian fields share a read, but the first one declared decides" {

@@ -2,6 +2,7 @@
 
 import ./cutting
 import ./equality
+import ./flattening
 import ./hashing
 import ./layout { Layout, LayoutError }
 import ./listing
@@ -9,7 +10,6 @@ import ./mixing
 import ./model { Pair }
 import ./order { Order }
 import ./ordering
-import ./pieces
 import ./route
 import ./stages { Stage }
 
@@ -49,7 +49,7 @@ pub fn Plan.new(record: Layout) -> Plan fails LayoutError {
   claim terminates
 
   record.check()
-  flat = pieces.flatten(record)
+  flat = flattening.flatten(record)
   cuts = cutting.cut(flat, record.size)
   Plan {
     record_size: record.size,
