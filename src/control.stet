@@ -79,7 +79,7 @@ pub inline fn Branch.body_for(self, key: u64) -> read Body {
 }
 
 // The offsets in the body count from the start of an element. `is_wasteful` says that an element
-// may have too many unused bytes to be worth reading whole.
+// may have too many unused bytes to be worth reading whole, as waste.stet guesses.
 pub data Repeat<Body: Owned> {
   span: words.Span,
   stride: Stride,
@@ -128,14 +128,13 @@ pub spec fn Repeat.is_moved_to(self, later: Repeat<Body>, distance: Int) -> Bool
 }
 
 // Returns the offset of the first element, from the one at `start` up to `end`, that has to be
-// compared. Elements with the same bytes are equal whatever they mean, so a comparison can pass
-// over them with wide reads.
-internal inline fn Repeat.next_unlike(self, a: [u8], b: [u8], start: Size, end: Size) -> Size? {
+// compared. Elements with the same bytes are equal whatever they mean, so this passes over them
+// with wide reads. But if they're wasteful, it returns each in turn, whether or not it differs.
+internal inline fn Repeat.next_to_compare(self, a: [u8], b: [u8], start: Size, end: Size) -> Size? {
   proved require a.size == b.size, start <= end <= a.size
   claim model.are_same(a, b, start, result else end)
   claim if result is some(found) { start <= found < end and (found - start) % @stride == 0 }
 
-  // Those reads would go through unused bytes too, however little of an element is in use.
   if @is_wasteful and start < end { return start }
 
   distance = (try words.first_difference(a, b, start, end)) - start

@@ -23,17 +23,17 @@ test "a loop skips to the start of the next element that differs" {
   repeat = Repeat { span: words.Span { offset: 1, size: 9 }, stride: 3, body: 0 }
   a = [u8(0); 12]
   b: [u8; 12] = [9, 9, 0, 0, 9, 0, 0, 0, 0, 9, 0, 9]
-  expect repeat.next_unlike(a, b, 2, 11) == 2
-  expect repeat.next_unlike(a, b, 5, 11) == 8
-  expect repeat.next_unlike(a, b, 11, 11) is none
-  expect repeat.next_unlike(a, b, 5, 8) is none
+  expect repeat.next_to_compare(a, b, 2, 11) == 2
+  expect repeat.next_to_compare(a, b, 5, 11) == 8
+  expect repeat.next_to_compare(a, b, 11, 11) is none
+  expect repeat.next_to_compare(a, b, 5, 8) is none
 }
 
 test "a loop skips no element that's wasteful, since it would read all its unused bytes" {
   repeat = Repeat { span: words.Span { offset: 0, size: 6 }, stride: 3, body: 0, is_wasteful: true }
   same = [u8(0); 6]
-  expect repeat.next_unlike(same, same, 3, 6) == 3
-  expect repeat.next_unlike(same, same, 6, 6) is none
+  expect repeat.next_to_compare(same, same, 3, 6) == 3
+  expect repeat.next_to_compare(same, same, 6, 6) is none
 }
 
 // A count, and then three slots of one byte.

@@ -145,7 +145,7 @@ fn elements_agree(repeat: Repeat<Checks>, size: Size, a: [u8], b: [u8], base: Si
     invariant elements_hold(repeat.body, repeat.stride, done, first, false)
     decreases count - done
 
-    element = repeat.next_unlike(a, b, start, end) else {
+    element = repeat.next_to_compare(a, b, start, end) else {
       proof same_elements_hold(repeat.body, repeat.stride, done, count, first, false)
       return true
     }

@@ -7,15 +7,13 @@ import ./length { Length }
 import ./model { Pair, then }
 import ./pieces { Piece, elements_order, fit, order }
 import ./scalar { Kind, Scalar }
+import ./waste
 import ./words { Span }
 
 part proofs/flattening
 
 // A larger array stays a loop, so a plan's size doesn't depend on its arrays' lengths.
 const max_unrolled_size = 32
-
-// Wide reads get through about this many bytes in the time that one step of a plan takes.
-const bytes_per_step = 128
 
 internal fn flatten(layout: Layout) -> List<Piece> {
   proved require model.are_valid(layout.fields, layout.size)
@@ -170,44 +168,7 @@ fn repeat_of(
   }
 
   if body.is_empty() { return none }
-  is_wasteful = has_wasteful_piece(body) or wasted_bytes(body, stride) > bytes_per_step
-  Repeat { span, stride, body, is_wasteful }
-}
-
-// A counted field is always wasteful, so its stale slots cost nothing however few they are.
-fn has_wasteful_piece(run: [Piece]) -> Bool {
-  run.any(piece => match piece {
-    :scalar(_) | :bytes(_) | :text(_) | :padded_text(_) => false
-    :repeat(repeat) => repeat.is_wasteful
-    :branch(branch) =>
-      has_wasteful_piece(branch.otherwise) or branch.arms.any(arm => has_wasteful_piece(arm.body))
-    :counted(_) => true
-  })
-}
-
-// Estimates how many of `size` bytes wide reads would have left, in the time that these pieces take
-// to tie at their quickest. That's when each text is empty, and each union is in its smallest case.
-fn wasted_bytes(run: [Piece], size: Size) -> Size {
-  var left = size
-  for piece in run {
-    // A number pays for as much padding as it has bytes.
-    paid_for = match piece {
-      :scalar(number) => 2 * number.mask.count_ones().ceil_div(8)
-      :bytes(span) => span.size
-      :text(span) | :padded_text(span) => min(span.size, bytes_per_step)
-      :repeat(repeat) => repeat.span.size
-      :branch(branch) => {
-        var most = wasted_bytes(branch.otherwise, left)
-        for arm in branch.arms { most = max(most, wasted_bytes(arm.body, left)) }
-        left - most + bytes_per_step
-      }
-      :counted(_) => 0
-    }
-
-    left = max(left - paid_for, 0)
-  }
-
-  left
+  Repeat { span, stride, body, is_wasteful: waste.is_wasteful(body, stride) }
 }
 
 fn counted_repeat_of(

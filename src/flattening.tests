@@ -31,40 +31,3 @@ test "a union has a branch only if its cases differ" {
   expect pieces_of(:union(union)) is [:scalar(_), :text(_)]
   expect pieces_of(:union(Union { ..union, otherwise: [] })) is [:scalar(_), :branch(_)]
 }
-
-fn is_wasteful(element: Meaning) -> Bool {
-  [:repeat(repeat)] = pieces_of(:array(100, element)) else panic("not a loop")
-  repeat.is_wasteful
-}
-
-fn record_of(count: Size, field: Meaning, stride: Size) -> Meaning {
-  fields = List.filled_by(count, i => Field("f", i * stride, field))
-  :record(Layout { size: count * stride, fields })
-}
-
-fn optional(size: Size) -> Meaning {
-  cases: List<Case> = [Case { tag: 1, fields: [Field("value", 1, :bytes(size - 1))] }]
-  :union(Union { size, tag: Field("tag", 0, :unsigned(1)), cases, otherwise: [] })
-}
-
-test "wide reads pass over elements that are small, or are mostly in use" {
-  element: Meaning = each(
-    :text(256),
-    :padded_text(256),
-    optional(256),
-    record_of(1, :boolean(1), 128),
-    record_of(100, :float(4), 8),
-    record_of(100, :text(32), 32),
-    record_of(100, optional(16), 16),
-    :array(1000, :float(4)),
-    :array(1000, :text(16)),
-  )
-
-  expect not is_wasteful(element)
-}
-
-test "wide reads don't pass over elements with many unused bytes, even if most of each is in use" {
-  fields: List<Field> = [Field("data", 0, :bytes(60_000)), Field("name", 60_000, :text(512))]
-  mostly_used = Meaning.record(Layout { size: 60_512, fields })
-  expect is_wasteful(each(:text(512), optional(512), :array(2, :text(512)), mostly_used))
-}

@@ -142,7 +142,7 @@ fn compare_elements(repeat: Repeat<List<Step>>, size: Size, a: [u8], b: [u8], ba
     invariant elements_order(repeat.body, repeat.stride, done, first) is :equal
     decreases count - done
 
-    element = repeat.next_unlike(a, b, start, end) else {
+    element = repeat.next_to_compare(a, b, start, end) else {
       proof same_elements_tie(repeat.body, repeat.stride, done, count, first)
       return :equal
     }

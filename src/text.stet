@@ -4,12 +4,14 @@ import masks
 import ./mixing
 import ./model { byte, text_order }
 import ./order { Order }
+import ./waste
 import ./words { byte_of }
 
 part proofs/text
 
-// A text in a field that's larger than this may be read in blocks. A smaller one is quick in words.
-const max_short_size = 256
+// A text in a field that's larger than this may be read in blocks. No loop passes over such a field
+// with wide reads, so an array of full ones would be several times slower if it were read in words.
+const max_short_size = waste.max_text_size
 const block_size = 64
 
 // Orders two texts by their bytes. A terminator is the least byte, so a prefix comes first.
