@@ -1,10 +1,10 @@
 // Laws that hold for every plan and every value. Users can't import this file.
 
 import ./recordplan { Plan }
-import ./src/laws { Trio }
 import ./src/model { Pair, are_same, byte }
 import ./src/padded
 import ./src/plan as plans
+import ./src/proofs/laws { Trio }
 
 // A plan's own claims say that it follows the model. The next four say what mustn't happen to a
 // caller, whatever the model says.

@@ -5,7 +5,7 @@ import ./control { Stride }
 import ./model { Pair }
 import ./order { Order }
 import ./pieces { Piece }
-import ./rows
+import ./proofs/rows
 import ./shape { Lead }
 
 const cache_line = 64

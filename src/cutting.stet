@@ -3,8 +3,8 @@
 import ./frame
 import ./model { Pair }
 import ./pieces { Piece, can_be_cut }
+import ./proofs/rows
 import ./route { Route }
-import ./rows
 
 // With fewer bytes than this, and no text or union, a row saves less than a stage costs.
 const min_row_bytes = 24

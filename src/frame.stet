@@ -3,7 +3,7 @@
 import ./model { Pair, byte }
 import ./order { Order }
 import ./pieces { Piece }
-import ./roles { Group }
+import ./proofs/roles { Group }
 import ./scalar { Scalar }
 import ./shape { Role, Shape }
 import ./words { Span }

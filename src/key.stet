@@ -3,12 +3,12 @@
 
 import masks
 import ./frame
-import ./lanes { lane }
 import ./mixing
 import ./model { Pair, byte }
 import ./order { Order }
 import ./pieces { Piece }
-import ./roles { Group }
+import ./proofs/lanes { lane }
+import ./proofs/roles { Group }
 import ./shape { Lead, Role }
 import ./words { Span, byte_of }
 

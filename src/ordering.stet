@@ -6,7 +6,7 @@ import ./model { Pair, first_unequal, then }
 import ./order { Order }
 import ./padded
 import ./pieces { Piece }
-import ./roles
+import ./proofs/roles
 import ./scalar { Scalar }
 import ./shape
 import ./text

@@ -7,7 +7,7 @@ import ./key { Key, ShortKey }
 import ./model { Pair }
 import ./order { Order }
 import ./pieces { Piece }
-import ./rows
+import ./proofs/rows
 import ./shape { Lead }
 import ./sweep { Sweep }
 import ./window { Window }

@@ -3,11 +3,11 @@
 // a mask stands for lane k.
 
 import masks
-import ./lanes { lane, lowest }
 import ./mixing
 import ./model { byte }
 import ./order { Order }
-import ./roles { Group }
+import ./proofs/lanes { lane, lowest }
+import ./proofs/roles { Group }
 
 part proofs/shape
 

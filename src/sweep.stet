@@ -6,7 +6,7 @@ import ./mixing
 import ./model { Pair }
 import ./order { Order }
 import ./pieces { Piece }
-import ./rows
+import ./proofs/rows
 import ./shape { Lead, Shape }
 
 const lanes = frame.max_lanes

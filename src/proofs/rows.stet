@@ -1,8 +1,8 @@
 // For claims about the routes that run an array a row at a time.
 
-import ./model { Pair, then }
-import ./order { Order }
-import ./pieces { Piece, elements_order }
+import ../model { Pair, then }
+import ../order { Order }
+import ../pieces { Piece, elements_order }
 
 // The order by a row's pieces, as they move from `at` to `last` by `step`. The last move may be
 // shorter.

@@ -1,13 +1,13 @@
 // What the laws in proved.stet need: mostly lemmas about the model.
 
-import ./layout { Counted, Field, Meaning, Union }
-import ./model {
+import ../layout { Counted, Field, Meaning, Union }
+import ../model {
   Pair, are_same, bytes_order, elements_order, fields_order, size_of, text_order, value_order,
 }
-import ./order { Order }
-import ./padded
-import ./scalar { Scalar }
-import ./words { Span }
+import ../order { Order }
+import ../padded
+import ../scalar { Scalar }
+import ../words { Span }
 
 // Whether the orders of a and b, b and c, and a and c could be those of three values on one line.
 pub spec fn line_up(ab: Order, bc: Order, ac: Order) -> Bool {

@@ -1,12 +1,12 @@
 // What a field's bytes say about its order, given its role. It's the same whether they lie in a
 // record or in a row, so this is where the proofs about the two meet.
 
-import ./model { Pair, byte, order_of, unsigned }
-import ./order { Order }
-import ./pieces { Piece }
-import ./scalar { Scalar }
-import ./shape { Role, huge }
-import ./words
+import ../model { Pair, byte, order_of, unsigned }
+import ../order { Order }
+import ../pieces { Piece }
+import ../scalar { Scalar }
+import ../shape { Role, huge }
+import ../words
 
 // The bytes from `first` to `last`.
 pub spec data Group { role: Role, first: Int, last: Int }
