@@ -5,6 +5,7 @@ import ./control { Stride }
 import ./model { Pair }
 import ./order { Order }
 import ./pieces { Piece }
+import ./proofs/limits { max_slice_size }
 import ./proofs/rows
 import ./shape { Lead }
 
@@ -75,7 +76,7 @@ pub simd fn Choices.mix(self, first_state: u64, record: [u8]) -> u64? {
 
 // What `mix` returns, from the row at `at` on.
 pub spec fn Choices.hash(self, state: u64, record: [u8], at: Int) -> u64? {
-  require @end <= record.size <= 1 << 48, 0 <= at <= @last
+  require @end <= record.size <= max_slice_size, 0 <= at <= @last
   decreases @last - at
 
   mixed = try @first.mix_row(state, record[at..])
@@ -89,8 +90,8 @@ pub proof fn equal_records_mix_alike<n>(
   b: [u8],
   at: Int,
 ) {
-  require choices.end <= a.size <= 1 << 48,
-    choices.end <= b.size <= 1 << 48,
+  require choices.end <= a.size <= max_slice_size,
+    choices.end <= b.size <= max_slice_size,
     0 <= at <= choices.last
   require choices.order(Pair { a, b }, at) is :equal
   decreases choices.last - at

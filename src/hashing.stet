@@ -7,6 +7,7 @@ import ./length { Length }
 import ./mixing { mix, salt }
 import ./model { Pair }
 import ./padded
+import ./proofs/limits { max_slice_size }
 import ./text
 import ./words
 

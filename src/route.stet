@@ -7,6 +7,7 @@ import ./key { Key, ShortKey }
 import ./model { Pair }
 import ./order { Order }
 import ./pieces { Piece }
+import ./proofs/limits { max_slice_size }
 import ./proofs/rows
 import ./shape { Lead }
 import ./sweep { Sweep }
@@ -209,7 +210,7 @@ pub inline fn Route.mix(self, state: u64, record: [u8]) -> u64? {
 
 // What `mix` returns.
 pub spec fn Route.hash(self, state: u64, record: [u8]) -> u64? {
-  require @end() <= record.size <= 1 << 48
+  require @end() <= record.size <= max_slice_size
 
   match self {
     :short_key(part) => part.mix(state, record)
@@ -231,7 +232,7 @@ pub spec fn Route.hash(self, state: u64, record: [u8]) -> u64? {
 // Equal records take the same path: the route hashes both alike, or leaves both to the general
 // steps.
 pub proof fn equal_records_mix_alike(route: Route, state: u64, a: [u8], b: [u8]) {
-  require route.end() <= a.size <= 1 << 48, route.end() <= b.size <= 1 << 48
+  require route.end() <= a.size <= max_slice_size, route.end() <= b.size <= max_slice_size
   require route.order(Pair { a, b }) is :equal
   claim route.hash(state, a) == route.hash(state, b)
 

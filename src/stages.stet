@@ -7,6 +7,7 @@ import ./model { Pair }
 import ./order { Order }
 import ./ordering
 import ./pieces { Piece }
+import ./proofs/limits { max_slice_size }
 import ./route { Route }
 
 pub type Stage {
@@ -113,7 +114,7 @@ internal fn mix(first_state: u64, stages: [Stage], record: [u8]) -> u64 {
 
 // What `mix` returns.
 pub spec fn hash(first_state: u64, stages: [Stage], record: [u8]) -> u64 {
-  require fit(stages, record.size), record.size <= 1 << 48
+  require fit(stages, record.size), record.size <= max_slice_size
 
   last = stages.last() else return first_state
   state = hash(first_state, stages[..stages.size - 1], record)
@@ -122,7 +123,7 @@ pub spec fn hash(first_state: u64, stages: [Stage], record: [u8]) -> u64 {
 
 pub proof fn equal_records_mix_alike(first_state: u64, stages: [Stage], a: [u8], b: [u8]) {
   require fit(stages, a.size),
-    a.size == b.size <= 1 << 48,
+    a.size == b.size <= max_slice_size,
     order_by(stages, Pair { a, b }) is :equal
   claim hash(first_state, stages, a) == hash(first_state, stages, b)
 

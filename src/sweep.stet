@@ -6,6 +6,7 @@ import ./mixing
 import ./model { Pair }
 import ./order { Order }
 import ./pieces { Piece }
+import ./proofs/limits { max_slice_size }
 import ./proofs/rows
 import ./shape { Lead, Shape }
 
@@ -155,7 +156,7 @@ inline fn Sweep.mix_row(self, state: u64, record: [u8], at: Size) -> u64? {
 
 // What `mix` returns, from the row at `at` on.
 pub spec fn Sweep.hash(self, first_state: u64, state: u64, record: [u8], at: Int) -> u64? {
-  require @end <= record.size <= 1 << 48, 0 <= at <= @last
+  require @end <= record.size <= max_slice_size, 0 <= at <= @last
   decreases @last - at
 
   if @last == 0 { return @mix_row(first_state, record, 0) }
@@ -171,7 +172,9 @@ pub proof fn equal_records_mix_alike(
   b: [u8],
   at: Int,
 ) {
-  require sweep.end <= a.size <= 1 << 48, sweep.end <= b.size <= 1 << 48, 0 <= at <= sweep.last
+  require sweep.end <= a.size <= max_slice_size,
+    sweep.end <= b.size <= max_slice_size,
+    0 <= at <= sweep.last
   require sweep.order(Pair { a, b }, at) is :equal
   decreases sweep.last - at
   claim sweep.hash(first_state, state, a, at) == sweep.hash(first_state, state, b, at)

@@ -47,7 +47,7 @@ spec fn step_hash(state: u64, step: Step, record: [u8], base: Int) -> u64 {
 }
 
 spec fn range_hash(state: u64, record: [u8], start: Int, end: Int) -> u64 {
-  is_inside = 0 <= start and start + block_size <= end <= record.size <= 1 << 48
+  is_inside = 0 <= start and start + block_size <= end <= record.size <= max_slice_size
   if is_inside { mix_range(state, record[start..end]) } else { state }
 }
 
@@ -57,7 +57,7 @@ spec fn padded_hash(state: u64, record: [u8], start: Int, end: Int) -> u64 {
 }
 
 spec fn bytes_hash(state: u64, record: [u8], start: Int, end: Int) -> u64 {
-  if 0 <= start <= end <= record.size <= 1 << 48 {
+  if 0 <= start <= end <= record.size <= max_slice_size {
     mix_bytes(state, record[start..end])
   } else {
     state
