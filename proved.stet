@@ -140,17 +140,8 @@ spec fn is_before_64(x: F64, y: F64) -> Bool { x < y or (y.is_nan() and not x.is
 
 spec fn is_before_32(x: F32, y: F32) -> Bool { x < y or (y.is_nan() and not x.is_nan()) }
 
-pub proof fn doubles_keep_their_order(x: u64, y: u64) {
-  claim (laws.float_field(8).key(x) < laws.float_field(8).key(y))
-    == is_before_64(F64.from_bits(x), F64.from_bits(y))
-}
-
-pub proof fn singles_keep_their_order(x: u32, y: u32) {
-  claim (laws.float_field(4).key(x) < laws.float_field(4).key(y))
-    == is_before_32(F32.from_bits(x), F32.from_bits(y))
-}
-
-// The model orders floats of any size and position by their ranks.
+// The model orders floats of any size and position by their ranks, and `Plan.compare` claims the
+// model's order. So these three say how a plan orders floats.
 pub proof fn doubles_have_their_ranks_order(x: u64, y: u64) {
   claim (model.float_rank(x, 8) < model.float_rank(y, 8))
     == is_before_64(F64.from_bits(x), F64.from_bits(y))

@@ -6,8 +6,6 @@ import ../model {
 }
 import ../order { Order }
 import ../padded
-import ../scalar { Scalar }
-import ../words { Span }
 
 // Whether the orders of a and b, b and c, and a and c could be those of three values on one line.
 pub spec fn line_up(ab: Order, bc: Order, ac: Order) -> Bool {
@@ -269,11 +267,4 @@ pub spec fn parting(a: [u8], b: [u8], start: Int, end: Int) -> Int {
   } else {
     start
   }
-}
-
-// A little-endian float at the start of a word.
-pub fn float_field(size: Size) -> Scalar {
-  require size is 2 | 4 | 8
-
-  Scalar(Span { offset: 0, size }, false, 0, 8 * size, :float(scalar.infinity_bits(size)))
 }
