@@ -70,7 +70,7 @@ fn faults(edit rng: Rng) -> List<Planted> {
   ]
 }
 
-fn held_by(edit rng: Rng, holder: Holder, inner: Planted) -> Planted {
+fn held_by(edit rng: Rng, holder: Holder, take inner: Planted) -> Planted {
   (fields, listed) = among_others(edit rng, inner.meaning)
   (single, alone) = perhaps_named(edit rng, inner.meaning, "#{holder.name}")
   cases = List.filled_by(rng.below(3), tag => Case { tag, fields: sound_fields(edit rng) })
