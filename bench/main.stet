@@ -1,5 +1,5 @@
-// Times plans against the plain field-by-field version. Each pair of records is equal but has
-// different unused bytes, so that every field has to be visited.
+// Times plans against the plain field-by-field version. Each pair of records is equal, so that
+// every field has to be visited, and most differ in their unused bytes.
 
 import random
 import recordplan { Case, Counted, Field, Layout, Meaning, Plan, Union }
@@ -32,6 +32,9 @@ fn main() {
   report("1,000 floats", aligned([:array(1000, :float(4))]), byte_mask: 0xbf)
   report("the same, with NaNs", aligned([:array(1000, :float(4))]))
   report("1,000 padded pairs", aligned([:array(1000, :record(aligned([:signed(1), :signed(4)])))]))
+
+  report_unions("64 unions of 200 bytes", 24)
+  report_unions("64 unions of 264 bytes", 32)
 
   report_counted("string of 0 to 15", 15, :unsigned(1), fewest: 0, most: 15)
   report_counted("3 of 1,000,000 bytes", 1_000_000, :unsigned(1), fewest: 3, most: 3)
@@ -66,6 +69,19 @@ fn aligned(meanings: [Meaning]) -> Layout {
 // The records' bytes are random, under the mask. One of 0xbf leaves out the NaNs.
 fn report(name: Str, layout: Layout, byte_mask: u8 = 0xff) {
   report_records(name, layout, random_records(layout.size, byte_mask))
+}
+
+// An array of unions that are all in their large case, against an exact copy. Their other case is
+// empty, so beyond some size they're compared an element at a time.
+fn report_unions(name: Str, number_count: Size) {
+  fields = List.filled_by(number_count, i => Field("number", 8 + 8 * i, :float(8)))
+  tag = Field("tag", 0, :unsigned(1))
+  size = 8 + 8 * number_count
+  union = Union { size, tag, cases: [Case { tag: 1, fields }], otherwise: [] }
+  layout = aligned([:array(64, :union(union))])
+  var records = random_records(layout.size, 0xbf)
+  for at in 0..records.size by size { records[at] = 1 }
+  report_pairs(name, layout, records, copy records)
 }
 
 // Each record's length is random, from `fewest` to `most`.
