@@ -16,6 +16,5 @@
 - A counted field is one level of nesting, for its count as well as its element. A layout that's too deep is blamed on the outermost field that holds those levels.
 - A union has to say what its unlisted tags mean, in its `otherwise` fields. There's no default.
 - Fields and arrays of size 0 are allowed, and are always equal. Fields may share a name.
-- `meaning.size()` gives the bytes that a field takes, or none if it's too large or too deep for any record.
 - Records that are chosen without knowing the hash's seed spread as any others do, even if whoever chose them has read the package.
 - A listing calls a padded text "padded text". For a counted field, it shows the count, the capacity and the element's steps. With a capacity of zero there's no element, and so no steps.

@@ -1,7 +1,10 @@
 # recordplan
-Compares and hashes binary records where they lie in their buffers. Raw bytes give wrong answers when a record has padding, unused union space, text after a terminator or a negative zero. So you describe the layout once, and get a *plan*: masked word comparisons and merged ranges wherever raw bytes are safe, and special steps where they aren't.
+recordplan is a Stet package that tests binary records for equality, orders them and hashes them, where they lie in their buffers. It's for authors of runtimes, databases and other code that sorts such records or keeps them in hash tables.
 
-Add the package with `stet add PATH_TO_THIS_FOLDER my/recordplan`.
+Comparing raw bytes gives wrong answers when a record has padding, unused union space, text after a terminator or a negative zero. So you describe the record's layout once, and get a *plan*. The plan gives the same answers as comparing the fields one by one, but it uses wide reads wherever they're safe, and it never allocates.
+
+## Getting started
+Run `stet add PATH_TO_THIS_FOLDER my/recordplan` in your project. Then put this in its src/main.stet, and run `stet run src/main.stet`. The comments at the end show what it prints.
 
 ```stet
 import my/recordplan { Field, Layout, Plan }
@@ -26,22 +29,61 @@ fn main() {
 }
 ```
 
-demo/main.stet sorts a buffer of tagged unions and finds its duplicates. Build it with `stet build demo/main.stet -o tmp/demo`.
+Pass a record as a slice that starts with it, such as `buffer[i * plan.record_size..]`. It needs no alignment. For a larger example, demo/main.stet sorts a buffer of tagged unions and finds its duplicates. Run it from this folder with `stet run demo/main.stet`.
 
+## What's proved, and what's only tested
+src/model.stet says what the right answer is. This *model* compares two records field by field, a byte at a time, and calls none of the package's code. To check the lists below, read the model, the claims that tie a plan to it in src/plan.stet, and the laws in proved.stet. The claim about `layout.check()` is in src/layout.stet.
+
+These are proved for every layout, and for anything that its records hold:
+- `compare` gives the model's order, and `equal` is true exactly when every field is equal. So no merging of fields changes an answer.
+- Records that are equal hash alike, with any seed.
+- The order is safe to sort by: it never runs in a circle, and swapping two records reverses it.
+- Two records with the same bytes in each field are equal, whatever lies between those fields or after them.
+- These never change equality, order or the hash, at any depth: padding, unused union space, a counted field's slots that aren't live, text after a terminator, a padded text's trailing spaces and the sign of a zero. Such bytes do count if another field, a tag or a count overlaps them.
+- Integers, bit fields, booleans and floats are ordered by their values, at every size and position and in both byte orders. NaNs are equal, and come last. Floats of 4 and 8 bytes are proved against Stet's own `<`, and those of 2 bytes against IEEE 754's formula.
+- Given slices that are long enough, `equal`, `compare` and `hash` end, and don't panic, whatever a count holds. They read nothing outside the slices, and their answers don't depend on what follows a record. The compiler also checks that they never allocate, in this package's own native build.
+- `Plan(layout)` ends and doesn't panic. It gives a plan for every layout that the model calls valid, and a `LayoutError` for every other, including any that nests more than 1,000 levels deep. `layout.check()` refuses the same ones.
+
+These are proved for a record that's just one padded text, of any size. Inside a larger record, the model compares a padded text in the same way.
+- A name that's filled out with spaces equals the same name ended by a zero byte, whatever follows that byte, and hashes alike.
+- Equal names differ only in their trailing spaces and in what follows a terminator.
+- Unequal names come in their order as plain texts, unless they first differ where one has a trailing space and the other has a byte from hex 01 to 1f, such as a tab.
+
+The proofs have these limits:
+- They don't rule out running out of stack, or out of memory while planning. Nor do they say how long anything takes.
+- No claim says that the bytes after a record aren't even read. That holds because each method in src/plan.stet begins by cutting its slices to the record's size.
+- They're about the source, and take the compiler and std's claims as given.
+- `stet add` warns that this package could panic or loop forever, because it doesn't read the claims. They rule that out, except for a slice that's too short or a stack that's too small. `stet prove deps` proves them in your project.
+
+These are only tested:
+- The model is what this page describes. Plans are also checked against tests/plain.stet, which shares no code with the model, on random layouts and on extreme sizes and values.
+- The processor's vector instructions give the same answers. test/vectors.sh runs 140,000 random layouts through builds with and without AVX-512. On a processor that lacks it, both use the narrower vectors.
+- A native build needs at most 2 MiB of stack for any layout. test/stack.sh tries each way to nest, at the limit and far past it. It also tries 500 levels as JavaScript and as Wasm, on the default stack.
+- Hashes spread well, even for records that are chosen to collide without knowing the seed. A hash that was always 0 would meet the claims. The best such choice that's known is two records that differ in every bit of one word, which share a hash for about one seed in 100 million.
+- Ordinary records are compared in vectors, and fields are merged where they can be. A plan that did neither would be right, but slow.
+- Unused bytes add little time, wherever they lie. test/unused.sh times each kind of them inside arrays, counted fields and unions, against separate fields. It also tries a few live elements among 16 million slots.
+- A `LayoutError` names the right field and problem. src/layout.tests plants faults in random layouts, with and without names.
+- `describe` writes what this page says, and plans with different orders have different listings. tests/listing.tests reads random plans' listings back, and orders records by them.
+
+One thing is checked at run time. A slice that's shorter than the record is a panic.
+
+## Calls
 | Call | What it does |
 |-|-|
 | `Plan(layout)` | Builds a plan, or fails with a `LayoutError` that names the field at fault. |
 | `plan.equal(a, b)` | Says whether every field has the same value. |
 | `plan.compare(a, b)` | Returns `:less`, `:equal` or `:greater`. The first field in declared order that differs decides. |
 | `plan.hash(record, seed = 0)` | Returns a u64 that's the same for equal records. |
-| `plan.describe()` | Lists the plan's general steps, so that you can see what was merged. It doesn't show which of them are run in vectors. See Listings, below. |
+| `plan.describe()` | Lists the plan's steps, so that you can see what was merged. See Listings, below. |
+| `layout.check()` | Fails as `Plan(layout)` would, without building a plan. |
+| `meaning.size()` | Returns the bytes that a field takes, or none if it's too large or too deep for any record. |
 
 An error's path has the names that lead to the field at fault, as in `shape.radius`. A name may be empty. The path then has `#` and the field's place in its list, counting from 0, as in `shape.#1`. In a union, that's its case's list or `otherwise`. An unnamed tag is `#tag`, and an unnamed count is `#count`.
 
-Pass a record as a slice that starts with it, such as `buffer[i * plan.record_size..]`. It needs no alignment. A slice that's shorter than the record is a panic. The hash is for tables in memory, and may change between versions. Anyone who knows the seed can choose records that collide, so pass a random one if records come from strangers. That's only a hurdle, since the hash isn't cryptographic.
+The hash is for tables in memory, and may change between versions. Anyone who knows the seed can choose records that collide, so pass a random one if records come from strangers. That's only a hurdle, since the hash isn't cryptographic.
 
 ## Meanings
-Sizes and offsets are in bytes, and an offset counts from the start of the record, union or counted field that lists the field. Fields may be listed in any order, and may overlap.
+Each field has a *meaning*, which says how its bytes are compared. Sizes and offsets are in bytes, and an offset counts from the start of the record, union or counted field that lists the field. Fields may be listed in any order, and may overlap.
 
 | Meaning | How it's compared |
 |-|-|
@@ -57,10 +99,6 @@ Sizes and offsets are in bytes, and an offset counts from the start of the recor
 | `:union(Union { size, tag, cases, otherwise })` | By the tag's value, and then by the fields of its `Case`. The tag is an integer, a bit field or a boolean. A tag with no case uses the `otherwise` fields, and `[]` there means that only the tag counts. |
 | `:counted(Counted { … })` | By its live elements, and then by its length, as words in a dictionary are. See below. |
 | `:big_endian(meaning)` | The same, with every number inside it big-endian. Numbers are otherwise little-endian. |
-
-Pointers aren't followed. Arrays, records, unions, counted fields and `:big_endian`s may nest 1,000 levels deep in all, and a deeper layout is refused as `:too_deep`. Planning takes about 1 KB of stack for each level, and in a layout of nested unions its time grows with the depth times the count of fields.
-
-**JavaScript and Wasm builds need a larger stack than they get by default** to reach that limit. On its engine's default stack, such a build can stop with "The recursion is too deep", either in `Plan(layout)` or in a later call on a plan that it accepted. In node 22, 500 levels of every kind worked in both builds with the default stack, and 700 didn't always. With 2 MiB (`node --stack-size=2048`), a JavaScript build worked at 1,000 levels. Other engines and workers may have less stack than node. A native program gets enough by default, and a native thread or library needs its caller to leave it 2 MiB.
 
 ### Padded texts
 A padded text is for a name that one writer fills out with spaces and another ends with a zero byte. In a `:padded_text(4)`, the bytes `61 62 20 20`, `61 62 00 ff` and `61 62 20 00` are all "ab". It can go wherever a text can.
@@ -99,8 +137,13 @@ fn main() {
 - The capacity and the element's size may be zero, and the capacity may be more than the count can hold.
 - A count of any other kind is refused as `:unsuitable_count`, and a capacity that sticks out of the size as `:capacity_does_not_fit`. A counted field can't be a tag.
 
+## Limits
+Pointers aren't followed. Arrays, records, unions, counted fields and `:big_endian`s may nest 1,000 levels deep in all, and a deeper layout is refused as `:too_deep`. Planning takes about 1 KB of stack for each level, and in a layout of nested unions its time grows with the depth times the count of fields.
+
+**JavaScript and Wasm builds need a larger stack than they get by default** to reach that limit. On its engine's default stack, such a build can stop with "The recursion is too deep", either in `Plan(layout)` or in a later call on a plan that it accepted. In node 22, 500 levels of every kind worked in both builds with the default stack, and 700 didn't always. With 2 MiB (`node --stack-size=2048`), a JavaScript build worked at 1,000 levels. Other engines and workers may have less stack than node. A native program gets enough by default, and a native thread or library needs its caller to leave it 2 MiB.
+
 ## Listings
-`plan.describe()` lists the steps for equality and hashing, and then those for ordering. Two plans that order some pair of records differently never have the same listing.
+`plan.describe()` lists the steps for equality and hashing, and then those for ordering. They're the general steps that Speed describes, so a listing doesn't show what's run in vectors. Two plans that order some pair of records differently never have the same listing.
 
 A number is listed by its kind (`u`, `i`, `f` or `bool`), its bits and its first byte, as in `i16 at 4`, or `i16be at 4` if it's big-endian. Inside an `each`, offsets count from the start of an element.
 
@@ -124,85 +167,45 @@ These are left to the general steps:
 - Most fields that are declared out of address order, unless they're integers in the record's first 16 bytes. A tag may follow its payload.
 - Hashing a record that holds a NaN, an infinity or a float near its type's limit, and a comparison that such a float decides.
 
-Unused bytes cost no more in an array or a counted field than in separate fields, but for a small, fixed time for each element. That goes for padding, for what follows a terminator and for a union's other cases, at any depth. Elements that are small or mostly in use are passed over with wide reads wherever their bytes are the same. Those that may have many unused bytes, such as a text of more than 256 bytes, are compared one at a time.
+Unused bytes cost no more in an array or a counted field than in separate fields, but for a small, fixed time for each element. That goes for padding, for what follows a terminator and for a union's other cases, at any depth. A counted field's time grows with its live bytes, even inside an array or another counted field, and its capacity adds nothing to that or to planning.
 
-bench/load.stet puts a buffer of each type through a hash table, in which half of the records are repeats, and then sorts it. These are its milliseconds on one machine with AVX-512, where much of the time is spent waiting for memory.
+The general steps use wide reads to pass over elements whose bytes are the same, but only if an element can't have many unused bytes. That's decided from the layout, and not from what a record holds. So **a large union is compared an element at a time, whichever case is in use.** A union is large if it has about 256 bytes more than its smallest case uses. The same goes for a text of more than 256 bytes, even a full one, for a record with much padding, and for any element that holds a counted field.
 
-| Records | table | sort |
-|-|-:|-:|
-| 1,000,000 keys of three integers | 50 | 305 |
-| 1,000,000 network keys | 94 | 507 |
-| 1,000,000 rows with floats and a text | 119 | 657 |
-| 1,000,000 unions of five cases | 84 | 229 |
-| 1,000,000 tuples of four unions | 231 | 877 |
-| 50,000 arrays of 256 floats | 10 | 52 |
-| 50,000 arrays of 64 padded pairs | 6 | 33 |
-
-These are nanoseconds for one record, from bench/main.stet. The records are in cache, and are equal but for their unused bytes, so every field is visited. "Plain" walks the layout and decodes each field a byte at a time.
+These are nanoseconds for one record, from one run of bench/main.stet on a shared machine with AVX-512. That machine is sometimes twice as fast, so compare the rows with one another. The records are in cache and are equal, so every field is visited. "Plain" walks the layout and decodes each field a byte at a time.
 
 | Record | equal | compare | hash | plain |
 |-|-:|-:|-:|-:|
-| 3 integers in 6 bytes | 3 | 3 | 2 | 27 |
-| 8 integers in 32 bytes | 3 | 4 | 4 | 100 |
-| An id, two floats and a text | 4 | 5 | 8 | 54 |
-| A union with unpredictable tags | 6 | 7 | 6 | 40 |
-| The same, tagged by a bit field | 19 | 18 | 19 | 48 |
-| 1,000 integers | 48 | 48 | 190 | 13,600 |
-| 1,000 floats | 49 | 49 | 300 | 9,800 |
-| The same, with NaNs | 120 | 110 | 5,200 | 9,800 |
-| 1,000 padded pairs | 88 | 88 | 370 | 27,800 |
+| 8 integers in 32 bytes | 5 | 6 | 6 | 180 |
+| An id, two floats and a text | 6 | 9 | 13 | 98 |
+| A union with unpredictable tags | 8 | 11 | 11 | 67 |
+| The same, tagged by a bit field | 33 | 28 | 32 | 82 |
+| A name of 0 to 20 letters, as a text of 24 bytes | 6 | 10 | 10 | 17 |
+| The same, as a padded text | 32 | 33 | 37 | 40 |
+| A counted string of 0 to 15 bytes | 32 | 35 | 33 | 130 |
+| 3 live bytes in 1,000,000 slots | 20 | 29 | 19 | 69 |
+| An array of 1,000 integers | 100 | 100 | 380 | 24,000 |
+| 1,000 live integers in a counted field | 200 | 220 | 480 | 28,000 |
+| An array of 1,000 floats | 120 | 120 | 700 | 20,000 |
+| The same, with NaNs | 290 | 280 | 8,200 | 20,000 |
+| 1,000 live floats in a counted field | 190 | 200 | 7,200 | 22,000 |
+| An array of 64 unions of 200 bytes | 410 | 380 | 7,100 | 52,000 |
+| An array of 64 unions of 264 bytes | 9,100 | 4,700 | 9,200 | 68,000 |
 
-A counted field's time grows with its live bytes, and its capacity adds nothing to that or to planning. Live bytes and integers get wide reads. Other elements, such as floats or padded records, are hashed one at a time, and compared one at a time where their bytes differ. These come from the same benchmark on a slower day, so the first row repeats a plain array for scale.
+Each pair of arrays of unions is an exact copy, with every union in its large case of 24 or 32 floats.
 
-| Record | equal | compare | hash | plain |
-|-|-:|-:|-:|-:|
-| 1,000 integers in a plain array | 83 | 83 | 270 | 15,600 |
-| A string of 0 to 15 bytes, with unpredictable lengths | 21 | 23 | 21 | 83 |
-| 3 bytes in room for 1,000,000 | 11 | 17 | 10 | 39 |
-| 4,000 bytes in room for 8,000 | 110 | 120 | 260 | 32,100 |
-| 1,000 integers in room for 2,000 | 110 | 120 | 260 | 17,600 |
-| 1,000 floats in room for 2,000 | 120 | 120 | 4,600 | 13,800 |
+## Where things are
+| Path | What's there |
+|-|-|
+| recordplan.stet | It has the names that you can import. |
+| src/ | This is the code that runs, with its claims. Start at plan.stet. A layout is checked in layout.stet, and flattened into pieces in flattening.stet. The general steps are in equality.stet, ordering.stet and hashing.stet, and route.stet chooses a route. |
+| src/model.stet, proved.stet | These say what's proved, so you have to trust that they say the right thing. Neither runs. |
+| src/proofs/ | It has lemmas and the terms that they use. Nothing in it runs, and the prover checks all of it. |
+| proofs/found/ | The prover saves its long searches here. |
+| recordplan.tests, src/*.tests | The first tests the basics of calling a plan, and each of the others tests the module beside it. Refused layouts are in src/layout.tests, and chosen collisions are in src/mixing.tests. |
+| tests/ | It has the tests of whole plans, with a file for each subject, and `stet test` runs them. The tests' helpers are here too, and so are the programs that the scripts build. |
+| test/ | It has scripts, which only `stet test --scripts` runs. They try what needs a real build: vector instructions, the stack, timings and the largest records. |
+| bench/ | main.stet times single calls, and load.stet times a hash table and a sort. Build them with `stet build`, since `stet run` doesn't optimize. |
+| demo/ | It has the larger example. |
+| NOTES.md | It has the rules that must always hold, and those that this page doesn't give. |
 
-Padded texts get wide reads but no route, so a short one is several times slower than a plain text. These names have 0 to 20 letters, unpredictably. One padded text of each pair is filled out with spaces, and the other is ended by a zero.
-
-| Record | equal | compare | hash | plain |
-|-|-:|-:|-:|-:|
-| A plain text of 24 bytes | 4 | 5 | 6 | 10 |
-| A padded text of 24 bytes | 18 | 19 | 23 | 25 |
-| A padded text of 255 bytes | 30 | 32 | 30 | 98 |
-
-## What's proved, and what's only tested
-src/model.stet says what the right answer is, by comparing two records field by field, a byte at a time. It calls none of the package's code. To check this list, read that model, the claims that tie a plan to it in src/plan.stet, and the laws in proved.stet. The claim about `layout.check()` is in src/layout.stet.
-
-Proved for every layout and all contents of its records, whether a route or the general steps answer:
-- `compare` gives the model's order, and `equal` is true exactly when every field is equal. So no merging of fields changes an answer.
-- Records that are equal hash alike, with any seed.
-- The order is safe to sort by: it never runs in a circle, and swapping two records reverses it.
-- Two records with the same bytes in each field are equal, whatever lies between those fields or after them.
-- These never change equality, order or the hash, at any depth: padding, unused union space, a counted field's slots that aren't live, text after a terminator, a padded text's trailing spaces and the sign of a zero. Such bytes do count if another field, a tag or a count overlaps them.
-- Integers, bit fields, booleans and floats are ordered by their values, at every size and position and in both byte orders. NaNs are equal, and come last. Floats of 4 and 8 bytes are proved against Stet's own `<`, and those of 2 bytes against IEEE 754's formula.
-- Given slices that are long enough, `equal`, `compare` and `hash` end, and don't panic, whatever a count holds. They read nothing outside the slices, and their answers don't depend on what follows a record. The compiler also checks that they never allocate, in this package's own native build.
-- `Plan(layout)` ends and doesn't panic. It gives a plan for every layout that the model calls valid, and a `LayoutError` for every other, including any that nests more than 1,000 levels deep. `layout.check()` refuses the same ones.
-
-These are proved for a record that's just one padded text, of any size. Inside a larger record, the model compares a padded text in the same way.
-- A name that's filled out with spaces equals the same name ended by a zero byte, whatever follows that byte, and hashes alike.
-- Equal names differ only in their trailing spaces and in what follows a terminator.
-- Unequal names come in their order as plain texts, unless they first differ where one has a trailing space and the other has a byte from hex 01 to 1f, such as a tab.
-
-Where the proofs stop:
-- They don't rule out running out of stack, or out of memory while planning. Nor do they say how long anything takes.
-- No claim says that the bytes after a record aren't even read. That holds because each method in src/plan.stet begins by cutting its slices to the record's size.
-- They're about the source, and take the compiler and std's claims as given.
-- `stet add` warns that this package could panic or loop forever, because it doesn't read the claims. They rule that out, except for a slice that's too short or a stack that's too small. `stet prove deps` proves them in your project.
-
-Only tested:
-- That the model is what this page describes. Plans are also checked against tests/plain.stet, which shares no code with it, on random layouts and on extreme sizes and values.
-- That real vector instructions give the same answers. test/vectors.sh runs 140,000 random layouts through builds with and without AVX-512. On a processor that lacks it, both use the narrower vectors.
-- That 2 MiB of stack is enough for any layout in a native build. test/stack.sh tries each way to nest, at the limit and far past it. It also tries 500 levels as JavaScript and as Wasm, on the default stack.
-- That hashes spread well, even for records that are chosen to collide without knowing the seed, such as those in which a change to one word is meant to make up for a change to another. A hash that was always 0 would meet the claims. The best such choice that's known is two records that differ in every bit of one word, which share a hash for about one seed in 100 million.
-- That ordinary records get a route and are answered by it, and that fields are merged where they can be. A plan that did neither would be right, but slow.
-- That unused bytes cost no time. test/unused.sh times each kind of them inside arrays, counted fields and unions, against separate fields. It also tries a few live elements among 16 million slots.
-- Which field and problem a `LayoutError` names. tests/blame.tests plants faults in random layouts, with and without names.
-- What `describe` writes, and that plans with different orders have different listings. tests/listing.tests reads random plans' listings back, and orders records by them.
-
-Checked at run time: that a slice is at least as long as the record.
+Before you commit a change, run `stet prove --thorough`, and then `stet test --thorough --scripts`.
