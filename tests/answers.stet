@@ -6,6 +6,8 @@ import ../recordplan { Order, Plan }
 // Returns the name of a call that gives a wrong answer, or none if all agree with `expected`. The
 // second record is also tried in the middle of a buffer, where other bytes follow it.
 pub fn wrong_answer(plan: Plan, a: [u8], b: [u8], expected: Order) -> Str? {
+  require a.size >= plan.record_size, b.size >= plan.record_size
+
   is_equal = expected is :equal
   buffer = concat([b, [u8(0xa5); 64]])
   for other in [b, buffer[..]] {
