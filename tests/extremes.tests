@@ -2,7 +2,7 @@
 
 import ../recordplan { Case, Field, Layout, LayoutError, Meaning, Plan, Union }
 import ./helpers { expect_equal, expect_order, expect_plain_order, expect_rising }
-import ./layouts { layout_of, plan_of }
+import ./layouts { plan_of }
 
 test "the largest record has a short plan" {
   pair = Layout { size: 16, fields: [Field("x", 0, :float(8)), Field("n", 8, :signed(4))] }
