@@ -3,7 +3,7 @@
 //
 // A cost here is a time, given as the count of bytes that wide reads get through in that time.
 
-import ./control { Branch, Stride }
+import ./control { Stride }
 import ./model
 import ./pieces { Piece }
 
@@ -45,7 +45,11 @@ fn least_cost(run: [Piece]) -> Size {
       :bytes(span) => span.size
       :text(span) | :padded_text(span) => min(span.size, text_cost)
       :repeat(repeat) => repeat.span.size
-      :branch(branch) => branch_cost + cheapest_case(branch)
+      :branch(branch) => {
+        var cheapest = least_cost(branch.otherwise)
+        for arm in branch.arms { cheapest = min(cheapest, least_cost(arm.body)) }
+        branch_cost + cheapest
+      }
       :counted(_) => 0
     }
 
@@ -53,10 +57,4 @@ fn least_cost(run: [Piece]) -> Size {
   }
 
   total
-}
-
-fn cheapest_case(branch: Branch<List<Piece>>) -> Size {
-  var cheapest = least_cost(branch.otherwise)
-  for arm in branch.arms { cheapest = min(cheapest, least_cost(arm.body)) }
-  cheapest
 }
